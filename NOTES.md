@@ -1,0 +1,37 @@
+# Notes
+
+## Open questions
+The brief doesn't settle these. Each says what the app does for now.
+- **Should anyone be able to join?** Anyone who confirms an email address becomes an illustrator, and can then see the plants and claim stages. One line in share/joining.stet makes it by invitation only.
+- **Does every plate need bud, flower and fruit?** Yes, so a plant that never fruits can't be completed.
+- **Is a plant finishable if the overlap has passed, or another artist holds a stage?** No. The brief says "only if", and the app also asks that the shared week be this one or a later one, and that the stage be free or the artist's own.
+- **Can a drawing that was recorded by mistake be taken back?** Yes, by its artist or a coordinator, on purpose and on the record. Revised dates never do it.
+
+## Rules that always hold
+1. A plant counts as one that I can finish alone only if every undrawn stage overlaps one of my visits.
+2. Each stage has at most one artist. Nobody gets my stage until it has been released.
+3. Revised dates never remove my claim or undo my drawing.
+4. If the dates of a stage that I've yet to draw are revised, or someone else releases my stage, I get a notice.
+5. Only I can claim a stage for myself, and only one that I can still see on a visit.
+6. Only I can record my drawing, and only for a week that has begun and in which I was visiting.
+7. Only I, the plant's gardener or a coordinator can release my claim. Once it's drawn, only I or a coordinator can.
+8. A plant can't be withdrawn while any of its stages is claimed or drawn.
+9. Only gardeners and coordinators offer plants and revise dates. Only a plant's own gardener or a coordinator can describe it differently or withdraw it.
+10. Only I can enter or change my visits. Staff can only clear them, which happens when my account is disabled or given another role.
+11. Only I and the staff can see my visits. Other illustrators learn just which stages I could see, and the week in which I drew one. Only I can see my notices.
+12. A plant's journal is never rewritten. It goes only when the plant is withdrawn.
+
+| Who | Sees | Does |
+|-|-|-|
+| Someone who isn't signed in | Nothing | Joins or signs in |
+| An illustrator | Every plant, plate and journal, and their own visits, matches and notices | Enters visits, claims and releases stages, records drawings, writes in journals |
+| A gardener | Every plant, plate, journal and visit, and every account | Offers plants, revises any plant's dates, looks after their own plants, writes in journals, invites and disables illustrators |
+| A coordinator | The same as a gardener | What a gardener does, for every plant, and gives out roles |
+
+## Other rules
+- A week runs from Monday to Sunday, and turns at midnight UTC. One shared week is enough to draw a stage, and there's no limit on how many stages an artist takes in a week.
+- Stages may overlap and come in any order, so that a missed bud can be moved to next spring.
+- A stage or a visit lasts at most 52 weeks. New weeks for one have to end within 104 weeks from now, and no more than 52 weeks ago, which lets an artist enter a past visit to record a drawing late.
+- An illustrator's visits can't overlap each other, and they can have up to 100.
+- A claim is at risk when it's undrawn, and no week from this one on is in both the stage and one of the artist's visits. That can come from revised dates, a changed visit or time passing, and it ends as soon as they overlap again.
+- A drawing can be recorded for a week outside the stage's expected ones, since plants don't keep to forecasts.
