@@ -1,0 +1,33 @@
+// Every plant, in a table to search, filter and sort.
+import fields
+import extra/data_table { DataTable }
+import ../../src/garden { PlantCard }
+import ./shell { Shell }
+
+data PlantRow { id: Text, name: Text, location: Text, gardener: Text }
+
+PlantRow is fields.Fields
+
+fn PlantRow.new(plant: PlantCard) -> PlantRow {
+  PlantRow {
+    id: plant.id,
+    name: plant.details.name,
+    location: plant.details.location,
+    gardener: plant.gardener,
+  }
+}
+
+view PlantsScreen() at "/" in Shell {
+  live plants = await Server.garden.plants()
+  live rows = @plants.map(plant => PlantRow(plant))
+  live columns = [
+    data_table.column("name", "Plant"),
+    data_table.column("location", "Where", filter: true),
+    data_table.column("gardener", "Gardener", filter: true),
+  ]
+  live table = data_table.table(@rows, row => row.id, @columns)
+
+  <title>"Plants"</title>
+  <h1>"Plants"</h1>
+  <DataTable table={@table} label="Plants" empty="No plants have been offered yet."/>
+}

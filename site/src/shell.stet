@@ -1,0 +1,49 @@
+// The frame around every screen that needs an account.
+import avatar { Avatar }
+import icons { Icon }
+import router
+import widgets/dialog
+import widgets/menus
+import widgets/toasts
+import widgets/tooltips
+import ../../src/account { Me }
+import ./layout { Layout }
+
+pub view Shell(children: view()) in Layout {
+  live me = await Server.account.me()
+
+  // Shows what other people have done meanwhile.
+  task live { await Server.follow_changes() }
+
+  <div class="shell">
+    <header>
+      <a class="brand" href="/"><Icon name={icons.flower_2}/>"An Artist for Each Plant"</a>
+      <nav>
+        <NavLink href="/" section=""><Icon name={icons.sprout}/>"Plants"</NavLink>
+      </nav>
+      <div class="row"><AccountMenu me={@me}/></div>
+    </header>
+    <main class="flow">children()</main>
+  </div>
+  <dialog.ConfirmDialog/>
+  <toasts.ToastList/>
+  <tooltips.Tooltips/>
+}
+
+// `section` is the first segment of the addresses at which this link is the current one.
+view NavLink(section: Str, children: view(), ...a) {
+  <a aria-current={if (router.segments().first() else "") == section { "page" }} ...>
+    children()
+  </a>
+}
+
+view AccountMenu(me: Me) {
+  <menus.Menu class="ghost" aria-label="Account">
+    view label() {
+      <Avatar name={me.name}/> <span class="wide-only">{me.name}</span>
+    }
+    <menus.MenuLink href="/account">"Your account"</menus.MenuLink>
+    if me.role is not :illustrator { <menus.MenuLink href="/people">"People"</menus.MenuLink> }
+    <menus.MenuItem on.click={Server.sign_out("/")}>"Sign out"</menus.MenuItem>
+  </menus.Menu>
+}
