@@ -1,0 +1,105 @@
+// Matching an artist's visits to a plant's stages. Nothing here reads the store or the clock, so
+// the page can use the same code to show what a change would do before it's saved.
+import ./weeks { Span, Week }
+
+// Whether an artist still has a week in which to draw a stage from life.
+pub fn can_see(stage: Span, visits: [Span], this_week: Week) -> Bool {
+  claim result == any visit in visits { shares_a_week(stage, visit, this_week) }
+
+  visits.any(visit => chance(stage, visit, this_week) is not none)
+}
+
+spec fn shares_a_week(stage: Span, visit: Span, earliest: Int) -> Bool {
+  any week: Int {
+    earliest <= week and stage.first <= week <= stage.last and visit.first <= week <= visit.last
+  }
+}
+
+// The weeks of one visit, from this week on, in which a stage can be drawn.
+fn chance(stage: Span, visit: Span, this_week: Week) -> Span? {
+  first = max(this_week, max(stage.first, visit.first))
+  last = min(stage.last, visit.last)
+  if first <= last { Span { first, last } } else { none }
+}
+
+pub fn chances(stage: Span, visits: [Span], this_week: Week) -> List<Span> {
+  visits.filter_map(visit => chance(stage, visit, this_week))
+}
+
+// The fewest weeks that a visit which isn't over would have to grow by, to catch a stage. It's none
+// if there's no such visit, or if the stage is over.
+pub fn weeks_short(stage: Span, visits: [Span], this_week: Week) -> Int? {
+  if stage.last < this_week { return none }
+  coming = visits.filter(visit => visit.last >= this_week)
+  coming.map(visit => max(0, max(stage.first - visit.last, visit.first - stage.last))).min()
+}
+
+// ## How a stage stands
+
+// A stage has `passed` if its weeks went by with no artist.
+pub table Status | label: Str {
+  open           | "Open"
+  passed         | "Passed"
+  claimed        | "Claimed"
+  at_risk        | "At risk"
+  drawn          | "Drawn"
+}
+
+pub fn unclaimed_status(stage: Span, this_week: Week) -> Status {
+  if stage.last < this_week { :passed } else { :open }
+}
+
+// `visits` are those of the artist who has the stage.
+pub fn claimed_status(stage: Span, is_drawn: Bool, visits: [Span], this_week: Week) -> Status {
+  // No dates can make a drawing count as anything else.
+  claim (result == :drawn) == is_drawn
+  claim (result == :at_risk)
+    == (not is_drawn and every visit in visits { not shares_a_week(stage, visit, this_week) })
+
+  // Nor can they make a claimed stage look free.
+  claim result != :open and result != :passed
+
+  if is_drawn { return :drawn }
+  if can_see(stage, visits, this_week) { :claimed } else { :at_risk }
+}
+
+// ## What a plant offers one artist
+
+pub data StageFacts { weeks: Span, status: Status, is_mine: Bool }
+
+// A stage is `covered` if another artist has it and can see it. It's `missed` if this artist can't
+// draw it, and nobody else is set to.
+pub type Fit = drawn | within_reach | covered | missed
+
+pub fn fit(stage: StageFacts, visits: [Span], this_week: Week) -> Fit {
+  if stage.status == :drawn { return :drawn }
+  may_take = stage.is_mine or stage.status == :open
+  if may_take and can_see(stage.weeks, visits, this_week) { return :within_reach }
+  if stage.status == :claimed { :covered } else { :missed }
+}
+
+pub type Outlook = alone | with_others | needs_second | out_of_reach | complete
+
+pub fn outlook(stages: [StageFacts], visits: [Span], this_week: Week) -> Outlook {
+  spec is_complete = every stage in stages { stage.status == :drawn }
+  spec reaches_the_rest = every stage in stages {
+    if stage.status != :drawn {
+      (stage.is_mine or stage.status == :open)
+        and any visit in visits { shares_a_week(stage.weeks, visit, this_week) }
+    }
+  }
+
+  claim (result == :alone) == (reaches_the_rest and not is_complete)
+  claim (result == :complete) == is_complete
+
+  // Nobody is sent to a plant once all of their visits are over.
+  claim if every visit in visits { visit.last < this_week } {
+    result == :out_of_reach or result == :complete
+  }
+
+  fits = stages.map(stage => fit(stage, visits, this_week))
+  if fits.all(it => it == :drawn) { return :complete }
+  if not fits.has(:within_reach) { return :out_of_reach }
+  if fits.has(:missed) { return :needs_second }
+  if fits.has(:covered) { :with_others } else { :alone }
+}

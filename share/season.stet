@@ -1,0 +1,18 @@
+// The stages that a plate shows, and the weeks in which a plant is expected to be in each.
+import ./weeks { Span }
+
+pub table Stage | label: Str {
+  bud | "Bud"
+  flower | "Flower"
+  fruit | "Fruit"
+}
+
+pub data Season { bud: Span, flower: Span, fruit: Span }
+
+pub fn Season.weeks(self, stage: Stage) -> Span {
+  match stage {
+    :bud => @bud
+    :flower => @flower
+    :fruit => @fruit
+  }
+}
