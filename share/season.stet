@@ -2,9 +2,9 @@
 import ./weeks { Span }
 
 pub table Stage | label: Str {
-  bud | "Bud"
-  flower | "Flower"
-  fruit | "Fruit"
+  bud           | "Bud"
+  flower        | "Flower"
+  fruit         | "Fruit"
 }
 
 pub data Season { bud: Span, flower: Span, fruit: Span }

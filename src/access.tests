@@ -3,9 +3,11 @@ import server/scenarios { anonymous }
 import server/two_worlds
 import ../share/plant { Details }
 import ./account { joined, signed_in }
+import ./helpers { span }
 import ./main { play }
 import ./people { invited }
 import ./plants
+import ./visits
 
 // This fails if a user can see or change what's another's, or use what's only for staff. It finds
 // each export by itself, and what the app is meant to share is listed here.
@@ -47,6 +49,7 @@ fn set_up_users(name: Str) -> Customer {
   ((gardener, _), (leaver, leaver_id)) =
     (invited("gardener-{name}", :gardener), invited("left-{name}", :gardener))
   _ = gardener.send(Server.plants.offer(Details { name: "Rosa canina", location: "Hedge" }))
+  user.send(Server.visits.add(span(0, 4)))
   Customer {
     people: [user],
     staff: [copy admin, copy gardener],  // They may see every user's data.

@@ -15,3 +15,12 @@ pub fn names_are_own(before: State, after: State, tx: Tx) -> Bool {
 pub fn plants_are_staffs(before: State, after: State, tx: Tx) -> Bool {
   after.plants.all_changes(before.plants, (_, _, _) => is_staff(tx))
 }
+
+// ## Visits
+
+pub fn visits_are_own(before: State, after: State, tx: Tx) -> Bool {
+  after.itineraries.all_changes(before.itineraries, (artist_id, _, itinerary) => match itinerary {
+    some(saved) => artist_id == tx.user_id and saved.owner == artist_id
+    none => is_staff(tx)
+  })
+}

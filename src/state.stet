@@ -1,9 +1,11 @@
 // What the server saves, and the rules that it follows. Rows are held in memory, and each change is
 // synced to a log on disk before the reply is sent.
 import server/members
+import server/private_rows { Private }
 import server/saved_state
 import server/store
 import ../share/plant { Details }
+import ../share/weeks { Span }
 import ./roles { Role }
 import ./rules
 
@@ -13,10 +15,16 @@ pub type UserName = Text
 
 pub data Plant { gardener_id: Text, details: Details }
 
+pub data Visit { id: Text, weeks: Span }
+
+// All of one illustrator's visits, earliest first.
+pub data Itinerary { visits: List<Visit> }
+
 pub type State {
   // By user id. Show these to others, and not email addresses.
   pub names: store.Table<Text, UserName> = store.Table(),
-  pub plants: store.Table<Text, Plant> = store.Table(),  // by id
+  pub plants: store.Table<Text, Plant> = store.Table(),                    // by id
+  pub itineraries: store.Table<Text, Private<Itinerary>> = store.Table(),  // by user id
 }
 
 pub State is store.Tables
@@ -43,12 +51,16 @@ pub State is saved_state.Stored {
   // nothing is saved. `stet prove` shows that no mutation can break one that's `proved`.
   fn rules(before: State, after: State, edit tx: saved_state.Tx) {
     // A new table won't compile until it's listed here, as a reminder to give it a rule.
-    State { names: _, plants: _ } = after
+    State { names: _, plants: _, itineraries: _ } = after
 
     tx.guard_rule("only staff can set someone else's name", rules.names_are_own(before, after, tx))
 
     kept_plants =
       tx.keeps_rule("only staff offer or change plants", rules.plants_are_staffs(before, after, tx))
     proved require kept_plants
+
+    kept_visits =
+      tx.keeps_rule("only an artist enters their visits", rules.visits_are_own(before, after, tx))
+    proved require kept_visits
   }
 }

@@ -1,5 +1,6 @@
 // These tests break each rule in `State.rules` on purpose. The mutations never do, so nothing else
 // would notice if a rule were weakened or removed.
+import ./helpers { span }
 
 // Gus and Hal are gardeners, Cora is a coordinator, and the rest are illustrators.
 table role_of(user_id: Str) -> Role {
@@ -12,9 +13,14 @@ fn rose() -> Plant {
   Plant { gardener_id: "gus", details: Details { name: "Rosa canina", location: "Hedge" } }
 }
 
+fn itinerary_of(owner: Str) -> Private<Itinerary> {
+  Private(owner, Itinerary { visits: [Visit { id: "1", weeks: span(-2, 4) }] })
+}
+
 fn sample_state() -> State {
   var sample = State {}
   sample.plants.insert("rose", rose())
+  sample.itineraries.insert("ann", itinerary_of("ann"))
   sample
 }
 
@@ -37,4 +43,14 @@ test "only staff offer or change plants" {
   expect broken_by("gus", db => db.plants.put("briar", rose())) == ""
   expect broken_by("ann", db => db.plants.put("briar", rose())).contains("only staff")
   expect broken_by("ann", db => db.plants.remove("rose")).contains("only staff")
+}
+
+test "only an artist enters their visits, though staff can clear them" {
+  expect broken_by("bo", db => db.itineraries.put("bo", itinerary_of("bo"))) == ""
+  expect broken_by("gus", db => db.itineraries.remove("ann")) == ""
+  expect broken_by("bo", db => db.itineraries.remove("ann")).contains("their visits")
+  expect broken_by("bo", db => db.itineraries.put("bo", itinerary_of("ann")))
+    .contains("their visits")
+  expect broken_by(each("ann", "cora"), db => db.itineraries.put("bo", itinerary_of("bo")))
+    .contains("their visits")
 }

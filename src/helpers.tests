@@ -1,0 +1,20 @@
+// What the scenes share. A scene starts on Monday, March 1, 2027, which is week 0 here.
+import server/scenarios { TestClient }
+import ../share/weeks { Span, Week }
+import ./account { joined }
+import ./people { invited }
+import ./visits
+
+pub fn week(number: Int) -> Week { Week(2_982 + number) }
+
+expect weeks.single(week(0)).dates() == "1–7 Mar 2027"
+
+pub fn span(first: Int, last: Int) -> Span { Span { first: week(first), last: week(last) } }
+
+pub fn gardener(name: Str) -> TestClient { invited(name, :gardener).0 }
+
+pub fn illustrator(name: Str, stays: [Span]) -> TestClient {
+  artist = joined(name)
+  for stay in stays { artist.send(Server.visits.add(stay)) }
+  artist
+}

@@ -1,0 +1,51 @@
+import server/scenarios { TestClient, kill, start }
+import ./helpers { gardener, illustrator, span }
+import ./main { play }
+
+with scenarios
+
+fn stays(artist: TestClient) -> List<Span> {
+  artist.send(Server.visits.mine()).map(visit => visit.weeks)
+}
+
+test "visits are kept in order, and last through a restart" {
+  play(() => {
+    ann = illustrator("ann", [span(20, 22), span(1, 4)])
+    kill()
+    start([])
+    expect stays(ann) == [span(1, 4), span(20, 22)]
+  })
+}
+
+test "a visit can't overlap another, though it can overlap where it was" {
+  play(() => {
+    ann = illustrator("ann", [span(1, 4), span(8, 9)])
+    expect ann.send(Server.visits.add(span(4, 5))) fails e
+      and e.message == "That overlaps your visit of 8 Mar – 4 Apr 2027. Change that one instead."
+
+    id = ann.send(Server.visits.mine())[0].id
+    expect ann.send(Server.visits.change(id, Edit.of(span(1, 4), span(2, 8)))) fails e
+      and e.message.contains("overlaps")
+    _ = ann.send(Server.visits.change(id, Edit.of(span(1, 4), span(2, 7))))
+    expect stays(ann) == [span(2, 7), span(8, 9)]
+  })
+}
+
+test "a visit can't be years away, or a gardener's" {
+  play(() => {
+    expect illustrator("ann", []).send(Server.visits.add(span(500, 501))) fails e
+      and e.message == "That's more than two years away."
+    expect gardener("gus").send(Server.visits.add(span(1, 2))) fails e and e.kind is :forbidden
+  })
+}
+
+test "a visit isn't removed by someone else, or from a screen that's out of date" {
+  play(() => {
+    (ann, bo) = (illustrator("ann", [span(1, 4)]), illustrator("bo", []))
+    seen = copy ann.send(Server.visits.mine())[0]
+    expect bo.send(Server.visits.remove(Seen.of(seen))) fails e and e.kind is :not_found
+
+    _ = ann.send(Server.visits.change(seen.id, Edit.of(span(1, 4), span(2, 7))))
+    expect ann.send(Server.visits.remove(Seen.of(seen))) fails e and e.code == "changed_elsewhere"
+  })
+}
