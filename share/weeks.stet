@@ -47,4 +47,4 @@ pub fn Span.dates(self) -> Text {
 
 pub fn short_month(date: time.Date) -> Text { time.month_names[date.month - 1].first_bytes(3) }
 
-fn full_date(date: time.Date) -> Text { "{date.day} {short_month(date)} {date.year}" }
+pub fn full_date(date: time.Date) -> Text { "{date.day} {short_month(date)} {date.year}" }

@@ -1,14 +1,18 @@
 @import "stet/look";
+@import "./styles/timeline.css";
 
 /* Leaf green on warm paper, with the serif of an old flora for headings and botanical names. */
 @palette { color: #3f6b45; gray: warm }
 
 :root {
-  --font-heading: "Iowan Old Style", "Palatino Linotype", Palatino, Charter, Georgia, serif;
+  --font-heading: "Iowan Old Style", "Palatino Linotype", Palatino, Charter, Georgia, "Liberation Serif", serif;
+  --visit: light-dark(#3f7fb5, #74aede);
 }
 
 .brand { font-family: var(--font-heading); font-size: 1.1rem }
 .short-form { max-width: 30rem }
+.week-fields { display: grid; grid-template-columns: repeat(auto-fit, minmax(10rem, 1fr)); gap: 0.75rem }
+.visits form { flex: 1 }
 
 .sign-in { width: 100%; max-width: 24rem; margin-inline: auto }
 .signed-out { visibility: hidden }

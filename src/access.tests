@@ -32,6 +32,7 @@ test "only staff can tell what a member's email address is" with scenarios {
       () => admin.post_call(Server.people.invite("Ann", "ann@example.com", :illustrator)),
       () => admin.post_call(Server.people.invite("Ann", "amy@example.com", :illustrator)),
     )
+    bo.send(Server.visits.add(span(0, 4)))
   })
 }
 

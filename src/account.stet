@@ -1,7 +1,8 @@
 // Joining, signing in, and a user's own account.
 import calls
-import server/backend { Password, Session, User }
+import server/backend { Now, Password, Session, User }
 import ../share/joining { anyone_may_join }
+import ../share/weeks { Week }
 import ./account_mail
 import ./roles { Role }
 import ./state { database, State }
@@ -10,10 +11,10 @@ pub type UserName = state.UserName
 
 pub fn name_of(db: State, user_id: Str) -> Text { db.names.get(user_id) else "" }
 
-pub data Me { name: Text, role: Role }
+pub data Me { name: Text, role: Role, this_week: Week }
 
-export query me(user: User, db: State) -> Me {
-  Me { name: name_of(db, user.id), role: roles.with_rank(user.role) }
+export query me(user: User, now: Now, db: State) -> Me {
+  Me { name: name_of(db, user.id), role: roles.with_rank(user.role), this_week: weeks.at(now) }
 }
 
 // The page calls this twice: the first call mails a code, and the second brings it. Without that, a

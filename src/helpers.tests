@@ -1,4 +1,5 @@
 // What the scenes share. A scene starts on Monday, March 1, 2027, which is week 0 here.
+import test_tabs { BrowserTab }
 import server/scenarios { TestClient }
 import ../share/weeks { Span, Week }
 import ./account { joined }
@@ -17,4 +18,9 @@ pub fn illustrator(name: Str, stays: [Span]) -> TestClient {
   artist = joined(name)
   for stay in stays { artist.send(Server.visits.add(stay)) }
   artist
+}
+
+pub fn pick_weeks(tab: BrowserTab, subject: Str, picked: Span) {
+  tab.type("{subject} from", "{picked.first}")
+  tab.type("{subject} until", "{picked.last}")
 }

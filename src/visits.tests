@@ -1,5 +1,6 @@
+import test_tabs { css }
 import server/scenarios { TestClient, kill, start }
-import ./helpers { gardener, illustrator, span }
+import ./helpers { gardener, illustrator, pick_weeks, span }
 import ./main { play }
 
 with scenarios
@@ -47,5 +48,37 @@ test "a visit isn't removed by someone else, or from a screen that's out of date
 
     _ = ann.send(Server.visits.change(seen.id, Edit.of(span(1, 4), span(2, 7))))
     expect ann.send(Server.visits.remove(Seen.of(seen))) fails e and e.code == "changed_elsewhere"
+  })
+}
+
+// ## Through the page
+
+test "an illustrator adds, changes and removes visits" with test_tabs {
+  play(() => {
+    tab = illustrator("ann", [span(-5, -1)]).open_tab("/visits")
+    tab.type("New visit from", "Mon 15 Mar 2027")
+    tab.type("New visit until", "Sun 4 Apr 2027")
+    tab.click("Add visit")
+    expect tab.texts(css(".visits strong")) == ["25 Jan – 28 Feb 2027", "15 Mar – 4 Apr 2027"]
+    expect tab.texts(css(".visits small")) == ["5 weeks, now over", "3 weeks, starting in 2 weeks"]
+
+    tab.click("Change 15 Mar – 4 Apr 2027")
+    pick_weeks(tab, "Visit", span(0, 0))
+    tab.click("Save")
+    tab.click("Remove 25 Jan – 28 Feb 2027")
+    tab.click("Remove visit")
+    expect tab.texts(css(".visits small")) == ["1 week, and you're here now"]
+  })
+}
+
+test "a visit is added once, whatever the network does" with test_tabs {
+  play(() => {
+    ann = illustrator("ann", [])
+    tab = ann.open_tab("/visits")
+    tab.type("New visit from", "Mon 15 Mar 2027")
+    tab.set_network(each(:lost_request(1), :lost_reply(1)))
+    tab.click("Add visit")
+    scenarios.wait(45s)
+    expect stays(ann) == [span(2, 2)] and not tab.screen().contains("overlaps")
   })
 }

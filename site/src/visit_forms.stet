@@ -1,0 +1,42 @@
+// Adding a visit, and changing one.
+import editing { Draft }
+import ../../share/weeks { Week }
+import ../../src/visits { Visit }
+import ./week_fields { WeekFields }
+
+pub view NewVisitForm(this_week: Week) {
+  var draft = Draft.of(weeks.single(this_week))
+
+  <form
+    class="card"
+    edits={edit @draft}
+    key={1}
+    on.submit={
+      await Server.visits.add(form)
+      form.reset()
+    }
+  >
+    <h2>"Add a visit"</h2>
+    <WeekFields subject="New visit" this_week={this_week} span={edit @draft}/>
+    <footer><button class="primary">"Add visit"</button></footer>
+  </form>
+}
+
+pub view VisitEditor(visit: Visit, this_week: Week, on.close) {
+  var draft = Draft.of(visit.weeks)
+
+  <form
+    edits={edit @draft}
+    key={visit.id}
+    on.submit={
+      await Server.visits.change(visit.id, form)
+      on.close()
+    }
+  >
+    <WeekFields subject="Visit" this_week={this_week} span={edit @draft}/>
+    <footer>
+      <button type="button" on.click={on.close()}>"Cancel"</button>
+      <button class="primary">"Save"</button>
+    </footer>
+  </form>
+}

@@ -1,0 +1,34 @@
+/* A timeline's rows share its columns, so that their tracks line up under the months. */
+.timeline { display: grid; grid-template-columns: minmax(0, 1fr); column-gap: 1.5rem }
+.timeline.labeled { grid-template-columns: minmax(12rem, 19rem) minmax(0, 1fr) }
+.timeline-row {
+  display: grid; grid-column: 1 / -1; grid-template-columns: subgrid;
+  border-top: 1px solid var(--border);
+}
+.row-label { display: grid; gap: 0.15rem; align-content: center; justify-items: start; padding-block: 0.75rem; overflow-wrap: anywhere }
+
+.axis { position: relative; grid-column: -2; height: 1.5rem; font-size: 0.75rem; color: var(--muted-foreground) }
+.axis > span { position: absolute; inset-block: 0; padding-left: 0.3rem; border-left: 1px solid var(--border) }
+
+.track { position: relative; display: grid; align-content: center; gap: 0.3rem; padding-block: 0.75rem; overflow: hidden }
+.band, .month-line { position: absolute; inset-block: 0 }
+.month-line { border-left: 1px solid color-mix(in srgb, var(--border) 60%, transparent) }
+.visit-band { background: color-mix(in srgb, var(--visit) 16%, transparent) }
+.this-week { border-left: 1.5px dashed var(--muted-foreground) }
+
+.lane { position: relative; height: 1rem }
+.bar { position: absolute; inset-block: 0.05rem; min-width: 0.3rem }
+.bar, .swatch { border: 1.5px solid var(--ink); border-radius: 1rem; background: var(--fill, var(--ink)) }
+.caption {
+  position: absolute; top: 50%; left: 100%; translate: 0 -50%; padding-inline: 0.45rem;
+  font-size: 0.75rem; white-space: nowrap; color: var(--muted-foreground);
+}
+.caption-before > .caption { left: auto; right: 100% }
+.stay { --ink: var(--visit) }
+
+@media (max-width: 48rem) {
+  .timeline.labeled { grid-template-columns: minmax(0, 1fr) }
+  .row-label { padding-bottom: 0.4rem }
+  .axis { font-size: 0.65rem }
+  .axis > span { padding-left: 0.15rem }
+}
