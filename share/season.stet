@@ -16,3 +16,5 @@ pub fn Season.weeks(self, stage: Stage) -> Span {
     :fruit => @fruit
   }
 }
+
+pub fn Season.spans(self) -> List<Span> { [@bud, @flower, @fruit] }

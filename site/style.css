@@ -10,6 +10,10 @@
 }
 
 .brand { font-family: var(--font-heading); font-size: 1.1rem }
+.latin { font-family: var(--font-heading); font-style: italic }
+a.latin { font-size: 1.15rem; color: var(--foreground); text-decoration: none }
+a.latin:hover { text-decoration: underline }
+.prose { white-space: pre-line; overflow-wrap: anywhere }
 .short-form { max-width: 30rem }
 .week-fields { display: grid; grid-template-columns: repeat(auto-fit, minmax(10rem, 1fr)); gap: 0.75rem }
 .visits form { flex: 1 }

@@ -1,9 +1,8 @@
 import server/access_test { Customer }
 import server/scenarios { anonymous }
 import server/two_worlds
-import ../share/plant { Details }
 import ./account { joined, signed_in }
-import ./helpers { span }
+import ./helpers { offer_of, span }
 import ./main { play }
 import ./people { invited }
 import ./plants
@@ -49,7 +48,7 @@ fn set_up_users(name: Str) -> Customer {
   expect signed_out.post("/_calls/sign_out", "").status() == 204
   ((gardener, _), (leaver, leaver_id)) =
     (invited("gardener-{name}", :gardener), invited("left-{name}", :gardener))
-  _ = gardener.send(Server.plants.offer(Details { name: "Rosa canina", location: "Hedge" }))
+  _ = gardener.send(Server.plants.offer(offer_of("Rosa canina")))
   user.send(Server.visits.add(span(0, 4)))
   Customer {
     people: [user],

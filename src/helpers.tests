@@ -1,9 +1,12 @@
 // What the scenes share. A scene starts on Monday, March 1, 2027, which is week 0 here.
 import test_tabs { BrowserTab }
 import server/scenarios { TestClient }
+import ../share/description { Details }
+import ../share/season { Season }
 import ../share/weeks { Span, Week }
 import ./account { joined }
 import ./people { invited }
+import ./plants { Offer }
 import ./visits
 
 pub fn week(number: Int) -> Week { Week(2_982 + number) }
@@ -11,6 +14,14 @@ pub fn week(number: Int) -> Week { Week(2_982 + number) }
 expect weeks.single(week(0)).dates() == "1–7 Mar 2027"
 
 pub fn span(first: Int, last: Int) -> Span { Span { first: week(first), last: week(last) } }
+
+pub fn usual_season() -> Season {
+  Season { bud: span(0, 1), flower: span(4, 5), fruit: span(20, 23) }
+}
+
+pub fn offer_of(name: Str, expected: Season? = none) -> Offer {
+  Offer { details: Details { name, location: "Hedge" }, season: expected else usual_season() }
+}
 
 pub fn gardener(name: Str) -> TestClient { invited(name, :gardener).0 }
 

@@ -1,29 +1,83 @@
 import test_tabs { css }
 import server/scenarios { anonymous }
-import ./account { joined }
-import ./main { play }
-import ./people { invited }
+import ./account { joined, signed_in }
 import ./garden
+import ./helpers { gardener, offer_of, pick_weeks, span, usual_season }
+import ./main { play }
 
 with scenarios
 
-test "an offered plant is listed for everyone who is signed in" with test_tabs {
+test "an illustrator can't offer a plant, and a stranger can't see one" {
   play(() => {
-    ((gus, _), ann) = (invited("gus", :gardener), joined("ann"))
-    tab = ann.open_tab("/")
-    expect tab.is_visible("No plants have been offered yet.")
+    offering = Server.plants.offer(offer_of("Rosa canina"))
+    expect joined("ann").send(offering) fails e
+      and e.message == "Only a gardener can offer a plant."
 
-    _ = gus.send(Server.plants.offer(Details { name: "Rosa canina", location: "Hedge" }))
-    tab.reload()
-    expect tab.texts(css("tbody td")) == ["Rosa canina", "Hedge", "gus"]
+    id = gardener("gus").send(offering)
     expect anonymous().send(Server.garden.plants()) fails e and e.kind is :signed_out
+    expect anonymous().send(Server.garden.one(id)) fails e and e.kind is :signed_out
   })
 }
 
-test "an illustrator can't offer a plant" {
+test "only its gardener or a coordinator can describe or withdraw a plant" {
   play(() => {
-    offering = Server.plants.offer(Details { name: "Rosa canina", location: "Hedge" })
-    expect joined("ann").send(offering) fails e
-      and e.message == "Only a gardener can offer a plant."
+    rose = offer_of("Rosa canina")
+    id = gardener("gus").send(Server.plants.offer(rose))
+    moving = Server.plants.describe(id, Edit.of(rose.details, Details {
+      ..rose.details,
+      location: "Wall",
+    }))
+
+    withdrawing = Server.plants.withdraw(id, Seen.of(rose.details))
+    for other in [joined("ann"), gardener("hal")] {
+      expect not other.send(Server.garden.one(id)).may_look_after
+      expect other.send(moving) fails e and e.kind is :forbidden
+      expect other.send(withdrawing) fails e and e.kind is :forbidden
+    }
+
+    coordinator = signed_in("admin")
+    expect coordinator.send(moving).location == "Wall"
+    expect coordinator.send(withdrawing) fails e and e.code == "changed_elsewhere"
+  })
+}
+
+// ## Through the page
+
+test "a gardener offers a plant, after correcting its weeks, and everyone sees it" with test_tabs {
+  play(() => {
+    tab = gardener("gus").open_tab("/plants")
+    tab.click("Offer a plant")
+    tab.type("Botanical name", "Rosa canina")
+    tab.type("Where it grows", "Hedge")
+    pick_weeks(tab, "Bud", span(0, 1))
+    pick_weeks(tab, "Flower", span(4, 5))
+    pick_weeks(tab, "Fruit", span(20, 80))
+    tab.click("Offer this plant")
+    expect tab.is_visible("Check the weeks for the fruit. That's longer than a year.")
+
+    pick_weeks(tab, "Fruit", span(20, 23))
+    tab.click("Offer this plant")
+    expect tab.is_visible("Hedge · Offered by gus")
+
+    ann = joined("ann")
+    expect ann.send(Server.garden.plants())[0].season == usual_season()
+    expect ann.open_tab("/plants").texts(css("tbody td")) == ["Rosa canina", "Hedge", "gus"]
+  })
+}
+
+test "a gardener edits a plant's details, and then withdraws it" with test_tabs {
+  play(() => {
+    gus = gardener("gus")
+    tab = gus.open_tab("/plants/{gus.send(Server.plants.offer(offer_of("Rosa canina")))}")
+    tab.click("More")
+    tab.click("Edit details")
+    tab.type("Common name", "Dog rose")
+    tab.click("Save")
+    expect tab.is_visible("Dog rose · Hedge · Offered by gus")
+
+    tab.click("More")
+    tab.click("Withdraw")
+    tab.click("Withdraw plant")
+    expect tab.address() == "/plants" and tab.is_visible("No plants have been offered yet.")
   })
 }

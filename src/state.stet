@@ -4,7 +4,8 @@ import server/members
 import server/private_rows { Private }
 import server/saved_state
 import server/store
-import ../share/plant { Details }
+import ../share/description { Details }
+import ../share/season { Season }
 import ../share/weeks { Span }
 import ./roles { Role }
 import ./rules
@@ -13,7 +14,7 @@ import ./rules
 pub type UserName = Text
   where not it.is_blank() and it.char_count() <= 100, "Enter a name of up to 100 characters."
 
-pub data Plant { gardener_id: Text, details: Details }
+pub data Plant { gardener_id: Text, details: Details, season: Season }
 
 pub data Visit { id: Text, weeks: Span }
 
@@ -58,6 +59,12 @@ pub State is saved_state.Stored {
     kept_plants =
       tx.keeps_rule("only staff offer or change plants", rules.plants_are_staffs(before, after, tx))
     proved require kept_plants
+
+    kept_gardeners = tx.keeps_rule(
+      "only a plant's gardener or a coordinator describes or withdraws it",
+      rules.plants_keep_gardeners(before, after, tx),
+    )
+    proved require kept_gardeners
 
     kept_visits =
       tx.keeps_rule("only an artist enters their visits", rules.visits_are_own(before, after, tx))

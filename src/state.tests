@@ -1,6 +1,6 @@
 // These tests break each rule in `State.rules` on purpose. The mutations never do, so nothing else
 // would notice if a rule were weakened or removed.
-import ./helpers { span }
+import ./helpers { span, usual_season }
 
 // Gus and Hal are gardeners, Cora is a coordinator, and the rest are illustrators.
 table role_of(user_id: Str) -> Role {
@@ -10,7 +10,11 @@ table role_of(user_id: Str) -> Role {
 }
 
 fn rose() -> Plant {
-  Plant { gardener_id: "gus", details: Details { name: "Rosa canina", location: "Hedge" } }
+  Plant {
+    gardener_id: "gus",
+    details: Details { name: "Rosa canina", location: "Hedge" },
+    season: usual_season(),
+  }
 }
 
 fn itinerary_of(owner: Str) -> Private<Itinerary> {
@@ -43,6 +47,18 @@ test "only staff offer or change plants" {
   expect broken_by("gus", db => db.plants.put("briar", rose())) == ""
   expect broken_by("ann", db => db.plants.put("briar", rose())).contains("only staff")
   expect broken_by("ann", db => db.plants.remove("rose")).contains("only staff")
+}
+
+test "only a plant's gardener or a coordinator describes or withdraws it" {
+  var renamed = rose()
+  renamed.details.name = "Rosa arvensis"
+  expect broken_by(each("gus", "cora"), db => db.plants.put("rose", renamed)) == ""
+  expect broken_by("hal", db => db.plants.put("rose", renamed)).contains("plant's gardener")
+  expect broken_by("hal", db => db.plants.remove("rose")).contains("plant's gardener")
+  expect broken_by("hal", db => db.plants.put("briar", rose())).contains("plant's gardener")
+
+  taken_over = Plant { ..rose(), gardener_id: "hal" }
+  expect broken_by("hal", db => db.plants.put("rose", taken_over)).contains("plant's gardener")
 }
 
 test "only an artist enters their visits, though staff can clear them" {

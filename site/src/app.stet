@@ -4,7 +4,10 @@ import calls { CallError }
 import site
 import ./layout { Layout }
 import ./account_screen
+import ./home_screen
 import ./people_screen
+import ./plant_forms
+import ./plant_screen
 import ./plants_screen
 import ./reset_screens
 import ./sign_in { SignInForm }

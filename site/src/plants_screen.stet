@@ -1,6 +1,7 @@
 // Every plant, in a table to search, filter and sort.
 import fields
 import extra/data_table { DataTable }
+import ../../src/account
 import ../../src/garden { PlantCard }
 import ./shell { Shell }
 
@@ -17,7 +18,8 @@ fn PlantRow.new(plant: PlantCard) -> PlantRow {
   }
 }
 
-view PlantsScreen() at "/" in Shell {
+view PlantsScreen() at "/plants" in Shell {
+  live me = await Server.account.me()
   live plants = await Server.garden.plants()
   live rows = @plants.map(plant => PlantRow(plant))
   live columns = [
@@ -28,6 +30,16 @@ view PlantsScreen() at "/" in Shell {
   live table = data_table.table(@rows, row => row.id, @columns)
 
   <title>"Plants"</title>
-  <h1>"Plants"</h1>
-  <DataTable table={@table} label="Plants" empty="No plants have been offered yet."/>
+  <header>
+    <h1>"Plants"</h1>
+    if @me.role is not :illustrator { <a class="button primary" href="/offer">"Offer a plant"</a> }
+  </header>
+  <DataTable table={@table} label="Plants" empty="No plants have been offered yet.">
+    view cell(row, field) {
+      match field {
+        "name" => <a class="row-link latin" href="/plants/{row.id}">{row.name}</a>
+        else => "{@table.cell_text(row, field)}"
+      }
+    }
+  </DataTable>
 }

@@ -19,7 +19,7 @@ pub view Shell(children: view()) in Layout {
     <header>
       <a class="brand" href="/"><Icon name={icons.flower_2}/>"An Artist for Each Plant"</a>
       <nav>
-        <NavLink href="/" section=""><Icon name={icons.sprout}/>"Plants"</NavLink>
+        <NavLink href="/plants" section="plants"><Icon name={icons.sprout}/>"Plants"</NavLink>
         if @me.role is :illustrator {
           <NavLink href="/visits" section="visits">
             <Icon name={icons.calendar_range}/>"My visits"

@@ -1,0 +1,77 @@
+// One plant.
+import calls
+import icons { Icon }
+import router
+import widgets/dialog
+import widgets/menus
+import ../../share/season { Stage }
+import ../../src/account
+import ../../src/garden { PlantCard }
+import ../../src/plants
+import ./plant_forms { DetailsEditor }
+import ./scale
+import ./shell { Shell }
+import ./timeline { Bar, Timeline, Track }
+
+view PlantScreen(id: Text) at "/plants/{id}" in Shell {
+  live me = await Server.account.me()
+  live plant = await Server.garden.one(id)
+  live year = scale.fitting(@plant.season.spans(), @me.this_week)
+
+  <title>{@plant.details.name}</title>
+  <header>
+    <hgroup>
+      <h1 class="latin">{@plant.details.name}</h1>
+      <p>{byline(@plant)}</p>
+    </hgroup>
+    if @plant.may_look_after { <PlantMenu plant={@plant}/> }
+  </header>
+  <Timeline scale={@year}>
+    <Track scale={@year}>
+      for stage in Stage.all {
+        <Bar class="stay" scale={@year} span={@plant.season.weeks(stage)}>{stage.label}</Bar>
+      }
+    </Track>
+  </Timeline>
+  <div class="columns">
+    if not @plant.details.advice.is_blank() {
+      <section><h2>"From the gardener"</h2><p class="prose">{@plant.details.advice}</p></section>
+    }
+  </div>
+}
+
+fn byline(plant: PlantCard) -> Text {
+  parts: List<Text> = [
+    plant.details.common_name,
+    plant.details.location,
+    "Offered by {plant.gardener}",
+  ]
+  parts.filter(part => not part.is_blank()).join(" · ")
+}
+
+view PlantMenu(plant: PlantCard) {
+  live decision = calls.deciding_on(plant.details)
+  var is_editing = false
+
+  action withdraw() {
+    skip if running
+
+    (question, detail) =
+      ("Withdraw {plant.details.name}?", "Its dates and its journal will be deleted.")
+    if await dialog.confirm(question, detail, accept: "Withdraw plant", is_destructive: true) {
+      await Server.plants.withdraw(plant.id, @decision.seen)
+      router.replace("/plants")
+    }
+  }
+
+  <menus.Menu class="icon" aria-label="More">
+    view label() { <Icon name={icons.ellipsis}/> }
+    <menus.MenuItem on.click={@is_editing = true}>"Edit details"</menus.MenuItem>
+    <menus.MenuItem on.click={withdraw()}>"Withdraw"</menus.MenuItem>
+  </menus.Menu>
+  if @is_editing {
+    <dialog.Dialog aria-label="Details" on.close={@is_editing = false}>
+      <DetailsEditor card={plant} on.close={@is_editing = false}/>
+    </dialog.Dialog>
+  }
+}
