@@ -3,8 +3,11 @@
 import calls
 import server/backend { User }
 import server/private_rows
+import ../share/matching { Status }
+import ../share/season { Stage }
+import ../share/weeks { Span, Week }
 import ./roles { Role }
-import ./state { Plant, State, Visit }
+import ./state { Claim, Plant, State, Visit, claim_key }
 
 fn is_staff(user: User) -> Bool { user.role >= Role.gardener.rank() }
 fn is_coordinator(user: User) -> Bool { user.role >= Role.coordinator.rank() }
@@ -36,6 +39,32 @@ pub fn check_may_offer(user: User) {
   if not is_staff(user) { fail calls.forbidden("Only a gardener can offer a plant.") }
 }
 
+// ## Claims
+
+// Everyone who is signed in may see who has each stage.
+pub fn claim_on(db: State, _user: User, plant_id: Str, stage: Stage) -> Claim? {
+  db.claims.get(claim_key(plant_id, stage))
+}
+
+pub table ClaimAction | refusal: Str {
+  release             | "Only its artist, the plant's gardener or a coordinator can release a claim."
+}
+
+pub fn may(action: ClaimAction, user: User, saved: Plant, held: Claim) -> Bool {
+  if held.artist_id == user.id { return true }
+  match action {
+    :release => looks_after(user, saved)
+  }
+}
+
+pub fn claim_to(action: ClaimAction, db: State, user: User, plant_id: Str, stage: Stage) -> Claim {
+  saved = plant(db, user, plant_id)
+  held = claim_on(db, user, plant_id, stage)
+    else fail calls.not_found("The claim on the {stage.name} has been released.")
+  if not may(action, user, saved, held) { fail calls.forbidden(action.refusal) }
+  held
+}
+
 // ## Visits
 // These say when someone will be away from home, so only they and the staff may see them.
 
@@ -43,6 +72,10 @@ pub fn visits_of(db: State, user: User, artist_id: Str) -> List<Visit> {
   claim if not result.is_empty() { artist_id == user.id or user.role >= Role.gardener.rank() }
 
   if artist_id != user.id and not is_staff(user) { return [] }
+  saved_visits(db, artist_id)
+}
+
+fn saved_visits(db: State, artist_id: Str) -> List<Visit> {
   stored = db.itineraries.get(artist_id) else return []
   stored.read(private_rows.read_as(artist_id))?.visits else []
 }
@@ -50,4 +83,22 @@ pub fn visits_of(db: State, user: User, artist_id: Str) -> List<Visit> {
 pub fn own_visit(db: State, user: User, id: Str) -> Visit {
   visits_of(db, user, user.id).first_where(visit => visit.id == id)
     else fail calls.not_found("That visit has been removed.")
+}
+
+// Anyone may learn whether an artist can see a stage. Never pass this weeks that another
+// illustrator chose, since they could then work out the visits one week at a time.
+pub fn can_see(db: State, artist_id: Str, stage: Span, this_week: Week) -> Bool {
+  matching.can_see(stage, saved_visits(db, artist_id).map(visit => visit.weeks), this_week)
+}
+
+pub fn status(db: State, claimed: Claim?, stage: Span, this_week: Week) -> Status {
+  held = claimed else return matching.unclaimed_status(stage, this_week)
+  visits = saved_visits(db, held.artist_id).map(visit => visit.weeks)
+  matching.claimed_status(stage, held.is_drawn(), visits, this_week)
+}
+
+// The ids of the artists who have a visit that isn't over.
+pub fn coming_artists(db: State, this_week: Week) -> List<Text> {
+  ahead = Span { first: this_week, last: Week(this_week + weeks.most_weeks_ahead) }
+  db.itineraries.all().keys().filter(id => can_see(db, id, ahead, this_week))
 }

@@ -2,10 +2,9 @@ import server/access_test { Customer }
 import server/scenarios { anonymous }
 import server/two_worlds
 import ./account { joined, signed_in }
-import ./helpers { offer_of, span }
+import ./helpers { claiming, offer_rose, span }
 import ./main { play }
 import ./people { invited }
-import ./plants
 import ./visits
 
 // This fails if a user can see or change what's another's, or use what's only for staff. It finds
@@ -16,6 +15,8 @@ test "each route keeps users apart" with scenarios {
     :shared("/_calls/account/join"),
     :shared("/_calls/reset/*"),
     :shared("/_calls/garden/*"),
+    // Any illustrator may claim a stage of any plant.
+    :shared_input("POST /_calls/claims/make", "plant_id"),
   ])
 }
 
@@ -48,8 +49,8 @@ fn set_up_users(name: Str) -> Customer {
   expect signed_out.post("/_calls/sign_out", "").status() == 204
   ((gardener, _), (leaver, leaver_id)) =
     (invited("gardener-{name}", :gardener), invited("left-{name}", :gardener))
-  _ = gardener.send(Server.plants.offer(offer_of("Rosa canina")))
   user.send(Server.visits.add(span(0, 4)))
+  user.send(claiming(offer_rose(gardener), [:bud, :flower]))
   Customer {
     people: [user],
     staff: [copy admin, copy gardener],  // They may see every user's data.

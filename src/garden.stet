@@ -1,9 +1,12 @@
-// The plants, as the page shows them.
-import server/backend { User }
+// The plants as the page shows them, each matched against the visits of whoever is asking.
+import server/backend { Now, User }
 import ../share/description { Details }
-import ../share/season { Season }
-import ./access
+import ../share/matching { Fit, Outlook, StageFacts, Status }
+import ../share/season { Season, Stage }
+import ../share/weeks { Span, Week }
+import ./access { ClaimAction }
 import ./account
+import ./claims { Holding }
 import ./state { Plant, State }
 
 pub data PlantCard {
@@ -11,24 +14,86 @@ pub data PlantCard {
   details: Details,
   season: Season,
   gardener: Text,
+  stages: List<StageCard>,
+  outlook: Outlook,
   may_look_after: Bool,
 }
 
-export query plants(user: User, db: State) -> List<PlantCard> {
-  cards = access.plants(db, user).map(((id, plant)) => plant_card(db, user, id, plant))
+pub data StageCard {
+  key stage: Stage,
+  weeks: Span,
+  status: Status,
+  fit: Fit,
+  held: Held?,
+  could_draw: List<Text>,  // the names of the other artists who can see it, if it needs one
+}
+
+pub data Held { holding: Holding, artist: Text, is_mine: Bool, allowed: List<ClaimAction> }
+
+export query plants(user: User, now: Now, db: State) -> List<PlantCard> {
+  viewer = Viewer(db, user, weeks.at(now))
+  cards = access.plants(db, user).map(((id, plant)) => viewer.plant_card(db, id, plant))
   cards.sorted_by(card => card.details.name.lower_ascii())
 }
 
-export query one(user: User, db: State, id: Text) -> PlantCard {
-  plant_card(db, user, id, access.plant(db, user, id))
+export query one(user: User, now: Now, db: State, id: Text) -> PlantCard {
+  Viewer(db, user, weeks.at(now)).plant_card(db, id, access.plant(db, user, id))
 }
 
-fn plant_card(db: State, user: User, id: Str, plant: Plant) -> PlantCard {
+// What's the same for every card in one reply.
+type Viewer { user: User, this_week: Week, visits: List<Span>, other_artists: List<Text> }
+
+fn Viewer.new(db: State, user: User, this_week: Week) -> Viewer {
+  Viewer {
+    user,
+    this_week,
+    visits: access.visits_of(db, user, user.id).map(visit => visit.weeks),
+    other_artists: access.coming_artists(db, this_week).filter(id => id != user.id),
+  }
+}
+
+fn Viewer.plant_card(self, db: State, id: Str, plant: Plant) -> PlantCard {
+  facts = Stage.all.map(stage => @stage_facts(db, id, plant, stage))
   PlantCard {
     id,
     details: plant.details,
     season: plant.season,
     gardener: account.name_of(db, plant.gardener_id),
-    may_look_after: access.looks_after(user, plant),
+    stages: Stage.all.map(stage => @stage_card(db, id, plant, stage)),
+    outlook: matching.outlook(facts, @visits, @this_week),
+    may_look_after: access.looks_after(@user, plant),
   }
+}
+
+fn Viewer.stage_facts(self, db: State, id: Str, plant: Plant, stage: Stage) -> StageFacts {
+  span = plant.season.weeks(stage)
+  held = access.claim_on(db, @user, id, stage)
+  status = access.status(db, held, span, @this_week)
+  StageFacts { weeks: span, status, is_mine: held?.artist_id == @user.id }
+}
+
+fn Viewer.stage_card(self, db: State, id: Str, plant: Plant, stage: Stage) -> StageCard {
+  facts = @stage_facts(db, id, plant, stage)
+  StageCard {
+    stage,
+    weeks: facts.weeks,
+    status: facts.status,
+    fit: matching.fit(facts, @visits, @this_week),
+    held: access.claim_on(db, @user, id, stage).map(held => Held {
+      holding: Holding(id, stage, held),
+      artist: account.name_of(db, held.artist_id),
+      is_mine: facts.is_mine,
+      allowed: ClaimAction.all.filter(action => access.may(action, @user, plant, held)),
+    }),
+    could_draw: if facts.status is :open | :at_risk {
+      @others_who_see(db, facts.weeks)
+    } else {
+      []
+    },
+  }
+}
+
+fn Viewer.others_who_see(self, db: State, span: Span) -> List<Text> {
+  artists = @other_artists.filter(id => access.can_see(db, id, span, @this_week))
+  artists.map(id => account.name_of(db, id)).sorted()
 }

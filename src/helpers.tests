@@ -1,10 +1,14 @@
 // What the scenes share. A scene starts on Monday, March 1, 2027, which is week 0 here.
+import calls { ExportCall, Seen }
 import test_tabs { BrowserTab }
 import server/scenarios { TestClient }
 import ../share/description { Details }
-import ../share/season { Season }
+import ../share/matching { Status }
+import ../share/season { Season, Stage }
 import ../share/weeks { Span, Week }
 import ./account { joined }
+import ./claims { Holding }
+import ./garden
 import ./people { invited }
 import ./plants { Offer }
 import ./visits
@@ -29,6 +33,24 @@ pub fn illustrator(name: Str, stays: [Span]) -> TestClient {
   artist = joined(name)
   for stay in stays { artist.send(Server.visits.add(stay)) }
   artist
+}
+
+// Offers a plant that has the usual season, and returns its id.
+pub fn offer_rose(owner: TestClient) -> Text {
+  owner.send(Server.plants.offer(offer_of("Rosa canina")))
+}
+
+pub fn claiming(plant_id: Str, stages: [Stage], seen: Season? = none) -> ExportCall<()> {
+  Server.claims.make(plant_id, stages, Seen.of(seen else usual_season()))
+}
+
+pub fn statuses(viewer: TestClient, plant_id: Str) -> List<Status> {
+  viewer.send(Server.garden.one(plant_id)).stages.map(stage => stage.status)
+}
+
+pub fn holding(viewer: TestClient, plant_id: Str, stage: Stage) -> Seen<Holding> {
+  card = viewer.send(Server.garden.one(plant_id))
+  Seen.of(card.stages[Int(stage)].held?.holding else panic("it isn't claimed"))
 }
 
 pub fn pick_weeks(tab: BrowserTab, subject: Str, picked: Span) {

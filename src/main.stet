@@ -18,7 +18,7 @@ import ./routes
 import ./state { database }
 
 // Only these functions can look inside a private row. This doesn't cover what they return.
-claim never uses private_rows.read_as except [access.visits_of]
+claim never uses private_rows.read_as except [access.visits_of, access.can_see, access.status]
 
 fn main() {
   system.private_file_modes()  // so that this machine's other users can't read what it saves

@@ -38,5 +38,9 @@ export mutation describe(user: User, edit db: State, id: Text, details: Edit<Det
 
 export mutation withdraw(user: User, edit db: State, id: Text, seen: Seen<Details>) {
   seen.check_unchanged(access.plant_to_look_after(db, user, id).details)
+  if db.claims.count_under(id) > 0 {
+    fail calls.invalid("A plant can't be withdrawn while any of its stages is claimed or drawn.")
+  }
+
   db.plants.remove(id)
 }

@@ -5,8 +5,8 @@ import server/private_rows { Private }
 import server/saved_state
 import server/store
 import ../share/description { Details }
-import ../share/season { Season }
-import ../share/weeks { Span }
+import ../share/season { Season, Stage }
+import ../share/weeks { Span, Week }
 import ./roles { Role }
 import ./rules
 
@@ -15,6 +15,14 @@ pub type UserName = Text
   where not it.is_blank() and it.char_count() <= 100, "Enter a name of up to 100 characters."
 
 pub data Plant { gardener_id: Text, details: Details, season: Season }
+
+// An artist's hold on one stage of one plant. It stays when the stage has been drawn.
+pub data Claim { artist_id: Text, drawn_in: Week? = none }
+
+pub fn Claim.is_drawn(self) -> Bool { @drawn_in is not none }
+
+// A stage has only one key, so there's nowhere to put a second artist.
+pub fn claim_key(plant_id: Str, stage: Stage) -> (Text, Text) { (plant_id, stage.name) }
 
 pub data Visit { id: Text, weeks: Span }
 
@@ -25,6 +33,7 @@ pub type State {
   // By user id. Show these to others, and not email addresses.
   pub names: store.Table<Text, UserName> = store.Table(),
   pub plants: store.Table<Text, Plant> = store.Table(),                    // by id
+  pub claims: store.Table<(Text, Text), Claim> = store.Table(),            // by claim_key
   pub itineraries: store.Table<Text, Private<Itinerary>> = store.Table(),  // by user id
 }
 
@@ -52,7 +61,7 @@ pub State is saved_state.Stored {
   // nothing is saved. `stet prove` shows that no mutation can break one that's `proved`.
   fn rules(before: State, after: State, edit tx: saved_state.Tx) {
     // A new table won't compile until it's listed here, as a reminder to give it a rule.
-    State { names: _, plants: _, itineraries: _ } = after
+    State { names: _, plants: _, claims: _, itineraries: _ } = after
 
     tx.guard_rule("only staff can set someone else's name", rules.names_are_own(before, after, tx))
 

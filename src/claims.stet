@@ -1,0 +1,76 @@
+// Claiming a plant's stages, and releasing them.
+import calls { Seen }
+import server/backend { Tx, User }
+import ../share/season { Season, Stage }
+import ../share/weeks { Span, Week }
+import ./access
+import ./account
+import ./state { Claim, State, claim_key }
+
+// A claim as someone saw it when they chose to act on it.
+pub data Holding { plant_id: Text, stage: Stage, artist_id: Text, drawn_in: Week? }
+
+pub fn Holding.new(plant_id: Str, stage: Stage, held: Claim) -> Holding {
+  Holding { plant_id, stage, artist_id: held.artist_id, drawn_in: held.drawn_in }
+}
+
+// Claims all of `stages`, or else none of them. `seen` has the dates that the artist was shown.
+export mutation make(
+  user: User,
+  edit db: State,
+  edit tx: Tx,
+  plant_id: Text,
+  stages: List<Stage>,
+  seen: Seen<Season>,
+) {
+  access.check_is_illustrator(user)
+  expected = access.plant(db, user, plant_id).season
+  seen.check_unchanged(
+    expected,
+    "This plant's dates have been revised. Check them, and claim again.",
+  )
+  for stage in stages {
+    check_may_claim(db, user, plant_id, stage, expected.weeks(stage), weeks.at(tx.now))
+    db.claims.insert(claim_key(plant_id, stage), Claim { artist_id: user.id })
+  }
+}
+
+fn check_may_claim(
+  db: State,
+  user: User,
+  plant_id: Str,
+  stage: Stage,
+  span: Span,
+  this_week: Week,
+) {
+  // State's rules would all hold if every claim were refused, so this says exactly when one isn't.
+  claim succeeds
+    == (db.claims.row(claim_key(plant_id, stage)) is none
+      and access.can_see(db, user.id, span, this_week))
+
+  if access.claim_on(db, user, plant_id, stage) is some(held) {
+    if held.artist_id == user.id { fail calls.invalid("You already have the {stage.name}.") }
+    fail calls.invalid(
+      "{account.name_of(db, held.artist_id)} has already claimed the {stage.name}."
+    )
+  }
+
+  if span.last < this_week {
+    fail calls.invalid("The weeks for the {stage.name} have passed.")
+  }
+
+  if not access.can_see(db, user.id, span, this_week) {
+    fail calls.invalid("You won't be visiting while it's in {stage.name}, {span.dates()}.")
+  }
+}
+
+export mutation release(user: User, edit db: State, seen: Seen<Holding>) {
+  Holding { plant_id, stage, .. } = seen.value
+  held = access.claim_to(:release, db, user, plant_id, stage)
+  seen.check_unchanged(Holding(plant_id, stage, held))
+  if held.is_drawn() {
+    fail calls.invalid("The {stage.name} has been drawn, so it can't be released.")
+  }
+
+  db.claims.remove(claim_key(plant_id, stage))
+}

@@ -1,0 +1,98 @@
+import tasks
+import server/scenarios { wait }
+import ./account { signed_in }
+import ./garden
+import ./helpers { claiming, gardener, holding, illustrator, offer_of, offer_rose, span, statuses }
+import ./main { play }
+import ./plants
+
+with scenarios
+
+test "a claim for several stages gets all of them or none" {
+  play(() => {
+    rose = offer_rose(gardener("gus"))
+    (ann, bo) = (illustrator("ann", [span(1, 4)]), illustrator("bo", [span(5, 6)]))
+    expect ann.send(claiming(rose, [:bud, :fruit])) fails e
+      and e.message == "You won't be visiting while it's in fruit, 19 Jul – 15 Aug 2027."
+
+    bo.send(claiming(rose, [:flower]))
+    expect ann.send(claiming(rose, [:bud, :flower])) fails e
+      and e.message == "bo has already claimed the flower."
+    expect statuses(ann, rose) == [:open, :claimed, :open]
+  })
+}
+
+test "a stage can't be claimed by a gardener, or once its weeks have passed" {
+  play(() => {
+    gus = gardener("gus")
+    (rose, _) = (offer_rose(gus), illustrator("ann", [span(1, 4)]))
+    expect gus.send(claiming(rose, [:bud])) fails e and e.kind is :forbidden
+    wait(24h * 14)
+    expect signed_in("ann").send(claiming(rose, [:bud])) fails e
+      and e.message == "The weeks for the bud have passed."
+  })
+}
+
+test "four artists race for one stage, and exactly one gets it" {
+  play(() => {
+    rose = offer_rose(gardener("gus"))
+    artists = ["ann", "bo", "cy", "di"].map(name => illustrator(name, [span(1, 4)]))
+    simulate(only: [], () => {
+      replies = tasks.map_index(artists.size, i => artists[i].post_call(claiming(rose, [:bud])))
+      expect replies.count(reply => reply.status() == 200) == 1
+      expect replies.count(reply => reply.contains("has already claimed the bud")) == 3
+    })
+  })
+}
+
+test "a claim is saved once, even if the server crashes or its disk fails" {
+  play(() => {
+    (rose, ann) = (offer_rose(gardener("gus")), illustrator("ann", [span(1, 4)]))
+    same_call = ann.with_header("idempotency-key", "first-claim")
+    _ = simulate(() => same_call.post_call(claiming(rose, [:bud, :flower])))
+    same_call.send(claiming(rose, [:bud, :flower]))
+    expect statuses(ann, rose) == [:claimed, :claimed, :open]
+  })
+}
+
+test "only its artist, the plant's gardener or a coordinator can release a claim" {
+  play(() => {
+    (gus, ann) = (gardener("gus"), illustrator("ann", [span(1, 4)]))
+    rose = offer_rose(gus)
+    ann.send(claiming(rose, [:bud]))
+    releasing = Server.claims.release(holding(ann, rose, :bud))
+    for other in [illustrator("bo", []), gardener("hal")] {
+      expect other.send(Server.garden.one(rose)).stages[0].held?.allowed.is_empty() == true
+      expect other.send(releasing) fails e and e.kind is :forbidden
+    }
+
+    for allowed in [copy ann, gus, signed_in("admin")] {
+      allowed.send(releasing)
+      expect statuses(ann, rose) == [:open, :open, :open]
+      ann.send(claiming(rose, [:bud]))
+    }
+  })
+}
+
+test "a gardener whose screen is behind doesn't release the next artist's claim" {
+  play(() => {
+    (gus, ann, bo) =
+      (gardener("gus"), illustrator("ann", [span(1, 4)]), illustrator("bo", [span(0, 0)]))
+    rose = offer_rose(gus)
+    ann.send(claiming(rose, [:bud]))
+    releasing = Server.claims.release(holding(gus, rose, :bud))
+    ann.send(releasing)
+    bo.send(claiming(rose, [:bud]))
+    expect gus.send(releasing) fails e and e.code == "changed_elsewhere"
+  })
+}
+
+test "a plant can't be withdrawn from under an artist" {
+  play(() => {
+    gus = gardener("gus")
+    rose = offer_rose(gus)
+    illustrator("ann", [span(1, 4)]).send(claiming(rose, [:bud]))
+    expect gus.send(Server.plants.withdraw(rose, Seen.of(offer_of("Rosa canina").details))) fails e
+      and e.message == "A plant can't be withdrawn while any of its stages is claimed or drawn."
+  })
+}
