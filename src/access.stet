@@ -48,12 +48,16 @@ pub fn claim_on(db: State, _user: User, plant_id: Str, stage: Stage) -> Claim? {
 
 pub table ClaimAction | refusal: Str {
   release             | "Only its artist, the plant's gardener or a coordinator can release a claim."
+  draw                | "Only the artist who claimed a stage can record its drawing."
+  take_back           | "Only its artist or a coordinator can take back a drawing."
 }
 
 pub fn may(action: ClaimAction, user: User, saved: Plant, held: Claim) -> Bool {
   if held.artist_id == user.id { return true }
   match action {
     :release => looks_after(user, saved)
+    :draw => false
+    :take_back => is_coordinator(user)
   }
 }
 

@@ -2,10 +2,11 @@ import server/access_test { Customer }
 import server/scenarios { anonymous }
 import server/two_worlds
 import ./account { joined, signed_in }
-import ./helpers { claiming, offer_rose, span }
+import ./helpers { claiming, offer_rose, span, week }
 import ./main { play }
 import ./people { invited }
 import ./visits
+import ./drawings
 
 // This fails if a user can see or change what's another's, or use what's only for staff. It finds
 // each export by itself, and what the app is meant to share is listed here.
@@ -50,7 +51,9 @@ fn set_up_users(name: Str) -> Customer {
   ((gardener, _), (leaver, leaver_id)) =
     (invited("gardener-{name}", :gardener), invited("left-{name}", :gardener))
   user.send(Server.visits.add(span(0, 4)))
-  user.send(claiming(offer_rose(gardener), [:bud, :flower]))
+  rose = offer_rose(gardener)
+  user.send(claiming(rose, [:bud, :flower]))
+  user.send(Server.drawings.record(rose, :bud, week(0)))
   Customer {
     people: [user],
     staff: [copy admin, copy gardener],  // They may see every user's data.

@@ -4,6 +4,7 @@ import server/http
 import ./account
 import ./account_mail
 import ./claims
+import ./drawings
 import ./garden
 import ./people
 import ./plants
@@ -22,6 +23,7 @@ pub fn config() -> http.Config {
 pub fn add(edit router: backend.Router) {
   account.add_routes(edit router)
   claims.add_routes(edit router)
+  drawings.add_routes(edit router)
   garden.add_routes(edit router)
   people.add_routes(edit router)
   plants.add_routes(edit router)

@@ -1,0 +1,37 @@
+// Recording that a claimed stage has been drawn.
+import calls { Seen }
+import server/backend { Tx, User }
+import ../share/season { Stage }
+import ../share/weeks { Week }
+import ./access
+import ./claims { Holding }
+import ./state { Claim, State, claim_key }
+
+// The week needn't be one of the expected ones. If it had to be, a revision that came between the
+// drawing and this call would keep a finished drawing from being recorded.
+export mutation record(
+  user: User,
+  edit db: State,
+  edit tx: Tx,
+  plant_id: Text,
+  stage: Stage,
+  week: Week,
+) {
+  held = access.claim_to(:draw, db, user, plant_id, stage)
+  if held.is_drawn() { fail calls.invalid("You've already recorded that drawing.") }
+  if week > weeks.at(tx.now) { fail calls.invalid("That week hasn't begun yet.") }
+  if not access.can_see(db, user.id, weeks.single(week), week) {
+    fail calls.invalid("Each stage is drawn from life, and you weren't visiting that week.")
+  }
+
+  db.claims.put(claim_key(plant_id, stage), Claim { ..held, drawn_in: week })
+}
+
+// For a drawing that was recorded by mistake. Its artist keeps the claim.
+export mutation take_back(user: User, edit db: State, seen: Seen<Holding>) {
+  Holding { plant_id, stage, .. } = seen.value
+  held = access.claim_to(:take_back, db, user, plant_id, stage)
+  seen.check_unchanged(Holding(plant_id, stage, held))
+  if not held.is_drawn() { fail calls.invalid("The {stage.name} hasn't been drawn.") }
+  db.claims.put(claim_key(plant_id, stage), Claim { artist_id: held.artist_id })
+}
