@@ -14,7 +14,7 @@ The brief doesn't settle these. Each says what the app does for now.
 4. If the dates of a stage that I've yet to draw are revised, or someone else releases my stage, I get a notice.
 5. Only I can claim a stage for myself, and only one that I can still see on a visit.
 6. Only I can record my drawing, and only for a week that has begun and in which I was visiting.
-7. Only I, the plant's gardener or a coordinator can release my claim. Once it's drawn, only I or a coordinator can.
+7. Only I, the plant's gardener or a coordinator can release my claim. Once it's drawn nobody can, unless I or a coordinator first take the drawing back.
 8. A plant can't be withdrawn while any of its stages is claimed or drawn.
 9. Only gardeners and coordinators offer plants and revise dates. Only a plant's own gardener or a coordinator can describe it differently or withdraw it.
 10. Only I can enter or change my visits. Staff can only clear them, which happens when my account is disabled or given another role.

@@ -1,12 +1,15 @@
+import calls { Seen }
 import server/access_test { Customer }
-import server/scenarios { anonymous }
+import server/scenarios { TestClient, anonymous }
 import server/two_worlds
 import ./account { joined, signed_in }
-import ./helpers { claiming, offer_rose, span, week }
+import ./helpers { claiming, holding, offer_of, offer_rose, span, week }
 import ./main { play }
 import ./people { invited }
 import ./visits
 import ./drawings
+import ./plants
+import ./claims
 
 // This fails if a user can see or change what's another's, or use what's only for staff. It finds
 // each export by itself, and what the app is meant to share is listed here.
@@ -50,10 +53,7 @@ fn set_up_users(name: Str) -> Customer {
   expect signed_out.post("/_calls/sign_out", "").status() == 204
   ((gardener, _), (leaver, leaver_id)) =
     (invited("gardener-{name}", :gardener), invited("left-{name}", :gardener))
-  user.send(Server.visits.add(span(0, 4)))
-  rose = offer_rose(gardener)
-  user.send(claiming(rose, [:bud, :flower]))
-  user.send(Server.drawings.record(rose, :bud, week(0)))
+  use_each_export(user, gardener)
   Customer {
     people: [user],
     staff: [copy admin, copy gardener],  // They may see every user's data.
@@ -61,4 +61,18 @@ fn set_up_users(name: Str) -> Customer {
     refused: [(signed_out, "/_calls/account/me"), (gardener, only_for_coordinators)],
     leavers: [(leaver, admin.new_call(Server.people.set_disabled(leaver_id, true)))],
   }
+}
+
+// The test repeats these calls as other people, since it can't guess arguments that would work.
+fn use_each_export(artist: TestClient, gardener: TestClient) {
+  details = offer_of("Rosa canina").details
+  gardener.send(Server.plants.withdraw(offer_rose(gardener), Seen.of(details)))
+
+  rose = offer_rose(gardener)
+  artist.send(Server.visits.add(span(0, 20)))
+  artist.send(claiming(rose, [:bud, :flower, :fruit]))
+  artist.send(Server.claims.release(holding(artist, rose, :fruit)))
+  artist.send(Server.drawings.record(rose, :flower, week(0)))
+  artist.send(Server.drawings.take_back(holding(artist, rose, :flower)))
+  artist.send(Server.drawings.record(rose, :bud, week(0)))
 }

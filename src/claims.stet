@@ -29,7 +29,8 @@ export mutation make(
     expected,
     "This plant's dates have been revised. Check them, and claim again.",
   )
-  for stage in stages {
+  for stage in Stage.all {
+    if not stages.has(stage) { continue }
     check_may_claim(db, user, plant_id, stage, expected.weeks(stage), weeks.at(tx.now))
     db.claims.insert(claim_key(plant_id, stage), Claim { artist_id: user.id })
   }

@@ -1,6 +1,9 @@
 // What each of State's rules means. Each function compares the State before a change with the State
 // after it, and says whether the change kept the rule.
 import server/saved_state { Tx }
+import ../share/season { Stage }
+import ../share/weeks
+import ./access
 import ./roles { Role }
 import ./state { State }
 
@@ -25,6 +28,69 @@ pub fn plants_keep_gardeners(before: State, after: State, tx: Tx) -> Bool {
     now = new_plant else return is_in_charge
     now.gardener_id == was.gardener_id and (now.details == was.details or is_in_charge)
   })
+}
+
+// ## Claims and drawings
+
+pub fn stages_keep_artists(before: State, after: State) -> Bool {
+  after.claims.all_changes(before.claims, (_, was, now) => {
+    was is none or now is none or was?.artist_id == now?.artist_id
+  })
+}
+
+// A change that revises any dates can't touch any claim, and a drawing is part of its claim.
+pub fn revisions_spare_claims(before: State, after: State) -> Bool {
+  keeps_dates = after.plants.all_changes(before.plants, (_, was, now) => {
+    was is none or now is none or was?.season == now?.season
+  })
+
+  keeps_dates or after.claims.all_changes(before.claims, (_, _, _) => false)
+}
+
+pub fn claims_are_within_reach(before: State, after: State, tx: Tx) -> Bool {
+  after.claims.all_changes(before.claims, (key, was, now) => {
+    if was is not none { return true }
+    plant = before.plants.get(key.0) else return false
+    now?.artist_id == tx.user_id and Stage.all.any(stage => {
+      stage.name == key.1
+        and access.can_see(before, tx.user_id, plant.season.weeks(stage), weeks.at(tx.now))
+    })
+  })
+}
+
+pub fn drawings_are_from_life(before: State, after: State, tx: Tx) -> Bool {
+  after.claims.all_changes(before.claims, (_, was, now) => {
+    week = now?.drawn_in else return true
+    if was?.drawn_in == week { return true }
+    now?.artist_id == tx.user_id
+      and week <= weeks.at(tx.now)
+      and access.can_see(before, tx.user_id, weeks.single(week), week)
+  })
+}
+
+pub fn drawings_last(before: State, after: State, tx: Tx) -> Bool {
+  after.claims.all_changes(before.claims, (_, was, now) => {
+    held = was else return true
+    if not held.is_drawn() { return true }
+    now is not none and (held.artist_id == tx.user_id or is_coordinator(tx))
+  })
+}
+
+pub fn releases_are_allowed(before: State, after: State, tx: Tx) -> Bool {
+  after.claims.all_changes(before.claims, (key, was, now) => {
+    now is not none
+      or was?.artist_id == tx.user_id
+      or before.plants.get(key.0)?.gardener_id == tx.user_id
+      or is_coordinator(tx)
+  })
+}
+
+pub fn claims_have_plants(before: State, after: State) -> Bool {
+  after.claims.all_changes(before.claims, (key, _, now) => now is none or after.plants.has(key.0))
+    and after.plants.all_changes(
+      before.plants,
+      (id, _, now) => now is not none or after.claims.count_under(id) == 0,
+    )
 }
 
 // ## Visits

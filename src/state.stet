@@ -75,8 +75,51 @@ pub State is saved_state.Stored {
     )
     proved require kept_gardeners
 
+    kept_artists = tx.keeps_rule(
+      "a stage that has an artist is never given to another",
+      rules.stages_keep_artists(before, after),
+    )
+    proved require kept_artists
+
+    kept_revisions = tx.keeps_rule(
+      "revised dates leave every claim and drawing as it was",
+      rules.revisions_spare_claims(before, after),
+    )
+    proved require kept_revisions
+
+    kept_reach = tx.keeps_rule(
+      "artists claim only for themselves, and only what they can see",
+      rules.claims_are_within_reach(before, after, tx),
+    )
+    proved require kept_reach
+
+    kept_from_life = tx.keeps_rule(
+      "a drawing is recorded by its artist, for a week that they were here",
+      rules.drawings_are_from_life(before, after, tx),
+    )
+    proved require kept_from_life
+
+    kept_drawings = tx.keeps_rule(
+      "only its artist or a coordinator takes back a drawing",
+      rules.drawings_last(before, after, tx),
+    )
+    proved require kept_drawings
+
+    kept_releases = tx.keeps_rule(
+      "only its artist, its gardener or a coordinator releases a claim",
+      rules.releases_are_allowed(before, after, tx),
+    )
+    proved require kept_releases
+
     kept_visits =
       tx.keeps_rule("only an artist enters their visits", rules.visits_are_own(before, after, tx))
     proved require kept_visits
+  }
+
+  // A new release also tests this on the rows that it starts with.
+  fn invariants(before: State, after: State, edit checks: saved_state.Checks) {
+    kept_plants =
+      checks.keeps_rule("every claim's plant exists", rules.claims_have_plants(before, after))
+    proved require kept_plants
   }
 }

@@ -1,6 +1,6 @@
 // These tests break each rule in `State.rules` on purpose. The mutations never do, so nothing else
 // would notice if a rule were weakened or removed.
-import ./helpers { span, usual_season }
+import ./helpers { span, usual_season, week }
 
 // Gus and Hal are gardeners, Cora is a coordinator, and the rest are illustrators.
 table role_of(user_id: Str) -> Role {
@@ -18,21 +18,35 @@ fn rose() -> Plant {
 }
 
 fn itinerary_of(owner: Str) -> Private<Itinerary> {
-  Private(owner, Itinerary { visits: [Visit { id: "1", weeks: span(-2, 4) }] })
+  Private(owner, Itinerary { visits: [Visit { id: "1", weeks: span(-2, 20) }] })
 }
 
+// It's week 0. Ann is here from week -2 to week 20, has drawn the rose's bud, and has its flower.
 fn sample_state() -> State {
   var sample = State {}
   sample.plants.insert("rose", rose())
   sample.itineraries.insert("ann", itinerary_of("ann"))
+  put_claim(edit sample, :bud, "ann", week(0))
+  put_claim(edit sample, :flower, "ann")
   sample
+}
+
+fn put_claim(edit db: State, stage: Stage, artist_id: Str, drawn_in: Week? = none) {
+  db.claims.put(claim_key("rose", stage), Claim { artist_id, drawn_in })
+}
+
+fn remove_claim(edit db: State, stage: Stage) { db.claims.remove(claim_key("rose", stage)) }
+
+fn delay_fruit(edit db: State) {
+  _ = db.plants.update("rose", plant => { plant.season.fruit = span(30, 31) })
 }
 
 // Returns the rule that `user_id` would break by making this edit, or "" if it's allowed.
 fn broken_by(user_id: Str, make_edit: fn(edit State)) -> Text {
   before = sample_state()
   var after = copy before
-  var tx = saved_state.fake_tx(user_id, Moment.epoch(), role_of(user_id).rank())
+  var tx =
+    saved_state.fake_tx(user_id, weeks.monday(week(0)).start_of_day(), role_of(user_id).rank())
   make_edit(edit after)
   saved_state.run_rules(before, after, edit tx)
   if tx.broken_rule is some(rule) { "{rule.text()}" } else { "" }
@@ -59,6 +73,55 @@ test "only a plant's gardener or a coordinator describes or withdraws it" {
 
   taken_over = Plant { ..rose(), gardener_id: "hal" }
   expect broken_by("hal", db => db.plants.put("rose", taken_over)).contains("plant's gardener")
+}
+
+test "a stage that has an artist is never given to another" {
+  expect broken_by(each("ann", "bo", "cora"), db => put_claim(edit db, :flower, "bo"))
+    .contains("given to another")
+}
+
+test "revised dates leave every claim and drawing as it was" {
+  expect broken_by("hal", db => delay_fruit(edit db)) == ""
+  removing = broken_by("cora", db => {
+    delay_fruit(edit db)
+    remove_claim(edit db, :flower)
+  })
+
+  undoing = broken_by("cora", db => {
+    delay_fruit(edit db)
+    put_claim(edit db, :bud, "ann")
+  })
+
+  expect removing.contains("revised dates leave") and undoing.contains("revised dates leave")
+}
+
+test "artists claim only for themselves, and only what they can see" {
+  expect broken_by("ann", db => put_claim(edit db, :fruit, "ann")) == ""
+  expect broken_by(each("ann", "bo"), db => put_claim(edit db, :fruit, "bo"))
+    .contains("artists claim only")
+}
+
+test "a drawing is recorded by its artist, for a week that they were here" {
+  expect broken_by("ann", db => put_claim(edit db, :flower, "ann", week(each(-2, 0)))) == ""
+  expect broken_by("ann", db => put_claim(edit db, :flower, "ann", week(each(-3, 1))))
+    .contains("recorded by")
+  expect broken_by("cora", db => put_claim(edit db, :flower, "ann", week(0)))
+    .contains("recorded by")
+}
+
+test "only its artist or a coordinator takes back a drawing" {
+  expect broken_by("ann", db => put_claim(edit db, :bud, "ann")) == ""
+  expect broken_by(each("bo", "gus"), db => put_claim(edit db, :bud, "ann")).contains("takes back")
+  expect broken_by(each("ann", "cora"), db => remove_claim(edit db, :bud)).contains("takes back")
+}
+
+test "only its artist, its gardener or a coordinator releases a claim" {
+  expect broken_by("ann", db => remove_claim(edit db, :flower)) == ""
+  expect broken_by(each("bo", "hal"), db => remove_claim(edit db, :flower)).contains("releases")
+}
+
+test "every claim's plant exists" {
+  expect broken_by("gus", db => db.plants.remove("rose")).contains("plant exists")
 }
 
 test "only an artist enters their visits, though staff can clear them" {

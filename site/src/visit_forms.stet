@@ -1,11 +1,11 @@
 // Adding a visit, and changing one.
 import editing { Draft }
-import ../../share/weeks { Week }
+import ../../share/weeks { Span, Week }
 import ../../src/visits { Visit }
 import ./week_fields { WeekFields }
 
 pub view NewVisitForm(this_week: Week) {
-  var draft = Draft.of(weeks.single(this_week))
+  var draft = Draft<Span>.blank().preset((edit new) => new.set(weeks.single(this_week)))
 
   <form
     class="card"
