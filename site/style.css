@@ -1,4 +1,5 @@
 @import "stet/look";
+@import "./styles/plate.css";
 @import "./styles/timeline.css";
 
 /* Leaf green on warm paper, with the serif of an old flora for headings and botanical names. */
@@ -6,6 +7,7 @@
 
 :root {
   --font-heading: "Iowan Old Style", "Palatino Linotype", Palatino, Charter, Georgia, "Liberation Serif", serif;
+  --paper: light-dark(#f8f3e6, #e4ddca);
   --visit: light-dark(#3f7fb5, #74aede);
 }
 
@@ -14,6 +16,7 @@
 a.latin { font-size: 1.15rem; color: var(--foreground); text-decoration: none }
 a.latin:hover { text-decoration: underline }
 .prose { white-space: pre-line; overflow-wrap: anywhere }
+.badge.claimed { color: light-dark(#24567f, #a9d0f0); background: color-mix(in srgb, var(--visit) 18%, transparent) }
 .short-form { max-width: 30rem }
 .week-fields { display: grid; grid-template-columns: repeat(auto-fit, minmax(10rem, 1fr)); gap: 0.75rem }
 .visits form { flex: 1 }

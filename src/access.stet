@@ -84,6 +84,10 @@ fn saved_visits(db: State, artist_id: Str) -> List<Visit> {
   stored.read(private_rows.read_as(artist_id))?.visits else []
 }
 
+pub fn own_weeks(db: State, user: User) -> List<Span> {
+  visits_of(db, user, user.id).map(visit => visit.weeks)
+}
+
 pub fn own_visit(db: State, user: User, id: Str) -> Visit {
   visits_of(db, user, user.id).first_where(visit => visit.id == id)
     else fail calls.not_found("That visit has been removed.")

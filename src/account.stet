@@ -2,7 +2,8 @@
 import calls
 import server/backend { Now, Password, Session, User }
 import ../share/joining { anyone_may_join }
-import ../share/weeks { Week }
+import ../share/weeks { Span, Week }
+import ./access
 import ./account_mail
 import ./roles { Role }
 import ./state { database, State }
@@ -11,10 +12,15 @@ pub type UserName = state.UserName
 
 pub fn name_of(db: State, user_id: Str) -> Text { db.names.get(user_id) else "" }
 
-pub data Me { name: Text, role: Role, this_week: Week }
+pub data Me { name: Text, role: Role, this_week: Week, visits: List<Span> }
 
 export query me(user: User, now: Now, db: State) -> Me {
-  Me { name: name_of(db, user.id), role: roles.with_rank(user.role), this_week: weeks.at(now) }
+  Me {
+    name: name_of(db, user.id),
+    role: roles.with_rank(user.role),
+    this_week: weeks.at(now),
+    visits: access.own_weeks(db, user),
+  }
 }
 
 // The page calls this twice: the first call mails a code, and the second brings it. Without that, a

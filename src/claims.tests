@@ -1,5 +1,6 @@
 import tasks
-import server/scenarios { wait }
+import test_tabs { css }
+import server/scenarios { becomes_true, wait }
 import ./account { signed_in }
 import ./garden
 import ./helpers { claiming, gardener, holding, illustrator, offer_of, offer_rose, span, statuses }
@@ -94,5 +95,42 @@ test "a plant can't be withdrawn from under an artist" {
     illustrator("ann", [span(1, 4)]).send(claiming(rose, [:bud]))
     expect gus.send(Server.plants.withdraw(rose, Seen.of(offer_of("Rosa canina").details))) fails e
       and e.message == "A plant can't be withdrawn while any of its stages is claimed or drawn."
+  })
+}
+
+// ## Through the page
+
+test "a plate says what an artist could draw, and lets them claim and release it" with test_tabs {
+  play(() => {
+    (rose, _) = (offer_rose(gardener("gus")), illustrator("bo", [span(23, 30)]))
+    tab = illustrator("ann", [span(1, 3)]).open_tab("/plants/{rose}")
+    expect tab.texts(css(".standing")) == [
+      "You could draw it 8–14 Mar 2027.",
+      "You'd miss the flower by just 1 week. Nobody else can see it.",
+      "You'd miss the fruit. bo could draw it.",
+    ]
+    expect tab.texts(css(".panel button")) == ["Claim bud"]
+
+    tab.click(css(".panel button"))
+    expect tab.texts(css(".panel .badge")) == ["Claimed", "Open", "Open"]
+    expect tab.is_visible("Yours to draw, 8–14 Mar 2027.")
+    expect tab.texts(css(".caption")) == ["Bud · you", "Flower", "Fruit"]
+
+    tab.click("Release bud")
+    tab.click("Release claim")
+    expect tab.texts(css(".panel .badge")) == ["Open", "Open", "Open"]
+  })
+}
+
+test "of two artists who both see a stage as open, the second is told who has it" with test_tabs {
+  play(() => {
+    address = "/plants/{offer_rose(gardener("gus"))}"
+    ann = illustrator("ann", [span(0, 0)]).open_tab(address)
+    bo = illustrator("bo", [span(1, 1)]).open_tab(address)
+    bo.set_network(:late_request(2s))
+    bo.click(css(".panel button"))
+    ann.click(css(".panel button"))
+    expect becomes_true(5s, () => bo.is_visible("ann has already claimed the bud."))
+    expect bo.is_visible("ann will draw it.") and bo.count(css(".panel button")) == 0
   })
 }

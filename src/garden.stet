@@ -47,7 +47,7 @@ fn Viewer.new(db: State, user: User, this_week: Week) -> Viewer {
   Viewer {
     user,
     this_week,
-    visits: access.visits_of(db, user, user.id).map(visit => visit.weeks),
+    visits: access.own_weeks(db, user),
     other_artists: access.coming_artists(db, this_week).filter(id => id != user.id),
   }
 }

@@ -4,14 +4,15 @@ import icons { Icon }
 import router
 import widgets/dialog
 import widgets/menus
-import ../../share/season { Stage }
 import ../../src/account
 import ../../src/garden { PlantCard }
 import ../../src/plants
 import ./plant_forms { DetailsEditor }
 import ./scale
 import ./shell { Shell }
-import ./timeline { Bar, Timeline, Track }
+import ./stage_bars { Legend, SeasonTrack }
+import ./stage_panel { StagePanel }
+import ./timeline { Timeline }
 
 view PlantScreen(id: Text) at "/plants/{id}" in Shell {
   live me = await Server.account.me()
@@ -26,13 +27,17 @@ view PlantScreen(id: Text) at "/plants/{id}" in Shell {
     </hgroup>
     if @plant.may_look_after { <PlantMenu plant={@plant}/> }
   </header>
-  <Timeline scale={@year}>
-    <Track scale={@year}>
-      for stage in Stage.all {
-        <Bar class="stay" scale={@year} span={@plant.season.weeks(stage)}>{stage.label}</Bar>
-      }
-    </Track>
-  </Timeline>
+  <div class="plate">
+    for card in @plant.stages {
+      <StagePanel plant={@plant} card={card} visits={@me.visits} this_week={@me.this_week}/>
+    }
+  </div>
+  <div>
+    <Timeline scale={@year}>
+      <SeasonTrack plant={@plant} scale={@year} visits={@me.visits}/>
+    </Timeline>
+    <Legend has_visits={not @me.visits.is_empty()}/>
+  </div>
   <div class="columns">
     if not @plant.details.advice.is_blank() {
       <section><h2>"From the gardener"</h2><p class="prose">{@plant.details.advice}</p></section>

@@ -12,8 +12,7 @@ import ./visit_forms { NewVisitForm, VisitEditor }
 view VisitsScreen() at "/visits" in Shell {
   live me = await Server.account.me()
   live my_visits = await Server.visits.mine()
-  live spans = @my_visits.map(visit => visit.weeks)
-  live year = scale.fitting(@spans, @me.this_week)
+  live year = scale.fitting(@me.visits, @me.this_week)
 
   <title>"My visits"</title>
   <hgroup>

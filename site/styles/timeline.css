@@ -24,7 +24,21 @@
   font-size: 0.75rem; white-space: nowrap; color: var(--muted-foreground);
 }
 .caption-before > .caption { left: auto; right: 100% }
+
 .stay { --ink: var(--visit) }
+.stage-bud { --ink: light-dark(#5c8a45, #8fbf76) }
+.stage-flower { --ink: light-dark(#a85a9c, #d995cd) }
+.stage-fruit { --ink: light-dark(#bd8420, #e0ad55) }
+.is-open { --fill: color-mix(in srgb, var(--ink) 12%, var(--background)) }
+.is-passed { --ink: var(--muted-foreground); --fill: transparent }
+.is-at_risk { --ink: var(--destructive); --fill: repeating-linear-gradient(-45deg, var(--ink) 0 2px, var(--background) 2px 5px) }
+.is-at_risk .caption { color: var(--destructive); font-weight: 600 }
+
+.legend { --ink: var(--muted-foreground); display: flex; flex-wrap: wrap; gap: 0.4rem 1.25rem; padding: 0; font-size: 0.75rem; color: var(--muted-foreground) }
+.legend li { display: flex; align-items: center; gap: 0.4rem }
+.legend span { height: 0.8rem }
+.swatch { width: 1.5rem }
+.swatch.visit-band { --fill: color-mix(in srgb, var(--visit) 22%, transparent); border: 0; border-radius: 0 }
 
 @media (max-width: 48rem) {
   .timeline.labeled { grid-template-columns: minmax(0, 1fr) }

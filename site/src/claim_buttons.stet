@@ -1,0 +1,51 @@
+// The buttons that claim stages, and those for a stage that has been claimed.
+import calls
+import widgets/dialog
+import widgets/toasts
+import ../../share/season { Stage }
+import ../../src/claims
+import ../../src/garden { Held, PlantCard }
+import ./wording
+
+pub view ClaimButton(plant: PlantCard, stages: List<Stage>, ...button) {
+  live decision = calls.deciding_on(plant.season)
+  live label =
+    "Claim {if stages.size == Stage.all.size { "all three" } else { wording.stage_names(stages) }}"
+
+  <button
+    aria-label="{@label} of {plant.details.name}"
+    on.click={
+      news = "You have the {wording.stage_names(stages)} of {plant.details.name}."
+      await Server.claims.make(plant.id, stages, @decision.seen)
+      toasts.show(news, kind: :success)
+    }
+    ...
+  >
+    {@label}
+  </button>
+}
+
+pub view HolderButtons(held: Held) {
+  if held.holding.drawn_in is none and held.allowed.has(:release) { <ReleaseButton held={held}/> }
+}
+
+view ReleaseButton(held: Held) {
+  live decision = calls.deciding_on(held.holding)
+  live stage = held.holding.stage.name
+
+  action release() {
+    skip if running
+
+    question = "Release {whose(held)} claim on the {@stage}?"
+    detail = "Any artist who can see it will then be free to claim it."
+    if await dialog.confirm(question, detail, accept: "Release claim", is_destructive: true) {
+      await Server.claims.release(@decision.seen)
+    }
+  }
+
+  <button aria-label="Release {@stage}" on.click={release()}>"Release"</button>
+}
+
+fn whose(held: Held) -> Text {
+  if held.is_mine { "your" } else { "{held.artist}'s" }
+}

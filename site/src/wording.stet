@@ -1,0 +1,54 @@
+// Sentences about how a stage or a plant stands, for whoever is looking.
+import ../../share/matching { Fit }
+import ../../share/season { Stage }
+import ../../share/weeks { Span, Week }
+import ../../src/garden { Held, PlantCard, StageCard }
+
+// Gives "a", "a and b" or "a, b and c".
+pub fn listed(items: [Text], conjunction: Str = "and") -> Text {
+  last = items.last() else return ""
+  if items.size == 1 { return last }
+  "{items[..items.size - 1].join(", ")} {conjunction} {last}"
+}
+
+expect listed(["a", "b", "c"], "or") == "a, b or c"
+
+pub fn stage_names(stages: [Stage]) -> Text { listed(stages.map(stage => Text(stage.name))) }
+
+pub fn standing(card: StageCard, visits: [Span], this_week: Week) -> Text {
+  chances = listed(matching.chances(card.weeks, visits, this_week).map(span => span.dates()), "or")
+  if card.held is some(held) { return claim_standing(card, held, chances) }
+  if card.status is :passed {
+    return "Its weeks went by with no artist, so it needs new dates."
+  }
+
+  if card.fit is :within_reach { return "You could draw it {chances}." }
+  if visits.is_empty() and card.could_draw.is_empty() { return "Nobody is visiting then." }
+  near_miss(card, visits, this_week) + stand_ins(card)
+}
+
+fn claim_standing(card: StageCard, held: Held, chances: Str) -> Text {
+  if held.holding.drawn_in is some(week) {
+    return "Drawn by {if held.is_mine { "you" } else { held.artist }}, {weeks.single(week).dates()}."
+  }
+
+  match (card.status is :at_risk, held.is_mine) {
+    (false, true) => "Yours to draw, {chances}."
+    (false, false) => "{held.artist} will draw it."
+    (true, true) => "It's yours, but you have no week left to see it. {stand_ins(card)}"
+    (true, false) => "{held.artist} has no week left to see it. {if chances.is_empty() { stand_ins(card) } else { "You could step in, if it's released." }}"
+  }
+}
+
+const nearest_miss = 3  // in weeks
+
+fn near_miss(card: StageCard, visits: [Span], this_week: Week) -> Text {
+  short = matching.weeks_short(card.weeks, visits, this_week) else return ""
+  if short > nearest_miss { return "You'd miss the {card.stage.name}. " }
+  "You'd miss the {card.stage.name} by just {short.with_noun("week", "weeks")}. "
+}
+
+fn stand_ins(card: StageCard) -> Text {
+  if card.could_draw.is_empty() { return "Nobody else can see it." }
+  "{listed(card.could_draw, "or")} could draw it."
+}
