@@ -11,12 +11,22 @@
   --visit: light-dark(#3f7fb5, #74aede);
 }
 
+h1 { font-size: 2.1rem; font-weight: 500; letter-spacing: -0.01em; overflow-wrap: anywhere }
+h2 { font-family: var(--font-heading); font-size: 1.35rem; font-weight: 600; letter-spacing: 0 }
+h2 .badge { font-family: var(--font-sans); vertical-align: middle }
+main section { border-top: 0; padding-top: 0 }
+
 .brand { font-family: var(--font-heading); font-size: 1.1rem }
 .latin { font-family: var(--font-heading); font-style: italic }
 a.latin { font-size: 1.15rem; color: var(--foreground); text-decoration: none }
 a.latin:hover { text-decoration: underline }
 .prose { white-space: pre-line; overflow-wrap: anywhere }
 .badge.claimed { color: light-dark(#24567f, #a9d0f0); background: color-mix(in srgb, var(--visit) 18%, transparent) }
+.verdict { padding: 0.75rem 1.25rem; border-radius: var(--radius); background: var(--muted); font-weight: 500 }
+.outlook-alone, .outlook-with_others, .outlook-complete { background: color-mix(in srgb, var(--primary) 12%, transparent) }
+.outlook-needs_second { background: color-mix(in srgb, #d9a13b 18%, transparent) }
+.gap { color: light-dark(#85590b, #e6bd72) }
+.search { flex: 0 1 17rem }
 .short-form { max-width: 30rem }
 .week-fields { display: grid; grid-template-columns: repeat(auto-fit, minmax(10rem, 1fr)); gap: 0.75rem }
 .visits form { flex: 1 }

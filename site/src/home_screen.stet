@@ -1,9 +1,16 @@
-// The first screen.
+// The first screen, which depends on who is looking.
 import ../../src/account
+import ../../src/garden
+import ./matches { Matches }
 import ./shell { Shell }
 
 view HomeScreen() at "/" in Shell {
   live me = await Server.account.me()
+  live plants = await Server.garden.plants()
 
-  <h1>"Welcome, {@me.name}"</h1>
+  if @me.role is :illustrator {
+    <Matches me={@me} plants={@plants}/>
+  } else {
+    <h1>"Welcome, {@me.name}"</h1>
+  }
 }

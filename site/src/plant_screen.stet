@@ -7,32 +7,35 @@ import widgets/menus
 import ../../src/account
 import ../../src/garden { PlantCard }
 import ../../src/plants
+import ./cards
+import ./claim_buttons { ClaimButton }
 import ./plant_forms { DetailsEditor }
-import ./scale
 import ./shell { Shell }
 import ./stage_bars { Legend, SeasonTrack }
 import ./stage_panel { StagePanel }
 import ./timeline { Timeline }
+import ./wording
 
 view PlantScreen(id: Text) at "/plants/{id}" in Shell {
   live me = await Server.account.me()
   live plant = await Server.garden.one(id)
-  live year = scale.fitting(@plant.season.spans(), @me.this_week)
+  live year = cards.scale_for([@plant], @me)
 
   <title>{@plant.details.name}</title>
   <header>
     <hgroup>
       <h1 class="latin">{@plant.details.name}</h1>
-      <p>{byline(@plant)}</p>
+      <p>"{cards.subtitle(@plant)} · Offered by {@plant.gardener}"</p>
     </hgroup>
     if @plant.may_look_after { <PlantMenu plant={@plant}/> }
   </header>
+  if @me.role is :illustrator { <Verdict plant={@plant}/> }
   <div class="plate">
     for card in @plant.stages {
       <StagePanel plant={@plant} card={card} visits={@me.visits} this_week={@me.this_week}/>
     }
   </div>
-  <div>
+  <div class="stack">
     <Timeline scale={@year}>
       <SeasonTrack plant={@plant} scale={@year} visits={@me.visits}/>
     </Timeline>
@@ -45,13 +48,15 @@ view PlantScreen(id: Text) at "/plants/{id}" in Shell {
   </div>
 }
 
-fn byline(plant: PlantCard) -> Text {
-  parts: List<Text> = [
-    plant.details.common_name,
-    plant.details.location,
-    "Offered by {plant.gardener}",
-  ]
-  parts.filter(part => not part.is_blank()).join(" · ")
+view Verdict(plant: PlantCard) {
+  live free = cards.claimable(plant)
+
+  <div class="verdict row outlook-{plant.outlook.name}">
+    <p>{wording.verdict(plant)}</p>
+    if @free.size > 1 {
+      <ClaimButton class="primary end" plant={plant} stages={@free}/>
+    }
+  </div>
 }
 
 view PlantMenu(plant: PlantCard) {

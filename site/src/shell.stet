@@ -19,12 +19,13 @@ pub view Shell(children: view()) in Layout {
     <header>
       <a class="brand" href="/"><Icon name={icons.flower_2}/>"An Artist for Each Plant"</a>
       <nav>
-        <NavLink href="/plants" section="plants"><Icon name={icons.sprout}/>"Plants"</NavLink>
         if @me.role is :illustrator {
+          <NavLink href="/" section=""><Icon name={icons.sparkles}/>"Matches"</NavLink>
           <NavLink href="/visits" section="visits">
             <Icon name={icons.calendar_range}/>"My visits"
           </NavLink>
         }
+        <NavLink href="/plants" section="plants"><Icon name={icons.sprout}/>"Plants"</NavLink>
       </nav>
       <div class="row"><AccountMenu me={@me}/></div>
     </header>

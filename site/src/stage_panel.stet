@@ -7,7 +7,7 @@ import ./stage_bars { StatusBadge }
 import ./wording
 
 pub view StagePanel(plant: PlantCard, card: StageCard, visits: [Span], this_week: Week) {
-  <article class="panel" aria-label={card.stage.label}>
+  <div class="panel" role="group" aria-label={card.stage.label}>
     <div class="paper">
       <Sketch stage={card.stage} color={plant.details.color} is_painted={card.status is :drawn}/>
     </div>
@@ -23,5 +23,5 @@ pub view StagePanel(plant: PlantCard, card: StageCard, visits: [Span], this_week
         }
       </div>
     </div>
-  </article>
+  </div>
 }

@@ -15,6 +15,22 @@ expect listed(["a", "b", "c"], "or") == "a, b or c"
 
 pub fn stage_names(stages: [Stage]) -> Text { listed(stages.map(stage => Text(stage.name))) }
 
+pub fn verdict(plant: PlantCard) -> Text {
+  mine = stages_with(plant, :within_reach)
+  match plant.outlook {
+    :alone => "You could finish this plate alone."
+    :with_others => "You could draw the {mine}, and the rest is in other artists' hands."
+    :needs_second =>
+      "You could draw the {mine}. It needs a second artist for the {stages_with(plant, :missed)}."
+    :out_of_reach => "No free stage of this plant overlaps your visits."
+    :complete => "This plate is finished."
+  }
+}
+
+fn stages_with(plant: PlantCard, fit: Fit) -> Text {
+  stage_names(plant.stages.filter(card => card.fit == fit).map(card => card.stage))
+}
+
 pub fn standing(card: StageCard, visits: [Span], this_week: Week) -> Text {
   chances = listed(matching.chances(card.weeks, visits, this_week).map(span => span.dates()), "or")
   if card.held is some(held) { return claim_standing(card, held, chances) }
@@ -25,6 +41,12 @@ pub fn standing(card: StageCard, visits: [Span], this_week: Week) -> Text {
   if card.fit is :within_reach { return "You could draw it {chances}." }
   if visits.is_empty() and card.could_draw.is_empty() { return "Nobody is visiting then." }
   near_miss(card, visits, this_week) + stand_ins(card)
+}
+
+// The same for a stage that this artist can't draw, in a place where the stage has to be named.
+pub fn gap(card: StageCard, visits: [Span], this_week: Week) -> Text {
+  sentence = standing(card, visits, this_week)
+  if card.status is :open { sentence } else { "{card.stage.label}: {sentence}" }
 }
 
 fn claim_standing(card: StageCard, held: Held, chances: Str) -> Text {

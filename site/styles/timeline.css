@@ -6,6 +6,7 @@
   border-top: 1px solid var(--border);
 }
 .row-label { display: grid; gap: 0.15rem; align-content: center; justify-items: start; padding-block: 0.75rem; overflow-wrap: anywhere }
+.row-label > button { margin-top: 0.35rem }
 
 .axis { position: relative; grid-column: -2; height: 1.5rem; font-size: 0.75rem; color: var(--muted-foreground) }
 .axis > span { position: absolute; inset-block: 0; padding-left: 0.3rem; border-left: 1px solid var(--border) }
