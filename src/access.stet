@@ -2,12 +2,12 @@
 // test the user themselves.
 import calls
 import server/backend { User }
-import server/private_rows
+import server/private_rows { Private }
 import ../share/matching { Status }
 import ../share/season { Stage }
 import ../share/weeks { Span, Week }
 import ./roles { Role }
-import ./state { Claim, Plant, State, Visit, claim_key }
+import ./state { Claim, Notice, Plant, State, Visit, claim_key }
 
 fn is_staff(user: User) -> Bool { user.role >= Role.gardener.rank() }
 fn is_coordinator(user: User) -> Bool { user.role >= Role.coordinator.rank() }
@@ -109,4 +109,24 @@ pub fn status(db: State, claimed: Claim?, stage: Span, this_week: Week) -> Statu
 pub fn coming_artists(db: State, this_week: Week) -> List<Text> {
   ahead = Span { first: this_week, last: Week(this_week + weeks.most_weeks_ahead) }
   db.itineraries.all().keys().filter(id => can_see(db, id, ahead, this_week))
+}
+
+// ## Notices
+
+// Gives the oldest first, each with its id.
+pub fn own_notices(db: State, user: User) -> List<(Text, Notice)> {
+  var found = List<(Text, Notice)>()
+  for row in db.notices.all().under(user.id) {
+    if own(user, row.value()) is some(notice) { found.push((row.key().1, notice)) }
+  }
+
+  found
+}
+
+pub fn own<T>(user: User, stored: Private<T>) -> read T? {
+  from stored
+
+  claim if result is not none { stored.owner == user.id }
+
+  stored.read(private_rows.read_as(user.id))
 }

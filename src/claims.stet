@@ -5,6 +5,7 @@ import ../share/season { Season, Stage }
 import ../share/weeks { Span, Week }
 import ./access
 import ./account
+import ./notices
 import ./state { Claim, State, claim_key }
 
 // A claim as someone saw it when they chose to act on it.
@@ -65,7 +66,7 @@ fn check_may_claim(
   }
 }
 
-export mutation release(user: User, edit db: State, seen: Seen<Holding>) {
+export mutation release(user: User, edit db: State, edit tx: Tx, seen: Seen<Holding>) {
   Holding { plant_id, stage, .. } = seen.value
   held = access.claim_to(:release, db, user, plant_id, stage)
   seen.check_unchanged(Holding(plant_id, stage, held))
@@ -74,4 +75,13 @@ export mutation release(user: User, edit db: State, seen: Seen<Holding>) {
   }
 
   db.claims.remove(claim_key(plant_id, stage))
+
+  name = account.name_of(db, user.id)
+  if held.artist_id == user.id {
+    gardener_id = access.plant(db, user, plant_id).gardener_id
+    notices.send(edit db, edit tx, gardener_id, plant_id, "{name} gave up the {stage.name}.")
+  } else {
+    text = "{name} released your claim on the {stage.name}."
+    notices.send(edit db, edit tx, held.artist_id, plant_id, text, is_urgent: true)
+  }
 }

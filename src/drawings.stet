@@ -4,7 +4,9 @@ import server/backend { Tx, User }
 import ../share/season { Stage }
 import ../share/weeks { Week }
 import ./access
+import ./account
 import ./claims { Holding }
+import ./notices
 import ./state { Claim, State, claim_key }
 
 // The week needn't be one of the expected ones. If it had to be, a revision that came between the
@@ -28,10 +30,15 @@ export mutation record(
 }
 
 // For a drawing that was recorded by mistake. Its artist keeps the claim.
-export mutation take_back(user: User, edit db: State, seen: Seen<Holding>) {
+export mutation take_back(user: User, edit db: State, edit tx: Tx, seen: Seen<Holding>) {
   Holding { plant_id, stage, .. } = seen.value
   held = access.claim_to(:take_back, db, user, plant_id, stage)
   seen.check_unchanged(Holding(plant_id, stage, held))
   if not held.is_drawn() { fail calls.invalid("The {stage.name} hasn't been drawn.") }
   db.claims.put(claim_key(plant_id, stage), Claim { artist_id: held.artist_id })
+
+  if held.artist_id != user.id {
+    text = "{account.name_of(db, user.id)} marked your {stage.name} as not drawn after all."
+    notices.send(edit db, edit tx, held.artist_id, plant_id, text, is_urgent: true)
+  }
 }

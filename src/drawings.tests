@@ -1,6 +1,8 @@
 import server/scenarios
 import ./account { signed_in }
-import ./helpers { claiming, gardener, holding, illustrator, offer_rose, span, statuses, week }
+import ./helpers {
+  claiming, gardener, holding, illustrator, news, offer_rose, span, statuses, week,
+}
 import ./main { play }
 import ./visits
 
@@ -41,6 +43,8 @@ test "a drawing can't be released, and only its artist or a coordinator can take
       allowed.send(Server.drawings.take_back(drawn))
       expect statuses(ann, rose) == [:claimed, :open, :open]
     }
+
+    expect news(ann) == ["Coordinator marked your bud as not drawn after all."]
   })
 }
 

@@ -9,6 +9,7 @@ import ../share/weeks { Span, Week }
 import ./account { joined }
 import ./claims { Holding }
 import ./garden
+import ./notices
 import ./people { invited }
 import ./plants { Offer }
 import ./visits
@@ -51,6 +52,10 @@ pub fn statuses(viewer: TestClient, plant_id: Str) -> List<Status> {
 pub fn holding(viewer: TestClient, plant_id: Str, stage: Stage) -> Seen<Holding> {
   card = viewer.send(Server.garden.one(plant_id))
   Seen.of(card.stages[Int(stage)].held?.holding else panic("it isn't claimed"))
+}
+
+pub fn news(reader: TestClient) -> List<Text> {
+  reader.send(Server.notices.mine()).map(notice => notice.text)
 }
 
 pub fn pick_weeks(tab: BrowserTab, subject: Str, picked: Span) {

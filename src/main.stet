@@ -18,7 +18,12 @@ import ./routes
 import ./state { database }
 
 // Only these functions can look inside a private row. This doesn't cover what they return.
-claim never uses private_rows.read_as except [access.visits_of, access.can_see, access.status]
+claim never uses private_rows.read_as except [
+  access.own,
+  access.visits_of,
+  access.can_see,
+  access.status,
+]
 
 fn main() {
   system.private_file_modes()  // so that this machine's other users can't read what it saves

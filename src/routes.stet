@@ -6,6 +6,8 @@ import ./account_mail
 import ./claims
 import ./drawings
 import ./garden
+import ./notice_mail
+import ./notices
 import ./people
 import ./plants
 import ./reset
@@ -25,6 +27,7 @@ pub fn add(edit router: backend.Router) {
   claims.add_routes(edit router)
   drawings.add_routes(edit router)
   garden.add_routes(edit router)
+  notices.add_routes(edit router)
   people.add_routes(edit router)
   plants.add_routes(edit router)
   reset.add_routes(edit router)
@@ -32,6 +35,7 @@ pub fn add(edit router: backend.Router) {
   backend.add_sign_out(edit router, database)
   router.background(() => account_mail.send_codes(database))
   router.background(() => account_mail.send_links(database))
+  router.background(() => notice_mail.send_queued())
 }
 
 // Says who sent each request.

@@ -101,3 +101,22 @@ pub fn visits_are_own(before: State, after: State, tx: Tx) -> Bool {
     none => is_staff(tx)
   })
 }
+
+// ## Notices
+
+fn is_told(before: State, after: State, artist_id: Str) -> Bool {
+  after.notices.count_under(artist_id) > before.notices.count_under(artist_id)
+}
+
+pub fn releases_are_announced(before: State, after: State, tx: Tx) -> Bool {
+  after.claims.all_changes(before.claims, (_, was, now) => {
+    held = was else return true
+    now is not none or held.artist_id == tx.user_id or is_told(before, after, held.artist_id)
+  })
+}
+
+pub fn notices_are_own(before: State, after: State, tx: Tx) -> Bool {
+  after.notices.all_changes(before.notices, (key, was, now) => {
+    now?.owner == key.0 and (was is none or key.0 == tx.user_id)
+  })
+}

@@ -29,12 +29,25 @@ pub data Visit { id: Text, weeks: Span }
 // All of one illustrator's visits, earliest first.
 pub data Itinerary { visits: List<Visit> }
 
+// It keeps the plant's name, so that it still makes sense if the plant is withdrawn.
+pub data Notice {
+  at: Moment,
+  plant_id: Text,
+  plant_name: Text,
+  text: Text,
+  is_urgent: Bool,
+  is_read: Bool = false,
+}
+
 pub type State {
   // By user id. Show these to others, and not email addresses.
   pub names: store.Table<Text, UserName> = store.Table(),
   pub plants: store.Table<Text, Plant> = store.Table(),                    // by id
   pub claims: store.Table<(Text, Text), Claim> = store.Table(),            // by claim_key
   pub itineraries: store.Table<Text, Private<Itinerary>> = store.Table(),  // by user id
+
+  // By user id, and then by id.
+  pub notices: store.Table<(Text, Text), Private<Notice>> = store.Table(),
 }
 
 pub State is store.Tables
@@ -61,7 +74,7 @@ pub State is saved_state.Stored {
   // nothing is saved. `stet prove` shows that no mutation can break one that's `proved`.
   fn rules(before: State, after: State, edit tx: saved_state.Tx) {
     // A new table won't compile until it's listed here, as a reminder to give it a rule.
-    State { names: _, plants: _, claims: _, itineraries: _ } = after
+    State { names: _, plants: _, claims: _, itineraries: _, notices: _ } = after
 
     tx.guard_rule("only staff can set someone else's name", rules.names_are_own(before, after, tx))
 
@@ -114,6 +127,16 @@ pub State is saved_state.Stored {
     kept_visits =
       tx.keeps_rule("only an artist enters their visits", rules.visits_are_own(before, after, tx))
     proved require kept_visits
+
+    kept_release_news = tx.keeps_rule(
+      "an artist is told when someone else releases their claim",
+      rules.releases_are_announced(before, after, tx),
+    )
+    proved require kept_release_news
+
+    kept_notices =
+      tx.keeps_rule("only its reader can change a notice", rules.notices_are_own(before, after, tx))
+    proved require kept_notices
   }
 
   // A new release also tests this on the rows that it starts with.

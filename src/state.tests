@@ -28,6 +28,7 @@ fn sample_state() -> State {
   sample.itineraries.insert("ann", itinerary_of("ann"))
   put_claim(edit sample, :bud, "ann", week(0))
   put_claim(edit sample, :flower, "ann")
+  tell(edit sample, "ann", "old")
   sample
 }
 
@@ -39,6 +40,19 @@ fn remove_claim(edit db: State, stage: Stage) { db.claims.remove(claim_key("rose
 
 fn delay_fruit(edit db: State) {
   _ = db.plants.update("rose", plant => { plant.season.fruit = span(30, 31) })
+}
+
+fn tell(edit db: State, reader: Str, id: Str = "new", is_read: Bool = false) {
+  notice = Notice {
+    at: Moment.epoch(),
+    plant_id: "rose",
+    plant_name: "Rosa",
+    text: "News",
+    is_urgent: false,
+    is_read,
+  }
+
+  db.notices.put((reader, id), Private(reader, notice))
 }
 
 // Returns the rule that `user_id` would break by making this edit, or "" if it's allowed.
@@ -132,4 +146,24 @@ test "only an artist enters their visits, though staff can clear them" {
     .contains("their visits")
   expect broken_by(each("ann", "cora"), db => db.itineraries.put("bo", itinerary_of("bo")))
     .contains("their visits")
+}
+
+test "an artist is told when someone else releases their claim" {
+  expect broken_by(each("gus", "cora"), db => {
+    remove_claim(edit db, :flower)
+    tell(edit db, "ann")
+  }) == ""
+
+  misdirected = broken_by("gus", db => {
+    remove_claim(edit db, :flower)
+    tell(edit db, "bo")
+  })
+
+  expect misdirected.contains("is told")
+}
+
+test "only its reader can change a notice" {
+  expect broken_by("ann", db => tell(edit db, "ann", "old", is_read: true)) == ""
+  expect broken_by("cora", db => tell(edit db, "ann", "old", is_read: true)).contains("its reader")
+  expect broken_by("cora", db => db.notices.remove(("ann", "old"))).contains("its reader")
 }

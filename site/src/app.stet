@@ -5,6 +5,7 @@ import site
 import ./layout { Layout }
 import ./account_screen
 import ./home_screen
+import ./notices_screen
 import ./people_screen
 import ./plant_forms
 import ./plant_screen

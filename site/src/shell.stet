@@ -7,10 +7,12 @@ import widgets/menus
 import widgets/toasts
 import widgets/tooltips
 import ../../src/account { Me }
+import ../../src/notices
 import ./layout { Layout }
 
 pub view Shell(children: view()) in Layout {
   live me = await Server.account.me()
+  live unread = await Server.notices.unread_count()
 
   // Shows what other people have done meanwhile.
   task live { await Server.follow_changes() }
@@ -27,7 +29,7 @@ pub view Shell(children: view()) in Layout {
         }
         <NavLink href="/plants" section="plants"><Icon name={icons.sprout}/>"Plants"</NavLink>
       </nav>
-      <div class="row"><AccountMenu me={@me}/></div>
+      <div class="row"><Bell unread={@unread}/><AccountMenu me={@me}/></div>
     </header>
     <main class="flow">children()</main>
   </div>
@@ -40,6 +42,13 @@ pub view Shell(children: view()) in Layout {
 view NavLink(section: Str, children: view(), ...a) {
   <a aria-current={if (router.segments().first() else "") == section { "page" }} ...>
     children()
+  </a>
+}
+
+view Bell(unread: Int) {
+  <a class="button ghost" href="/notices" aria-label="Notices, {unread} unread" data-tip="Notices">
+    <Icon name={icons.bell}/>
+    if unread > 0 { <span class="badge danger">{unread}</span> }
   </a>
 }
 

@@ -1,0 +1,36 @@
+// What other people have done to this person's claims and plants.
+import widgets/relative_time { RelativeTime }
+import ../../src/notices { Notice }
+import ./shell { Shell }
+
+view NoticesScreen() at "/notices" in Shell {
+  live received = await Server.notices.mine()
+  live unread = @received.filter(notice => not notice.is_read).map(notice => notice.id)
+
+  <title>"Notices"</title>
+  <header>
+    <h1>"Notices"</h1>
+    if not @unread.is_empty() {
+      <button on.click={await Server.notices.mark_read(@unread)}>"Mark all as read"</button>
+    }
+  </header>
+  if @received.is_empty() {
+    <p class="empty">"There's nothing yet. You'll hear here when someone's change affects you."</p>
+  }
+  <ul class="list notices">
+    for notice in @received { <NoticeRow notice={notice}/> }
+  </ul>
+}
+
+view NoticeRow(notice: Notice) {
+  <li>
+    <div>
+      <a class="latin" href="/plants/{notice.plant_id}">{notice.plant_name}</a>
+      <p class="prose">{notice.text}</p>
+      <small><RelativeTime at={notice.at} is_past={true}/></small>
+    </div>
+    if not notice.is_read {
+      <span class="badge {if notice.is_urgent { "danger" } else { "primary" }}">"New"</span>
+    }
+  </li>
+}

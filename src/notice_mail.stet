@@ -1,0 +1,48 @@
+// Mails urgent notices, since an artist may not open the app again until they've booked their trip.
+import error
+import json { Json }
+import smtp
+import server/backend { Tx }
+import server/jobs
+import server/mail
+import ./mail_settings { Mailer }
+import ./state { Notice, database }
+
+data Letter { address: Text, plant_id: Text, plant_name: Text, text: Text }
+
+Letter is Json { is_saved = true }
+
+data Letters {}
+
+Letters is jobs.Queue {
+  name = "notice_letters"
+  Value = Letter
+}
+
+pub fn queue(edit tx: Tx, to: Str, notice: Notice) {
+  member = tx.members.get(to) else return
+  if member.disabled { return }
+  Notice { plant_id, plant_name, text, .. } = notice
+  Letters {}.add(edit tx, to, Letter { address: member.name, plant_id, plant_name, text })
+}
+
+// Runs until the server stops. account_mail.stet logs what's wrong with the settings.
+pub fn send_queued() {
+  (mailer, site_url) = (mail_settings.mailer(), mail_settings.site_url()) catch _ { return }
+  Letters {}.run_calls(database, :one_peer, job => send(mailer, site_url, job))
+}
+
+fn send(mailer: Mailer, site_url: Href, job: jobs.Job<Letter>) {
+  letter = job.value
+  address = smtp.Address.parse_international(letter.address)
+    else fail jobs.give_up(error.other("bad address"))
+  link: Href = "{site_url}/plants/{letter.plant_id}"
+  message = smtp.Mail {
+    sender: smtp.Mailbox { name: "", address: mailer.sender },
+    to: [smtp.Mailbox { name: "", address }],
+    subject: "One of your claims needs attention",
+    text: "{letter.plant_name}: {letter.text}\n\n{link}\n",
+  }
+
+  jobs.require_sent(mail.try_send_smtp(mailer.relay, job.idempotency_key, message))
+}

@@ -1,0 +1,60 @@
+// Telling people what others have done to their claims and plants.
+import server/backend { Tx, User }
+import server/private_rows { Private }
+import ./access
+import ./notice_mail
+import ./state { State }
+
+pub data Notice {
+  key id: Text,
+  at: Moment,
+  plant_id: Text,
+  plant_name: Text,
+  text: Text,
+  is_urgent: Bool,
+  is_read: Bool,
+}
+
+const read_notices_shown = 50
+
+// Call this in the change that the notice is about, so that neither is saved without the other. An
+// urgent notice is mailed too.
+pub fn send(
+  edit db: State,
+  edit tx: Tx,
+  to: Str,
+  plant_id: Str,
+  text: Str,
+  is_urgent: Bool = false,
+) {
+  plant_name = db.plants.get(plant_id)?.details.name else panic("a notice is about a saved plant")
+  notice = state.Notice { at: tx.now, plant_id, plant_name, text, is_urgent }
+  if is_urgent { notice_mail.queue(edit tx, to, notice) }
+  db.notices.insert((to, tx.new_id()), Private(to, notice))
+}
+
+// Gives all that are unread and then the latest of the rest, each with the newest first.
+export query mine(user: User, db: State) -> List<Notice> {
+  all = access.own_notices(db, user).map(((id, saved)) => shown(id, saved)).reversed()
+  var earlier = all.filter(notice => notice.is_read)
+  earlier.truncate(read_notices_shown)
+  all.filter(notice => not notice.is_read) + earlier
+}
+
+fn shown(id: Str, saved: state.Notice) -> Notice {
+  state.Notice { at, plant_id, plant_name, text, is_urgent, is_read } = saved
+  Notice { id, at, plant_id, plant_name, text, is_urgent, is_read }
+}
+
+export query unread_count(user: User, db: State) -> Int {
+  access.own_notices(db, user).count(((_, notice)) => not notice.is_read)
+}
+
+// The page names the notices that it showed, so one that has only just come stays unread.
+export mutation mark_read(user: User, edit db: State, ids: List<Text>) {
+  shown_ids = Set.of(ids)
+  for (id, notice) in access.own_notices(db, user) {
+    if not shown_ids.has(id) { continue }
+    db.notices.put((user.id, id), Private(user.id, state.Notice { ..notice, is_read: true }))
+  }
+}

@@ -1,0 +1,46 @@
+import test_tabs { css }
+import server/scenarios { becomes_true, checkpoint, last_as_reply }
+import ./claims
+import ./helpers { claiming, gardener, holding, illustrator, news, offer_rose, span }
+import ./main { play }
+
+with scenarios
+
+test "an artist whose claim is released by a gardener is told, here and by mail" with test_tabs {
+  play(() => {
+    (gus, ann) = (gardener("gus"), illustrator("ann", [span(0, 4)]))
+    (rose, tab, since) = (offer_rose(gus), ann.open_tab("/"), checkpoint())
+    ann.send(claiming(rose, [:bud]))
+    gus.send(Server.claims.release(holding(gus, rose, :bud)))
+
+    expect becomes_true(20s, () => since.outgoing_calls("MAIL ann@example.com").size == 1)
+    expect last_as_reply(since.outgoing_calls("MAIL ann@example.com")).body.lines() == [
+      "Rosa canina: gus released your claim on the bud.",
+      "",
+      "https://app.example/plants/{rose}",
+    ]
+
+    expect becomes_true(20s, () => tab.is_visible("Notices, 1 unread"))
+    tab.click("Notices, 1 unread")
+    expect tab.texts(css(".notices p")) == ["gus released your claim on the bud."]
+    tab.click("Mark all as read")
+    expect tab.is_visible("Notices, 0 unread") and news(gus).is_empty()
+  })
+}
+
+test "a gardener hears of each stage that's given up, and only marks what they saw as read" {
+  play(() => {
+    (gus, ann) = (gardener("gus"), illustrator("ann", [span(0, 4)]))
+    rose = offer_rose(gus)
+    ann.send(claiming(rose, [:bud, :flower]))
+    ann.send(Server.claims.release(holding(ann, rose, :bud)))
+    seen = gus.send(Server.notices.mine()).map(notice => notice.id)
+    ann.send(Server.claims.release(holding(ann, rose, :flower)))
+
+    ann.send(Server.notices.mark_read(seen))
+    expect gus.send(Server.notices.unread_count()) == 2
+    gus.send(Server.notices.mark_read(seen))
+    expect gus.send(Server.notices.unread_count()) == 1
+    expect news(gus) == ["ann gave up the flower.", "ann gave up the bud."]
+  })
+}
