@@ -63,6 +63,16 @@ pub fn claimed_status(stage: Span, is_drawn: Bool, visits: [Span], this_week: We
   if can_see(stage, visits, this_week) { :claimed } else { :at_risk }
 }
 
+// What a change of dates does to a claim.
+pub type Effect = safe | endangered | still_at_risk | rescued
+
+pub table effect(before: Status, after: Status) -> Effect {
+  :at_risk | :at_risk => :still_at_risk
+  :at_risk | _        => :rescued
+  _        | :at_risk => :endangered
+  _        | _        => :safe
+}
+
 // ## What a plant offers one artist
 
 pub data StageFacts { weeks: Span, status: Status, is_mine: Bool }

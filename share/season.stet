@@ -18,3 +18,12 @@ pub fn Season.weeks(self, stage: Stage) -> Span {
 }
 
 pub fn Season.spans(self) -> List<Span> { [@bud, @flower, @fruit] }
+
+// Moves these stages later by a number of weeks, or earlier if it's negative.
+pub fn Season.shifted(self, stages: [Stage], by: Int) -> Season {
+  Season {
+    bud: @bud.shifted(if stages.has(:bud) { by } else { 0 }),
+    flower: @flower.shifted(if stages.has(:flower) { by } else { 0 }),
+    fruit: @fruit.shifted(if stages.has(:fruit) { by } else { 0 }),
+  }
+}

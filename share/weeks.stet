@@ -29,6 +29,10 @@ pub fn Span.length(self) -> Int { @last - @first + 1 }
 
 pub fn Span.overlaps(self, other: Span) -> Bool { @first <= other.last and other.first <= @last }
 
+pub fn Span.shifted(self, by: Int) -> Span {
+  Span { first: Week(@first + by), last: Week(@last + by) }
+}
+
 // Says why these weeks can't be entered for a stage or a visit, or returns none if they can.
 pub fn Span.problem(self, this_week: Week) -> Text? {
   if @length() > longest_span { return "That's longer than a year." }

@@ -35,6 +35,15 @@ pub fn plant_to_look_after(db: State, user: User, id: Str) -> Plant {
   fail calls.forbidden("Only this plant's gardener or a coordinator can do that.")
 }
 
+// Whichever gardener walks past a plant may be the first to see that it's running early or late.
+pub fn plant_to_revise(db: State, user: User, id: Str) -> Plant {
+  if not is_staff(user) {
+    fail calls.forbidden("Only a gardener can revise a plant's dates.")
+  }
+
+  plant(db, user, id)
+}
+
 pub fn check_may_offer(user: User) {
   if not is_staff(user) { fail calls.forbidden("Only a gardener can offer a plant.") }
 }

@@ -3,7 +3,7 @@ import server/access_test { Customer }
 import server/scenarios { TestClient, anonymous }
 import server/two_worlds
 import ./account { joined, signed_in }
-import ./helpers { claiming, holding, offer_of, offer_rose, span, week }
+import ./helpers { claiming, holding, offer_of, offer_rose, revising, span, usual_season, week }
 import ./main { play }
 import ./people { invited }
 import ./visits
@@ -57,7 +57,7 @@ fn set_up_users(name: Str) -> Customer {
   Customer {
     people: [user],
     staff: [copy admin, copy gardener],  // They may see every user's data.
-    staff_only: ["/_calls/people/*", "/_calls/plants/*"],
+    staff_only: ["/_calls/people/*", "/_calls/plants/*", "/_calls/revisions/*"],
     refused: [(signed_out, "/_calls/account/me"), (gardener, only_for_coordinators)],
     leavers: [(leaver, admin.new_call(Server.people.set_disabled(leaver_id, true)))],
   }
@@ -71,8 +71,9 @@ fn use_each_export(artist: TestClient, gardener: TestClient) {
   rose = offer_rose(gardener)
   artist.send(Server.visits.add(span(0, 20)))
   artist.send(claiming(rose, [:bud, :flower, :fruit]))
+  artist.send(Server.drawings.record(rose, :fruit, week(0)))
+  artist.send(Server.drawings.take_back(holding(artist, rose, :fruit)))
   artist.send(Server.claims.release(holding(artist, rose, :fruit)))
-  artist.send(Server.drawings.record(rose, :flower, week(0)))
-  artist.send(Server.drawings.take_back(holding(artist, rose, :flower)))
   artist.send(Server.drawings.record(rose, :bud, week(0)))
+  _ = gardener.send(revising(rose, usual_season(), usual_season().shifted([:flower], 1)))
 }

@@ -1,5 +1,5 @@
 // What the scenes share. A scene starts on Monday, March 1, 2027, which is week 0 here.
-import calls { ExportCall, Seen }
+import calls { Edit, ExportCall, Seen }
 import test_tabs { BrowserTab }
 import server/scenarios { TestClient }
 import ../share/description { Details }
@@ -12,6 +12,7 @@ import ./garden
 import ./notices
 import ./people { invited }
 import ./plants { Offer }
+import ./revisions
 import ./visits
 
 pub fn week(number: Int) -> Week { Week(2_982 + number) }
@@ -43,6 +44,10 @@ pub fn offer_rose(owner: TestClient) -> Text {
 
 pub fn claiming(plant_id: Str, stages: [Stage], seen: Season? = none) -> ExportCall<()> {
   Server.claims.make(plant_id, stages, Seen.of(seen else usual_season()))
+}
+
+pub fn revising(plant_id: Str, seen: Season, revised: Season) -> ExportCall<Season> {
+  Server.revisions.revise(plant_id, Edit.of(seen, revised))
 }
 
 pub fn statuses(viewer: TestClient, plant_id: Str) -> List<Status> {

@@ -11,6 +11,7 @@ import ./notices
 import ./people
 import ./plants
 import ./reset
+import ./revisions
 import ./state { database }
 import ./visits
 
@@ -31,6 +32,7 @@ pub fn add(edit router: backend.Router) {
   people.add_routes(edit router)
   plants.add_routes(edit router)
   reset.add_routes(edit router)
+  revisions.add_routes(edit router)
   visits.add_routes(edit router)
   backend.add_sign_out(edit router, database)
   router.background(() => account_mail.send_codes(database))

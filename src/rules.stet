@@ -5,7 +5,7 @@ import ../share/season { Stage }
 import ../share/weeks
 import ./access
 import ./roles { Role }
-import ./state { State }
+import ./state { State, claim_key }
 
 fn is_staff(tx: Tx) -> Bool { tx.role >= Role.gardener.rank() }
 fn is_coordinator(tx: Tx) -> Bool { tx.role >= Role.coordinator.rank() }
@@ -112,6 +112,23 @@ pub fn releases_are_announced(before: State, after: State, tx: Tx) -> Bool {
   after.claims.all_changes(before.claims, (_, was, now) => {
     held = was else return true
     now is not none or held.artist_id == tx.user_id or is_told(before, after, held.artist_id)
+  })
+}
+
+pub fn revisions_are_announced(before: State, after: State) -> Bool {
+  moves_are_announced(before, after, :bud)
+    and moves_are_announced(before, after, :flower)
+    and moves_are_announced(before, after, :fruit)
+}
+
+fn moves_are_announced(before: State, after: State, stage: Stage) -> Bool {
+  after.plants.all_changes(before.plants, (id, old_plant, new_plant) => {
+    was = old_plant else return true
+    now = new_plant else return true
+    held = before.claims.get(claim_key(id, stage)) else return true
+    was.season.weeks(stage) == now.season.weeks(stage)
+      or held.is_drawn()
+      or is_told(before, after, held.artist_id)
   })
 }
 

@@ -134,6 +134,12 @@ pub State is saved_state.Stored {
     )
     proved require kept_release_news
 
+    kept_revision_news = tx.keeps_rule(
+      "an artist is told when their undrawn stage moves",
+      rules.revisions_are_announced(before, after),
+    )
+    proved require kept_revision_news
+
     kept_notices =
       tx.keeps_rule("only its reader can change a notice", rules.notices_are_own(before, after, tx))
     proved require kept_notices

@@ -38,8 +38,8 @@ fn put_claim(edit db: State, stage: Stage, artist_id: Str, drawn_in: Week? = non
 
 fn remove_claim(edit db: State, stage: Stage) { db.claims.remove(claim_key("rose", stage)) }
 
-fn delay_fruit(edit db: State) {
-  _ = db.plants.update("rose", plant => { plant.season.fruit = span(30, 31) })
+fn delay(edit db: State, stage: Stage) {
+  _ = db.plants.update("rose", plant => { plant.season = plant.season.shifted([stage], 1) })
 }
 
 fn tell(edit db: State, reader: Str, id: Str = "new", is_read: Bool = false) {
@@ -95,14 +95,14 @@ test "a stage that has an artist is never given to another" {
 }
 
 test "revised dates leave every claim and drawing as it was" {
-  expect broken_by("hal", db => delay_fruit(edit db)) == ""
+  expect broken_by("hal", db => delay(edit db, :fruit)) == ""
   removing = broken_by("cora", db => {
-    delay_fruit(edit db)
+    delay(edit db, :fruit)
     remove_claim(edit db, :flower)
   })
 
   undoing = broken_by("cora", db => {
-    delay_fruit(edit db)
+    delay(edit db, :fruit)
     put_claim(edit db, :bud, "ann")
   })
 
@@ -160,6 +160,16 @@ test "an artist is told when someone else releases their claim" {
   })
 
   expect misdirected.contains("is told")
+}
+
+test "an artist is told when their undrawn stage moves" {
+  expect broken_by("gus", db => delay(edit db, :bud)) == ""
+  expect broken_by("gus", db => {
+    delay(edit db, :flower)
+    tell(edit db, "ann")
+  }) == ""
+
+  expect broken_by("gus", db => delay(edit db, :flower)).contains("is told")
 }
 
 test "only its reader can change a notice" {

@@ -11,6 +11,7 @@ import ./plant_forms
 import ./plant_screen
 import ./plants_screen
 import ./reset_screens
+import ./revision_screen
 import ./sign_in { SignInForm }
 import ./visits_screen
 

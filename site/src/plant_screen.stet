@@ -27,6 +27,9 @@ view PlantScreen(id: Text) at "/plants/{id}" in Shell {
       <h1 class="latin">{@plant.details.name}</h1>
       <p>"{cards.subtitle(@plant)} · Offered by {@plant.gardener}"</p>
     </hgroup>
+    if @me.role is not :illustrator {
+      <a class="button primary" href="/plants/{id}/dates">"Revise dates"</a>
+    }
     if @plant.may_look_after { <PlantMenu plant={@plant}/> }
   </header>
   if @me.role is :illustrator { <Verdict plant={@plant}/> }

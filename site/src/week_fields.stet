@@ -35,11 +35,11 @@ pub view WeekFields(subject: Str, this_week: Week, edit span: Draft<Span>) {
   </div>
 }
 
-// The chosen week is always offered, even if it was saved long ago.
+// The chosen week is always offered, even if it's outside the usual range.
 fn choices(this_week: Week, chosen: Week) -> List<Week> {
   earliest = this_week - most_weeks_back
   var offered = List<Week>()
-  if chosen < earliest { offered.push(chosen) }
   for week in earliest..=this_week + most_weeks_ahead { offered.push(Week(week)) }
-  offered
+  if not offered.has(chosen) { offered.push(chosen) }
+  offered.sorted()
 }

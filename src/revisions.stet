@@ -1,0 +1,85 @@
+// Revising the weeks in which a plant's stages are expected. This never touches a claim. Whether
+// one is at risk is worked out from the dates each time that it's shown.
+import calls { Edit }
+import server/backend { Tx, User }
+import ../share/matching { Effect }
+import ../share/season { Season, Stage }
+import ../share/weeks { Span }
+import ./access
+import ./account
+import ./notices
+import ./plants
+import ./state { State }
+
+pub data Holder { key stage: Stage, artist: Text, is_drawn: Bool, visits: List<Span> }
+
+// What the page needs to show a gardener whose claims their new dates would put at risk.
+export query holders(user: User, db: State, id: Text) -> List<Holder> {
+  _ = access.plant_to_revise(db, user, id)
+  Stage.all.filter_map(stage => {
+    held = try access.claim_on(db, user, id, stage)
+    some(Holder {
+      stage,
+      artist: account.name_of(db, held.artist_id),
+      is_drawn: held.is_drawn(),
+      visits: access.visits_of(db, user, held.artist_id).map(visit => visit.weeks),
+    })
+  })
+}
+
+export mutation revise(
+  user: User,
+  edit db: State,
+  edit tx: Tx,
+  id: Text,
+  dates: Edit<Season>,
+) -> Season {
+  saved = access.plant_to_revise(db, user, id)
+  revised = dates.over(saved.season)
+
+  // Weeks that are left as they were may be from long ago.
+  for stage in Stage.all {
+    if revised.weeks(stage) != saved.season.weeks(stage) {
+      plants.check_weeks(stage, revised.weeks(stage), tx.now)
+    }
+  }
+
+  db.plants.put(id, state.Plant { ..saved, season: revised })
+  tell_artist(edit db, edit tx, user, id, Move(:bud, saved.season, revised))
+  tell_artist(edit db, edit tx, user, id, Move(:flower, saved.season, revised))
+  tell_artist(edit db, edit tx, user, id, Move(:fruit, saved.season, revised))
+  revised
+}
+
+data Move { stage: Stage, was: Span, now: Span }
+
+fn Move.new(stage: Stage, was: Season, now: Season) -> Move {
+  Move { stage, was: was.weeks(stage), now: now.weeks(stage) }
+}
+
+fn tell_artist(edit db: State, edit tx: Tx, user: User, plant_id: Str, move: Move) {
+  held = access.claim_on(db, user, plant_id, move.stage) else return
+  if held.is_drawn() or move.now == move.was { return }
+
+  this_week = weeks.at(tx.now)
+  effect = matching.effect(
+    access.status(db, held, move.was, this_week),
+    access.status(db, held, move.now, this_week),
+  )
+  news = "{account.name_of(db, user.id)} moved the {move.stage.name} to {move.now.dates()}."
+  notices.send(
+    edit db,
+    edit tx,
+    held.artist_id,
+    plant_id,
+    "{news} {meaning(effect)}",
+    is_urgent: effect is :endangered,
+  )
+}
+
+table meaning(effect: Effect) -> Str {
+  :endangered    => "Your claim is now at risk."
+  :still_at_risk => "Your claim is still at risk."
+  :rescued       => "Your claim is no longer at risk."
+  :safe          => "You can still see it."
+}

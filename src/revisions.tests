@@ -1,0 +1,116 @@
+import tasks
+import test_tabs { css }
+import server/scenarios { becomes_true, checkpoint, kill, start, wait }
+import ./drawings
+import ./helpers {
+  claiming, gardener, illustrator, news, offer_rose, pick_weeks, revising, span, statuses,
+  usual_season, week,
+}
+import ./main { play }
+import ./sample_garden { plant_garden }
+
+with scenarios
+
+fn late_season() -> Season {
+  Season { bud: span(8, 9), flower: span(10, 11), fruit: span(22, 25) }
+}
+
+test "revised dates keep every claim and drawing, and each artist is told how they stand" {
+  play(() => {
+    (gus, hal) = (gardener("gus"), gardener("hal"))
+    (ann, bo) = (illustrator("ann", [span(0, 4)]), illustrator("bo", [span(22, 22)]))
+    (rose, since) = (offer_rose(gus), checkpoint())
+    ann.send(claiming(rose, [:bud, :flower]))
+    ann.send(Server.drawings.record(rose, :bud, week(0)))
+    bo.send(claiming(rose, [:fruit]))
+
+    _ = hal.send(revising(rose, usual_season(), late_season()))
+    wait(1m)
+    expect since.outgoing_calls("MAIL ann@example.com").size == 1
+    expect since.outgoing_calls("MAIL bo@example.com").is_empty()
+    kill()
+    start([])
+    expect statuses(gus, rose) == [:drawn, :at_risk, :claimed]
+    expect news(ann) == ["hal moved the flower to 10–23 May 2027. Your claim is now at risk."]
+    expect news(bo) == ["hal moved the fruit to 2–29 Aug 2027. You can still see it."]
+
+    _ = gus.send(revising(rose, late_season(), Season { ..late_season(), flower: span(4, 4) }))
+    expect statuses(gus, rose) == [:drawn, :claimed, :claimed]
+    expect news(ann)[0].ends_with("Your claim is no longer at risk.") and news(bo).size == 1
+  })
+}
+
+test "a claim that's at risk is still its artist's, and they can still record its drawing" {
+  play(() => {
+    (gus, ann) = (gardener("gus"), illustrator("ann", [span(0, 4)]))
+    rose = offer_rose(gus)
+    ann.send(claiming(rose, [:bud]))
+    _ = gus.send(revising(rose, usual_season(), late_season()))
+    expect illustrator("bo", [span(8, 9)]).send(claiming(rose, [:bud], late_season())) fails e
+      and e.message == "ann has already claimed the bud."
+    ann.send(Server.drawings.record(rose, :bud, week(0)))
+  })
+}
+
+test "a claim that races a revision is either refused, or kept and reported" {
+  play(() => {
+    (gus, ann) = (gardener("gus"), illustrator("ann", [span(0, 4)]))
+    rose = offer_rose(gus)
+    simulate(only: [], () => {
+      replies = tasks.map_index(2, i => match i {
+        0 => ann.post_call(claiming(rose, [:bud]))
+        else => gus.post_call(revising(rose, usual_season(), late_season()))
+      })
+
+      if replies[0].status() == 200 {
+        expect statuses(ann, rose)[0] == :at_risk and news(ann).size == 1
+      } else {
+        expect statuses(ann, rose)[0] == :open and replies[0].contains("dates have been revised")
+      }
+    })
+  })
+}
+
+test "dates can't be revised by an illustrator, to years away, or over a colleague's revision" {
+  play(() => {
+    (gus, ann) = (gardener("gus"), illustrator("ann", []))
+    rose = offer_rose(gus)
+    delaying = revising(rose, usual_season(), late_season())
+    expect ann.send(delaying) fails e and e.kind is :forbidden
+    expect ann.send(Server.revisions.holders(rose)) fails e and e.kind is :forbidden
+    expect gus.send(revising(rose, usual_season(), usual_season().shifted([:bud], 200))) fails e
+      and e.message == "Check the weeks for the bud. That's more than two years away."
+
+    _ = gardener("hal").send(delaying)
+    expect gus.send(revising(rose, usual_season(), usual_season().shifted([:bud], 1))) fails e
+      and e.code == "changed_elsewhere"
+  })
+}
+
+test "a gardener sees who would be at risk before saving, and the artist sees it after"
+    with test_tabs {
+  play(() => {
+    sample = plant_garden()
+    address = "/plants/{sample.magnolia}"
+    (gus, ann) = (sample.gus.open_tab(address), sample.ann.open_tab(address))
+    expect not ann.is_visible("Revise dates")
+
+    gus.click("Revise dates")
+    for _ in 0..3 { gus.click("A week later") }
+    expect gus.texts(css(".outcome")) == [
+      "ann has drawn the bud, and that stays.",
+      "ann can still see the flower.",
+      "ann's claim on the fruit would be at risk.",
+    ]
+
+    pick_weeks(gus, "Flower", span(6, 7))
+    gus.click("Save dates")
+    expect gus.texts(css(".panel .muted"))
+      == ["Expected 1–14 Mar 2027", "Expected 12–25 Apr 2027", "Expected 13 Sep – 24 Oct 2027"]
+    expect gus.is_visible("ann has no week left to see it. bo could draw it.")
+    expect becomes_true(
+      20s,
+      () => ann.texts(css(".panel .badge")) == ["Drawn", "At risk", "At risk"],
+    )
+  })
+}
