@@ -1,9 +1,11 @@
+import test_tabs { css }
 import server/scenarios
 import ./account { signed_in }
 import ./helpers {
   claiming, gardener, holding, illustrator, news, offer_rose, span, statuses, week,
 }
 import ./main { play }
+import ./sample_garden { plant_garden }
 import ./visits
 
 with scenarios
@@ -55,5 +57,31 @@ test "removing a visit puts its claims at risk, and leaves its drawings alone" {
     ann.send(Server.drawings.record(rose, :bud, week(0)))
     ann.send(Server.visits.remove(Seen.of(ann.send(Server.visits.mine())[0])))
     expect statuses(ann, rose) == [:drawn, :at_risk, :open]
+  })
+}
+
+// ## Through the page
+
+test "a claim falls at risk as its weeks pass, until its artist records the drawing"
+    with test_tabs {
+  play(() => {
+    _ = plant_garden()
+    scenarios.wait(24h * 7 * 6)
+    tab = signed_in("ann").open_tab("/claims")
+    expect tab.texts(css(".group-at_risk strong")) == ["Flower"]
+    expect tab.texts(css(".group-claimed li p")) == ["Fruit · Yours to draw, 23 Aug – 12 Sep 2027."]
+
+    tab.click("Mark flower as drawn")
+    tab.type("In the week of", "8–14 Mar 2027")
+    expect tab.has_text(css("dialog"), "outside the expected weeks, 15 Mar – 11 Apr 2027")
+    tab.type("In the week of", "22–28 Mar 2027")
+    tab.click("Record drawing")
+    expect tab.count(css(".group-at_risk")) == 0
+    expect tab.texts(css(".group-drawn .standing"))
+      == ["Drawn by you, 1–7 Mar 2027.", "Drawn by you, 22–28 Mar 2027."]
+
+    tab.click("Take back bud")
+    tab.click("Mark as not drawn")
+    expect tab.texts(css(".group-at_risk strong")) == ["Bud"]
   })
 }

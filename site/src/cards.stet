@@ -1,7 +1,8 @@
 // What several screens work out from the server's cards.
+import ../../share/description { Details }
 import ../../share/season { Stage }
 import ../../src/account { Me }
-import ../../src/garden { PlantCard }
+import ../../src/garden { PlantCard, StageCard }
 import ./scale { Scale }
 
 pub fn subtitle(plant: PlantCard) -> Text {
@@ -21,4 +22,20 @@ pub fn claimable(plant: PlantCard) -> List<Stage> {
 
 pub fn scale_for(plants: [PlantCard], me: Me) -> Scale {
   scale.fitting(plants.flat_map(plant => plant.season.spans()) + me.visits, me.this_week)
+}
+
+// A stage that's listed apart from the rest of its plant.
+pub data PlantStage { plant_id: Text, details: Details, card: StageCard }
+
+// Gives the earliest first.
+pub fn all_stages(plants: [PlantCard]) -> List<PlantStage> {
+  stages = plants.flat_map(plant => {
+    plant.stages.map(card => PlantStage { plant_id: plant.id, details: plant.details, card })
+  })
+
+  stages.sorted_by(it => it.card.weeks.first)
+}
+
+pub fn my_stages(plants: [PlantCard]) -> List<PlantStage> {
+  all_stages(plants).filter(it => it.card.held?.is_mine == true)
 }

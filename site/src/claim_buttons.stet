@@ -3,8 +3,11 @@ import calls
 import widgets/dialog
 import widgets/toasts
 import ../../share/season { Stage }
+import ../../share/weeks { Span }
+import ../../src/account { Me }
 import ../../src/claims
 import ../../src/garden { Held, PlantCard }
+import ./drawing_buttons { RecordButton, TakeBackButton }
 import ./wording
 
 pub view ClaimButton(plant: PlantCard, stages: List<Stage>, ...button) {
@@ -25,8 +28,15 @@ pub view ClaimButton(plant: PlantCard, stages: List<Stage>, ...button) {
   </button>
 }
 
-pub view HolderButtons(held: Held) {
-  if held.holding.drawn_in is none and held.allowed.has(:release) { <ReleaseButton held={held}/> }
+pub view HolderButtons(held: Held, expected: Span, me: Me) {
+  if held.holding.drawn_in is none {
+    if held.allowed.has(:draw) {
+      <RecordButton holding={held.holding} expected={expected} me={me}/>
+    }
+    if held.allowed.has(:release) { <ReleaseButton held={held}/> }
+  } else if held.allowed.has(:take_back) {
+    <TakeBackButton held={held}/>
+  }
 }
 
 view ReleaseButton(held: Held) {
@@ -36,7 +46,7 @@ view ReleaseButton(held: Held) {
   action release() {
     skip if running
 
-    question = "Release {whose(held)} claim on the {@stage}?"
+    question = "Release {wording.whose(held)} claim on the {@stage}?"
     detail = "Any artist who can see it will then be free to claim it."
     if await dialog.confirm(question, detail, accept: "Release claim", is_destructive: true) {
       await Server.claims.release(@decision.seen)
@@ -44,8 +54,4 @@ view ReleaseButton(held: Held) {
   }
 
   <button aria-label="Release {@stage}" on.click={release()}>"Release"</button>
-}
-
-fn whose(held: Held) -> Text {
-  if held.is_mine { "your" } else { "{held.artist}'s" }
 }

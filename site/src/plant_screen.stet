@@ -35,7 +35,7 @@ view PlantScreen(id: Text) at "/plants/{id}" in Shell {
   if @me.role is :illustrator { <Verdict plant={@plant}/> }
   <div class="plate">
     for card in @plant.stages {
-      <StagePanel plant={@plant} card={card} visits={@me.visits} this_week={@me.this_week}/>
+      <StagePanel plant={@plant} card={card} me={@me}/>
     }
   </div>
   <div class="stack">

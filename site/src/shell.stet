@@ -23,6 +23,7 @@ pub view Shell(children: view()) in Layout {
       <nav>
         if @me.role is :illustrator {
           <NavLink href="/" section=""><Icon name={icons.sparkles}/>"Matches"</NavLink>
+          <NavLink href="/claims" section="claims"><Icon name={icons.brush}/>"My claims"</NavLink>
           <NavLink href="/visits" section="visits">
             <Icon name={icons.calendar_range}/>"My visits"
           </NavLink>

@@ -1,12 +1,12 @@
 // One third of a plant's plate: a stage, who has it, and what can be done about it.
-import ../../share/weeks { Span, Week }
+import ../../src/account { Me }
 import ../../src/garden { PlantCard, StageCard }
 import ./claim_buttons { ClaimButton, HolderButtons }
 import ./sketch { Sketch }
 import ./stage_bars { StatusBadge }
 import ./wording
 
-pub view StagePanel(plant: PlantCard, card: StageCard, visits: [Span], this_week: Week) {
+pub view StagePanel(plant: PlantCard, card: StageCard, me: Me) {
   <div class="panel" role="group" aria-label={card.stage.label}>
     <div class="paper">
       <Sketch stage={card.stage} color={plant.details.color} is_painted={card.status is :drawn}/>
@@ -14,10 +14,10 @@ pub view StagePanel(plant: PlantCard, card: StageCard, visits: [Span], this_week
     <div class="panel-text">
       <div class="row"><h2>{card.stage.label}</h2><StatusBadge status={card.status}/></div>
       <p class="muted">"Expected {card.weeks.dates()}"</p>
-      <p class="standing">{wording.standing(card, visits, this_week)}</p>
+      <p class="standing">{wording.standing(card, me.visits, me.this_week)}</p>
       <div class="row buttons">
         if card.held is some(held) {
-          <HolderButtons held={held}/>
+          <HolderButtons held={held} expected={card.weeks} me={me}/>
         } else if card.fit is :within_reach {
           <ClaimButton plant={plant} stages={[card.stage]}/>
         }

@@ -15,6 +15,10 @@ expect listed(["a", "b", "c"], "or") == "a, b or c"
 
 pub fn stage_names(stages: [Stage]) -> Text { listed(stages.map(stage => Text(stage.name))) }
 
+pub fn whose(held: Held) -> Text {
+  if held.is_mine { "your" } else { "{held.artist}'s" }
+}
+
 pub fn verdict(plant: PlantCard) -> Text {
   mine = stages_with(plant, :within_reach)
   match plant.outlook {

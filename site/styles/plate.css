@@ -14,6 +14,11 @@
   .panel + .panel { border-left: 0; border-top: 1px solid var(--border) }
 }
 
+.stage-list > li { flex-wrap: wrap }
+.stage-text { flex: 1 1 15rem; overflow-wrap: anywhere }
+.thumbnail { flex: none; width: 3.75rem; height: 4.5rem; border-radius: var(--radius) }
+.thumbnail .sketch { height: 90%; stroke-width: 1.3 }
+
 .sketch { max-width: 100%; fill: var(--paper); stroke: #a39c8a; stroke-width: 0.7; stroke-linecap: round; stroke-linejoin: round }
 .sketch .stem { fill: none; stroke-width: 1.1 }
 .sketch .vein { fill: none; stroke-width: 0.4 }

@@ -1,0 +1,43 @@
+// An illustrator's own claims, in the order that they come due.
+import ../../share/matching { Status }
+import ../../src/account { Me }
+import ../../src/garden
+import ./cards { PlantStage }
+import ./shell { Shell }
+import ./stage_list { StageList }
+
+view ClaimsScreen() at "/claims" in Shell {
+  live me = await Server.account.me()
+  live plants = await Server.garden.plants()
+  live mine = cards.my_stages(@plants)
+
+  <title>"My claims"</title>
+  <h1>"My claims"</h1>
+  if @mine.is_empty() {
+    <div class="empty">
+      <p>"You haven't claimed anything yet."</p>
+      <a class="button" href="/">"See your matches"</a>
+    </div>
+  }
+  <ClaimGroup status={:at_risk} mine={@mine} me={@me}>
+    <h2>"At risk"</h2>
+    <p>
+      "These are still yours. "
+      <a href="/visits">"Change a visit"</a>
+      " to catch one, or release it to another artist."
+    </p>
+  </ClaimGroup>
+  <ClaimGroup status={:claimed} mine={@mine} me={@me}><h2>"To draw"</h2></ClaimGroup>
+  <ClaimGroup status={:drawn} mine={@mine} me={@me}><h2>"Drawn"</h2></ClaimGroup>
+}
+
+view ClaimGroup(status: Status, mine: List<PlantStage>, me: Me, children: view()) {
+  live members = mine.filter(it => it.card.status == status)
+
+  if not @members.is_empty() {
+    <section class="group-{status.name}">
+      <hgroup>children()</hgroup>
+      <StageList stages={@members} me={me}/>
+    </section>
+  }
+}
