@@ -1,7 +1,8 @@
-import test_tabs { css }
+import test_tabs { css, role }
 import server/scenarios { TestClient, kill, start }
 import ./helpers { gardener, illustrator, pick_weeks, span }
 import ./main { play }
+import ./sample_garden { plant_garden }
 
 with scenarios
 
@@ -80,5 +81,32 @@ test "a visit is added once, whatever the network does" with test_tabs {
     tab.click("Add visit")
     scenarios.wait(45s)
     expect stays(ann) == [span(2, 2)] and not tab.screen().contains("overlaps")
+  })
+}
+
+test "an artist is warned before they shorten or remove a visit that a claim needs" with test_tabs {
+  play(() => {
+    tab = plant_garden().ann.open_tab("/visits")
+    tab.click("Change 16 Aug – 12 Sep 2027")
+    pick_weeks(tab, "Visit", span(24, 25))
+    expect not tab.screen().contains("would miss")
+    pick_weeks(tab, "Visit", span(24, 24))
+    expect tab.is_visible("You would miss the fruit of Magnolia stellata, which you've claimed.")
+
+    tab.click("Remove 1 Mar – 11 Apr 2027")
+    expect tab.is_visible("You would miss the flower of Magnolia stellata, which you've claimed.")
+  })
+}
+
+test "the chart counts each week's open stages, and not those that are claimed" with test_tabs {
+  play(() => {
+    tab = plant_garden().ann.open_tab("/visits")
+    expect tab.attribute(role(:img, "8–14 Mar 2027: 2 open stages"), "style")
+      == "left: 5%; width: 2.5%; height: 45%;"
+    expect tab.attribute(role(:img, "5–11 Apr 2027: 4 open stages"), "style")
+      == "left: 15%; width: 2.5%; height: 90%;"
+
+    // Those are weeks 1 to 8, 10 to 17, and 24 to 37.
+    expect tab.count(css(".column")) == 30
   })
 }

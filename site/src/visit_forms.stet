@@ -1,8 +1,11 @@
 // Adding a visit, and changing one.
 import editing { Draft }
 import ../../share/weeks { Span, Week }
+import ../../src/account { Me }
 import ../../src/visits { Visit }
+import ./cards { PlantStage }
 import ./week_fields { WeekFields }
+import ./wording
 
 pub view NewVisitForm(this_week: Week) {
   var draft = Draft<Span>.blank().preset((edit new) => new.set(weeks.single(this_week)))
@@ -22,7 +25,7 @@ pub view NewVisitForm(this_week: Week) {
   </form>
 }
 
-pub view VisitEditor(visit: Visit, this_week: Week, on.close) {
+pub view VisitEditor(visit: Visit, mine: List<PlantStage>, me: Me, on.close) {
   var draft = Draft.of(visit.weeks)
 
   <form
@@ -33,7 +36,10 @@ pub view VisitEditor(visit: Visit, this_week: Week, on.close) {
       on.close()
     }
   >
-    <WeekFields subject="Visit" this_week={this_week} span={edit @draft}/>
+    <WeekFields subject="Visit" this_week={me.this_week} span={edit @draft}/>
+    if wording.risk_of_changing(visit.weeks, @draft.value(), mine, me) is some(warning) {
+      <p class="alert warning" role="status">{warning}</p>
+    }
     <footer>
       <button type="button" on.click={on.close()}>"Cancel"</button>
       <button class="primary">"Save"</button>

@@ -2,17 +2,20 @@
 import calls
 import widgets/dialog
 import ../../share/weeks { Span, Week }
-import ../../src/account
+import ../../src/account { Me }
+import ../../src/garden
 import ../../src/visits { Visit }
+import ./cards { PlantStage }
+import ./openings { Openings }
 import ./shell { Shell }
-import ./timeline { Bar, Timeline, Track }
-import ./scale
 import ./visit_forms { NewVisitForm, VisitEditor }
+import ./wording
 
 view VisitsScreen() at "/visits" in Shell {
   live me = await Server.account.me()
   live my_visits = await Server.visits.mine()
-  live year = scale.fitting(@me.visits, @me.this_week)
+  live plants = await Server.garden.plants()
+  live mine = cards.my_stages(@plants)
 
   <title>"My visits"</title>
   <hgroup>
@@ -21,25 +24,19 @@ view VisitsScreen() at "/visits" in Shell {
       "Only you and the garden's staff see these dates. Other artists see which stages you could draw."
     </p>
   </hgroup>
-  <Timeline scale={@year}>
-    <Track scale={@year}>
-      for visit in @my_visits {
-        <Bar class="stay" scale={@year} span={visit.weeks}>"Visit"</Bar>
-      }
-    </Track>
-  </Timeline>
   <div class="columns">
-    <div class="wide">
+    <div>
       if @my_visits.is_empty() { <p class="empty">"You haven't entered a visit yet."</p> }
       <ul class="list visits">
-        for visit in @my_visits { <VisitRow visit={visit} this_week={@me.this_week}/> }
+        for visit in @my_visits { <VisitRow visit={visit} mine={@mine} me={@me}/> }
       </ul>
     </div>
     <div><NewVisitForm this_week={@me.this_week}/></div>
   </div>
+  if not @plants.is_empty() { <Openings plants={@plants} me={@me}/> }
 }
 
-view VisitRow(visit: Visit, this_week: Week) {
+view VisitRow(visit: Visit, mine: List<PlantStage>, me: Me) {
   live dates = visit.weeks.dates()
   live decision = calls.deciding_on(visit)
   var is_editing = false
@@ -48,16 +45,17 @@ view VisitRow(visit: Visit, this_week: Week) {
     skip if running
 
     question = "Remove your visit of {@dates}?"
-    if await dialog.confirm(question, accept: "Remove visit", is_destructive: true) {
+    warning = wording.risk_of_changing(visit.weeks, none, mine, me) else ""
+    if await dialog.confirm(question, warning, accept: "Remove visit", is_destructive: true) {
       await Server.visits.remove(@decision.seen)
     }
   }
 
   <li tabindex="-1">
     if @is_editing {
-      <VisitEditor visit={visit} this_week={this_week} on.close={@is_editing = false}/>
+      <VisitEditor visit={visit} mine={mine} me={me} on.close={@is_editing = false}/>
     } else {
-      <div><strong>{@dates}</strong><small>{describe(visit.weeks, this_week)}</small></div>
+      <div><strong>{@dates}</strong><small>{describe(visit.weeks, me.this_week)}</small></div>
       <button aria-label="Change {@dates}" on.click={@is_editing = true}>"Change"</button>
       <button class="ghost" aria-label="Remove {@dates}" on.click={remove()}>"Remove"</button>
     }

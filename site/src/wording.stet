@@ -2,7 +2,9 @@
 import ../../share/matching { Fit }
 import ../../share/season { Stage }
 import ../../share/weeks { Span, Week }
+import ../../src/account { Me }
 import ../../src/garden { Held, PlantCard, StageCard }
+import ./cards { PlantStage }
 
 // Gives "a", "a and b" or "a, b and c".
 pub fn listed(items: [Text], conjunction: Str = "and") -> Text {
@@ -77,4 +79,16 @@ fn near_miss(card: StageCard, visits: [Span], this_week: Week) -> Text {
 fn stand_ins(card: StageCard) -> Text {
   if card.could_draw.is_empty() { return "Nobody else can see it." }
   "{listed(card.could_draw, "or")} could draw it."
+}
+
+// Names the claims that would fall at risk if a visit were replaced, or removed. It's none if there
+// are no such claims.
+pub fn risk_of_changing(visit: Span, replacement: Span?, mine: [PlantStage], me: Me) -> Text? {
+  var visits = me.visits.filter(other => other != visit)
+  if replacement is some(span) { visits.push(span) }
+  lost = mine.filter(
+    it => it.card.status is :claimed and not matching.can_see(it.card.weeks, visits, me.this_week)
+  )
+  if lost.is_empty() { return none }
+  "You would miss {listed(lost.map(it => "the {it.card.stage.name} of {it.details.name}"))}, which you've claimed."
 }

@@ -35,6 +35,9 @@
 .is-at_risk { --ink: var(--destructive); --fill: repeating-linear-gradient(-45deg, var(--ink) 0 2px, var(--background) 2px 5px) }
 .is-at_risk .caption { color: var(--destructive); font-weight: 600 }
 
+.openings .track { height: 9rem; border-bottom: 1px solid var(--border) }
+.column { position: absolute; bottom: 0; border-inline: 1px solid transparent; border-radius: 4px 4px 0 0; background: light-dark(#86a971, #6f9a5a) padding-box }
+
 .legend { --ink: var(--muted-foreground); display: flex; flex-wrap: wrap; gap: 0.4rem 1.25rem; padding: 0; font-size: 0.75rem; color: var(--muted-foreground) }
 .legend li { display: flex; align-items: center; gap: 0.4rem }
 .legend span { height: 0.8rem }
