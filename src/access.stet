@@ -81,6 +81,12 @@ pub fn claim_to(action: ClaimAction, db: State, user: User, plant_id: Str, stage
 // ## Visits
 // These say when someone will be away from home, so only they and the staff may see them.
 
+pub fn check_may_see_all_visits(user: User) {
+  if not is_staff(user) {
+    fail calls.forbidden("Only the garden's staff can see everyone's visits.")
+  }
+}
+
 pub fn visits_of(db: State, user: User, artist_id: Str) -> List<Visit> {
   claim if not result.is_empty() { artist_id == user.id or user.role >= Role.gardener.rank() }
 

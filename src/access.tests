@@ -57,7 +57,9 @@ fn set_up_users(name: Str) -> Customer {
   Customer {
     people: [user],
     staff: [copy admin, copy gardener],  // They may see every user's data.
-    staff_only: ["/_calls/people/*", "/_calls/plants/*", "/_calls/revisions/*"],
+    staff_only: [
+      "/_calls/people/*", "/_calls/plants/*", "/_calls/revisions/*", "/_calls/visits/coming",
+    ],
     refused: [(signed_out, "/_calls/account/me"), (gardener, only_for_coordinators)],
     leavers: [(leaver, admin.new_call(Server.people.set_disabled(leaver_id, true)))],
   }

@@ -2,8 +2,9 @@
 import test_tabs { BrowserTab, css }
 import server/scenarios { wait }
 import ./account { joined, signed_in }
+import ./helpers { gardener, revising }
 import ./main { play }
-import ./sample_garden { plant_garden }
+import ./sample_garden { Garden, magnolia_season, plant_garden }
 
 with scenarios, test_tabs
 
@@ -66,5 +67,67 @@ test "a newcomer to an empty garden is told what to do" {
     expect tab.is_visible("No plants are waiting for an artist just now.")
     tab.click("Add a visit")
     expect tab.is_visible("You haven't entered a visit yet.")
+  })
+}
+
+// ## The staff's screens
+
+fn garden_with_late_fruit() -> Garden {
+  sample = plant_garden()
+  _ = sample.gus.send(
+    revising(sample.magnolia, magnolia_season(), magnolia_season().shifted([:fruit], 3))
+  )
+  sample
+}
+
+test "a gardener sees whose claims are at risk and who could step in, and releases one" {
+  play(() => {
+    tab = garden_with_late_fruit().gus.open_tab("/")
+    expect tab.texts(css(".stats dd")) == ["14", "2", "1", "1", "0 of 6"]
+    expect tab.texts(css(".group-at_risk li p"))
+      == ["Fruit · ann has no week left to see it. cy could draw it."]
+    expect tab.texts(css(".row-label:has(.gap) a")) == ["Paeonia mascula", "Rosa canina"]
+
+    tab.click("Release fruit")
+    tab.click("Release claim")
+    expect tab.texts(css(".stats dd")) == ["15", "2", "0", "1", "0 of 6"]
+  })
+}
+
+test "another gardener sees the risk and the stages that have passed, but has no Release" {
+  play(() => {
+    _ = garden_with_late_fruit()
+    wait(24h * 21)
+    tab = gardener("hal").open_tab("/")
+    expect tab.texts(css(".group-passed a")) == ["Prunus spinosa"]
+    expect tab.count(css(".group-at_risk li")) == 1 and not tab.is_visible("Release fruit")
+    tab.click("Only my plants")
+    expect not tab.is_visible("Prunus spinosa")
+  })
+}
+
+test "only staff see who is visiting when" {
+  play(() => {
+    sample = garden_with_late_fruit()
+    tab = sample.gus.open_tab("/illustrators")
+    expect tab.texts(css(".row-label strong")) == ["ann", "bo", "cy"]
+    expect tab.texts(css(".row-label small"))
+      == ["1 on course · 1 at risk · 1 drawn", "1 on course · 0 at risk · 0 drawn", "No claims yet"]
+    expect tab.texts(css(".caption")) == [
+      "1 Mar – 11 Apr 2027",
+      "16 Aug – 12 Sep 2027",
+      "29 Mar – 30 May 2027",
+      "27 Sep – 14 Nov 2027",
+    ]
+    expect sample.ann.open_tab("/illustrators")
+      .is_visible("Only the garden's staff can see everyone's visits.")
+  })
+}
+
+test "the table of plants gives each stage's status" {
+  play(() => {
+    tab = garden_with_late_fruit().bo.open_tab("/plants")
+    expect tab.texts(css("tbody .badge"))[3..9]
+      == ["Open", "Claimed", "Open", "Drawn", "Claimed", "At risk"]
   })
 }

@@ -1,9 +1,10 @@
 // The weeks that illustrators will spend at the garden.
 import calls { Edit, Seen }
-import server/backend { Tx, User }
+import server/backend { Now, Tx, User }
 import server/private_rows { Private }
 import ../share/weeks { Span, Week }
 import ./access
+import ./account
 import ./state { Itinerary, State }
 
 pub data Visit { key id: Text, weeks: Span }
@@ -13,6 +14,24 @@ const most_visits = 100
 // Gives the earliest first.
 export query mine(user: User, db: State) -> List<Visit> {
   access.visits_of(db, user, user.id).map(visit => Visit { id: visit.id, weeks: visit.weeks })
+}
+
+pub data Visitor { key id: Text, name: Text, visits: List<Span> }
+
+// Everyone's visits that aren't over, with whoever arrives first at the top.
+export query coming(user: User, now: Now, db: State) -> List<Visitor> {
+  access.check_may_see_all_visits(user)
+  this_week = weeks.at(now)
+  visitors = access.coming_artists(db, this_week).map(id => {
+    spans = access.visits_of(db, user, id).map(visit => visit.weeks)
+    Visitor {
+      id,
+      name: account.name_of(db, id),
+      visits: spans.filter(span => span.last >= this_week),
+    }
+  })
+
+  visitors.sorted_by(visitor => visitor.visits[0].first)
 }
 
 export mutation add(user: User, edit db: State, edit tx: Tx, span: Span) {

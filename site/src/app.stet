@@ -6,6 +6,7 @@ import ./layout { Layout }
 import ./account_screen
 import ./claims_screen
 import ./home_screen
+import ./illustrators_screen
 import ./notices_screen
 import ./people_screen
 import ./plant_forms

@@ -2,6 +2,7 @@
 import ../../src/account
 import ../../src/garden
 import ./matches { Matches }
+import ./overview { Overview }
 import ./shell { Shell }
 
 view HomeScreen() at "/" in Shell {
@@ -11,6 +12,6 @@ view HomeScreen() at "/" in Shell {
   if @me.role is :illustrator {
     <Matches me={@me} plants={@plants}/>
   } else {
-    <h1>"Welcome, {@me.name}"</h1>
+    <Overview me={@me} plants={@plants}/>
   }
 }

@@ -1,11 +1,22 @@
 // Every plant, in a table to search, filter and sort.
 import fields
 import extra/data_table { DataTable }
+import ../../share/matching { Status }
 import ../../src/account
 import ../../src/garden { PlantCard }
 import ./shell { Shell }
+import ./stage_bars { StatusBadge }
 
-data PlantRow { id: Text, name: Text, location: Text, gardener: Text }
+data PlantRow {
+  id: Text,
+  name: Text,
+  common_name: Text,
+  location: Text,
+  gardener: Text,
+  bud: Status,
+  flower: Status,
+  fruit: Status,
+}
 
 PlantRow is fields.Fields
 
@@ -13,8 +24,12 @@ fn PlantRow.new(plant: PlantCard) -> PlantRow {
   PlantRow {
     id: plant.id,
     name: plant.details.name,
+    common_name: plant.details.common_name,
     location: plant.details.location,
     gardener: plant.gardener,
+    bud: plant.stages[0].status,
+    flower: plant.stages[1].status,
+    fruit: plant.stages[2].status,
   }
 }
 
@@ -24,8 +39,12 @@ view PlantsScreen() at "/plants" in Shell {
   live rows = @plants.map(plant => PlantRow(plant))
   live columns = [
     data_table.column("name", "Plant"),
+    data_table.column("common_name", "Common name"),
     data_table.column("location", "Where", filter: true),
     data_table.column("gardener", "Gardener", filter: true),
+    data_table.column("bud", "Bud"),
+    data_table.column("flower", "Flower"),
+    data_table.column("fruit", "Fruit"),
   ]
   live table = data_table.table(@rows, row => row.id, @columns)
 
@@ -38,6 +57,9 @@ view PlantsScreen() at "/plants" in Shell {
     view cell(row, field) {
       match field {
         "name" => <a class="row-link latin" href="/plants/{row.id}">{row.name}</a>
+        "bud" => <StatusBadge status={row.bud}/>
+        "flower" => <StatusBadge status={row.flower}/>
+        "fruit" => <StatusBadge status={row.fruit}/>
         else => "{@table.cell_text(row, field)}"
       }
     }

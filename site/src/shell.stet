@@ -27,6 +27,11 @@ pub view Shell(children: view()) in Layout {
           <NavLink href="/visits" section="visits">
             <Icon name={icons.calendar_range}/>"My visits"
           </NavLink>
+        } else {
+          <NavLink href="/" section=""><Icon name={icons.calendar_range}/>"Season"</NavLink>
+          <NavLink href="/illustrators" section="illustrators">
+            <Icon name={icons.brush}/>"Illustrators"
+          </NavLink>
         }
         <NavLink href="/plants" section="plants"><Icon name={icons.sprout}/>"Plants"</NavLink>
       </nav>
