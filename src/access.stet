@@ -7,7 +7,7 @@ import ../share/matching { Status }
 import ../share/season { Stage }
 import ../share/weeks { Span, Week }
 import ./roles { Role }
-import ./state { Claim, Notice, Plant, State, Visit, claim_key }
+import ./state { Claim, Entry, Notice, Plant, State, Visit, claim_key }
 
 fn is_staff(user: User) -> Bool { user.role >= Role.gardener.rank() }
 fn is_coordinator(user: User) -> Bool { user.role >= Role.coordinator.rank() }
@@ -46,6 +46,11 @@ pub fn plant_to_revise(db: State, user: User, id: Str) -> Plant {
 
 pub fn check_may_offer(user: User) {
   if not is_staff(user) { fail calls.forbidden("Only a gardener can offer a plant.") }
+}
+
+pub fn journal_of(db: State, user: User, plant_id: Str) -> List<Entry> {
+  _ = plant(db, user, plant_id)
+  db.journal.all().under(plant_id).values()
 }
 
 // ## Claims

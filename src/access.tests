@@ -19,6 +19,7 @@ test "each route keeps users apart" with scenarios {
     :shared("/_calls/account/join"),
     :shared("/_calls/reset/*"),
     :shared("/_calls/garden/*"),
+    :shared("/_calls/journal/*"),
     // Any illustrator may claim a stage of any plant.
     :shared_input("POST /_calls/claims/make", "plant_id"),
   ])

@@ -5,6 +5,7 @@ import ../share/season { Season, Stage }
 import ../share/weeks { Span, Week }
 import ./access
 import ./account
+import ./journal
 import ./notices
 import ./state { Claim, State, claim_key }
 
@@ -25,6 +26,7 @@ export mutation make(
   seen: Seen<Season>,
 ) {
   access.check_is_illustrator(user)
+  if stages.is_empty() { fail calls.invalid("Choose a stage to claim.") }
   expected = access.plant(db, user, plant_id).season
   seen.check_unchanged(
     expected,
@@ -35,6 +37,8 @@ export mutation make(
     check_may_claim(db, user, plant_id, stage, expected.weeks(stage), weeks.at(tx.now))
     db.claims.insert(claim_key(plant_id, stage), Claim { artist_id: user.id })
   }
+
+  journal.record(edit db, edit tx, plant_id, :claimed(Stage.all.filter(stage => stages.has(stage))))
 }
 
 fn check_may_claim(
@@ -78,9 +82,16 @@ export mutation release(user: User, edit db: State, edit tx: Tx, seen: Seen<Hold
 
   name = account.name_of(db, user.id)
   if held.artist_id == user.id {
+    journal.record(edit db, edit tx, plant_id, :released(stage, none))
     gardener_id = access.plant(db, user, plant_id).gardener_id
     notices.send(edit db, edit tx, gardener_id, plant_id, "{name} gave up the {stage.name}.")
   } else {
+    journal.record(
+      edit db,
+      edit tx,
+      plant_id,
+      :released(stage, account.name_of(db, held.artist_id)),
+    )
     text = "{name} released your claim on the {stage.name}."
     notices.send(edit db, edit tx, held.artist_id, plant_id, text, is_urgent: true)
   }

@@ -6,6 +6,7 @@ import ../share/weeks { Week }
 import ./access
 import ./account
 import ./claims { Holding }
+import ./journal
 import ./notices
 import ./state { Claim, State, claim_key }
 
@@ -27,6 +28,7 @@ export mutation record(
   }
 
   db.claims.put(claim_key(plant_id, stage), Claim { ..held, drawn_in: week })
+  journal.record(edit db, edit tx, plant_id, :drew(stage))
 }
 
 // For a drawing that was recorded by mistake. Its artist keeps the claim.
@@ -37,7 +39,11 @@ export mutation take_back(user: User, edit db: State, edit tx: Tx, seen: Seen<Ho
   if not held.is_drawn() { fail calls.invalid("The {stage.name} hasn't been drawn.") }
   db.claims.put(claim_key(plant_id, stage), Claim { artist_id: held.artist_id })
 
-  if held.artist_id != user.id {
+  if held.artist_id == user.id {
+    journal.record(edit db, edit tx, plant_id, :took_back(stage, none))
+  } else {
+    artist = account.name_of(db, held.artist_id)
+    journal.record(edit db, edit tx, plant_id, :took_back(stage, artist))
     text = "{account.name_of(db, user.id)} marked your {stage.name} as not drawn after all."
     notices.send(edit db, edit tx, held.artist_id, plant_id, text, is_urgent: true)
   }

@@ -5,6 +5,7 @@ import ../share/description { Details }
 import ../share/season { Season, Stage }
 import ../share/weeks { Span }
 import ./access
+import ./journal
 import ./state { Plant, State }
 
 pub data Offer { details: Details, season: Season }
@@ -20,6 +21,7 @@ export mutation offer(user: User, edit db: State, edit tx: Tx, offered: Offer) -
     season: offered.season,
   })
 
+  journal.record(edit db, edit tx, id, :offered)
   id
 }
 
@@ -43,4 +45,5 @@ export mutation withdraw(user: User, edit db: State, id: Text, seen: Seen<Detail
   }
 
   db.plants.remove(id)
+  _ = db.journal.remove_range(:under(id))
 }

@@ -7,6 +7,7 @@ import ../share/season { Season, Stage }
 import ../share/weeks { Span }
 import ./access
 import ./account
+import ./journal
 import ./notices
 import ./plants
 import ./state { State }
@@ -36,6 +37,7 @@ export mutation revise(
 ) -> Season {
   saved = access.plant_to_revise(db, user, id)
   revised = dates.over(saved.season)
+  if revised == saved.season { return revised }
 
   // Weeks that are left as they were may be from long ago.
   for stage in Stage.all {
@@ -45,6 +47,7 @@ export mutation revise(
   }
 
   db.plants.put(id, state.Plant { ..saved, season: revised })
+  journal.record(edit db, edit tx, id, :revised(saved.season, revised))
   tell_artist(edit db, edit tx, user, id, Move(:bud, saved.season, revised))
   tell_artist(edit db, edit tx, user, id, Move(:flower, saved.season, revised))
   tell_artist(edit db, edit tx, user, id, Move(:fruit, saved.season, revised))

@@ -6,6 +6,7 @@ import ./account_mail
 import ./claims
 import ./drawings
 import ./garden
+import ./journal
 import ./notice_mail
 import ./notices
 import ./people
@@ -28,6 +29,7 @@ pub fn add(edit router: backend.Router) {
   claims.add_routes(edit router)
   drawings.add_routes(edit router)
   garden.add_routes(edit router)
+  journal.add_routes(edit router)
   notices.add_routes(edit router)
   people.add_routes(edit router)
   plants.add_routes(edit router)

@@ -93,6 +93,15 @@ pub fn claims_have_plants(before: State, after: State) -> Bool {
     )
 }
 
+// ## Journals
+
+pub fn journals_only_grow(before: State, after: State, tx: Tx) -> Bool {
+  after.journal.all_changes(before.journal, (key, was, now) => match now {
+    some(entry) => was is none and entry.author_id == tx.user_id
+    none => not after.plants.has(key.0)
+  })
+}
+
 // ## Visits
 
 pub fn visits_are_own(before: State, after: State, tx: Tx) -> Bool {

@@ -5,6 +5,7 @@ import server/private_rows { Private }
 import server/saved_state
 import server/store
 import ../share/description { Details }
+import ../share/events { Event }
 import ../share/season { Season, Stage }
 import ../share/weeks { Span, Week }
 import ./roles { Role }
@@ -24,6 +25,8 @@ pub fn Claim.is_drawn(self) -> Bool { @drawn_in is not none }
 // A stage has only one key, so there's nowhere to put a second artist.
 pub fn claim_key(plant_id: Str, stage: Stage) -> (Text, Text) { (plant_id, stage.name) }
 
+pub data Entry { at: Moment, author_id: Text, event: Event }
+
 pub data Visit { id: Text, weeks: Span }
 
 // All of one illustrator's visits, earliest first.
@@ -42,8 +45,9 @@ pub data Notice {
 pub type State {
   // By user id. Show these to others, and not email addresses.
   pub names: store.Table<Text, UserName> = store.Table(),
-  pub plants: store.Table<Text, Plant> = store.Table(),                    // by id
-  pub claims: store.Table<(Text, Text), Claim> = store.Table(),            // by claim_key
+  pub plants: store.Table<Text, Plant> = store.Table(),  // by id
+  pub claims: store.Table<(Text, Text), Claim> = store.Table(),  // by claim_key
+  pub journal: store.Table<(Text, Text), Entry> = store.Table(),  // by plant, and then by id
   pub itineraries: store.Table<Text, Private<Itinerary>> = store.Table(),  // by user id
 
   // By user id, and then by id.
@@ -74,7 +78,7 @@ pub State is saved_state.Stored {
   // nothing is saved. `stet prove` shows that no mutation can break one that's `proved`.
   fn rules(before: State, after: State, edit tx: saved_state.Tx) {
     // A new table won't compile until it's listed here, as a reminder to give it a rule.
-    State { names: _, plants: _, claims: _, itineraries: _, notices: _ } = after
+    State { names: _, plants: _, claims: _, journal: _, itineraries: _, notices: _ } = after
 
     tx.guard_rule("only staff can set someone else's name", rules.names_are_own(before, after, tx))
 
@@ -123,6 +127,10 @@ pub State is saved_state.Stored {
       rules.releases_are_allowed(before, after, tx),
     )
     proved require kept_releases
+
+    kept_journal =
+      tx.keeps_rule("a journal is never rewritten", rules.journals_only_grow(before, after, tx))
+    proved require kept_journal
 
     kept_visits =
       tx.keeps_rule("only an artist enters their visits", rules.visits_are_own(before, after, tx))

@@ -29,6 +29,7 @@ fn sample_state() -> State {
   put_claim(edit sample, :bud, "ann", week(0))
   put_claim(edit sample, :flower, "ann")
   tell(edit sample, "ann", "old")
+  write_entry(edit sample, "old", "gus")
   sample
 }
 
@@ -40,6 +41,10 @@ fn remove_claim(edit db: State, stage: Stage) { db.claims.remove(claim_key("rose
 
 fn delay(edit db: State, stage: Stage) {
   _ = db.plants.update("rose", plant => { plant.season = plant.season.shifted([stage], 1) })
+}
+
+fn write_entry(edit db: State, id: Str, author_id: Str) {
+  db.journal.put(("rose", id), Entry { at: Moment.epoch(), author_id, event: :offered })
 }
 
 fn tell(edit db: State, reader: Str, id: Str = "new", is_read: Bool = false) {
@@ -136,6 +141,13 @@ test "only its artist, its gardener or a coordinator releases a claim" {
 
 test "every claim's plant exists" {
   expect broken_by("gus", db => db.plants.remove("rose")).contains("plant exists")
+}
+
+test "a journal is never rewritten" {
+  expect broken_by("ann", db => write_entry(edit db, "new", "ann")) == ""
+  expect broken_by("ann", db => write_entry(edit db, "new", "bo")).contains("journal")
+  expect broken_by("cora", db => write_entry(edit db, "old", "cora")).contains("journal")
+  expect broken_by("cora", db => db.journal.remove(("rose", "old"))).contains("journal")
 }
 
 test "only an artist enters their visits, though staff can clear them" {

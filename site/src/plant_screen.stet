@@ -6,9 +6,11 @@ import widgets/dialog
 import widgets/menus
 import ../../src/account
 import ../../src/garden { PlantCard }
+import ../../src/journal
 import ../../src/plants
 import ./cards
 import ./claim_buttons { ClaimButton }
+import ./journal_section { Journal }
 import ./plant_forms { DetailsEditor }
 import ./shell { Shell }
 import ./stage_bars { Legend, SeasonTrack }
@@ -19,6 +21,7 @@ import ./wording
 view PlantScreen(id: Text) at "/plants/{id}" in Shell {
   live me = await Server.account.me()
   live plant = await Server.garden.one(id)
+  live entries = await Server.journal.entries(id)
   live year = cards.scale_for([@plant], @me)
 
   <title>{@plant.details.name}</title>
@@ -45,6 +48,7 @@ view PlantScreen(id: Text) at "/plants/{id}" in Shell {
     <Legend has_visits={not @me.visits.is_empty()}/>
   </div>
   <div class="columns">
+    <Journal plant_id={id} entries={@entries}/>
     if not @plant.details.advice.is_blank() {
       <section><h2>"From the gardener"</h2><p class="prose">{@plant.details.advice}</p></section>
     }

@@ -1,0 +1,15 @@
+// What a plant's journal records.
+import ./season { Season, Stage }
+
+pub type Note = Text
+  where not it.is_blank() and it.char_count() <= 1_000, "Write a note of up to 1,000 characters."
+
+// An `artist` is the name of whoever had the stage, or none if that's the entry's own author.
+pub type Event =
+  | offered
+  | revised(was: Season, now: Season)
+  | claimed(stages: List<Stage>)
+  | released(stage: Stage, artist: Text?)
+  | drew(stage: Stage)
+  | took_back(stage: Stage, artist: Text?)
+  | wrote(note: Note)

@@ -1,0 +1,72 @@
+// A plant's journal, and the form that adds a note to it.
+import avatar { Avatar }
+import widgets/relative_time { RelativeTime }
+import ../../share/events { Event }
+import ../../share/season { Stage }
+import ../../src/journal { Entry }
+import ./wording
+
+const first_entries = 6
+
+pub view Journal(plant_id: Text, entries: List<Entry>) {
+  var shows_all = false
+
+  <section class="wide">
+    <h2>"Journal"</h2>
+    <form
+      class="row"
+      on.submit={
+        await Server.journal.write(plant_id, form)
+        form.reset()
+      }
+    >
+      <div>
+        <input
+          name="note"
+          aria-label="Note"
+          placeholder="Write to this plant's artists and gardener"
+          required
+        />
+      </div>
+      <button>"Add note"</button>
+    </form>
+    <ul class="list journal">
+      for i, entry in entries key i {
+        if @shows_all or i < first_entries { <EntryRow entry={entry}/> }
+      }
+    </ul>
+    if not @shows_all and entries.size > first_entries {
+      <button class="link" on.click={@shows_all = true}>"Show earlier entries"</button>
+    }
+  </section>
+}
+
+view EntryRow(entry: Entry) {
+  <li>
+    <Avatar name={entry.author}/>
+    <div>
+      <p class="prose"><strong>{entry.author}</strong> " {describe(entry.event)}"</p>
+      <small><RelativeTime at={entry.at} is_past={true}/></small>
+    </div>
+  </li>
+}
+
+fn describe(happened: Event) -> Text {
+  match happened {
+    :offered => "offered this plant."
+    :revised(was, now) => {
+      moved = Stage.all.filter(stage => was.weeks(stage) != now.weeks(stage))
+      lines = moved.map(
+        stage => "\n{stage.label}: {was.weeks(stage).dates()} → {now.weeks(stage).dates()}"
+      )
+      "revised the dates.{lines.join("")}"
+    }
+    :claimed(stages) => "claimed the {wording.stage_names(stages)}."
+    :released(stage, none) => "gave up the {stage.name}."
+    :released(stage, some(artist)) => "released {artist}'s claim on the {stage.name}."
+    :drew(stage) => "drew the {stage.name}."
+    :took_back(stage, none) => "marked the {stage.name} as not drawn."
+    :took_back(stage, some(artist)) => "marked {artist}'s {stage.name} as not drawn."
+    :wrote(note) => "wrote: {note}"
+  }
+}

@@ -1,0 +1,38 @@
+// Each plant's record of who did what, where its artists and its gardener also leave notes.
+import server/backend { Tx, User }
+import ../share/events { Event, Note }
+import ../share/season { Stage }
+import ./access
+import ./account
+import ./notices
+import ./state { State }
+
+pub data Entry { at: Moment, author: Text, event: Event }
+
+pub fn record(edit db: State, edit tx: Tx, plant_id: Str, event: Event) {
+  entry = state.Entry { at: tx.now, author_id: tx.user_id, event }
+  db.journal.insert((plant_id, tx.new_id()), entry)
+}
+
+// Gives the newest first.
+export query entries(user: User, db: State, plant_id: Text) -> List<Entry> {
+  access.journal_of(db, user, plant_id).reversed().map(entry => Entry {
+    at: entry.at,
+    author: account.name_of(db, entry.author_id),
+    event: entry.event,
+  })
+}
+
+// The plant's gardener and its artists each get the note as a notice.
+export mutation write(user: User, edit db: State, edit tx: Tx, plant_id: Text, note: Note) {
+  var readers = Set.of([access.plant(db, user, plant_id).gardener_id])
+  for stage in Stage.all {
+    if access.claim_on(db, user, plant_id, stage) is some(held) { readers.add(held.artist_id) }
+  }
+
+  record(edit db, edit tx, plant_id, :wrote(note))
+  text = "{account.name_of(db, user.id)} wrote: {note}"
+  for reader in readers {
+    if reader != user.id { notices.send(edit db, edit tx, reader, plant_id, text) }
+  }
+}
