@@ -64,6 +64,7 @@ pub table ClaimAction | refusal: Str {
   release             | "Only its artist, the plant's gardener or a coordinator can release a claim."
   draw                | "Only the artist who claimed a stage can record its drawing."
   take_back           | "Only its artist or a coordinator can take back a drawing."
+  remove_picture      | "Only its artist or a coordinator can remove a picture."
 }
 
 pub fn may(action: ClaimAction, user: User, saved: Plant, held: Claim) -> Bool {
@@ -71,7 +72,7 @@ pub fn may(action: ClaimAction, user: User, saved: Plant, held: Claim) -> Bool {
   match action {
     :release => looks_after(user, saved)
     :draw => false
-    :take_back => is_coordinator(user)
+    :take_back | :remove_picture => is_coordinator(user)
   }
 }
 

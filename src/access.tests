@@ -3,13 +3,16 @@ import server/access_test { Customer }
 import server/scenarios { TestClient, anonymous }
 import server/two_worlds
 import ./account { joined, signed_in }
-import ./helpers { claiming, holding, offer_of, offer_rose, revising, span, usual_season, week }
+import ./helpers {
+  claiming, holding, offer_of, offer_rose, png, revising, span, usual_season, week,
+}
 import ./main { play }
 import ./people { invited }
 import ./visits
 import ./drawings
 import ./plants
 import ./claims
+import ./pictures
 
 // This fails if a user can see or change what's another's, or use what's only for staff. It finds
 // each export by itself, and what the app is meant to share is listed here.
@@ -20,6 +23,7 @@ test "each route keeps users apart" with scenarios {
     :shared("/_calls/reset/*"),
     :shared("/_calls/garden/*"),
     :shared("/_calls/journal/*"),
+    :shared("/pictures/*"),
     // Any illustrator may claim a stage of any plant.
     :shared_input("POST /_calls/claims/make", "plant_id"),
   ])
@@ -78,5 +82,8 @@ fn use_each_export(artist: TestClient, gardener: TestClient) {
   artist.send(Server.drawings.take_back(holding(artist, rose, :fruit)))
   artist.send(Server.claims.release(holding(artist, rose, :fruit)))
   artist.send(Server.drawings.record(rose, :bud, week(0)))
+  artist.send(Server.pictures.add(rose, :bud, png()))
+  artist.send(Server.pictures.remove(holding(artist, rose, :bud)))
+  artist.send(Server.pictures.add(rose, :bud, png()))
   _ = gardener.send(revising(rose, usual_season(), usual_season().shifted([:flower], 1)))
 }

@@ -10,10 +10,22 @@ import ./notices
 import ./state { Claim, State, claim_key }
 
 // A claim as someone saw it when they chose to act on it.
-pub data Holding { plant_id: Text, stage: Stage, artist_id: Text, drawn_in: Week? }
+pub data Holding {
+  plant_id: Text,
+  stage: Stage,
+  artist_id: Text,
+  drawn_in: Week?,
+  picture_id: Text?,
+}
 
 pub fn Holding.new(plant_id: Str, stage: Stage, held: Claim) -> Holding {
-  Holding { plant_id, stage, artist_id: held.artist_id, drawn_in: held.drawn_in }
+  Holding {
+    plant_id,
+    stage,
+    artist_id: held.artist_id,
+    drawn_in: held.drawn_in,
+    picture_id: held.picture?.id,
+  }
 }
 
 // Claims all of `stages`, or else none of them. `seen` has the dates that the artist was shown.

@@ -1,5 +1,6 @@
 // What the scenes share. A scene starts on Monday, March 1, 2027, which is week 0 here.
 import calls { Edit, ExportCall, Seen }
+import codec
 import test_tabs { BrowserTab }
 import server/scenarios { TestClient }
 import ../share/description { Details }
@@ -61,6 +62,14 @@ pub fn holding(viewer: TestClient, plant_id: Str, stage: Stage) -> Seen<Holding>
 
 pub fn news(reader: TestClient) -> List<Text> {
   reader.send(Server.notices.mine()).map(notice => notice.text)
+}
+
+const one_pixel =
+  "iVBORw0KGgoAAAANSUhEUgAAAAEAAAABCAYAAAAfFcSJAAAADUlEQVR42mNk+M9QDwADhgGAWjR9awAAAABJRU5ErkJggg=="
+
+pub fn png() -> calls.Upload<8_000_000> {
+  bytes = codec.from_base64(one_pixel) else panic("it's base64")
+  calls.Upload { client_file_name: "bud.png", client_content_type: "image/png", bytes }
 }
 
 pub fn pick_weeks(tab: BrowserTab, subject: Str, picked: Span) {

@@ -1,6 +1,7 @@
 // The server's routes.
 import server/backend
 import server/http
+import server/verbs { Verbs }
 import ./account
 import ./account_mail
 import ./claims
@@ -10,6 +11,7 @@ import ./journal
 import ./notice_mail
 import ./notices
 import ./people
+import ./pictures
 import ./plants
 import ./reset
 import ./revisions
@@ -32,10 +34,12 @@ pub fn add(edit router: backend.Router) {
   journal.add_routes(edit router)
   notices.add_routes(edit router)
   people.add_routes(edit router)
+  pictures.add_routes(edit router)
   plants.add_routes(edit router)
   reset.add_routes(edit router)
   revisions.add_routes(edit router)
   visits.add_routes(edit router)
+  router.stream("GET /pictures/:id/:stage_name", pictures.send)
   backend.add_sign_out(edit router, database)
   router.background(() => account_mail.send_codes(database))
   router.background(() => account_mail.send_links(database))

@@ -1,5 +1,7 @@
 // What the server saves, and the rules that it follows. Rows are held in memory, and each change is
 // synced to a log on disk before the reply is sent.
+import server/attachments
+import server/backend_uploads { SavedFile }
 import server/members
 import server/private_rows { Private }
 import server/saved_state
@@ -18,7 +20,10 @@ pub type UserName = Text
 pub data Plant { gardener_id: Text, details: Details, season: Season }
 
 // An artist's hold on one stage of one plant. It stays when the stage has been drawn.
-pub data Claim { artist_id: Text, drawn_in: Week? = none }
+pub data Claim { artist_id: Text, drawn_in: Week? = none, picture: Picture? = none }
+
+// Each upload gets a new id, so that a page can tell when a picture has been replaced.
+pub data Picture { id: Text, file: SavedFile }
 
 pub fn Claim.is_drawn(self) -> Bool { @drawn_in is not none }
 
@@ -63,15 +68,16 @@ pub const store_options: saved_state.Options = saved_state.Options {
   members: members.Options {
     token_transport: :cookie,
     names: :confirmed_emails,
-    // So that an admin who leaves can be removed by another. Any admin can then demote or disable
-    // the rest, so say that in your README.
+    // This lets one coordinator remove another who has left.
     top_role: Role.coordinator.rank(),
   },
+  files: attachments.Options { max_bytes_per_owner: 1_000_000_000, max_files_per_owner: 1_000 },
 }
 
 pub State is saved_state.Stored {
   keeps_members = true
   keeps_jobs = true
+  keeps_files = true
   staff_role = Role.gardener.rank()  // The lowest rank for an export that takes `Staff`.
 
   // This runs after every change, whichever mutation, job or sign-up made it. If a rule is broken,

@@ -12,6 +12,7 @@ import ./people_screen
 import ./plant_forms
 import ./plant_screen
 import ./plants_screen
+import ./plates_screen
 import ./reset_screens
 import ./revision_screen
 import ./sign_in { SignInForm }

@@ -69,7 +69,7 @@ pub view TakeBackButton(held: Held) {
     skip if running
 
     question = "Mark {wording.whose(held)} {@stage} as not drawn?"
-    detail = "This is for a drawing that was recorded by mistake. The claim stays."
+    detail = "This is for a drawing that was recorded by mistake. The claim stays, and any picture is deleted."
     if await dialog.confirm(question, detail, accept: "Mark as not drawn", is_destructive: true) {
       await Server.drawings.take_back(@decision.seen)
     }

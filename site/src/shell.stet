@@ -34,6 +34,7 @@ pub view Shell(children: view()) in Layout {
           </NavLink>
         }
         <NavLink href="/plants" section="plants"><Icon name={icons.sprout}/>"Plants"</NavLink>
+        <NavLink href="/plates" section="plates"><Icon name={icons.images}/>"Plates"</NavLink>
       </nav>
       <div class="row"><Bell unread={@unread}/><AccountMenu me={@me}/></div>
     </header>

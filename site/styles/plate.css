@@ -5,14 +5,29 @@
 .panel { display: grid; grid-template-rows: 16rem 1fr }
 .panel + .panel { border-left: 1px solid var(--border) }
 .panel .sketch { height: 85% }
+.panel > button.paper { min-height: 0; height: auto; padding: 0.75rem; border-radius: 0; cursor: zoom-in }
+.panel > .paper > img { width: 100%; height: 100%; object-fit: contain }
 .panel-text { display: flex; flex-direction: column; gap: 0.35rem; padding: 1rem 1.25rem; overflow-wrap: anywhere }
 .panel-text .buttons { margin-top: auto; padding-top: 0.5rem }
+.upload-note { order: 1; width: 100% }
+
+.enlarged { width: min(64rem, 94vw); max-width: none }
+.easel { height: 70vh; margin-top: 1rem }
 
 @media (max-width: 48rem) {
   .plate { grid-template-columns: minmax(0, 1fr) }
   .panel { grid-template: auto / 6.5rem minmax(0, 1fr) }
   .panel + .panel { border-left: 0; border-top: 1px solid var(--border) }
 }
+
+.gallery { display: grid; grid-template-columns: repeat(auto-fill, minmax(min(24rem, 100%), 1fr)); gap: 1.5rem }
+.framed {
+  flex-direction: column; gap: 0.2rem; padding: 2.25rem 2rem; text-align: center; text-decoration: none; overflow-wrap: anywhere;
+  box-shadow: inset 0 0 0 0.75rem var(--paper), inset 0 0 0 calc(0.75rem + 1px) #bdb49c, 0 1px 4px #0003;
+}
+.framed:hover h2 { text-decoration: underline }
+.triptych { display: grid; grid-template-columns: repeat(3, minmax(0, 1fr)); gap: 0.5rem; width: 100%; margin-bottom: 1rem }
+.triptych > * { width: 100%; aspect-ratio: 4 / 5; object-fit: contain }
 
 .stage-list > li { flex-wrap: wrap }
 .stage-text { flex: 1 1 15rem; overflow-wrap: anywhere }

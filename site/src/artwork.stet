@@ -1,0 +1,96 @@
+// Showing and uploading the picture of a drawing.
+import calls
+import uploads
+import extra/zoomable { Zoomable }
+import widgets/dialog
+import ../../src/claims { Holding }
+import ../../src/garden { Held, PlantCard, StageCard }
+import ../../src/pictures
+import ./sketch { Sketch }
+
+// The artist's picture if there is one, and otherwise a sketch.
+pub view Artwork(plant: PlantCard, card: StageCard) {
+  if card.held?.holding.picture_id is some(version) {
+    <img
+      src="/pictures/{plant.id}/{card.stage.name}?v={version}"
+      alt={credit(plant, card)}
+      loading="lazy"
+    />
+  } else {
+    <Sketch stage={card.stage} color={plant.details.color} is_painted={card.status is :drawn}/>
+  }
+}
+
+fn credit(plant: PlantCard, card: StageCard) -> Text {
+  "{plant.details.name} in {card.stage.name}, by {card.held?.artist else ""}"
+}
+
+pub view EnlargeableArtwork(plant: PlantCard, card: StageCard) {
+  var is_enlarged = false
+
+  if card.held?.holding.picture_id is none {
+    <div class="paper"><Artwork plant={plant} card={card}/></div>
+    return
+  }
+  <button class="plain paper" aria-label="Enlarge {card.stage.name}" on.click={@is_enlarged = true}>
+    <Artwork plant={plant} card={card}/>
+  </button>
+  if @is_enlarged {
+    <dialog.Dialog class="enlarged" aria-label="Drawing" on.close={@is_enlarged = false}>
+      <div class="row">
+        <h2>{credit(plant, card)}</h2>
+        <button class="end" on.click={@is_enlarged = false}>"Close"</button>
+      </div>
+      <div class="easel">
+        <Zoomable label="The drawing" fills={true}><Artwork plant={plant} card={card}/></Zoomable>
+      </div>
+    </dialog.Dialog>
+  }
+}
+
+pub view PictureButtons(held: Held) {
+  live decision = calls.deciding_on(held.holding)
+
+  action remove() {
+    skip if running
+
+    if await dialog.confirm(
+      "Remove this picture?",
+      "The stage stays drawn.",
+      accept: "Remove",
+      is_destructive: true,
+    ) {
+      await Server.pictures.remove(@decision.seen)
+    }
+  }
+
+  if held.holding.picture_id is not none {
+    if held.allowed.has(:remove_picture) { <button on.click={remove()}>"Remove picture"</button> }
+  } else if held.allowed.has(:draw) {
+    <uploads.FileButton
+      accept="image/jpeg,image/png,image/webp,image/gif"
+      multiple={false}
+      on.files={for file in value { upload(file, held.holding) }}
+    >
+      "Add a picture"
+    </uploads.FileButton>
+    <div class="upload-note">
+      <small class="muted">
+        "Up to 8 MB. Everyone here gets the file as it is, with any location saved in it."
+      </small>
+      <uploads.UploadList group={upload_group(held.holding)}/>
+    </div>
+  }
+}
+
+fn upload_group(holding: Holding) -> Text { "{holding.plant_id} {holding.stage.name}" }
+
+action upload(file: File, holding: Holding) {
+  overlap if running
+
+  _ = await uploads.send(
+    file,
+    () => await Server.pictures.add(holding.plant_id, holding.stage, file),
+    upload_group(holding),
+  )
+}

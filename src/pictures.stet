@@ -1,0 +1,59 @@
+// A scan or a photo of a finished drawing.
+import calls { Seen }
+import server/backend { After, Request, Tx, User }
+import server/backend_uploads { SavedFile }
+import server/http
+import ../share/season { Stage }
+import ./access
+import ./claims { Holding }
+import ./state { Picture, State, claim_key, database }
+
+// This replaces any picture that the drawing had.
+export mutation add(
+  _user: User,
+  plant_id: Text,
+  stage: Stage,
+  upload: calls.Upload<8_000_000>,
+) -> After<NewPicture, ()> {
+  run in background
+
+  After(NewPicture { plant_id, stage, upload })
+}
+
+data NewPicture { plant_id: Text, stage: Stage, upload: calls.Upload<8_000_000> }
+
+NewPicture is backend_uploads.Change {
+  fn save(self, user: User, edit db: State, edit tx: Tx, file: SavedFile) {
+    var held = access.claim_to(:draw, db, user, @plant_id, @stage)
+    if not held.is_drawn() { fail calls.invalid("Mark the {@stage.name} as drawn first.") }
+    if not file.is_picture() {
+      fail calls.invalid("Choose a JPEG, PNG, WebP or GIF picture.")
+    }
+
+    held.picture = Picture { id: tx.new_id(), file }
+    db.claims.put(claim_key(@plant_id, @stage), held)
+  }
+}
+
+// The stage stays drawn.
+export mutation remove(user: User, edit db: State, seen: Seen<Holding>) {
+  Holding { plant_id, stage, .. } = seen.value
+  var held = access.claim_to(:remove_picture, db, user, plant_id, stage)
+  seen.check_unchanged(Holding(plant_id, stage, held))
+  held.picture = none
+  db.claims.put(claim_key(plant_id, stage), held)
+}
+
+pub fn send(
+  caller: http.SignedIn<Text>,
+  edit out: http.Stream,
+  request: Request,
+  id: Str,
+  stage_name: Str,
+) {
+  folder = database.upload_folder()
+  backend_uploads.send(request, caller, database.state(), folder, edit out, (db, user) => {
+    stage = Stage.from_name(stage_name) else fail calls.not_found()
+    access.claim_on(db, user, id, stage)?.picture?.file else fail calls.not_found()
+  })
+}

@@ -1,0 +1,56 @@
+import test_tabs { css }
+import server/scenarios { anonymous, kill, start }
+import ./account { signed_in }
+import ./drawings
+import ./helpers { holding, png, revising, statuses, week }
+import ./main { play }
+import ./sample_garden { magnolia_season, plant_garden }
+
+with scenarios
+
+test "only its artist adds a drawing's picture, which outlasts a revision and a restart" {
+  play(() => {
+    sample = plant_garden()
+    id = sample.magnolia
+    expect sample.bo.send(Server.pictures.add(id, :bud, png())) fails e and e.kind is :forbidden
+    expect sample.ann.send(Server.pictures.add(id, :fruit, png())) fails e
+      and e.message == "Mark the fruit as drawn first."
+    script = calls.Upload { ..png(), bytes: "<script>".bytes }
+    expect sample.ann.send(Server.pictures.add(id, :bud, script)) fails e
+      and e.message.contains("Choose a JPEG")
+
+    sample.ann.send(Server.pictures.add(id, :bud, png()))
+    _ = sample.gus.send(revising(id, magnolia_season(), magnolia_season().shifted([:bud], 52)))
+    kill()
+    start([])
+    expect sample.bo.get("/pictures/{id}/bud?v=1").status() == 200
+    expect anonymous().get("/pictures/{id}/bud").status() == 401
+
+    removing = Server.pictures.remove(holding(sample.bo, id, :bud))
+    expect sample.gus.send(removing) fails e and e.kind is :forbidden
+    signed_in("admin").send(removing)
+    expect sample.bo.get("/pictures/{id}/bud").status() == 404
+      and statuses(sample.bo, id)[0] == :drawn
+  })
+}
+
+test "an artist's picture shows on the plate and in the gallery" with test_tabs {
+  play(() => {
+    sample = plant_garden()
+    tab = sample.ann.open_tab("/plants/{sample.magnolia}")
+    tab.add_file("bud.png", "image/png", png().bytes)
+    tab.type(css("input[type=file]"), "bud.png")
+    tab.click("Enlarge bud")
+    expect tab.is_visible("Magnolia stellata in bud, by ann")
+
+    gallery = sample.bo.open_tab("/plates")
+    expect gallery.texts(css(".gallery p")) == ["1 of 3 drawn, by ann"]
+    expect gallery.count(css(".gallery img")) == 1 and gallery.count(css(".painted")) == 0
+
+    sample.ann.send(Server.drawings.record(sample.magnolia, :flower, week(0)))
+    sample.ann.send(Server.drawings.record(sample.magnolia, :fruit, week(0)))
+    gallery.reload()
+    expect gallery.texts(css(".gallery p")) == ["Finished by ann"]
+    expect sample.gus.open_tab("/").texts(css(".stats dd")) == ["14", "1", "0", "3", "1 of 6"]
+  })
+}
