@@ -76,22 +76,28 @@ export mutation withdraw(staff: Staff, edit db: State, edit tx: Tx, id: Text) {
   db.names.remove(id)
 }
 
-export mutation set_role(staff: Staff, edit _db: State, edit tx: Tx, id: Text, role: Role) {
+export mutation set_role(staff: Staff, edit db: State, edit tx: Tx, id: Text, role: Role) {
   roles.check_at_least(staff.role, :coordinator)
   members.set_role(edit tx, id, role.rank(), members.as_staff(staff), database)
+  if role is not :illustrator { clear_visits(edit db, id) }
 }
 
-// For someone who has left. They're signed out and can't sign in, and their rows stay.
+// For someone who has left. They're signed out and can't sign in, and their drawings stay.
 export mutation set_disabled(
   staff: Staff,
-  edit _db: State,
+  edit db: State,
   edit tx: Tx,
   id: Text,
   is_disabled: Bool,
 ) {
   if is_disabled {
     members.disable(edit tx, id, members.as_staff(staff), database)
+    clear_visits(edit db, id)
   } else {
     members.enable(edit tx, id, members.as_staff(staff), database)
   }
 }
+
+// Someone who won't be coming to draw mustn't be suggested as a second artist. Their claims stay,
+// and now show as at risk, so that a gardener decides what to do about each.
+fn clear_visits(edit db: State, id: Str) { db.itineraries.remove(id) }

@@ -1,10 +1,12 @@
 import test_tabs { open_tab }
 import server/scenarios { TestClient, anonymous, checkpoint }
 import ./account { mailed_code, signed_in }
+import ./helpers { statuses }
 import ./main { play }
 import ./people
 import ./reset
 import ./roles { Role }
+import ./sample_garden { plant_garden }
 
 // Returns someone whom the admin has invited, and their account's id.
 pub fn invited(name: Str, role: Role = :illustrator) -> (TestClient, Text) {
@@ -33,9 +35,12 @@ test "a coordinator invites someone as a gardener, demotes them, and disables th
 
     ann = signed_in("ann")
     expect ann.send(Server.people.list()).size == 2
-    office.click("Make ann@example.com illustrator")
+    office.click("Manage ann@example.com")
+    office.click("Make illustrator")
     expect ann.send(Server.people.list()) fails e and e.kind is :forbidden
-    office.click("Disable ann@example.com")
+    office.click("Manage ann@example.com")
+    office.click("Disable")
+    office.click("Go ahead")
     expect ann.send(Server.people.list()) fails e and e.kind is :signed_out
   })
 }
@@ -57,5 +62,17 @@ test "a coordinator can disable another, even the first, but not themselves" wit
     ann.send(Server.people.set_disabled(id_of(ann, "admin"), true))
     expect first.send(Server.people.list()) fails e and e.kind is :signed_out
     expect ann.send(Server.people.set_disabled(ann_id, true)) fails e and e.kind is :forbidden
+  })
+}
+
+test "when an illustrator leaves or joins the staff, their claims stay and show as at risk"
+    with scenarios {
+  play(() => {
+    (sample, coordinator) = (plant_garden(), signed_in("admin"))
+    ann_id = id_of(coordinator, "ann")
+    coordinator.send(
+      each(Server.people.set_disabled(ann_id, true), Server.people.set_role(ann_id, :gardener))
+    )
+    expect statuses(coordinator, sample.magnolia) == [:drawn, :at_risk, :at_risk]
   })
 }
