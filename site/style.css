@@ -31,6 +31,9 @@ a.latin:hover { text-decoration: underline }
 .week-fields { display: grid; grid-template-columns: repeat(auto-fit, minmax(10rem, 1fr)); gap: 0.75rem }
 .visits form { flex: 1 }
 
+.welcome { display: flex; flex-wrap: wrap; align-items: center; align-content: center; gap: 2rem 3rem; max-width: 68rem; min-height: 100dvh; margin-inline: auto; padding: 1.25rem }
+.welcome .framed { flex: 1 1 26rem; gap: 0.6rem; padding-block: 3rem }
+.welcome .framed p { max-width: 27rem; font-size: 1rem }
 .sign-in { width: 100%; max-width: 24rem; margin-inline: auto }
 .signed-out { visibility: hidden }
 .sign-in-again { width: 26rem; border: 0; background: none; box-shadow: none }

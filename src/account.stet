@@ -1,5 +1,5 @@
 // Joining, signing in, and a user's own account.
-import calls
+import calls { Edit }
 import server/backend { Now, Password, Session, User }
 import ../share/joining { anyone_may_join }
 import ../share/weeks { Span, Week }
@@ -21,6 +21,12 @@ export query me(user: User, now: Now, db: State) -> Me {
     this_week: weeks.at(now),
     visits: access.own_weeks(db, user),
   }
+}
+
+export mutation rename(user: User, edit db: State, name: Edit<UserName>) -> UserName {
+  renamed = name.over(db.names.get(user.id) else panic("every account has a name"))
+  db.names.put(user.id, renamed)
+  renamed
 }
 
 // The page calls this twice: the first call mails a code, and the second brings it. Without that, a
