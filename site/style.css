@@ -16,7 +16,7 @@ h2 { font-family: var(--font-heading); font-size: 1.35rem; font-weight: 600; let
 h2 .badge { font-family: var(--font-sans); vertical-align: middle }
 main section { border-top: 0; padding-top: 0 }
 
-.brand { font-family: var(--font-heading); font-size: 1.1rem }
+.brand { font-family: var(--font-heading); font-size: clamp(0.9rem, 3.6vw, 1.1rem); line-height: 1.15 }
 .latin { font-family: var(--font-heading); font-style: italic }
 a.latin { font-size: 1.15rem; color: var(--foreground); text-decoration: none }
 a.latin:hover { text-decoration: underline }
@@ -27,8 +27,16 @@ a.latin:hover { text-decoration: underline }
 .outlook-needs_second { background: color-mix(in srgb, #d9a13b 18%, transparent) }
 .gap { color: light-dark(#85590b, #e6bd72) }
 .search { flex: 0 1 17rem }
+.offer { max-width: 60rem }
 .short-form { max-width: 30rem }
 .week-fields { display: grid; grid-template-columns: repeat(auto-fit, minmax(10rem, 1fr)); gap: 0.75rem }
+.week-fields label { color: var(--muted-foreground) }
+.week-fields select { color: var(--foreground) }
+legend { font-weight: 600 }
+.revision { display: flex; flex-wrap: wrap; align-items: start; gap: 2.5rem }
+.revision > form { flex: 1 1 25rem }
+.revision > div { flex: 99 1 22rem; min-width: 0 }
+.outcome { margin: 0; padding-bottom: 0.5rem; font-weight: 600 }
 .visits form { flex: 1 }
 
 .welcome { display: flex; flex-wrap: wrap; align-items: center; align-content: center; gap: 2rem 3rem; max-width: 68rem; min-height: 100dvh; margin-inline: auto; padding: 1.25rem }

@@ -46,6 +46,8 @@ test "a plant stops being finishable when a stage passes undrawn, but not when i
     tab = signed_in("ann").open_tab("/")
     expect finishable(tab) == ["Magnolia stellata"]
     expect tab.is_visible("Bud: Its weeks went by with no artist, so it needs new dates.")
+    tab.click("Prunus spinosa")
+    expect tab.is_visible("You could draw the flower and fruit. It needs new dates for the bud.")
   })
 }
 
@@ -70,7 +72,7 @@ test "a newcomer to an empty garden is told what to do" {
   })
 }
 
-// ## The staff's screens
+// ## After a revision
 
 fn garden_with_late_fruit() -> Garden {
   sample = plant_garden()
@@ -78,6 +80,16 @@ fn garden_with_late_fruit() -> Garden {
     revising(sample.magnolia, magnolia_season(), magnolia_season().shifted([:fruit], 3))
   )
   sample
+}
+
+test "an artist's matches warn of their own claims at risk, and nobody else's" {
+  play(() => {
+    sample = garden_with_late_fruit()
+    tab = sample.ann.open_tab("/")
+    expect tab.has_text(css(".alert"), "You have 1 claim at risk.")
+    expect finishable(tab) == ["Prunus spinosa"]
+    expect sample.bo.open_tab("/").count(css(".alert")) == 0
+  })
 }
 
 test "a gardener sees whose claims are at risk and who could step in, and releases one" {

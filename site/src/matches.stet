@@ -21,6 +21,7 @@ pub view Matches(me: Me, plants: List<PlantCard>) {
   var search = ""
   live unfinished = plants.filter(plant => plant.outlook is not :complete)
   live found = @unfinished.filter(plant => text_search.contains(searched_text(plant), @search))
+  live at_risk = cards.my_stages(plants).count(it => it.card.status is :at_risk)
   live year = cards.scale_for(@unfinished, me)
 
   <title>"Your matches"</title>
@@ -34,6 +35,14 @@ pub view Matches(me: Me, plants: List<PlantCard>) {
       value={edit @search}
     />
   </header>
+  if @at_risk > 0 {
+    <p class="alert danger">
+      <span>
+        "You have {@at_risk.with_noun("claim", "claims")} at risk. "
+        <a href="/claims">"See what you can do"</a>
+      </span>
+    </p>
+  }
   if me.visits.all(visit => visit.last < me.this_week) {
     <div class="empty">
       <p>"Enter the weeks you'll be here, to see which plants you could draw."</p>

@@ -21,6 +21,7 @@ view OfferScreen() at "/offer" in Shell {
     <p>"Your best guess at the weeks will do. You can revise them as the season unfolds."</p>
   </hgroup>
   <form
+    class="offer"
     edits={edit @draft}
     key={1}
     on.submit={

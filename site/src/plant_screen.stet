@@ -4,6 +4,7 @@ import icons { Icon }
 import router
 import widgets/dialog
 import widgets/menus
+import ../../share/weeks { Week }
 import ../../src/account
 import ../../src/garden { PlantCard }
 import ../../src/journal
@@ -35,7 +36,7 @@ view PlantScreen(id: Text) at "/plants/{id}" in Shell {
     }
     if @plant.may_look_after { <PlantMenu plant={@plant}/> }
   </header>
-  if @me.role is :illustrator { <Verdict plant={@plant}/> }
+  if @me.role is :illustrator { <Verdict plant={@plant} this_week={@me.this_week}/> }
   <div class="plate">
     for card in @plant.stages {
       <StagePanel plant={@plant} card={card} me={@me}/>
@@ -55,11 +56,11 @@ view PlantScreen(id: Text) at "/plants/{id}" in Shell {
   </div>
 }
 
-view Verdict(plant: PlantCard) {
+view Verdict(plant: PlantCard, this_week: Week) {
   live free = cards.claimable(plant)
 
   <div class="verdict row outlook-{plant.outlook.name}">
-    <p>{wording.verdict(plant)}</p>
+    <p>{wording.verdict(plant, this_week)}</p>
     if @free.size > 1 {
       <ClaimButton class="primary end" plant={plant} stages={@free}/>
     }

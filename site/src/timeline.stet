@@ -28,12 +28,13 @@ view Band(scale: Scale, span: Span, ...div) {
   <div class="band" style.left="{place.left}%" style.width="{place.width}%" ...></div>
 }
 
-// Its children are a caption, which goes on the side that has more room.
+// Its children are a caption, which goes on the side that has more room, or inside a long bar.
 pub view Bar(scale: Scale, span: Span, children: view(), ...div) {
   place = scale.place(span)
   <div class="lane" ...>
     <div
       class="bar"
+      class.caption-inside={place.width > 60.0}
       class.caption-before={place.left > 100.0 - place.left - place.width}
       style.left="{place.left}%"
       style.width="{place.width}%"

@@ -1,5 +1,5 @@
 // Sentences about how a stage or a plant stands, for whoever is looking.
-import ../../share/matching { Fit }
+import ../../share/matching
 import ../../share/season { Stage }
 import ../../share/weeks { Span, Week }
 import ../../src/account { Me }
@@ -21,21 +21,29 @@ pub fn whose(held: Held) -> Text {
   if held.is_mine { "your" } else { "{held.artist}'s" }
 }
 
-pub fn verdict(plant: PlantCard) -> Text {
-  mine = stages_with(plant, :within_reach)
+pub fn verdict(plant: PlantCard, this_week: Week) -> Text {
+  mine = names_of(plant.stages.filter(card => card.fit is :within_reach))
   match plant.outlook {
     :alone => "You could finish this plate alone."
     :with_others => "You could draw the {mine}, and the rest is in other artists' hands."
-    :needs_second =>
-      "You could draw the {mine}. It needs a second artist for the {stages_with(plant, :missed)}."
+    :needs_second => "You could draw the {mine}. It needs {needs(plant, this_week)}."
     :out_of_reach => "No free stage of this plant overlaps your visits."
     :complete => "This plate is finished."
   }
 }
 
-fn stages_with(plant: PlantCard, fit: Fit) -> Text {
-  stage_names(plant.stages.filter(card => card.fit == fit).map(card => card.stage))
+// A second artist is no help with a stage whose weeks are over.
+fn needs(plant: PlantCard, this_week: Week) -> Text {
+  missed = plant.stages.filter(card => card.fit is :missed)
+  coming = missed.filter(card => card.weeks.last >= this_week)
+  over = missed.filter(card => card.weeks.last < this_week)
+  var wanted = List<Text>()
+  if not coming.is_empty() { wanted.push("a second artist for the {names_of(coming)}") }
+  if not over.is_empty() { wanted.push("new dates for the {names_of(over)}") }
+  wanted.join(", and ")
 }
+
+fn names_of(stages: [StageCard]) -> Text { stage_names(stages.map(card => card.stage)) }
 
 pub fn standing(card: StageCard, visits: [Span], this_week: Week) -> Text {
   chances = listed(matching.chances(card.weeks, visits, this_week).map(span => span.dates()), "or")
@@ -76,8 +84,14 @@ fn near_miss(card: StageCard, visits: [Span], this_week: Week) -> Text {
   "You'd miss the {card.stage.name} by just {short.with_noun("week", "weeks")}. "
 }
 
+const most_names = 5
+
 fn stand_ins(card: StageCard) -> Text {
   if card.could_draw.is_empty() { return "Nobody else can see it." }
+  if card.could_draw.size > most_names {
+    return "Any of {card.could_draw.size} artists could draw it."
+  }
+
   "{listed(card.could_draw, "or")} could draw it."
 }
 

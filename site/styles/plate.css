@@ -29,8 +29,9 @@
 .triptych { display: grid; grid-template-columns: repeat(3, minmax(0, 1fr)); gap: 0.5rem; width: 100%; margin-bottom: 1rem }
 .triptych > * { width: 100%; aspect-ratio: 4 / 5; object-fit: contain }
 
-.stage-list > li { flex-wrap: wrap }
+.stage-list > li { flex-wrap: wrap; gap: 0.5rem 0.9rem }
 .stage-text { flex: 1 1 15rem; overflow-wrap: anywhere }
+.stage-text small { white-space: normal }
 .thumbnail { flex: none; width: 3.75rem; height: 4.5rem; border-radius: var(--radius) }
 .thumbnail .sketch { height: 90%; stroke-width: 1.3 }
 

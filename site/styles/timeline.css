@@ -1,14 +1,15 @@
 /* A timeline's rows share its columns, so that their tracks line up under the months. */
-.timeline { display: grid; grid-template-columns: minmax(0, 1fr); column-gap: 1.5rem }
+.timeline { display: grid; grid-template-columns: minmax(0, 1fr); gap: 0 1.5rem }
 .timeline.labeled { grid-template-columns: minmax(12rem, 19rem) minmax(0, 1fr) }
 .timeline-row {
-  display: grid; grid-column: 1 / -1; grid-template-columns: subgrid;
+  display: grid; grid-column: 1 / -1; grid-template-columns: subgrid; row-gap: 0;
   border-top: 1px solid var(--border);
 }
 .row-label { display: grid; gap: 0.15rem; align-content: center; justify-items: start; padding-block: 0.75rem; overflow-wrap: anywhere }
 .row-label > button { margin-top: 0.35rem }
 
 .axis { position: relative; grid-column: -2; height: 1.5rem; font-size: 0.75rem; color: var(--muted-foreground) }
+.labeled > .axis { position: sticky; top: 3.25rem; z-index: 1; background: var(--background) }
 .axis > span { position: absolute; inset-block: 0; padding-left: 0.3rem; border-left: 1px solid var(--border) }
 
 .track { position: relative; display: grid; align-content: center; gap: 0.3rem; padding-block: 0.75rem; overflow: hidden }
@@ -25,6 +26,7 @@
   font-size: 0.75rem; white-space: nowrap; color: var(--muted-foreground);
 }
 .caption-before > .caption { left: auto; right: 100% }
+.caption-inside > .caption { left: 1rem; right: auto; border-radius: 1rem; background: var(--background) }
 
 .stay { --ink: var(--visit) }
 .stage-bud { --ink: light-dark(#5c8a45, #8fbf76) }
