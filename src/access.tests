@@ -41,7 +41,24 @@ test "only staff can tell what a member's email address is" with scenarios {
       () => admin.post_call(Server.people.invite("Ann", "ann@example.com", :illustrator)),
       () => admin.post_call(Server.people.invite("Ann", "amy@example.com", :illustrator)),
     )
-    bo.send(Server.visits.add(span(0, 4)))
+    use_each_export(bo, admin)
+  })
+}
+
+// Either visit overlaps each flower and no other stage, which is all that Bo may learn.
+test "another illustrator can't tell exactly when someone is visiting" with scenarios {
+  set_time_limit(5m)
+  two_worlds.run(play, worlds => {
+    (coordinator, ann, bo) = (signed_in("admin"), joined("ann"), joined("bo"))
+    rose = offer_rose(coordinator)
+    _ = worlds.secretly_either(
+      owner: ann,
+      outsiders: [bo, anonymous()],
+      () => ann.post_call(Server.visits.add(span(2, 5))),
+      () => ann.post_call(Server.visits.add(span(5, 12))),
+    )
+    ann.send(claiming(rose, [:flower]))
+    use_each_export(bo, coordinator)
   })
 }
 
