@@ -10,6 +10,9 @@ pub table Stage | label: Str {
 pub data Season { bud: Span, flower: Span, fruit: Span }
 
 pub fn Season.weeks(self, stage: Stage) -> Span {
+  // The rules and the code both call this, so only this claim would notice a mix-up in it.
+  claim result == [@bud, @flower, @fruit][Int(stage)]
+
   match stage {
     :bud => @bud
     :flower => @flower

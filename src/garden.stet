@@ -7,7 +7,7 @@ import ../share/weeks { Span, Week }
 import ./access { ClaimAction }
 import ./account
 import ./claims { Holding }
-import ./state { Plant, State }
+import ./state { Plant, State, claim_key }
 
 pub data PlantCard {
   key id: Text,
@@ -53,16 +53,28 @@ fn Viewer.new(db: State, user: User, this_week: Week) -> Viewer {
 }
 
 fn Viewer.plant_card(self, db: State, id: Str, plant: Plant) -> PlantCard {
-  facts = Stage.all.map(stage => @stage_facts(db, id, plant, stage))
   PlantCard {
     id,
     details: plant.details,
     season: plant.season,
     gardener: account.name_of(db, plant.gardener_id),
     stages: Stage.all.map(stage => @stage_card(db, id, plant, stage)),
-    outlook: matching.outlook(facts, @visits, @this_week),
+    outlook: @outlook(db, id, plant),
     may_look_after: access.looks_after(@user, plant),
   }
+}
+
+fn Viewer.outlook(self, db: State, id: Str, plant: Plant) -> Outlook {
+  // The brief's rule, about the saved rows themselves.
+  claim if result == :alone {
+    every stage: Stage {
+      db.claims.row(claim_key(id, stage))?.drawn_in is not none
+        or matching.can_see(plant.season.weeks(stage), @visits, @this_week)
+    }
+  }
+
+  facts = Stage.all.map(stage => @stage_facts(db, id, plant, stage))
+  matching.outlook(facts, @visits, @this_week)
 }
 
 fn Viewer.stage_facts(self, db: State, id: Str, plant: Plant, stage: Stage) -> StageFacts {
