@@ -17,6 +17,13 @@ h2 .badge { font-family: var(--font-sans); vertical-align: middle }
 main section { border-top: 0; padding-top: 0 }
 
 .brand { font-family: var(--font-heading); font-size: clamp(0.9rem, 3.6vw, 1.1rem); line-height: 1.15 }
+.my-name { max-width: 10rem; overflow: hidden; text-overflow: ellipsis }
+
+/* On a tablet the links need the whole bar. On a phone they move to the bottom. */
+@media (48rem <= width < 68rem) {
+  .brand-name, .my-name { display: none }
+}
+
 .latin { font-family: var(--font-heading); font-style: italic }
 a.latin { font-size: 1.15rem; color: var(--foreground); text-decoration: none }
 a.latin:hover { text-decoration: underline }

@@ -19,7 +19,9 @@ pub view Shell(children: view()) in Layout {
 
   <div class="shell">
     <header>
-      <a class="brand" href="/"><Icon name={icons.flower_2}/>"An Artist for Each Plant"</a>
+      <a class="brand" href="/" aria-label="An Artist for Each Plant">
+        <Icon name={icons.flower_2}/><span class="brand-name">"An Artist for Each Plant"</span>
+      </a>
       <nav>
         if @me.role is :illustrator {
           <NavLink href="/" section=""><Icon name={icons.sparkles}/>"Matches"</NavLink>
@@ -62,7 +64,7 @@ view Bell(unread: Int) {
 view AccountMenu(me: Me) {
   <menus.Menu class="ghost" aria-label="Account">
     view label() {
-      <Avatar name={me.name}/> <span class="wide-only">{me.name}</span>
+      <Avatar name={me.name}/> <span class="my-name wide-only">{me.name}</span>
     }
     <menus.MenuLink href="/account">"Your account"</menus.MenuLink>
     if me.role is not :illustrator { <menus.MenuLink href="/people">"People"</menus.MenuLink> }
