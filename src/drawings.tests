@@ -72,6 +72,7 @@ test "a claim falls at risk as its weeks pass, until its artist records the draw
     expect tab.texts(css(".group-claimed li p")) == ["Fruit · Yours to draw, 23 Aug – 12 Sep 2027."]
 
     tab.click("Mark flower as drawn")
+    expect tab.count(css("dialog option")) == 6  // Her first visit was from week 0 to week 5.
     tab.type("In the week of", "8–14 Mar 2027")
     expect tab.has_text(css("dialog"), "outside the expected weeks, 15 Mar – 11 Apr 2027")
     tab.type("In the week of", "22–28 Mar 2027")

@@ -143,3 +143,12 @@ test "the table of plants gives each stage's status" {
       == ["Open", "Claimed", "Open", "Drawn", "Claimed", "At risk"]
   })
 }
+
+test "an artist who could step in is told so, and isn't named to themselves" {
+  play(() => {
+    (sample, cy) = (garden_with_late_fruit(), signed_in("cy"))
+    expect cy.open_tab("/plants/{sample.magnolia}")
+      .is_visible("ann has no week left to see it. You could step in, if it's released.")
+    expect cy.send(Server.garden.one(sample.magnolia)).stages[2].could_draw.is_empty()
+  })
+}

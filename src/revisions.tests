@@ -96,7 +96,8 @@ test "a gardener sees who would be at risk before saving, and the artist sees it
     expect not ann.is_visible("Revise dates")
 
     gus.click("Revise dates")
-    for _ in 0..3 { gus.click("A week later") }
+    for _ in 0..4 { gus.click("A week later") }
+    gus.click("A week earlier")
     expect gus.texts(css(".outcome")) == [
       "ann has drawn the bud, and that stays.",
       "ann can still see the flower.",

@@ -52,6 +52,24 @@ test "a visit isn't removed by someone else, or from a screen that's out of date
   })
 }
 
+test "an artist can have 100 visits, and no more" {
+  play(() => {
+    ann = illustrator("ann", List.filled_by(100, i => span(i, i)))
+    expect ann.send(Server.visits.add(span(100, 100))) fails e
+      and e.message.contains("too many visits")
+  })
+}
+
+test "the staff's list leaves out visits that are over, and begins with whoever comes first" {
+  play(() => {
+    _ = illustrator("ann", [span(-9, -8), span(6, 7)])
+    _ = illustrator("bo", [span(-2, 0)])
+    _ = illustrator("cy", [span(-2, -1)])
+    visitors = gardener("gus").send(Server.visits.coming())
+    expect visitors.map(it => it.name) == ["bo", "ann"] and visitors[1].visits == [span(6, 7)]
+  })
+}
+
 // ## Through the page
 
 test "an illustrator adds, changes and removes visits" with test_tabs {
