@@ -16,7 +16,11 @@ h2 { font-family: var(--font-heading); font-size: 1.35rem; font-weight: 600; let
 h2 .badge { font-family: var(--font-sans); vertical-align: middle }
 main section { border-top: 0; padding-top: 0 }
 
-.brand { font-family: var(--font-heading); font-size: clamp(0.9rem, 3.6vw, 1.1rem); line-height: 1.15 }
+.brand {
+  font-family: var(--font-heading);
+  font-size: clamp(0.9rem, 3.6vw, 1.1rem);
+  line-height: 1.15;
+}
 .my-name { max-width: 10rem; overflow: hidden; text-overflow: ellipsis }
 
 /* On a tablet the links need the whole bar. On a phone they move to the bottom. */
@@ -28,15 +32,29 @@ main section { border-top: 0; padding-top: 0 }
 a.latin { font-size: 1.15rem; color: var(--foreground); text-decoration: none }
 a.latin:hover { text-decoration: underline }
 .prose { white-space: pre-line; overflow-wrap: anywhere }
-.badge.claimed { color: light-dark(#24567f, #a9d0f0); background: color-mix(in srgb, var(--visit) 18%, transparent) }
-.verdict { padding: 0.75rem 1.25rem; border-radius: var(--radius); background: var(--muted); font-weight: 500 }
-.outlook-alone, .outlook-with_others, .outlook-complete { background: color-mix(in srgb, var(--primary) 12%, transparent) }
+.badge.claimed {
+  color: light-dark(#24567f, #a9d0f0);
+  background: color-mix(in srgb, var(--visit) 18%, transparent);
+}
+.verdict {
+  padding: 0.75rem 1.25rem;
+  border-radius: var(--radius);
+  background: var(--muted);
+  font-weight: 500;
+}
+.outlook-alone, .outlook-with_others, .outlook-complete {
+  background: color-mix(in srgb, var(--primary) 12%, transparent);
+}
 .outlook-needs_second { background: color-mix(in srgb, #d9a13b 18%, transparent) }
 .gap { color: light-dark(#85590b, #e6bd72) }
 .search { flex: 0 1 17rem }
 .offer { max-width: 60rem }
 .short-form { max-width: 30rem }
-.week-fields { display: grid; grid-template-columns: repeat(auto-fit, minmax(10rem, 1fr)); gap: 0.75rem }
+.week-fields {
+  display: grid;
+  grid-template-columns: repeat(auto-fit, minmax(10rem, 1fr));
+  gap: 0.75rem;
+}
 .week-fields label { color: var(--muted-foreground) }
 .week-fields select { color: var(--foreground) }
 legend { font-weight: 600 }
@@ -46,7 +64,17 @@ legend { font-weight: 600 }
 .outcome { margin: 0; padding-bottom: 0.5rem; font-weight: 600 }
 .visits form { flex: 1 }
 
-.welcome { display: flex; flex-wrap: wrap; align-items: center; align-content: center; gap: 2rem 3rem; max-width: 68rem; min-height: 100dvh; margin-inline: auto; padding: 1.25rem }
+.welcome {
+  display: flex;
+  flex-wrap: wrap;
+  align-items: center;
+  align-content: center;
+  gap: 2rem 3rem;
+  max-width: 68rem;
+  min-height: 100dvh;
+  margin-inline: auto;
+  padding: 1.25rem;
+}
 .welcome .framed { flex: 1 1 26rem; gap: 0.6rem; padding-block: 3rem }
 .welcome .framed p { max-width: 27rem; font-size: 1rem }
 .sign-in { width: 100%; max-width: 24rem; margin-inline: auto }

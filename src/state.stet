@@ -88,6 +88,7 @@ pub State is saved_state.Stored {
 
     tx.guard_rule("only staff can set someone else's name", rules.names_are_own(before, after, tx))
 
+    // Plants
     kept_plants =
       tx.keeps_rule("only staff offer or change plants", rules.plants_are_staffs(before, after, tx))
     proved require kept_plants
@@ -98,6 +99,7 @@ pub State is saved_state.Stored {
     )
     proved require kept_gardeners
 
+    // Claims and drawings
     kept_artists = tx.keeps_rule(
       "a stage that has an artist is never given to another",
       rules.stages_keep_artists(before, after),
@@ -134,6 +136,7 @@ pub State is saved_state.Stored {
     )
     proved require kept_releases
 
+    // Journals, visits and notices
     kept_journal =
       tx.keeps_rule("a journal is never rewritten", rules.journals_only_grow(before, after, tx))
     proved require kept_journal

@@ -65,14 +65,16 @@ pub fn gap(card: StageCard, visits: [Span], this_week: Week) -> Text {
 
 fn claim_standing(card: StageCard, held: Held, chances: Str) -> Text {
   if held.holding.drawn_in is some(week) {
-    return "Drawn by {if held.is_mine { "you" } else { held.artist }}, {weeks.single(week).dates()}."
+    artist = if held.is_mine { "you" } else { held.artist[..] }
+    return "Drawn by {artist}, {weeks.single(week).dates()}."
   }
 
+  remedy = if chances.is_empty() { stand_ins(card) } else { "You could step in, if it's released." }
   match (card.status is :at_risk, held.is_mine) {
     (false, true) => "Yours to draw, {chances}."
     (false, false) => "{held.artist} will draw it."
-    (true, true) => "It's yours, but you have no week left to see it. {stand_ins(card)}"
-    (true, false) => "{held.artist} has no week left to see it. {if chances.is_empty() { stand_ins(card) } else { "You could step in, if it's released." }}"
+    (true, true) => "It's yours, but you have no week left to see it. {remedy}"
+    (true, false) => "{held.artist} has no week left to see it. {remedy}"
   }
 }
 
@@ -104,5 +106,6 @@ pub fn risk_of_changing(visit: Span, replacement: Span?, mine: [PlantStage], me:
     it => it.card.status is :claimed and not matching.can_see(it.card.weeks, visits, me.this_week)
   )
   if lost.is_empty() { return none }
-  "You would miss {listed(lost.map(it => "the {it.card.stage.name} of {it.details.name}"))}, which you've claimed."
+  names = lost.map(it => "the {it.card.stage.name} of {it.details.name}")
+  "You would miss {listed(names)}, which you've claimed."
 }
