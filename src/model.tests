@@ -63,17 +63,8 @@ data Scene { plant_id: Text, gus: TestClient, artists: List<TestClient> }
 // allowed.
 fn Model.take_step(edit self, edit scene: Scene, step: Step) {
   match step {
-    :move_visit(artist, start, extra) => {
-      visit = copy scene.artists[Int(artist)].send(Server.visits.mine())[0]
-      @visits[Int(artist)] = run_of(start, extra)
-      change = Edit.of(visit.weeks, span(start, start + extra))
-      _ = scene.artists[Int(artist)].send(Server.visits.change(visit.id, change))
-    }
-    :move_stage(stage, start, extra) => {
-      before = @dates()
-      @stages[Int(stage)].weeks = run_of(start, extra)
-      _ = scene.gus.send(revising(scene.plant_id, before, @dates()))
-    }
+    :move_visit(artist, start, extra) => @move_visit(scene, artist, run_of(start, extra))
+    :move_stage(stage, start, extra) => @move_stage(scene, stage, run_of(start, extra))
     :ask_for(artist, stage) => @ask_for(scene, artist, stage)
     :give_up(stage) => @give_up(scene, stage)
     :draw(stage) => @draw(scene, stage)
@@ -88,10 +79,29 @@ fn Model.take_step(edit self, edit scene: Scene, step: Step) {
   }
 }
 
+fn Model.is_recent(self, numbers: [Int]) -> Bool { numbers.any(it => it >= @now - 52) }
+
+fn Model.move_visit(edit self, scene: Scene, artist: Artist, numbers: [Int]) {
+  is_allowed = @is_recent(numbers)
+  visit = copy scene.artists[Int(artist)].send(Server.visits.mine())[0]
+  changing = Server.visits.change(visit.id, Edit.of(visit.weeks, span_of(numbers)))
+  expect scene.artists[Int(artist)].post_call(changing).status() == status_if(is_allowed)
+  if is_allowed { @visits[Int(artist)] = numbers }
+}
+
+fn Model.move_stage(edit self, scene: Scene, stage: Stage, numbers: [Int]) {
+  var moved = copy self
+  moved.stages[Int(stage)].weeks = numbers
+  is_allowed = @is_recent(numbers) or moved == self
+  reply = scene.gus.post_call(revising(scene.plant_id, @dates(), moved.dates()))
+  expect reply.status() == status_if(is_allowed)
+  if is_allowed { self = moved }
+}
+
 fn Model.ask_for(edit self, scene: Scene, artist: Artist, stage: Stage) {
   is_allowed = @stages[Int(stage)].artist is none and @sees(artist, @stages[Int(stage)])
   reply = scene.artists[Int(artist)].post_call(claiming(scene.plant_id, [stage], @dates()))
-  expect reply.status() == if is_allowed { 200 } else { refused }
+  expect reply.status() == status_if(is_allowed)
   if is_allowed { @stages[Int(stage)].artist = artist }
 }
 
@@ -99,8 +109,7 @@ fn Model.give_up(edit self, scene: Scene, stage: Stage) {
   artist = @stages[Int(stage)].artist else return
   is_allowed = not @stages[Int(stage)].is_drawn
   releasing = Server.claims.release(holding(scene.gus, scene.plant_id, stage))
-  expect scene.artists[Int(artist)].post_call(releasing).status()
-    == if is_allowed { 200 } else { refused }
+  expect scene.artists[Int(artist)].post_call(releasing).status() == status_if(is_allowed)
   if is_allowed { @stages[Int(stage)].artist = none }
 }
 
@@ -108,12 +117,13 @@ fn Model.draw(edit self, scene: Scene, stage: Stage) {
   artist = @stages[Int(stage)].artist else return
   is_allowed = not @stages[Int(stage)].is_drawn and @visits[Int(artist)].has(@now)
   recording = Server.drawings.record(scene.plant_id, stage, week(@now))
-  expect scene.artists[Int(artist)].post_call(recording).status()
-    == if is_allowed { 200 } else { refused }
+  expect scene.artists[Int(artist)].post_call(recording).status() == status_if(is_allowed)
   if is_allowed { @stages[Int(stage)].is_drawn = true }
 }
 
-const refused = 400
+fn status_if(is_allowed: Bool) -> Int {
+  if is_allowed { 200 } else { 400 }
+}
 
 test "the server agrees with the model after every step" (steps: List<Step>) with scenarios {
   set_time_limit(5m)
