@@ -92,14 +92,18 @@ pub type Outlook = alone | with_others | needs_second | out_of_reach | complete
 
 pub fn outlook(stages: [StageFacts], visits: [Span], this_week: Week) -> Outlook {
   spec is_complete = every stage in stages { stage.status == :drawn }
+  spec reaches_some = any stage in stages { reaches(stage, visits, this_week) }
   spec reaches_the_rest = every stage in stages {
-    if stage.status != :drawn {
-      (stage.is_mine or stage.status == :open)
-        and any visit in visits { shares_a_week(stage.weeks, visit, this_week) }
-    }
+    stage.status == :drawn or reaches(stage, visits, this_week)
+  }
+
+  spec has_gap = any stage in stages {
+    stage.status != :drawn and stage.status != :claimed and not reaches(stage, visits, this_week)
   }
 
   claim (result == :alone) == (reaches_the_rest and not is_complete)
+  claim (result == :needs_second) == (reaches_some and has_gap)
+  claim (result == :out_of_reach) == (not reaches_some and not is_complete)
   claim (result == :complete) == is_complete
 
   // Nobody is sent to a plant once all of their visits are over.
@@ -112,4 +116,10 @@ pub fn outlook(stages: [StageFacts], visits: [Span], this_week: Week) -> Outlook
   if not fits.has(:within_reach) { return :out_of_reach }
   if fits.has(:missed) { return :needs_second }
   if fits.has(:covered) { :with_others } else { :alone }
+}
+
+spec fn reaches(stage: StageFacts, visits: [Span], this_week: Week) -> Bool {
+  stage.status != :drawn
+    and (stage.is_mine or stage.status == :open)
+    and any visit in visits { shares_a_week(stage.weeks, visit, this_week) }
 }

@@ -17,7 +17,12 @@ const longest_span = 52
 pub fn of_date(date: time.Date) -> Week { Week((date.day_number() - first_monday).floor_div(7)) }
 
 // The week turns at midnight UTC.
-pub fn at(now: Moment) -> Week { of_date(time.date(now)) }
+pub fn at(now: Moment) -> Week {
+  spec day = now.ms().floor_div(86_400_000)
+  claim 4 + result * 7 <= day < 4 + (result + 1) * 7  // Day 0 was a Thursday.
+
+  of_date(time.date(now))
+}
 
 pub fn monday(week: Week) -> time.Date { time.Date.from_day_number(first_monday + week * 7) }
 pub fn sunday(week: Week) -> time.Date { time.Date.from_day_number(first_monday + week * 7 + 6) }
