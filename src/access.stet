@@ -6,6 +6,7 @@ import server/private_rows { Private }
 import ../share/matching { Status }
 import ../share/season { Stage }
 import ../share/weeks { Span, Week }
+import ./brief
 import ./roles { Role }
 import ./state { Claim, Entry, Notice, Plant, State, Visit, claim_key }
 
@@ -95,6 +96,9 @@ pub fn check_may_see_all_visits(user: User) {
 
 pub fn visits_of(db: State, user: User, artist_id: Str) -> List<Visit> {
   claim if not result.is_empty() { artist_id == user.id or user.role >= Role.gardener.rank() }
+  claim if artist_id == user.id or user.role >= Role.gardener.rank() {
+    result == brief.visits(db, artist_id)
+  }
 
   if artist_id != user.id and not is_staff(user) { return [] }
   saved_visits(db, artist_id)
@@ -117,10 +121,14 @@ pub fn own_visit(db: State, user: User, id: Str) -> Visit {
 // Anyone may learn whether an artist can see a stage. Never pass this weeks that another
 // illustrator chose, since they could then work out the visits one week at a time.
 pub fn can_see(db: State, artist_id: Str, stage: Span, this_week: Week) -> Bool {
+  claim result == brief.sees(db, artist_id, stage, this_week)
+
   matching.can_see(stage, saved_visits(db, artist_id).map(visit => visit.weeks), this_week)
 }
 
 pub fn status(db: State, claimed: Claim?, stage: Span, this_week: Week) -> Status {
+  claim result == brief.status(db, claimed, stage, this_week)
+
   held = claimed else return matching.unclaimed_status(stage, this_week)
   visits = saved_visits(db, held.artist_id).map(visit => visit.weeks)
   matching.claimed_status(stage, held.is_drawn(), visits, this_week)

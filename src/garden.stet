@@ -6,8 +6,9 @@ import ../share/season { Season, Stage }
 import ../share/weeks { Span, Week }
 import ./access { ClaimAction }
 import ./account
+import ./brief
 import ./claims { Holding }
-import ./state { Plant, State, claim_key }
+import ./state { Plant, State }
 
 pub data PlantCard {
   key id: Text,
@@ -31,13 +32,41 @@ pub data StageCard {
 pub data Held { holding: Holding, artist: Text, is_mine: Bool, allowed: List<ClaimAction> }
 
 export query plants(user: User, now: Now, db: State) -> List<PlantCard> {
+  claim succeeds and every card in result { card.is_true(db, user.id, weeks.at(now)) }
+  claim succeeds and result.size == db.plants.size()
+  claim succeeds and every (id, _) in db.plants.entries() {
+    any card in result { card.id == id }
+  }
+
   viewer = Viewer(db, user, weeks.at(now))
   cards = access.plants(db, user).map(((id, plant)) => viewer.plant_card(db, id, plant))
   cards.sorted_by(card => card.details.name.lower_ascii())
 }
 
 export query one(user: User, now: Now, db: State, id: Text) -> PlantCard {
+  claim succeeds == (db.plants.row(id) is not none)
+  claim if succeeds {
+    result.id == id and result.is_true(db, user.id, weeks.at(now))
+  }
+
   Viewer(db, user, weeks.at(now)).plant_card(db, id, access.plant(db, user, id))
+}
+
+// Whether a card tells this artist what the brief says that the saved rows mean.
+spec fn PlantCard.is_true(self, db: State, artist_id: Str, this_week: Week) -> Bool {
+  db.plants.row(@id)?.season == @season
+    and @outlook == brief.outlook(db, artist_id, @id, @season, this_week)
+    and @stages.map(card => card.stage) == Stage.all
+    and every card in @stages {
+      card.weeks == @season.weeks(card.stage) and card.is_true(db, artist_id, @id, this_week)
+    }
+}
+
+spec fn StageCard.is_true(self, db: State, artist_id: Str, id: Str, this_week: Week) -> Bool {
+  claimed = brief.claim_on(db, id, @stage)
+  @held?.holding.artist_id == claimed?.artist_id
+    and @status == brief.status(db, claimed, @weeks, this_week)
+    and @fit == brief.fit(db, artist_id, claimed, @weeks, this_week)
 }
 
 // What's the same for every card in one reply.
@@ -52,7 +81,14 @@ fn Viewer.new(db: State, user: User, this_week: Week) -> Viewer {
   }
 }
 
+spec fn Viewer.has_own_visits(self, db: State) -> Bool {
+  @visits == brief.visits(db, @user.id).map(visit => visit.weeks)
+}
+
 fn Viewer.plant_card(self, db: State, id: Str, plant: Plant) -> PlantCard {
+  proved require @has_own_visits(db) and db.plants.row(id) == plant
+  claim result.id == id and result.is_true(db, @user.id, @this_week)
+
   PlantCard {
     id,
     details: plant.details,
@@ -65,11 +101,16 @@ fn Viewer.plant_card(self, db: State, id: Str, plant: Plant) -> PlantCard {
 }
 
 fn Viewer.outlook(self, db: State, id: Str, plant: Plant) -> Outlook {
-  // The brief's rule, about the saved rows themselves.
+  proved require @has_own_visits(db)
+  claim result == brief.outlook(db, @user.id, id, plant.season, @this_week)
+
+  // Nobody is told that they could finish a plant alone, if they'd miss a stage or find it taken.
   claim if result == :alone {
     every stage: Stage {
-      db.claims.row(claim_key(id, stage))?.drawn_in is not none
-        or matching.can_see(plant.season.weeks(stage), @visits, @this_week)
+      claimed = brief.claim_on(db, id, stage)
+      claimed?.drawn_in is not none
+        or (brief.sees(db, @user.id, plant.season.weeks(stage), @this_week)
+          and (claimed is none or claimed?.artist_id == @user.id))
     }
   }
 
@@ -85,6 +126,9 @@ fn Viewer.stage_facts(self, db: State, id: Str, plant: Plant, stage: Stage) -> S
 }
 
 fn Viewer.stage_card(self, db: State, id: Str, plant: Plant, stage: Stage) -> StageCard {
+  proved require @has_own_visits(db)
+  claim result.is_true(db, @user.id, id, @this_week)
+
   facts = @stage_facts(db, id, plant, stage)
   StageCard {
     stage,

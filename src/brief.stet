@@ -1,0 +1,65 @@
+// What the brief's words mean, in terms of the saved rows and single weeks. Claims hold the server's
+// answers to these. They share no code with share/matching.stet or access.stet, and have to stay
+// that way.
+import server/private_rows
+import ../share/matching { Fit, Outlook, Status }
+import ../share/season { Season, Stage }
+import ../share/weeks { Span, Week }
+import ./state { Claim, State, Visit }
+
+pub spec fn visits(db: State, artist_id: Str) -> [Visit] {
+  stored = db.itineraries.row(artist_id) else return []
+  itinerary = stored.read(private_rows.read_as(artist_id)) else return []
+  itinerary.visits
+}
+
+// Whether some week from this one on is in both the stage and one of this artist's own visits.
+pub spec fn sees(db: State, artist_id: Str, stage: Span, this_week: Week) -> Bool {
+  any visit in visits(db, artist_id) {
+    any week: Int {
+      this_week <= week
+        and stage.first <= week <= stage.last
+        and visit.weeks.first <= week <= visit.weeks.last
+    }
+  }
+}
+
+pub spec fn status(db: State, claimed: Claim?, stage: Span, this_week: Week) -> Status {
+  match claimed {
+    none => if stage.last >= this_week { :open } else { :passed }
+    some(held) if held.drawn_in is not none => :drawn
+    some(held) => if sees(db, held.artist_id, stage, this_week) { :claimed } else { :at_risk }
+  }
+}
+
+// Whether a stage is undrawn, is free or this artist's own, and can be seen on one of their visits.
+spec fn reaches(db: State, artist_id: Str, claimed: Claim?, stage: Span, this_week: Week) -> Bool {
+  sees(db, artist_id, stage, this_week)
+    and (claimed is none or (claimed?.artist_id == artist_id and claimed?.drawn_in is none))
+}
+
+pub spec fn fit(db: State, artist_id: Str, claimed: Claim?, stage: Span, this_week: Week) -> Fit {
+  if reaches(db, artist_id, claimed, stage, this_week) { return :within_reach }
+  match status(db, claimed, stage, this_week) {
+    :drawn => :drawn
+    :claimed => :covered
+    :open | :passed | :at_risk => :missed
+  }
+}
+
+pub spec fn claim_on(db: State, plant_id: Str, stage: Stage) -> Claim? {
+  db.claims.row((plant_id, stage.name))
+}
+
+pub spec fn outlook(db: State, artist_id: Str, id: Str, dates: Season, this_week: Week) -> Outlook {
+  fits = [
+    fit(db, artist_id, claim_on(db, id, :bud), dates.bud, this_week),
+    fit(db, artist_id, claim_on(db, id, :flower), dates.flower, this_week),
+    fit(db, artist_id, claim_on(db, id, :fruit), dates.fruit, this_week),
+  ]
+
+  if every it in fits { it == :drawn } { return :complete }
+  if every it in fits { it == :drawn or it == :within_reach } { return :alone }
+  if every it in fits { it != :within_reach } { return :out_of_reach }
+  if every it in fits { it != :missed } { :with_others } else { :needs_second }
+}
