@@ -29,6 +29,12 @@ pub fn sunday(week: Week) -> time.Date { time.Date.from_day_number(first_monday 
 
 pub fn single(week: Week) -> Span { Span { first: week, last: week } }
 
+pub fn onward(week: Week) -> Span {
+  claim every other: Week { result.has(other) == (other >= week) }
+
+  Span { first: week, last: 400_000 }
+}
+
 pub fn Span.has(self, week: Int) -> Bool { @first <= week <= @last }
 pub fn Span.length(self) -> Int { @last - @first + 1 }
 

@@ -136,8 +136,9 @@ pub fn status(db: State, claimed: Claim?, stage: Span, this_week: Week) -> Statu
 
 // The ids of the artists who have a visit that isn't over.
 pub fn coming_artists(db: State, this_week: Week) -> List<Text> {
-  ahead = Span { first: this_week, last: Week(this_week + weeks.most_weeks_ahead) }
-  db.itineraries.all().keys().filter(id => can_see(db, id, ahead, this_week))
+  claim result == brief.who_sees(db, weeks.onward(this_week), this_week)
+
+  db.names.all().keys().filter(id => can_see(db, id, weeks.onward(this_week), this_week))
 }
 
 // ## Notices

@@ -47,6 +47,30 @@ pub spec fn fit(db: State, artist_id: Str, claimed: Claim?, stage: Span, this_we
   }
 }
 
+// The ids of all the accounts that can see a stage.
+pub spec fn who_sees(db: State, stage: Span, this_week: Week) -> [Text] {
+  db.names.all().keys().filter(id => sees(db, id, stage, this_week))
+}
+
+// The names of everyone but this artist who can see a stage.
+pub spec fn others_who_see(db: State, artist_id: Str, stage: Span, this_week: Week) -> [Text] {
+  others = who_sees(db, stage, this_week).filter(id => id != artist_id)
+  others.map(id => db.names.row(id) else "").sorted()
+}
+
+// Nobody is missed by looking only among the artists who have a visit that isn't over.
+pub proof fn who_sees_is_coming(db: State, stage: Span, this_week: Week) {
+  claim who_sees(db, stage, this_week)
+    == who_sees(db, weeks.onward(this_week), this_week).filter(id => sees(db, id, stage, this_week))
+
+  filter_twice(db.names.all().keys(), id => sees(db, id, weeks.onward(this_week), this_week), id => sees(db, id, stage, this_week))
+}
+
+proof fn filter_twice(ids: [Text], wide: fn(Text) -> Bool, narrow: fn(Text) -> Bool) {
+  require every id in ids { if narrow(id) { wide(id) } }
+  claim ids.filter(wide).filter(narrow) == ids.filter(narrow)
+}
+
 pub spec fn claim_on(db: State, plant_id: Str, stage: Stage) -> Claim? {
   db.claims.row((plant_id, stage.name))
 }

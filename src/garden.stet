@@ -67,26 +67,34 @@ spec fn StageCard.is_true(self, db: State, artist_id: Str, id: Str, this_week: W
   @held?.holding.artist_id == claimed?.artist_id
     and @status == brief.status(db, claimed, @weeks, this_week)
     and @fit == brief.fit(db, artist_id, claimed, @weeks, this_week)
+    and if @status == :open or @status == :at_risk {
+      @could_draw == brief.others_who_see(db, artist_id, @weeks, this_week)
+    } else {
+      @could_draw.is_empty()
+    }
 }
 
 // What's the same for every card in one reply.
-type Viewer { user: User, this_week: Week, visits: List<Span>, other_artists: List<Text> }
+type Viewer { user: User, this_week: Week, visits: List<Span>, coming_artists: List<Text> }
 
 fn Viewer.new(db: State, user: User, this_week: Week) -> Viewer {
+  claim result.is_true(db) and identical(result.user, user) and result.this_week == this_week
+
   Viewer {
     user,
     this_week,
     visits: access.own_weeks(db, user),
-    other_artists: access.coming_artists(db, this_week).filter(id => id != user.id),
+    coming_artists: access.coming_artists(db, this_week),
   }
 }
 
-spec fn Viewer.has_own_visits(self, db: State) -> Bool {
+spec fn Viewer.is_true(self, db: State) -> Bool {
   @visits == brief.visits(db, @user.id).map(visit => visit.weeks)
+    and @coming_artists == brief.who_sees(db, weeks.onward(@this_week), @this_week)
 }
 
 fn Viewer.plant_card(self, db: State, id: Str, plant: Plant) -> PlantCard {
-  proved require @has_own_visits(db) and db.plants.row(id) == plant
+  proved require @is_true(db) and db.plants.row(id) == plant
   claim result.id == id and result.is_true(db, @user.id, @this_week)
 
   PlantCard {
@@ -101,7 +109,7 @@ fn Viewer.plant_card(self, db: State, id: Str, plant: Plant) -> PlantCard {
 }
 
 fn Viewer.outlook(self, db: State, id: Str, plant: Plant) -> Outlook {
-  proved require @has_own_visits(db)
+  proved require @is_true(db)
   claim result == brief.outlook(db, @user.id, id, plant.season, @this_week)
 
   // Nobody is told that they could finish a plant alone, if they'd miss a stage or find it taken.
@@ -126,7 +134,7 @@ fn Viewer.stage_facts(self, db: State, id: Str, plant: Plant, stage: Stage) -> S
 }
 
 fn Viewer.stage_card(self, db: State, id: Str, plant: Plant, stage: Stage) -> StageCard {
-  proved require @has_own_visits(db)
+  proved require @is_true(db)
   claim result.is_true(db, @user.id, id, @this_week)
 
   facts = @stage_facts(db, id, plant, stage)
@@ -150,6 +158,11 @@ fn Viewer.stage_card(self, db: State, id: Str, plant: Plant, stage: Stage) -> St
 }
 
 fn Viewer.others_who_see(self, db: State, span: Span) -> List<Text> {
-  artists = @other_artists.filter(id => access.can_see(db, id, span, @this_week))
-  artists.map(id => account.name_of(db, id)).sorted()
+  proved require @is_true(db)
+  claim result == brief.others_who_see(db, @user.id, span, @this_week)
+
+  proof brief.who_sees_is_coming(db, span, @this_week)
+  artists = @coming_artists.filter(id => access.can_see(db, id, span, @this_week))
+  prove artists == brief.who_sees(db, span, @this_week)
+  artists.filter(id => id != @user.id).map(id => account.name_of(db, id)).sorted()
 }
