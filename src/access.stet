@@ -113,13 +113,20 @@ pub fn own_weeks(db: State, user: User) -> List<Span> {
   visits_of(db, user, user.id).map(visit => visit.weeks)
 }
 
+pub fn user_can_see(db: State, user: User, stage: Span, this_week: Week) -> Bool {
+  claim result == brief.sees(db, user.id, stage, this_week)
+
+  matching.can_see(stage, own_weeks(db, user), this_week)
+}
+
 pub fn own_visit(db: State, user: User, id: Str) -> Visit {
   visits_of(db, user, user.id).first_where(visit => visit.id == id)
     else fail calls.not_found("That visit has been removed.")
 }
 
 // Anyone may learn whether an artist can see a stage. Never pass this weeks that another
-// illustrator chose, since they could then work out the visits one week at a time.
+// illustrator chose, since they could then work out the visits one week at a time. main.stet
+// lists who may call it.
 pub fn can_see(db: State, artist_id: Str, stage: Span, this_week: Week) -> Bool {
   claim result == brief.sees(db, artist_id, stage, this_week)
 

@@ -62,6 +62,42 @@ test "another illustrator can't tell exactly when someone is visiting" with scen
   })
 }
 
+// None of these visits overlaps a stage, so Bo may not even learn that Ann is coming.
+test "another illustrator can't tell that someone has a visit, past or future" with scenarios {
+  set_time_limit(5m)
+  two_worlds.run(play, worlds => {
+    (coordinator, ann, bo) = (signed_in("admin"), joined("ann"), joined("bo"))
+    _ = offer_rose(coordinator)
+    _ = worlds.secretly(owner: ann, outsiders: [bo, anonymous()], () => {
+      ann.send(Server.visits.add(span(-9, -1)))
+      ann.send(Server.visits.add(span(7, 19)))
+      ann.post_call(Server.visits.add(span(100, 104)))
+    })
+
+    use_each_export(bo, coordinator)
+  })
+}
+
+// A proof about queries can't see a secret that a revision copies into a journal or a notice.
+test "a revision doesn't tell other illustrators by how much someone misses a stage"
+    with scenarios {
+  set_time_limit(5m)
+  two_worlds.run(play, worlds => {
+    (coordinator, ann, bo) = (signed_in("admin"), joined("ann"), joined("bo"))
+    rose = offer_rose(coordinator)
+    _ = worlds.secretly_either(
+      owner: ann,
+      outsiders: [bo, anonymous()],
+      () => ann.post_call(Server.visits.add(span(2, 5))),
+      () => ann.post_call(Server.visits.add(span(5, 13))),
+    )
+    ann.send(claiming(rose, [:flower]))
+    _ = coordinator.send(revising(rose, usual_season(), usual_season().shifted([:flower], 10)))
+    _ = bo.post_call(claiming(rose, [:flower], usual_season().shifted([:flower], 10)))
+    use_each_export(bo, coordinator)
+  })
+}
+
 // List what a lower role may use after `except`, so that a route that's added later is refused too.
 const only_for_coordinators = """
   /_calls/people/* except /_calls/people/list /_calls/people/invite /_calls/people/withdraw

@@ -1,6 +1,6 @@
-// What the brief's words mean, in terms of the saved rows and single weeks. Claims hold the server's
-// answers to these. They share no code with share/matching.stet or access.stet, and have to stay
-// that way.
+// What the brief's words mean, in terms of the saved rows and single weeks. Claims hold the
+// server's answers to these. They share no code with share/matching.stet or access.stet, and have
+// to stay that way.
 import server/private_rows
 import ../share/matching { Fit, Outlook, Status }
 import ../share/season { Season, Stage }
@@ -49,8 +49,10 @@ pub spec fn fit(db: State, artist_id: Str, claimed: Claim?, stage: Span, this_we
 
 // The ids of all the accounts that can see a stage.
 pub spec fn who_sees(db: State, stage: Span, this_week: Week) -> [Text] {
-  db.names.all().keys().filter(id => sees(db, id, stage, this_week))
+  accounts(db).filter(id => sees(db, id, stage, this_week))
 }
+
+spec fn accounts(db: State) -> [Text] { db.names.all().keys() }
 
 // The names of everyone but this artist who can see a stage.
 pub spec fn others_who_see(db: State, artist_id: Str, stage: Span, this_week: Week) -> [Text] {
@@ -63,11 +65,18 @@ pub proof fn who_sees_is_coming(db: State, stage: Span, this_week: Week) {
   claim who_sees(db, stage, this_week)
     == who_sees(db, weeks.onward(this_week), this_week).filter(id => sees(db, id, stage, this_week))
 
-  filter_twice(db.names.all().keys(), id => sees(db, id, weeks.onward(this_week), this_week), id => sees(db, id, stage, this_week))
+  filter_twice(
+    accounts(db),
+    id => sees(db, id, weeks.onward(this_week), this_week),
+    id => sees(db, id, stage, this_week),
+  )
 }
 
 proof fn filter_twice(ids: [Text], wide: fn(Text) -> Bool, narrow: fn(Text) -> Bool) {
-  require every id in ids { if narrow(id) { wide(id) } }
+  require every id in ids {
+    if narrow(id) { wide(id) }
+  }
+
   claim ids.filter(wide).filter(narrow) == ids.filter(narrow)
 }
 
@@ -86,4 +95,17 @@ pub spec fn outlook(db: State, artist_id: Str, id: Str, dates: Season, this_week
   if every it in fits { it == :drawn or it == :within_reach } { return :alone }
   if every it in fits { it != :within_reach } { return :out_of_reach }
   if every it in fits { it != :missed } { :with_others } else { :needs_second }
+}
+
+// Whether two states differ only in other people's visits, and not in who can see any plant's
+// stage.
+pub spec fn differ_only_in_secret(a: State, b: State, viewer_id: Str, this_week: Week) -> Bool {
+  identical(State { ..a, itineraries: b.itineraries }, b)
+    and identical(a.itineraries.row(viewer_id), b.itineraries.row(viewer_id))
+    and every id: Text, artist_id: Text, stage: Stage {
+      if a.plants.row(id) is some(plant) {
+        sees(a, artist_id, plant.season.weeks(stage), this_week)
+          == sees(b, artist_id, plant.season.weeks(stage), this_week)
+      }
+    }
 }

@@ -5,6 +5,7 @@ import ../share/season { Season, Stage }
 import ../share/weeks { Span, Week }
 import ./access
 import ./account
+import ./brief
 import ./journal
 import ./notices
 import ./state { Claim, State, claim_key }
@@ -64,7 +65,7 @@ fn check_may_claim(
   // State's rules would all hold if every claim were refused, so this says exactly when one isn't.
   claim succeeds
     == (db.claims.row(claim_key(plant_id, stage)) is none
-      and access.can_see(db, user.id, span, this_week))
+      and brief.sees(db, user.id, span, this_week))
 
   if access.claim_on(db, user, plant_id, stage) is some(held) {
     if held.artist_id == user.id { fail calls.invalid("You already have the {stage.name}.") }
@@ -77,7 +78,7 @@ fn check_may_claim(
     fail calls.invalid("The weeks for the {stage.name} have passed.")
   }
 
-  if not access.can_see(db, user.id, span, this_week) {
+  if not access.user_can_see(db, user, span, this_week) {
     fail calls.invalid("You won't be visiting while it's in {stage.name}, {span.dates()}.")
   }
 }

@@ -23,7 +23,7 @@ export mutation record(
   held = access.claim_to(:draw, db, user, plant_id, stage)
   if held.is_drawn() { fail calls.invalid("You've already recorded that drawing.") }
   if week > weeks.at(tx.now) { fail calls.invalid("That week hasn't begun yet.") }
-  if not access.can_see(db, user.id, weeks.single(week), week) {
+  if not access.user_can_see(db, user, weeks.single(week), week) {
     fail calls.invalid("Each stage is drawn from life, and you weren't visiting that week.")
   }
 

@@ -1,4 +1,6 @@
 // The plants as the page shows them, each matched against the visits of whoever is asking.
+part garden_privacy
+
 import server/backend { Now, User }
 import ../share/description { Details }
 import ../share/matching { Fit, Outlook, StageFacts, Status }
@@ -38,8 +40,10 @@ export query plants(user: User, now: Now, db: State) -> List<PlantCard> {
     any card in result { card.id == id }
   }
 
-  viewer = Viewer(db, user, weeks.at(now))
-  cards = access.plants(db, user).map(((id, plant)) => viewer.plant_card(db, id, plant))
+  by_name(Viewer(db, user, weeks.at(now)).plant_cards(db))
+}
+
+fn by_name(cards: [PlantCard]) -> List<PlantCard> {
   cards.sorted_by(card => card.details.name.lower_ascii())
 }
 
@@ -75,9 +79,9 @@ spec fn StageCard.is_true(self, db: State, artist_id: Str, id: Str, this_week: W
 }
 
 // What's the same for every card in one reply.
-type Viewer { user: User, this_week: Week, visits: List<Span>, coming_artists: List<Text> }
+pub type Viewer { user: User, this_week: Week, visits: List<Span>, coming_artists: List<Text> }
 
-fn Viewer.new(db: State, user: User, this_week: Week) -> Viewer {
+pub fn Viewer.new(db: State, user: User, this_week: Week) -> Viewer {
   claim result.is_true(db) and identical(result.user, user) and result.this_week == this_week
 
   Viewer {
@@ -93,9 +97,18 @@ spec fn Viewer.is_true(self, db: State) -> Bool {
     and @coming_artists == brief.who_sees(db, weeks.onward(@this_week), @this_week)
 }
 
+pub fn Viewer.plant_cards(self, db: State) -> List<PlantCard> {
+  proved require @is_true(db)
+
+  access.plants(db, @user).map(((id, plant)) => @plant_card(db, id, plant))
+}
+
 fn Viewer.plant_card(self, db: State, id: Str, plant: Plant) -> PlantCard {
   proved require @is_true(db) and db.plants.row(id) == plant
   claim result.id == id and result.is_true(db, @user.id, @this_week)
+  claim every stage: Stage {
+    identical(result.stages[Int(stage)], @stage_card(db, id, plant, stage))
+  }
 
   PlantCard {
     id,

@@ -13,9 +13,13 @@ import server/http
 import server/private_rows
 import server/saved_state
 import ./access
+import ./garden
 import ./people
+import ./privacy
+import ./revisions
 import ./routes
 import ./state { database }
+import ./visits
 
 // Only these functions can look inside a private row. This doesn't cover what they return.
 claim never uses private_rows.read_as except [
@@ -24,6 +28,11 @@ claim never uses private_rows.read_as except [
   access.can_see,
   access.status,
 ]
+
+// The last two answer from other people's visits. privacy.stet proves that these queries give no
+// more away, and only staff can revise dates.
+claim never uses access.can_see except [garden.plants, garden.one, visits.coming, state.State.rules]
+claim never uses access.status except [garden.plants, garden.one, revisions.revise]
 
 fn main() {
   system.private_file_modes()  // so that this machine's other users can't read what it saves

@@ -1,0 +1,77 @@
+// Proves that an illustrator learns nothing of anyone else's visits, beyond which stages they could
+// see. Nothing calls this code.
+import server/backend { Now, User }
+import ../share/weeks
+import ./account
+import ./brief
+import ./garden { Viewer }
+import ./journal
+import ./notices
+import ./revisions
+import ./roles { Role }
+import ./state { State }
+import ./visits
+
+// Every query that an illustrator may call and that takes the State. Add a case for each new one.
+pub type Query =
+  | me
+  | plants
+  | one_plant(id: Text)
+  | journal(plant_id: Text)
+  | my_notices
+  | unread_count
+  | holders(plant_id: Text)
+  | my_visits
+  | coming_visits
+
+// `fails nothing` makes sure that refusals are caught and compared too.
+pub fn hides_visits(a: State, b: State, user: User, now: Now, asked: Query) -> ProofOnly<Bool>
+    fails nothing {
+  proved require user.role == Role.illustrator.rank()
+  proved require brief.differ_only_in_secret(a, b, user.id, weeks.at(now))
+  claim result
+
+  match asked {
+    :me => answer_alike(a, b, db => account.me(user, now, db))
+    :plants => plants_hide_visits(a, b, user, now)
+    :one_plant(id) => plant_hides_visits(a, b, user, now, id)
+    :journal(id) => answer_alike(a, b, db => journal.entries(user, db, id))
+    :my_notices => answer_alike(a, b, db => notices.mine(user, db))
+    :unread_count => answer_alike(a, b, db => notices.unread_count(user, db))
+    :holders(id) => answer_alike(a, b, db => revisions.holders(user, db, id))
+    :my_visits => answer_alike(a, b, db => visits.mine(user, db))
+    :coming_visits => answer_alike(a, b, db => visits.coming(user, now, db))
+  }
+}
+
+fn plants_hide_visits(a: State, b: State, user: User, now: Now) -> ProofOnly<Bool> {
+  proved require brief.differ_only_in_secret(a, b, user.id, weeks.at(now))
+  claim result
+
+  (in_a, in_b) = (Viewer(a, user, weeks.at(now)), Viewer(b, user, weeks.at(now)))
+  proof garden.cards_hide_visits(a, b, in_a, in_b)
+  (first, second) = (in_a.plant_cards(a), in_b.plant_cards(b))
+  prove every i in 0..first.size { identical(first[i], second[i]) }
+  prove identical(first, second)
+  answer_alike(a, b, db => garden.plants(user, now, db))
+}
+
+fn plant_hides_visits(a: State, b: State, user: User, now: Now, id: Text) -> ProofOnly<Bool> {
+  proved require brief.differ_only_in_secret(a, b, user.id, weeks.at(now))
+  claim result
+
+  (in_a, in_b) = (Viewer(a, user, weeks.at(now)), Viewer(b, user, weeks.at(now)))
+  proof garden.cards_hide_visits(a, b, in_a, in_b)
+  answer_alike(a, b, db => garden.one(user, now, db, id))
+}
+
+fn answer_alike<T, E>(a: State, b: State, ask: fn(State) -> T fails E) -> ProofOnly<Bool> {
+  (first, second) = (outcome(() => ask(a)), outcome(() => ask(b)))
+  proof_only(identical(first, second))
+}
+
+type Outcome<T, E> = replied(T) | refused(E)
+
+fn outcome<T, E>(ask: fn() -> T fails E) -> Outcome<T, E> {
+  :replied(ask() catch refusal { return :refused(refusal) })
+}
