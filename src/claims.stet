@@ -97,7 +97,7 @@ export mutation release(user: User, edit db: State, edit tx: Tx, seen: Seen<Hold
   if held.artist_id == user.id {
     journal.record(edit db, edit tx, plant_id, :released(stage, none))
     gardener_id = access.plant(db, user, plant_id).gardener_id
-    notices.send(edit db, edit tx, gardener_id, plant_id, "{name} gave up the {stage.name}.")
+    notices.send(edit db, edit tx, gardener_id, plant_id, stage, "{name} gave up the {stage.name}.")
   } else {
     journal.record(
       edit db,
@@ -106,6 +106,6 @@ export mutation release(user: User, edit db: State, edit tx: Tx, seen: Seen<Hold
       :released(stage, account.name_of(db, held.artist_id)),
     )
     text = "{name} released your claim on the {stage.name}."
-    notices.send(edit db, edit tx, held.artist_id, plant_id, text, is_urgent: true)
+    notices.send(edit db, edit tx, held.artist_id, plant_id, stage, text, is_urgent: true)
   }
 }

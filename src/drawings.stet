@@ -45,6 +45,6 @@ export mutation take_back(user: User, edit db: State, edit tx: Tx, seen: Seen<Ho
     artist = account.name_of(db, held.artist_id)
     journal.record(edit db, edit tx, plant_id, :took_back(stage, artist))
     text = "{account.name_of(db, user.id)} marked your {stage.name} as not drawn after all."
-    notices.send(edit db, edit tx, held.artist_id, plant_id, text, is_urgent: true)
+    notices.send(edit db, edit tx, held.artist_id, plant_id, stage, text, is_urgent: true)
   }
 }

@@ -33,6 +33,6 @@ export mutation write(user: User, edit db: State, edit tx: Tx, plant_id: Text, n
   record(edit db, edit tx, plant_id, :wrote(note))
   text = "{account.name_of(db, user.id)} wrote: {note}"
   for reader in readers {
-    if reader != user.id { notices.send(edit db, edit tx, reader, plant_id, text) }
+    if reader != user.id { notices.send(edit db, edit tx, reader, plant_id, none, text) }
   }
 }

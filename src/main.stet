@@ -23,6 +23,7 @@ import ./visits
 
 // Only these functions can look inside a private row. This doesn't cover what they return.
 claim never uses private_rows.read_as except [
+  state.State.rules,
   access.own,
   access.visits_of,
   access.can_see,

@@ -1,6 +1,7 @@
 // Telling people what others have done to their claims and plants.
 import server/backend { Tx, User }
 import server/private_rows { Private }
+import ../share/season { Stage }
 import ./access
 import ./notice_mail
 import ./state { State }
@@ -24,11 +25,12 @@ pub fn send(
   edit tx: Tx,
   to: Str,
   plant_id: Str,
+  stage: Stage?,
   text: Str,
   is_urgent: Bool = false,
 ) {
   plant_name = db.plants.get(plant_id)?.details.name else panic("a notice is about a saved plant")
-  notice = state.Notice { at: tx.now, plant_id, plant_name, text, is_urgent }
+  notice = state.Notice { at: tx.now, plant_id, plant_name, stage, text, is_urgent }
   if is_urgent { notice_mail.queue(edit tx, to, notice) }
   db.notices.insert((to, tx.new_id()), Private(to, notice))
 }
@@ -42,7 +44,7 @@ export query mine(user: User, db: State) -> List<Notice> {
 }
 
 fn shown(id: Str, saved: state.Notice) -> Notice {
-  state.Notice { at, plant_id, plant_name, text, is_urgent, is_read } = saved
+  state.Notice { at, plant_id, plant_name, text, is_urgent, is_read, stage: _ } = saved
   Notice { id, at, plant_id, plant_name, text, is_urgent, is_read }
 }
 

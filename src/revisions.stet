@@ -7,10 +7,12 @@ import ../share/season { Season, Stage }
 import ../share/weeks { Span }
 import ./access
 import ./account
+import ./brief
 import ./journal
 import ./notices
 import ./plants
-import ./state { State }
+import ./rules
+import ./state { State, claim_key }
 
 pub data Holder { key stage: Stage, artist: Text, is_drawn: Bool, visits: List<Span> }
 
@@ -61,6 +63,29 @@ fn Move.new(stage: Stage, was: Season, now: Season) -> Move {
 }
 
 fn tell_artist(edit db: State, edit tx: Tx, user: User, plant_id: Str, move: Move) {
+  spec week = weeks.at((old tx).now)
+
+  // State's rule needs to know that each of the three calls adds its notice, and keeps the rest.
+  claim identical(db, State { ..old db, notices: db.notices })
+  claim every key: (Text, Text) {
+    (old db).notices.row(key) is none or identical(db.notices.row(key), (old db).notices.row(key))
+  }
+
+  claim if brief.claim_on(old db, plant_id, move.stage) is some(held)
+      and not held.is_drawn()
+      and move.was != move.now {
+    any id: Text {
+      (old db).notices.row((held.artist_id, id)) is none
+        and rules.is_news(
+          db.notices.row((held.artist_id, id)),
+          held.artist_id,
+          claim_key(plant_id, move.stage),
+          brief.sees(old db, held.artist_id, move.was, week)
+            and not brief.sees(old db, held.artist_id, move.now, week),
+        )
+    }
+  }
+
   held = access.claim_on(db, user, plant_id, move.stage) else return
   if held.is_drawn() or move.now == move.was { return }
 
@@ -75,6 +100,7 @@ fn tell_artist(edit db: State, edit tx: Tx, user: User, plant_id: Str, move: Mov
     edit tx,
     held.artist_id,
     plant_id,
+    move.stage,
     "{news} {meaning(effect)}",
     is_urgent: effect is :endangered,
   )

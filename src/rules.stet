@@ -1,11 +1,12 @@
 // What each of State's rules means. Each function compares the State before a change with the State
 // after it, and says whether the change kept the rule.
+import server/private_rows { Private }
 import server/saved_state { Tx }
 import ../share/season { Stage }
 import ../share/weeks
 import ./access
 import ./roles { Role }
-import ./state { State, claim_key }
+import ./state { Notice, State, claim_key }
 
 fn is_staff(tx: Tx) -> Bool { tx.role >= Role.gardener.rank() }
 fn is_coordinator(tx: Tx) -> Bool { tx.role >= Role.coordinator.rank() }
@@ -113,31 +114,56 @@ pub fn visits_are_own(before: State, after: State, tx: Tx) -> Bool {
 
 // ## Notices
 
-fn is_told(before: State, after: State, artist_id: Str) -> Bool {
-  after.notices.count_under(artist_id) > before.notices.count_under(artist_id)
-}
-
-pub fn releases_are_announced(before: State, after: State, tx: Tx) -> Bool {
-  after.claims.all_changes(before.claims, (_, was, now) => {
-    held = was else return true
-    now is not none or held.artist_id == tx.user_id or is_told(before, after, held.artist_id)
+// Whether the change gave this artist a new, unread notice about the claim that has this key.
+fn is_told(
+  before: State,
+  after: State,
+  artist_id: Str,
+  about: (Text, Text),
+  urgently: Bool,
+) -> Bool {
+  not after.notices.all_changes(before.notices, (key, was, now) => {
+    not (key.0 == artist_id and was is none and is_news(now, artist_id, about, urgently))
   })
 }
 
-pub fn revisions_are_announced(before: State, after: State) -> Bool {
-  moves_are_announced(before, after, :bud)
-    and moves_are_announced(before, after, :flower)
-    and moves_are_announced(before, after, :fruit)
+pub fn is_news(
+  stored: Private<Notice>?,
+  artist_id: Str,
+  about: (Text, Text),
+  urgently: Bool,
+) -> Bool {
+  notice = stored?.read(private_rows.read_as(artist_id)) else return false
+  notice.plant_id == about.0
+    and notice.stage?.name == about.1
+    and not notice.is_read
+    and (notice.is_urgent or not urgently)
 }
 
-fn moves_are_announced(before: State, after: State, stage: Stage) -> Bool {
+pub fn releases_are_announced(before: State, after: State, tx: Tx) -> Bool {
+  after.claims.all_changes(before.claims, (key, was, now) => {
+    held = was else return true
+    now is not none
+      or held.artist_id == tx.user_id
+      or is_told(before, after, held.artist_id, key, urgently: true)
+  })
+}
+
+pub fn revisions_are_announced(before: State, after: State, tx: Tx) -> Bool {
+  moves_are_announced(before, after, tx, :bud)
+    and moves_are_announced(before, after, tx, :flower)
+    and moves_are_announced(before, after, tx, :fruit)
+}
+
+fn moves_are_announced(before: State, after: State, tx: Tx, stage: Stage) -> Bool {
   after.plants.all_changes(before.plants, (id, old_plant, new_plant) => {
-    was = old_plant else return true
-    now = new_plant else return true
+    was = old_plant?.season.weeks(stage) else return true
+    now = new_plant?.season.weeks(stage) else return true
     held = before.claims.get(claim_key(id, stage)) else return true
-    was.season.weeks(stage) == now.season.weeks(stage)
-      or held.is_drawn()
-      or is_told(before, after, held.artist_id)
+    if was == now or held.is_drawn() { return true }
+    is_newly_at_risk = access.can_see(before, held.artist_id, was, weeks.at(tx.now))
+      and not access.can_see(after, held.artist_id, now, weeks.at(tx.now))
+    is_told(before, after, held.artist_id, claim_key(id, stage), urgently: is_newly_at_risk)
   })
 }
 

@@ -45,6 +45,7 @@ pub data Notice {
   text: Text,
   is_urgent: Bool,
   is_read: Bool = false,
+  stage: Stage? = none,  // It's none if the notice is about the whole plant.
 }
 
 pub type State {
@@ -153,7 +154,7 @@ pub State is saved_state.Stored {
 
     kept_revision_news = tx.keeps_rule(
       "an artist is told when their undrawn stage moves",
-      rules.revisions_are_announced(before, after),
+      rules.revisions_are_announced(before, after, tx),
     )
     proved require kept_revision_news
 

@@ -28,7 +28,7 @@ fn sample_state() -> State {
   sample.itineraries.insert("ann", itinerary_of("ann"))
   put_claim(edit sample, :bud, "ann", week(0))
   put_claim(edit sample, :flower, "ann")
-  tell(edit sample, "ann", "old")
+  tell(edit sample, "ann", news_of(:flower), id: "old")
   write_entry(edit sample, "old", "gus")
   sample
 }
@@ -39,30 +39,46 @@ fn put_claim(edit db: State, stage: Stage, artist_id: Str, drawn_in: Week? = non
 
 fn remove_claim(edit db: State, stage: Stage) { db.claims.remove(claim_key("rose", stage)) }
 
-fn delay(edit db: State, stage: Stage) {
-  _ = db.plants.update("rose", plant => { plant.season = plant.season.shifted([stage], 1) })
+fn delay(edit db: State, stage: Stage, by: Int = 1) {
+  _ = db.plants.update("rose", plant => { plant.season = plant.season.shifted([stage], by) })
 }
 
 fn write_entry(edit db: State, id: Str, author_id: Str) {
   db.journal.put(("rose", id), Entry { at: Moment.epoch(), author_id, event: :offered })
 }
 
-fn tell(edit db: State, reader: Str, id: Str = "new", is_read: Bool = false) {
-  notice = Notice {
+// An unread notice about one of the rose's stages.
+fn news_of(stage: Stage, is_urgent: Bool = true) -> Notice {
+  Notice {
     at: Moment.epoch(),
     plant_id: "rose",
     plant_name: "Rosa",
     text: "News",
-    is_urgent: false,
-    is_read,
+    is_urgent,
+    stage,
   }
+}
 
+// Notices that would leave an artist unaware of what happened to this stage.
+fn useless_news(stage: Stage) -> List<Notice> {
+  [
+    Notice { ..news_of(stage), plant_id: "briar" },
+    Notice { ..news_of(stage), stage: Stage.all.first_where(other => other != stage) },
+    Notice { ..news_of(stage), stage: none },
+    Notice { ..news_of(stage), is_read: true },
+  ]
+}
+
+fn tell(edit db: State, reader: Str, notice: Notice, id: Str = "new") {
   db.notices.put((reader, id), Private(reader, notice))
 }
 
 // Returns the rule that `user_id` would break by making this edit, or "" if it's allowed.
 fn broken_by(user_id: Str, make_edit: fn(edit State)) -> Text {
-  before = sample_state()
+  broken_in(sample_state(), user_id, make_edit)
+}
+
+fn broken_in(before: State, user_id: Str, make_edit: fn(edit State)) -> Text {
   var after = copy before
   var tx =
     saved_state.fake_tx(user_id, weeks.monday(week(0)).start_of_day(), role_of(user_id).rank())
@@ -160,32 +176,56 @@ test "only an artist enters their visits, though staff can clear them" {
     .contains("their visits")
 }
 
-test "an artist is told when someone else releases their claim" {
-  expect broken_by(each("gus", "cora"), db => {
+fn broken_by_release(user_id: Str, reader: Str, notice: Notice) -> Text {
+  broken_by(user_id, db => {
     remove_claim(edit db, :flower)
-    tell(edit db, "ann")
-  }) == ""
-
-  misdirected = broken_by("gus", db => {
-    remove_claim(edit db, :flower)
-    tell(edit db, "bo")
+    tell(edit db, reader, notice)
   })
+}
 
-  expect misdirected.contains("is told")
+test "an artist is told when someone else releases their claim" {
+  expect broken_by_release(each("gus", "cora"), "ann", news_of(:flower)) == ""
+  expect broken_by_release("gus", "bo", news_of(:flower)).contains("is told")
+  for notice in useless_news(:flower) + [news_of(:flower, is_urgent: false)] {
+    expect broken_by_release("gus", "ann", notice).contains("is told")
+  }
+}
+
+// Here Ann has all three stages, and has drawn none.
+fn broken_by_move(stages: [Stage], by: Int, notices: [Notice]) -> Text {
+  var before = sample_state()
+  for stage in Stage.all { put_claim(edit before, stage, "ann") }
+  broken_in(before, "gus", db => {
+    for stage in stages { delay(edit db, stage, by) }
+    for i, notice in notices { tell(edit db, "ann", notice, id: "new {i}") }
+  })
 }
 
 test "an artist is told when their undrawn stage moves" {
   expect broken_by("gus", db => delay(edit db, :bud)) == ""
-  expect broken_by("gus", db => {
-    delay(edit db, :flower)
-    tell(edit db, "ann")
-  }) == ""
+  for stage in Stage.all {
+    expect broken_by_move([stage], -1, [news_of(stage, is_urgent: false)]) == ""
+    expect broken_by_move([stage], -1, []).contains("is told")
+    expect broken_by_move([stage], -1, useless_news(stage)).contains("is told")
+  }
+}
 
-  expect broken_by("gus", db => delay(edit db, :flower)).contains("is told")
+test "each stage that moves needs a notice of its own" {
+  expect broken_by_move([:bud, :flower], 1, [news_of(:bud), news_of(:flower)]) == ""
+  expect broken_by_move([:bud, :flower], 1, [news_of(:flower)]).contains("is told")
+  expect broken_by_move([:bud, :flower], 1, [news_of(:bud), news_of(:bud)]).contains("is told")
+}
+
+test "the notice is urgent if the claim is newly at risk" {
+  for stage in Stage.all {
+    expect broken_by_move([stage], 30, [news_of(stage)]) == ""
+    expect broken_by_move([stage], 30, [news_of(stage, is_urgent: false)]).contains("is told")
+  }
 }
 
 test "only its reader can change a notice" {
-  expect broken_by("ann", db => tell(edit db, "ann", "old", is_read: true)) == ""
-  expect broken_by("cora", db => tell(edit db, "ann", "old", is_read: true)).contains("its reader")
+  seen = Notice { ..news_of(:flower), is_read: true }
+  expect broken_by("ann", db => tell(edit db, "ann", seen, id: "old")) == ""
+  expect broken_by("cora", db => tell(edit db, "ann", seen, id: "old")).contains("its reader")
   expect broken_by("cora", db => db.notices.remove(("ann", "old"))).contains("its reader")
 }
