@@ -149,6 +149,16 @@ pub fn releases_are_announced(before: State, after: State, tx: Tx) -> Bool {
   })
 }
 
+pub fn take_backs_are_announced(before: State, after: State, tx: Tx) -> Bool {
+  after.claims.all_changes(before.claims, (key, was, now) => {
+    held = was else return true
+    is_taken_back = held.is_drawn() and now?.drawn_in is none
+    not is_taken_back
+      or held.artist_id == tx.user_id
+      or is_told(before, after, held.artist_id, key, urgently: true)
+  })
+}
+
 pub fn revisions_are_announced(before: State, after: State, tx: Tx) -> Bool {
   moves_are_announced(before, after, tx, :bud)
     and moves_are_announced(before, after, tx, :flower)

@@ -152,6 +152,12 @@ pub State is saved_state.Stored {
     )
     proved require kept_release_news
 
+    kept_take_back_news = tx.keeps_rule(
+      "an artist is told when someone else takes back their drawing",
+      rules.take_backs_are_announced(before, after, tx),
+    )
+    proved require kept_take_back_news
+
     kept_revision_news = tx.keeps_rule(
       "an artist is told when their undrawn stage moves",
       rules.revisions_are_announced(before, after, tx),

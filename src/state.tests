@@ -146,13 +146,16 @@ test "a drawing is recorded by its artist, for a week that they were here" {
 
 test "only its artist or a coordinator takes back a drawing" {
   expect broken_by("ann", db => put_claim(edit db, :bud, "ann")) == ""
-  expect broken_by(each("bo", "gus"), db => put_claim(edit db, :bud, "ann")).contains("takes back")
-  expect broken_by(each("ann", "cora"), db => remove_claim(edit db, :bud)).contains("takes back")
+  expect broken_by(each("bo", "gus"), db => put_claim(edit db, :bud, "ann"))
+    .contains("coordinator takes back")
+  expect broken_by(each("ann", "cora"), db => remove_claim(edit db, :bud))
+    .contains("coordinator takes back")
 }
 
 test "only its artist, its gardener or a coordinator releases a claim" {
   expect broken_by("ann", db => remove_claim(edit db, :flower)) == ""
-  expect broken_by(each("bo", "hal"), db => remove_claim(edit db, :flower)).contains("releases")
+  expect broken_by(each("bo", "hal"), db => remove_claim(edit db, :flower))
+    .contains("coordinator releases")
 }
 
 test "every claim's plant exists" {
@@ -188,6 +191,21 @@ test "an artist is told when someone else releases their claim" {
   expect broken_by_release("gus", "bo", news_of(:flower)).contains("is told")
   for notice in useless_news(:flower) + [news_of(:flower, is_urgent: false)] {
     expect broken_by_release("gus", "ann", notice).contains("is told")
+  }
+}
+
+fn broken_by_take_back(reader: Str, notice: Notice) -> Text {
+  broken_by("cora", db => {
+    put_claim(edit db, :bud, "ann")
+    tell(edit db, reader, notice)
+  })
+}
+
+test "an artist is told when someone else takes back their drawing" {
+  expect broken_by_take_back("ann", news_of(:bud)) == ""
+  expect broken_by_take_back("bo", news_of(:bud)).contains("is told")
+  for notice in useless_news(:bud) + [news_of(:bud, is_urgent: false)] {
+    expect broken_by_take_back("ann", notice).contains("is told")
   }
 }
 
