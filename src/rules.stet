@@ -94,6 +94,30 @@ pub fn claims_have_plants(before: State, after: State) -> Bool {
     )
 }
 
+// ## Pictures
+
+// A claim that has a picture is drawn, so `drawings_last` keeps it from being removed.
+pub fn pictures_are_own(before: State, after: State, tx: Tx) -> Bool {
+  after.claims.all_changes(before.claims, (_, was, now) => {
+    held = now else return true
+    held.picture == was?.picture
+      or held.artist_id == tx.user_id
+      or (held.picture is none and is_coordinator(tx))
+  })
+}
+
+pub fn pictures_are_of_drawings(before: State, after: State) -> Bool {
+  are_drawn = after.claims.all_changes(before.claims, (_, _, now) => {
+    now?.picture is none or now?.drawn_in is not none
+  })
+
+  are_images = after.claims.all_new_values(before.claims, held => held.picture, picture => {
+    picture?.file.is_picture() != false
+  })
+
+  are_drawn and are_images
+}
+
 // ## Journals
 
 pub fn journals_only_grow(before: State, after: State, tx: Tx) -> Bool {

@@ -125,6 +125,12 @@ pub State is saved_state.Stored {
     )
     proved require kept_from_life
 
+    kept_pictures = tx.keeps_rule(
+      "only its artist adds a picture, and only they or a coordinator remove it",
+      rules.pictures_are_own(before, after, tx),
+    )
+    proved require kept_pictures
+
     kept_drawings = tx.keeps_rule(
       "only its artist or a coordinator takes back a drawing",
       rules.drawings_last(before, after, tx),
@@ -174,5 +180,11 @@ pub State is saved_state.Stored {
     kept_plants =
       checks.keeps_rule("every claim's plant exists", rules.claims_have_plants(before, after))
     proved require kept_plants
+
+    kept_pictures = checks.keeps_rule(
+      "a picture is an image file, on a stage that has been drawn",
+      rules.pictures_are_of_drawings(before, after),
+    )
+    proved require kept_pictures
   }
 }

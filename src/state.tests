@@ -158,6 +158,49 @@ test "only its artist, its gardener or a coordinator releases a claim" {
     .contains("coordinator releases")
 }
 
+fn picture(id: Str, media_type: Str = "image/png") -> Picture {
+  Picture { id, file: SavedFile { file: attachments.fake_file(id), name: id, media_type } }
+}
+
+fn put_picture(edit db: State, stage: Stage, shown: Picture?) {
+  _ = db.claims.update(claim_key("rose", stage), held => { held.picture = shown })
+}
+
+fn state_with_picture() -> State {
+  var sample = sample_state()
+  put_picture(edit sample, :bud, picture("old"))
+  sample
+}
+
+test "only its artist adds or replaces a picture" {
+  for before in [sample_state(), state_with_picture()] {
+    expect broken_in(before, "ann", db => put_picture(edit db, :bud, picture("new"))) == ""
+    for other in ["bo", "gus", "cora"] {
+      expect broken_in(before, other, db => put_picture(edit db, :bud, picture("new")))
+        .contains("adds a picture")
+    }
+  }
+}
+
+test "only its artist or a coordinator removes a picture" {
+  before = state_with_picture()
+  expect broken_in(before, each("ann", "cora"), db => put_picture(edit db, :bud, none)) == ""
+  expect broken_in(before, each("bo", "gus"), db => put_picture(edit db, :bud, none))
+    .contains("adds a picture")
+}
+
+test "a picture is an image file, on a stage that has been drawn" {
+  expect broken_by("ann", db => put_picture(edit db, :flower, picture("new")))
+    .contains("been drawn")
+  left_behind = broken_in(state_with_picture(), "ann", db => {
+    _ = db.claims.update(claim_key("rose", :bud), held => { held.drawn_in = none })
+  })
+
+  expect left_behind.contains("been drawn")
+  expect broken_by("ann", db => put_picture(edit db, :bud, picture("new", "application/pdf")))
+    .contains("an image file")
+}
+
 test "every claim's plant exists" {
   expect broken_by("gus", db => db.plants.remove("rose")).contains("plant exists")
 }
