@@ -86,6 +86,13 @@ pub fn releases_are_allowed(before: State, after: State, tx: Tx) -> Bool {
   })
 }
 
+// `claims_have_plants` alone would let one change remove a plant together with its claims.
+pub fn claimed_plants_stay(before: State, after: State) -> Bool {
+  after.plants.all_changes(before.plants, (id, _, now) => {
+    now is not none or before.claims.count_under(id) == 0
+  })
+}
+
 pub fn claims_have_plants(before: State, after: State) -> Bool {
   after.claims.all_changes(before.claims, (key, _, now) => now is none or after.plants.has(key.0))
     and after.plants.all_changes(

@@ -143,6 +143,12 @@ pub State is saved_state.Stored {
     )
     proved require kept_releases
 
+    kept_claimed_plants = tx.keeps_rule(
+      "a plant that has a claim isn't withdrawn",
+      rules.claimed_plants_stay(before, after),
+    )
+    proved require kept_claimed_plants
+
     // Journals, visits and notices
     kept_journal =
       tx.keeps_rule("a journal is never rewritten", rules.journals_only_grow(before, after, tx))

@@ -201,8 +201,25 @@ test "a picture is an image file, on a stage that has been drawn" {
     .contains("an image file")
 }
 
+test "a plant that has a claim isn't withdrawn, even along with that claim" {
+  var before = sample_state()
+  remove_claim(edit before, :bud)
+  sweeping = broken_in(before, each("gus", "cora"), db => {
+    tell(edit db, "ann", news_of(:flower))
+    remove_claim(edit db, :flower)
+    db.plants.remove("rose")
+  })
+
+  expect sweeping.contains("isn't withdrawn")
+  expect broken_by("gus", db => db.plants.remove("rose")).contains("isn't withdrawn")
+}
+
 test "every claim's plant exists" {
-  expect broken_by("gus", db => db.plants.remove("rose")).contains("plant exists")
+  var orphaned = sample_state()
+  with_plant = copy orphaned
+  orphaned.plants.remove("rose")
+  expect not rules.claims_have_plants(with_plant, orphaned)
+  expect broken_in(orphaned, "ann", db => put_claim(edit db, :bud, "ann")).contains("plant exists")
 }
 
 test "a journal is never rewritten" {
