@@ -14,6 +14,7 @@ import server/private_rows
 import server/saved_state
 import ./access
 import ./garden
+import ./notices
 import ./people
 import ./privacy
 import ./revisions
@@ -34,6 +35,9 @@ claim never uses private_rows.read_as except [
 // more away, and only staff can revise dates.
 claim never uses access.can_see except [garden.plants, garden.one, visits.coming, state.State.rules]
 claim never uses access.status except [garden.plants, garden.one, revisions.revise]
+
+// So that a new feature can't go around `notices.send`, which queues an urgent notice's letter.
+claim never uses private_rows.Private.new except [notices.send, notices.mark_read, visits.save]
 
 fn main() {
   system.private_file_modes()  // so that this machine's other users can't read what it saves

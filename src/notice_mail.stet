@@ -20,11 +20,23 @@ Letters is jobs.Queue {
 }
 
 pub fn queue(edit tx: Tx, to: Str, notice: Notice) {
+  spec reader = (old tx).members.get(to)
+  claim jobs.Queue.add.calls.size == if reader?.disabled == false { 1 } else { 0 }
+  claim before add_letter(_, _, letter) {
+    reader?.name == letter.address
+      and letter.plant_id == notice.plant_id
+      and letter.plant_name == notice.plant_name
+      and letter.text == notice.text
+  }
+
   member = tx.members.get(to) else return
   if member.disabled { return }
   Notice { plant_id, plant_name, text, .. } = notice
-  Letters {}.add(edit tx, to, Letter { address: member.name, plant_id, plant_name, text })
+  add_letter(edit tx, to, Letter { address: member.name, plant_id, plant_name, text })
 }
+
+// A claim can't read the argument of a trait's method, so `queue`'s names this instead.
+fn add_letter(edit tx: Tx, to: Str, letter: Letter) { Letters {}.add(edit tx, to, letter) }
 
 // Runs until the server stops. account_mail.stet logs what's wrong with the settings.
 pub fn send_queued() {

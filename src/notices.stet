@@ -29,6 +29,17 @@ pub fn send(
   text: Str,
   is_urgent: Bool = false,
 ) {
+  claim every key: (Text, Text) {
+    if (old db).notices.row(key) is none and db.notices.row(key) is some(added) {
+      added.read(private_rows.read_as(to))?.is_urgent == is_urgent
+    }
+  }
+
+  claim notice_mail.queue.calls.size == if is_urgent { 1 } else { 0 }
+  claim before notice_mail.queue(_, reader, mailed) {
+    reader == to and mailed.plant_id == plant_id and mailed.text == text
+  }
+
   plant_name = db.plants.get(plant_id)?.details.name else panic("a notice is about a saved plant")
   notice = state.Notice { at: tx.now, plant_id, plant_name, stage, text, is_urgent }
   if is_urgent { notice_mail.queue(edit tx, to, notice) }

@@ -118,9 +118,11 @@ pub fn pictures_are_of_drawings(before: State, after: State) -> Bool {
     now?.picture is none or now?.drawn_in is not none
   })
 
-  are_images = after.claims.all_new_values(before.claims, held => held.picture, picture => {
-    picture?.file.is_picture() != false
-  })
+  are_images = after.claims.all_new_values(
+    before.claims,
+    held => held.picture,
+    picture => { picture?.file.is_picture() != false },
+  )
 
   are_drawn and are_images
 }
