@@ -3,8 +3,9 @@
 import calls { Edit }
 import server/backend { Tx, User }
 import ../share/matching { Effect }
+import ../share/preview { Holder }
 import ../share/season { Season, Stage }
-import ../share/weeks { Span }
+import ../share/weeks { Span, Week }
 import ./access
 import ./account
 import ./brief
@@ -14,10 +15,16 @@ import ./plants
 import ./rules
 import ./state { State, claim_key }
 
-pub data Holder { key stage: Stage, artist: Text, is_drawn: Bool, visits: List<Span> }
-
 // What the page needs to show a gardener whose claims their new dates would put at risk.
 export query holders(user: User, db: State, id: Text) -> List<Holder> {
+  // Whatever dates are typed, the page works out the status that a card would then have.
+  claim if succeeds {
+    every dates: Season, stage: Stage, week: Week {
+      preview.status(result, dates, stage, week)
+        == brief.status(db, brief.claim_on(db, id, stage), dates.weeks(stage), week)
+    }
+  }
+
   _ = access.plant_to_revise(db, user, id)
   Stage.all.filter_map(stage => {
     held = try access.claim_on(db, user, id, stage)
@@ -37,6 +44,15 @@ export mutation revise(
   id: Text,
   dates: Edit<Season>,
 ) -> Season {
+  // It saves the dates that were previewed, and leaves alone all else that the preview went by.
+  claim if succeeds {
+    (old db).plants.row(id) is some(was)
+      and dates.over(was.season) returns typed
+      and db.plants.row(id)?.season == typed
+      and identical(db.claims, old db.claims)
+      and identical(db.itineraries, old db.itineraries)
+  }
+
   saved = access.plant_to_revise(db, user, id)
   revised = dates.over(saved.season)
   if revised == saved.season { return revised }

@@ -3,11 +3,12 @@ import editing { Draft }
 import icons { Icon }
 import router
 import ../../share/matching { Status }
+import ../../share/preview { Holder }
 import ../../share/season { Season, Stage }
 import ../../share/weeks { Week }
 import ../../src/account
 import ../../src/garden
-import ../../src/revisions { Holder }
+import ../../src/revisions
 import ./plant_forms { SeasonFields }
 import ./scale
 import ./shell { Shell }
@@ -73,9 +74,9 @@ view Preview(saved: Season, revised: Season, holders: List<Holder>, this_week: W
     </hgroup>
     <Timeline scale={@year}>
       for stage in Stage.all {
-        holder = copy holders.first_where(it => it.stage == stage)
-        (before, after) =
-          (status(holder, saved, stage, this_week), status(holder, revised, stage, this_week))
+        holder = preview.holder(holders, stage)
+        before = preview.status(holders, saved, stage, this_week)
+        after = preview.status(holders, revised, stage, this_week)
         <div class="timeline-row">
           <p class="row-label outcome" class.danger={after is :at_risk}>
             {outcome(holder, stage, before, after)}
@@ -96,11 +97,6 @@ view Preview(saved: Season, revised: Season, holders: List<Holder>, this_week: W
       }
     </Timeline>
   </div>
-}
-
-fn status(holder: Holder?, dates: Season, stage: Stage, this_week: Week) -> Status {
-  held = holder else return matching.unclaimed_status(dates.weeks(stage), this_week)
-  matching.claimed_status(dates.weeks(stage), held.is_drawn, held.visits, this_week)
 }
 
 fn outcome(holder: Holder?, stage: Stage, before: Status, after: Status) -> Text {
