@@ -1,8 +1,9 @@
 // Plays random seasons against the real server, and compares each with a model that knows only
-// lists of weeks. The model shares no code with share/matching.stet, and has to stay that way.
-import calls { Edit }
+// lists of weeks. The model shares no code with share/matching.stet or src/brief.stet, and has to
+// stay that way.
+import calls { Edit, Seen }
 import server/scenarios { TestClient, wait }
-import ../share/matching { Status }
+import ../share/matching { Outlook, Status }
 import ../share/season { Season, Stage }
 import ../share/weeks { Span }
 import ./account { signed_in }
@@ -14,23 +15,42 @@ import ./main { play }
 import ./plants
 import ./visits
 
-type Artist = ann | bo
-type Start = Int where 0 <= it <= 4
+type Artist = ann | bo | cy
+type Plant = iris | rose
+type Start = Int where 0 <= it <= 6
 type Extra = Int where 0 <= it <= 2
+type Nth = Int where 0 <= it <= 2  // which of an artist's visits
 
 type Step =
-  | move_visit(Artist, Start, Extra)
-  | move_stage(Stage, Start, Extra)
-  | ask_for(Artist, Stage)
-  | give_up(Stage)
-  | draw(Stage)
+  | add_visit(Artist, Start, Extra)
+  | move_visit(Artist, Nth, Start, Extra)
+  | remove_visit(Artist, Nth)
+  | move_stage(Plant, Stage, Start, Extra)
+  | ask_for(Artist, Plant, Stage)
+  | give_up(Plant, Stage)
+  | draw(Plant, Stage)
   | next_week
 
+// ## The model
+
 data ModelStage { weeks: List<Int>, artist: Artist? = none, is_drawn: Bool = false }
-data Model { now: Int = 0, stages: List<ModelStage>, visits: List<List<Int>> }
+
+data Model {
+  now: Int = 0,
+  plants: List<List<ModelStage>>,
+  visits: List<List<List<Int>>>,  // For each artist, the weeks of each visit, earliest first.
+}
+
+fn Model.stage(self, plant: Plant, stage: Stage) -> edit ModelStage {
+  @plants[Int(plant)][Int(stage)]
+}
+
+fn Model.is_here(self, artist: Artist, number: Int) -> Bool {
+  @visits[Int(artist)].any(visit => visit.has(number))
+}
 
 fn Model.sees(self, artist: Artist, stage: ModelStage) -> Bool {
-  stage.weeks.any(it => it >= @now and @visits[Int(artist)].has(it))
+  stage.weeks.any(it => it >= @now and @is_here(artist, it))
 }
 
 fn Model.status(self, stage: ModelStage) -> Status {
@@ -42,14 +62,28 @@ fn Model.status(self, stage: ModelStage) -> Status {
   if stage.weeks.any(it => it >= @now) { :open } else { :passed }
 }
 
-fn Model.can_finish(self, artist: Artist) -> Bool {
-  undrawn = @stages.filter(stage => not stage.is_drawn)
-  not undrawn.is_empty()
-    and undrawn.all(stage => (stage.artist else artist) == artist and @sees(artist, stage))
+fn Model.can_draw(self, artist: Artist, stage: ModelStage) -> Bool {
+  (stage.artist else artist) == artist and @sees(artist, stage)
 }
 
-fn Model.dates(self) -> Season {
-  spans = @stages.map(stage => span_of(stage.weeks))
+fn Model.outlook(self, artist: Artist, stages: [ModelStage]) -> Outlook {
+  undrawn = stages.filter(stage => not stage.is_drawn)
+  left = undrawn.filter(stage => not @can_draw(artist, stage))
+  if undrawn.is_empty() { return :complete }
+  if left.is_empty() { return :alone }
+  if left.size == undrawn.size { return :out_of_reach }
+  if left.all(stage => @status(stage) is :claimed) { :with_others } else { :needs_second }
+}
+
+fn Model.suggested_to(self, artist: Artist, stage: ModelStage) -> List<Text> {
+  if @status(stage) is :drawn | :claimed { return [] }
+  Artist.all.filter(other => other != artist and @sees(other, stage)).map(it => Text(it.name))
+}
+
+fn Model.is_recent(self, numbers: [Int]) -> Bool { numbers.any(it => it >= @now - 52) }
+
+fn Model.dates(self, plant: Plant) -> Season {
+  spans = @plants[Int(plant)].map(stage => span_of(stage.weeks))
   Season { bud: spans[0], flower: spans[1], fruit: spans[2] }
 }
 
@@ -57,17 +91,24 @@ fn span_of(numbers: [Int]) -> Span { span(numbers[0], numbers[numbers.size - 1])
 
 fn run_of(start: Int, extra: Int) -> List<Int> { List.filled_by(extra + 1, i => start + i) }
 
-data Scene { plant_id: Text, gus: TestClient, artists: List<TestClient> }
+// ## Its steps
+
+data Scene { plant_ids: List<Text>, gus: TestClient, artists: List<TestClient> }
+
+fn Scene.id(self, plant: Plant) -> Text { @plant_ids[Int(plant)] }
 
 // Takes the step in the model and on the server, and checks that they agree on whether it's
 // allowed.
 fn Model.take_step(edit self, edit scene: Scene, step: Step) {
   match step {
-    :move_visit(artist, start, extra) => @move_visit(scene, artist, run_of(start, extra))
-    :move_stage(stage, start, extra) => @move_stage(scene, stage, run_of(start, extra))
-    :ask_for(artist, stage) => @ask_for(scene, artist, stage)
-    :give_up(stage) => @give_up(scene, stage)
-    :draw(stage) => @draw(scene, stage)
+    :add_visit(artist, start, extra) => @add_visit(scene, artist, run_of(start, extra))
+    :move_visit(artist, nth, start, extra) => @move_visit(scene, artist, nth, run_of(start, extra))
+    :remove_visit(artist, nth) => @remove_visit(scene, artist, nth)
+    :move_stage(plant, stage, start, extra) =>
+      @move_stage(scene, plant, stage, run_of(start, extra))
+    :ask_for(artist, plant, stage) => @ask_for(scene, artist, plant, stage)
+    :give_up(plant, stage) => @give_up(scene, plant, stage)
+    :draw(plant, stage) => @draw(scene, plant, stage)
     :next_week => {
       @now += 1
       wait(24h * 7)
@@ -79,77 +120,115 @@ fn Model.take_step(edit self, edit scene: Scene, step: Step) {
   }
 }
 
-fn Model.is_recent(self, numbers: [Int]) -> Bool { numbers.any(it => it >= @now - 52) }
-
-fn Model.move_visit(edit self, scene: Scene, artist: Artist, numbers: [Int]) {
-  is_allowed = @is_recent(numbers)
-  visit = copy scene.artists[Int(artist)].send(Server.visits.mine())[0]
-  changing = Server.visits.change(visit.id, Edit.of(visit.weeks, span_of(numbers)))
-  expect scene.artists[Int(artist)].post_call(changing).status() == status_if(is_allowed)
-  if is_allowed { @visits[Int(artist)] = numbers }
+// Returns whether the visit is allowed, and only adds it if so.
+fn Model.try_visit(edit self, artist: Artist, numbers: [Int]) -> Bool {
+  if not @is_recent(numbers) or numbers.any(it => @is_here(artist, it)) { return false }
+  @visits[Int(artist)].push(numbers)
+  @visits[Int(artist)].sort()
+  true
 }
 
-fn Model.move_stage(edit self, scene: Scene, stage: Stage, numbers: [Int]) {
+fn Model.add_visit(edit self, scene: Scene, artist: Artist, numbers: [Int]) {
+  is_allowed = @try_visit(artist, numbers)
+  adding = Server.visits.add(span_of(numbers))
+  expect scene.artists[Int(artist)].post_call(adding).status() == status_if(is_allowed)
+}
+
+fn Model.move_visit(edit self, scene: Scene, artist: Artist, nth: Nth, numbers: [Int]) {
+  visit = copy scene.artists[Int(artist)].send(Server.visits.mine()).get(nth) else return
   var moved = copy self
-  moved.stages[Int(stage)].weeks = numbers
+  moved.visits[Int(artist)].remove(nth)
+  is_allowed = moved.try_visit(artist, numbers)
+  changing = Server.visits.change(visit.id, Edit.of(visit.weeks, span_of(numbers)))
+  expect scene.artists[Int(artist)].post_call(changing).status() == status_if(is_allowed)
+  if is_allowed { self = moved }
+}
+
+fn Model.remove_visit(edit self, scene: Scene, artist: Artist, nth: Nth) {
+  visit = copy scene.artists[Int(artist)].send(Server.visits.mine()).get(nth) else return
+  scene.artists[Int(artist)].send(Server.visits.remove(Seen.of(visit)))
+  @visits[Int(artist)].remove(nth)
+}
+
+fn Model.move_stage(edit self, scene: Scene, plant: Plant, stage: Stage, numbers: [Int]) {
+  var moved = copy self
+  moved.stage(plant, stage).weeks = numbers
   is_allowed = @is_recent(numbers) or moved == self
-  reply = scene.gus.post_call(revising(scene.plant_id, @dates(), moved.dates()))
+  reply = scene.gus.post_call(revising(scene.id(plant), @dates(plant), moved.dates(plant)))
   expect reply.status() == status_if(is_allowed)
   if is_allowed { self = moved }
 }
 
-fn Model.ask_for(edit self, scene: Scene, artist: Artist, stage: Stage) {
-  is_allowed = @stages[Int(stage)].artist is none and @sees(artist, @stages[Int(stage)])
-  reply = scene.artists[Int(artist)].post_call(claiming(scene.plant_id, [stage], @dates()))
+fn Model.ask_for(edit self, scene: Scene, artist: Artist, plant: Plant, stage: Stage) {
+  is_allowed = @stage(plant, stage).artist is none and @sees(artist, @stage(plant, stage))
+  reply = scene.artists[Int(artist)].post_call(claiming(scene.id(plant), [stage], @dates(plant)))
   expect reply.status() == status_if(is_allowed)
-  if is_allowed { @stages[Int(stage)].artist = artist }
+  if is_allowed { @stage(plant, stage).artist = artist }
 }
 
-fn Model.give_up(edit self, scene: Scene, stage: Stage) {
-  artist = @stages[Int(stage)].artist else return
-  is_allowed = not @stages[Int(stage)].is_drawn
-  releasing = Server.claims.release(holding(scene.gus, scene.plant_id, stage))
+fn Model.give_up(edit self, scene: Scene, plant: Plant, stage: Stage) {
+  artist = @stage(plant, stage).artist else return
+  is_allowed = not @stage(plant, stage).is_drawn
+  releasing = Server.claims.release(holding(scene.gus, scene.id(plant), stage))
   expect scene.artists[Int(artist)].post_call(releasing).status() == status_if(is_allowed)
-  if is_allowed { @stages[Int(stage)].artist = none }
+  if is_allowed { @stage(plant, stage).artist = none }
 }
 
-fn Model.draw(edit self, scene: Scene, stage: Stage) {
-  artist = @stages[Int(stage)].artist else return
-  is_allowed = not @stages[Int(stage)].is_drawn and @visits[Int(artist)].has(@now)
-  recording = Server.drawings.record(scene.plant_id, stage, week(@now))
+fn Model.draw(edit self, scene: Scene, plant: Plant, stage: Stage) {
+  artist = @stage(plant, stage).artist else return
+  is_allowed = not @stage(plant, stage).is_drawn and @is_here(artist, @now)
+  recording = Server.drawings.record(scene.id(plant), stage, week(@now))
   expect scene.artists[Int(artist)].post_call(recording).status() == status_if(is_allowed)
-  if is_allowed { @stages[Int(stage)].is_drawn = true }
+  if is_allowed { @stage(plant, stage).is_drawn = true }
 }
 
 fn status_if(is_allowed: Bool) -> Int {
   if is_allowed { 200 } else { 400 }
 }
 
+// ## Playing a season
+
+// These come first, so that even a short season has claims to put at risk.
+const opening: List<Step> = [
+  :ask_for(:ann, :rose, :bud),
+  :ask_for(:bo, :rose, :flower),
+  :ask_for(:ann, :rose, :fruit),
+]
+
+fn start_season() -> (Model, Scene) {
+  iris = [run_of(0, 1), run_of(1, 1), run_of(3, 1)]
+  rose = [run_of(0, 2), run_of(2, 1), run_of(5, 1)]
+  model = Model {
+    plants: [iris, rose].map(stages => stages.map(numbers => ModelStage { weeks: numbers })),
+    visits: [[run_of(0, 3), run_of(6, 0)], [run_of(1, 3)], [run_of(0, 0), run_of(4, 1)]],
+  }
+
+  gus = gardener("gus")
+  plant_ids = Plant.all.map(it => gus.send(Server.plants.offer(offer_of(it.name, model.dates(it)))))
+  artists =
+    Artist.all.map(it => illustrator(it.name, model.visits[Int(it)].map(visit => span_of(visit))))
+  (model, Scene { plant_ids, gus, artists })
+}
+
+fn Model.compare_cards(self, scene: Scene) {
+  for artist in Artist.all {
+    cards = scene.artists[Int(artist)].send(Server.garden.plants())
+    expect cards.map(card => card.id) == scene.plant_ids
+    for i, stages in @plants {
+      expect cards[i].outlook == @outlook(artist, stages)
+      expect cards[i].stages.map(it => it.status) == stages.map(it => @status(it))
+      expect cards[i].stages.map(it => it.could_draw) == stages.map(it => @suggested_to(artist, it))
+    }
+  }
+}
+
 test "the server agrees with the model after every step" (steps: List<Step>) with scenarios {
   set_time_limit(5m)
   play(() => {
-    var model = Model {
-      stages: [
-        ModelStage { weeks: [0, 1] },
-        ModelStage { weeks: [1, 2] },
-        ModelStage { weeks: [3, 4] },
-      ],
-      visits: [run_of(0, 3), run_of(1, 3)],
-    }
-
-    gus = gardener("gus")
-    plant_id = gus.send(Server.plants.offer(offer_of("Rosa canina", model.dates())))
-    artists =
-      Artist.all.map(artist => illustrator(artist.name, [span_of(model.visits[Int(artist)])]))
-    var scene = Scene { plant_id, gus, artists }
-
-    for step in steps {
+    var (model, scene) = start_season()
+    for step in opening + steps {
       model.take_step(edit scene, step)
-      for artist in Artist.all {
-        card = scene.artists[Int(artist)].send(Server.garden.one(plant_id))
-        expect card.stages.map(it => it.status) == model.stages.map(it => model.status(it))
-        expect (card.outlook is :alone) == model.can_finish(artist)
-      }
+      model.compare_cards(scene)
     }
   })
 }
