@@ -2,23 +2,29 @@
 // lists of weeks. The model shares no code with share/matching.stet or src/brief.stet, and has to
 // stay that way.
 import calls { Edit, Seen }
-import server/scenarios { TestClient, wait }
+import server/scenarios { TestClient, checkpoint, wait }
 import ../share/matching { Outlook, Status }
+import ../share/preview
 import ../share/season { Season, Stage }
 import ../share/weeks { Span }
 import ./account { signed_in }
 import ./claims
 import ./drawings
 import ./garden
-import ./helpers { claiming, gardener, holding, illustrator, offer_of, revising, span, week }
+import ./helpers {
+  claiming, gardener, holding, illustrator, offer_of, revising, span, statuses, week,
+}
 import ./main { play }
+import ./notices
 import ./plants
+import ./revisions
 import ./visits
 
 type Artist = ann | bo | cy
 type Plant = iris | rose
 type Start = Int where 0 <= it <= 6
 type Extra = Int where 0 <= it <= 2
+type Shift = Int where -2 <= it <= 3
 type Nth = Int where 0 <= it <= 2  // which of an artist's visits
 
 type Step =
@@ -26,19 +32,24 @@ type Step =
   | move_visit(Artist, Nth, Start, Extra)
   | remove_visit(Artist, Nth)
   | move_stage(Plant, Stage, Start, Extra)
+  | shift(Plant, Shift)
   | ask_for(Artist, Plant, Stage)
   | give_up(Plant, Stage)
+  | release(Plant, Stage)
   | draw(Plant, Stage)
+  | take_back(Plant, Stage)
   | next_week
 
 // ## The model
 
 data ModelStage { weeks: List<Int>, artist: Artist? = none, is_drawn: Bool = false }
+data News { plant: Text, text: Text, is_urgent: Bool }
 
 data Model {
   now: Int = 0,
   plants: List<List<ModelStage>>,
   visits: List<List<List<Int>>>,  // For each artist, the weeks of each visit, earliest first.
+  news: List<List<News>> = [[], [], []],  // For each artist, oldest first.
 }
 
 fn Model.stage(self, plant: Plant, stage: Stage) -> edit ModelStage {
@@ -93,7 +104,12 @@ fn run_of(start: Int, extra: Int) -> List<Int> { List.filled_by(extra + 1, i => 
 
 // ## Its steps
 
-data Scene { plant_ids: List<Text>, gus: TestClient, artists: List<TestClient> }
+data Scene {
+  plant_ids: List<Text>,
+  gus: TestClient,
+  coordinator: TestClient,
+  artists: List<TestClient>,
+}
 
 fn Scene.id(self, plant: Plant) -> Text { @plant_ids[Int(plant)] }
 
@@ -106,15 +122,19 @@ fn Model.take_step(edit self, edit scene: Scene, step: Step) {
     :remove_visit(artist, nth) => @remove_visit(scene, artist, nth)
     :move_stage(plant, stage, start, extra) =>
       @move_stage(scene, plant, stage, run_of(start, extra))
+    :shift(plant, by) => @revise(scene, plant, @shifted(plant, by))
     :ask_for(artist, plant, stage) => @ask_for(scene, artist, plant, stage)
-    :give_up(plant, stage) => @give_up(scene, plant, stage)
+    :give_up(plant, stage) => @release(scene, plant, stage, by_gardener: false)
+    :release(plant, stage) => @release(scene, plant, stage, by_gardener: true)
     :draw(plant, stage) => @draw(scene, plant, stage)
+    :take_back(plant, stage) => @take_back(scene, plant, stage)
     :next_week => {
       @now += 1
       wait(24h * 7)
 
       // Their sessions would otherwise run out.
       scene.gus = signed_in("gus")
+      scene.coordinator = signed_in("admin")
       scene.artists = Artist.all.map(artist => signed_in(artist.name))
     }
   }
@@ -153,10 +173,48 @@ fn Model.remove_visit(edit self, scene: Scene, artist: Artist, nth: Nth) {
 fn Model.move_stage(edit self, scene: Scene, plant: Plant, stage: Stage, numbers: [Int]) {
   var moved = copy self
   moved.stage(plant, stage).weeks = numbers
-  is_allowed = @is_recent(numbers) or moved == self
-  reply = scene.gus.post_call(revising(scene.id(plant), @dates(plant), moved.dates(plant)))
+  @revise(scene, plant, moved)
+}
+
+fn Model.shifted(self, plant: Plant, by: Int) -> Model {
+  var moved = copy self
+  for edit stage in moved.plants[Int(plant)] { stage.weeks = stage.weeks.map(it => it + by) }
+  moved
+}
+
+fn Model.revise(edit self, scene: Scene, plant: Plant, take moved: Model) {
+  id = scene.id(plant)
+  holders = scene.gus.send(Server.revisions.holders(id))
+  previewed = Stage.all.map(stage => preview.status(holders, moved.dates(plant), stage, week(@now)))
+
+  changed = Stage.all.filter(stage => moved.stage(plant, stage) != @stage(plant, stage))
+  is_allowed = changed.all(stage => @is_recent(moved.stage(plant, stage).weeks))
+  reply = scene.gus.post_call(revising(id, @dates(plant), moved.dates(plant)))
   expect reply.status() == status_if(is_allowed)
-  if is_allowed { self = moved }
+  if not is_allowed { return }
+  expect statuses(scene.gus, id) == previewed
+
+  for stage in changed {
+    now = copy moved.stage(plant, stage)
+    artist = now.artist else continue
+    if now.is_drawn { continue }
+    (saw, sees) = (@sees(artist, @stage(plant, stage)), @sees(artist, now))
+    text = "gus moved the {stage.name} to {span_of(now.weeks).dates()}. {verdict(saw, sees)}"
+    moved.tell(artist, plant, text, is_urgent: saw and not sees)
+  }
+
+  self = moved
+}
+
+table verdict(saw: Bool, sees: Bool) -> Str {
+  true  | true  => "You can still see it."
+  true  | false => "Your claim is now at risk."
+  false | false => "Your claim is still at risk."
+  false | true  => "Your claim is no longer at risk."
+}
+
+fn Model.tell(edit self, artist: Artist, plant: Plant, text: Str, is_urgent: Bool = true) {
+  @news[Int(artist)].push(News { plant: plant.name, text, is_urgent })
 }
 
 fn Model.ask_for(edit self, scene: Scene, artist: Artist, plant: Plant, stage: Stage) {
@@ -166,12 +224,17 @@ fn Model.ask_for(edit self, scene: Scene, artist: Artist, plant: Plant, stage: S
   if is_allowed { @stage(plant, stage).artist = artist }
 }
 
-fn Model.give_up(edit self, scene: Scene, plant: Plant, stage: Stage) {
+fn Model.release(edit self, scene: Scene, plant: Plant, stage: Stage, by_gardener: Bool) {
   artist = @stage(plant, stage).artist else return
   is_allowed = not @stage(plant, stage).is_drawn
+  caller = if by_gardener { scene.gus } else { scene.artists[Int(artist)] }
   releasing = Server.claims.release(holding(scene.gus, scene.id(plant), stage))
-  expect scene.artists[Int(artist)].post_call(releasing).status() == status_if(is_allowed)
-  if is_allowed { @stage(plant, stage).artist = none }
+  expect caller.post_call(releasing).status() == status_if(is_allowed)
+  if not is_allowed { return }
+  @stage(plant, stage).artist = none
+  if by_gardener {
+    @tell(artist, plant, "gus released your claim on the {stage.name}.")
+  }
 }
 
 fn Model.draw(edit self, scene: Scene, plant: Plant, stage: Stage) {
@@ -180,6 +243,16 @@ fn Model.draw(edit self, scene: Scene, plant: Plant, stage: Stage) {
   recording = Server.drawings.record(scene.id(plant), stage, week(@now))
   expect scene.artists[Int(artist)].post_call(recording).status() == status_if(is_allowed)
   if is_allowed { @stage(plant, stage).is_drawn = true }
+}
+
+fn Model.take_back(edit self, scene: Scene, plant: Plant, stage: Stage) {
+  artist = @stage(plant, stage).artist else return
+  is_allowed = @stage(plant, stage).is_drawn
+  taking_back = Server.drawings.take_back(holding(scene.gus, scene.id(plant), stage))
+  expect scene.coordinator.post_call(taking_back).status() == status_if(is_allowed)
+  if not is_allowed { return }
+  @stage(plant, stage).is_drawn = false
+  @tell(artist, plant, "Coordinator marked your {stage.name} as not drawn after all.")
 }
 
 fn status_if(is_allowed: Bool) -> Int {
@@ -207,7 +280,7 @@ fn start_season() -> (Model, Scene) {
   plant_ids = Plant.all.map(it => gus.send(Server.plants.offer(offer_of(it.name, model.dates(it)))))
   artists =
     Artist.all.map(it => illustrator(it.name, model.visits[Int(it)].map(visit => span_of(visit))))
-  (model, Scene { plant_ids, gus, artists })
+  (model, Scene { plant_ids, gus, coordinator: signed_in("admin"), artists })
 }
 
 fn Model.compare_cards(self, scene: Scene) {
@@ -222,13 +295,29 @@ fn Model.compare_cards(self, scene: Scene) {
   }
 }
 
+fn Model.compare_notices(self, scene: Scene) {
+  for i, artist in scene.artists {
+    sent = artist.send(Server.notices.mine()).reversed()
+    expect sent.map(it => News { plant: it.plant_name, text: it.text, is_urgent: it.is_urgent })
+      == @news[i]
+  }
+}
+
 test "the server agrees with the model after every step" (steps: List<Step>) with scenarios {
   set_time_limit(5m)
   play(() => {
     var (model, scene) = start_season()
+    since = checkpoint()
     for step in opening + steps {
       model.take_step(edit scene, step)
       model.compare_cards(scene)
+      model.compare_notices(scene)
+    }
+
+    wait(1m)
+    for i, artist in Artist.all {
+      letters = since.outgoing_calls("MAIL {artist.name}@example.com")
+      expect letters.size == model.news[i].count(it => it.is_urgent)
     }
   })
 }
