@@ -1,6 +1,7 @@
 import tasks
 import test_tabs { css }
 import server/scenarios { becomes_true, checkpoint, kill, start, wait }
+import ../share/matching { Status }
 import ./drawings
 import ./helpers {
   claiming, gardener, illustrator, news, offer_rose, pick_weeks, revising, span, statuses,
@@ -113,5 +114,43 @@ test "a gardener sees who would be at risk before saving, and the artist sees it
       20s,
       () => ann.texts(css(".panel .badge")) == ["Drawn", "At risk", "At risk"],
     )
+  })
+}
+
+test "the preview says of each artist's claim what they're told once it's saved" with test_tabs {
+  // Ann is here until week 4, and Bo in week 22 alone.
+  (flower, previewed, status, told) = each(
+    (span(4, 4), "ann could see the flower again.", Status.claimed, "no longer at risk."),
+    (
+      span(22, 22),
+      "ann's claim on the flower would still be at risk.",
+      Status.at_risk,
+      "still at risk.",
+    ),
+    (
+      span(-1, -1),
+      "ann's claim on the flower would still be at risk.",
+      Status.at_risk,
+      "still at risk.",
+    ),
+  )
+
+  play(() => {
+    gus = gardener("gus")
+    (ann, bo) = (illustrator("ann", [span(-1, 4)]), illustrator("bo", [span(22, 22)]))
+    rose = offer_rose(gus)
+    ann.send(claiming(rose, [:flower]))
+    bo.send(claiming(rose, [:fruit]))
+    _ = gus.send(revising(rose, usual_season(), late_season()))
+
+    tab = gus.open_tab("/plants/{rose}/dates")
+    pick_weeks(tab, "Flower", flower)
+    pick_weeks(tab, "Fruit", span(4, 21))
+    expect tab.texts(css(".outcome"))
+      == ["Nobody has claimed the bud.", previewed, "bo's claim on the fruit would be at risk."]
+
+    tab.click("Save dates")
+    expect statuses(gus, rose) == [:open, status, :at_risk]
+    expect news(ann)[0].ends_with(told) and news(bo)[0].ends_with("now at risk.")
   })
 }
