@@ -2,6 +2,7 @@ import calls { Seen }
 import server/access_test { Customer }
 import server/scenarios { TestClient, anonymous }
 import server/two_worlds
+import ../share/season { Stage }
 import ./account { joined, signed_in }
 import ./helpers {
   claiming, holding, offer_of, offer_rose, png, revising, span, usual_season, week,
@@ -112,6 +113,7 @@ fn set_up_users(name: Str) -> Customer {
   ((gardener, _), (leaver, leaver_id)) =
     (invited("gardener-{name}", :gardener), invited("left-{name}", :gardener))
   use_each_export(user, gardener)
+  finish_plate(user, gardener)
   Customer {
     people: [user],
     staff: [copy admin, copy gardener],  // They may see every user's data.
@@ -139,4 +141,13 @@ fn use_each_export(artist: TestClient, gardener: TestClient) {
   artist.send(Server.pictures.remove(holding(artist, rose, :bud)))
   artist.send(Server.pictures.add(rose, :bud, png()))
   _ = gardener.send(revising(rose, usual_season(), usual_season().shifted([:flower], 1)))
+}
+
+fn finish_plate(artist: TestClient, gardener: TestClient) {
+  rose = offer_rose(gardener)
+  artist.send(claiming(rose, Stage.all))
+  for stage in Stage.all {
+    artist.send(Server.drawings.record(rose, stage, week(0)))
+    artist.send(Server.pictures.add(rose, stage, png()))
+  }
 }
