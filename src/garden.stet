@@ -69,6 +69,8 @@ spec fn PlantCard.is_true(self, db: State, artist_id: Str, this_week: Week) -> B
 spec fn StageCard.is_true(self, db: State, artist_id: Str, id: Str, this_week: Week) -> Bool {
   claimed = brief.claim_on(db, id, @stage)
   @held?.holding.artist_id == claimed?.artist_id
+    and @held?.artist == claimed.map(it => db.names.row(it.artist_id) else "")
+    and @held?.is_mine == claimed.map(it => it.artist_id == artist_id)
     and @status == brief.status(db, claimed, @weeks, this_week)
     and @fit == brief.fit(db, artist_id, claimed, @weeks, this_week)
     and if @status == :open or @status == :at_risk {
