@@ -6,13 +6,14 @@ The brief doesn't settle these. Each says what the app does for now.
 - **Does every plate need bud, flower and fruit?** Yes, so a plant that never fruits can't be completed.
 - **Is a plant finishable if the overlap has passed, or another artist holds a stage?** No. The brief says "only if", and the app also asks that the shared week be this one or a later one, and that the stage be free or the artist's own.
 - **Can a drawing that was recorded by mistake be taken back?** Yes, by its artist or a coordinator, on purpose and on the record. Revised dates never do it.
+- **May other illustrators work out roughly when I'm here?** For now, yes. They're never sent my dates, but they see which stages I could draw, and that changes. If I leave while a stage is still on, the week in which my name stops being suggested for it, or my claim falls at risk, tells them when I left. Hiding that would mean not naming second artists, or whose claim is at risk.
 - **Should pictures be cleaned before others see them?** They're kept and shown exactly as they were sent, with any location that a camera saved in them, and the upload button says so. This copy of Stet has no package to strip that, or to make smaller copies.
 
 ## Rules that always hold
 1. A plant counts as one that I can finish alone only if every undrawn stage overlaps one of my visits.
 2. Each stage has at most one artist. Nobody gets my stage until it has been released.
 3. Revised dates never remove my claim or undo my drawing.
-4. If the dates of a stage that I've yet to draw are revised, or someone else releases my stage or takes back my drawing, I get a notice.
+4. If the dates of a stage that I've yet to draw are revised, or someone else releases my stage or takes back my drawing, I get a notice about that plant and stage.
 5. Only I can claim a stage for myself, and only one that I can still see on a visit.
 6. Only I can record my drawing, and only for a week that has begun and in which I was visiting.
 7. Only I, the plant's gardener or a coordinator can release my claim. Once it's drawn nobody can, unless I or a coordinator first take the drawing back.
@@ -21,6 +22,7 @@ The brief doesn't settle these. Each says what the app does for now.
 10. Only I can enter or change my visits. Staff can only clear them, which happens when my account is disabled or given another role.
 11. Only I and the staff can see my visits. Other illustrators learn just which stages I could see, and the week in which I drew one. Only I can see my notices.
 12. A plant's journal is never rewritten. It goes only when the plant is withdrawn.
+13. Only a drawn stage has a picture. Only I can add one to my drawing, and only I or a coordinator can remove it.
 
 | Who | Sees | Does |
 |-|-|-|
@@ -38,7 +40,8 @@ The brief doesn't settle these. Each says what the app does for now.
 - A drawing can be recorded for a week outside the stage's expected ones, since plants don't keep to forecasts.
 - A claim for several stages gets all of them or none, and is refused if the plant's dates have changed since the artist saw them.
 - A plant needs a second artist when the illustrator can draw some of it, and another stage has no artist who can see it. If there's nothing left that they can draw, it's out of their reach, even if they drew part of it.
+- A stage that's open or at risk suggests every other illustrator who can see it, in order of name.
 - A notice is mailed too when revised dates newly put a claim at risk, or when someone else releases a claim or takes back a drawing. A claim that falls at risk in any other way is flagged on the screens, with no notice.
 - A plant's gardener gets a notice when an artist gives up one of its stages. A journal note goes to the gardener and to the plant's artists.
-- Only its artist can add a drawing's picture, of up to 8 MB, and only they or a coordinator can remove it. Each artist can keep 1,000 pictures, and 1 GB in all. Taking back a drawing deletes its picture.
+- A picture can be up to 8 MB. Each artist can keep 1,000 pictures, and 1 GB in all. Taking back a drawing deletes its picture.
 - When an illustrator is disabled or joins the staff, their claims and drawings stay. Their visits don't come back if they're enabled again.

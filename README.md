@@ -10,28 +10,41 @@ Open http://127.0.0.1:8081 and sign in with those, as the coordinator. Offer a p
 NOTES.md has the rules, the open questions, and who may see and do what. Any coordinator can demote or disable another.
 
 ## What's proved
-`stet prove --thorough` proves these. It takes the word of Stet's libraries that they store rows as they say.
+`stet prove --thorough` proves these, for calls that don't panic. It takes the word of Stet's libraries that they store rows, and say who is calling, as they should. Here an artist *can see* a stage if it shares a week, from the clock's current one on, with one of their own saved visits.
 
-- A plant is called finishable alone exactly when it has undrawn stages, and each is free or the artist's own, and shares a week that isn't past with one of their visits.
-- A claim is called at risk exactly when it's undrawn and has no such week.
-- No call to the server can:
-  - give a stage that has an artist to another one;
-  - revise dates and also remove or alter a claim or a drawing;
-  - move an artist's undrawn stage, or release someone else's claim, without saving a notice for them;
-  - claim a stage for someone else, or one that the artist can't see;
-  - record someone else's drawing, or one for a week that hasn't begun or in which they weren't visiting;
-  - let anyone but its artist or a coordinator undo a drawing, or anyone but those and the plant's gardener release a claim;
-  - let an illustrator change a plant, or anyone but its gardener or a coordinator edit its details or withdraw it;
-  - withdraw a plant that has a claim, rewrite a journal, enter someone else's visits or change their notices.
+**What the server says of each plant.** The list has every plant, and both there and for a single plant:
+- It's finishable alone exactly when it has undrawn stages, and each is within the artist's reach: it's free or their own, and they can see it.
+- It needs a second artist exactly when one undrawn stage is within their reach, and another is neither that nor held by someone who can see it.
+- A claim is at risk exactly when it's undrawn and its own artist can't see it, and it carries that artist's name.
+- The artists suggested for a stage that's open or at risk are exactly the others who can see it.
 
-Those take an artist's visits and the current week as given. Looking up the visits, and working out the week from the clock, are only tested. The compiler checks that only four functions, all in src/access.stet, can look inside saved visits and notices.
+**What no call to the server can do.** These are also checked at run time, on every change.
+- give a stage that has an artist to another one;
+- revise dates and also remove or alter a claim, a drawing or a picture;
+- move an artist's undrawn stage, release someone else's claim or take back someone else's drawing, without saving that artist a new, unread notice about that very plant and stage. It has to be urgent, except for a move that doesn't newly put the claim at risk. Its wording is only tested;
+- claim a stage for someone else, or one that the artist can't see;
+- record someone else's drawing, or one for a week that hasn't begun or in which they weren't visiting;
+- let anyone but its artist or a coordinator undo a drawing or remove its picture, or anyone but those and the plant's gardener release a claim;
+- leave a picture on an undrawn stage, put one on someone else's drawing, or save one whose type isn't an image's;
+- let an illustrator change a plant, or anyone but its gardener or a coordinator edit its details or withdraw it;
+- withdraw a plant that has a claim, rewrite a journal, enter someone else's visits or change their notices.
+
+**Mail.** Sending an urgent notice queues one letter, with its words, to its reader's address, unless their account is disabled. Delivering it is only tested.
+
+**A revision's preview.** For any dates, share/preview.stet gives each stage the status that the server would, and a revision that succeeds saves the dates that were sent. That supposes that no claim or visit changes meanwhile, and that the week doesn't turn. How the page calls it and words its answer is only tested.
+
+**Visits stay private.** Changing other people's visits makes no difference to a reply or a refusal that an illustrator gets, as long as the same artists can see the same stages. That covers the nine queries in src/privacy.stet, which today are all that an illustrator can reach. Mutations, what they save, and the route for pictures are only tested for leaks, and timing isn't checked. Who can see a stage does itself say something as the weeks pass, which NOTES.md asks about.
+
+The compiler checks the lists in src/main.stet: which functions can look inside saved visits and notices, which exports can ask whether someone else can see a stage, and which functions can write such a private row.
 
 ## What's only tested
-`stet test --thorough --scripts` tests the rest: what the screens show, which plants need a second artist and who is suggested, what notices say and that they're mailed, pictures, accounts, and that one illustrator can't learn another's exact dates. It also tries races, stale screens, lost replies and crashes, and compares random seasons with a plain model.
+`stet test --thorough --scripts` tests the rest: what the screens show, that fair requests are accepted, that visits are saved as they were entered and cleared when someone leaves, the limits on dates and uploads, other notices, and accounts. That only staff can set someone else's name is checked at run time.
+
+It also tries races, stale screens, lost replies and crashes. It plays random seasons, with two plants and three artists who each have several visits, and compares the outlooks, statuses, suggestions, previews, notices and number of letters with a plain model. For three pairs of different visits, it checks that another illustrator is sent the same replies. That leaves out setting a password by a mailed link.
 
 ## Finding your way
 - share/ has weeks, seasons and the matching, for both the server and the page. Start at share/matching.stet.
-- src/ is the server. state.stet has the saved data, rules.stet what every change has to keep, and access.stet who may see and do what.
+- src/ is the server. state.stet has the saved data, rules.stet what every change has to keep, and access.stet who may see and do what. brief.stet says what the brief's words mean, for the proofs.
 - site/ is the page, which starts in site/src/app.stet.
 - After changing a saved type, run `stet accept`. `stet release` writes a release to out/.
 
