@@ -1,12 +1,14 @@
+import tasks
 import test_tabs { open_tab }
-import server/scenarios { TestClient, anonymous, checkpoint }
+import server/scenarios { TestClient, anonymous, checkpoint, wait }
 import ./account { mailed_code, signed_in }
-import ./helpers { statuses }
+import ./helpers { span, statuses }
 import ./main { play }
 import ./people
 import ./reset
 import ./roles { Role }
 import ./sample_garden { plant_garden }
+import ./visits
 
 // Returns someone whom the admin has invited, and their account's id.
 pub fn invited(name: Str, role: Role = :illustrator) -> (TestClient, Text) {
@@ -74,5 +76,29 @@ test "when an illustrator leaves or joins the staff, their claims stay and show 
       each(Server.people.set_disabled(ann_id, true), Server.people.set_role(ann_id, :gardener))
     )
     expect statuses(coordinator, sample.magnolia) == [:drawn, :at_risk, :at_risk]
+  })
+}
+
+test "a visit that's on its way when its artist leaves or joins the staff isn't saved"
+    with scenarios {
+  play(() => {
+    ((ann, ann_id), coordinator) = (invited("ann"), signed_in("admin"))
+    leaving = each(
+      Server.people.set_disabled(ann_id, true),
+      Server.people.set_role(ann_id, :gardener),
+      Server.people.set_role(ann_id, :coordinator),
+    )
+
+    replies = tasks.map_index(2, i => {
+      if i == 0 {
+        return ann.with_slow_body(4s).post_call(Server.visits.add(span(0, 4)))
+      }
+
+      wait(1s)
+      coordinator.post_call(leaving)
+    })
+
+    expect replies[1].status() == 200
+    expect coordinator.send(Server.visits.coming()).is_empty()
   })
 }
