@@ -145,6 +145,21 @@ pub fn visits_are_own(before: State, after: State, tx: Tx) -> Bool {
   })
 }
 
+// These two go by the saved account, since `tx.role` is the role with which the request began.
+pub fn visitors_are_illustrators(before: State, after: State, tx: Tx) -> Bool {
+  after.itineraries.all_changes(before.itineraries, (artist_id, _, itinerary) => {
+    member = tx.members.get(artist_id) else return true
+    itinerary is none or member.role < Role.gardener.rank()
+  })
+}
+
+pub fn illustrators_keep_visits(before: State, after: State, tx: Tx) -> Bool {
+  after.itineraries.all_changes(before.itineraries, (artist_id, _, itinerary) => {
+    member = tx.members.get(artist_id) else return true
+    itinerary is not none or member.disabled or member.role >= Role.gardener.rank()
+  })
+}
+
 // ## Notices
 
 // Whether the change gave this artist a new, unread notice about the claim that has this key.

@@ -158,6 +158,17 @@ pub State is saved_state.Stored {
       tx.keeps_rule("only an artist enters their visits", rules.visits_are_own(before, after, tx))
     proved require kept_visits
 
+    kept_visitors = tx.keeps_rule(
+      "nobody on the staff is given a visit",
+      rules.visitors_are_illustrators(before, after, tx),
+    )
+    proved require kept_visitors
+
+    tx.guard_rule(
+      "visits are cleared only for someone who has left or joined the staff",
+      rules.illustrators_keep_visits(before, after, tx),
+    )
+
     kept_release_news = tx.keeps_rule(
       "an artist is told when someone else releases their claim",
       rules.releases_are_announced(before, after, tx),

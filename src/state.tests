@@ -239,6 +239,32 @@ test "only an artist enters their visits, though staff can clear them" {
     .contains("their visits")
 }
 
+// Returns a change in which there's one saved account, and that account's id.
+fn tx_with_account(role: Role, is_disabled: Bool) -> (saved_state.Tx, Text) {
+  var tx = saved_state.fake_tx("cora", Moment.epoch(), Role.coordinator.rank())
+  id = copy members.add_account(edit tx, "di@example.com", members.no_password(), database).id
+  members.set_role(edit tx, id, role.rank(), members.allowed_by_app(), database)
+  if is_disabled {
+    members.disable(edit tx, id, members.allowed_by_app(), database)
+  }
+
+  (tx, id)
+}
+
+test "the staff are given no visits, and an illustrator's last until they leave" {
+  (role, is_disabled) = (each(Role.illustrator, Role.gardener, Role.coordinator), each(false, true))
+  (tx, id) = tx_with_account(role, is_disabled)
+  without = State {}
+  var entered = copy without
+  entered.itineraries.put(id, itinerary_of(id))
+  var cleared = copy entered
+  cleared.itineraries.remove(id)
+
+  expect rules.visitors_are_illustrators(without, entered, tx) == (role is :illustrator)
+  expect rules.illustrators_keep_visits(entered, cleared, tx)
+    == (is_disabled or role is not :illustrator)
+}
+
 fn broken_by_release(user_id: Str, reader: Str, notice: Notice) -> Text {
   broken_by(user_id, db => {
     remove_claim(edit db, :flower)
