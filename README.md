@@ -27,7 +27,8 @@ NOTES.md has the rules, the open questions, and who may see and do what. Any coo
 - let anyone but its artist or a coordinator undo a drawing or remove its picture, or anyone but those and the plant's gardener release a claim;
 - leave a picture on an undrawn stage, put one on someone else's drawing, or save one whose type isn't an image's;
 - let an illustrator change a plant, or anyone but its gardener or a coordinator edit its details or withdraw it;
-- withdraw a plant that has a claim, rewrite a journal, enter someone else's visits or change their notices.
+- withdraw a plant that has a claim, rewrite a journal, enter someone else's visits or change their notices;
+- save a visit for someone who is on the staff by then.
 
 **Mail.** Sending an urgent notice queues one letter, with its words, to its reader's address, unless their account is disabled. Delivering it is only tested.
 
@@ -38,7 +39,7 @@ NOTES.md has the rules, the open questions, and who may see and do what. Any coo
 The compiler checks the lists in src/main.stet: which functions can look inside saved visits and notices, which exports can ask whether someone else can see a stage, and which functions can write such a private row.
 
 ## What's only tested
-`stet test --thorough --scripts` tests the rest: what the screens show, that fair requests are accepted, that visits are saved as they were entered and cleared when someone leaves, the limits on dates and uploads, other notices, and accounts. That only staff can set someone else's name is checked at run time.
+`stet test --thorough --scripts` tests the rest: what the screens show, that fair requests are accepted, that visits are saved as they were entered and cleared when someone leaves, the limits on dates and uploads, other notices, and accounts. Two rules are checked at run time: only staff can set someone else's name, and an illustrator's visits are cleared only if they've been disabled or have joined the staff.
 
 It also tries races, stale screens, lost replies and crashes. It plays random seasons, with two plants and three artists who each have several visits, and compares the outlooks, statuses, suggestions, previews, notices and number of letters with a plain model. For three pairs of different visits, it checks that another illustrator is sent the same replies. That leaves out setting a password by a mailed link.
 

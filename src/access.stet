@@ -1,7 +1,7 @@
 // Who may see and do what. Queries and mutations get their rows from these functions, and don't
 // test the user themselves.
 import calls
-import server/backend { User }
+import server/backend { Tx, User }
 import server/private_rows { Private }
 import ../share/matching { Status }
 import ../share/season { Stage }
@@ -13,8 +13,12 @@ import ./state { Claim, Entry, Notice, Plant, State, Visit, claim_key }
 fn is_staff(user: User) -> Bool { user.role >= Role.gardener.rank() }
 fn is_coordinator(user: User) -> Bool { user.role >= Role.coordinator.rank() }
 
-pub fn check_is_illustrator(user: User) {
-  if is_staff(user) { fail calls.forbidden("Only an illustrator can do that.") }
+// This reads the saved role, since a `User` keeps the one that they had when their request began.
+// The library stops a change whose caller has been demoted since, but not one who's been promoted.
+pub fn check_is_illustrator(tx: Tx) {
+  if tx.members.get(tx.user_id)?.role != Role.illustrator.rank() {
+    fail calls.forbidden("Only an illustrator can do that.")
+  }
 }
 
 // ## Plants

@@ -38,7 +38,7 @@ export mutation make(
   stages: List<Stage>,
   seen: Seen<Season>,
 ) {
-  access.check_is_illustrator(user)
+  access.check_is_illustrator(tx)
   if stages.is_empty() { fail calls.invalid("Choose a stage to claim.") }
   expected = access.plant(db, user, plant_id).season
   seen.check_unchanged(

@@ -35,14 +35,14 @@ export query coming(user: User, now: Now, db: State) -> List<Visitor> {
 }
 
 export mutation add(user: User, edit db: State, edit tx: Tx, span: Span) {
-  access.check_is_illustrator(user)
   others = access.visits_of(db, user, user.id)
   if others.size >= most_visits {
     fail calls.invalid("You have too many visits. Remove an old one first.")
   }
 
   check_weeks(span, others, weeks.at(tx.now))
-  save(edit db, user, others + [state.Visit { id: tx.new_id(), weeks: span }])
+  added = state.Visit { id: tx.new_id(), weeks: span }
+  save(edit db, tx, others + [added])
 }
 
 export mutation change(
@@ -55,14 +55,14 @@ export mutation change(
   changed = span.over(access.own_visit(db, user, id).weeks)
   others = other_visits(db, user, id)
   check_weeks(changed, others, weeks.at(tx.now))
-  save(edit db, user, others + [state.Visit { id, weeks: changed }])
+  save(edit db, tx, others + [state.Visit { id, weeks: changed }])
   changed
 }
 
-export mutation remove(user: User, edit db: State, seen: Seen<Visit>) {
+export mutation remove(user: User, edit db: State, edit tx: Tx, seen: Seen<Visit>) {
   id = seen.value.id
   seen.check_unchanged(Visit { id, weeks: access.own_visit(db, user, id).weeks })
-  save(edit db, user, other_visits(db, user, id))
+  save(edit db, tx, other_visits(db, user, id))
 }
 
 fn other_visits(db: State, user: User, id: Str) -> List<state.Visit> {
@@ -78,7 +78,8 @@ fn check_weeks(span: Span, others: [state.Visit], this_week: Week) {
   }
 }
 
-fn save(edit db: State, user: User, visits: [state.Visit]) {
+fn save(edit db: State, tx: Tx, visits: [state.Visit]) {
+  access.check_is_illustrator(tx)
   in_order = visits.sorted_by(visit => visit.weeks.first)
-  db.itineraries.put(user.id, Private(user.id, Itinerary { visits: in_order }))
+  db.itineraries.put(tx.user_id, Private(tx.user_id, Itinerary { visits: in_order }))
 }
