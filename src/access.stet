@@ -10,6 +10,9 @@ import ./brief
 import ./roles { Role }
 import ./state { Claim, Entry, Notice, Plant, State, Visit, claim_key }
 
+// Other people can make a journal or someone's notices grow without end, so no call reads them all.
+const most_rows_read = 50
+
 fn is_staff(user: User) -> Bool { user.role >= Role.gardener.rank() }
 fn is_coordinator(user: User) -> Bool { user.role >= Role.coordinator.rank() }
 
@@ -54,6 +57,8 @@ pub fn check_may_offer(user: User) {
 }
 
 pub fn journal_of(db: State, user: User, plant_id: Str) -> List<Entry> {
+  claim if succeeds { result.size <= most_rows_read }
+
   _ = plant(db, user, plant_id)
   db.journal.all().under(plant_id).values()
 }
@@ -156,6 +161,8 @@ pub fn coming_artists(db: State, this_week: Week) -> List<Text> {
 
 // Gives the oldest first, each with its id.
 pub fn own_notices(db: State, user: User) -> List<(Text, Notice)> {
+  claim result.size <= most_rows_read
+
   var found = List<(Text, Notice)>()
   for row in db.notices.all().under(user.id) {
     if own(user, row.value()) is some(notice) { found.push((row.key().1, notice)) }
