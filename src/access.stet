@@ -3,12 +3,13 @@
 import calls
 import server/backend { Tx, User }
 import server/private_rows { Private }
+import server/store
 import ../share/matching { Status }
 import ../share/season { Stage }
 import ../share/weeks { Span, Week }
 import ./brief
 import ./roles { Role }
-import ./state { Claim, Entry, Notice, Plant, State, Visit, claim_key }
+import ./state { Claim, Entry, Notice, Plant, State, Tray, Visit, claim_key }
 
 // Other people can make a journal or someone's notices grow without end, so no call reads them all.
 const most_rows_read = 50
@@ -56,11 +57,13 @@ pub fn check_may_offer(user: User) {
   if not is_staff(user) { fail calls.forbidden("Only a gardener can offer a plant.") }
 }
 
-pub fn journal_of(db: State, user: User, plant_id: Str) -> List<Entry> {
-  claim if succeeds { result.size <= most_rows_read }
+// Gives the newest first. The first cursor is "", and each page's `next` is the one after it.
+pub fn journal_of(db: State, user: User, plant_id: Str, cursor: Str) -> store.Page<Entry> {
+  claim if succeeds { result.items.size <= most_rows_read }
 
   _ = plant(db, user, plant_id)
-  db.journal.all().under(plant_id).values()
+  newest_first = db.journal.all().under(plant_id).reversed()
+  newest_first.page(cursor, most_rows_read, (_, entry) => some(copy entry))
 }
 
 // ## Claims
@@ -159,16 +162,22 @@ pub fn coming_artists(db: State, this_week: Week) -> List<Text> {
 
 // ## Notices
 
-// Gives the oldest first, each with its id.
-pub fn own_notices(db: State, user: User) -> List<(Text, Notice)> {
+// Gives the newest few, newest first, each with its id.
+pub fn own_notices(db: State, user: User, tray: Tray) -> List<(Text, Notice)> {
   claim result.size <= most_rows_read
 
-  var found = List<(Text, Notice)>()
-  for row in db.notices.all().under(user.id) {
-    if own(user, row.value()) is some(notice) { found.push((row.key().1, notice)) }
-  }
+  in_tray = db.notices.all_with_key(it => it.tray, (user.id, tray.name))
+  newest = in_tray.reversed().limit(most_rows_read).to_list()
+  newest.map(((key, stored)) => (key.1, own(user, stored) else panic("a tray has one owner")))
+}
 
-  found
+pub fn count_own_notices(db: State, user: User, tray: Tray) -> Int {
+  db.notices.count_by(it => it.tray, (user.id, tray.name))
+}
+
+pub fn own_notice(db: State, user: User, id: Str) -> Notice? {
+  stored = try db.notices.get((user.id, id))
+  own(user, stored)
 }
 
 pub fn own<T>(user: User, stored: Private<T>) -> read T? {

@@ -1,8 +1,10 @@
 // Anyone can join, and an illustrator can add to a journal and to other people's notices by
 // repeating a call. These check that doing so doesn't keep anyone else from using the app.
-import server/scenarios { TestClient }
+import test_tabs { css }
+import server/scenarios { TestClient, kill, start }
 import ./account { signed_in }
-import ./helpers { illustrator, offer_rose }
+import ./claims
+import ./helpers { claiming, holding, illustrator, offer_rose, span }
 import ./journal
 import ./main { play }
 import ./notices
@@ -28,5 +30,48 @@ test "the replies that a gardener's screens wait for stop growing as notes pile 
     for reply in replies {
       expect reply.contains("Note 149") and not reply.contains("Note 000")
     }
+  })
+}
+
+test "a long journal can be read to its start, a page at a time" with test_tabs {
+  play(() => {
+    (rose, bo) = (offer_rose(signed_in("admin")), illustrator("bo", []))
+    write_notes(bo, rose, 51)
+    tab = bo.open_tab("/plants/{rose}")
+    tab.click("Show earlier entries")
+    expect tab.texts(css(".journal p"))[49..] == ["bo wrote: Note 001"]
+    tab.click("Earlier page")
+    expect tab.texts(css(".journal p")) == ["bo wrote: Note 000", "Coordinator offered this plant."]
+    expect not tab.is_visible("Earlier page")
+    tab.click("Latest page")
+    expect tab.texts(css(".journal p"))[0] == "bo wrote: Note 050"
+
+    tab.click("Earlier page")
+    tab.type("Note", "One more")
+    tab.click("Add note")
+    expect tab.texts(css(".journal p"))[0] == "bo wrote: One more"
+  })
+}
+
+test "a pile of notes hides no urgent notice, and each is shown in its turn" with test_tabs {
+  play(() => {
+    (coordinator, ann) = (signed_in("admin"), illustrator("ann", [span(0, 4)]))
+    rose = offer_rose(coordinator)
+    ann.send(claiming(rose, [:bud, :flower]))
+    coordinator.send(Server.claims.release(holding(ann, rose, :bud)))
+    write_notes(illustrator("bo", []), rose, 52)
+    kill()
+    start([])
+
+    tab = ann.open_tab("/notices")
+    unread = css(".notices li:has(.badge) p")
+    expect tab.is_visible("Notices, 53 unread")
+    expect tab.is_visible("Once these are read, you'll see the 2 before them.")
+    expect tab.texts(unread)[49..]
+      == ["bo wrote: Note 002", "Coordinator released your claim on the bud."]
+    tab.click("Mark these as read")
+    expect tab.texts(unread) == ["bo wrote: Note 001", "bo wrote: Note 000"]
+    tab.click("Mark all as read")
+    expect tab.is_visible("Notices, 0 unread")
   })
 }

@@ -14,13 +14,17 @@ pub fn record(edit db: State, edit tx: Tx, plant_id: Str, event: Event) {
   db.journal.insert((plant_id, tx.new_id()), entry)
 }
 
+// `earlier` is the cursor for the page of entries before these, if there are any.
+pub data JournalPage { entries: List<Entry>, earlier: Text? }
+
 // Gives the newest first.
-export query entries(user: User, db: State, plant_id: Text) -> List<Entry> {
-  access.journal_of(db, user, plant_id).reversed().map(entry => Entry {
-    at: entry.at,
-    author: account.name_of(db, entry.author_id),
-    event: entry.event,
-  })
+export query entries(user: User, db: State, plant_id: Text, cursor: Text = "") -> JournalPage {
+  page = access.journal_of(db, user, plant_id, cursor)
+  JournalPage { entries: page.items.map(saved => shown(db, saved)), earlier: page.next }
+}
+
+fn shown(db: State, saved: state.Entry) -> Entry {
+  Entry { at: saved.at, author: account.name_of(db, saved.author_id), event: saved.event }
 }
 
 // The plant's gardener and its artists each get the note as a notice.

@@ -299,8 +299,18 @@ fn Model.compare_notices(self, scene: Scene) {
   for i, artist in scene.artists {
     sent = artist.send(Server.notices.mine()).reversed()
     expect sent.map(it => News { plant: it.plant_name, text: it.text, is_urgent: it.is_urgent })
-      == @news[i]
+      == latest_news(@news[i])
   }
+}
+
+// A notice waits while 50 newer ones that are as urgent are unread.
+fn latest_news(all: [News]) -> List<News> {
+  var latest = List<News>()
+  for i, item in all {
+    if all[i + 1..].count(newer => newer.is_urgent == item.is_urgent) < 50 { latest.push(item) }
+  }
+
+  latest
 }
 
 test "the server agrees with the model after every step" (steps: List<Step>) with scenarios {

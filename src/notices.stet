@@ -4,7 +4,7 @@ import server/private_rows { Private }
 import ../share/season { Stage }
 import ./access
 import ./notice_mail
-import ./state { State }
+import ./state { State, Tray }
 
 pub data Notice {
   key id: Text,
@@ -15,8 +15,6 @@ pub data Notice {
   is_urgent: Bool,
   is_read: Bool,
 }
-
-const read_notices_shown = 50
 
 // Call this in the change that the notice is about, so that neither is saved without the other. An
 // urgent notice is mailed too.
@@ -46,12 +44,14 @@ pub fn send(
   db.notices.insert((to, tx.new_id()), Private(to, notice))
 }
 
-// Gives all that are unread and then the latest of the rest, each with the newest first.
+// Gives the latest that are unread and then the latest of the rest, each with the newest first.
 export query mine(user: User, db: State) -> List<Notice> {
-  all = access.own_notices(db, user).map(((id, saved)) => shown(id, saved)).reversed()
-  var earlier = all.filter(notice => notice.is_read)
-  earlier.truncate(read_notices_shown)
-  all.filter(notice => not notice.is_read) + earlier
+  unread = latest(db, user, :urgent) + latest(db, user, :routine)
+  unread.sorted_by(notice => notice.id[..]).reversed() + latest(db, user, :already_read)
+}
+
+fn latest(db: State, user: User, tray: Tray) -> List<Notice> {
+  access.own_notices(db, user, tray).map(((id, saved)) => shown(id, saved))
 }
 
 fn shown(id: Str, saved: state.Notice) -> Notice {
@@ -60,14 +60,13 @@ fn shown(id: Str, saved: state.Notice) -> Notice {
 }
 
 export query unread_count(user: User, db: State) -> Int {
-  access.own_notices(db, user).count(((_, notice)) => not notice.is_read)
+  access.count_own_notices(db, user, :urgent) + access.count_own_notices(db, user, :routine)
 }
 
 // The page names the notices that it showed, so one that has only just come stays unread.
 export mutation mark_read(user: User, edit db: State, ids: List<Text>) {
-  shown_ids = Set.of(ids)
-  for (id, notice) in access.own_notices(db, user) {
-    if not shown_ids.has(id) { continue }
+  for id in Set.of(ids) {
+    notice = access.own_notice(db, user, id) else continue
     db.notices.put((user.id, id), Private(user.id, state.Notice { ..notice, is_read: true }))
   }
 }

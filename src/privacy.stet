@@ -17,7 +17,7 @@ pub type Query =
   | me
   | plants
   | one_plant(id: Text)
-  | journal(plant_id: Text)
+  | journal(plant_id: Text, cursor: Text)
   | my_notices
   | unread_count
   | holders(plant_id: Text)
@@ -35,7 +35,7 @@ pub fn hides_visits(a: State, b: State, user: User, now: Now, asked: Query) -> P
     :me => answer_alike(a, b, db => account.me(user, now, db))
     :plants => plants_hide_visits(a, b, user, now)
     :one_plant(id) => plant_hides_visits(a, b, user, now, id)
-    :journal(id) => answer_alike(a, b, db => journal.entries(user, db, id))
+    :journal(id, cursor) => answer_alike(a, b, db => journal.entries(user, db, id, cursor))
     :my_notices => answer_alike(a, b, db => notices.mine(user, db))
     :unread_count => answer_alike(a, b, db => notices.unread_count(user, db))
     :holders(id) => answer_alike(a, b, db => revisions.holders(user, db, id))

@@ -48,6 +48,25 @@ pub data Notice {
   stage: Stage? = none,  // It's none if the notice is about the whole plant.
 }
 
+// Unread notices are in two trays, so that a pile of routine ones can't hide one that's urgent.
+pub type Tray = urgent | routine | already_read
+
+// Any code can search an index, so this tells it how many notices someone has in each tray.
+pub data NoticeIndexes { tray: store.Index<(Text, Text)> }
+
+pub NoticeIndexes is store.Indexes<(Text, Text), Private<Notice>> {
+  fn add_keys(edit self, _key: (Text, Text), stored: Private<Notice>) {
+    notice = stored.read_for_index(@tray)
+    @tray.add((stored.owner, tray_for(notice.is_read, notice.is_urgent).name))
+  }
+}
+
+table tray_for(is_read: Bool, is_urgent: Bool) -> Tray {
+  true  | _     => :already_read
+  false | true  => :urgent
+  false | false => :routine
+}
+
 pub type State {
   // By user id. Show these to others, and not email addresses.
   pub names: store.Table<Text, UserName> = store.Table(),
@@ -57,7 +76,7 @@ pub type State {
   pub itineraries: store.Table<Text, Private<Itinerary>> = store.Table(),  // by user id
 
   // By user id, and then by id.
-  pub notices: store.Table<(Text, Text), Private<Notice>> = store.Table(),
+  pub notices: store.Table<(Text, Text), Private<Notice>, store.InMemory, NoticeIndexes> = store.Table(),
 }
 
 pub State is store.Tables

@@ -3,13 +3,13 @@ import avatar { Avatar }
 import widgets/relative_time { RelativeTime }
 import ../../share/events { Event }
 import ../../share/season { Stage }
-import ../../src/journal { Entry }
+import ../../src/journal { Entry, JournalPage }
 import ./wording
 
 const first_entries = 6
 
-pub view Journal(plant_id: Text, entries: List<Entry>) {
-  var shows_all = false
+pub view Journal(plant_id: Text, page: JournalPage, edit cursor: Text) {
+  var shows_all = not @cursor.is_empty()
 
   <section class="wide">
     <h2>"Journal"</h2>
@@ -18,6 +18,7 @@ pub view Journal(plant_id: Text, entries: List<Entry>) {
       on.submit={
         await Server.journal.write(plant_id, form)
         form.reset()
+        @cursor = ""
       }
     >
       <div>
@@ -31,12 +32,19 @@ pub view Journal(plant_id: Text, entries: List<Entry>) {
       <button>"Add note"</button>
     </form>
     <ul class="list journal">
-      for i, entry in entries key i {
+      for i, entry in page.entries key i {
         if @shows_all or i < first_entries { <EntryRow entry={entry}/> }
       }
     </ul>
-    if not @shows_all and entries.size > first_entries {
+    if not @shows_all and page.entries.size > first_entries {
       <button class="link" on.click={@shows_all = true}>"Show earlier entries"</button>
+    } else {
+      <div class="row">
+        if not @cursor.is_empty() { <button on.click={@cursor = ""}>"Latest page"</button> }
+        if page.earlier is some(earlier) {
+          <button on.click={@cursor = earlier}>"Earlier page"</button>
+        }
+      </div>
     }
   </section>
 }

@@ -19,10 +19,10 @@ import ./stage_panel { StagePanel }
 import ./timeline { Timeline }
 import ./wording
 
-view PlantScreen(id: Text) at "/plants/{id}" in Shell {
+view PlantScreen(id: Text, edit cursor: Text = "") at "/plants/{id}" in Shell {
   live me = await Server.account.me()
   live plant = await Server.garden.one(id)
-  live entries = await Server.journal.entries(id)
+  live journal_page = await Server.journal.entries(id, @cursor)
   live year = cards.scale_for([@plant], @me)
 
   <title>{@plant.details.name}</title>
@@ -49,7 +49,7 @@ view PlantScreen(id: Text) at "/plants/{id}" in Shell {
     <Legend has_visits={not @me.visits.is_empty()}/>
   </div>
   <div class="columns">
-    <Journal plant_id={id} entries={@entries}/>
+    <Journal plant_id={id} page={@journal_page} cursor={edit @cursor}/>
     if not @plant.details.advice.is_blank() {
       <section><h2>"From the gardener"</h2><p class="prose">{@plant.details.advice}</p></section>
     }
