@@ -1,10 +1,12 @@
 // Anyone can join, and an illustrator can add to a journal and to other people's notices by
 // repeating a call. These check that doing so doesn't keep anyone else from using the app.
 import test_tabs { css }
-import server/scenarios { TestClient, kill, start }
+import server/scenarios { TestClient, kill, start, wait }
+import ../share/season { Stage }
 import ./account { signed_in }
 import ./claims
-import ./helpers { claiming, holding, illustrator, offer_rose, span }
+import ./drawings
+import ./helpers { claiming, holding, illustrator, offer_rose, span, week }
 import ./journal
 import ./main { play }
 import ./notices
@@ -73,5 +75,42 @@ test "a pile of notes hides no urgent notice, and each is shown in its turn" wit
     expect tab.texts(unread) == ["bo wrote: Note 001", "bo wrote: Note 000"]
     tab.click("Mark all as read")
     expect tab.is_visible("Notices, 0 unread")
+  })
+}
+
+test "an illustrator can finish 70 plates in a day, but can't go on adding to the journals" {
+  set_time_limit(2m)
+  play(() => {
+    (coordinator, bo) = (signed_in("admin"), illustrator("bo", [span(0, 20)]))
+    for _ in 0..70 {
+      id = offer_rose(coordinator)
+      for stage in Stage.all {
+        bo.send(claiming(id, [stage]))
+        bo.send(Server.drawings.record(id, stage, week(0)))
+      }
+
+      write_notes(bo, id, 1)
+    }
+
+    // These bring his entries from 490 to 500.
+    rose = offer_rose(coordinator)
+    bo.send(claiming(rose, [:bud, :flower]))
+    bo.send(Server.drawings.record(rose, :bud, week(0)))
+    write_notes(bo, rose, 8)
+    further = [
+      Server.journal.write(rose, "And another"),
+      claiming(rose, [:fruit]),
+      Server.claims.release(holding(bo, rose, :flower)),
+      Server.drawings.take_back(holding(bo, rose, :bud)),
+    ]
+
+    for call in further {
+      expect bo.send(call) fails e and e.message.contains("Try again tomorrow")
+    }
+
+    write_notes(illustrator("ann", []), rose, 1)
+    write_notes(coordinator, rose, 500)
+    wait(24h)
+    for call in further { signed_in("bo").send(call) }
   })
 }
