@@ -43,6 +43,7 @@ The brief doesn't settle these. Each says what the app does for now.
 - A stage that's open or at risk suggests every other illustrator who can see it, in order of name.
 - A notice is mailed too when revised dates newly put a claim at risk, or when someone else releases a claim or takes back a drawing. A claim that falls at risk in any other way is flagged on the screens, with no notice.
 - A plant's gardener gets a notice when an artist gives up one of its stages. A journal note goes to the gardener and to the plant's artists.
+- An illustrator can make 500 journal entries in a day, by UTC. Each claim, release, drawing, take-back and note is one. The staff have no limit.
 - A journal is shown 50 entries at a time. Notices shows the latest 50 urgent ones that are unread, the latest 50 other unread ones, and the latest 50 that have been read. Older unread ones appear as those are marked as read.
 - A picture can be up to 8 MB. Each artist can keep 1,000 pictures, and 1 GB in all. Taking back a drawing deletes its picture.
 - When an illustrator is disabled or joins the staff, their claims and drawings stay. Their visits don't come back if they're enabled again.

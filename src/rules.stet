@@ -1,5 +1,6 @@
 // What each of State's rules means. Each function compares the State before a change with the State
 // after it, and says whether the change kept the rule.
+import time
 import server/private_rows { Private }
 import server/saved_state { Tx }
 import ../share/season { Stage }
@@ -133,6 +134,17 @@ pub fn journals_only_grow(before: State, after: State, tx: Tx) -> Bool {
   after.journal.all_changes(before.journal, (key, was, now) => match now {
     some(entry) => was is none and entry.author_id == tx.user_id
     none => not after.plants.has(key.0)
+  })
+}
+
+const most_entries_a_day = 500
+
+// Anyone can join, and entries stay in memory. Whatever an illustrator does that sends a notice
+// also makes an entry, so this limits those too.
+pub fn entries_are_rationed(before: State, after: State, tx: Tx) -> Bool {
+  is_staff(tx) or after.journal.all_changes(before.journal, (_, _, _) => {
+    made_today = after.journal.count_by(it => it.author_and_day, (tx.user_id, time.date(tx.now)))
+    made_today <= most_entries_a_day
   })
 }
 

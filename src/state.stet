@@ -1,5 +1,6 @@
 // What the server saves, and the rules that it follows. Rows are held in memory, and each change is
 // synced to a log on disk before the reply is sent.
+import time
 import server/attachments
 import server/backend_uploads { SavedFile }
 import server/members
@@ -31,6 +32,14 @@ pub fn Claim.is_drawn(self) -> Bool { @drawn_in is not none }
 pub fn claim_key(plant_id: Str, stage: Stage) -> (Text, Text) { (plant_id, stage.name) }
 
 pub data Entry { at: Moment, author_id: Text, event: Event }
+
+pub data EntryIndexes { author_and_day: store.Index<(Text, time.Date)> }
+
+pub EntryIndexes is store.Indexes<(Text, Text), Entry> {
+  fn add_keys(edit self, _key: (Text, Text), entry: Entry) {
+    @author_and_day.add((entry.author_id, time.date(entry.at)))
+  }
+}
 
 pub data Visit { id: Text, weeks: Span }
 
@@ -70,13 +79,16 @@ table tray_for(is_read: Bool, is_urgent: Bool) -> Tray {
 pub type State {
   // By user id. Show these to others, and not email addresses.
   pub names: store.Table<Text, UserName> = store.Table(),
-  pub plants: store.Table<Text, Plant> = store.Table(),  // by id
+  pub plants: store.Table<Text, Plant> = store.Table(),          // by id
   pub claims: store.Table<(Text, Text), Claim> = store.Table(),  // by claim_key
-  pub journal: store.Table<(Text, Text), Entry> = store.Table(),  // by plant, and then by id
+
+  // By plant, and then by id.
+  pub journal: store.Table<(Text, Text), Entry, store.InMemory, EntryIndexes> = store.Table(),
   pub itineraries: store.Table<Text, Private<Itinerary>> = store.Table(),  // by user id
 
   // By user id, and then by id.
-  pub notices: store.Table<(Text, Text), Private<Notice>, store.InMemory, NoticeIndexes> = store.Table(),
+  pub notices: store.Table<(Text, Text), Private<Notice>, store.InMemory, NoticeIndexes> =
+    store.Table(),
 }
 
 pub State is store.Tables
@@ -172,6 +184,12 @@ pub State is saved_state.Stored {
     kept_journal =
       tx.keeps_rule("a journal is never rewritten", rules.journals_only_grow(before, after, tx))
     proved require kept_journal
+
+    tx.guard_rule(
+      "an illustrator adds only so much to the journals in a day",
+      rules.entries_are_rationed(before, after, tx),
+      message: "You've made too many changes today. Try again tomorrow.",
+    )
 
     kept_visits =
       tx.keeps_rule("only an artist enters their visits", rules.visits_are_own(before, after, tx))
