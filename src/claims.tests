@@ -3,9 +3,13 @@ import test_tabs { css }
 import server/scenarios { becomes_true, wait }
 import ./account { signed_in }
 import ./garden
-import ./helpers { claiming, gardener, holding, illustrator, offer_of, offer_rose, span, statuses }
+import ./helpers {
+  claiming, gardener, holding, illustrator, offer_of, offer_rose, revising, span, statuses,
+  usual_season,
+}
 import ./main { play }
 import ./plants
+import ./visits
 
 with scenarios
 
@@ -132,5 +136,21 @@ test "of two artists who both see a stage as open, the second is told who has it
     ann.click(css(".panel button"))
     expect becomes_true(5s, () => bo.is_visible("ann has already claimed the bud."))
     expect bo.is_visible("ann will draw it.") and bo.count(css(".panel button")) == 0
+  })
+}
+
+test "a claim isn't released for being at risk if its artist has just rescued it" with test_tabs {
+  play(() => {
+    (gus, ann) = (gardener("gus"), illustrator("ann", [span(0, 4)]))
+    rose = offer_rose(gus)
+    ann.send(claiming(rose, [:flower]))
+    _ = gus.send(revising(rose, usual_season(), usual_season().shifted([:flower], 5)))
+
+    tab = gus.open_tab(each("/plants/{rose}", "/"))
+    tab.click("Release flower")
+    ann.send(Server.visits.add(span(9, 9)))
+    wait(5s)
+    if tab.is_visible("Release claim") { tab.click("Release claim") }
+    expect statuses(gus, rose) == [:open, :claimed, :open]
   })
 }
