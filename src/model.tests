@@ -10,7 +10,7 @@ import ../share/weeks { Span }
 import ./account { signed_in }
 import ./claims
 import ./drawings
-import ./garden
+import ./garden { PlantCard }
 import ./helpers {
   claiming, gardener, holding, illustrator, offer_of, revising, span, statuses, week,
 }
@@ -295,6 +295,19 @@ fn Model.compare_cards(self, scene: Scene) {
   }
 }
 
+// Gus saw these cards before the last step. He can't release a claim that now stands differently.
+fn Model.try_stale_releases(self, scene: Scene, earlier: Model, seen: [PlantCard]) {
+  for plant in Plant.all {
+    for card in seen[Int(plant)].stages {
+      held = card.held else continue
+      (was, now) = (earlier.stage(plant, card.stage), @stage(plant, card.stage))
+      if was.artist == now.artist and earlier.status(was) == @status(now) { continue }
+      expect scene.gus.send(Server.claims.release(Seen.of(held.holding))) fails e
+        and if now.artist is none { e.kind is :not_found } else { e.code == "changed_elsewhere" }
+    }
+  }
+}
+
 fn Model.compare_notices(self, scene: Scene) {
   for i, artist in scene.artists {
     sent = artist.send(Server.notices.mine()).reversed()
@@ -319,7 +332,9 @@ test "the server agrees with the model after every step" (steps: List<Step>) wit
     var (model, scene) = start_season()
     since = checkpoint()
     for step in opening + steps {
+      (earlier, seen) = (copy model, scene.gus.send(Server.garden.plants()))
       model.take_step(edit scene, step)
+      model.try_stale_releases(scene, earlier, seen)
       model.compare_cards(scene)
       model.compare_notices(scene)
     }
