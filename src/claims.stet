@@ -1,9 +1,10 @@
 // Claiming a plant's stages, and releasing them.
 import calls { Seen }
 import server/backend { Tx, User }
+import ../share/matching { Status }
 import ../share/season { Season, Stage }
 import ../share/weeks { Span, Week }
-import ./access
+import ./access { ClaimAction }
 import ./account
 import ./brief
 import ./journal
@@ -15,18 +16,30 @@ pub data Holding {
   plant_id: Text,
   stage: Stage,
   artist_id: Text,
+  status: Status,
   drawn_in: Week?,
   picture_id: Text?,
 }
 
-pub fn Holding.new(plant_id: Str, stage: Stage, held: Claim) -> Holding {
+pub fn Holding.new(plant_id: Str, stage: Stage, held: Claim, status: Status) -> Holding {
   Holding {
     plant_id,
     stage,
     artist_id: held.artist_id,
+    status,
     drawn_in: held.drawn_in,
     picture_id: held.picture?.id,
   }
+}
+
+// Returns the claim, if the user may act on it and it still stands as they saw it.
+pub fn as_seen(action: ClaimAction, db: State, tx: Tx, user: User, seen: Seen<Holding>) -> Claim {
+  Holding { plant_id, stage, .. } = seen.value
+  held = access.claim_to(action, db, user, plant_id, stage)
+  span = access.plant(db, user, plant_id).season.weeks(stage)
+  status = access.status(db, held, span, weeks.at(tx.now))
+  seen.check_unchanged(Holding(plant_id, stage, held, status))
+  held
 }
 
 // Claims all of `stages`, or else none of them. `seen` has the dates that the artist was shown.
@@ -85,8 +98,7 @@ fn check_may_claim(
 
 export mutation release(user: User, edit db: State, edit tx: Tx, seen: Seen<Holding>) {
   Holding { plant_id, stage, .. } = seen.value
-  held = access.claim_to(:release, db, user, plant_id, stage)
-  seen.check_unchanged(Holding(plant_id, stage, held))
+  held = as_seen(:release, db, tx, user, seen)
   if held.is_drawn() {
     fail calls.invalid("The {stage.name} has been drawn, so it can't be released.")
   }

@@ -34,8 +34,7 @@ export mutation record(
 // For a drawing that was recorded by mistake. Its artist keeps the claim.
 export mutation take_back(user: User, edit db: State, edit tx: Tx, seen: Seen<Holding>) {
   Holding { plant_id, stage, .. } = seen.value
-  held = access.claim_to(:take_back, db, user, plant_id, stage)
-  seen.check_unchanged(Holding(plant_id, stage, held))
+  held = claims.as_seen(:take_back, db, tx, user, seen)
   if not held.is_drawn() { fail calls.invalid("The {stage.name} hasn't been drawn.") }
   db.claims.put(claim_key(plant_id, stage), Claim { artist_id: held.artist_id })
 

@@ -69,6 +69,8 @@ spec fn PlantCard.is_true(self, db: State, artist_id: Str, this_week: Week) -> B
 spec fn StageCard.is_true(self, db: State, artist_id: Str, id: Str, this_week: Week) -> Bool {
   claimed = brief.claim_on(db, id, @stage)
   @held?.holding.artist_id == claimed?.artist_id
+    and @held?.holding.drawn_in == claimed?.drawn_in
+    and @held?.holding.status == claimed.map(_ => @status)
     and @held?.artist == claimed.map(it => db.names.row(it.artist_id) else "")
     and @held?.is_mine == claimed.map(it => it.artist_id == artist_id)
     and @status == brief.status(db, claimed, @weeks, this_week)
@@ -159,7 +161,7 @@ fn Viewer.stage_card(self, db: State, id: Str, plant: Plant, stage: Stage) -> St
     status: facts.status,
     fit: matching.fit(facts, @visits, @this_week),
     held: access.claim_on(db, @user, id, stage).map(held => Held {
-      holding: Holding(id, stage, held),
+      holding: Holding(id, stage, held, facts.status),
       artist: account.name_of(db, held.artist_id),
       is_mine: facts.is_mine,
       allowed: ClaimAction.all.filter(action => access.may(action, @user, plant, held)),

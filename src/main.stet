@@ -13,6 +13,7 @@ import server/http
 import server/private_rows
 import server/saved_state
 import ./access
+import ./claims
 import ./garden
 import ./notices
 import ./people
@@ -32,9 +33,9 @@ claim never uses private_rows.read_as except [
 ]
 
 // The last two answer from other people's visits. privacy.stet proves that these queries give no
-// more away, and only staff can revise dates.
+// more away. Only staff can revise dates, and `as_seen` asks only for the status that a card shows.
 claim never uses access.can_see except [garden.plants, garden.one, visits.coming, state.State.rules]
-claim never uses access.status except [garden.plants, garden.one, revisions.revise]
+claim never uses access.status except [garden.plants, garden.one, revisions.revise, claims.as_seen]
 
 // So that a new feature can't go around `notices.send`, which queues an urgent notice's letter.
 claim never uses private_rows.Private.new except [notices.send, notices.mark_read, visits.save]

@@ -36,10 +36,9 @@ NewPicture is backend_uploads.Change {
 }
 
 // The stage stays drawn.
-export mutation remove(user: User, edit db: State, seen: Seen<Holding>) {
+export mutation remove(user: User, edit db: State, edit tx: Tx, seen: Seen<Holding>) {
   Holding { plant_id, stage, .. } = seen.value
-  var held = access.claim_to(:remove_picture, db, user, plant_id, stage)
-  seen.check_unchanged(Holding(plant_id, stage, held))
+  var held = claims.as_seen(:remove_picture, db, tx, user, seen)
   held.picture = none
   db.claims.put(claim_key(plant_id, stage), held)
 }
