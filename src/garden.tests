@@ -2,7 +2,8 @@
 import test_tabs { BrowserTab, css }
 import server/scenarios { wait }
 import ./account { joined, signed_in }
-import ./helpers { gardener, revising }
+import ./drawings
+import ./helpers { claiming, gardener, illustrator, offer_rose, revising, span, week }
 import ./main { play }
 import ./sample_garden { Garden, magnolia_season, plant_garden }
 
@@ -60,6 +61,30 @@ test "a plant's own screen gives the same verdict" {
     )
     tab.click("Claim bud and flower of Akebia quinata")
     expect tab.texts(css(".panel .badge")) == ["Claimed", "Claimed", "Open"]
+  })
+}
+
+test "a plant still needs a second artist once the first has drawn all that they can" {
+  play(() => {
+    (rose, ann) = (offer_rose(gardener("gus")), illustrator("ann", [span(0, 1)]))
+    bo = illustrator("bo", [span(5, 20)])
+    ann.send(claiming(rose, [:bud]))
+    ann.send(Server.drawings.record(rose, :bud, week(0)))
+
+    tab = ann.open_tab("/")
+    expect tab.texts(css(".group-second a")) == ["Rosa canina"]
+    expect tab.texts(css(".gap")) == [
+      "You'd miss the flower by just 3 weeks. bo could draw it.",
+      "You'd miss the fruit. bo could draw it.",
+    ]
+
+    tab.click("Rosa canina")
+    expect tab.is_visible(
+      "You've drawn the bud. It needs a second artist for the flower and fruit."
+    )
+    bo.send(claiming(rose, [:flower, :fruit]))
+    tab.reload()
+    expect tab.is_visible("You've drawn the bud, and the rest is in other artists' hands.")
   })
 }
 
