@@ -93,6 +93,7 @@ pub type Outlook = alone | with_others | needs_second | out_of_reach | complete
 pub fn outlook(stages: [StageFacts], visits: [Span], this_week: Week) -> Outlook {
   spec is_complete = every stage in stages { stage.status == :drawn }
   spec reaches_some = any stage in stages { reaches(stage, visits, this_week) }
+  spec drew_some = any stage in stages { stage.is_mine and stage.status == :drawn }
   spec reaches_the_rest = every stage in stages {
     stage.status == :drawn or reaches(stage, visits, this_week)
   }
@@ -105,6 +106,9 @@ pub fn outlook(stages: [StageFacts], visits: [Span], this_week: Week) -> Outlook
   claim (result == :needs_second) == (reaches_some and has_gap)
   claim (result == :out_of_reach) == (not reaches_some and not is_complete)
   claim (result == :complete) == is_complete
+
+  // An artist who has begun a plate is always told when a stage of it has nobody to draw it.
+  claim if drew_some and has_gap { result == :needs_second }
 
   // Nobody is sent to a plant once all of their visits are over.
   claim if every visit in visits { visit.last < this_week } {
