@@ -40,7 +40,7 @@ The brief doesn't settle these. Each says what the app does for now.
 - A drawing can be recorded for a week outside the stage's expected ones, since plants don't keep to forecasts.
 - A claim for several stages gets all of them or none, and is refused if the plant's dates have changed since the artist saw them.
 - A release is refused if the claim has changed hands, fallen at risk or been rescued since it was shown.
-- A plant needs a second artist when the illustrator can draw some of it, and another stage has no artist who can see it. If there's nothing left that they can draw, it's out of their reach, even if they drew part of it.
+- A plant needs a second artist when the illustrator can draw or has drawn some of it, and another stage has no artist who can see it. It's out of their reach if they can draw none of it, and have drawn none.
 - A stage that's open or at risk suggests every other illustrator who can see it, in order of name.
 - A notice is mailed too when revised dates newly put a claim at risk, or when someone else releases a claim or takes back a drawing. A claim that falls at risk in any other way is flagged on the screens, with no notice.
 - A plant's gardener gets a notice when an artist gives up one of its stages. A journal note goes to the gardener and to the plant's artists.

@@ -14,7 +14,7 @@ NOTES.md has the rules, the open questions, and who may see and do what. Any coo
 
 **What the server says of each plant.** The list has every plant, and both there and for a single plant:
 - It's finishable alone exactly when it has undrawn stages, and each is within the artist's reach: it's free or their own, and they can see it.
-- It needs a second artist exactly when one undrawn stage is within their reach, and another is neither that nor held by someone who can see it.
+- It needs a second artist exactly when they've drawn one stage or have one within reach, and an undrawn one is neither within their reach nor held by someone who can see it.
 - A claim is at risk exactly when it's undrawn and its own artist can't see it, and it carries that artist's name.
 - The artists suggested for a stage that's open or at risk are exactly the others who can see it.
 

@@ -103,21 +103,22 @@ pub fn outlook(stages: [StageFacts], visits: [Span], this_week: Week) -> Outlook
   }
 
   claim (result == :alone) == (reaches_the_rest and not is_complete)
-  claim (result == :needs_second) == (reaches_some and has_gap)
-  claim (result == :out_of_reach) == (not reaches_some and not is_complete)
+  claim (result == :needs_second) == ((reaches_some or drew_some) and has_gap)
+  claim (result == :out_of_reach) == (not reaches_some and not drew_some and not is_complete)
   claim (result == :complete) == is_complete
 
   // An artist who has begun a plate is always told when a stage of it has nobody to draw it.
   claim if drew_some and has_gap { result == :needs_second }
 
-  // Nobody is sent to a plant once all of their visits are over.
+  // Nobody is sent to a new plant, or told that they could finish one, once their visits are over.
   claim if every visit in visits { visit.last < this_week } {
-    result == :out_of_reach or result == :complete
+    result == :out_of_reach or result == :complete or (drew_some and result != :alone)
   }
 
   fits = stages.map(stage => fit(stage, visits, this_week))
   if fits.all(it => it == :drawn) { return :complete }
-  if not fits.has(:within_reach) { return :out_of_reach }
+  has_begun = stages.any(stage => stage.is_mine and stage.status == :drawn)
+  if not has_begun and not fits.has(:within_reach) { return :out_of_reach }
   if fits.has(:missed) { return :needs_second }
   if fits.has(:covered) { :with_others } else { :alone }
 }

@@ -91,9 +91,14 @@ pub spec fn outlook(db: State, artist_id: Str, id: Str, dates: Season, this_week
     fit(db, artist_id, claim_on(db, id, :fruit), dates.fruit, this_week),
   ]
 
+  drew_some = any stage: Stage {
+    claimed = claim_on(db, id, stage)
+    claimed?.artist_id == artist_id and claimed?.drawn_in is not none
+  }
+
   if every it in fits { it == :drawn } { return :complete }
   if every it in fits { it == :drawn or it == :within_reach } { return :alone }
-  if every it in fits { it != :within_reach } { return :out_of_reach }
+  if not drew_some and every it in fits { it != :within_reach } { return :out_of_reach }
   if every it in fits { it != :missed } { :with_others } else { :needs_second }
 }
 

@@ -82,7 +82,8 @@ fn Model.outlook(self, artist: Artist, stages: [ModelStage]) -> Outlook {
   left = undrawn.filter(stage => not @can_draw(artist, stage))
   if undrawn.is_empty() { return :complete }
   if left.is_empty() { return :alone }
-  if left.size == undrawn.size { return :out_of_reach }
+  drew = stages.filter(stage => stage.is_drawn and stage.artist == artist)
+  if left.size == undrawn.size and drew.is_empty() { return :out_of_reach }
   if left.all(stage => @status(stage) is :claimed) { :with_others } else { :needs_second }
 }
 

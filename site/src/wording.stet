@@ -22,14 +22,20 @@ pub fn whose(held: Held) -> Text {
 }
 
 pub fn verdict(plant: PlantCard, this_week: Week) -> Text {
-  mine = names_of(plant.stages.filter(card => card.fit is :within_reach))
   match plant.outlook {
     :alone => "You could finish this plate alone."
-    :with_others => "You could draw the {mine}, and the rest is in other artists' hands."
-    :needs_second => "You could draw the {mine}. It needs {needs(plant, this_week)}."
+    :with_others => "{my_part(plant)}, and the rest is in other artists' hands."
+    :needs_second => "{my_part(plant)}. It needs {needs(plant, this_week)}."
     :out_of_reach => "No free stage of this plant overlaps your visits."
     :complete => "This plate is finished."
   }
+}
+
+fn my_part(plant: PlantCard) -> Text {
+  to_draw = plant.stages.filter(card => card.fit is :within_reach)
+  if not to_draw.is_empty() { return "You could draw the {names_of(to_draw)}" }
+  drawn = plant.stages.filter(card => card.status is :drawn and card.held?.is_mine == true)
+  "You've drawn the {names_of(drawn)}"
 }
 
 // A second artist is no help with a stage whose weeks are over.
