@@ -1,5 +1,5 @@
 import test_tabs { css }
-import server/scenarios { becomes_true, checkpoint, last_as_reply }
+import server/scenarios { becomes_true, checkpoint, last_as_reply, set_peer, wait }
 import ./claims
 import ./helpers { claiming, gardener, holding, illustrator, news, offer_rose, span }
 import ./main { play }
@@ -42,5 +42,22 @@ test "a gardener hears of each stage that's given up, and only marks what they s
     gus.send(Server.notices.mark_read(seen))
     expect gus.send(Server.notices.unread_count()) == 1
     expect news(gus) == ["ann gave up the flower.", "ann gave up the bud."]
+  })
+}
+
+test "an urgent letter is sent once the mail relay is back, even after ten days" {
+  set_time_limit(2m)
+  play(() => {
+    (gus, ann) = (gardener("gus"), illustrator("ann", [span(0, 4)]))
+    rose = offer_rose(gus)
+    ann.send(claiming(rose, [:flower]))
+    set_peer("smtp", each(:down, :status(550)))
+    gus.send(Server.claims.release(holding(gus, rose, :flower)))
+    wait(each(1h, 24h * 10))
+
+    set_peer("smtp", :ok)
+    since = checkpoint()
+    wait(1h)
+    expect since.outgoing_calls("MAIL ann@example.com").size == 1
   })
 }
