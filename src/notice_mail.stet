@@ -38,10 +38,14 @@ pub fn queue(edit tx: Tx, to: Str, notice: Notice) {
 // A claim can't read the argument of a trait's method, so `queue`'s names this instead.
 fn add_letter(edit tx: Tx, to: Str, letter: Letter) { Letters {}.add(edit tx, to, letter) }
 
+// By default a letter is dropped as soon as the relay refuses it, though that may be only for a
+// full mailbox. Tries come every five or ten minutes, so this many take two weeks or more.
+const persistent = jobs.Options { give_up: :after_tries(4_000) }
+
 // Runs until the server stops. account_mail.stet logs what's wrong with the settings.
 pub fn send_queued() {
   (mailer, site_url) = (mail_settings.mailer(), mail_settings.site_url()) catch _ { return }
-  Letters {}.run_calls(database, :one_peer, job => send(mailer, site_url, job))
+  Letters {}.run_calls(database, :one_peer, job => send(mailer, site_url, job), options: persistent)
 }
 
 fn send(mailer: Mailer, site_url: Href, job: jobs.Job<Letter>) {
