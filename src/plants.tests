@@ -2,7 +2,7 @@ import test_tabs { css }
 import server/scenarios { anonymous }
 import ./account { joined, signed_in }
 import ./garden
-import ./helpers { gardener, offer_of, pick_weeks, span, usual_season }
+import ./helpers { gardener, offer_of, offer_rose, pick_weeks, span, usual_season }
 import ./main { play }
 
 with scenarios
@@ -80,5 +80,35 @@ test "a gardener edits a plant's details, and then withdraws it" with test_tabs 
     tab.click("Withdraw")
     tab.click("Withdraw plant")
     expect tab.address() == "/plants" and tab.is_visible("No plants have been offered yet.")
+  })
+}
+
+test "dismissing the details asks first, if anything in them has been changed" with test_tabs {
+  // The blank name doesn't fit its type.
+  (field, typed) = each(
+    ("Advice for the artist", "Come before ten."),
+    ("Common name", "Dog rose"),
+    ("Where it grows", "Wall"),
+    ("Botanical name", " "),
+  )
+
+  play(() => {
+    gus = gardener("gus")
+    tab = gus.open_tab("/plants/{offer_rose(gus)}")
+    tab.click("More")
+    tab.click("Edit details")
+    tab.press("escape")
+    expect tab.count(css("dialog")) == 0
+
+    tab.click("More")
+    tab.click("Edit details")
+    tab.type(field, typed)
+    tab.press("escape")
+    expect tab.is_visible("Discard your changes?")
+    tab.click("Keep editing")
+    expect tab.value(field) == typed
+    tab.press("escape")
+    tab.click("Discard")
+    expect tab.count(css("dialog")) == 0 and tab.is_visible("Hedge · Offered by gus")
   })
 }
