@@ -1,6 +1,7 @@
 // Offering a plant, and changing how it's described.
 import editing { Draft }
 import router
+import widgets/dialog
 import ../../share/description { Color, Details }
 import ../../share/season { Season }
 import ../../share/weeks { Week }
@@ -51,24 +52,35 @@ fn all_in(week: Week) -> Season {
   Season { bud: span, flower: span, fruit: span }
 }
 
-pub view DetailsEditor(card: PlantCard, on.close) {
+pub view DetailsDialog(card: PlantCard, on.close) {
   var draft = Draft.of(card.details)
 
-  <form
-    edits={edit @draft}
-    key={card.id}
-    on.submit={
-      await Server.plants.describe(card.id, form)
-      on.close()
-    }
-  >
-    <h2>"Edit details"</h2>
-    <DetailsFields details={edit @draft}/>
-    <footer>
-      <button type="button" on.click={on.close()}>"Cancel"</button>
-      <button class="primary">"Save"</button>
-    </footer>
-  </form>
+  // Escape and a click outside both come here, and either can be a slip.
+  action dismiss() {
+    skip if running
+
+    may_close = @draft.value() == card.details
+      or await dialog.confirm("Discard your changes?", accept: "Discard", decline: "Keep editing", is_destructive: true)
+    if may_close { await on.close() }
+  }
+
+  <dialog.Dialog aria-label="Details" on.close={dismiss()}>
+    <form
+      edits={edit @draft}
+      key={card.id}
+      on.submit={
+        await Server.plants.describe(card.id, form)
+        on.close()
+      }
+    >
+      <h2>"Edit details"</h2>
+      <DetailsFields details={edit @draft}/>
+      <footer>
+        <button type="button" on.click={on.close()}>"Cancel"</button>
+        <button class="primary">"Save"</button>
+      </footer>
+    </form>
+  </dialog.Dialog>
 }
 
 view DetailsFields(edit details: Draft<Details>) {

@@ -12,7 +12,7 @@ import ../../src/plants
 import ./cards
 import ./claim_buttons { ClaimButton }
 import ./journal_section { Journal }
-import ./plant_forms { DetailsEditor }
+import ./plant_forms { DetailsDialog }
 import ./shell { Shell }
 import ./stage_bars { Legend, SeasonTrack }
 import ./stage_panel { StagePanel }
@@ -87,9 +87,5 @@ view PlantMenu(plant: PlantCard) {
     <menus.MenuItem on.click={@is_editing = true}>"Edit details"</menus.MenuItem>
     <menus.MenuItem on.click={withdraw()}>"Withdraw"</menus.MenuItem>
   </menus.Menu>
-  if @is_editing {
-    <dialog.Dialog aria-label="Details" on.close={@is_editing = false}>
-      <DetailsEditor card={plant} on.close={@is_editing = false}/>
-    </dialog.Dialog>
-  }
+  if @is_editing { <DetailsDialog card={plant} on.close={@is_editing = false}/> }
 }
