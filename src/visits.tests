@@ -128,3 +128,13 @@ test "the chart counts each week's open stages, and not those that are claimed" 
     expect tab.count(css(".column")) == 30
   })
 }
+
+test "the chart's weeks and counts can be read with a keyboard" with test_tabs {
+  play(() => {
+    tab = plant_garden().ann.open_tab("/visits")
+    tab.focus("Add visit")
+    tab.press("tab")
+    scenarios.wait(1s)
+    expect tab.texts(css("[role=tooltip]")) == ["8–14 Mar 2027: 2 open stages"]
+  })
+}
