@@ -177,3 +177,19 @@ test "an artist who could step in is told so, and isn't named to themselves" {
     expect cy.send(Server.garden.one(sample.magnolia)).stages[2].could_draw.is_empty()
   })
 }
+
+// A bar's tip has only its dates, which a plant's screen or the bar's caption also gives.
+test "every tooltip but a bar's is on something that the keyboard can reach" {
+  play(() => {
+    sample = plant_garden()
+    tab = each(sample.ann, sample.gus).open_tab("/")
+    plant: Text = "/plants/{sample.magnolia}"
+    lists: List<Text> = [
+      "/", "/claims", "/visits", "/illustrators", "/plants", "/plates", "/notices",
+    ]
+    for address in lists + [plant, "{plant}/dates"] {
+      tab.visit(address)
+      expect tab.count(css(`[data-tip]:not(a):not(button):not([tabindex="0"]):not(.bar)`)) == 0
+    }
+  })
+}
