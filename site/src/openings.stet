@@ -32,6 +32,7 @@ pub view Openings(plants: List<PlantCard>, me: Me) {
           <div
             class="column"
             role="img"
+            tabindex="0"
             aria-label={label}
             data-tip={label}
             style.left="{place.left}%"
