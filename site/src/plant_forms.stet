@@ -60,7 +60,12 @@ pub view DetailsDialog(card: PlantCard, on.close) {
     skip if running
 
     may_close = @draft.value() == card.details
-      or await dialog.confirm("Discard your changes?", accept: "Discard", decline: "Keep editing", is_destructive: true)
+      or await dialog.confirm(
+        "Discard your changes?",
+        accept: "Discard",
+        decline: "Keep editing",
+        is_destructive: true,
+      )
     if may_close { await on.close() }
   }
 

@@ -87,5 +87,7 @@ view PlantMenu(plant: PlantCard) {
     <menus.MenuItem on.click={@is_editing = true}>"Edit details"</menus.MenuItem>
     <menus.MenuItem on.click={withdraw()}>"Withdraw"</menus.MenuItem>
   </menus.Menu>
-  if @is_editing { <DetailsDialog card={plant} on.close={@is_editing = false}/> }
+  if @is_editing {
+    <DetailsDialog card={plant} on.close={@is_editing = false}/>
+  }
 }
