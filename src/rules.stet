@@ -82,7 +82,7 @@ pub fn releases_are_allowed(before: State, after: State, tx: Tx) -> Bool {
   after.claims.all_changes(before.claims, (key, was, now) => {
     now is not none
       or was?.artist_id == tx.user_id
-      or before.plants.get(key.0)?.gardener_id == tx.user_id
+      or (is_staff(tx) and before.plants.get(key.0)?.gardener_id == tx.user_id)
       or is_coordinator(tx)
   })
 }

@@ -158,6 +158,13 @@ test "only its artist, its gardener or a coordinator releases a claim" {
     .contains("coordinator releases")
 }
 
+test "a plant's gardener can't release its claims once they've left the staff" {
+  var before = sample_state()
+  before.plants.put("rose", Plant { ..rose(), gardener_id: "bo" })
+  expect broken_in(before, "bo", db => remove_claim(edit db, :flower))
+    .contains("coordinator releases")
+}
+
 fn picture(id: Str, media_type: Str = "image/png") -> Picture {
   Picture { id, file: SavedFile { file: attachments.fake_file(id), name: id, media_type } }
 }
