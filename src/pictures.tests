@@ -54,3 +54,19 @@ test "an artist's picture shows on the plate and in the gallery" with test_tabs 
     expect sample.gus.open_tab("/").texts(css(".stats dd")) == ["14", "1", "0", "3", "1 of 6"]
   })
 }
+
+test "a picture's artist and a coordinator can remove it from the page" with test_tabs {
+  play(() => {
+    sample = plant_garden()
+    address = "/plants/{sample.magnolia}"
+    sample.ann.send(Server.pictures.add(sample.magnolia, :bud, png()))
+    for other in [copy sample.bo, copy sample.gus] {
+      expect not other.open_tab(address).is_visible("Remove picture")
+    }
+
+    tab = signed_in(each("ann", "admin")).open_tab(address)
+    tab.click("Remove picture")
+    tab.click("Remove")
+    expect tab.count(css(".plate img")) == 0 and statuses(sample.bo, sample.magnolia)[0] == :drawn
+  })
+}
