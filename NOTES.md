@@ -21,7 +21,7 @@ The brief doesn't settle these. Each says what the app does for now.
 9. Only gardeners and coordinators offer plants and revise dates. Only a plant's own gardener or a coordinator can describe it differently or withdraw it.
 10. Only I can enter or change my visits. Staff can clear them only by disabling my account or giving it another role, and can enter none of their own.
 11. Only I and the staff can see my visits. Other illustrators learn just which stages I could see, and the week in which I drew one. Only I can see my notices.
-12. A plant's journal is never rewritten. It goes only when the plant is withdrawn.
+12. Each claim, release, drawing and take-back adds to its plant's journal, which is never rewritten. It goes only when the plant is withdrawn.
 13. Only a drawn stage has a picture. Only I can add one to my drawing, and only I or a coordinator can remove it.
 
 | Who | Sees | Does |

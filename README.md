@@ -28,6 +28,7 @@ NOTES.md has the rules, the open questions, and who may see and do what. Any coo
 - leave a picture on an undrawn stage, put one on someone else's drawing, or save one whose type isn't an image's;
 - let an illustrator change a plant, or anyone but its gardener or a coordinator edit its details or withdraw it;
 - withdraw a plant that has a claim, rewrite a journal, enter someone else's visits or change their notices;
+- make or release a claim, or record or take back a drawing, without adding to that plant's journal. What the entry says is only tested;
 - save a visit for someone who is on the staff by then.
 
 **Mail.** Sending an urgent notice queues one letter, with its words, to its reader's address, unless their account is disabled. Delivering it is only tested.

@@ -1,7 +1,9 @@
 import test_tabs { css }
 import server/scenarios
+import ./account { signed_in }
 import ./claims
-import ./helpers { holding, news, revising }
+import ./drawings
+import ./helpers { holding, news, revising, week }
 import ./main { play }
 import ./sample_garden { magnolia_season, plant_garden }
 
@@ -27,6 +29,21 @@ test "the journal tells a plant's story, newest first" {
       "ann drew the bud.",
       "ann claimed the bud, flower and fruit.",
       "gus offered this plant.",
+    ]
+  })
+}
+
+test "the journal says who took back a drawing, and whose it was" {
+  play(() => {
+    sample = plant_garden()
+    (ann, id) = (copy sample.ann, copy sample.magnolia)
+    ann.send(Server.drawings.take_back(holding(ann, id, :bud)))
+    ann.send(Server.drawings.record(id, :flower, week(0)))
+    signed_in("admin").send(Server.drawings.take_back(holding(ann, id, :flower)))
+    expect sample.bo.open_tab("/plants/{id}").texts(css(".journal p"))[..3] == [
+      "Coordinator marked ann's flower as not drawn.",
+      "ann drew the flower.",
+      "ann marked the bud as not drawn.",
     ]
   })
 }

@@ -137,6 +137,20 @@ pub fn journals_only_grow(before: State, after: State, tx: Tx) -> Bool {
   })
 }
 
+// Adding or removing a picture needs no entry.
+pub fn claims_are_recorded(before: State, after: State) -> Bool {
+  after.claims.all_changes(before.claims, (key, was, now) => {
+    (was?.artist_id == now?.artist_id and was?.drawn_in == now?.drawn_in)
+      or has_new_entry(before, after, key.0)
+  })
+}
+
+fn has_new_entry(before: State, after: State, plant_id: Str) -> Bool {
+  not after.journal.all_changes(before.journal, (key, was, _) => {
+    not (key.0 == plant_id and was is none)
+  })
+}
+
 const most_entries_a_day = 500
 
 // Anyone can join, and entries stay in memory. Whatever an illustrator does that sends a notice

@@ -185,6 +185,12 @@ pub State is saved_state.Stored {
       tx.keeps_rule("a journal is never rewritten", rules.journals_only_grow(before, after, tx))
     proved require kept_journal
 
+    kept_record = tx.keeps_rule(
+      "each claim, release, drawing and take-back is on the record",
+      rules.claims_are_recorded(before, after),
+    )
+    proved require kept_record
+
     tx.guard_rule(
       "an illustrator adds only so much to the journals in a day",
       rules.entries_are_rationed(before, after, tx),

@@ -82,6 +82,7 @@ fn broken_in(before: State, user_id: Str, make_edit: fn(edit State)) -> Text {
   var after = copy before
   var tx =
     saved_state.fake_tx(user_id, weeks.monday(week(0)).start_of_day(), role_of(user_id).rank())
+  write_entry(edit after, "this change", user_id)  // as a mutation would
   make_edit(edit after)
   saved_state.run_rules(before, after, edit tx)
   if tx.broken_rule is some(rule) { "{rule.text()}" } else { "" }
@@ -234,6 +235,23 @@ test "a journal is never rewritten" {
   expect broken_by("ann", db => write_entry(edit db, "new", "bo")).contains("journal")
   expect broken_by("cora", db => write_entry(edit db, "old", "cora")).contains("journal")
   expect broken_by("cora", db => db.journal.remove(("rose", "old"))).contains("journal")
+}
+
+test "each claim, release, drawing and take-back is on the record" {
+  (stage, held) = each<(Stage, Claim?)>(
+    (Stage.fruit, some(Claim { artist_id: "ann" })),
+    (Stage.flower, none),
+    (Stage.flower, some(Claim { artist_id: "ann", drawn_in: week(0) })),
+    (Stage.bud, some(Claim { artist_id: "ann" })),
+  )
+
+  unrecorded = broken_by("ann", db => {
+    db.journal.remove(("rose", "this change"))
+    remove_claim(edit db, stage)
+    if held is some(now) { put_claim(edit db, stage, now.artist_id, now.drawn_in) }
+  })
+
+  expect unrecorded.contains("on the record")
 }
 
 test "only an artist enters their visits, though staff can clear them" {
