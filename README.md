@@ -42,7 +42,7 @@ The compiler checks the lists in src/main.stet: which functions can look inside 
 ## What's only tested
 `stet test --thorough --scripts` tests the rest: what the screens show, that fair requests are accepted, that visits are saved as they were entered and cleared when someone leaves, the limits on dates and uploads, other notices, and accounts. Three rules are checked at run time: only staff can set someone else's name, an illustrator makes at most 500 journal entries a day, and their visits are cleared only if they've been disabled or have joined the staff.
 
-It also tries races, stale screens, lost replies and crashes. It plays random seasons, with two plants and three artists who each have several visits, and compares the outlooks, statuses, suggestions, previews, notices and number of letters with a plain model. For three pairs of different visits, it checks that another illustrator is sent the same replies. That leaves out setting a password by a mailed link.
+It also tries races, stale screens, lost replies and crashes. It plays random seasons, with two plants and three artists who each have several visits, and compares the outlooks, statuses, suggestions, previews, notices and number of letters with a plain model. For three pairs of different visits, it checks that another illustrator is sent the same replies.
 
 ## Finding your way
 - share/ has weeks, seasons and the matching, for both the server and the page. Start at share/matching.stet.

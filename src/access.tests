@@ -46,11 +46,12 @@ test "only staff can tell what a member's email address is" with scenarios {
   })
 }
 
-// Either visit overlaps each flower and no other stage, which is all that Bo may learn.
+// Either visit overlaps each flower and no other stage, which is all that Bo may learn. Here and
+// below he's invited, so that the test has a call of reset.set_password to repeat.
 test "another illustrator can't tell exactly when someone is visiting" with scenarios {
   set_time_limit(5m)
   two_worlds.run(play, worlds => {
-    (coordinator, ann, bo) = (signed_in("admin"), joined("ann"), joined("bo"))
+    (coordinator, ann, bo) = (signed_in("admin"), joined("ann"), invited("bo").0)
     rose = offer_rose(coordinator)
     _ = worlds.secretly_either(
       owner: ann,
@@ -67,7 +68,7 @@ test "another illustrator can't tell exactly when someone is visiting" with scen
 test "another illustrator can't tell that someone has a visit, past or future" with scenarios {
   set_time_limit(5m)
   two_worlds.run(play, worlds => {
-    (coordinator, ann, bo) = (signed_in("admin"), joined("ann"), joined("bo"))
+    (coordinator, ann, bo) = (signed_in("admin"), joined("ann"), invited("bo").0)
     _ = offer_rose(coordinator)
     _ = worlds.secretly(owner: ann, outsiders: [bo, anonymous()], () => {
       ann.send(Server.visits.add(span(-9, -1)))
@@ -84,7 +85,7 @@ test "a revision doesn't tell other illustrators by how much someone misses a st
     with scenarios {
   set_time_limit(5m)
   two_worlds.run(play, worlds => {
-    (coordinator, ann, bo) = (signed_in("admin"), joined("ann"), joined("bo"))
+    (coordinator, ann, bo) = (signed_in("admin"), joined("ann"), invited("bo").0)
     rose = offer_rose(coordinator)
     _ = worlds.secretly_either(
       owner: ann,
