@@ -2,10 +2,14 @@
 
 ## Open questions
 The brief doesn't settle these. Each says what the app does for now.
-- **Should anyone be able to join?** Anyone who confirms an email address becomes an illustrator, and can then see the plants and claim stages. One line in share/joining.stet makes it by invitation only.
+- **Should anyone be able to join?** Anyone who confirms an email address becomes an illustrator, and can then see the plants and claim stages. So one stranger could claim every open stage and record it as drawn, and a coordinator would have to take those back one by one. Each new account also has its own allowance of notes. One line in share/joining.stet makes it by invitation only.
 - **Does every plate need bud, flower and fruit?** Yes, so a plant that never fruits can't be completed.
 - **Is a plant finishable if the overlap has passed, or another artist holds a stage?** No. The brief says "only if", and the app also asks that the shared week be this one or a later one, and that the stage be free or the artist's own.
 - **Can a drawing that was recorded by mistake be taken back?** Yes, by its artist or a coordinator, on purpose and on the record. Revised dates never do it.
+- **How far from the expected weeks can a drawing be "from life"?** Any distance, for now. An artist can record a fruit that's months away as drawn in any week that they say they were here, even one from before the plant was offered. The page warns them, and the plant's gardener can't undo it. Refusing weeks before the claim or the stage would stop that, but would also stop someone whose plant came early until a gardener revised its dates.
+- **Should an artist be told when a coordinator removes their picture?** They aren't, and the journal doesn't record it. The file is deleted, and the stage stays drawn. It could send an urgent notice, as taking back a drawing does.
+- **May two people have the same name?** Yes, and anyone can change theirs. So an illustrator can write notes as "Coordinator", and a plate by two namesakes credits just one. Names could be unique, or the staff's could be marked.
+- **Who looks after a plant when its gardener leaves?** Only the coordinators, and its notices still go to the gardener who left. There's no way yet to hand it to another gardener.
 - **May other illustrators work out roughly when I'm here?** For now, yes. They're never sent my dates, but they see which stages I could draw, and that changes. If I leave while a stage is still on, the week in which my name stops being suggested for it, or my claim falls at risk, tells them when I left. Hiding that would mean not naming second artists, or whose claim is at risk.
 - **Should pictures be cleaned before others see them?** They're kept and shown exactly as they were sent, with any location that a camera saved in them, and the upload button says so. This copy of Stet has no package to strip that, or to make smaller copies.
 
