@@ -37,6 +37,12 @@ export mutation write(user: User, edit db: State, edit tx: Tx, plant_id: Text, n
   record(edit db, edit tx, plant_id, :wrote(note))
   text = "{account.name_of(db, user.id)} wrote: {note}"
   for reader in readers {
+    // State's rules need to know that this only adds notices, each under its own reader.
+    invariant every key: (Text, Text) {
+      identical(db.notices.row(key), (old db).notices.row(key))
+        or ((old db).notices.row(key) is none and db.notices.row(key)?.owner == key.0)
+    }
+
     if reader != user.id { notices.send(edit db, edit tx, reader, plant_id, none, text) }
   }
 }
