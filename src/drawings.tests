@@ -1,8 +1,10 @@
 import test_tabs { css }
 import server/scenarios
+import ../share/season { Season }
 import ./account { signed_in }
 import ./helpers {
-  claiming, gardener, holding, illustrator, news, offer_rose, span, statuses, week,
+  Rose, claimed_rose, claiming, gardener, holding, illustrator, news, offer_rose, revising, span,
+  statuses, usual_season, week,
 }
 import ./main { play }
 import ./sample_garden { plant_garden }
@@ -60,7 +62,66 @@ test "removing a visit puts its claims at risk, and leaves its drawings alone" {
   })
 }
 
+// ## Too early
+
+fn is_too_early(rose: Rose, stage: Stage, number: Int, earliest: Int) -> Bool {
+  reply = rose.ann.post_call(Server.drawings.record(rose.id, stage, week(number)))
+  reply.status() == 400 and reply.contains(span(earliest, earliest).dates())
+}
+
+test "a drawing can't be recorded more than four weeks before its stage is expected" {
+  play(() => {
+    rose = claimed_rose()
+    expect rose.ann.send(Server.drawings.record(rose.id, :fruit, week(0))) fails e
+      and e.message
+        == "That's too early for the fruit. The earliest week is 21–27 Jun 2027. If it has come sooner, a gardener can revise the dates."
+    expect is_too_early(rose, :flower, -1, earliest: 0)
+    expect is_too_early(rose, :bud, -5, earliest: -4)
+
+    rose.ann.send(Server.drawings.record(rose.id, :flower, week(0)))
+    rose.ann.send(Server.drawings.record(rose.id, :bud, week(-4)))
+    expect statuses(rose.ann, rose.id) == [:drawn, :drawn, :claimed]
+  })
+}
+
+test "a revision can allow an earlier week, but can't take away one that came with the claim" {
+  play(() => {
+    rose = claimed_rose()
+    revised = Season { ..usual_season(), bud: span(52, 53), fruit: span(3, 6) }
+    _ = rose.gus.send(revising(rose.id, usual_season(), revised))
+    expect is_too_early(rose, :fruit, -2, earliest: -1)
+    rose.ann.send(Server.drawings.record(rose.id, :fruit, week(-1)))
+    rose.ann.send(Server.drawings.record(rose.id, :bud, week(0)))
+
+    // It's still the same claim after its drawing has been taken back.
+    rose.ann.send(Server.drawings.take_back(holding(rose.ann, rose.id, :bud)))
+    expect is_too_early(rose, :bud, -5, earliest: -4)
+    rose.ann.send(Server.drawings.record(rose.id, :bud, week(-4)))
+
+    _ = rose.gus.send(revising(rose.id, revised, usual_season()))
+    expect statuses(rose.ann, rose.id) == [:drawn, :claimed, :drawn]
+  })
+}
+
 // ## Through the page
+
+test "the page offers only the weeks that can be recorded" with test_tabs {
+  play(() => {
+    rose = claimed_rose()
+    tab = rose.ann.open_tab(each("/plants/{rose.id}", "/claims"))
+    expect tab.is_visible("Mark flower as drawn") and not tab.is_visible("Mark fruit as drawn")
+    tab.click("Mark bud as drawn")
+    expect tab.texts(css("dialog option")) == [0, -1, -2, -3, -4].map(it => span(it, it).dates())
+    tab.click("Cancel")
+
+    revised = Season { ..usual_season(), bud: span(52, 53), fruit: span(3, 6) }
+    _ = rose.gus.send(revising(rose.id, usual_season(), revised))
+    tab.reload()
+    expect tab.is_visible("Mark bud as drawn")
+    tab.click("Mark fruit as drawn")
+    expect tab.texts(css("dialog option")) == ["1–7 Mar 2027", "22–28 Feb 2027"]
+  })
+}
 
 test "a claim falls at risk as its weeks pass, until its artist records the drawing"
     with test_tabs {

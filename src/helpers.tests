@@ -76,3 +76,13 @@ pub fn pick_weeks(tab: BrowserTab, subject: Str, picked: Span) {
   tab.type("{subject} from", "{picked.first}")
   tab.type("{subject} until", "{picked.last}")
 }
+
+pub data Rose { id: Text, gus: TestClient, ann: TestClient }
+
+// Gus's rose has the usual season. Ann is here from week -6 to week 20, and has all of its stages.
+pub fn claimed_rose() -> Rose {
+  (gus, ann) = (gardener("gus"), illustrator("ann", [span(-6, 20)]))
+  id = offer_rose(gus)
+  ann.send(claiming(id, Stage.all))
+  Rose { id, gus, ann }
+}
