@@ -84,6 +84,11 @@ pub spec fn claim_on(db: State, plant_id: Str, stage: Stage) -> Claim? {
   db.claims.row((plant_id, stage.name))
 }
 
+// Whether a week is at most four before a stage's first, as that is now or as it was when claimed.
+pub spec fn is_in_season(held: Claim, stage: Span, week: Week) -> Bool {
+  week + 4 >= stage.first or (held.first_when_claimed is some(first) and week + 4 >= first)
+}
+
 pub spec fn outlook(db: State, artist_id: Str, id: Str, dates: Season, this_week: Week) -> Outlook {
   fits = [
     fit(db, artist_id, claim_on(db, id, :bud), dates.bud, this_week),

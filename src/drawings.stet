@@ -5,6 +5,7 @@ import ../share/season { Stage }
 import ../share/weeks { Week }
 import ./access
 import ./account
+import ./brief
 import ./claims { Holding }
 import ./journal
 import ./notices
@@ -20,6 +21,16 @@ export mutation record(
   stage: Stage,
   week: Week,
 ) {
+  // State's rules would all hold if every week were refused, so this says exactly when one isn't.
+  claim succeeds
+    == ((old db).plants.row(plant_id) is some(plant)
+      and brief.claim_on(old db, plant_id, stage) is some(mine)
+      and mine.artist_id == user.id
+      and mine.drawn_in is none
+      and week <= weeks.at((old tx).now)
+      and brief.sees(old db, user.id, weeks.single(week), week)
+      and brief.is_in_season(mine, plant.season.weeks(stage), week))
+
   held = access.claim_to(:draw, db, user, plant_id, stage)
   if held.is_drawn() { fail calls.invalid("You've already recorded that drawing.") }
   if week > weeks.at(tx.now) { fail calls.invalid("That week hasn't begun yet.") }

@@ -25,6 +25,7 @@ type Plant = iris | rose
 type Start = Int where 0 <= it <= 6
 type Extra = Int where 0 <= it <= 2
 type Shift = Int where -2 <= it <= 3
+type Ago = Int where 0 <= it <= 2    // in weeks
 type Nth = Int where 0 <= it <= 2  // which of an artist's visits
 
 type Step =
@@ -36,13 +37,19 @@ type Step =
   | ask_for(Artist, Plant, Stage)
   | give_up(Plant, Stage)
   | release(Plant, Stage)
-  | draw(Plant, Stage)
+  | draw(Plant, Stage, Ago)
   | take_back(Plant, Stage)
   | next_week
 
 // ## The model
 
-data ModelStage { weeks: List<Int>, artist: Artist? = none, is_drawn: Bool = false }
+data ModelStage {
+  weeks: List<Int>,
+  weeks_when_claimed: List<Int> = [],
+  artist: Artist? = none,
+  is_drawn: Bool = false,
+}
+
 data News { plant: Text, text: Text, is_urgent: Bool }
 
 data Model {
@@ -127,7 +134,7 @@ fn Model.take_step(edit self, edit scene: Scene, step: Step) {
     :ask_for(artist, plant, stage) => @ask_for(scene, artist, plant, stage)
     :give_up(plant, stage) => @release(scene, plant, stage, by_gardener: false)
     :release(plant, stage) => @release(scene, plant, stage, by_gardener: true)
-    :draw(plant, stage) => @draw(scene, plant, stage)
+    :draw(plant, stage, ago) => @draw(scene, plant, stage, @now - ago)
     :take_back(plant, stage) => @take_back(scene, plant, stage)
     :next_week => {
       @now += 1
@@ -222,7 +229,10 @@ fn Model.ask_for(edit self, scene: Scene, artist: Artist, plant: Plant, stage: S
   is_allowed = @stage(plant, stage).artist is none and @sees(artist, @stage(plant, stage))
   reply = scene.artists[Int(artist)].post_call(claiming(scene.id(plant), [stage], @dates(plant)))
   expect reply.status() == status_if(is_allowed)
-  if is_allowed { @stage(plant, stage).artist = artist }
+  if not is_allowed { return }
+  edit claimed = @stage(plant, stage)
+  claimed.artist = artist
+  claimed.weeks_when_claimed = claimed.weeks
 }
 
 fn Model.release(edit self, scene: Scene, plant: Plant, stage: Stage, by_gardener: Bool) {
@@ -238,10 +248,12 @@ fn Model.release(edit self, scene: Scene, plant: Plant, stage: Stage, by_gardene
   }
 }
 
-fn Model.draw(edit self, scene: Scene, plant: Plant, stage: Stage) {
-  artist = @stage(plant, stage).artist else return
-  is_allowed = not @stage(plant, stage).is_drawn and @is_here(artist, @now)
-  recording = Server.drawings.record(scene.id(plant), stage, week(@now))
+fn Model.draw(edit self, scene: Scene, plant: Plant, stage: Stage, number: Int) {
+  held = copy @stage(plant, stage)
+  artist = held.artist else return
+  is_too_early = (held.weeks + held.weeks_when_claimed).all(it => it - number > 4)
+  is_allowed = not held.is_drawn and @is_here(artist, number) and not is_too_early
+  recording = Server.drawings.record(scene.id(plant), stage, week(number))
   expect scene.artists[Int(artist)].post_call(recording).status() == status_if(is_allowed)
   if is_allowed { @stage(plant, stage).is_drawn = true }
 }

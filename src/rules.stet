@@ -4,7 +4,7 @@ import time
 import server/private_rows { Private }
 import server/saved_state { Tx }
 import ../share/season { Stage }
-import ../share/weeks
+import ../share/weeks { Week }
 import ./access
 import ./roles { Role }
 import ./state { Notice, State, claim_key }
@@ -68,6 +68,31 @@ pub fn drawings_are_from_life(before: State, after: State, tx: Tx) -> Bool {
       and week <= weeks.at(tx.now)
       and access.can_see(before, tx.user_id, weeks.single(week), week)
   })
+}
+
+pub fn drawings_are_not_early(before: State, after: State) -> Bool {
+  after.claims.all_changes(before.claims, (key, was, now) => {
+    week = now?.drawn_in else return true
+    was?.drawn_in == week
+      or (first_week(before, key) is some(first) and first - week <= 4)
+      or (was?.first_when_claimed is some(first) and first - week <= 4)
+  })
+}
+
+pub fn claims_keep_first_weeks(before: State, after: State) -> Bool {
+  after.claims.all_changes(before.claims, (key, was, now) => {
+    held = now else return true
+    if was?.first_when_claimed is some(first) { return held.first_when_claimed == first }
+    held.first_when_claimed == first_week(before, key)
+      or (was is not none and held.first_when_claimed is none)
+  })
+}
+
+// The first week in which the stage that has this claim's key is expected.
+fn first_week(db: State, key: (Text, Text)) -> Week? {
+  plant = try db.plants.get(key.0)
+  stage = try Stage.all.first_where(it => it.name == key.1)
+  plant.season.weeks(stage).first
 }
 
 pub fn drawings_last(before: State, after: State, tx: Tx) -> Bool {

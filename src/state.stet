@@ -21,7 +21,14 @@ pub type UserName = Text
 pub data Plant { gardener_id: Text, details: Details, season: Season }
 
 // An artist's hold on one stage of one plant. It stays when the stage has been drawn.
-pub data Claim { artist_id: Text, drawn_in: Week? = none, picture: Picture? = none }
+pub data Claim {
+  artist_id: Text,
+  drawn_in: Week? = none,
+  picture: Picture? = none,
+
+  // The stage's first expected week as it was then. Earlier releases didn't save it.
+  first_when_claimed: Week? = none,
+}
 
 // Each upload gets a new id, so that a page can tell when a picture has been replaced.
 pub data Picture { id: Text, file: SavedFile }
@@ -155,6 +162,18 @@ pub State is saved_state.Stored {
       rules.drawings_are_from_life(before, after, tx),
     )
     proved require kept_from_life
+
+    kept_in_season = tx.keeps_rule(
+      "no drawing is recorded more than four weeks early",
+      rules.drawings_are_not_early(before, after),
+    )
+    proved require kept_in_season
+
+    kept_first_weeks = tx.keeps_rule(
+      "a claim keeps the first week that its stage had when it was made",
+      rules.claims_keep_first_weeks(before, after),
+    )
+    proved require kept_first_weeks
 
     kept_pictures = tx.keeps_rule(
       "only its artist adds a picture, and only they or a coordinator remove it",

@@ -34,7 +34,8 @@ fn sample_state() -> State {
 }
 
 fn put_claim(edit db: State, stage: Stage, artist_id: Str, drawn_in: Week? = none) {
-  db.claims.put(claim_key("rose", stage), Claim { artist_id, drawn_in })
+  first_when_claimed = usual_season().weeks(stage).first
+  db.claims.put(claim_key("rose", stage), Claim { artist_id, drawn_in, first_when_claimed })
 }
 
 fn remove_claim(edit db: State, stage: Stage) { db.claims.remove(claim_key("rose", stage)) }
@@ -138,11 +139,29 @@ test "artists claim only for themselves, and only what they can see" {
 }
 
 test "a drawing is recorded by its artist, for a week that they were here" {
-  expect broken_by("ann", db => put_claim(edit db, :flower, "ann", week(each(-2, 0)))) == ""
+  expect broken_by("ann", db => put_claim(edit db, :flower, "ann", week(0))) == ""
+  expect broken_by("ann", db => put_claim(edit db, :bud, "ann", week(-2))) == ""
   expect broken_by("ann", db => put_claim(edit db, :flower, "ann", week(each(-3, 1))))
     .contains("recorded by")
   expect broken_by("cora", db => put_claim(edit db, :flower, "ann", week(0)))
     .contains("recorded by")
+}
+
+test "no drawing is recorded more than four weeks early" {
+  // The flower was first expected in week 4 when Ann claimed it.
+  (moved_by, earliest) = each((0, 0), (9, 0), (-1, -1))
+  var before = sample_state()
+  delay(edit before, :flower, moved_by)
+  expect broken_in(before, "ann", db => put_claim(edit db, :flower, "ann", week(earliest))) == ""
+  expect broken_in(before, "ann", db => put_claim(edit db, :flower, "ann", week(earliest - 1)))
+    .contains("four weeks early")
+}
+
+test "a claim keeps the first week that its stage had when it was made" {
+  (stage, first_when_claimed) = (each(Stage.flower, Stage.fruit), each(none, some(week(3))))
+  held = Claim { artist_id: "ann", first_when_claimed }
+  expect broken_by("ann", db => db.claims.put(claim_key("rose", stage), held))
+    .contains("keeps the first week")
 }
 
 test "only its artist or a coordinator takes back a drawing" {
