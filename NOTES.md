@@ -6,7 +6,6 @@ The brief doesn't settle these. Each says what the app does for now.
 - **Does every plate need bud, flower and fruit?** Yes, so a plant that never fruits can't be completed.
 - **Is a plant finishable if the overlap has passed, or another artist holds a stage?** No. The brief says "only if", and the app also asks that the shared week be this one or a later one, and that the stage be free or the artist's own.
 - **Can a drawing that was recorded by mistake be taken back?** Yes, by its artist or a coordinator, on purpose and on the record. Revised dates never do it.
-- **How far from the expected weeks can a drawing be "from life"?** Any distance, for now. An artist can record a fruit that's months away as drawn in any week that they say they were here, even one from before the plant was offered. The page warns them, and the plant's gardener can't undo it. Refusing weeks before the claim or the stage would stop that, but would also stop someone whose plant came early until a gardener revised its dates.
 - **Should an artist be told when a coordinator removes their picture?** They aren't, and the journal doesn't record it. The file is deleted, and the stage stays drawn. It could send an urgent notice, as taking back a drawing does.
 - **May two people have the same name?** Yes, and anyone can change theirs. So an illustrator can write notes as "Coordinator", and a plate by two namesakes credits just one. Names could be unique, or the staff's could be marked.
 - **Who looks after a plant when its gardener leaves?** Only the coordinators, and its notices still go to the gardener who left. There's no way yet to hand it to another gardener.
@@ -19,7 +18,7 @@ The brief doesn't settle these. Each says what the app does for now.
 3. Revised dates never remove my claim or undo my drawing.
 4. If the dates of a stage that I've yet to draw are revised, or someone else releases my stage or takes back my drawing, I get a notice about that plant and stage.
 5. Only I can claim a stage for myself, and only one that I can still see on a visit.
-6. Only I can record my drawing, and only for a week that has begun and in which I was visiting.
+6. Only I can record my drawing, and only for a week that has begun and in which I was visiting. No drawing is recorded more than four weeks early, and a revision never keeps me from recording a week that was allowed when I claimed.
 7. Only I, the plant's gardener or a coordinator can release my claim. Once it's drawn nobody can, unless I or a coordinator first take the drawing back.
 8. A plant can't be withdrawn while any of its stages is claimed or drawn.
 9. Only gardeners and coordinators offer plants and revise dates. Only a plant's own gardener or a coordinator can describe it differently or withdraw it.
@@ -41,7 +40,8 @@ The brief doesn't settle these. Each says what the app does for now.
 - A stage or a visit lasts at most 52 weeks. New weeks for one have to end within 104 weeks from now, and no more than 52 weeks ago, which lets an artist enter a past visit to record a drawing late.
 - An illustrator's visits can't overlap each other, and they can have up to 100.
 - A claim is at risk when it's undrawn, and no week from this one on is in both the stage and one of the artist's visits. That can come from revised dates, a changed visit or time passing, and it ends as soon as they overlap again.
-- A drawing can be recorded for a week outside the stage's expected ones, since plants don't keep to forecasts.
+- A drawing can be recorded for any week from four before the stage's first expected one, however late. That first week is the earlier of the stage's now and the one that it had when it was claimed, even after a take-back. The refusal names the earliest week, and the page offers only weeks that are allowed. A drawing that's already recorded stays, however early it was.
+- A claim that was saved before that rule counts as made on the dates that its stage had when the server first started with the rule.
 - A claim for several stages gets all of them or none, and is refused if the plant's dates have changed since the artist saw them.
 - A release is refused if the claim has changed hands, fallen at risk or been rescued since it was shown.
 - A plant needs a second artist when the illustrator can draw or has drawn some of it, and another stage has no artist who can see it. It's out of their reach if they can draw none of it, and have drawn none.

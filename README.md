@@ -18,12 +18,15 @@ NOTES.md has the rules, the open questions, and who may see and do what. Any coo
 - A claim is at risk exactly when it's undrawn and its own artist can't see it, and it carries that artist's name.
 - The artists suggested for a stage that's open or at risk are exactly the others who can see it.
 
+**Recording a drawing.** An artist's own undrawn stage is accepted for a week exactly when that week has begun, they were visiting, and it's at most four weeks before the stage's first, as that is now or as it was when they claimed. The daily limit on journal entries can still refuse it. Which weeks the page offers, and that older claims are given a first week as the server starts, is only tested.
+
 **What no call to the server can do.** These are also checked at run time, on every change.
 - give a stage that has an artist to another one;
 - revise dates and also remove or alter a claim, a drawing or a picture;
 - move an artist's undrawn stage, release someone else's claim or take back someone else's drawing, without saving that artist a new, unread notice about that very plant and stage. It has to be urgent, except for a move that doesn't newly put the claim at risk. Its wording is only tested;
 - claim a stage for someone else, or one that the artist can't see;
 - record someone else's drawing, or one for a week that hasn't begun or in which they weren't visiting;
+- record a drawing more than four weeks early, or change the first week that a claim was made with;
 - let anyone but its artist or a coordinator undo a drawing or remove its picture, or anyone but those and the plant's gardener release a claim;
 - leave a picture on an undrawn stage, put one on someone else's drawing, or save one whose type isn't an image's;
 - let an illustrator change a plant, or anyone but its gardener or a coordinator edit its details or withdraw it;

@@ -1,5 +1,5 @@
 // The stages that a plate shows, and the weeks in which a plant is expected to be in each.
-import ./weeks { Span }
+import ./weeks { Span, Week }
 
 pub table Stage | label: Str {
   bud           | "Bud"
@@ -29,4 +29,13 @@ pub fn Season.shifted(self, stages: [Stage], by: Int) -> Season {
     flower: @flower.shifted(if stages.has(:flower) { by } else { 0 }),
     fruit: @fruit.shifted(if stages.has(:fruit) { by } else { 0 }),
   }
+}
+
+const most_weeks_early = 4
+
+// The earliest week in which a stage can have been drawn from life. Revised dates can bring that
+// forward, but never put it later than it was when the stage was claimed.
+pub fn earliest_drawing(expected: Span, first_when_claimed: Week?) -> Week {
+  first = min(expected.first, first_when_claimed else expected.first)
+  if first < most_weeks_early { 0 } else { first - most_weeks_early }
 }

@@ -5,7 +5,7 @@ import server/two_worlds
 import ../share/season { Stage }
 import ./account { joined, signed_in }
 import ./helpers {
-  claiming, holding, offer_of, offer_rose, png, revising, span, usual_season, week,
+  claiming, holding, offer_of, offer_rose, png, quick_season, revising, span, usual_season, week,
 }
 import ./main { play }
 import ./people { invited }
@@ -134,8 +134,8 @@ fn use_each_export(artist: TestClient, gardener: TestClient) {
   rose = offer_rose(gardener)
   artist.send(Server.visits.add(span(0, 20)))
   artist.send(claiming(rose, [:bud, :flower, :fruit]))
-  artist.send(Server.drawings.record(rose, :fruit, week(0)))
-  artist.send(Server.drawings.take_back(holding(artist, rose, :fruit)))
+  artist.send(Server.drawings.record(rose, :flower, week(0)))
+  artist.send(Server.drawings.take_back(holding(artist, rose, :flower)))
   artist.send(Server.claims.release(holding(artist, rose, :fruit)))
   artist.send(Server.drawings.record(rose, :bud, week(0)))
   artist.send(Server.pictures.add(rose, :bud, png()))
@@ -145,8 +145,8 @@ fn use_each_export(artist: TestClient, gardener: TestClient) {
 }
 
 fn finish_plate(artist: TestClient, gardener: TestClient) {
-  rose = offer_rose(gardener)
-  artist.send(claiming(rose, Stage.all))
+  rose = gardener.send(Server.plants.offer(offer_of("Rosa canina", quick_season())))
+  artist.send(claiming(rose, Stage.all, quick_season()))
   for stage in Stage.all {
     artist.send(Server.drawings.record(rose, stage, week(0)))
     artist.send(Server.pictures.add(rose, stage, png()))

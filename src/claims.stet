@@ -60,8 +60,10 @@ export mutation make(
   )
   for stage in Stage.all {
     if not stages.has(stage) { continue }
-    check_may_claim(db, user, plant_id, stage, expected.weeks(stage), weeks.at(tx.now))
-    db.claims.insert(claim_key(plant_id, stage), Claim { artist_id: user.id })
+    span = expected.weeks(stage)
+    check_may_claim(db, user, plant_id, stage, span, weeks.at(tx.now))
+    held = Claim { artist_id: user.id, first_when_claimed: span.first }
+    db.claims.insert(claim_key(plant_id, stage), held)
   }
 
   journal.record(edit db, edit tx, plant_id, :claimed(Stage.all.filter(stage => stages.has(stage))))
@@ -119,5 +121,26 @@ export mutation release(user: User, edit db: State, edit tx: Tx, seen: Seen<Hold
     )
     text = "{name} released your claim on the {stage.name}."
     notices.send(edit db, edit tx, held.artist_id, plant_id, stage, text, is_urgent: true)
+  }
+}
+
+// A claim from before `first_when_claimed` was saved goes by its stage's dates as they are now. The
+// server calls this as it starts, so that no revision can come first.
+pub fn date_old_claims(edit db: State) {
+  for key in db.claims.all().keys() {
+    // State's rules need to know that this only fills in weeks that were missing.
+    invariant every other: (Text, Text) {
+      identical(db.claims.row(other), (old db).claims.row(other))
+        or ((old db).claims.row(other) is some(was)
+          and was.first_when_claimed is none
+          and identical(
+            db.claims.row(other),
+            some(Claim { ..was, first_when_claimed: (old db).first_week(other) }),
+          ))
+    }
+
+    held = db.claims.get(key) else continue
+    if held.first_when_claimed is not none { continue }
+    db.claims.put(key, Claim { ..held, first_when_claimed: db.first_week(key) })
   }
 }

@@ -11,8 +11,7 @@ import ./journal
 import ./notices
 import ./state { Claim, State, claim_key }
 
-// The week needn't be one of the expected ones. If it had to be, a revision that came between the
-// drawing and this call would keep a finished drawing from being recorded.
+// The week needn't be one of the expected ones, since plants don't keep to forecasts.
 export mutation record(
   user: User,
   edit db: State,
@@ -38,6 +37,14 @@ export mutation record(
     fail calls.invalid("Each stage is drawn from life, and you weren't visiting that week.")
   }
 
+  expected = access.plant(db, user, plant_id).season.weeks(stage)
+  earliest = season.earliest_drawing(expected, held.first_when_claimed)
+  if week < earliest {
+    fail calls.invalid(
+      "That's too early for the {stage.name}. The earliest week is {weeks.single(earliest).dates()}. If it has come sooner, a gardener can revise the dates."
+    )
+  }
+
   db.claims.put(claim_key(plant_id, stage), Claim { ..held, drawn_in: week })
   journal.record(edit db, edit tx, plant_id, :drew(stage))
 }
@@ -47,7 +54,7 @@ export mutation take_back(user: User, edit db: State, edit tx: Tx, seen: Seen<Ho
   Holding { plant_id, stage, .. } = seen.value
   held = claims.as_seen(:take_back, db, tx, user, seen)
   if not held.is_drawn() { fail calls.invalid("The {stage.name} hasn't been drawn.") }
-  db.claims.put(claim_key(plant_id, stage), Claim { artist_id: held.artist_id })
+  db.claims.put(claim_key(plant_id, stage), Claim { ..held, drawn_in: none, picture: none })
 
   if held.artist_id == user.id {
     journal.record(edit db, edit tx, plant_id, :took_back(stage, none))

@@ -84,6 +84,14 @@ test "a drawing can't be recorded more than four weeks before its stage is expec
   })
 }
 
+test "a drawing can be recorded for a week long after its stage was expected" {
+  play(() => {
+    rose = claimed_rose()
+    scenarios.wait(24h * 7 * 20)
+    signed_in("ann").send(Server.drawings.record(rose.id, :bud, week(20)))
+  })
+}
+
 test "a revision can allow an earlier week, but can't take away one that came with the claim" {
   play(() => {
     rose = claimed_rose()

@@ -6,10 +6,11 @@ import ../share/season { Stage }
 import ./account { signed_in }
 import ./claims
 import ./drawings
-import ./helpers { claiming, holding, illustrator, offer_rose, span, week }
+import ./helpers { claiming, holding, illustrator, offer_of, offer_rose, quick_season, span, week }
 import ./journal
 import ./main { play }
 import ./notices
+import ./plants
 
 with scenarios
 
@@ -83,9 +84,9 @@ test "an illustrator can finish 70 plates in a day, but can't go on adding to th
   play(() => {
     (coordinator, bo) = (signed_in("admin"), illustrator("bo", [span(0, 20)]))
     for _ in 0..70 {
-      id = offer_rose(coordinator)
+      id = coordinator.send(Server.plants.offer(offer_of("Rosa canina", quick_season())))
       for stage in Stage.all {
-        bo.send(claiming(id, [stage]))
+        bo.send(claiming(id, [stage], quick_season()))
         bo.send(Server.drawings.record(id, stage, week(0)))
       }
 

@@ -31,7 +31,13 @@ pub data StageCard {
   could_draw: List<Text>,  // the names of the other artists who can see it, if it needs one
 }
 
-pub data Held { holding: Holding, artist: Text, is_mine: Bool, allowed: List<ClaimAction> }
+pub data Held {
+  holding: Holding,
+  artist: Text,
+  is_mine: Bool,
+  allowed: List<ClaimAction>,
+  earliest_drawing: Week,
+}
 
 export query plants(user: User, now: Now, db: State) -> List<PlantCard> {
   claim succeeds and every card in result { card.is_true(db, user.id, weeks.at(now)) }
@@ -165,6 +171,7 @@ fn Viewer.stage_card(self, db: State, id: Str, plant: Plant, stage: Stage) -> St
       artist: account.name_of(db, held.artist_id),
       is_mine: facts.is_mine,
       allowed: ClaimAction.all.filter(action => access.may(action, @user, plant, held)),
+      earliest_drawing: season.earliest_drawing(facts.weeks, held.first_when_claimed),
     }),
     could_draw: if facts.status is :open | :at_risk {
       @others_who_see(db, facts.weeks)

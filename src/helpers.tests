@@ -26,6 +26,9 @@ pub fn usual_season() -> Season {
   Season { bud: span(0, 1), flower: span(4, 5), fruit: span(20, 23) }
 }
 
+// All of its stages can be drawn in week 0.
+pub fn quick_season() -> Season { Season { ..usual_season(), fruit: span(4, 7) } }
+
 pub fn offer_of(name: Str, expected: Season? = none) -> Offer {
   Offer { details: Details { name, location: "Hedge" }, season: expected else usual_season() }
 }

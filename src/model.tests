@@ -25,7 +25,7 @@ type Plant = iris | rose
 type Start = Int where 0 <= it <= 6
 type Extra = Int where 0 <= it <= 2
 type Shift = Int where -2 <= it <= 3
-type Ago = Int where 0 <= it <= 2    // in weeks
+type Ago = Int where 0 <= it <= 2  // in weeks
 type Nth = Int where 0 <= it <= 2  // which of an artist's visits
 
 type Step =

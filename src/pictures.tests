@@ -47,6 +47,8 @@ test "an artist's picture shows on the plate and in the gallery" with test_tabs 
     expect gallery.texts(css(".gallery p")) == ["1 of 3 drawn, by ann"]
     expect gallery.count(css(".gallery img")) == 1 and gallery.count(css(".painted")) == 0
 
+    early_fruit = magnolia_season().shifted([:fruit], -21)
+    _ = sample.gus.send(revising(sample.magnolia, magnolia_season(), early_fruit))
     sample.ann.send(Server.drawings.record(sample.magnolia, :flower, week(0)))
     sample.ann.send(Server.drawings.record(sample.magnolia, :fruit, week(0)))
     gallery.reload()

@@ -4,7 +4,7 @@ import time
 import server/private_rows { Private }
 import server/saved_state { Tx }
 import ../share/season { Stage }
-import ../share/weeks { Week }
+import ../share/weeks
 import ./access
 import ./roles { Role }
 import ./state { Notice, State, claim_key }
@@ -74,7 +74,7 @@ pub fn drawings_are_not_early(before: State, after: State) -> Bool {
   after.claims.all_changes(before.claims, (key, was, now) => {
     week = now?.drawn_in else return true
     was?.drawn_in == week
-      or (first_week(before, key) is some(first) and first - week <= 4)
+      or (before.first_week(key) is some(first) and first - week <= 4)
       or (was?.first_when_claimed is some(first) and first - week <= 4)
   })
 }
@@ -83,22 +83,15 @@ pub fn claims_keep_first_weeks(before: State, after: State) -> Bool {
   after.claims.all_changes(before.claims, (key, was, now) => {
     held = now else return true
     if was?.first_when_claimed is some(first) { return held.first_when_claimed == first }
-    held.first_when_claimed == first_week(before, key)
+    held.first_when_claimed == before.first_week(key)
       or (was is not none and held.first_when_claimed is none)
   })
-}
-
-// The first week in which the stage that has this claim's key is expected.
-fn first_week(db: State, key: (Text, Text)) -> Week? {
-  plant = try db.plants.get(key.0)
-  stage = try Stage.all.first_where(it => it.name == key.1)
-  plant.season.weeks(stage).first
 }
 
 pub fn drawings_last(before: State, after: State, tx: Tx) -> Bool {
   after.claims.all_changes(before.claims, (_, was, now) => {
     held = was else return true
-    if not held.is_drawn() { return true }
+    if not held.is_drawn() or now?.drawn_in == held.drawn_in { return true }
     now is not none and (held.artist_id == tx.user_id or is_coordinator(tx))
   })
 }
@@ -140,9 +133,11 @@ pub fn pictures_are_own(before: State, after: State, tx: Tx) -> Bool {
 }
 
 pub fn pictures_are_of_drawings(before: State, after: State) -> Bool {
-  are_drawn = after.claims.all_changes(before.claims, (_, _, now) => {
-    now?.picture is none or now?.drawn_in is not none
-  })
+  are_drawn = after.claims.all_new_values(
+    before.claims,
+    held => held.picture is none or held.is_drawn(),
+    is_sound => is_sound,
+  )
 
   are_images = after.claims.all_new_values(
     before.claims,

@@ -26,7 +26,7 @@ pub data Claim {
   drawn_in: Week? = none,
   picture: Picture? = none,
 
-  // The stage's first expected week as it was then. Earlier releases didn't save it.
+  // The stage's first expected week as it was then. For older rows, see date_old_claims.
   first_when_claimed: Week? = none,
 }
 
@@ -99,6 +99,13 @@ pub type State {
 }
 
 pub State is store.Tables
+
+// The first week in which the stage that has this claim_key is expected.
+pub fn State.first_week(self, key: (Text, Text)) -> Week? {
+  plant = try @plants.get(key.0)
+  stage = try Stage.all.first_where(it => it.name == key.1)
+  plant.season.weeks(stage).first
+}
 
 pub const database = saved_state.Database<State>.new()
 

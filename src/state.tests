@@ -1,5 +1,6 @@
 // These tests break each rule in `State.rules` on purpose. The mutations never do, so nothing else
 // would notice if a rule were weakened or removed.
+import ./claims
 import ./helpers { span, usual_season, week }
 
 // Gus and Hal are gardeners, Cora is a coordinator, and the rest are illustrators.
@@ -162,6 +163,20 @@ test "a claim keeps the first week that its stage had when it was made" {
   held = Claim { artist_id: "ann", first_when_claimed }
   expect broken_by("ann", db => db.claims.put(claim_key("rose", stage), held))
     .contains("keeps the first week")
+}
+
+test "a claim that has no first week is given its stage's, and keeps all else" {
+  var before = state_with_picture()
+  put_claim(edit before, :fruit, "ann")
+  delay(edit before, :fruit)
+  wanted = before.claims.all().values()
+  for stage in [Stage.bud, Stage.flower] {
+    _ = before.claims.update(claim_key("rose", stage), held => { held.first_when_claimed = none })
+  }
+
+  expect broken_in(before, "", db => claims.date_old_claims(edit db)) == ""
+  claims.date_old_claims(edit before)
+  expect before.claims.all().values() == wanted
 }
 
 test "only its artist or a coordinator takes back a drawing" {

@@ -31,7 +31,7 @@ pub view ClaimButton(plant: PlantCard, stages: List<Stage>, ...button) {
 pub view HolderButtons(held: Held, expected: Span, me: Me) {
   if held.holding.drawn_in is none {
     if held.allowed.has(:draw) {
-      <RecordButton holding={held.holding} expected={expected} me={me}/>
+      <RecordButton held={held} expected={expected} me={me}/>
     }
     if held.allowed.has(:release) { <ReleaseButton held={held}/> }
   } else if held.allowed.has(:take_back) {

@@ -8,19 +8,19 @@ import ../../src/drawings
 import ../../src/garden { Held }
 import ./wording
 
-// There's no button until one of the artist's visits has begun.
-pub view RecordButton(holding: Holding, expected: Span, me: Me) {
-  live choices = weeks_here(me)
+// There's no button until there's a week that can be recorded.
+pub view RecordButton(held: Held, expected: Span, me: Me) {
+  live choices = weeks_here(me).filter(week => week >= held.earliest_drawing)
   var is_asking = false
 
   if not @choices.is_empty() {
-    <button aria-label="Mark {holding.stage.name} as drawn" on.click={@is_asking = true}>
+    <button aria-label="Mark {held.holding.stage.name} as drawn" on.click={@is_asking = true}>
       "Mark as drawn"
     </button>
     if @is_asking {
       <dialog.Dialog aria-label="Your drawing" on.close={@is_asking = false}>
         <RecordForm
-          holding={holding}
+          holding={held.holding}
           expected={expected}
           choices={@choices}
           on.close={@is_asking = false}
