@@ -1,10 +1,13 @@
 // Scenes get their users from `joined`, `signed_in` and `join_by_form`, and from people.tests.
 import test_tabs { BrowserTab, open_tab }
 import server/scenarios {
-  Checkpoint, Reply, TestClient, anonymous, as_user, becomes_true, checkpoint, last_as_reply,
+  Checkpoint, Reply, TestClient, anonymous, as_user, becomes_true, checkpoint, last_as_reply, wait,
 }
+import ./helpers { span }
 import ./main { play }
 import ./people { invited }
+import ./reset
+import ./visits
 
 // `Server.FILE.NAME(…)` makes the call that the page would. A client's `send` sends it and returns
 // the result, or fails as it would on the page. `post_call` returns the whole reply.
@@ -78,6 +81,33 @@ test "nobody joins without the code that was mailed to their address" with scena
     refusal = if anyone_may_join { "That code is wrong" } else { "You need an invitation" }
     expect post_join("bo", code).contains(refusal)
     expect anonymous().send(Server.account.sign_in("bo@example.com", "a-password")) fails _
+  })
+}
+
+test "someone who has no invitation is refused, and gets no code and no account" with scenarios {
+  play(() => {
+    (since, members) = (checkpoint(), signed_in("admin").send(Server.people.list()))
+    joining =
+      Server.account.join("Eve", "eve@example.com", "a-password", each(none, some("123456")))
+    expect anonymous().send(joining) fails e and e.message == "You need an invitation to join."
+    anonymous().send(Server.reset.send_link("eve@example.com"))
+    wait(1m)
+    expect since.outgoing_calls("MAIL").is_empty()
+    expect signed_in("admin").send(Server.people.list()) == members
+  })
+}
+
+test "the sign-in page says to ask the staff, and a gardener's invitation lets someone in"
+    with scenarios, test_tabs {
+  play(() => {
+    ((gus, _), tab, since) = (invited("gus", :gardener), open_tab("/"), checkpoint())
+    expect tab.is_visible("New here? Ask the garden's staff for an invitation.")
+    expect not tab.is_visible("Create an account")
+
+    gus.send(Server.people.invite("di", "di@example.com", :illustrator))
+    anonymous().send(Server.reset.set_password(mailed_code("di", since), "a-password"))
+    signed_in("di").send(Server.visits.add(span(0, 4)))
+    expect gus.send(Server.visits.coming()).map(visitor => visitor.name) == ["di"]
   })
 }
 
