@@ -16,6 +16,11 @@ pub fn names_are_own(before: State, after: State, tx: Tx) -> Bool {
   is_staff(tx) or after.names.all_changes(before.names, (id, _, _) => id == tx.user_id)
 }
 
+// Each account gets its name as it's made. The one from ADMIN_EMAIL is made as a coordinator.
+pub fn accounts_are_invited(before: State, after: State, tx: Tx) -> Bool {
+  is_staff(tx) or after.names.all_changes(before.names, (_, was, _) => was is not none)
+}
+
 // ## Plants
 
 pub fn plants_are_staffs(before: State, after: State, tx: Tx) -> Bool {

@@ -134,6 +134,10 @@ pub State is saved_state.Stored {
 
     tx.guard_rule("only staff can set someone else's name", rules.names_are_own(before, after, tx))
 
+    kept_accounts =
+      tx.keeps_rule("only staff add an account", rules.accounts_are_invited(before, after, tx))
+    proved require kept_accounts
+
     // Plants
     kept_plants =
       tx.keeps_rule("only staff offer or change plants", rules.plants_are_staffs(before, after, tx))

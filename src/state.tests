@@ -25,6 +25,7 @@ fn itinerary_of(owner: Str) -> Private<Itinerary> {
 // It's week 0. Ann is here from week -2 to week 20, has drawn the rose's bud, and has its flower.
 fn sample_state() -> State {
   var sample = State {}
+  sample.names.insert("ann", "ann")
   sample.plants.insert("rose", rose())
   sample.itineraries.insert("ann", itinerary_of("ann"))
   put_claim(edit sample, :bud, "ann", week(0))
@@ -93,6 +94,11 @@ fn broken_in(before: State, user_id: Str, make_edit: fn(edit State)) -> Text {
 test "only staff can set someone else's name" {
   expect broken_by(each("ann", "gus"), db => db.names.put("ann", "Ann")) == ""
   expect broken_by("bo", db => db.names.put("ann", "Ann")).contains("someone else's name")
+}
+
+test "only staff add an account" {
+  expect broken_by(each("gus", "cora"), db => db.names.put("eve", "Eve")) == ""
+  expect broken_by("eve", db => db.names.put("eve", "Eve")).contains("add an account")
 }
 
 test "only staff offer or change plants" {
