@@ -2,7 +2,6 @@
 
 ## Open questions
 The brief doesn't settle these. Each says what the app does for now.
-- **Should anyone be able to join?** Anyone who confirms an email address becomes an illustrator, and can then see the plants and claim stages. So one stranger could claim every open stage and record it as drawn, and a coordinator would have to take those back one by one. Each new account also has its own allowance of notes. One line in share/joining.stet makes it by invitation only.
 - **Does every plate need bud, flower and fruit?** Yes, so a plant that never fruits can't be completed.
 - **Is a plant finishable if the overlap has passed, or another artist holds a stage?** No. The brief says "only if", and the app also asks that the shared week be this one or a later one, and that the stage be free or the artist's own.
 - **Can a drawing that was recorded by mistake be taken back?** Yes, by its artist or a coordinator, on purpose and on the record. Revised dates never do it.
@@ -26,10 +25,11 @@ The brief doesn't settle these. Each says what the app does for now.
 11. Only I and the staff can see my visits. Other illustrators learn just which stages I could see, and the week in which I drew one. Only I can see my notices.
 12. Each claim, release, drawing and take-back adds to its plant's journal, which is never rewritten. It goes only when the plant is withdrawn.
 13. Only a drawn stage has a picture. Only I can add one to my drawing, and only I or a coordinator can remove it.
+14. Nobody gets an account unless staff invite them, or ADMIN_EMAIL names them.
 
 | Who | Sees | Does |
 |-|-|-|
-| Someone who isn't signed in | Nothing | Joins or signs in |
+| Someone who isn't signed in | Nothing | Signs in, or chooses a password by a mailed link |
 | An illustrator | Every plant, plate and journal, and their own visits, matches and notices | Enters visits, claims and releases stages, records drawings, writes in journals |
 | A gardener | Every plant, plate, journal and visit, and every account | Offers plants, revises any plant's dates, looks after their own plants, writes in journals, invites and disables illustrators |
 | A coordinator | The same as a gardener | What a gardener does, for every plant, and gives out roles |

@@ -5,7 +5,7 @@ A botanical garden's matcher. Gardeners offer plants, with the weeks when each i
 ## Starting it
     ADMIN_EMAIL=you@example.com ADMIN_PASSWORD=… stet run --watch
 
-Open http://127.0.0.1:8081 and sign in with those, as the coordinator. Offer a plant, and invite gardeners from People, in the account menu. Illustrators create their own accounts. `stet run` prints the mail that it would send, including the code to join. It needs Node 22.15 or later, and so do the tests.
+Open http://127.0.0.1:8081 and sign in with those, as the coordinator. Offer a plant, and invite gardeners and illustrators from People, in the account menu. Nobody can join without an invitation. `stet run` prints the mail that it would send, including an invitation's link. It needs Node 22.15 or later, and so do the tests.
 
 NOTES.md has the rules, the open questions, and who may see and do what. Any coordinator can demote or disable another.
 
@@ -21,6 +21,7 @@ NOTES.md has the rules, the open questions, and who may see and do what. Any coo
 **Recording a drawing.** An artist's own undrawn stage is accepted for a week exactly when that week has begun, they were visiting, and it's at most four weeks before the stage's first, as that is now or as it was when they claimed. The daily limit on journal entries can still refuse it. Which weeks the page offers, and that older claims are given a first week as the server starts, is only tested.
 
 **What no call to the server can do.** These are also checked at run time, on every change.
+- add anyone to the list of people's names, as each new account is, unless staff do it;
 - give a stage that has an artist to another one;
 - revise dates and also remove or alter a claim, a drawing or a picture;
 - move an artist's undrawn stage, release someone else's claim or take back someone else's drawing, without saving that artist a new, unread notice about that very plant and stage. It has to be urgent, except for a move that doesn't newly put the claim at risk. Its wording is only tested;

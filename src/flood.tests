@@ -1,5 +1,5 @@
-// Anyone can join, and an illustrator can add to a journal and to other people's notices by
-// repeating a call. These check that doing so doesn't keep anyone else from using the app.
+// An illustrator can add to a journal and to other people's notices by repeating a call.
+// These check that doing so doesn't keep anyone else from using the app.
 import test_tabs { css }
 import server/scenarios { TestClient, kill, start, wait }
 import ../share/season { Stage }

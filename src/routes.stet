@@ -40,7 +40,6 @@ pub fn add(edit router: backend.Router) {
   visits.add_routes(edit router)
   router.stream("GET /pictures/:id/:stage_name", pictures.send)
   backend.add_sign_out(edit router, database)
-  router.background(() => account_mail.send_codes(database))
   router.background(() => account_mail.send_links(database))
   router.background(() => notice_mail.send_queued())
 }

@@ -178,8 +178,8 @@ fn has_new_entry(before: State, after: State, plant_id: Str) -> Bool {
 
 const most_entries_a_day = 500
 
-// Anyone can join, and entries stay in memory. Whatever an illustrator does that sends a notice
-// also makes an entry, so this limits those too.
+// Entries stay in memory. Whatever an illustrator does that sends a notice also makes an entry, so
+// this limits those too.
 pub fn entries_are_rationed(before: State, after: State, tx: Tx) -> Bool {
   is_staff(tx) or after.journal.all_changes(before.journal, (_, _, _) => {
     made_today = after.journal.count_by(it => it.author_and_day, (tx.user_id, time.date(tx.now)))
