@@ -12,6 +12,10 @@ import ./state { Notice, State, claim_key }
 fn is_staff(tx: Tx) -> Bool { tx.role >= Role.gardener.rank() }
 fn is_coordinator(tx: Tx) -> Bool { tx.role >= Role.coordinator.rank() }
 
+fn is_on_staff(tx: Tx, id: Str) -> Bool {
+  tx.members.get(id) is some(member) and not member.disabled and member.role >= Role.gardener.rank()
+}
+
 pub fn names_are_own(before: State, after: State, tx: Tx) -> Bool {
   is_staff(tx) or after.names.all_changes(before.names, (id, _, _) => id == tx.user_id)
 }
@@ -274,6 +278,43 @@ fn moves_are_announced(before: State, after: State, tx: Tx, stage: Stage) -> Boo
       and not access.can_see(after, held.artist_id, now, weeks.at(tx.now))
     is_told(before, after, held.artist_id, claim_key(id, stage), urgently: is_newly_at_risk)
   })
+}
+
+pub fn gardeners_are_told(before: State, after: State, tx: Tx) -> Bool {
+  of_stages_given_up = after.claims.all_changes(before.claims, (key, was, now) => {
+    now is not none or was?.artist_id != tx.user_id or reaches_staff(before, after, tx, key.0)
+  })
+
+  of_notes = after.journal.all_changes(before.journal, (key, _, now) => {
+    now?.event is not some(:wrote(_)) or reaches_staff(before, after, tx, key.0)
+  })
+
+  of_stages_given_up and of_notes
+}
+
+fn reaches_staff(before: State, after: State, tx: Tx, plant_id: Str) -> Bool {
+  plant = before.plants.get(plant_id) else return false
+  if is_on_staff(tx, plant.gardener_id) {
+    return knows(before, after, tx, plant.gardener_id, plant_id)
+  }
+
+  tx.members.list().items.all(member => {
+    member.disabled
+      or member.role < Role.coordinator.rank()
+      or knows(before, after, tx, member.id, plant_id)
+  })
+}
+
+// Whether this person made the change, or it gave them a new, unread notice about the plant.
+fn knows(before: State, after: State, tx: Tx, reader: Str, plant_id: Str) -> Bool {
+  reader == tx.user_id or not after.notices.all_changes(before.notices, (key, was, now) => {
+    not (key.0 == reader and was is none and is_about(now, reader, plant_id))
+  })
+}
+
+pub fn is_about(stored: Private<Notice>?, reader: Str, plant_id: Str) -> Bool {
+  notice = stored?.read(private_rows.read_as(reader)) else return false
+  notice.plant_id == plant_id and not notice.is_read
 }
 
 pub fn notices_are_own(before: State, after: State, tx: Tx) -> Bool {

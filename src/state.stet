@@ -260,6 +260,12 @@ pub State is saved_state.Stored {
     )
     proved require kept_revision_news
 
+    kept_gardeners_news = tx.keeps_rule(
+      "a note or a stage that's given up reaches the gardener, or else the coordinators",
+      rules.gardeners_are_told(before, after, tx),
+    )
+    proved require kept_gardeners_news
+
     kept_notices =
       tx.keeps_rule("only its reader can change a notice", rules.notices_are_own(before, after, tx))
     proved require kept_notices

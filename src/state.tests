@@ -307,13 +307,18 @@ test "only an artist enters their visits, though staff can clear them" {
 // Returns a change in which there's one saved account, and that account's id.
 fn tx_with_account(role: Role, is_disabled: Bool) -> (saved_state.Tx, Text) {
   var tx = saved_state.fake_tx("cora", Moment.epoch(), Role.coordinator.rank())
-  id = copy members.add_account(edit tx, "di@example.com", members.no_password(), database).id
+  id = add_account(edit tx, "di", role, is_disabled)
+  (tx, id)
+}
+
+fn add_account(edit tx: saved_state.Tx, name: Str, role: Role, is_disabled: Bool = false) -> Text {
+  id = copy members.add_account(edit tx, "{name}@example.com", members.no_password(), database).id
   members.set_role(edit tx, id, role.rank(), members.allowed_by_app(), database)
   if is_disabled {
     members.disable(edit tx, id, members.allowed_by_app(), database)
   }
 
-  (tx, id)
+  id
 }
 
 test "the staff are given no visits, and an illustrator's last until they leave" {
@@ -390,6 +395,40 @@ test "the notice is urgent if the claim is newly at risk" {
     expect broken_by_move([stage], 30, [news_of(stage)]) == ""
     expect broken_by_move([stage], 30, [news_of(stage, is_urgent: false)]).contains("is told")
   }
+}
+
+test "a note or a stage that's given up reaches the gardener, or else every coordinator" {
+  (role, is_disabled) = (each(Role.illustrator, Role.gardener), each(false, true))
+  var tx = saved_state.fake_tx("ann", Moment.epoch(), Role.illustrator.rank())
+  gardener_id = add_account(edit tx, "gus", role, is_disabled)
+  coordinators = [
+    add_account(edit tx, "cora", :coordinator),
+    add_account(edit tx, "di", :coordinator),
+  ]
+  _ = add_account(edit tx, "left", :coordinator, is_disabled: true)
+
+  var before = sample_state()
+  before.plants.put("rose", Plant { ..rose(), gardener_id })
+  var after = copy before
+  if each(true, false) {
+    remove_claim(edit after, :flower)
+  } else {
+    after.journal.put(("rose", "new"), Entry {
+      at: Moment.epoch(),
+      author_id: "ann",
+      event: :wrote("Hi"),
+    })
+  }
+
+  needed = if role is :gardener and not is_disabled { [gardener_id][..] } else { coordinators[..] }
+  for reader in needed {
+    tell(edit after, reader, Notice { ..news_of(:flower), plant_id: "briar" }, id: "another plant")
+    tell(edit after, reader, Notice { ..news_of(:flower), is_read: true }, id: "already read")
+    expect not rules.gardeners_are_told(before, after, tx)
+    tell(edit after, reader, news_of(:flower))
+  }
+
+  expect rules.gardeners_are_told(before, after, tx)
 }
 
 test "only its reader can change a notice" {
