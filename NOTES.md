@@ -7,7 +7,7 @@ The brief doesn't settle these. Each says what the app does for now.
 - **Can a drawing that was recorded by mistake be taken back?** Yes, by its artist or a coordinator, on purpose and on the record. Revised dates never do it.
 - **Should an artist be told when a coordinator removes their picture?** They aren't, and the journal doesn't record it. The file is deleted, and the stage stays drawn. It could send an urgent notice, as taking back a drawing does.
 - **May two people have the same name?** Yes, and anyone can change theirs. So an illustrator can write notes as "Coordinator", and a plate by two namesakes credits just one. Names could be unique, or the staff's could be marked.
-- **Who looks after a plant when its gardener leaves?** Only the coordinators, and its notices still go to the gardener who left. There's no way yet to hand it to another gardener.
+- **Who looks after a plant when its gardener leaves?** Only the coordinators. There's no way yet to hand it to another gardener.
 - **May other illustrators work out roughly when I'm here?** For now, yes. They're never sent my dates, but they see which stages I could draw, and that changes. If I leave while a stage is still on, the week in which my name stops being suggested for it, or my claim falls at risk, tells them when I left. Hiding that would mean not naming second artists, or whose claim is at risk.
 - **Should pictures be cleaned before others see them?** They're kept and shown exactly as they were sent, with any location that a camera saved in them, and the upload button says so. This copy of Stet has no package to strip that, or to make smaller copies.
 
@@ -26,6 +26,7 @@ The brief doesn't settle these. Each says what the app does for now.
 12. Each claim, release, drawing and take-back adds to its plant's journal, which is never rewritten. It goes only when the plant is withdrawn.
 13. Only a drawn stage has a picture. Only I can add one to my drawing, and only I or a coordinator can remove it.
 14. Nobody gets an account unless staff invite them, or ADMIN_EMAIL names them.
+15. While a plant's gardener is disabled or off the staff, their new notices about it go to every enabled coordinator instead.
 
 | Who | Sees | Does |
 |-|-|-|
@@ -48,7 +49,7 @@ The brief doesn't settle these. Each says what the app does for now.
 - A stage that's open or at risk suggests every other illustrator who can see it, in order of name.
 - A notice is mailed too when revised dates newly put a claim at risk, or when someone else releases a claim or takes back a drawing. A claim that falls at risk in any other way is flagged on the screens, with no notice.
 - If a letter can't be sent, or the relay refuses it, it's tried again for two to four weeks.
-- A plant's gardener gets a notice when an artist gives up one of its stages. A journal note goes to the gardener and to the plant's artists.
+- A plant's gardener gets a notice when an artist gives up one of its stages. A journal note goes to the gardener and to the plant's artists. Nobody gets either twice, or for what they did themselves.
 - An illustrator can make 500 journal entries in a day, by UTC. Each claim, release, drawing, take-back and note is one. The staff have no limit.
 - A journal is shown 50 entries at a time. Notices shows the latest 50 urgent ones that are unread, the latest 50 other unread ones, and the latest 50 that have been read. Older unread ones appear as those are marked as read.
 - A picture can be up to 8 MB. Each artist can keep 1,000 pictures, and 1 GB in all. Taking back a drawing deletes its picture.

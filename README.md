@@ -25,6 +25,7 @@ NOTES.md has the rules, the open questions, and who may see and do what. Any coo
 - give a stage that has an artist to another one;
 - revise dates and also remove or alter a claim, a drawing or a picture;
 - move an artist's undrawn stage, release someone else's claim or take back someone else's drawing, without saving that artist a new, unread notice about that very plant and stage. It has to be urgent, except for a move that doesn't newly put the claim at risk. Its wording is only tested;
+- save a note or give up a stage without an unread notice about that plant for its gardener or, while they're disabled or off the staff, for every enabled coordinator, apart from whoever did it. That nobody else on the staff gets one is only tested;
 - claim a stage for someone else, or one that the artist can't see;
 - record someone else's drawing, or one for a week that hasn't begun or in which they weren't visiting;
 - record a drawing more than four weeks early, or change the first week that a claim was made with;

@@ -2,6 +2,7 @@
 // test the user themselves.
 import calls
 import server/backend { Tx, User }
+import server/members { Members }
 import server/private_rows { Private }
 import server/store
 import ../share/matching { Status }
@@ -42,6 +43,19 @@ pub fn plant_to_look_after(db: State, user: User, id: Str) -> Plant {
   saved = plant(db, user, id)
   if looks_after(user, saved) { return saved }
   fail calls.forbidden("Only this plant's gardener or a coordinator can do that.")
+}
+
+pub fn can_look_after_plants(accounts: Members, id: Str) -> Bool {
+  member = accounts.get(id) else return false
+  not member.disabled and member.role >= Role.gardener.rank()
+}
+
+// The ids of those who get a plant's news: its gardener, or the coordinators while it needs one.
+pub fn carers(accounts: Members, saved: Plant) -> List<Text> {
+  if can_look_after_plants(accounts, saved.gardener_id) { return [saved.gardener_id] }
+  accounts.list().items
+    .filter(member => not member.disabled and member.role >= Role.coordinator.rank())
+    .map(member => member.id)
 }
 
 // Whichever gardener walks past a plant may be the first to see that it's running early or late.

@@ -110,8 +110,8 @@ export mutation release(user: User, edit db: State, edit tx: Tx, seen: Seen<Hold
   name = account.name_of(db, user.id)
   if held.artist_id == user.id {
     journal.record(edit db, edit tx, plant_id, :released(stage, none))
-    gardener_id = access.plant(db, user, plant_id).gardener_id
-    notices.send(edit db, edit tx, gardener_id, plant_id, stage, "{name} gave up the {stage.name}.")
+    carers = access.carers(tx.members, access.plant(db, user, plant_id))
+    notices.spread(edit db, edit tx, carers, plant_id, stage, "{name} gave up the {stage.name}.")
   } else {
     journal.record(
       edit db,

@@ -27,22 +27,11 @@ fn shown(db: State, saved: state.Entry) -> Entry {
   Entry { at: saved.at, author: account.name_of(db, saved.author_id), event: saved.event }
 }
 
-// The plant's gardener and its artists each get the note as a notice.
+// Whoever looks after the plant and its artists each get the note as a notice.
 export mutation write(user: User, edit db: State, edit tx: Tx, plant_id: Text, note: Note) {
-  var readers = Set.of([access.plant(db, user, plant_id).gardener_id])
-  for stage in Stage.all {
-    if access.claim_on(db, user, plant_id, stage) is some(held) { readers.add(held.artist_id) }
-  }
-
+  carers = access.carers(tx.members, access.plant(db, user, plant_id))
+  artists = Stage.all.filter_map(stage => access.claim_on(db, user, plant_id, stage)?.artist_id)
   record(edit db, edit tx, plant_id, :wrote(note))
   text = "{account.name_of(db, user.id)} wrote: {note}"
-  for reader in readers {
-    // State's rules need to know that this only adds notices, each under its own reader.
-    invariant every key: (Text, Text) {
-      identical(db.notices.row(key), (old db).notices.row(key))
-        or ((old db).notices.row(key) is none and db.notices.row(key)?.owner == key.0)
-    }
-
-    if reader != user.id { notices.send(edit db, edit tx, reader, plant_id, none, text) }
-  }
+  notices.spread(edit db, edit tx, carers + artists, plant_id, none, text)
 }

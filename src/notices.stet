@@ -4,6 +4,7 @@ import server/private_rows { Private }
 import ../share/season { Stage }
 import ./access
 import ./notice_mail
+import ./rules
 import ./state { State, Tray }
 
 pub data Notice {
@@ -42,6 +43,38 @@ pub fn send(
   notice = state.Notice { at: tx.now, plant_id, plant_name, stage, text, is_urgent }
   if is_urgent { notice_mail.queue(edit tx, to, notice) }
   db.notices.insert((to, tx.new_id()), Private(to, notice))
+}
+
+// Sends one routine notice to each of `readers`, apart from whoever is making the change.
+pub fn spread(edit db: State, edit tx: Tx, readers: [Text], plant_id: Str, stage: Stage?, text: Str) {
+  // State's rules need to know that this only adds notices about that plant.
+  claim identical(db, State { ..old db, notices: db.notices })
+  claim only_adds_news(old db, db, plant_id)
+
+  claim every id: Text {
+    gained(old db, db, id) == if readers.has(id) and id != (old tx).user_id { 1 } else { 0 }
+  }
+
+  for at, reader in readers {
+    invariant only_adds_news(old db, db, plant_id)
+    invariant every id: Text {
+      gained(old db, db, id) == if readers[..at].has(id) and id != (old tx).user_id { 1 } else { 0 }
+    }
+
+    if reader == tx.user_id or readers[..at].has(reader) { continue }
+    send(edit db, edit tx, reader, plant_id, stage, text)
+  }
+}
+
+spec fn only_adds_news(before: State, after: State, plant_id: Str) -> Bool {
+  every key: (Text, Text) {
+    identical(after.notices.row(key), before.notices.row(key))
+      or (before.notices.row(key) is none and rules.is_about(after.notices.row(key), key.0, plant_id))
+  }
+}
+
+spec fn gained(before: State, after: State, reader: Str) -> Int {
+  after.notices.count_in(:under(reader)) - before.notices.count_in(:under(reader))
 }
 
 // Gives the latest that are unread and then the latest of the rest, each with the newest first.

@@ -294,22 +294,21 @@ pub fn gardeners_are_told(before: State, after: State, tx: Tx) -> Bool {
 
 fn reaches_staff(before: State, after: State, tx: Tx, plant_id: Str) -> Bool {
   plant = before.plants.get(plant_id) else return false
-  if is_on_staff(tx, plant.gardener_id) {
-    return knows(before, after, tx, plant.gardener_id, plant_id)
+  are_told = if is_on_staff(tx, plant.gardener_id) {
+    knows(before, after, tx, plant.gardener_id)
+  } else {
+    tx.members.list().items.all(member => {
+      member.disabled or member.role < Role.coordinator.rank() or knows(before, after, tx, member.id)
+    })
   }
 
-  tx.members.list().items.all(member => {
-    member.disabled
-      or member.role < Role.coordinator.rank()
-      or knows(before, after, tx, member.id, plant_id)
-  })
+  are_told
+    and after.notices.all_changes(before.notices, (key, _, now) => is_about(now, key.0, plant_id))
 }
 
-// Whether this person made the change, or it gave them a new, unread notice about the plant.
-fn knows(before: State, after: State, tx: Tx, reader: Str, plant_id: Str) -> Bool {
-  reader == tx.user_id or not after.notices.all_changes(before.notices, (key, was, now) => {
-    not (key.0 == reader and was is none and is_about(now, reader, plant_id))
-  })
+// Whether this person made the change, or it gave them a notice.
+fn knows(before: State, after: State, tx: Tx, reader: Str) -> Bool {
+  reader == tx.user_id or after.notices.count_under(reader) > before.notices.count_under(reader)
 }
 
 pub fn is_about(stored: Private<Notice>?, reader: Str, plant_id: Str) -> Bool {

@@ -422,13 +422,17 @@ test "a note or a stage that's given up reaches the gardener, or else every coor
 
   needed = if role is :gardener and not is_disabled { [gardener_id][..] } else { coordinators[..] }
   for reader in needed {
-    tell(edit after, reader, Notice { ..news_of(:flower), plant_id: "briar" }, id: "another plant")
-    tell(edit after, reader, Notice { ..news_of(:flower), is_read: true }, id: "already read")
     expect not rules.gardeners_are_told(before, after, tx)
     tell(edit after, reader, news_of(:flower))
   }
 
   expect rules.gardeners_are_told(before, after, tx)
+  useless = each(
+    Notice { ..news_of(:flower), plant_id: "briar" },
+    Notice { ..news_of(:flower), is_read: true },
+  )
+  tell(edit after, needed[0], useless)
+  expect not rules.gardeners_are_told(before, after, tx)
 }
 
 test "only its reader can change a notice" {
