@@ -7,7 +7,6 @@ The brief doesn't settle these. Each says what the app does for now.
 - **Can a drawing that was recorded by mistake be taken back?** Yes, by its artist or a coordinator, on purpose and on the record. Revised dates never do it.
 - **Should an artist be told when a coordinator removes their picture?** They aren't, and the journal doesn't record it. The file is deleted, and the stage stays drawn. It could send an urgent notice, as taking back a drawing does.
 - **May two people have the same name?** Yes, and anyone can change theirs. So an illustrator can write notes as "Coordinator", and a plate by two namesakes credits just one. Names could be unique, or the staff's could be marked.
-- **Who looks after a plant when its gardener leaves?** Only the coordinators. There's no way yet to hand it to another gardener.
 - **May other illustrators work out roughly when I'm here?** For now, yes. They're never sent my dates, but they see which stages I could draw, and that changes. If I leave while a stage is still on, the week in which my name stops being suggested for it, or my claim falls at risk, tells them when I left. Hiding that would mean not naming second artists, or whose claim is at risk.
 - **Should pictures be cleaned before others see them?** They're kept and shown exactly as they were sent, with any location that a camera saved in them, and the upload button says so. This copy of Stet has no package to strip that, or to make smaller copies.
 
@@ -20,7 +19,7 @@ The brief doesn't settle these. Each says what the app does for now.
 6. Only I can record my drawing, and only for a week that has begun and in which I was visiting. No drawing is recorded more than four weeks early, and a revision never keeps me from recording a week that was allowed when I claimed.
 7. Only I, the plant's gardener or a coordinator can release my claim. Once it's drawn nobody can, unless I or a coordinator first take the drawing back.
 8. A plant can't be withdrawn while any of its stages is claimed or drawn.
-9. Only gardeners and coordinators offer plants and revise dates. Only a plant's own gardener or a coordinator can describe it differently or withdraw it.
+9. Only gardeners and coordinators offer plants and revise dates. Only a plant's own gardener or a coordinator can describe it differently or withdraw it. Only a coordinator can hand it on, and only to another enabled gardener or coordinator.
 10. Only I can enter or change my visits. Staff can clear them only by disabling my account or giving it another role, and can enter none of their own.
 11. Only I and the staff can see my visits. Other illustrators learn just which stages I could see, and the week in which I drew one. Only I can see my notices.
 12. Each claim, release, drawing and take-back adds to its plant's journal, which is never rewritten. It goes only when the plant is withdrawn.
@@ -33,7 +32,7 @@ The brief doesn't settle these. Each says what the app does for now.
 | Someone who isn't signed in | Nothing | Signs in, or chooses a password by a mailed link |
 | An illustrator | Every plant, plate and journal, and their own visits, matches and notices | Enters visits, claims and releases stages, records drawings, writes in journals |
 | A gardener | Every plant, plate, journal and visit, and every account | Offers plants, revises any plant's dates, looks after their own plants, writes in journals, invites and disables illustrators |
-| A coordinator | The same as a gardener | What a gardener does, for every plant, and gives out roles |
+| A coordinator | The same as a gardener | What a gardener does, for every plant, and hands plants on and gives out roles |
 
 ## Other rules
 - A week runs from Monday to Sunday, and turns at midnight UTC. One shared week is enough to draw a stage, and there's no limit on how many stages an artist takes in a week.
@@ -50,6 +49,7 @@ The brief doesn't settle these. Each says what the app does for now.
 - A notice is mailed too when revised dates newly put a claim at risk, or when someone else releases a claim or takes back a drawing. A claim that falls at risk in any other way is flagged on the screens, with no notice.
 - If a letter can't be sent, or the relay refuses it, it's tried again for two to four weeks.
 - A plant's gardener gets a notice when an artist gives up one of its stages. A journal note goes to the gardener and to the plant's artists. Nobody gets either twice, or for what they did themselves.
+- When a plant is handed on, the journal records it, and its new gardener gets a routine notice, unless they did it themselves. They get the old gardener's rights over it, and its dates, claims, drawings and pictures stay. It's refused if the plant has changed hands since it was shown.
 - An illustrator can make 500 journal entries in a day, by UTC. Each claim, release, drawing, take-back and note is one. The staff have no limit.
 - A journal is shown 50 entries at a time. Notices shows the latest 50 urgent ones that are unread, the latest 50 other unread ones, and the latest 50 that have been read. Older unread ones appear as those are marked as read.
 - A picture can be up to 8 MB. Each artist can keep 1,000 pictures, and 1 GB in all. Taking back a drawing deletes its picture.

@@ -32,6 +32,7 @@ NOTES.md has the rules, the open questions, and who may see and do what. Any coo
 - let anyone but its artist or a coordinator undo a drawing or remove its picture, or anyone but those and the plant's gardener release a claim;
 - leave a picture on an undrawn stage, put one on someone else's drawing, or save one whose type isn't an image's;
 - let an illustrator change a plant, or anyone but its gardener or a coordinator edit its details or withdraw it;
+- let anyone but a coordinator hand a plant on, or hand it to anyone but enabled staff, or without a journal entry and a notice for its new gardener, unless that's who did it;
 - withdraw a plant that has a claim, rewrite a journal, enter someone else's visits or change their notices;
 - make or release a claim, or record or take back a drawing, without adding to that plant's journal. What the entry says is only tested;
 - save a visit for someone who is on the staff by then.

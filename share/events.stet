@@ -4,7 +4,8 @@ import ./season { Season, Stage }
 pub type Note = Text
   where not it.is_blank() and it.char_count() <= 1_000, "Write a note of up to 1,000 characters."
 
-// An `artist` is the name of whoever had the stage, or none if that's the entry's own author.
+// An `artist` is the name of whoever had the stage, and a `gardener` of whoever got the plant.
+// Either is none if that's the entry's own author.
 pub type Event =
   | offered
   | revised(was: Season, now: Season)
@@ -13,3 +14,4 @@ pub type Event =
   | drew(stage: Stage)
   | took_back(stage: Stage, artist: Text?)
   | wrote(note: Note)
+  | handed_over(gardener: Text?)

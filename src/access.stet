@@ -45,6 +45,16 @@ pub fn plant_to_look_after(db: State, user: User, id: Str) -> Plant {
   fail calls.forbidden("Only this plant's gardener or a coordinator can do that.")
 }
 
+pub fn may_hand_over(user: User) -> Bool { is_coordinator(user) }
+
+pub fn plant_to_hand_over(db: State, user: User, id: Str) -> Plant {
+  if not may_hand_over(user) {
+    fail calls.forbidden("Only a coordinator can hand a plant on.")
+  }
+
+  plant(db, user, id)
+}
+
 pub fn can_look_after_plants(accounts: Members, id: Str) -> Bool {
   member = accounts.get(id) else return false
   not member.disabled and member.role >= Role.gardener.rank()

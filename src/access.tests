@@ -111,17 +111,22 @@ const only_for_coordinators = """
 fn set_up_users(name: Str) -> Customer {
   (user, signed_out, admin) = (joined(name), joined("old-{name}"), signed_in("admin"))
   expect signed_out.post("/_calls/sign_out", "").status() == 204
-  ((gardener, _), (leaver, leaver_id)) =
+  ((gardener, gardener_id), (leaver, leaver_id)) =
     (invited("gardener-{name}", :gardener), invited("left-{name}", :gardener))
   use_each_export(user, gardener)
   finish_plate(user, gardener)
+  admin.send(Server.plants.hand_over(offer_rose(leaver), gardener_id, Seen.of(leaver_id)))
   Customer {
     people: [user],
     staff: [copy admin, copy gardener],  // They may see every user's data.
     staff_only: [
       "/_calls/people/*", "/_calls/plants/*", "/_calls/revisions/*", "/_calls/visits/coming",
     ],
-    refused: [(signed_out, "/_calls/account/me"), (gardener, only_for_coordinators)],
+    refused: [
+      (signed_out, "/_calls/account/me"),
+      (copy gardener, only_for_coordinators),
+      (gardener, "/_calls/plants/hand_over"),
+    ],
     leavers: [(leaver, admin.new_call(Server.people.set_disabled(leaver_id, true)))],
   }
 }

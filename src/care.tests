@@ -1,11 +1,22 @@
 // Who looks after a plant, and so gets its news.
-import server/scenarios
+import calls { Edit, ExportCall, Seen }
+import tasks
+import test_tabs { css }
+import server/scenarios { checkpoint, wait }
+import ../share/description { Details }
 import ./account { signed_in }
 import ./claims
-import ./helpers { claimed_rose, gardener, holding, news }
+import ./drawings
+import ./garden
+import ./helpers {
+  claimed_rose, gardener, holding, news, offer_of, png, revising, usual_season, week,
+}
 import ./journal
 import ./main { play }
+import ./notices
 import ./people { id_of, invited }
+import ./pictures
+import ./plants
 
 with scenarios
 
@@ -45,5 +56,87 @@ test "a coordinator who is also one of the plant's artists gets a note once" {
 
     rose.ann.send(Server.claims.release(holding(rose.ann, rose.id, :bud)))
     expect news(rose.ann).size == 1 and news(admin).size == 2
+  })
+}
+
+// ## Handing a plant on
+
+fn handing(plant_id: Str, from: Str, to: Str) -> ExportCall<()> {
+  admin = signed_in("admin")
+  Server.plants.hand_over(plant_id, id_of(admin, to), Seen.of(id_of(admin, from)))
+}
+
+test "only a coordinator hands a plant on, and only to another who is on the staff" {
+  play(() => {
+    (rose, gil, admin) = (claimed_rose(), gardener("gil"), signed_in("admin"))
+    for other in [copy rose.gus, gil, copy rose.ann] {
+      expect other.send(handing(rose.id, "gus", "gil")) fails e and e.kind is :forbidden
+    }
+
+    admin.send(Server.people.set_disabled(invited("hal", :gardener).1, true))
+    to_nobody = Server.plants.hand_over(rose.id, "nobody", Seen.of(id_of(admin, "gus")))
+    for call in ["ann", "hal", "gus"].map(to => handing(rose.id, "gus", to)) + [to_nobody] {
+      expect admin.send(call) fails e and e.message.starts_with("Choose another gardener")
+    }
+
+    expect admin.send(Server.garden.one(rose.id)).gardener == "gus"
+  })
+}
+
+test "a plant's new gardener is told, and gets the old one's rights" with test_tabs {
+  play(() => {
+    (rose, gil) = (claimed_rose(), gardener("gil"))
+    rose.ann.send(Server.drawings.record(rose.id, :bud, week(0)))
+    rose.ann.send(Server.pictures.add(rose.id, :bud, png()))
+    (stages, since) = (rose.ann.send(Server.garden.one(rose.id)).stages, checkpoint())
+    signed_in("admin").send(handing(rose.id, "gus", "gil"))
+
+    wait(1m)
+    expect since.outgoing_calls("MAIL").is_empty()
+    expect gil.send(Server.notices.mine()).map(notice => (notice.text, notice.is_urgent))
+      == [("Coordinator handed this plant to you.", false)]
+    expect rose.ann.send(Server.garden.one(rose.id)).stages == stages
+    expect rose.ann.open_tab("/plants/{rose.id}").texts(css(".journal p"))[0]
+      == "Coordinator handed this plant to gil."
+
+    details = offer_of("Rosa canina").details
+    moving =
+      Server.plants.describe(rose.id, Edit.of(details, Details { ..details, location: "Wall" }))
+    releasing = Server.claims.release(holding(gil, rose.id, :flower))
+    expect rose.gus.send(moving) fails e and e.kind is :forbidden
+    expect rose.gus.send(releasing) fails e and e.kind is :forbidden
+    expect gil.send(moving).location == "Wall"
+    gil.send(releasing)
+    _ = rose.gus.send(revising(rose.id, usual_season(), usual_season().shifted([:fruit], 1)))
+
+    rose.ann.send(Server.journal.write(rose.id, "Welcome!"))
+    expect news(gil)[0] == "ann wrote: Welcome!" and news(rose.gus).is_empty()
+  })
+}
+
+test "a coordinator who takes a plant over gets no notice of it" with test_tabs {
+  play(() => {
+    (rose, admin) = (claimed_rose(), signed_in("admin"))
+    admin.send(handing(rose.id, "gus", "admin"))
+    expect news(admin).is_empty()
+    expect admin.open_tab("/plants/{rose.id}").texts(css(".journal p"))[0]
+      == "Coordinator took over this plant."
+  })
+}
+
+test "of two coordinators who hand a plant on at once, only one does" {
+  play(() => {
+    (rose, heirs) = (claimed_rose(), [gardener("gil"), gardener("hal")])
+    coordinators = [signed_in("admin"), invited("cora", :coordinator).0]
+    handovers = [handing(rose.id, "gus", "gil"), handing(rose.id, "gus", "hal")]
+    simulate(only: [], () => {
+      replies = tasks.map_index(2, i => coordinators[i].post_call(handovers[i]))
+      expect replies.count(reply => reply.status() == 200) == 1
+      for i, heir in heirs {
+        has_it = replies[i].status() == 200
+        expect heir.send(Server.garden.one(rose.id)).may_look_after == has_it
+        expect news(heir).size == if has_it { 1 } else { 0 }
+      }
+    })
   })
 }

@@ -46,7 +46,14 @@ pub fn send(
 }
 
 // Sends one routine notice to each of `readers`, apart from whoever is making the change.
-pub fn spread(edit db: State, edit tx: Tx, readers: [Text], plant_id: Str, stage: Stage?, text: Str) {
+pub fn spread(
+  edit db: State,
+  edit tx: Tx,
+  readers: [Text],
+  plant_id: Str,
+  stage: Stage?,
+  text: Str,
+) {
   // State's rules need to know that this only adds notices about that plant.
   claim identical(db, State { ..old db, notices: db.notices })
   claim only_adds_news(old db, db, plant_id)
@@ -69,7 +76,8 @@ pub fn spread(edit db: State, edit tx: Tx, readers: [Text], plant_id: Str, stage
 spec fn only_adds_news(before: State, after: State, plant_id: Str) -> Bool {
   every key: (Text, Text) {
     identical(after.notices.row(key), before.notices.row(key))
-      or (before.notices.row(key) is none and rules.is_about(after.notices.row(key), key.0, plant_id))
+      or (before.notices.row(key) is none
+        and rules.is_about(after.notices.row(key), key.0, plant_id))
   }
 }
 

@@ -1,11 +1,13 @@
-// Offering a plant, describing it and withdrawing it.
+// Offering a plant, describing it, handing it on and withdrawing it.
 import calls { Edit, Seen }
 import server/backend { Tx, User }
 import ../share/description { Details }
 import ../share/season { Season, Stage }
 import ../share/weeks { Span }
 import ./access
+import ./account
 import ./journal
+import ./notices
 import ./state { Plant, State }
 
 pub data Offer { details: Details, season: Season }
@@ -36,6 +38,34 @@ export mutation describe(user: User, edit db: State, id: Text, details: Edit<Det
   saved.details = details.over(saved.details)
   db.plants.put(id, saved)
   saved.details
+}
+
+// `to` is the new gardener's id, and `seen` has the id of the one who was shown.
+export mutation hand_over(
+  user: User,
+  edit db: State,
+  edit tx: Tx,
+  id: Text,
+  to: Text,
+  seen: Seen<Text>,
+) {
+  claim if succeeds {
+    (old db).plants.row(id) is some(was)
+      and db.plants.row(id) == Plant { ..was, gardener_id: to }
+      and identical(db.claims, old db.claims)
+  }
+
+  saved = access.plant_to_hand_over(db, user, id)
+  seen.check_unchanged(saved.gardener_id, "Someone else has just handed this plant on.")
+  if to == saved.gardener_id or not access.can_look_after_plants(tx.members, to) {
+    fail calls.invalid("Choose another gardener or coordinator, whose account is enabled.")
+  }
+
+  db.plants.put(id, Plant { ..saved, gardener_id: to })
+  gardener = if to == user.id { none } else { some(account.name_of(db, to)) }
+  journal.record(edit db, edit tx, id, :handed_over(gardener))
+  text = "{account.name_of(db, user.id)} handed this plant to you."
+  notices.spread(edit db, edit tx, [to], id, none, text)
 }
 
 export mutation withdraw(user: User, edit db: State, id: Text, seen: Seen<Details>) {

@@ -37,7 +37,20 @@ pub fn plants_keep_gardeners(before: State, after: State, tx: Tx) -> Bool {
     was = old_plant else return new_plant?.gardener_id == tx.user_id
     is_in_charge = was.gardener_id == tx.user_id or is_coordinator(tx)
     now = new_plant else return is_in_charge
-    now.gardener_id == was.gardener_id and (now.details == was.details or is_in_charge)
+    (now.gardener_id == was.gardener_id or is_coordinator(tx))
+      and (now.details == was.details or is_in_charge)
+  })
+}
+
+pub fn handovers_are_announced(before: State, after: State, tx: Tx) -> Bool {
+  after.plants.all_changes(before.plants, (id, old_plant, new_plant) => {
+    was = old_plant else return true
+    now = new_plant else return true
+    now.gardener_id == was.gardener_id
+      or (is_on_staff(tx, now.gardener_id)
+        and has_new_entry(before, after, id)
+        and knows(before, after, tx, now.gardener_id)
+        and all_news_is_about(before, after, id))
   })
 }
 
@@ -298,12 +311,17 @@ fn reaches_staff(before: State, after: State, tx: Tx, plant_id: Str) -> Bool {
     knows(before, after, tx, plant.gardener_id)
   } else {
     tx.members.list().items.all(member => {
-      member.disabled or member.role < Role.coordinator.rank() or knows(before, after, tx, member.id)
+      member.disabled
+        or member.role < Role.coordinator.rank()
+        or knows(before, after, tx, member.id)
     })
   }
 
-  are_told
-    and after.notices.all_changes(before.notices, (key, _, now) => is_about(now, key.0, plant_id))
+  are_told and all_news_is_about(before, after, plant_id)
+}
+
+fn all_news_is_about(before: State, after: State, plant_id: Str) -> Bool {
+  after.notices.all_changes(before.notices, (key, _, now) => is_about(now, key.0, plant_id))
 }
 
 // Whether this person made the change, or it gave them a notice.

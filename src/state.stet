@@ -144,10 +144,16 @@ pub State is saved_state.Stored {
     proved require kept_plants
 
     kept_gardeners = tx.keeps_rule(
-      "only a plant's gardener or a coordinator describes or withdraws it",
+      "only a plant's gardener or a coordinator describes or withdraws it, and a coordinator hands it on",
       rules.plants_keep_gardeners(before, after, tx),
     )
     proved require kept_gardeners
+
+    kept_handovers = tx.keeps_rule(
+      "a plant is handed only to enabled staff, who are told, and that's on the record",
+      rules.handovers_are_announced(before, after, tx),
+    )
+    proved require kept_handovers
 
     // Claims and drawings
     kept_artists = tx.keeps_rule(

@@ -116,7 +116,21 @@ test "only a plant's gardener or a coordinator describes or withdraws it" {
   expect broken_by("hal", db => db.plants.put("briar", rose())).contains("plant's gardener")
 
   taken_over = Plant { ..rose(), gardener_id: "hal" }
-  expect broken_by("hal", db => db.plants.put("rose", taken_over)).contains("plant's gardener")
+  expect broken_by(each("gus", "hal"), db => db.plants.put("rose", taken_over))
+    .contains("plant's gardener")
+}
+
+test "a plant is handed only to enabled staff, who are told, and that's on the record" {
+  (role, is_disabled) = (each(Role.illustrator, Role.gardener, Role.coordinator), each(false, true))
+  (tx, gardener_id) = tx_with_account(role, is_disabled)
+  (is_recorded, is_sent) = (each(true, false), each(true, false))
+  before = sample_state()
+  var after = copy before
+  after.plants.put("rose", Plant { ..rose(), gardener_id })
+  if is_recorded { write_entry(edit after, "new", "cora") }
+  if is_sent { tell(edit after, gardener_id, news_of(:bud)) }
+  expect rules.handovers_are_announced(before, after, tx)
+    == (role is not :illustrator and not is_disabled and is_recorded and is_sent)
 }
 
 test "a stage that has an artist is never given to another" {

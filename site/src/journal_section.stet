@@ -76,5 +76,7 @@ fn describe(happened: Event) -> Text {
     :took_back(stage, none) => "marked the {stage.name} as not drawn."
     :took_back(stage, some(artist)) => "marked {artist}'s {stage.name} as not drawn."
     :wrote(note) => "wrote: {note}"
+    :handed_over(none) => "took over this plant."
+    :handed_over(some(gardener)) => "handed this plant to {gardener}."
   }
 }
