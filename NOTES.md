@@ -25,7 +25,7 @@ The brief doesn't settle these. Each says what the app does for now.
 12. Each claim, release, drawing and take-back adds to its plant's journal, which is never rewritten. It goes only when the plant is withdrawn.
 13. Only a drawn stage has a picture. Only I can add one to my drawing, and only I or a coordinator can remove it.
 14. Nobody gets an account unless staff invite them, or ADMIN_EMAIL names them.
-15. While a plant's gardener is disabled or off the staff, their new notices about it go to every enabled coordinator instead.
+15. While a plant's gardener is disabled or off the staff, their new notices about it go to every enabled coordinator instead, and its page says that it needs a gardener.
 
 | Who | Sees | Does |
 |-|-|-|
@@ -49,7 +49,7 @@ The brief doesn't settle these. Each says what the app does for now.
 - A notice is mailed too when revised dates newly put a claim at risk, or when someone else releases a claim or takes back a drawing. A claim that falls at risk in any other way is flagged on the screens, with no notice.
 - If a letter can't be sent, or the relay refuses it, it's tried again for two to four weeks.
 - A plant's gardener gets a notice when an artist gives up one of its stages. A journal note goes to the gardener and to the plant's artists. Nobody gets either twice, or for what they did themselves.
-- When a plant is handed on, the journal records it, and its new gardener gets a routine notice, unless they did it themselves. They get the old gardener's rights over it, and its dates, claims, drawings and pictures stay. It's refused if the plant has changed hands since it was shown.
+- When a plant is handed on, the journal records it, and its new gardener gets a routine notice, unless they did it themselves. They get the old gardener's rights over it, and its dates, claims, drawings and pictures stay. It's refused if the plant has changed hands since it was shown. Its page then names both who offered it and who looks after it.
 - An illustrator can make 500 journal entries in a day, by UTC. Each claim, release, drawing, take-back and note is one. The staff have no limit.
 - A journal is shown 50 entries at a time. Notices shows the latest 50 urgent ones that are unread, the latest 50 other unread ones, and the latest 50 that have been read. Older unread ones appear as those are marked as read.
 - A picture can be up to 8 MB. Each artist can keep 1,000 pictures, and 1 GB in all. Taking back a drawing deletes its picture.

@@ -43,7 +43,7 @@ NOTES.md has the rules, the open questions, and who may see and do what. Any coo
 
 **A revision's preview.** For any dates, share/preview.stet gives each stage the status that the server would, and a revision that succeeds saves the dates that were sent. That supposes that no claim or visit changes meanwhile, and that the week doesn't turn. How the page calls it, the name that it shows and its wording are only tested.
 
-**Visits stay private.** Changing other people's visits makes no difference to a reply or a refusal that an illustrator gets, as long as the same artists can see the same stages. That covers the nine queries in src/privacy.stet, which today are all that an illustrator can reach. Mutations, what they save, and the route for pictures are only tested for leaks, and timing isn't checked. Who can see a stage does itself say something as the weeks pass, which NOTES.md asks about.
+**Visits stay private.** Changing other people's visits makes no difference to a reply or a refusal that an illustrator gets, as long as the same artists can see the same stages. That covers the ten queries in src/privacy.stet, which today are all that an illustrator can reach. Mutations, what they save, and the route for pictures are only tested for leaks, and timing isn't checked. Who can see a stage does itself say something as the weeks pass, which NOTES.md asks about.
 
 The compiler checks the lists in src/main.stet: which functions can look inside saved visits and notices, which exports can ask whether someone else can see a stage, and which functions can write such a private row. An index lets any code count someone's unread or urgent notices, and nothing is proved about who is told those counts.
 
@@ -60,6 +60,7 @@ It also tries races, stale screens, lost replies, crashes, piles of notes and a 
 
 The page uses Stet's look, data tables, dialogs, menus, toasts, tooltips, uploads and zoomable pictures. It leaves out these:
 - **range_slider and combobox, for weeks.** A slider with 157 steps is too fine to set, and a plain select shows the neighboring weeks and is better on a phone.
+- **combobox, for a plant's new gardener.** A garden's staff fit in a plain select.
 - **tabs, for the groups of matches.** Artists compare across the groups, and search them all at once.
 - **data_table, for the timelines.** They're charts whose rows share an axis, with no columns to sort.
 

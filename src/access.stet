@@ -90,6 +90,12 @@ pub fn journal_of(db: State, user: User, plant_id: Str, cursor: Str) -> store.Pa
   newest_first.page(cursor, most_rows_read, (_, entry) => some(copy entry))
 }
 
+// The id of whoever offered a plant.
+pub fn first_gardener(db: State, _user: User, plant_id: Str) -> Text {
+  oldest = db.journal.all().under(plant_id).limit(1).values()
+  oldest.first()?.author_id else panic("a journal begins with its plant's offer")
+}
+
 // ## Claims
 
 // Everyone who is signed in may see who has each stage.

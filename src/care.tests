@@ -2,7 +2,7 @@
 import calls { Edit, ExportCall, Seen }
 import tasks
 import test_tabs { css }
-import server/scenarios { checkpoint, wait }
+import server/scenarios { becomes_true, checkpoint, wait }
 import ../share/description { Details }
 import ./account { signed_in }
 import ./claims
@@ -138,5 +138,56 @@ test "of two coordinators who hand a plant on at once, only one does" {
         expect news(heir).size == if has_it { 1 } else { 0 }
       }
     })
+  })
+}
+
+// ## Through the page
+
+const vacancy = "This plant needs a gardener. For now, the coordinators get its news."
+
+test "a plant's page says that it needs a gardener for as long as they're away" with test_tabs {
+  play(() => {
+    (rose, admin) = (claimed_rose(), signed_in("admin"))
+    (tab, gus_id) = (rose.ann.open_tab("/plants/{rose.id}"), id_of(admin, "gus"))
+    expect not tab.is_visible(vacancy)
+    admin.send(Server.people.set_disabled(gus_id, true))
+    expect becomes_true(20s, () => tab.is_visible(vacancy))
+    admin.send(Server.people.set_disabled(gus_id, false))
+    expect becomes_true(20s, () => not tab.is_visible(vacancy))
+    admin.send(Server.people.set_role(gus_id, :illustrator))
+    expect becomes_true(20s, () => tab.is_visible(vacancy))
+  })
+}
+
+test "a coordinator hands a plant on from its page, and its gardener can't" with test_tabs {
+  play(() => {
+    (rose, _, admin) = (claimed_rose(), gardener("gil"), signed_in("admin"))
+    own = rose.gus.open_tab("/plants/{rose.id}")
+    own.click("More")
+    expect own.is_visible("Edit details") and not own.is_visible("Hand to another gardener")
+
+    admin.send(Server.people.set_disabled(id_of(admin, "gus"), true))
+    admin.send(Server.people.set_disabled(invited("hal", :gardener).1, true))
+    tab = admin.open_tab("/plants/{rose.id}")
+    tab.click("More")
+    tab.click("Hand to another gardener")
+    expect tab.texts(css("dialog option"))
+      == ["Choose someone", "Coordinator (admin@example.com)", "gil (gil@example.com)"]
+    tab.type("New gardener", "gil (gil@example.com)")
+    tab.click("Hand it on")
+    expect tab.is_visible("Hedge · Offered by gus · Looked after by gil")
+    expect tab.count(css("dialog")) == 0 and not tab.is_visible(vacancy)
+  })
+}
+
+test "a plant needs a gardener again if the one who got it never accepts their invitation" {
+  play(() => {
+    (rose, admin) = (claimed_rose(), signed_in("admin"))
+    admin.send(Server.people.invite("gil", "gil@example.com", :gardener))
+    admin.send(handing(rose.id, "gus", "gil"))
+    admin.send(Server.people.withdraw(id_of(admin, "gil")))
+    expect rose.ann.send(Server.garden.care(rose.id)).needs_gardener
+    rose.ann.send(Server.journal.write(rose.id, "Is anyone there?"))
+    expect news(admin) == ["ann wrote: Is anyone there?"]
   })
 }

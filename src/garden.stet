@@ -2,6 +2,7 @@
 part garden_privacy
 
 import server/backend { Now, User }
+import server/members { Members }
 import ../share/description { Details }
 import ../share/matching { Fit, Outlook, StageFacts, Status }
 import ../share/season { Season, Stage }
@@ -10,7 +11,7 @@ import ./access { ClaimAction }
 import ./account
 import ./brief
 import ./claims { Holding }
-import ./state { Plant, State }
+import ./state { Plant, State, database }
 
 pub data PlantCard {
   key id: Text,
@@ -60,6 +61,29 @@ export query one(user: User, now: Now, db: State, id: Text) -> PlantCard {
   }
 
   Viewer(db, user, weeks.at(now)).plant_card(db, id, access.plant(db, user, id))
+}
+
+pub data Care {
+  gardener_id: Text,
+  offered_by: Text?,  // the name of whoever offered the plant, if it's now someone else's
+  needs_gardener: Bool,
+  may_hand_over: Bool,
+}
+
+// This is apart from the card, since a query that takes `db` can't read the accounts.
+export query care(user: User, id: Text) -> Care {
+  care_of(database.state(), database.members(), user, id)
+}
+
+pub fn care_of(db: State, accounts: Members, user: User, id: Str) -> Care {
+  gardener_id = access.plant(db, user, id).gardener_id
+  first_id = access.first_gardener(db, user, id)
+  Care {
+    gardener_id,
+    offered_by: if first_id == gardener_id { none } else { some(account.name_of(db, first_id)) },
+    needs_gardener: not access.can_look_after_plants(accounts, gardener_id),
+    may_hand_over: access.may_hand_over(user),
+  }
 }
 
 // Whether a card tells this artist what the brief says that the saved rows mean.

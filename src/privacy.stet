@@ -1,6 +1,7 @@
 // Proves that an illustrator learns nothing of anyone else's visits, beyond which stages they could
 // see. Nothing calls this code.
 import server/backend { Now, User }
+import server/members { Members }
 import ../share/weeks
 import ./account
 import ./brief
@@ -12,11 +13,12 @@ import ./roles { Role }
 import ./state { State }
 import ./visits
 
-// Every query that an illustrator may call and that takes the State. Add a case for each new one.
+// Every query that an illustrator may call and that reads the State. Add a case for each new one.
 pub type Query =
   | me
   | plants
   | one_plant(id: Text)
+  | care(accounts: Members, plant_id: Text)
   | journal(plant_id: Text, cursor: Text)
   | my_notices
   | unread_count
@@ -35,6 +37,7 @@ pub fn hides_visits(a: State, b: State, user: User, now: Now, asked: Query) -> P
     :me => answer_alike(a, b, db => account.me(user, now, db))
     :plants => plants_hide_visits(a, b, user, now)
     :one_plant(id) => plant_hides_visits(a, b, user, now, id)
+    :care(accounts, id) => answer_alike(a, b, db => garden.care_of(db, accounts, user, id))
     :journal(id, cursor) => answer_alike(a, b, db => journal.entries(user, db, id, cursor))
     :my_notices => answer_alike(a, b, db => notices.mine(user, db))
     :unread_count => answer_alike(a, b, db => notices.unread_count(user, db))

@@ -6,11 +6,12 @@ import widgets/dialog
 import widgets/menus
 import ../../share/weeks { Week }
 import ../../src/account
-import ../../src/garden { PlantCard }
+import ../../src/garden { Care, PlantCard }
 import ../../src/journal
 import ../../src/plants
 import ./cards
 import ./claim_buttons { ClaimButton }
+import ./handover_dialog { HandoverDialog }
 import ./journal_section { Journal }
 import ./plant_forms { DetailsDialog }
 import ./shell { Shell }
@@ -22,6 +23,7 @@ import ./wording
 view PlantScreen(id: Text, edit cursor: Text = "") at "/plants/{id}" in Shell {
   live me = await Server.account.me()
   live plant = await Server.garden.one(id)
+  live care = await Server.garden.care(id)
   live journal_page = await Server.journal.entries(id, @cursor)
   live year = cards.scale_for([@plant], @me)
 
@@ -29,13 +31,18 @@ view PlantScreen(id: Text, edit cursor: Text = "") at "/plants/{id}" in Shell {
   <header>
     <hgroup>
       <h1 class="latin">{@plant.details.name}</h1>
-      <p>"{cards.subtitle(@plant)} · Offered by {@plant.gardener}"</p>
+      <p>"{cards.subtitle(@plant)} · {byline(@plant, @care)}"</p>
     </hgroup>
     if @me.role is not :illustrator {
       <a class="button primary" href="/plants/{id}/dates">"Revise dates"</a>
     }
-    if @plant.may_look_after { <PlantMenu plant={@plant}/> }
+    if @plant.may_look_after { <PlantMenu plant={@plant} care={@care}/> }
   </header>
+  if @care.needs_gardener {
+    <p class="alert warning">
+      "This plant needs a gardener. For now, the coordinators get its news."
+    </p>
+  }
   if @me.role is :illustrator { <Verdict plant={@plant} this_week={@me.this_week}/> }
   <div class="plate">
     for card in @plant.stages {
@@ -56,6 +63,12 @@ view PlantScreen(id: Text, edit cursor: Text = "") at "/plants/{id}" in Shell {
   </div>
 }
 
+fn byline(plant: PlantCard, care: Care) -> Text {
+  offered = "Offered by {care.offered_by else plant.gardener}"
+  if care.offered_by is none or care.needs_gardener { return offered }
+  "{offered} · Looked after by {plant.gardener}"
+}
+
 view Verdict(plant: PlantCard, this_week: Week) {
   live free = cards.claimable(plant)
 
@@ -67,9 +80,10 @@ view Verdict(plant: PlantCard, this_week: Week) {
   </div>
 }
 
-view PlantMenu(plant: PlantCard) {
+view PlantMenu(plant: PlantCard, care: Care) {
   live decision = calls.deciding_on(plant.details)
   var is_editing = false
+  var is_handing_on = false
 
   action withdraw() {
     skip if running
@@ -85,9 +99,15 @@ view PlantMenu(plant: PlantCard) {
   <menus.Menu class="icon" aria-label="More">
     view label() { <Icon name={icons.ellipsis}/> }
     <menus.MenuItem on.click={@is_editing = true}>"Edit details"</menus.MenuItem>
+    if care.may_hand_over {
+      <menus.MenuItem on.click={@is_handing_on = true}>"Hand to another gardener"</menus.MenuItem>
+    }
     <menus.MenuItem on.click={withdraw()}>"Withdraw"</menus.MenuItem>
   </menus.Menu>
   if @is_editing {
     <DetailsDialog card={plant} on.close={@is_editing = false}/>
+  }
+  if @is_handing_on {
+    <HandoverDialog plant={plant} care={care} on.close={@is_handing_on = false}/>
   }
 }
