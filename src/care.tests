@@ -2,14 +2,15 @@
 import calls { Edit, ExportCall, Seen }
 import tasks
 import test_tabs { css }
-import server/scenarios { becomes_true, checkpoint, wait }
+import server/scenarios { TestClient, becomes_true, checkpoint, wait }
 import ../share/description { Details }
 import ./account { signed_in }
 import ./claims
 import ./drawings
 import ./garden
 import ./helpers {
-  claimed_rose, gardener, holding, news, offer_of, png, revising, usual_season, week,
+  Rose, claimed_rose, claiming, gardener, holding, news, offer_of, png, revising, usual_season,
+  week,
 }
 import ./journal
 import ./main { play }
@@ -17,6 +18,7 @@ import ./notices
 import ./people { id_of, invited }
 import ./pictures
 import ./plants
+import ./roles { Role }
 
 with scenarios
 
@@ -61,8 +63,7 @@ test "a coordinator who is also one of the plant's artists gets a note once" {
 
 // ## Handing a plant on
 
-fn handing(plant_id: Str, from: Str, to: Str) -> ExportCall<()> {
-  admin = signed_in("admin")
+fn handing(admin: TestClient, plant_id: Str, from: Str, to: Str) -> ExportCall<()> {
   Server.plants.hand_over(plant_id, id_of(admin, to), Seen.of(id_of(admin, from)))
 }
 
@@ -70,12 +71,12 @@ test "only a coordinator hands a plant on, and only to another who is on the sta
   play(() => {
     (rose, gil, admin) = (claimed_rose(), gardener("gil"), signed_in("admin"))
     for other in [copy rose.gus, gil, copy rose.ann] {
-      expect other.send(handing(rose.id, "gus", "gil")) fails e and e.kind is :forbidden
+      expect other.send(handing(admin, rose.id, "gus", "gil")) fails e and e.kind is :forbidden
     }
 
     admin.send(Server.people.set_disabled(invited("hal", :gardener).1, true))
     to_nobody = Server.plants.hand_over(rose.id, "nobody", Seen.of(id_of(admin, "gus")))
-    for call in ["ann", "hal", "gus"].map(to => handing(rose.id, "gus", to)) + [to_nobody] {
+    for call in ["ann", "hal", "gus"].map(to => handing(admin, rose.id, "gus", to)) + [to_nobody] {
       expect admin.send(call) fails e and e.message.starts_with("Choose another gardener")
     }
 
@@ -85,11 +86,11 @@ test "only a coordinator hands a plant on, and only to another who is on the sta
 
 test "a plant's new gardener is told, and gets the old one's rights" with test_tabs {
   play(() => {
-    (rose, gil) = (claimed_rose(), gardener("gil"))
+    (rose, gil, admin) = (claimed_rose(), gardener("gil"), signed_in("admin"))
     rose.ann.send(Server.drawings.record(rose.id, :bud, week(0)))
     rose.ann.send(Server.pictures.add(rose.id, :bud, png()))
     (stages, since) = (rose.ann.send(Server.garden.one(rose.id)).stages, checkpoint())
-    signed_in("admin").send(handing(rose.id, "gus", "gil"))
+    admin.send(handing(admin, rose.id, "gus", "gil"))
 
     wait(1m)
     expect since.outgoing_calls("MAIL").is_empty()
@@ -117,7 +118,7 @@ test "a plant's new gardener is told, and gets the old one's rights" with test_t
 test "a coordinator who takes a plant over gets no notice of it" with test_tabs {
   play(() => {
     (rose, admin) = (claimed_rose(), signed_in("admin"))
-    admin.send(handing(rose.id, "gus", "admin"))
+    admin.send(handing(admin, rose.id, "gus", "admin"))
     expect news(admin).is_empty()
     expect admin.open_tab("/plants/{rose.id}").texts(css(".journal p"))[0]
       == "Coordinator took over this plant."
@@ -127,8 +128,9 @@ test "a coordinator who takes a plant over gets no notice of it" with test_tabs 
 test "of two coordinators who hand a plant on at once, only one does" {
   play(() => {
     (rose, heirs) = (claimed_rose(), [gardener("gil"), gardener("hal")])
-    coordinators = [signed_in("admin"), invited("cora", :coordinator).0]
-    handovers = [handing(rose.id, "gus", "gil"), handing(rose.id, "gus", "hal")]
+    admin = signed_in("admin")
+    coordinators = [copy admin, invited("cora", :coordinator).0]
+    handovers = [handing(admin, rose.id, "gus", "gil"), handing(admin, rose.id, "gus", "hal")]
     simulate(only: [], () => {
       replies = tasks.map_index(2, i => coordinators[i].post_call(handovers[i]))
       expect replies.count(reply => reply.status() == 200) == 1
@@ -138,6 +140,101 @@ test "of two coordinators who hand a plant on at once, only one does" {
         expect news(heir).size == if has_it { 1 } else { 0 }
       }
     })
+  })
+}
+
+// ## Random comings and goings
+// State's rule says who must be told. This plain model also says that nobody else is.
+
+type Colleague = gus | gil | cora
+
+type Step =
+  | set_disabled(Colleague, Bool)
+  | set_role(Colleague, Role)
+  | hand_to(Colleague)
+  | give_up
+  | note_by_ann
+  | note_by_admin
+
+data Account { name: Text, role: Role, is_disabled: Bool = false, notices: Int = 0 }
+
+// The colleagues come first, and then the admin.
+data Staff { accounts: List<Account>, gardener: Colleague = :gus }
+
+fn Staff.is_working(self, who: Colleague) -> Bool {
+  not @accounts[Int(who)].is_disabled and @accounts[Int(who)].role is not :illustrator
+}
+
+fn Staff.hear_from(edit self, author: Str) {
+  (gardener_name, has_gardener) = (@gardener.name, @is_working(@gardener))
+  for edit it in @accounts {
+    stands_in = it.role is :coordinator and not it.is_disabled
+    hears = if has_gardener { it.name == gardener_name } else { stands_in }
+    if hears and it.name != author { it.notices += 1 }
+  }
+}
+
+fn Staff.take_step(edit self, rose: Rose, admin: TestClient, step: Step) {
+  match step {
+    :set_disabled(who, is_disabled) => {
+      admin.send(Server.people.set_disabled(id_of(admin, who.name), is_disabled))
+      @accounts[Int(who)].is_disabled = is_disabled
+    }
+    :set_role(who, role) => {
+      admin.send(Server.people.set_role(id_of(admin, who.name), role))
+      @accounts[Int(who)].role = role
+    }
+    :hand_to(who) => {
+      is_allowed = who != @gardener and @is_working(who)
+      reply = admin.post_call(handing(admin, rose.id, @gardener.name, who.name))
+      expect reply.status() == if is_allowed { 200 } else { 400 }
+      if not is_allowed { return }
+      @gardener = who
+      @hear_from("admin")
+    }
+    :give_up => {
+      rose.ann.send(Server.claims.release(holding(rose.ann, rose.id, :bud)))
+      rose.ann.send(claiming(rose.id, [:bud]))
+      @hear_from("ann")
+    }
+    :note_by_ann => {
+      rose.ann.send(Server.journal.write(rose.id, "Hello"))
+      @hear_from("ann")
+    }
+    :note_by_admin => {
+      admin.send(Server.journal.write(rose.id, "Hello"))
+      @hear_from("admin")
+    }
+  }
+}
+
+test "the staff get just the notices that a plain model gives them" (steps: List<Step>) {
+  set_time_limit(5m)
+  play(() => {
+    (rose, admin, _, _) =
+      (claimed_rose(), signed_in("admin"), gardener("gil"), invited("cora", :coordinator))
+    var model = Staff {
+      accounts: [
+        Account { name: "gus", role: :gardener },
+        Account { name: "gil", role: :gardener },
+        Account { name: "cora", role: :coordinator },
+        Account { name: "admin", role: :coordinator },
+      ],
+    }
+
+    for step in steps {
+      model.take_step(rose, admin, step)
+      expect rose.ann.send(Server.garden.care(rose.id)).needs_gardener
+        == (not model.is_working(model.gardener))
+    }
+
+    for it in model.accounts {
+      if it.is_disabled {
+        admin.send(Server.people.set_disabled(id_of(admin, it.name), false))
+      }
+
+      expect signed_in(it.name).send(Server.notices.unread_count()) == it.notices
+    }
   })
 }
 
@@ -184,7 +281,7 @@ test "a plant needs a gardener again if the one who got it never accepts their i
   play(() => {
     (rose, admin) = (claimed_rose(), signed_in("admin"))
     admin.send(Server.people.invite("gil", "gil@example.com", :gardener))
-    admin.send(handing(rose.id, "gus", "gil"))
+    admin.send(handing(admin, rose.id, "gus", "gil"))
     admin.send(Server.people.withdraw(id_of(admin, "gil")))
     expect rose.ann.send(Server.garden.care(rose.id)).needs_gardener
     rose.ann.send(Server.journal.write(rose.id, "Is anyone there?"))
