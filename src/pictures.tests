@@ -1,9 +1,11 @@
 import test_tabs { css }
-import server/scenarios { anonymous, kill, start }
+import server/scenarios { anonymous, checkpoint, kill, start, wait }
 import ./account { signed_in }
 import ./drawings
-import ./helpers { holding, png, revising, statuses, week }
+import ./helpers { Rose, claimed_rose, holding, news, png, revising, statuses, week }
+import ./journal
 import ./main { play }
+import ./notices
 import ./sample_garden { magnolia_season, plant_garden }
 
 with scenarios
@@ -31,6 +33,57 @@ test "only its artist adds a drawing's picture, which outlasts a revision and a 
     signed_in("admin").send(removing)
     expect sample.bo.get("/pictures/{id}/bud").status() == 404
       and statuses(sample.bo, id)[0] == :drawn
+  })
+}
+
+fn rose_with_picture() -> Rose {
+  rose = claimed_rose()
+  rose.ann.send(Server.drawings.record(rose.id, :bud, week(0)))
+  rose.ann.send(Server.pictures.add(rose.id, :bud, png()))
+  rose
+}
+
+test "an artist is told when a coordinator removes their picture, and the journal says who did"
+    with test_tabs {
+  play(() => {
+    (rose, since) = (rose_with_picture(), checkpoint())
+    signed_in("admin").send(Server.pictures.remove(holding(rose.ann, rose.id, :bud)))
+    wait(1m)
+    expect rose.ann.send(Server.notices.mine()).map(it => (it.plant_id, it.text, it.is_urgent))
+      == [(rose.id, "Coordinator removed your picture of the bud.", true)]
+    expect since.outgoing_calls("MAIL ann@example.com").size == 1
+    expect rose.ann.open_tab("/plants/{rose.id}").texts(css(".journal p"))[..2]
+      == ["Coordinator removed ann's picture of the bud.", "ann drew the bud."]
+    expect statuses(rose.ann, rose.id)[0] == :drawn
+  })
+}
+
+test "an artist is told that their picture went, when a coordinator takes back their drawing"
+    with test_tabs {
+  play(() => {
+    (rose, since) = (rose_with_picture(), checkpoint())
+    signed_in("admin").send(Server.drawings.take_back(holding(rose.ann, rose.id, :bud)))
+    wait(1m)
+    expect news(rose.ann)
+      == ["Coordinator marked your bud as not drawn after all. That removed your picture of it."]
+    expect since.outgoing_calls("MAIL ann@example.com").size == 1
+    expect rose.ann.open_tab("/plants/{rose.id}").texts(css(".journal p"))[..2] == [
+      "Coordinator removed ann's picture of the bud.",
+      "Coordinator marked ann's bud as not drawn.",
+    ]
+  })
+}
+
+test "there's no notice or entry for one's own picture, or for removing one that isn't there" {
+  play(() => {
+    rose = rose_with_picture()
+    entries = rose.ann.send(Server.journal.entries(rose.id))
+    rose.ann.send(Server.pictures.add(rose.id, :bud, png()))
+    for remover in [copy rose.ann, signed_in("admin")] {
+      remover.send(Server.pictures.remove(holding(rose.ann, rose.id, :bud)))
+    }
+
+    expect news(rose.ann).is_empty() and rose.ann.send(Server.journal.entries(rose.id)) == entries
   })
 }
 
