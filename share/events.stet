@@ -15,3 +15,4 @@ pub type Event =
   | took_back(stage: Stage, artist: Text?)
   | wrote(note: Note)
   | handed_over(gardener: Text?)
+  | removed_picture(stage: Stage, artist: Text)

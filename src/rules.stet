@@ -179,7 +179,7 @@ pub fn journals_only_grow(before: State, after: State, tx: Tx) -> Bool {
   })
 }
 
-// Adding or removing a picture needs no entry.
+// `removals_are_announced` says when a change to a picture needs an entry.
 pub fn claims_are_recorded(before: State, after: State) -> Bool {
   after.claims.all_changes(before.claims, (key, was, now) => {
     (was?.artist_id == now?.artist_id and was?.drawn_in == now?.drawn_in)
@@ -272,6 +272,25 @@ pub fn take_backs_are_announced(before: State, after: State, tx: Tx) -> Bool {
     not is_taken_back
       or held.artist_id == tx.user_id
       or is_told(before, after, held.artist_id, key, urgently: true)
+  })
+}
+
+// As in `pictures_are_own`, a claim that has a picture can't itself be removed.
+pub fn removals_are_announced(before: State, after: State, tx: Tx) -> Bool {
+  after.claims.all_changes(before.claims, (key, was, now) => {
+    held = now else return true
+    was?.picture is none
+      or held.picture is not none
+      or held.artist_id == tx.user_id
+      or (is_told(before, after, held.artist_id, key, urgently: true)
+        and records_removal(before, after, key))
+  })
+}
+
+// Whether the change added an entry which says that this claim's picture was removed.
+fn records_removal(before: State, after: State, about: (Text, Text)) -> Bool {
+  not after.journal.all_changes(before.journal, (key, _, now) => {
+    not (key.0 == about.0 and now?.event is some(:removed_picture(stage, _)) and stage.name == about.1)
   })
 }
 

@@ -260,6 +260,12 @@ pub State is saved_state.Stored {
     )
     proved require kept_take_back_news
 
+    kept_picture_news = tx.keeps_rule(
+      "an artist is told when someone else removes their picture, and that's on the record",
+      rules.removals_are_announced(before, after, tx),
+    )
+    proved require kept_picture_news
+
     kept_revision_news = tx.keeps_rule(
       "an artist is told when their undrawn stage moves",
       rules.revisions_are_announced(before, after, tx),

@@ -246,7 +246,8 @@ test "only its artist adds or replaces a picture" {
 
 test "only its artist or a coordinator removes a picture" {
   before = state_with_picture()
-  expect broken_in(before, each("ann", "cora"), db => put_picture(edit db, :bud, none)) == ""
+  expect broken_in(before, "ann", db => put_picture(edit db, :bud, none)) == ""
+  expect broken_by_removal("ann", news_of(:bud), :removed_picture(:bud, "ann")) == ""
   expect broken_in(before, each("bo", "gus"), db => put_picture(edit db, :bud, none))
     .contains("adds a picture")
 }
@@ -376,6 +377,27 @@ test "an artist is told when someone else takes back their drawing" {
   expect broken_by_take_back("bo", news_of(:bud)).contains("is told")
   for notice in useless_news(:bud) + [news_of(:bud, is_urgent: false)] {
     expect broken_by_take_back("ann", notice).contains("is told")
+  }
+}
+
+// Cora removes the picture of Ann's bud.
+fn broken_by_removal(reader: Str, notice: Notice, event: Event) -> Text {
+  broken_in(state_with_picture(), "cora", db => {
+    put_picture(edit db, :bud, none)
+    tell(edit db, reader, notice)
+    db.journal.put(("rose", "new"), Entry { at: Moment.epoch(), author_id: "cora", event })
+  })
+}
+
+test "an artist is told when someone else removes their picture, and that's on the record" {
+  removal = Event.removed_picture(:bud, "ann")
+  expect broken_by_removal("bo", news_of(:bud), removal).contains("their picture")
+  for notice in useless_news(:bud) + [news_of(:bud, is_urgent: false)] {
+    expect broken_by_removal("ann", notice, removal).contains("their picture")
+  }
+
+  for event in [Event.removed_picture(:flower, "ann"), Event.drew(:bud)] {
+    expect broken_by_removal("ann", news_of(:bud), event).contains("their picture")
   }
 }
 

@@ -78,5 +78,6 @@ fn describe(happened: Event) -> Text {
     :wrote(note) => "wrote: {note}"
     :handed_over(none) => "took over this plant."
     :handed_over(some(gardener)) => "handed this plant to {gardener}."
+    :removed_picture(stage, artist) => "removed {artist}'s picture of the {stage.name}."
   }
 }
