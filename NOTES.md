@@ -5,7 +5,6 @@ The brief doesn't settle these. Each says what the app does for now.
 - **Does every plate need bud, flower and fruit?** Yes, so a plant that never fruits can't be completed.
 - **Is a plant finishable if the overlap has passed, or another artist holds a stage?** No. The brief says "only if", and the app also asks that the shared week be this one or a later one, and that the stage be free or the artist's own.
 - **Can a drawing that was recorded by mistake be taken back?** Yes, by its artist or a coordinator, on purpose and on the record. Revised dates never do it.
-- **Should an artist be told when a coordinator removes their picture?** They aren't, and the journal doesn't record it. The file is deleted, and the stage stays drawn. It could send an urgent notice, as taking back a drawing does.
 - **May two people have the same name?** Yes, and anyone can change theirs. So an illustrator can write notes as "Coordinator", and a plate by two namesakes credits just one. Names could be unique, or the staff's could be marked.
 - **May other illustrators work out roughly when I'm here?** For now, yes. They're never sent my dates, but they see which stages I could draw, and that changes. If I leave while a stage is still on, the week in which my name stops being suggested for it, or my claim falls at risk, tells them when I left. Hiding that would mean not naming second artists, or whose claim is at risk.
 - **Should pictures be cleaned before others see them?** They're kept and shown exactly as they were sent, with any location that a camera saved in them, and the upload button says so. This copy of Stet has no package to strip that, or to make smaller copies.
@@ -23,7 +22,7 @@ The brief doesn't settle these. Each says what the app does for now.
 10. Only I can enter or change my visits. Staff can clear them only by disabling my account or giving it another role, and can enter none of their own.
 11. Only I and the staff can see my visits. Other illustrators learn just which stages I could see, and the week in which I drew one. Only I can see my notices.
 12. Each claim, release, drawing and take-back adds to its plant's journal, which is never rewritten. It goes only when the plant is withdrawn.
-13. Only a drawn stage has a picture. Only I can add one to my drawing, and only I or a coordinator can remove it.
+13. Only a drawn stage has a picture. Only I can add one to my drawing, and only I or a coordinator can remove it. Nobody else removes my picture without my being told, by an urgent notice about that plant and stage, and the journal records who did.
 14. Nobody gets an account unless staff invite them, or ADMIN_EMAIL names them.
 15. While a plant's gardener is disabled or off the staff, their new notices about it go to every enabled coordinator instead, and its page says that it needs a gardener.
 
@@ -46,11 +45,11 @@ The brief doesn't settle these. Each says what the app does for now.
 - A release is refused if the claim has changed hands, fallen at risk or been rescued since it was shown.
 - A plant needs a second artist when the illustrator can draw or has drawn some of it, and another stage has no artist who can see it. It's out of their reach if they can draw none of it, and have drawn none.
 - A stage that's open or at risk suggests every other illustrator who can see it, in order of name.
-- A notice is mailed too when revised dates newly put a claim at risk, or when someone else releases a claim or takes back a drawing. A claim that falls at risk in any other way is flagged on the screens, with no notice.
+- A notice is mailed too when revised dates newly put a claim at risk, or when someone else releases a claim, takes back a drawing or removes a picture. A claim that falls at risk in any other way is flagged on the screens, with no notice.
 - If a letter can't be sent, or the relay refuses it, it's tried again for two to four weeks.
 - A plant's gardener gets a notice when an artist gives up one of its stages. A journal note goes to the gardener and to the plant's artists. Nobody gets either twice, or for what they did themselves.
 - When a plant is handed on, the journal records it, and its new gardener gets a routine notice, unless they did it themselves. They get the old gardener's rights over it, and its dates, claims, drawings and pictures stay. It's refused if the plant has changed hands since it was shown. Its page then names both who offered it and who looks after it.
 - An illustrator can make 500 journal entries in a day, by UTC. Each claim, release, drawing, take-back and note is one. The staff have no limit.
 - A journal is shown 50 entries at a time. Notices shows the latest 50 urgent ones that are unread, the latest 50 other unread ones, and the latest 50 that have been read. Older unread ones appear as those are marked as read.
-- A picture can be up to 8 MB. Each artist can keep 1,000 pictures, and 1 GB in all. Taking back a drawing deletes its picture.
+- A picture can be up to 8 MB. Each artist can keep 1,000 pictures, and 1 GB in all. Taking back a drawing deletes its picture. If someone else took it back, the journal records both, and one notice tells the artist of both. Removing or replacing one's own picture makes no notice or entry.
 - When an illustrator is disabled or joins the staff, their claims and drawings stay. Their visits don't come back if they're enabled again.

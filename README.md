@@ -24,7 +24,7 @@ NOTES.md has the rules, the open questions, and who may see and do what. Any coo
 - add anyone to the list of people's names, as each new account is, unless staff do it;
 - give a stage that has an artist to another one;
 - revise dates and also remove or alter a claim, a drawing or a picture;
-- move an artist's undrawn stage, release someone else's claim or take back someone else's drawing, without saving that artist a new, unread notice about that very plant and stage. It has to be urgent, except for a move that doesn't newly put the claim at risk. Its wording is only tested;
+- move an artist's undrawn stage, release someone else's claim, take back someone else's drawing or remove their picture, without saving that artist a new, unread notice about that very plant and stage. It has to be urgent, except for a move that doesn't newly put the claim at risk. Its wording is only tested;
 - save a note or give up a stage without an unread notice about that plant for its gardener or, while they're disabled or off the staff, for every enabled coordinator, apart from whoever did it. That nobody else on the staff gets one is only tested;
 - claim a stage for someone else, or one that the artist can't see;
 - record someone else's drawing, or one for a week that hasn't begun or in which they weren't visiting;
@@ -35,6 +35,7 @@ NOTES.md has the rules, the open questions, and who may see and do what. Any coo
 - let anyone but a coordinator hand a plant on, or hand it to anyone but enabled staff, or without a journal entry and a notice for its new gardener, unless that's who did it;
 - withdraw a plant that has a claim, rewrite a journal, enter someone else's visits or change their notices;
 - make or release a claim, or record or take back a drawing, without adding to that plant's journal. What the entry says is only tested;
+- remove someone else's picture without a journal entry which says that they removed that stage's;
 - save a visit for someone who is on the staff by then.
 
 **Mail.** Sending an urgent notice queues one letter, with its words, to its reader's address, unless their account is disabled. Delivering it is only tested.

@@ -61,7 +61,12 @@ export mutation take_back(user: User, edit db: State, edit tx: Tx, seen: Seen<Ho
   } else {
     artist = account.name_of(db, held.artist_id)
     journal.record(edit db, edit tx, plant_id, :took_back(stage, artist))
-    text = "{account.name_of(db, user.id)} marked your {stage.name} as not drawn after all."
+    var text = "{account.name_of(db, user.id)} marked your {stage.name} as not drawn after all."
+    if held.picture is not none {
+      journal.record(edit db, edit tx, plant_id, :removed_picture(stage, artist))
+      text.add(" That removed your picture of it.")
+    }
+
     notices.send(edit db, edit tx, held.artist_id, plant_id, stage, text, is_urgent: true)
   }
 }

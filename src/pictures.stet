@@ -5,8 +5,11 @@ import server/backend_uploads { SavedFile }
 import server/http
 import ../share/season { Stage }
 import ./access
+import ./account
 import ./claims { Holding }
-import ./state { Picture, State, claim_key, database }
+import ./journal
+import ./notices
+import ./state { Claim, Picture, State, claim_key, database }
 
 // This replaces any picture that the drawing had.
 export mutation add(
@@ -38,9 +41,14 @@ NewPicture is backend_uploads.Change {
 // The stage stays drawn.
 export mutation remove(user: User, edit db: State, edit tx: Tx, seen: Seen<Holding>) {
   Holding { plant_id, stage, .. } = seen.value
-  var held = claims.as_seen(:remove_picture, db, tx, user, seen)
-  held.picture = none
-  db.claims.put(claim_key(plant_id, stage), held)
+  held = claims.as_seen(:remove_picture, db, tx, user, seen)
+  db.claims.put(claim_key(plant_id, stage), Claim { ..held, picture: none })
+  if held.picture is none or held.artist_id == user.id { return }
+
+  artist = account.name_of(db, held.artist_id)
+  journal.record(edit db, edit tx, plant_id, :removed_picture(stage, artist))
+  text = "{account.name_of(db, user.id)} removed your picture of the {stage.name}."
+  notices.send(edit db, edit tx, held.artist_id, plant_id, stage, text, is_urgent: true)
 }
 
 pub fn send(
