@@ -290,7 +290,9 @@ pub fn removals_are_announced(before: State, after: State, tx: Tx) -> Bool {
 // Whether the change added an entry which says that this claim's picture was removed.
 fn records_removal(before: State, after: State, about: (Text, Text)) -> Bool {
   not after.journal.all_changes(before.journal, (key, _, now) => {
-    not (key.0 == about.0 and now?.event is some(:removed_picture(stage, _)) and stage.name == about.1)
+    not (key.0 == about.0
+      and now?.event is some(:removed_picture(stage, _))
+      and stage.name == about.1)
   })
 }
 

@@ -1,5 +1,6 @@
 // A gallery of the plates that have at least one stage drawn.
-import ../../src/garden { PlantCard }
+import ../../src/claims { Holding }  // so that its tests get the page's copy of the type
+import ../../src/garden { Held, PlantCard, StageCard }
 import ./artwork { Artwork }
 import ./shell { Shell }
 import ./wording

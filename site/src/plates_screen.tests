@@ -1,0 +1,43 @@
+import ../../share/description { Details }
+import ../../share/season { Season, Stage }
+import ../../share/weeks
+
+// Each stage has been drawn by the artist who has that id, if any, and they're all called Ann.
+fn plate_by_anns(ids: [Text?]) -> PlantCard {
+  span = weeks.single(9)
+  stages = Stage.all.map(stage => StageCard {
+    stage,
+    weeks: span,
+    status: if ids[Int(stage)] is none { :open } else { :drawn },
+    fit: if ids[Int(stage)] is none { :missed } else { :drawn },
+    held: ids[Int(stage)].map(id => drawn_by_ann(stage, id)),
+    could_draw: [],
+  })
+
+  PlantCard {
+    id: "rose",
+    details: Details { name: "Rosa canina", location: "Hedge" },
+    season: Season { bud: span, flower: span, fruit: span },
+    gardener: "Gus",
+    stages,
+    outlook: if ids.has(none) { :out_of_reach } else { :complete },
+    may_look_after: false,
+  }
+}
+
+fn drawn_by_ann(stage: Stage, artist_id: Str) -> Held {
+  holding = Holding {
+    plant_id: "rose",
+    stage,
+    artist_id,
+    status: :drawn,
+    drawn_in: 9,
+    picture_id: none,
+  }
+
+  Held { holding, artist: "Ann", is_mine: false, allowed: [], earliest_drawing: 5 }
+}
+
+test "a plate credits two artists who have the same name" {
+  expect credits(plate_by_anns(["1", "2", none])) == "2 of 3 drawn, by Ann and Ann"
+}

@@ -1,0 +1,101 @@
+// No two people come to have the same name.
+import calls { Edit }
+import tasks
+import test_tabs
+import server/scenarios { Reply, TestClient, anonymous, checkpoint, start, wait }
+import ./account { joined, mailed_code, signed_in }
+import ./helpers { gardener }
+import ./main { play }
+import ./people { invited }
+import ./reset
+
+with scenarios
+
+const refusal = "Someone else has that name. Try adding an initial."
+
+fn rename(who: TestClient, name: Str) -> Reply {
+  who.post_call(Server.account.rename(Edit.of(who.send(Server.account.me()).name, name)))
+}
+
+fn invite(staff: TestClient, name: Str, address: Str) -> Reply {
+  staff.post_call(Server.people.invite(name, "{address}@example.com", :illustrator))
+}
+
+test "nobody can take another's name, whatever its case and the spaces around it" {
+  play(() => {
+    (ann, bo) = (joined("Ann"), joined("Bo"))
+    for name in ["ann", " Ann ", "COORDINATOR"] { expect rename(bo, name).contains(refusal) }
+    expect bo.send(Server.account.me()).name == "Bo"
+    expect rename(bo, "Ann B.").status() == 200 and rename(ann, "ANN").status() == 200
+  })
+}
+
+test "an invitation can't have the name of any account, even a disabled or invited one" {
+  play(() => {
+    (gus, _) = (gardener("Gus"), gardener("Gil"))
+    gus.send(Server.people.set_disabled(invited("Cy").1, true))
+    expect invite(gus, "Di", "di").status() == 200
+
+    (since, everyone) = (checkpoint(), gus.send(Server.people.list()))
+    for name in ["Gil", "cy", "DI "] {
+      expect invite(gus, name, "new").contains(refusal) and rename(gus, name).contains(refusal)
+    }
+
+    wait(1m)
+    expect since.outgoing_calls("MAIL new@example.com").is_empty()
+    expect gus.send(Server.people.list()) == everyone
+  })
+}
+
+test "someone can be invited again, by the same name or by another that's free" {
+  play(() => {
+    gus = gardener("Gus")
+    expect invite(gus, "Di", "di").status() == 200
+    expect invite(gus, "gus", "di").contains(refusal)
+    wait(1h)
+
+    (since, name) = (checkpoint(), each("Di", "DI", "Diana"))
+    expect invite(gus, name, "di").status() == 200
+    anonymous().send(Server.reset.set_password(mailed_code("di", since), "a-password"))
+    expect signed_in("di").send(Server.account.me()).name == name
+  })
+}
+
+test "ADMIN_EMAIL adds its coordinator though the name is taken, and namesakes keep their names" {
+  play(() => {
+    start(["ADMIN_EMAIL=second@example.com"])
+    second = signed_in("second")
+    expect second.send(Server.people.list()).map(it => it.name) == ["Coordinator", "Coordinator"]
+    expect rename(second, "Coordinator").status() == 200
+    expect rename(second, "coordinator").contains(refusal)
+  })
+}
+
+test "of three people who ask for one name at once, only one gets it" {
+  play(() => {
+    people = [gardener("Gus"), joined("Ann"), joined("Bo")]
+    simulate(only: [], () => {
+      replies = tasks.map_index(3, i => {
+        if i == 0 { invite(people[i], "Sam", "sam") } else { rename(people[i], "sam") }
+      })
+
+      expect replies.count(reply => reply.status() == 200) == 1
+      expect replies.count(reply => reply.contains(refusal)) == 2
+    })
+  })
+}
+
+test "both forms say that a name is taken" with test_tabs {
+  play(() => {
+    tab = gardener("Gus").open_tab("/account")
+    tab.type("Name, as others see it", "Coordinator")
+    tab.click("Save name")
+    expect tab.is_visible(refusal)
+
+    tab.visit("/people")
+    tab.type("Their name", "Gus")
+    tab.type("Their email", "new@example.com")
+    tab.click("Invite")
+    expect tab.is_visible(refusal)
+  })
+}
