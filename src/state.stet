@@ -138,6 +138,10 @@ pub State is saved_state.Stored {
       tx.keeps_rule("only staff add an account", rules.accounts_are_invited(before, after, tx))
     proved require kept_accounts
 
+    kept_names =
+      tx.keeps_rule("nobody is given another's name", rules.new_names_are_free(before, after, tx))
+    proved require kept_names
+
     // Plants
     kept_plants =
       tx.keeps_rule("only staff offer or change plants", rules.plants_are_staffs(before, after, tx))

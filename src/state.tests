@@ -101,6 +101,18 @@ test "only staff add an account" {
   expect broken_by("eve", db => db.names.put("eve", "Eve")).contains("add an account")
 }
 
+test "nobody is given another's name, though namesakes can keep theirs" {
+  var before = sample_state()
+  before.names.insert("namesake", "ann")
+  before.names.insert("bo", "Bo")
+  for id in ["bo", "namesake", "new"] {
+    expect broken_in(before, "gus", db => db.names.put(id, " ANN ")).contains("another's name")
+  }
+
+  expect broken_in(before, "bo", db => db.names.put("bo", "BO")) == ""
+  expect broken_in(before, "ann", db => db.names.put("ann", "ann")) == ""
+}
+
 test "only staff offer or change plants" {
   expect broken_by("gus", db => db.plants.put("briar", rose())) == ""
   expect broken_by("ann", db => db.plants.put("briar", rose())).contains("only staff")

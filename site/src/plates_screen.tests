@@ -41,3 +41,10 @@ fn drawn_by_ann(stage: Stage, artist_id: Str) -> Held {
 test "a plate credits two artists who have the same name" {
   expect credits(plate_by_anns(["1", "2", none])) == "2 of 3 drawn, by Ann and Ann"
 }
+
+test "a plate credits each of its artists once, whoever drew which stage" {
+  artists: List<Text?> = [none, "1", "2", "3"]
+  ids = [artists[each(0..4)], artists[each(0..4)], artists[each(0..4)]]
+  expect credits(plate_by_anns(ids)).split_text("Ann").list().size - 1
+    == Set.of(ids.filter(id => id is not none)).size
+}
