@@ -9,6 +9,8 @@ Open http://127.0.0.1:8081 and sign in with those, as the coordinator. Offer a p
 
 NOTES.md has the rules, the open questions, and who may see and do what. Any coordinator can demote or disable another.
 
+A name that another account has is refused, ignoring the case of A to Z and spaces at either end. Names that only look alike aren't caught, such as "Ann" with a Cyrillic A, or "Émile" and "émile".
+
 ## What's proved
 `stet prove --thorough` proves these, for calls that don't panic. It takes the word of Stet's libraries that they store rows, and say who is calling, as they should. Here an artist *can see* a stage if it shares a week, from the clock's current one on, with one of their own saved visits.
 
@@ -22,6 +24,7 @@ NOTES.md has the rules, the open questions, and who may see and do what. Any coo
 
 **What no call to the server can do.** These are also checked at run time, on every change.
 - add anyone to the list of people's names, as each new account is, unless staff do it;
+- give someone a name that another account has, apart from the coordinator that ADMIN_EMAIL adds;
 - give a stage that has an artist to another one;
 - revise dates and also remove or alter a claim, a drawing or a picture;
 - move an artist's undrawn stage, release someone else's claim, take back someone else's drawing or remove their picture, without saving that artist a new, unread notice about that very plant and stage. It has to be urgent, except for a move that doesn't newly put the claim at risk. Its wording is only tested;

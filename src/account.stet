@@ -23,9 +23,35 @@ export query me(user: User, now: Now, db: State) -> Me {
 
 export mutation rename(user: User, edit db: State, name: Edit<UserName>) -> UserName {
   renamed = name.over(db.names.get(user.id) else panic("every account has a name"))
-  db.names.put(user.id, renamed)
+  set_name(edit db, user.id, renamed)
   renamed
 }
+
+// A name that's already this account's isn't refused, since older data can have namesakes.
+pub fn set_name(edit db: State, id: Str, name: UserName) {
+  spec is_taken = any (other_id, other) in (old db).names.entries() {
+    other_id != id and other.trim().lower_ascii() == name.trim().lower_ascii()
+  }
+
+  claim fails == (is_taken and (old db).names.row(id) != name)
+  claim if succeeds { db.names.row(id) == name }
+  claim db.names.differs_only_at((old db).names, id)
+  claim identical(db.names, old db.names) or every (other_id, other) in db.names.entries() {
+    other_id == id or other.trim().lower_ascii() != name.trim().lower_ascii()
+  }
+
+  if db.names.get(id) == name { return }
+  key = name_key(name)
+  if db.names.all()
+      .to_list()
+      .any(((other_id, other)) => other_id != id and name_key(other) == key) {
+    fail calls.invalid("Someone else has that name. Try adding an initial.")
+  }
+
+  db.names.put(id, name)
+}
+
+fn name_key(name: Str) -> Text { name.trim().lower_ascii() }
 
 // Staff invite everyone, in people.stet. This answers a page that still has the form for joining.
 export mutation join(name: Text, email: Text, password: Password, code: Text?) by anyone {

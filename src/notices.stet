@@ -73,7 +73,7 @@ pub fn spread(
   }
 }
 
-spec fn only_adds_news(before: State, after: State, plant_id: Str) -> Bool {
+pub spec fn only_adds_news(before: State, after: State, plant_id: Str) -> Bool {
   every key: (Text, Text) {
     identical(after.notices.row(key), before.notices.row(key))
       or (before.notices.row(key) is none

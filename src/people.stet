@@ -15,14 +15,15 @@ import ./roles { Role }
 import ./state { database, State }
 
 // If the role went to whoever joined first, a stranger could take over a new server. If no admin
-// can sign in, a new ADMIN_EMAIL adds another, who can then disable the old ones.
+// can sign in, a new ADMIN_EMAIL adds another, who can then disable the old ones. So this doesn't
+// ask whether the name is taken.
 pub fn add_first_admin() {
   members.add_admin_from_env_with(
     "ADMIN_EMAIL",
     "ADMIN_PASSWORD",
     database,
     Role.coordinator.rank(),
-    (draft, admin) => { draft.state.names.insert(admin.id, "Coordinator") },
+    (draft, _) => { draft.state.names.insert(draft.tx.user_id, "Coordinator") },
   )
 }
 
@@ -66,7 +67,7 @@ Invitation is backend.Change {
     if @role is not :illustrator { roles.check_at_least(staff.role, :coordinator) }
     member = password_reset.invite(edit tx, @email, members.as_staff(staff), database)
     members.set_role(edit tx, member.id, @role.rank(), members.as_staff(staff), database)
-    db.names.put(member.id, @name)
+    account.set_name(edit db, member.id, @name)
   }
 }
 

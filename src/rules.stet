@@ -25,11 +25,12 @@ pub fn accounts_are_invited(before: State, after: State, tx: Tx) -> Bool {
   is_staff(tx) or after.names.all_changes(before.names, (_, was, _) => was is not none)
 }
 
-// Older data can have namesakes, and the coordinator from ADMIN_EMAIL is added whoever else is here.
+// Older data can have namesakes. So can the coordinator from ADMIN_EMAIL, which is the only account
+// that `accounts_are_invited` lets add itself.
 pub fn new_names_are_free(before: State, after: State, tx: Tx) -> Bool {
   after.names.all_changes(before.names, (id, was, now) => {
     name = now else return true
-    if was is none and id == tx.user_id and is_coordinator(tx) { return true }
+    if was is none and id == tx.user_id { return true }
     after.names.all().to_list().all(((other_id, other)) => {
       other_id == id or other.trim().lower_ascii() != name.trim().lower_ascii()
     })

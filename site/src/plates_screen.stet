@@ -36,9 +36,10 @@ view Plate(plant: PlantCard) {
 fn drawn_count(plant: PlantCard) -> Int { plant.stages.count(card => card.status is :drawn) }
 
 fn credits(plant: PlantCard) -> Text {
-  var artists = List<Text>()
+  var artists = List<Text>(), ids = Set<Text>()
   for card in plant.stages {
-    if card.status is :drawn and card.held is some(held) and not artists.has(held.artist) {
+    if card.status is :drawn and card.held is some(held) and not ids.has(held.holding.artist_id) {
+      ids.add(held.holding.artist_id)
       artists.push(held.artist)
     }
   }
