@@ -19,7 +19,7 @@ The brief doesn't settle these. Each says what the app does for now.
 8. A plant can't be withdrawn while any of its stages is claimed or drawn.
 9. Only gardeners and coordinators offer plants and revise dates. Only a plant's own gardener or a coordinator can describe it differently or withdraw it. Only a coordinator can hand it on, and only to another enabled gardener or coordinator.
 10. Only I can enter or change my visits. Staff can clear them only by disabling my account or giving it another role, and can enter none of their own.
-11. Only I and the staff can see my visits. Other illustrators learn just which stages I could see, and the week in which I drew one. Only I can see my notices.
+11. Only I and the staff can see my visits. Other illustrators learn just which stages I could see, and the week in which I drew one. Only I can see my notices, and nobody else learns how many I have, not even the staff.
 12. Each claim, release, drawing and take-back adds to its plant's journal, which is never rewritten. It goes only when the plant is withdrawn.
 13. Only a drawn stage has a picture. Only I can add one to my drawing, and only I or a coordinator can remove it. Nobody else removes my picture without my being told, by an urgent notice about that plant and stage, and the journal records who did.
 14. Nobody gets an account unless staff invite them, or ADMIN_EMAIL names them.

@@ -47,14 +47,18 @@ A name that another account has is refused, ignoring the case of A to Z and spac
 
 **A revision's preview.** For any dates, share/preview.stet gives each stage the status that the server would, and a revision that succeeds saves the dates that were sent. That supposes that no claim or visit changes meanwhile, and that the week doesn't turn. How the page calls it, the name that it shows and its wording are only tested.
 
-**Visits stay private.** Changing other people's visits makes no difference to a reply or a refusal that an illustrator gets, as long as the same artists can see the same stages. That covers the ten queries in src/privacy.stet, which today are all that an illustrator can reach. Mutations, what they save, and the route for pictures are only tested for leaks, and timing isn't checked. Who can see a stage does itself say something as the weeks pass, which NOTES.md asks about.
+**Visits stay private.** Changing other people's visits makes no difference to a reply or a refusal that an illustrator gets, as long as the same artists can see the same stages. Who can see a stage does itself say something as the weeks pass, which NOTES.md allows.
 
-The compiler checks the lists in src/main.stet: which functions can look inside saved visits and notices, which exports can ask whether someone else can see a stage, and which functions can write such a private row. An index lets any code count someone's unread or urgent notices, and nothing is proved about who is told those counts.
+**Notices stay private.** Changing other people's notices, or how many they have, makes no difference to a reply or a refusal that anyone gets, staff included. That the list of one's own is fetched without regard to anyone else's is only tested. A journal does show the events that send notices, though not whether those have been read.
+
+Both cover the ten queries in src/privacy.stet, which today are all but the staff's list of people. That list, mutations, what they save, and the route for pictures are only tested for leaks, and timing isn't checked.
+
+The compiler checks the lists in src/main.stet: which functions can look inside saved visits and notices, which exports can ask whether someone else can see a stage, and which functions can write such a private row.
 
 ## What's only tested
 `stet test --thorough --scripts` tests the rest: what the screens show, that fair requests are accepted, that visits are saved as they were entered and cleared when someone leaves, the limits on dates and uploads, other notices, and accounts. Three rules are checked at run time: only staff can set someone else's name, an illustrator makes at most 500 journal entries a day, and their visits are cleared only if they've been disabled or have joined the staff.
 
-It also tries races, stale screens, lost replies, crashes, piles of notes and a failing mail relay. It plays random seasons, with two plants and three artists who each have several visits, and compares the outlooks, statuses, suggestions, previews, notices and number of letters with a plain model. For three pairs of different visits, it checks that another illustrator is sent the same replies.
+It also tries races, stale screens, lost replies, crashes, piles of notes and a failing mail relay. It plays random seasons, with two plants and three artists who each have several visits, and compares the outlooks, statuses, suggestions, previews, notices and number of letters with a plain model. For three pairs of different visits, it checks that another illustrator is sent the same replies. It checks the same of an illustrator, a gardener and a coordinator, on every route, when others have read their notices or not, and when they have one more or one fewer. A second model covers which of the staff get a plant's news as they come and go.
 
 ## Finding your way
 - share/ has weeks, seasons and the matching, for both the server and the page. Start at share/matching.stet.

@@ -5,7 +5,8 @@ import server/two_worlds
 import ../share/season { Stage }
 import ./account { joined, signed_in }
 import ./helpers {
-  claiming, holding, offer_of, offer_rose, png, quick_season, revising, span, usual_season, week,
+  claiming, holding, illustrator, offer_of, offer_rose, png, quick_season, revising, span,
+  usual_season, week,
 }
 import ./main { play }
 import ./people { invited }
@@ -14,6 +15,8 @@ import ./drawings
 import ./plants
 import ./claims
 import ./pictures
+import ./journal
+import ./notices
 
 // This fails if a user can see or change what's another's, or use what's only for staff. It finds
 // each export by itself, and what the app is meant to share is listed here.
@@ -98,6 +101,71 @@ test "a revision doesn't tell other illustrators by how much someone misses a st
     _ = bo.post_call(claiming(rose, [:flower], usual_season().shifted([:flower], 10)))
     use_each_export(bo, coordinator)
   })
+}
+
+test "nobody else can tell whether an artist or a gardener has read their notices" with scenarios {
+  set_time_limit(5m)
+  two_worlds.run(play, worlds => {
+    scene = scene_with_notices()
+    readers = [copy scene.ann, copy scene.hal]
+    unread = readers.flat_map(it => it.send(Server.notices.mine())).map(notice => notice.id)
+    _ = worlds.secretly(owner: scene.ann, outsiders: scene.outsiders(), () => {
+      scene.hal.send(Server.notices.mark_read(unread))
+      scene.ann.post_call(Server.notices.mark_read(unread))
+    })
+
+    scene.draw_flower()
+  })
+}
+
+// Reading notices doesn't change their total. Here either Ann gets one or Hal does, about a plant
+// that's then withdrawn, so that no journal shows which.
+test "nobody else can tell how many notices someone has in all" with scenarios {
+  set_time_limit(5m)
+  two_worlds.run(play, worlds => {
+    scene = scene_with_notices()
+    briar = offer_rose(scene.hal)
+    scene.ann.send(claiming(briar, [:bud]))
+    releasing = Server.claims.release(holding(scene.hal, briar, :bud))
+    _ = worlds.secretly_either(
+      owner: scene.ann,
+      outsiders: scene.outsiders(),
+      () => scene.hal.post_call(releasing),
+      () => scene.ann.post_call(releasing),
+    )
+    scene.hal.send(Server.plants.withdraw(briar, Seen.of(offer_of("Rosa canina").details)))
+    scene.draw_flower()
+  })
+}
+
+data NoticeScene {
+  rose: Text,
+  ann: TestClient,
+  hal: TestClient,
+  bo: TestClient,
+  gus: TestClient,
+  coordinator: TestClient,
+}
+
+// The rose is Hal's. He has a routine notice, and Ann, who has its bud, has an urgent one too.
+fn scene_with_notices() -> NoticeScene {
+  (ann, bo) = (illustrator("ann", [span(0, 4)]), illustrator("bo", [span(0, 4)]))
+  (hal, gus) = (invited("hal", :gardener).0, invited("gus", :gardener).0)
+  rose = offer_rose(hal)
+  ann.send(claiming(rose, [:bud, :flower]))
+  hal.send(Server.claims.release(holding(hal, rose, :flower)))
+  gus.send(Server.journal.write(rose, "Frost tonight."))
+  NoticeScene { rose, ann, hal, bo, gus, coordinator: signed_in("admin") }
+}
+
+fn NoticeScene.outsiders(self) -> List<TestClient> { [@bo, @gus, @coordinator] }
+
+// These are the calls whose arguments the test can't guess.
+fn NoticeScene.draw_flower(self) {
+  @bo.send(claiming(@rose, [:flower]))
+  @bo.send(Server.drawings.record(@rose, :flower, week(0)))
+  @bo.send(Server.pictures.add(@rose, :flower, png()))
+  @coordinator.send(Server.drawings.take_back(holding(@bo, @rose, :flower)))
 }
 
 // List what a lower role may use after `except`, so that a route that's added later is refused too.

@@ -1,7 +1,8 @@
 import test_tabs { css }
 import server/scenarios { becomes_true, checkpoint, last_as_reply, set_peer, wait }
 import ./claims
-import ./helpers { claiming, gardener, holding, illustrator, news, offer_rose, span }
+import ./helpers { claimed_rose, claiming, gardener, holding, illustrator, news, offer_rose, span }
+import ./journal
 import ./main { play }
 
 with scenarios
@@ -42,6 +43,18 @@ test "a gardener hears of each stage that's given up, and only marks what they s
     gus.send(Server.notices.mark_read(seen))
     expect gus.send(Server.notices.unread_count()) == 1
     expect news(gus) == ["ann gave up the flower.", "ann gave up the bud."]
+  })
+}
+
+test "others are sent the same journal whether or not an artist has read her notice" {
+  play(() => {
+    (rose, bo) = (claimed_rose(), illustrator("bo", []))
+    rose.gus.send(Server.journal.write(rose.id, "Frost tonight."))
+    (others, reading) = ([bo, copy rose.gus], Server.journal.entries(rose.id))
+    while_unread = others.map(other => other.send(reading))
+    expect rose.ann.send(Server.notices.unread_count()) == 1
+    rose.ann.send(Server.notices.mark_read([rose.ann.send(Server.notices.mine())[0].id]))
+    expect others.map(other => other.send(reading)) == while_unread
   })
 }
 

@@ -1,8 +1,9 @@
 // Proves that an illustrator learns nothing of anyone else's visits, beyond which stages they could
-// see. Nothing calls this code.
+// see, and that nobody learns anything of anyone else's notices. Nothing calls this code.
 import server/backend { Now, User }
 import server/members { Members }
 import ../share/weeks
+import ./access
 import ./account
 import ./brief
 import ./garden { Viewer }
@@ -10,10 +11,10 @@ import ./journal
 import ./notices
 import ./revisions
 import ./roles { Role }
-import ./state { State }
+import ./state { State, Tray }
 import ./visits
 
-// Every query that an illustrator may call and that reads the State. Add a case for each new one.
+// Every query but people.list, which can't be given a State. Add a case for each new one.
 pub type Query =
   | me
   | plants
@@ -27,10 +28,24 @@ pub type Query =
   | coming_visits
 
 // `fails nothing` makes sure that refusals are caught and compared too.
-pub fn hides_visits(a: State, b: State, user: User, now: Now, asked: Query) -> ProofOnly<Bool>
+pub fn keeps_secrets(a: State, b: State, user: User, now: Now, asked: Query) -> ProofOnly<Bool>
     fails nothing {
-  proved require user.role == Role.illustrator.rank()
   proved require brief.differ_only_in_secret(a, b, user.id, weeks.at(now))
+
+  // The staff may see everyone's visits, but nobody may see another's notices.
+  proved require user.role == Role.illustrator.rank() or identical(a.itineraries, b.itineraries)
+  proved require every tray: Tray {
+    identical(
+      a.notices.rows_with(it => it.tray, (user.id, tray.name)),
+      b.notices.rows_with(it => it.tray, (user.id, tray.name)),
+    )
+  }
+
+  // That follows from the line above, but a proof can't follow a walk of an index.
+  proved require every tray: Tray {
+    identical(access.own_notices(a, user, tray), access.own_notices(b, user, tray))
+  }
+
   claim result
 
   match asked {

@@ -68,6 +68,7 @@ pub data Notice {
 pub type Tray = urgent | routine | already_read
 
 // Any code can search an index, so this tells it how many notices someone has in each tray.
+// privacy.stet and access.tests check that no reply passes that on.
 pub data NoticeIndexes { tray: store.Index<(Text, Text)> }
 
 pub NoticeIndexes is store.Indexes<(Text, Text), Private<Notice>> {
