@@ -1,21 +1,17 @@
 # Notes
 
 ## Open questions
-The brief doesn't settle these. Each says what the app does for now.
-- **Does every plate need bud, flower and fruit?** Yes, so a plant that never fruits can't be completed.
-- **Is a plant finishable if the overlap has passed, or another artist holds a stage?** No. The brief says "only if", and the app also asks that the shared week be this one or a later one, and that the stage be free or the artist's own.
-- **Can a drawing that was recorded by mistake be taken back?** Yes, by its artist or a coordinator, on purpose and on the record. Revised dates never do it.
-- **May other illustrators work out roughly when I'm here?** For now, yes. They're never sent my dates, but they see which stages I could draw, and that changes. If I leave while a stage is still on, the week in which my name stops being suggested for it, or my claim falls at risk, tells them when I left. Hiding that would mean not naming second artists, or whose claim is at risk.
-- **Should pictures be cleaned before others see them?** They're kept and shown exactly as they were sent, with any location that a camera saved in them, and the upload button says so. This copy of Stet has no package to strip that, or to make smaller copies.
+Each says what the app does for now.
+- **Does someone who hasn't yet accepted their invitation count as enabled?** Yes. A plant can be handed to them, and it doesn't need a gardener meanwhile, so its news waits until they sign in. If the invitation is withdrawn, the plant needs one again.
 
 ## Rules that always hold
-1. A plant counts as one that I can finish alone only if every undrawn stage overlaps one of my visits.
+1. A plant counts as one that I can finish alone only if every undrawn stage overlaps one of my visits. An overlap that has passed doesn't count, and nor does a stage that another artist has.
 2. Each stage has at most one artist. Nobody gets my stage until it has been released.
 3. Revised dates never remove my claim or undo my drawing.
 4. If the dates of a stage that I've yet to draw are revised, or someone else releases my stage or takes back my drawing, I get a notice about that plant and stage.
 5. Only I can claim a stage for myself, and only one that I can still see on a visit.
 6. Only I can record my drawing, and only for a week that has begun and in which I was visiting. No drawing is recorded more than four weeks early, and a revision never keeps me from recording a week that was allowed when I claimed.
-7. Only I, the plant's gardener or a coordinator can release my claim. Once it's drawn nobody can, unless I or a coordinator first take the drawing back.
+7. Only I, the plant's gardener or a coordinator can release my claim. Once it's drawn nobody can, unless the drawing is first taken back, which only I or a coordinator can do.
 8. A plant can't be withdrawn while any of its stages is claimed or drawn.
 9. Only gardeners and coordinators offer plants and revise dates. Only a plant's own gardener or a coordinator can describe it differently or withdraw it. Only a coordinator can hand it on, and only to another enabled gardener or coordinator.
 10. Only I can enter or change my visits. Staff can clear them only by disabling my account or giving it another role, and can enter none of their own.
@@ -34,6 +30,7 @@ The brief doesn't settle these. Each says what the app does for now.
 | A coordinator | The same as a gardener | What a gardener does, for every plant, and hands plants on and gives out roles |
 
 ## Other rules
+- Every plate has three stages: bud, flower and fruit. So a plant that never fruits can't be completed.
 - A week runs from Monday to Sunday, and turns at midnight UTC. One shared week is enough to draw a stage, and there's no limit on how many stages an artist takes in a week.
 - Stages may overlap and come in any order, so that a missed bud can be moved to next spring.
 - A stage or a visit lasts at most 52 weeks. New weeks for one have to end within 104 weeks from now, and no more than 52 weeks ago, which lets an artist enter a past visit to record a drawing late.
@@ -45,12 +42,14 @@ The brief doesn't settle these. Each says what the app does for now.
 - A release is refused if the claim has changed hands, fallen at risk or been rescued since it was shown.
 - A plant needs a second artist when the illustrator can draw or has drawn some of it, and another stage has no artist who can see it. It's out of their reach if they can draw none of it, and have drawn none.
 - A stage that's open or at risk suggests every other illustrator who can see it, in order of name.
+- Other illustrators may infer roughly when someone is here. If an artist leaves while a stage is still on, the week in which they stop being suggested for it, or their claim falls at risk, shows when they left.
 - A notice is mailed too when revised dates newly put a claim at risk, or when someone else releases a claim, takes back a drawing or removes a picture. A claim that falls at risk in any other way is flagged on the screens, with no notice.
 - If a letter can't be sent, or the relay refuses it, it's tried again for two to four weeks.
 - A plant's gardener gets a notice when an artist gives up one of its stages. A journal note goes to the gardener and to the plant's artists. Nobody gets either twice, or for what they did themselves.
 - When a plant is handed on, the journal records it, and its new gardener gets a routine notice, unless they did it themselves. They get the old gardener's rights over it, and its dates, claims, drawings and pictures stay. It's refused if the plant has changed hands since it was shown. Its page then names both who offered it and who looks after it.
 - An illustrator can make 500 journal entries in a day, by UTC. Each claim, release, drawing, take-back and note is one. The staff have no limit.
 - A journal is shown 50 entries at a time. Notices shows the latest 50 urgent ones that are unread, the latest 50 other unread ones, and the latest 50 that have been read. Older unread ones appear as those are marked as read.
+- A picture is kept and shown exactly as it was sent, with any location that a camera saved in it, and the upload button warns of that.
 - A picture can be up to 8 MB. Each artist can keep 1,000 pictures, and 1 GB in all. Taking back a drawing deletes its picture. If someone else took it back, the journal records both, and one notice tells the artist of both. Removing or replacing one's own picture makes no notice or entry.
 - When an illustrator is disabled or joins the staff, their claims and drawings stay. Their visits don't come back if they're enabled again.
 - Namesakes from older data keep their names, and can be invited again by them. A plate credits each of them. ADMIN_EMAIL always adds its coordinator as "Coordinator", even if that name is taken.
