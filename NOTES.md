@@ -20,7 +20,7 @@ Each says what the app does for now.
 13. Only a drawn stage has a picture. Only I can add one to my drawing, and only I or a coordinator can remove it. Nobody else removes my picture without my being told, by an urgent notice about that plant and stage, and the journal records who did.
 14. Nobody gets an account unless staff invite them, or ADMIN_EMAIL names them.
 15. While a plant's gardener is disabled or off the staff, their new notices about it go to every enabled coordinator instead, and its page says that it needs a gardener.
-16. Nobody is renamed or invited by a name that another account has, even a disabled or invited one. The case of A to Z, and spaces at either end, are ignored.
+16. No rename or invitation gives someone a name that another account has, even a disabled or invited one. The case of A to Z, and spaces at either end, are ignored.
 
 | Who | Sees | Does |
 |-|-|-|
