@@ -20,7 +20,7 @@ A name that another account has is refused, ignoring the case of A to Z and spac
 - A claim is at risk exactly when it's undrawn and its own artist can't see it, and it carries that artist's name.
 - The artists suggested for a stage that's open or at risk are exactly the others who can see it.
 
-**Recording a drawing.** An artist's own undrawn stage is accepted for a week exactly when that week has begun, they were visiting, and it's at most four weeks before the stage's first, as that is now or as it was when they claimed. The daily limit on journal entries can still refuse it. Which weeks the page offers, and that older claims are given a first week as the server starts, is only tested.
+**Recording a drawing.** An artist's own undrawn stage is accepted for a week exactly when that week has begun, they were visiting, and it's at most four weeks before the stage's first, as that is now or as it was when they claimed. The daily limit on journal entries can still refuse it. Which weeks the page offers is only tested, and so is filling in the first week of a claim from an earlier release. No test sees main.stet do that as it starts, since a scene can't save such a claim.
 
 **What no call to the server can do.** These are also checked at run time, on every change.
 - add anyone to the list of people's names, as each new account is, unless staff do it;
@@ -51,12 +51,12 @@ A name that another account has is refused, ignoring the case of A to Z and spac
 
 **Notices stay private.** Changing other people's notices, or how many they have, makes no difference to a reply or a refusal that anyone gets, staff included. That the list of one's own is fetched without regard to anyone else's is only tested. A journal does show the events that send notices, though not whether those have been read.
 
-Both cover the ten queries in src/privacy.stet, which today are all but the staff's list of people. That list, mutations, what they save, and the route for pictures are only tested for leaks, and timing isn't checked.
+Both cover the ten queries in src/privacy.stet, which today are all but the staff's list of people. That list, the line in which `garden.care` fetches the State, mutations, what they save, and the route for pictures are only tested for leaks, and timing isn't checked.
 
 The compiler checks the lists in src/main.stet: which functions can look inside saved visits and notices, which exports can ask whether someone else can see a stage, and which functions can write such a private row.
 
 ## What's only tested
-`stet test --thorough --scripts` tests the rest: what the screens show, that fair requests are accepted, that visits are saved as they were entered and cleared when someone leaves, the limits on dates and uploads, other notices, and accounts. Three rules are checked at run time: only staff can set someone else's name, an illustrator makes at most 500 journal entries a day, and their visits are cleared only if they've been disabled or have joined the staff.
+`stet test --thorough --scripts` tests the rest: what the screens show, that fair requests are accepted, that visits are saved as they were entered and cleared when someone leaves, the limits on dates and uploads, other notices, whether a plant is shown as needing a gardener, a plate's credits, and accounts. Three rules are checked at run time: only staff can set someone else's name, an illustrator makes at most 500 journal entries a day, and their visits are cleared only if they've been disabled or have joined the staff.
 
 It also tries races, stale screens, lost replies, crashes, piles of notes and a failing mail relay. It plays random seasons, with two plants and three artists who each have several visits, and compares the outlooks, statuses, suggestions, previews, notices and number of letters with a plain model. For three pairs of different visits, it checks that another illustrator is sent the same replies. It checks the same of an illustrator, a gardener and a coordinator, on every route, when others have read their notices or not, and when they have one more or one fewer. A second model covers which of the staff get a plant's news as they come and go.
 
@@ -78,6 +78,6 @@ Stet's pages are experimental, and `stet doc KNOWN.pages` lists their known bugs
 For a hosting service, run `stet release --verify --target x86_64-linux-gnu` and then `stet deploy docker`, which adds a Dockerfile and out/backup. Ship everything in out/, and give it these settings. `stet doc DEPLOY BACKUPS` has the rest.
 - HOST=0.0.0.0 serves other machines, and PORT is 8080 by default. HOSTS lists the names that people call it by, separated by commas, such as notes.example.com or a router's nas.lan or nas.fritz.box. The server refuses any other, apart from an address or a local name such as localhost.
 - STET_BEHIND_PROXY=https says that a proxy in front of it handles TLS. With no proxy, as on a local network, set it to `none`. Passwords and cookies then travel unencrypted.
-- DATA is the folder that it saves in, which has to be on a disk that lasts. After the first start, set DATA_THERE=1, so that it won't start empty if that disk is missing. Back it up with `out/backup --from FOLDER --to NEW_FOLDER`, and never with cp.
+- DATA is the folder that it saves in, which has to be on a disk that lasts. After the first start, set DATA_THERE=1, so that it won't start empty if that disk is missing. Back it up with `out/backup --from FOLDER --to NEW_FOLDER`, and never with cp. Do that before each upgrade, since an earlier release may refuse what a later one has saved.
 - ADMIN_EMAIL and ADMIN_PASSWORD add a coordinator. Use an address that's yours, since its mail can reset the password. If no coordinator can sign in, a new address adds another.
 - SMTP is the mail relay's HOST:PORT, and SMTP_LOGIN is user:password@HOST if it needs a login. MAIL_FROM is the sender's address, and SITE_URL is where a mail's links lead.

@@ -39,9 +39,9 @@ view PlantScreen(id: Text, edit cursor: Text = "") at "/plants/{id}" in Shell {
     if @plant.may_look_after { <PlantMenu plant={@plant} care={@care}/> }
   </header>
   if @care.needs_gardener {
-    <p class="alert warning">
+    <div class="alert warning">
       "This plant needs a gardener. For now, the coordinators get its news."
-    </p>
+    </div>
   }
   if @me.role is :illustrator { <Verdict plant={@plant} this_week={@me.this_week}/> }
   <div class="plate">
