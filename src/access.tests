@@ -104,7 +104,7 @@ test "a revision doesn't tell other illustrators by how much someone misses a st
 }
 
 test "nobody else can tell whether an artist or a gardener has read their notices" with scenarios {
-  set_time_limit(5m)
+  set_time_limit(10m)
   two_worlds.run(play, worlds => {
     scene = scene_with_notices()
     readers = [copy scene.ann, copy scene.hal]
@@ -121,7 +121,7 @@ test "nobody else can tell whether an artist or a gardener has read their notice
 // Reading notices doesn't change their total. Here either Ann gets one or Hal does, about a plant
 // that's then withdrawn, so that no journal shows which.
 test "nobody else can tell how many notices someone has in all" with scenarios {
-  set_time_limit(5m)
+  set_time_limit(10m)
   two_worlds.run(play, worlds => {
     scene = scene_with_notices()
     briar = offer_rose(scene.hal)

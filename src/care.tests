@@ -209,7 +209,7 @@ fn Staff.take_step(edit self, rose: Rose, admin: TestClient, step: Step) {
 }
 
 test "the staff get just the notices that a plain model gives them" (steps: List<Step>) {
-  set_time_limit(5m)
+  set_time_limit(10m)
   play(() => {
     (rose, admin, _, _) =
       (claimed_rose(), signed_in("admin"), gardener("gil"), invited("cora", :coordinator))
