@@ -2,7 +2,8 @@
 
 ## Open questions
 Each says what the app does for now.
-- **Does someone who hasn't yet accepted their invitation count as enabled?** Yes. A plant can be handed to them, and it doesn't need a gardener meanwhile, so its news waits until they sign in. If the invitation is withdrawn, the plant needs one again.
+- **Is a release refused if the claim was shown as overbooked, and has since been given a week?** Yes, once, as for one that's been rescued from risk. A claim that has become overbooked since it was shown is released as before.
+- **Can the staff read the pace of an artist who has no visit coming?** Not from Illustrators, which lists only those who are here or on their way. Such an artist's plan has no weeks.
 
 ## Rules that always hold
 1. A plant counts as one that I can finish alone only if every undrawn stage overlaps one of my visits. An overlap that has passed doesn't count, and nor does a stage that another artist has.
@@ -21,31 +22,43 @@ Each says what the app does for now.
 14. Nobody gets an account unless staff invite them, or ADMIN_EMAIL names them.
 15. While a plant's gardener is disabled or off the staff, their new notices about it go to every enabled coordinator instead, and its page says that it needs a gardener.
 16. No rename or invitation gives someone a name that another account has, even a disabled or invited one. The case of A to Z, and spaces at either end, are ignored.
+17. My plan puts a stage only in a week when it's expected and I'm here, never exceeds my pace, and places as many of my claims as any such plan could.
+18. No new claim overbooks me. Nothing but a new claim is ever refused for lack of room.
+19. Revised dates never take away a claim's place in my plan without my being told, by an urgent notice about that plant and stage.
+20. Only I can set my pace. Only I and the staff can see it or my plan. Other illustrators learn nothing of either, beyond the claims that they see.
 
 | Who | Sees | Does |
 |-|-|-|
 | Someone who isn't signed in | Nothing | Signs in, or chooses a password by a mailed link |
-| An illustrator | Every plant, plate and journal, and their own visits, matches and notices | Enters visits, claims and releases stages, records drawings, writes in journals |
-| A gardener | Every plant, plate, journal and visit, and every account | Offers plants, revises any plant's dates, looks after their own plants, writes in journals, invites and disables illustrators |
+| An illustrator | Every plant, plate and journal, and their own visits, pace, plan, matches and notices | Enters visits, sets their pace, claims and releases stages, records drawings, writes in journals |
+| A gardener | Every plant, plate, journal, visit, pace and plan, and every account | Offers plants, revises any plant's dates, looks after their own plants, writes in journals, invites and disables illustrators |
 | A coordinator | The same as a gardener | What a gardener does, for every plant, and hands plants on and gives out roles |
 
 ## Other rules
 - Every plate has three stages: bud, flower and fruit. So a plant that never fruits can't be completed.
-- A week runs from Monday to Sunday, and turns at midnight UTC. One shared week is enough to draw a stage, and there's no limit on how many stages an artist takes in a week.
+- A week runs from Monday to Sunday, and turns at midnight UTC. One shared week is enough to draw a stage.
 - Stages may overlap and come in any order, so that a missed bud can be moved to next spring.
 - A stage or a visit lasts at most 52 weeks. New weeks for one have to end within 104 weeks from now, and no more than 52 weeks ago, which lets an artist enter a past visit to record a drawing late.
 - An illustrator's visits can't overlap each other, and they can have up to 100.
 - A claim is at risk when it's undrawn, and no week from this one on is in both the stage and one of the artist's visits. That can come from revised dates, a changed visit or time passing, and it ends as soon as they overlap again.
+- An illustrator's pace is from 1 to 7 stages a week, and is 3 until they set it. It stays if they're disabled or join the staff.
+- A plan has each week of the artist's visits from this one on. The weeks are filled in order, each up to their pace, from their undrawn claims that are expected that week and have no week yet. The stage whose expected weeks end soonest goes first, then the plant that was offered first, and then bud, flower, fruit. Drawings recorded for this week use up its room. A plan always follows today's dates, visits, claims and pace.
+- Empty weeks that follow one another are shown as one row of a plan. A gap between visits ends the row.
+- A claim is refused unless the plan would then have a week for each new stage, and for every claim that has one now, though those may move. The page then shows "No room in your plan" in place of its button. On Matches, whose button claims all that the artist could draw of a plant, such plants come last in their group.
+- A claim is overbooked when it's undrawn and isn't at risk, but has no week in its artist's plan. It stays theirs, and can be drawn or released. To them and the staff it's flagged wherever a claim at risk would be, including the warning before a visit is changed, and it's counted apart from those on course. To other illustrators it's simply claimed. It still counts as covered, and suggests no second artist. Claims from before there were plans all stay, even if they're overbooked.
+- A revision's preview names each claim, on any plant, that has a week and would become overbooked. On saving, its artist gets an urgent notice about it, which says which plant moved. A stage that itself moved gets just one notice, which says so if it ends up overbooked. That one is routine if the claim had no week before either, unless it's newly at risk.
+- "Add a visit" starts on the first week, from this one on, that's in none of the artist's visits.
 - A drawing can be recorded for any week from four before the stage's first expected one, however late. That first week is the earlier of the stage's now and the one that it had when it was claimed, even after a take-back. The refusal names the earliest week, and the page offers only weeks that are allowed. A drawing that's already recorded stays, however early it was.
 - A claim that was saved before that rule counts as made on the dates that its stage had when the server first started with the rule.
 - A claim for several stages gets all of them or none, and is refused if the plant's dates have changed since the artist saw them.
-- A release is refused if the claim has changed hands, fallen at risk or been rescued since it was shown.
+- A release is refused if the claim has changed hands, fallen at risk or been rescued since it was shown, whether from risk or from being overbooked.
 - A plant needs a second artist when the illustrator can draw or has drawn some of it, and another stage has no artist who can see it. It's out of their reach if they can draw none of it, and have drawn none.
 - A stage that's open or at risk suggests every other illustrator who can see it, in order of name.
 - Other illustrators may infer roughly when someone is here. If an artist leaves while a stage is still on, the week in which they stop being suggested for it, or their claim falls at risk, shows when they left.
-- A notice is mailed too when revised dates newly put a claim at risk, or when someone else releases a claim, takes back a drawing or removes a picture. A claim that falls at risk in any other way is flagged on the screens, with no notice.
+- A notice is mailed too when revised dates newly put a claim at risk or take away its week, or when someone else releases a claim, takes back a drawing or removes a picture. A claim that falls at risk or becomes overbooked in any other way is flagged on the screens, with no notice.
 - If a letter can't be sent, or the relay refuses it, it's tried again for two to four weeks.
 - A plant's gardener gets a notice when an artist gives up one of its stages. A journal note goes to the gardener and to the plant's artists. Nobody gets either twice, or for what they did themselves.
+- Staff who haven't yet accepted their invitation count as enabled. A plant can be handed to them, and its news waits until they sign in. If the invitation is withdrawn, the plant needs a gardener again.
 - When a plant is handed on, the journal records it, and its new gardener gets a routine notice, unless they did it themselves. They get the old gardener's rights over it, and its dates, claims, drawings and pictures stay. It's refused if the plant has changed hands since it was shown. Its page then names both who offered it and who looks after it.
 - An illustrator can make 500 journal entries in a day, by UTC. Each claim, release, drawing, take-back and note is one. The staff have no limit.
 - A journal is shown 50 entries at a time. Notices shows the latest 50 urgent ones that are unread, the latest 50 other unread ones, and the latest 50 that have been read. Older unread ones appear as those are marked as read.
