@@ -1,0 +1,64 @@
+// Planning an artist's weeks at their own pace. A plan is never saved. Nothing here reads the store
+// or the clock, so the page works out the same one as the server does.
+import ./season { Stage }
+import ./weeks { Span, Week }
+
+// How many stages an artist draws in a week.
+pub type Pace = Int where 1 <= it <= 7, "Choose from 1 to 7 stages a week."
+
+pub const usual_pace: Pace = 3
+
+// A claim that's yet to be drawn. Plants' ids sort in the order that they were offered.
+pub data Task { plant_id: Text, stage: Stage, weeks: Span, name: Text, location: Text }
+
+// All that one artist's plan depends on.
+pub data Workload {
+  this_week: Week,
+  pace: Pace,
+  visits: List<Span>,
+  drawn_this_week: Size,
+  tasks: List<Task>,
+}
+
+// A task that has no week is either at risk or overbooked.
+pub data Slot { task: Task, week: Week? }
+
+// It has a slot for every task, with the most pressing first.
+pub data Plan { slots: List<Slot> }
+
+pub fn Plan.has_week_for(self, plant_id: Str, stage: Stage) -> Bool {
+  @slots.any(it => it.week is not none and it.task.stage == stage and it.task.plant_id == plant_id)
+}
+
+// How many stages the artist can still draw in a week, before any are planned for it.
+pub fn Workload.room_in(self, week: Int) -> Int {
+  if week < @this_week or not @visits.any(visit => visit.has(week)) { return 0 }
+  if week == @this_week { max(0, @pace - @drawn_this_week) } else { @pace }
+}
+
+// The room in each week, from this one to the end of the last visit.
+pub fn Workload.rooms(self) -> List<Int> {
+  end = @visits.map(visit => visit.last + 1).max() else 0
+  List.filled_by(max(0, end - @this_week), ahead => @room_in(@this_week + ahead))
+}
+
+// Each task in turn takes the first of its weeks that has room. That comes to the same as filling
+// the weeks in order, each with the most pressing tasks that are expected then.
+pub fn Workload.plan(self) -> Plan {
+  var left = @rooms(), slots = List<Slot>()
+  for task in @tasks.sorted_by(it => (it.weeks.last, it.plant_id[..], Int(it.stage))) {
+    week = first_with_room(left, @this_week, task.weeks)
+    if week is some(taken) { left[taken - @this_week] -= 1 }
+    slots.push(Slot { task, week })
+  }
+
+  Plan { slots }
+}
+
+fn first_with_room(left: [Int], this_week: Week, span: Span) -> Week? {
+  for week in max(span.first, this_week)..min(span.last + 1, this_week + left.size) {
+    if left[week - this_week] > 0 { return Week(week) }
+  }
+
+  none
+}
