@@ -6,6 +6,7 @@ import server/members { Members }
 import server/private_rows { Private }
 import server/store
 import ../share/matching { Status }
+import ../share/plan { Pace, usual_pace }
 import ../share/season { Stage }
 import ../share/weeks { Span, Week }
 import ./brief
@@ -188,6 +189,14 @@ pub fn coming_artists(db: State, this_week: Week) -> List<Text> {
   claim result == brief.who_sees(db, weeks.onward(this_week), this_week)
 
   db.names.all().keys().filter(id => can_see(db, id, weeks.onward(this_week), this_week))
+}
+
+// ## Paces and plans
+// Only the artist and the staff may see these.
+
+pub fn own_pace(db: State, user: User) -> Pace {
+  stored = db.paces.get(user.id) else return usual_pace
+  own(user, stored)?.stages else usual_pace
 }
 
 // ## Notices

@@ -5,7 +5,7 @@ import server/two_worlds
 import ../share/season { Stage }
 import ./account { joined, signed_in }
 import ./helpers {
-  claiming, holding, illustrator, offer_of, offer_rose, png, quick_season, revising, span,
+  claiming, holding, illustrator, offer_of, offer_rose, png, quick_season, revising, set_pace, span,
   usual_season, week,
 }
 import ./main { play }
@@ -206,6 +206,7 @@ fn use_each_export(artist: TestClient, gardener: TestClient) {
 
   rose = offer_rose(gardener)
   artist.send(Server.visits.add(span(0, 20)))
+  set_pace(artist, 4)
   artist.send(claiming(rose, [:bud, :flower, :fruit]))
   artist.send(Server.drawings.record(rose, :flower, week(0)))
   artist.send(Server.drawings.take_back(holding(artist, rose, :flower)))

@@ -107,10 +107,11 @@ pub spec fn outlook(db: State, artist_id: Str, id: Str, dates: Season, this_week
   if every it in fits { it != :missed } { :with_others } else { :needs_second }
 }
 
-// Whether two states differ only in notices and in other people's visits, and not in who can see
-// any plant's stage.
+// Whether two states differ only in notices and in other people's visits and paces, and not in who
+// can see any plant's stage.
 pub spec fn differ_only_in_secret(a: State, b: State, viewer_id: Str, this_week: Week) -> Bool {
-  identical(State { ..a, itineraries: b.itineraries, notices: b.notices }, b)
+  identical(State { ..a, itineraries: b.itineraries, paces: b.paces, notices: b.notices }, b)
+    and identical(a.paces.row(viewer_id), b.paces.row(viewer_id))
     and identical(a.itineraries.row(viewer_id), b.itineraries.row(viewer_id))
     and every id: Text, artist_id: Text, stage: Stage {
       if a.plants.row(id) is some(plant) {

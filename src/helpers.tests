@@ -5,6 +5,7 @@ import test_tabs { BrowserTab }
 import server/scenarios { TestClient }
 import ../share/description { Details }
 import ../share/matching { Status }
+import ../share/plan { Pace }
 import ../share/season { Season, Stage }
 import ../share/weeks { Span, Week }
 import ./account { joined }
@@ -12,6 +13,7 @@ import ./claims { Holding }
 import ./garden
 import ./notices
 import ./people { invited }
+import ./plans
 import ./plants { Offer }
 import ./revisions
 import ./visits
@@ -39,6 +41,10 @@ pub fn illustrator(name: Str, stays: [Span]) -> TestClient {
   artist = joined(name)
   for stay in stays { artist.send(Server.visits.add(stay)) }
   artist
+}
+
+pub fn set_pace(artist: TestClient, pace: Pace) {
+  _ = artist.send(Server.plans.set_pace(Edit.of(artist.send(Server.plans.my_pace()), pace)))
 }
 
 // Offers a plant that has the usual season, and returns its id.

@@ -18,6 +18,7 @@ import ./claims
 import ./garden
 import ./notices
 import ./people
+import ./plans
 import ./privacy
 import ./revisions
 import ./routes
@@ -39,7 +40,7 @@ claim never uses access.can_see except [garden.plants, garden.one, visits.coming
 claim never uses access.status except [garden.plants, garden.one, revisions.revise, claims.as_seen]
 
 // So that a new feature can't go around `notices.send`, which queues an urgent notice's letter.
-claim never uses private_rows.Private.new except [notices.send, notices.mark_read, visits.save]
+claim never uses private_rows.Private.new except [notices.send, notices.mark_read, visits.save, plans.set_pace]
 
 fn main() {
   system.private_file_modes()  // so that this machine's other users can't read what it saves

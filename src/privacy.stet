@@ -1,5 +1,5 @@
-// Proves that an illustrator learns nothing of anyone else's visits, beyond which stages they could
-// see, and that nobody learns anything of anyone else's notices. Nothing calls this code.
+// Proves that an illustrator learns nothing of anyone else's pace or visits, beyond which stages
+// they could see, and that nobody learns anything of anyone else's notices. Nothing calls this code.
 import server/backend { Now, User }
 import server/members { Members }
 import ../share/weeks
@@ -9,6 +9,7 @@ import ./brief
 import ./garden { Viewer }
 import ./journal
 import ./notices
+import ./plans
 import ./revisions
 import ./roles { Role }
 import ./state { State, Tray }
@@ -26,14 +27,16 @@ pub type Query =
   | holders(plant_id: Text)
   | my_visits
   | coming_visits
+  | my_pace
 
 // `fails nothing` makes sure that refusals are caught and compared too.
 pub fn keeps_secrets(a: State, b: State, user: User, now: Now, asked: Query) -> ProofOnly<Bool>
     fails nothing {
   proved require brief.differ_only_in_secret(a, b, user.id, weeks.at(now))
 
-  // The staff may see everyone's visits, but nobody may see another's notices.
-  proved require user.role == Role.illustrator.rank() or identical(a.itineraries, b.itineraries)
+  // The staff may see everyone's visits and paces, but nobody may see another's notices.
+  proved require user.role == Role.illustrator.rank()
+    or (identical(a.itineraries, b.itineraries) and identical(a.paces, b.paces))
   proved require every tray: Tray {
     identical(
       a.notices.rows_with(it => it.tray, (user.id, tray.name)),
@@ -59,6 +62,7 @@ pub fn keeps_secrets(a: State, b: State, user: User, now: Now, asked: Query) -> 
     :holders(id) => answer_alike(a, b, db => revisions.holders(user, db, id))
     :my_visits => answer_alike(a, b, db => visits.mine(user, db))
     :coming_visits => answer_alike(a, b, db => visits.coming(user, now, db))
+    :my_pace => answer_alike(a, b, db => plans.my_pace(user, db))
   }
 }
 

@@ -12,6 +12,7 @@ import ./notice_mail
 import ./notices
 import ./people
 import ./pictures
+import ./plans
 import ./plants
 import ./reset
 import ./revisions
@@ -34,6 +35,7 @@ pub fn add(edit router: backend.Router) {
   notices.add_routes(edit router)
   people.add_routes(edit router)
   pictures.add_routes(edit router)
+  plans.add_routes(edit router)
   plants.add_routes(edit router)
   reset.add_routes(edit router)
   revisions.add_routes(edit router)

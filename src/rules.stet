@@ -240,6 +240,14 @@ pub fn illustrators_keep_visits(before: State, after: State, tx: Tx) -> Bool {
   })
 }
 
+// ## Plans
+
+pub fn paces_are_own(before: State, after: State, tx: Tx) -> Bool {
+  after.paces.all_changes(before.paces, (artist_id, _, now) => {
+    artist_id == tx.user_id and now?.owner == artist_id
+  })
+}
+
 // ## Notices
 
 // Whether the change gave this artist a new, unread notice about the claim that has this key.

@@ -9,6 +9,7 @@ import server/saved_state
 import server/store
 import ../share/description { Details }
 import ../share/events { Event }
+import ../share/plan { Pace }
 import ../share/season { Season, Stage }
 import ../share/weeks { Span, Week }
 import ./roles { Role }
@@ -53,6 +54,9 @@ pub data Visit { id: Text, weeks: Span }
 // All of one illustrator's visits, earliest first.
 pub data Itinerary { visits: List<Visit> }
 
+// This is apart from the itinerary, which the staff can clear.
+pub data ChosenPace { stages: Pace }
+
 // It keeps the plant's name, so that it still makes sense if the plant is withdrawn.
 pub data Notice {
   at: Moment,
@@ -93,6 +97,7 @@ pub type State {
   // By plant, and then by id.
   pub journal: store.Table<(Text, Text), Entry, store.InMemory, EntryIndexes> = store.Table(),
   pub itineraries: store.Table<Text, Private<Itinerary>> = store.Table(),  // by user id
+  pub paces: store.Table<Text, Private<ChosenPace>> = store.Table(),       // by user id
 
   // By user id, and then by id.
   pub notices: store.Table<(Text, Text), Private<Notice>, store.InMemory, NoticeIndexes> =
@@ -131,7 +136,8 @@ pub State is saved_state.Stored {
   // nothing is saved. `stet prove` shows that no mutation can break one that's `proved`.
   fn rules(before: State, after: State, edit tx: saved_state.Tx) {
     // A new table won't compile until it's listed here, as a reminder to give it a rule.
-    State { names: _, plants: _, claims: _, journal: _, itineraries: _, notices: _ } = after
+    State { names: _, plants: _, claims: _, journal: _, itineraries: _, paces: _, notices: _ } =
+      after
 
     tx.guard_rule("only staff can set someone else's name", rules.names_are_own(before, after, tx))
 
@@ -221,7 +227,7 @@ pub State is saved_state.Stored {
     )
     proved require kept_claimed_plants
 
-    // Journals, visits and notices
+    // Journals, visits, paces and notices
     kept_journal =
       tx.keeps_rule("a journal is never rewritten", rules.journals_only_grow(before, after, tx))
     proved require kept_journal
@@ -252,6 +258,10 @@ pub State is saved_state.Stored {
       "visits are cleared only for someone who has left or joined the staff",
       rules.illustrators_keep_visits(before, after, tx),
     )
+
+    kept_paces =
+      tx.keeps_rule("only an artist sets their pace", rules.paces_are_own(before, after, tx))
+    proved require kept_paces
 
     kept_release_news = tx.keeps_rule(
       "an artist is told when someone else releases their claim",

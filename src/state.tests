@@ -331,6 +331,18 @@ test "only an artist enters their visits, though staff can clear them" {
     .contains("their visits")
 }
 
+test "only an artist sets their pace" {
+  var before = sample_state()
+  before.paces.put("ann", Private("ann", ChosenPace { stages: 2 }))
+  faster = Private("ann", ChosenPace { stages: 7 })
+  expect broken_in(before, "ann", db => db.paces.put("ann", faster)) == ""
+  expect broken_in(before, "bo", db => db.paces.put("bo", faster)).contains("their pace")
+  for other in ["bo", "gus", "cora"] {
+    expect broken_in(before, other, db => db.paces.put("ann", faster)).contains("their pace")
+    expect broken_in(before, other, db => db.paces.remove("ann")).contains("their pace")
+  }
+}
+
 // Returns a change in which there's one saved account, and that account's id.
 fn tx_with_account(role: Role, is_disabled: Bool) -> (saved_state.Tx, Text) {
   var tx = saved_state.fake_tx("cora", Moment.epoch(), Role.coordinator.rank())

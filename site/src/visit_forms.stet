@@ -1,7 +1,10 @@
-// Adding a visit, and changing one.
+// Adding a visit, changing one, and setting the pace for them all.
 import editing { Draft }
+import widgets/toasts
+import ../../share/plan { Pace }
 import ../../share/weeks { Span, Week }
 import ../../src/account { Me }
+import ../../src/plans
 import ../../src/visits { Visit }
 import ./cards { PlantStage }
 import ./week_fields { WeekFields }
@@ -44,5 +47,31 @@ pub view VisitEditor(visit: Visit, mine: List<PlantStage>, me: Me, on.close) {
       <button type="button" on.click={on.close()}>"Cancel"</button>
       <button class="primary">"Save"</button>
     </footer>
+  </form>
+}
+
+pub view PaceForm(pace: Pace) {
+  var draft = Draft.of(pace)
+
+  <form
+    class="card"
+    edits={edit @draft}
+    key={1}
+    on.submit={
+      await Server.plans.set_pace(form)
+      toasts.show("Your pace has been saved.", kind: :success)
+    }
+  >
+    <h2>"My pace"</h2>
+    <label>
+      "Stages I draw in a week"
+      <select value={edit @draft}>
+        for stages in 1..=7 {
+          <option value={stages}>{stages}</option>
+        }
+      </select>
+    </label>
+    <p class="muted">"Your weeks are planned at this pace. Only you and the staff see it."</p>
+    <footer><button>"Save pace"</button></footer>
   </form>
 }

@@ -4,16 +4,18 @@ import widgets/dialog
 import ../../share/weeks { Span, Week }
 import ../../src/account { Me }
 import ../../src/garden
+import ../../src/plans
 import ../../src/visits { Visit }
 import ./cards { PlantStage }
 import ./openings { Openings }
 import ./shell { Shell }
-import ./visit_forms { NewVisitForm, VisitEditor }
+import ./visit_forms { NewVisitForm, PaceForm, VisitEditor }
 import ./wording
 
 view VisitsScreen() at "/visits" in Shell {
   live me = await Server.account.me()
   live my_visits = await Server.visits.mine()
+  live pace = await Server.plans.my_pace()
   live plants = await Server.garden.plants()
   live mine = cards.my_stages(@plants)
 
@@ -31,7 +33,10 @@ view VisitsScreen() at "/visits" in Shell {
         for visit in @my_visits { <VisitRow visit={visit} mine={@mine} me={@me}/> }
       </ul>
     </div>
-    <div><NewVisitForm this_week={@me.this_week}/></div>
+    <div class="stack">
+      <NewVisitForm this_week={@me.this_week}/>
+      if @me.role is :illustrator { <PaceForm pace={@pace}/> }
+    </div>
   </div>
   if not @plants.is_empty() { <Openings plants={@plants} me={@me}/> }
 }
