@@ -83,3 +83,8 @@ legend { font-weight: 600 }
 .sign-in-again[open] { display: grid; gap: 1rem }
 .sign-in-again > .row { order: -1 }
 .sign-in-again::backdrop { background: var(--background) }
+
+.plan > li { flex-wrap: wrap; align-items: baseline; gap: 0.25rem 1.5rem }
+.plan .weeks { flex: 0 0 14rem }
+.plan .tasks { flex: 1 1 16rem; display: grid; gap: 0.25rem; overflow-wrap: anywhere }
+.plan .tasks p { margin: 0 }

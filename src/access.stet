@@ -6,7 +6,7 @@ import server/members { Members }
 import server/private_rows { Private }
 import server/store
 import ../share/matching { Status }
-import ../share/plan { Pace, usual_pace }
+import ../share/plan { Pace, Task, Workload, usual_pace }
 import ../share/season { Stage }
 import ../share/weeks { Span, Week }
 import ./brief
@@ -197,6 +197,48 @@ pub fn coming_artists(db: State, this_week: Week) -> List<Text> {
 pub fn own_pace(db: State, user: User) -> Pace {
   stored = db.paces.get(user.id) else return usual_pace
   own(user, stored)?.stages else usual_pace
+}
+
+pub fn may_see_plan(user: User, artist_id: Str) -> Bool { artist_id == user.id or is_staff(user) }
+
+pub fn workload_of(db: State, user: User, artist_id: Str, this_week: Week) -> Workload? {
+  claim (result is not none) == (artist_id == user.id or user.role >= Role.gardener.rank())
+
+  if not may_see_plan(user, artist_id) { return none }
+  saved_workload(db, artist_id, this_week)
+}
+
+pub fn own_workload(db: State, user: User, this_week: Week) -> Workload {
+  workload_of(db, user, user.id, this_week) else panic("everyone may see their own")
+}
+
+// This doesn't ask who is looking. main.stet lets only `workload_of` and State's rules call it.
+pub fn saved_workload(db: State, artist_id: Str, this_week: Week) -> Workload {
+  theirs = db.claims.all_with_key(it => it.artist, artist_id).to_list()
+  Workload {
+    this_week,
+    pace: saved_pace(db, artist_id),
+    visits: saved_visits(db, artist_id).map(visit => visit.weeks),
+    drawn_this_week: theirs.count(((_, held)) => held.drawn_in == this_week),
+    tasks: theirs.filter_map(((key, held)) => if held.is_drawn() { none } else { task(db, key) }),
+  }
+}
+
+fn saved_pace(db: State, artist_id: Str) -> Pace {
+  stored = db.paces.get(artist_id) else return usual_pace
+  stored.read(private_rows.read_as(artist_id))?.stages else usual_pace
+}
+
+fn task(db: State, key: (Text, Text)) -> Task? {
+  saved = try db.plants.get(key.0)
+  stage = try Stage.all.first_where(it => it.name == key.1)
+  Task {
+    plant_id: key.0,
+    stage,
+    weeks: saved.season.weeks(stage),
+    name: saved.details.name,
+    location: saved.details.location,
+  }
 }
 
 // ## Notices

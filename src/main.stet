@@ -30,6 +30,7 @@ claim never uses private_rows.read_as except [
   state.State.rules,
   access.own,
   access.visits_of,
+  access.workload_of,
   access.can_see,
   access.status,
 ]

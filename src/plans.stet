@@ -1,8 +1,9 @@
 // Each artist's pace, and what their plan is made from.
 import calls { Edit }
-import server/backend { Tx, User }
+import server/backend { Now, Tx, User }
 import server/private_rows { Private }
-import ../share/plan { Pace }
+import ../share/plan { Pace, Workload }
+import ../share/weeks
 import ./access
 import ./state { ChosenPace, State }
 
@@ -14,4 +15,16 @@ export mutation set_pace(user: User, edit db: State, edit tx: Tx, pace: Edit<Pac
   stages = pace.over(access.own_pace(db, user))
   db.paces.put(user.id, Private(user.id, ChosenPace { stages }))
   stages
+}
+
+export query mine(user: User, now: Now, db: State) -> Workload {
+  access.own_workload(db, user, weeks.at(now))
+}
+
+pub data Artist { name: Text, workload: Workload }
+
+export query of_artist(user: User, now: Now, db: State, id: Text) -> Artist {
+  workload = access.workload_of(db, user, id, weeks.at(now))
+    else fail calls.forbidden("Only the garden's staff can see another artist's plan.")
+  Artist { name: db.names.get(id) else fail calls.not_found(), workload }
 }

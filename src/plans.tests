@@ -1,9 +1,14 @@
-import test_tabs
+import test_tabs { BrowserTab, css }
 import server/scenarios { kill, start }
+import ../share/season { Season }
 import ./account { signed_in }
-import ./helpers { gardener, illustrator, set_pace }
+import ./busy_garden { busy_garden, iris_season, planned, rose_season }
+import ./claims
+import ./drawings
+import ./helpers { claiming, gardener, holding, illustrator, revising, set_pace, span, week }
 import ./main { play }
 import ./people { invited }
+import ./visits
 
 with scenarios
 
@@ -40,5 +45,71 @@ test "the staff have no pace, and can't reset an artist's by disabling them" {
     expect gus.send(Server.plans.set_pace(Edit.of(3, 5))) fails e and e.kind is :forbidden
     for is_disabled in [true, false] { gus.send(Server.people.set_disabled(ann_id, is_disabled)) }
     expect signed_in("ann").send(Server.plans.my_pace()) == 1
+  })
+}
+
+// ## The plan
+
+fn plan_shown(tab: BrowserTab) -> List<Text> { tab.texts(css(".plan :is(.weeks, p, .room)")) }
+
+test "My claims opens with the plan, in which claims move to make way for a new one"
+    with test_tabs {
+  play(() => {
+    busy = busy_garden()
+    tab = busy.ann.open_tab("/claims")
+    expect tab.texts(css("h2"))[0] == "My plan"
+    expect plan_shown(tab) == [
+      "1–7 Mar 2027", "Bud of Rosa · Hedge", "No room left",
+      "8–14 Mar 2027", "Flower of Rosa · Hedge", "No room left",
+      "15–21 Mar 2027", "Nothing planned", "Room for 1",
+    ]
+
+    busy.ann.send(busy.claiming_iris([:bud]))
+    tab.reload()
+    expect tab.texts(css(".plan p"))
+      == ["Bud of Iris · Pond", "Bud of Rosa · Hedge", "Flower of Rosa · Hedge"]
+  })
+}
+
+test "empty weeks are folded, but not over a gap or with a week that has a drawing" with test_tabs {
+  play(() => {
+    busy = busy_garden()
+    for visit in [span(-3, -2), span(3, 4), span(7, 8)] { busy.ann.send(Server.visits.add(visit)) }
+    set_pace(busy.ann, 3)
+    busy.ann.send(Server.drawings.record(busy.rose, :bud, week(-2)))
+    busy.ann.send(Server.drawings.record(busy.rose, :flower, week(0)))
+    expect plan_shown(busy.ann.open_tab("/claims")) == [
+      "1–7 Mar 2027", "1 stage already drawn", "Room for 2",
+      "8 Mar – 4 Apr 2027", "Nothing planned", "Room for 3 in each of 4 weeks",
+      "19 Apr – 2 May 2027", "Nothing planned", "Room for 3 in each of 2 weeks",
+    ]
+    expect illustrator("cy", [span(-3, -1)])
+      .open_tab("/claims")
+      .is_visible("There's no visit coming up to plan.")
+  })
+}
+
+test "of two stages that end together, the plant that was offered first goes first" {
+  play(() => {
+    busy = busy_garden()
+    busy.ann.send(Server.claims.release(holding(busy.ann, busy.rose, :flower)))
+    same_weeks = rose_season()
+    _ = busy.gus.send(revising(busy.iris, iris_season(), same_weeks))
+    busy.ann.send(claiming(busy.iris, [:bud], same_weeks))
+    busy.ann.send(claiming(busy.rose, [:flower], rose_season()))
+    expect planned(busy.ann) == ["0 Rosa bud", "1 Rosa flower", "2 Iris bud"]
+  })
+}
+
+test "the staff read an artist's pace and plan from Illustrators, and nobody else can"
+    with test_tabs {
+  play(() => {
+    busy = busy_garden()
+    tab = each(busy.gus, signed_in("admin")).open_tab("/illustrators")
+    tab.click("Pace and plan of ann")
+    expect tab.is_visible("They draw 1 stage a week.") and tab.count(css("select")) == 0
+    expect plan_shown(tab) == plan_shown(busy.ann.open_tab("/claims"))
+    expect busy.bo.send(Server.plans.of_artist(each(busy.ann_id, "nobody"))) fails e
+      and e.kind is :forbidden
   })
 }

@@ -28,6 +28,8 @@ pub type Query =
   | my_visits
   | coming_visits
   | my_pace
+  | my_plan
+  | plan_of(artist_id: Text)
 
 // `fails nothing` makes sure that refusals are caught and compared too.
 pub fn keeps_secrets(a: State, b: State, user: User, now: Now, asked: Query) -> ProofOnly<Bool>
@@ -63,6 +65,8 @@ pub fn keeps_secrets(a: State, b: State, user: User, now: Now, asked: Query) -> 
     :my_visits => answer_alike(a, b, db => visits.mine(user, db))
     :coming_visits => answer_alike(a, b, db => visits.coming(user, now, db))
     :my_pace => answer_alike(a, b, db => plans.my_pace(user, db))
+    :my_plan => answer_alike(a, b, db => plans.mine(user, now, db))
+    :plan_of(id) => answer_alike(a, b, db => plans.of_artist(user, now, db, id))
   }
 }
 

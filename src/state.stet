@@ -31,6 +31,12 @@ pub data Claim {
   first_when_claimed: Week? = none,
 }
 
+pub data ClaimIndexes { artist: store.Index<Text> }
+
+pub ClaimIndexes is store.Indexes<(Text, Text), Claim> {
+  fn add_keys(edit self, _key: (Text, Text), held: Claim) { @artist.add(held.artist_id) }
+}
+
 // Each upload gets a new id, so that a page can tell when a picture has been replaced.
 pub data Picture { id: Text, file: SavedFile }
 
@@ -92,7 +98,9 @@ pub type State {
   // By user id. Show these to others, and not email addresses.
   pub names: store.Table<Text, UserName> = store.Table(),
   pub plants: store.Table<Text, Plant> = store.Table(),          // by id
-  pub claims: store.Table<(Text, Text), Claim> = store.Table(),  // by claim_key
+
+  // By claim_key.
+  pub claims: store.Table<(Text, Text), Claim, store.InMemory, ClaimIndexes> = store.Table(),
 
   // By plant, and then by id.
   pub journal: store.Table<(Text, Text), Entry, store.InMemory, EntryIndexes> = store.Table(),

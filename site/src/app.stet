@@ -9,6 +9,7 @@ import ./home_screen
 import ./illustrators_screen
 import ./notices_screen
 import ./people_screen
+import ./plan_screen
 import ./plant_forms
 import ./plant_screen
 import ./plants_screen

@@ -1,18 +1,31 @@
-// An illustrator's own claims, in the order that they come due.
+// An illustrator's plan, and then their claims in the order that they come due.
 import ../../share/matching { Status }
 import ../../src/account { Me }
 import ../../src/garden
+import ../../src/plans
 import ./cards { PlantStage }
+import ./plan_weeks { PlanWeeks }
 import ./shell { Shell }
 import ./stage_list { StageList }
 
 view ClaimsScreen() at "/claims" in Shell {
   live me = await Server.account.me()
   live plants = await Server.garden.plants()
+  live workload = await Server.plans.mine()
   live mine = cards.my_stages(@plants)
 
   <title>"My claims"</title>
   <h1>"My claims"</h1>
+  <section>
+    <hgroup>
+      <h2>"My plan"</h2>
+      <p>
+        "You draw {@workload.pace.with_noun("stage", "stages")} a week. "
+        <a href="/visits">"Change your pace or your visits"</a>
+      </p>
+    </hgroup>
+    <PlanWeeks workload={@workload}/>
+  </section>
   if @mine.is_empty() {
     <div class="empty">
       <p>"You haven't claimed anything yet."</p>

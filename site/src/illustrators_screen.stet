@@ -27,6 +27,9 @@ view IllustratorsScreen() at "/illustrators" in Shell {
           <div class="row-label">
             <strong>{visitor.name}</strong>
             <small class="muted">{workload(visitor, @stages)}</small>
+            <a href="/illustrators/{visitor.id}" aria-label="Pace and plan of {visitor.name}">
+              "Pace and plan"
+            </a>
           </div>
           <Track scale={@year}>
             for visit in visitor.visits key visit.first {
