@@ -132,7 +132,7 @@ test "the chart counts each week's open stages, and not those that are claimed" 
 test "the chart's weeks and counts can be read with a keyboard" with test_tabs {
   play(() => {
     tab = plant_garden().ann.open_tab("/visits")
-    tab.focus("Add visit")
+    tab.focus("Save pace")
     tab.press("tab")
     scenarios.wait(1s)
     expect tab.texts(css("[role=tooltip]")) == ["8–14 Mar 2027: 2 open stages"]

@@ -33,10 +33,8 @@ view VisitsScreen() at "/visits" in Shell {
         for visit in @my_visits { <VisitRow visit={visit} mine={@mine} me={@me}/> }
       </ul>
     </div>
-    <div class="stack">
-      <NewVisitForm this_week={@me.this_week}/>
-      if @me.role is :illustrator { <PaceForm pace={@pace}/> }
-    </div>
+    <div><NewVisitForm this_week={@me.this_week}/></div>
+    if @me.role is :illustrator { <div><PaceForm pace={@pace}/></div> }
   </div>
   if not @plants.is_empty() { <Openings plants={@plants} me={@me}/> }
 }
