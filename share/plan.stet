@@ -30,6 +30,14 @@ pub fn Plan.has_week_for(self, plant_id: Str, stage: Stage) -> Bool {
   @slots.any(it => it.week is not none and it.task.stage == stage and it.task.plant_id == plant_id)
 }
 
+// The tasks that have a week in this plan, and none in a later one.
+pub fn Plan.dropped_by(self, later: Plan) -> List<Task> {
+  dropped = @slots.filter(
+    it => it.week is not none and not later.has_week_for(it.task.plant_id, it.task.stage)
+  )
+  dropped.map(slot => slot.task)
+}
+
 // How many stages the artist can still draw in a week, before any are planned for it.
 pub fn Workload.room_in(self, week: Int) -> Int {
   if week < @this_week or not @visits.any(visit => visit.has(week)) { return 0 }

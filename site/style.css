@@ -46,7 +46,9 @@ a.latin:hover { text-decoration: underline }
   background: color-mix(in srgb, var(--primary) 12%, transparent);
 }
 .outlook-needs_second { background: color-mix(in srgb, #d9a13b 18%, transparent) }
-.gap { color: light-dark(#85590b, #e6bd72) }
+.gap, .no-room { color: light-dark(#85590b, #e6bd72) }
+.no-room { font-weight: 600 }
+.verdict .no-room { margin-inline-start: auto }
 .search { flex: 0 1 17rem }
 .offer { max-width: 60rem }
 .short-form { max-width: 30rem }

@@ -3,7 +3,6 @@ import calls { ExportCall }
 import server/scenarios { TestClient }
 import ../share/description { Details }
 import ../share/season { Season, Stage }
-import ../share/weeks { Span }
 import ./helpers { claiming, gardener, illustrator, offer_of, set_pace, span, week }
 import ./people { invited }
 import ./plans

@@ -2,6 +2,7 @@
 import calls { Seen }
 import server/backend { Tx, User }
 import ../share/matching { Status }
+import ../share/plan { Plan }
 import ../share/season { Season, Stage }
 import ../share/weeks { Span, Week }
 import ./access { ClaimAction }
@@ -58,6 +59,7 @@ export mutation make(
     expected,
     "This plant's dates have been revised. Check them, and claim again.",
   )
+  earlier = access.own_workload(db, user, weeks.at(tx.now)).plan()
   for stage in Stage.all {
     if not stages.has(stage) { continue }
     span = expected.weeks(stage)
@@ -66,7 +68,19 @@ export mutation make(
     db.claims.insert(claim_key(plant_id, stage), held)
   }
 
-  journal.record(edit db, edit tx, plant_id, :claimed(Stage.all.filter(stage => stages.has(stage))))
+  claimed = Stage.all.filter(stage => stages.has(stage))
+  journal.record(edit db, edit tx, plant_id, :claimed(claimed))
+  check_room(earlier, access.own_workload(db, user, weeks.at(tx.now)).plan(), plant_id, claimed)
+}
+
+// A refusal here undoes the claims that were just added.
+fn check_room(earlier: Plan, later: Plan, plant_id: Str, stages: [Stage]) {
+  all_have_weeks = stages.all(stage => later.has_week_for(plant_id, stage))
+  if not all_have_weeks or not earlier.dropped_by(later).is_empty() {
+    fail calls.invalid(
+      "There's no room in your plan for that. Try releasing a claim, staying longer or changing your pace."
+    )
+  }
 }
 
 fn check_may_claim(

@@ -41,7 +41,12 @@ claim never uses access.can_see except [garden.plants, garden.one, visits.coming
 claim never uses access.status except [garden.plants, garden.one, revisions.revise, claims.as_seen]
 
 // So that a new feature can't go around `notices.send`, which queues an urgent notice's letter.
-claim never uses private_rows.Private.new except [notices.send, notices.mark_read, visits.save, plans.set_pace]
+claim never uses private_rows.Private.new except [
+  notices.send,
+  notices.mark_read,
+  visits.save,
+  plans.set_pace,
+]
 
 fn main() {
   system.private_file_modes()  // so that this machine's other users can't read what it saves

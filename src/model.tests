@@ -5,6 +5,7 @@ import calls { Edit, Seen }
 import server/scenarios { TestClient, checkpoint, wait }
 import ../share/matching { Outlook, Status }
 import ../share/preview
+import ../share/room { Room }
 import ../share/season { Season, Stage }
 import ../share/weeks { Span }
 import ./account { signed_in }
@@ -12,10 +13,11 @@ import ./claims
 import ./drawings
 import ./garden { PlantCard }
 import ./helpers {
-  claiming, gardener, holding, illustrator, offer_of, revising, span, statuses, week,
+  claiming, gardener, holding, illustrator, offer_of, revising, set_pace, span, statuses, week,
 }
 import ./main { play }
 import ./notices
+import ./plans
 import ./plants
 import ./revisions
 import ./visits
@@ -26,6 +28,7 @@ type Start = Int where 0 <= it <= 6
 type Extra = Int where 0 <= it <= 2
 type Shift = Int where -2 <= it <= 3
 type Ago = Int where 0 <= it <= 2  // in weeks
+type Pace = Int where 1 <= it <= 3
 type Nth = Int where 0 <= it <= 2  // which of an artist's visits
 
 type Step =
@@ -39,6 +42,7 @@ type Step =
   | release(Plant, Stage)
   | draw(Plant, Stage, Ago)
   | take_back(Plant, Stage)
+  | set_pace(Artist, Pace)
   | next_week
 
 // ## The model
@@ -48,6 +52,7 @@ data ModelStage {
   weeks_when_claimed: List<Int> = [],
   artist: Artist? = none,
   is_drawn: Bool = false,
+  drawn_in: Int = 0,
 }
 
 data News { plant: Text, text: Text, is_urgent: Bool }
@@ -56,6 +61,7 @@ data Model {
   now: Int = 0,
   plants: List<List<ModelStage>>,
   visits: List<List<List<Int>>>,  // For each artist, the weeks of each visit, earliest first.
+  paces: List<Int> = [3, 3, 3],
   news: List<List<News>> = [[], [], []],  // For each artist, oldest first.
 }
 
@@ -78,6 +84,36 @@ fn Model.status(self, stage: ModelStage) -> Status {
   }
 
   if stage.weeks.any(it => it >= @now) { :open } else { :passed }
+}
+
+// The week that each of an artist's claims gets, for those that get one.
+fn Model.plan(self, artist: Artist) -> Map<(Plant, Stage), Int> {
+  places = Plant.all.flat_map(plant => Stage.all.map(stage => (plant, stage)))
+  theirs = places.filter(((plant, stage)) => @stage(plant, stage).artist == artist)
+  var given = Map<(Plant, Stage), Int>()
+  for number in @visits[Int(artist)].flat_map(visit => visit).filter(it => it >= @now) {
+    drawn = theirs.map(it => @stage(it.0, it.1)).count(it => it.is_drawn and it.drawn_in == number)
+    for _ in drawn..@paces[Int(artist)] {
+      waiting = theirs.filter(it => {
+        not given.has(it)
+          and not @stage(it.0, it.1).is_drawn
+          and @stage(it.0, it.1).weeks.has(number)
+      })
+
+      if waiting.min_by(it => @stage(it.0, it.1).weeks.max() else 0) is some(next) {
+        given[next] = number
+      }
+    }
+  }
+
+  given
+}
+
+fn Model.has_room(self, artist: Artist, plant: Plant, stages: [Stage]) -> Bool {
+  var grown = copy self
+  for stage in stages { grown.stage(plant, stage).artist = artist }
+  later = grown.plan(artist)
+  stages.all(stage => later.has((plant, stage))) and @plan(artist).all((key, _) => later.has(key))
 }
 
 fn Model.can_draw(self, artist: Artist, stage: ModelStage) -> Bool {
@@ -136,6 +172,10 @@ fn Model.take_step(edit self, edit scene: Scene, step: Step) {
     :release(plant, stage) => @release(scene, plant, stage, by_gardener: true)
     :draw(plant, stage, ago) => @draw(scene, plant, stage, @now - ago)
     :take_back(plant, stage) => @take_back(scene, plant, stage)
+    :set_pace(artist, pace) => {
+      @paces[Int(artist)] = pace
+      set_pace(scene.artists[Int(artist)], pace)
+    }
     :next_week => {
       @now += 1
       wait(24h * 7)
@@ -226,7 +266,9 @@ fn Model.tell(edit self, artist: Artist, plant: Plant, text: Str, is_urgent: Boo
 }
 
 fn Model.ask_for(edit self, scene: Scene, artist: Artist, plant: Plant, stage: Stage) {
-  is_allowed = @stage(plant, stage).artist is none and @sees(artist, @stage(plant, stage))
+  is_allowed = @stage(plant, stage).artist is none
+    and @sees(artist, @stage(plant, stage))
+    and @has_room(artist, plant, [stage])
   reply = scene.artists[Int(artist)].post_call(claiming(scene.id(plant), [stage], @dates(plant)))
   expect reply.status() == status_if(is_allowed)
   if not is_allowed { return }
@@ -255,7 +297,9 @@ fn Model.draw(edit self, scene: Scene, plant: Plant, stage: Stage, number: Int) 
   is_allowed = not held.is_drawn and @is_here(artist, number) and not is_too_early
   recording = Server.drawings.record(scene.id(plant), stage, week(number))
   expect scene.artists[Int(artist)].post_call(recording).status() == status_if(is_allowed)
-  if is_allowed { @stage(plant, stage).is_drawn = true }
+  if not is_allowed { return }
+  @stage(plant, stage).is_drawn = true
+  @stage(plant, stage).drawn_in = number
 }
 
 fn Model.take_back(edit self, scene: Scene, plant: Plant, stage: Stage) {
@@ -274,11 +318,14 @@ fn status_if(is_allowed: Bool) -> Int {
 
 // ## Playing a season
 
-// These come first, so that even a short season has claims to put at risk.
+// These come first, so that even a short season has claims to put at risk, and to crowd out.
 const opening: List<Step> = [
   :ask_for(:ann, :rose, :bud),
   :ask_for(:bo, :rose, :flower),
   :ask_for(:ann, :rose, :fruit),
+  :ask_for(:ann, :iris, :bud),
+  :ask_for(:ann, :iris, :flower),
+  :set_pace(:ann, 1),
 ]
 
 fn start_season() -> (Model, Scene) {
@@ -304,6 +351,27 @@ fn Model.compare_cards(self, scene: Scene) {
       expect cards[i].outlook == @outlook(artist, stages)
       expect cards[i].stages.map(it => it.status) == stages.map(it => @status(it))
       expect cards[i].stages.map(it => it.could_draw) == stages.map(it => @suggested_to(artist, it))
+    }
+  }
+}
+
+fn Model.compare_plans(self, scene: Scene) {
+  for artist in Artist.all {
+    workload = scene.artists[Int(artist)].send(Server.plans.mine())
+    (slots, room, wanted) = (workload.plan().slots, Room(workload), @plan(artist))
+    expect slots.count(slot => slot.week is not none) == wanted.size
+    for (plant, stage), number in wanted {
+      expect slots.any(it => {
+        it.task.plant_id == scene.id(plant) and it.task.stage == stage and it.week == week(number)
+      })
+    }
+
+    for plant in Plant.all {
+      free = Stage.all.filter(stage => @stage(plant, stage).artist is none)
+      for count in 1..=free.size {
+        expect room.fits(free[..count].map(stage => @dates(plant).weeks(stage)))
+          == @has_room(artist, plant, free[..count])
+      }
     }
   }
 }
@@ -349,6 +417,7 @@ test "the server agrees with the model after every step" (steps: List<Step>) wit
       model.take_step(edit scene, step)
       model.try_stale_releases(scene, earlier, seen)
       model.compare_cards(scene)
+      model.compare_plans(scene)
       model.compare_notices(scene)
     }
 

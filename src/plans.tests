@@ -1,14 +1,19 @@
+import tasks
 import test_tabs { BrowserTab, css }
 import server/scenarios { kill, start }
-import ../share/season { Season }
+import ../share/season { Season, Stage }
 import ./account { signed_in }
 import ./busy_garden { busy_garden, iris_season, planned, rose_season }
 import ./claims
 import ./drawings
-import ./helpers { claiming, gardener, holding, illustrator, revising, set_pace, span, week }
+import ./helpers {
+  claiming, gardener, holding, illustrator, offer_of, revising, statuses, set_pace, span, week,
+}
 import ./main { play }
+import ./plants
 import ./people { invited }
 import ./visits
+import ./journal
 
 with scenarios
 
@@ -111,5 +116,87 @@ test "the staff read an artist's pace and plan from Illustrators, and nobody els
     expect plan_shown(tab) == plan_shown(busy.ann.open_tab("/claims"))
     expect busy.bo.send(Server.plans.of_artist(each(busy.ann_id, "nobody"))) fails e
       and e.kind is :forbidden
+  })
+}
+
+// ## Claiming
+
+const no_room = "There's no room in your plan for that. Try releasing a claim, staying longer or changing your pace."
+
+test "a claim is accepted if others can move aside for it, and refused once the plan is full" {
+  play(() => {
+    busy = busy_garden()
+    busy.ann.send(busy.claiming_iris([:bud]))
+    expect planned(busy.ann) == ["0 Iris bud", "1 Rosa bud", "2 Rosa flower"]
+    expect busy.ann.send(busy.claiming_iris([:flower])) fails e and e.message == no_room
+    busy.bo.send(busy.claiming_iris([:flower]))
+  })
+}
+
+test "a claim that would get a week is refused if it would take another claim's" {
+  play(() => {
+    busy = busy_garden()
+    busy.ann.send(busy.claiming_iris([:flower]))
+    expect busy.ann.send(busy.claiming_iris([:bud])) fails e and e.message == no_room
+  })
+}
+
+test "two stages that each fit alone are refused together, until the pace is faster"
+    with test_tabs {
+  play(() => {
+    busy = busy_garden()
+    tab = busy.ann.open_tab("/")
+    expect tab.texts(css(".row-label:has(.no-room) :is(a, .no-room, button)"))
+      == ["Iris", "No room in your plan"]
+    tab.click("Iris")
+    expect tab.texts(css(".panel button")) == ["Claim bud", "Claim flower"]
+    expect tab.texts(css(".verdict :is(.no-room, button)")) == ["No room in your plan"]
+
+    expect busy.ann.send(busy.claiming_iris([:bud, :flower])) fails e and e.message == no_room
+    expect statuses(busy.ann, busy.iris) == [:open, :open, :open]
+    expect busy.ann.send(Server.journal.entries(busy.iris)).entries.size == 1
+
+    set_pace(busy.ann, 2)
+    tab.reload()
+    tab.click("Claim bud and flower of Iris")
+    expect planned(busy.ann) == ["0 Iris bud", "0 Rosa bud", "1 Rosa flower", "2 Iris flower"]
+  })
+}
+
+test "a stage's own button gives way once there's no room for it" with test_tabs {
+  play(() => {
+    busy = busy_garden()
+    tab = busy.ann.open_tab("/plants/{busy.iris}")
+    tab.click("Claim bud of Iris")
+    expect tab.texts(css(".panel .no-room")) == ["No room in your plan"]
+    expect not tab.is_visible("Claim flower of Iris")
+  })
+}
+
+test "plants that there's no room for keep their group on Matches, and come last" with test_tabs {
+  play(() => {
+    busy = busy_garden()
+    tight = Season { bud: span(0, 0), flower: span(0, 0), fruit: span(0, 0) }
+    easy = Season { ..iris_season(), flower: span(9, 9) }
+    for (name, dates) in [("Acer", iris_season()), ("Viola", easy), ("Allium", tight)] {
+      _ = busy.gus.send(Server.plants.offer(offer_of(name, dates)))
+    }
+
+    tab = busy.ann.open_tab("/")
+    expect tab.texts(css(".group-alone :is(a, .no-room)")) == ["Allium", "No room in your plan"]
+    expect tab.texts(css(".group-second a")) == ["Rosa", "Viola", "Acer", "Iris"]
+    expect tab.count(css(".group-second .no-room")) == 2
+  })
+}
+
+test "of two claims at the same moment for the last room, exactly one is accepted" {
+  play(() => {
+    busy = busy_garden()
+    simulate(only: [], () => {
+      replies = tasks.map_index(2, i => busy.ann.post_call(busy.claiming_iris([Stage.all[i]])))
+      expect replies.count(reply => reply.status() == 200) == 1
+      expect replies.count(reply => reply.contains("no room in your plan")) == 1
+      expect planned(busy.ann).size == 3
+    })
   })
 }

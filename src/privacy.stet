@@ -1,5 +1,6 @@
 // Proves that an illustrator learns nothing of anyone else's pace or visits, beyond which stages
-// they could see, and that nobody learns anything of anyone else's notices. Nothing calls this code.
+// they could see, and that nobody learns anything of anyone else's notices. Nothing calls this
+// code.
 import server/backend { Now, User }
 import server/members { Members }
 import ../share/weeks

@@ -3,6 +3,7 @@
 import time
 import server/private_rows { Private }
 import server/saved_state { Tx }
+import ../share/plan { Plan }
 import ../share/season { Stage }
 import ../share/weeks
 import ./access
@@ -245,6 +246,22 @@ pub fn illustrators_keep_visits(before: State, after: State, tx: Tx) -> Bool {
 pub fn paces_are_own(before: State, after: State, tx: Tx) -> Bool {
   after.paces.all_changes(before.paces, (artist_id, _, now) => {
     artist_id == tx.user_id and now?.owner == artist_id
+  })
+}
+
+fn plan_in(db: State, artist_id: Str, tx: Tx) -> Plan {
+  access.saved_workload(db, artist_id, weeks.at(tx.now)).plan()
+}
+
+// `claims_are_within_reach` says that a new claim is the caller's own.
+pub fn claims_have_room(before: State, after: State, tx: Tx) -> Bool {
+  after.claims.all_changes(before.claims, (key, was, _) => {
+    if was is not none { return true }
+    (earlier, later) = (plan_in(before, tx.user_id, tx), plan_in(after, tx.user_id, tx))
+    Stage.all.any(stage => stage.name == key.1 and later.has_week_for(key.0, stage))
+      and earlier.slots.all(it => {
+        it.week is none or later.has_week_for(it.task.plant_id, it.task.stage)
+      })
   })
 }
 

@@ -97,7 +97,7 @@ table tray_for(is_read: Bool, is_urgent: Bool) -> Tray {
 pub type State {
   // By user id. Show these to others, and not email addresses.
   pub names: store.Table<Text, UserName> = store.Table(),
-  pub plants: store.Table<Text, Plant> = store.Table(),          // by id
+  pub plants: store.Table<Text, Plant> = store.Table(),  // by id
 
   // By claim_key.
   pub claims: store.Table<(Text, Text), Claim, store.InMemory, ClaimIndexes> = store.Table(),
@@ -270,6 +270,10 @@ pub State is saved_state.Stored {
     kept_paces =
       tx.keeps_rule("only an artist sets their pace", rules.paces_are_own(before, after, tx))
     proved require kept_paces
+
+    kept_room =
+      tx.keeps_rule("no new claim overbooks its artist", rules.claims_have_room(before, after, tx))
+    proved require kept_room
 
     kept_release_news = tx.keeps_rule(
       "an artist is told when someone else releases their claim",

@@ -343,6 +343,38 @@ test "only an artist sets their pace" {
   }
 }
 
+// Ann's pace is 1. She has the rose's flower, which is expected in week 4 alone.
+fn tight_state(fruit: Span) -> State {
+  var sample = sample_state()
+  sample.paces.put("ann", Private("ann", ChosenPace { stages: 1 }))
+  sample.plants.put("rose", Plant {
+    ..rose(),
+    season: Season { ..usual_season(), flower: span(4, 4), fruit },
+  })
+
+  sample
+}
+
+fn claim_in_season(edit db: State, plant_id: Str, stage: Stage) {
+  key = claim_key(plant_id, stage)
+  db.claims.put(key, Claim { artist_id: "ann", first_when_claimed: db.first_week(key) })
+  db.journal.put((plant_id, "claimed"), Entry {
+    at: Moment.epoch(),
+    author_id: "ann",
+    event: :claimed([stage]),
+  })
+}
+
+test "no new claim overbooks its artist" {
+  // The briar was offered before the rose, so its fruit would take the flower's week.
+  (plant_id, (fruit, has_room)) =
+    (each("rose", "briar"), each((span(4, 5), true), (span(4, 4), false)))
+  var before = tight_state(fruit)
+  before.plants.put("briar", before.plants.get("rose") else panic("it's there"))
+  expect broken_in(before, "ann", db => claim_in_season(edit db, plant_id, :fruit))
+    == if has_room { "" } else { "no new claim overbooks its artist" }
+}
+
 // Returns a change in which there's one saved account, and that account's id.
 fn tx_with_account(role: Role, is_disabled: Bool) -> (saved_state.Tx, Text) {
   var tx = saved_state.fake_tx("cora", Moment.epoch(), Role.coordinator.rank())

@@ -1,5 +1,6 @@
 // What several screens work out from the server's cards.
 import ../../share/description { Details }
+import ../../share/room { Room }
 import ../../share/season { Stage }
 import ../../src/account { Me }
 import ../../src/garden { PlantCard, StageCard }
@@ -18,6 +19,10 @@ pub fn claimable(plant: PlantCard) -> List<Stage> {
   plant.stages
     .filter(card => card.fit is :within_reach and card.held is none)
     .map(card => card.stage)
+}
+
+pub fn has_room(room: Room, plant: PlantCard, stages: [Stage]) -> Bool {
+  room.fits(stages.map(stage => plant.season.weeks(stage)))
 }
 
 pub fn scale_for(plants: [PlantCard], me: Me) -> Scale {

@@ -2,19 +2,25 @@
 import calls
 import widgets/dialog
 import widgets/toasts
+import ../../share/room { Room }
 import ../../share/season { Stage }
 import ../../share/weeks { Span }
 import ../../src/account { Me }
 import ../../src/claims
 import ../../src/garden { Held, PlantCard }
+import ./cards
 import ./drawing_buttons { RecordButton, TakeBackButton }
 import ./wording
 
-pub view ClaimButton(plant: PlantCard, stages: List<Stage>, ...button) {
+pub view ClaimButton(plant: PlantCard, stages: List<Stage>, room: Room, ...button) {
   live decision = calls.deciding_on(plant.season)
   live label =
     "Claim {if stages.size == Stage.all.size { "all three" } else { wording.stage_names(stages) }}"
 
+  if not cards.has_room(room, plant, stages) {
+    <small class="no-room">"No room in your plan"</small>
+    return
+  }
   <button
     aria-label="{@label} of {plant.details.name}"
     on.click={

@@ -1,6 +1,8 @@
 // The first screen, which depends on who is looking.
+import ../../share/room { Room }
 import ../../src/account
 import ../../src/garden
+import ../../src/plans
 import ./matches { Matches }
 import ./overview { Overview }
 import ./shell { Shell }
@@ -8,9 +10,11 @@ import ./shell { Shell }
 view HomeScreen() at "/" in Shell {
   live me = await Server.account.me()
   live plants = await Server.garden.plants()
+  live workload = await Server.plans.mine()
+  live room = Room(@workload)
 
   if @me.role is :illustrator {
-    <Matches me={@me} plants={@plants}/>
+    <Matches me={@me} plants={@plants} room={@room}/>
   } else {
     <Overview me={@me} plants={@plants}/>
   }

@@ -1,6 +1,7 @@
 // An illustrator's first screen: every unfinished plant, sorted by how much of it they could draw.
 import text_search
 import ../../share/matching { Outlook }
+import ../../share/room { Room }
 import ../../src/account { Me }
 import ../../src/garden { PlantCard }
 import ./calendar { Calendar }
@@ -17,9 +18,9 @@ table Group | outlook: Outlook | title: Str                     | explanation: S
   beyond    | :out_of_reach    | "Out of reach"                 | "No free stage overlaps your visits."
 }
 
-pub view Matches(me: Me, plants: List<PlantCard>) {
+pub view Matches(me: Me, plants: List<PlantCard>, room: Room) {
   var search = ""
-  live unfinished = plants.filter(plant => plant.outlook is not :complete)
+  live unfinished = with_room_first(plants.filter(plant => plant.outlook is not :complete), room)
   live found = @unfinished.filter(plant => text_search.contains(searched_text(plant), @search))
   live at_risk = cards.my_stages(plants).count(it => it.card.status is :at_risk)
   live year = cards.scale_for(@unfinished, me)
@@ -59,9 +60,22 @@ pub view Matches(me: Me, plants: List<PlantCard>) {
   for group in Group.all {
     members = @found.filter(plant => plant.outlook == group.outlook)
     if not members.is_empty() {
-      <MatchGroup group={group} plants={members} me={me} scale={@year}/>
+      <MatchGroup group={group} plants={members} me={me} scale={@year} room={room}/>
     }
   }
+}
+
+fn with_room_first(plants: [PlantCard], room: Room) -> List<PlantCard> {
+  var first = List<PlantCard>(), last = List<PlantCard>()
+  for plant in plants {
+    if cards.has_room(room, plant, cards.claimable(plant)) {
+      first.push(plant)
+    } else {
+      last.push(plant)
+    }
+  }
+
+  first + last
 }
 
 fn searched_text(plant: PlantCard) -> Text {
@@ -74,7 +88,7 @@ fn visiting(me: Me) -> Text {
   "You're visiting {wording.listed(coming.map(visit => visit.dates()))}."
 }
 
-view MatchGroup(group: Group, plants: List<PlantCard>, me: Me, scale: Scale) {
+view MatchGroup(group: Group, plants: List<PlantCard>, me: Me, scale: Scale, room: Room) {
   <section class="group-{group.name}">
     <hgroup>
       <h2>{group.title} " " <span class="badge">{plants.size}</span></h2>
@@ -88,7 +102,9 @@ view MatchGroup(group: Group, plants: List<PlantCard>, me: Me, scale: Scale) {
           }
         }
         free = cards.claimable(plant)
-        if not free.is_empty() { <ClaimButton class="small" plant={plant} stages={free}/> }
+        if not free.is_empty() {
+          <ClaimButton class="small" plant={plant} stages={free} room={room}/>
+        }
       }
     </Calendar>
   </section>

@@ -16,7 +16,10 @@ fn rows(workload: Workload) -> List<Row> {
     tasks = slots.filter(slot => slot.week == week).map(slot => slot.task)
     drawn = if ahead == 0 { workload.drawn_this_week } else { 0 }
     row = Row { weeks: weeks.single(week), tasks, drawn, room: room - tasks.size }
-    if row.is_empty() and found.last() is some(run) and run.is_empty() and run.weeks.last == week - 1 {
+    if row.is_empty()
+        and found.last() is some(run)
+        and run.is_empty()
+        and run.weeks.last == week - 1 {
       found[found.size - 1].weeks.last = week
     } else {
       found.push(row)

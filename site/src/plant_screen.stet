@@ -4,10 +4,12 @@ import icons { Icon }
 import router
 import widgets/dialog
 import widgets/menus
+import ../../share/room { Room }
 import ../../share/weeks { Week }
 import ../../src/account
 import ../../src/garden { Care, PlantCard }
 import ../../src/journal
+import ../../src/plans
 import ../../src/plants
 import ./cards
 import ./claim_buttons { ClaimButton }
@@ -25,6 +27,8 @@ view PlantScreen(id: Text, edit cursor: Text = "") at "/plants/{id}" in Shell {
   live plant = await Server.garden.one(id)
   live care = await Server.garden.care(id)
   live journal_page = await Server.journal.entries(id, @cursor)
+  live workload = await Server.plans.mine()
+  live room = Room(@workload)
   live year = cards.scale_for([@plant], @me)
 
   <title>{@plant.details.name}</title>
@@ -43,10 +47,12 @@ view PlantScreen(id: Text, edit cursor: Text = "") at "/plants/{id}" in Shell {
       "This plant needs a gardener. For now, the coordinators get its news."
     </div>
   }
-  if @me.role is :illustrator { <Verdict plant={@plant} this_week={@me.this_week}/> }
+  if @me.role is :illustrator {
+    <Verdict plant={@plant} this_week={@me.this_week} room={@room}/>
+  }
   <div class="plate">
     for card in @plant.stages {
-      <StagePanel plant={@plant} card={card} me={@me}/>
+      <StagePanel plant={@plant} card={card} me={@me} room={@room}/>
     }
   </div>
   <div class="stack">
@@ -69,13 +75,13 @@ fn byline(plant: PlantCard, care: Care) -> Text {
   "{offered} · Looked after by {plant.gardener}"
 }
 
-view Verdict(plant: PlantCard, this_week: Week) {
+view Verdict(plant: PlantCard, this_week: Week, room: Room) {
   live free = cards.claimable(plant)
 
   <div class="verdict row outlook-{plant.outlook.name}">
     <p>{wording.verdict(plant, this_week)}</p>
     if @free.size > 1 {
-      <ClaimButton class="primary end" plant={plant} stages={@free}/>
+      <ClaimButton class="primary end" plant={plant} stages={@free} room={room}/>
     }
   </div>
 }

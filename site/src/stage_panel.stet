@@ -1,4 +1,5 @@
 // One third of a plant's plate: a stage, who has it, and what can be done about it.
+import ../../share/room { Room }
 import ../../src/account { Me }
 import ../../src/garden { PlantCard, StageCard }
 import ./artwork { EnlargeableArtwork, PictureButtons }
@@ -6,7 +7,7 @@ import ./claim_buttons { ClaimButton, HolderButtons }
 import ./stage_bars { StatusBadge }
 import ./wording
 
-pub view StagePanel(plant: PlantCard, card: StageCard, me: Me) {
+pub view StagePanel(plant: PlantCard, card: StageCard, me: Me, room: Room) {
   <div class="panel" role="group" aria-label={card.stage.label}>
     <EnlargeableArtwork plant={plant} card={card}/>
     <div class="panel-text">
@@ -18,7 +19,7 @@ pub view StagePanel(plant: PlantCard, card: StageCard, me: Me) {
           if card.status is :drawn { <PictureButtons held={held}/> }
           <HolderButtons held={held} expected={card.weeks} me={me}/>
         } else if card.fit is :within_reach {
-          <ClaimButton plant={plant} stages={[card.stage]}/>
+          <ClaimButton plant={plant} stages={[card.stage]} room={room}/>
         }
       </div>
     </div>
