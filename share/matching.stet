@@ -36,11 +36,13 @@ pub fn weeks_short(stage: Span, visits: [Span], this_week: Week) -> Int? {
 
 // ## How a stage stands
 
-// A stage has `passed` if its weeks went by with no artist.
+// A stage has `passed` if its weeks went by with no artist. It's `overbooked` if its artist can see
+// it but their plan has no week for it, which only they and the staff are told.
 pub table Status | label: Str {
   open           | "Open"
   passed         | "Passed"
   claimed        | "Claimed"
+  overbooked     | "Overbooked"
   at_risk        | "At risk"
   drawn          | "Drawn"
 }
@@ -61,6 +63,14 @@ pub fn claimed_status(stage: Span, is_drawn: Bool, visits: [Span], this_week: We
 
   if is_drawn { return :drawn }
   if can_see(stage, visits, this_week) { :claimed } else { :at_risk }
+}
+
+// Whether a stage is undrawn, and has an artist who can see it.
+pub fn Status.is_covered(self) -> Bool { self is :claimed | :overbooked }
+
+// How a stage stands to someone who may see its artist's plan.
+pub fn Status.given_plan(self, is_left_out: Bool) -> Status {
+  if self is :claimed and is_left_out { :overbooked } else { self }
 }
 
 // What a change of dates does to a claim.
@@ -85,7 +95,7 @@ pub fn fit(stage: StageFacts, visits: [Span], this_week: Week) -> Fit {
   if stage.status == :drawn { return :drawn }
   may_take = stage.is_mine or stage.status == :open
   if may_take and can_see(stage.weeks, visits, this_week) { return :within_reach }
-  if stage.status == :claimed { :covered } else { :missed }
+  if stage.status.is_covered() { :covered } else { :missed }
 }
 
 pub type Outlook = alone | with_others | needs_second | out_of_reach | complete
@@ -99,7 +109,7 @@ pub fn outlook(stages: [StageFacts], visits: [Span], this_week: Week) -> Outlook
   }
 
   spec has_gap = any stage in stages {
-    stage.status != :drawn and stage.status != :claimed and not reaches(stage, visits, this_week)
+    stage.status is not :drawn | :claimed | :overbooked and not reaches(stage, visits, this_week)
   }
 
   claim (result == :alone) == (reaches_the_rest and not is_complete)

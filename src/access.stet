@@ -199,17 +199,28 @@ pub fn own_pace(db: State, user: User) -> Pace {
   own(user, stored)?.stages else usual_pace
 }
 
-pub fn may_see_plan(user: User, artist_id: Str) -> Bool { artist_id == user.id or is_staff(user) }
-
 pub fn workload_of(db: State, user: User, artist_id: Str, this_week: Week) -> Workload? {
   claim (result is not none) == (artist_id == user.id or user.role >= Role.gardener.rank())
 
-  if not may_see_plan(user, artist_id) { return none }
+  if artist_id != user.id and not is_staff(user) { return none }
   saved_workload(db, artist_id, this_week)
 }
 
 pub fn own_workload(db: State, user: User, this_week: Week) -> Workload {
   workload_of(db, user, user.id, this_week) else panic("everyone may see their own")
+}
+
+// It's false for anyone who may not see that artist's plan.
+pub fn is_left_out(
+  db: State,
+  user: User,
+  artist_id: Str,
+  plant_id: Str,
+  stage: Stage,
+  this_week: Week,
+) -> Bool {
+  workload = workload_of(db, user, artist_id, this_week) else return false
+  not workload.plan().has_week_for(plant_id, stage)
 }
 
 // This doesn't ask who is looking. main.stet lets only `workload_of` and State's rules call it.

@@ -1,4 +1,4 @@
-import calls { Seen }
+import calls { Edit, Seen }
 import server/access_test { Customer }
 import server/scenarios { TestClient, anonymous }
 import server/two_worlds
@@ -17,6 +17,7 @@ import ./claims
 import ./pictures
 import ./journal
 import ./notices
+import ./plans
 
 // This fails if a user can see or change what's another's, or use what's only for staff. It finds
 // each export by itself, and what the app is meant to share is listed here.
@@ -79,6 +80,23 @@ test "another illustrator can't tell that someone has a visit, past or future" w
       ann.post_call(Server.visits.add(span(100, 104)))
     })
 
+    use_each_export(bo, coordinator)
+  })
+}
+
+// At the slower pace, one of Ann's claims is overbooked.
+test "another illustrator can't tell someone's pace, or that they're overbooked" with scenarios {
+  set_time_limit(5m)
+  two_worlds.run(play, worlds => {
+    (coordinator, ann, bo) = (signed_in("admin"), illustrator("ann", [span(4, 4)]), invited("bo").0)
+    rose = coordinator.send(Server.plants.offer(offer_of("Rosa canina", quick_season())))
+    ann.send(claiming(rose, [:flower, :fruit], quick_season()))
+    _ = worlds.secretly_either(
+      owner: ann,
+      outsiders: [bo, anonymous()],
+      () => ann.post_call(Server.plans.set_pace(Edit.of(3, 1))),
+      () => ann.post_call(Server.plans.set_pace(Edit.of(3, 7))),
+    )
     use_each_export(bo, coordinator)
   })
 }

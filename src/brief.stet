@@ -42,7 +42,7 @@ pub spec fn fit(db: State, artist_id: Str, claimed: Claim?, stage: Span, this_we
   if reaches(db, artist_id, claimed, stage, this_week) { return :within_reach }
   match status(db, claimed, stage, this_week) {
     :drawn => :drawn
-    :claimed => :covered
+    :claimed | :overbooked => :covered
     :open | :passed | :at_risk => :missed
   }
 }

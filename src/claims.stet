@@ -38,7 +38,11 @@ pub fn as_seen(action: ClaimAction, db: State, tx: Tx, user: User, seen: Seen<Ho
   Holding { plant_id, stage, .. } = seen.value
   held = access.claim_to(action, db, user, plant_id, stage)
   span = access.plant(db, user, plant_id).season.weeks(stage)
-  status = access.status(db, held, span, weeks.at(tx.now))
+
+  // It matters that an overbooked claim has been given a week, but not that a claim has lost one.
+  is_still_left_out = seen.value.status is :overbooked
+    and access.is_left_out(db, user, held.artist_id, plant_id, stage, weeks.at(tx.now))
+  status = access.status(db, held, span, weeks.at(tx.now)).given_plan(is_still_left_out)
   seen.check_unchanged(Holding(plant_id, stage, held, status))
   held
 }

@@ -5,6 +5,7 @@ import server/backend { Now, User }
 import server/members { Members }
 import ../share/description { Details }
 import ../share/matching { Fit, Outlook, StageFacts, Status }
+import ../share/plan { Plan }
 import ../share/season { Season, Stage }
 import ../share/weeks { Span, Week }
 import ./access { ClaimAction }
@@ -47,7 +48,7 @@ export query plants(user: User, now: Now, db: State) -> List<PlantCard> {
     any card in result { card.id == id }
   }
 
-  by_name(Viewer(db, user, weeks.at(now)).plant_cards(db))
+  by_name(Viewer(db, user, weeks.at(now)).with_plans(db).plant_cards(db))
 }
 
 fn by_name(cards: [PlantCard]) -> List<PlantCard> {
@@ -113,7 +114,13 @@ spec fn StageCard.is_true(self, db: State, artist_id: Str, id: Str, this_week: W
 }
 
 // What's the same for every card in one reply.
-pub type Viewer { user: User, this_week: Week, visits: List<Span>, coming_artists: List<Text> }
+pub type Viewer {
+  user: User,
+  this_week: Week,
+  visits: List<Span>,
+  coming_artists: List<Text>,
+  plans: Map<Text, Plan> = Map(),  // by artist. One that isn't here is worked out when it's needed.
+}
 
 pub fn Viewer.new(db: State, user: User, this_week: Week) -> Viewer {
   claim result.is_true(db) and identical(result.user, user) and result.this_week == this_week
@@ -124,6 +131,18 @@ pub fn Viewer.new(db: State, user: User, this_week: Week) -> Viewer {
     visits: access.own_weeks(db, user),
     coming_artists: access.coming_artists(db, this_week),
   }
+}
+
+// For a long list, in which each plan would otherwise be worked out once for each of its claims.
+pub fn Viewer.with_plans(self, db: State) -> Viewer {
+  var plans = Map<Text, Plan>()
+  for id in @coming_artists {
+    if access.workload_of(db, @user, id, @this_week) is some(workload) {
+      plans[id] = workload.plan()
+    }
+  }
+
+  Viewer { ..self, plans }
 }
 
 spec fn Viewer.is_true(self, db: State) -> Bool {
@@ -185,13 +204,16 @@ fn Viewer.stage_card(self, db: State, id: Str, plant: Plant, stage: Stage) -> St
   claim result.is_true(db, @user.id, id, @this_week)
 
   facts = @stage_facts(db, id, plant, stage)
+  claimed = access.claim_on(db, @user, id, stage)
+  status =
+    facts.status.given_plan(claimed is some(held) and @is_left_out(db, held.artist_id, id, stage))
   StageCard {
     stage,
     weeks: facts.weeks,
-    status: facts.status,
+    status,
     fit: matching.fit(facts, @visits, @this_week),
-    held: access.claim_on(db, @user, id, stage).map(held => Held {
-      holding: Holding(id, stage, held, facts.status),
+    held: claimed.map(held => Held {
+      holding: Holding(id, stage, held, status),
       artist: account.name_of(db, held.artist_id),
       is_mine: facts.is_mine,
       allowed: ClaimAction.all.filter(action => access.may(action, @user, plant, held)),
@@ -203,6 +225,11 @@ fn Viewer.stage_card(self, db: State, id: Str, plant: Plant, stage: Stage) -> St
       []
     },
   }
+}
+
+fn Viewer.is_left_out(self, db: State, artist_id: Str, id: Str, stage: Stage) -> Bool {
+  if @plans.get(artist_id) is some(known) { return not known.has_week_for(id, stage) }
+  access.is_left_out(db, @user, artist_id, id, stage, @this_week)
 }
 
 fn Viewer.others_who_see(self, db: State, span: Span) -> List<Text> {

@@ -120,14 +120,14 @@ test "an artist's matches warn of their own claims at risk, and nobody else's" {
 test "a gardener sees whose claims are at risk and who could step in, and releases one" {
   play(() => {
     tab = garden_with_late_fruit().gus.open_tab("/")
-    expect tab.texts(css(".stats dd")) == ["14", "2", "1", "1", "0 of 6"]
+    expect tab.texts(css(".stats dd")) == ["14", "2", "0", "1", "1", "0 of 6"]
     expect tab.texts(css(".group-at_risk li p"))
       == ["Fruit · ann has no week left to see it. cy could draw it."]
     expect tab.texts(css(".row-label:has(.gap) a")) == ["Paeonia mascula", "Rosa canina"]
 
     tab.click("Release fruit")
     tab.click("Release claim")
-    expect tab.texts(css(".stats dd")) == ["15", "2", "0", "1", "0 of 6"]
+    expect tab.texts(css(".stats dd")) == ["15", "2", "0", "0", "1", "0 of 6"]
   })
 }
 
@@ -148,8 +148,11 @@ test "only staff see who is visiting when" {
     sample = garden_with_late_fruit()
     tab = sample.gus.open_tab("/illustrators")
     expect tab.texts(css(".row-label strong")) == ["ann", "bo", "cy"]
-    expect tab.texts(css(".row-label small"))
-      == ["1 on course · 1 at risk · 1 drawn", "1 on course · 0 at risk · 0 drawn", "No claims yet"]
+    expect tab.texts(css(".row-label small")) == [
+      "1 on course · 0 overbooked · 1 at risk · 1 drawn",
+      "1 on course · 0 overbooked · 0 at risk · 0 drawn",
+      "No claims yet",
+    ]
     expect tab.texts(css(".caption")) == [
       "1 Mar – 11 Apr 2027",
       "16 Aug – 12 Sep 2027",

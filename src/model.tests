@@ -109,6 +109,18 @@ fn Model.plan(self, artist: Artist) -> Map<(Plant, Stage), Int> {
   given
 }
 
+// How a stage stands to its own artist, and to the staff.
+fn Model.full_status(self, plant: Plant, stage: Stage) -> Status {
+  status = @status(@stage(plant, stage))
+  artist = @stage(plant, stage).artist else return status
+  if status is :claimed and not @plan(artist).has((plant, stage)) { :overbooked } else { status }
+}
+
+fn Model.shown_to(self, artist: Artist, plant: Plant, stage: Stage) -> Status {
+  held = @stage(plant, stage)
+  if held.artist == artist { @full_status(plant, stage) } else { @status(held) }
+}
+
 fn Model.has_room(self, artist: Artist, plant: Plant, stages: [Stage]) -> Bool {
   var grown = copy self
   for stage in stages { grown.stage(plant, stage).artist = artist }
@@ -240,7 +252,8 @@ fn Model.revise(edit self, scene: Scene, plant: Plant, take moved: Model) {
   reply = scene.gus.post_call(revising(id, @dates(plant), moved.dates(plant)))
   expect reply.status() == status_if(is_allowed)
   if not is_allowed { return }
-  expect statuses(scene.gus, id) == previewed
+  expect statuses(scene.gus, id).map(it => if it is :overbooked { :claimed } else { it })
+    == previewed
 
   for stage in changed {
     now = copy moved.stage(plant, stage)
@@ -344,12 +357,17 @@ fn start_season() -> (Model, Scene) {
 }
 
 fn Model.compare_cards(self, scene: Scene) {
+  for i, card in scene.gus.send(Server.garden.plants()) {
+    expect card.stages.map(it => it.status) == Stage.all.map(it => @full_status(Plant.all[i], it))
+  }
+
   for artist in Artist.all {
     cards = scene.artists[Int(artist)].send(Server.garden.plants())
     expect cards.map(card => card.id) == scene.plant_ids
     for i, stages in @plants {
       expect cards[i].outlook == @outlook(artist, stages)
-      expect cards[i].stages.map(it => it.status) == stages.map(it => @status(it))
+      expect cards[i].stages.map(it => it.status)
+        == Stage.all.map(it => @shown_to(artist, Plant.all[i], it))
       expect cards[i].stages.map(it => it.could_draw) == stages.map(it => @suggested_to(artist, it))
     }
   }
@@ -382,7 +400,14 @@ fn Model.try_stale_releases(self, scene: Scene, earlier: Model, seen: [PlantCard
     for card in seen[Int(plant)].stages {
       held = card.held else continue
       (was, now) = (earlier.stage(plant, card.stage), @stage(plant, card.stage))
-      if was.artist == now.artist and earlier.status(was) == @status(now) { continue }
+      has_been_given_a_week =
+        card.status is :overbooked and @full_status(plant, card.stage) is :claimed
+      if was.artist == now.artist
+          and earlier.status(was) == @status(now)
+          and not has_been_given_a_week {
+        continue
+      }
+
       expect scene.gus.send(Server.claims.release(Seen.of(held.holding))) fails e
         and if now.artist is none { e.kind is :not_found } else { e.code == "changed_elsewhere" }
     }

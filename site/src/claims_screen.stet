@@ -40,6 +40,14 @@ view ClaimsScreen() at "/claims" in Shell {
       " to catch one, or release it to another artist."
     </p>
   </ClaimGroup>
+  <ClaimGroup status={:overbooked} mine={@mine} me={@me}>
+    <h2>"Overbooked"</h2>
+    <p>
+      "These are still yours. "
+      <a href="/visits">"Stay longer or change your pace"</a>
+      " to make room, or release a claim."
+    </p>
+  </ClaimGroup>
   <ClaimGroup status={:claimed} mine={@mine} me={@me}><h2>"To draw"</h2></ClaimGroup>
   <ClaimGroup status={:drawn} mine={@mine} me={@me}><h2>"Drawn"</h2></ClaimGroup>
 }

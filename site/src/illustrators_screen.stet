@@ -47,5 +47,6 @@ fn workload(visitor: Visitor, stages: [PlantStage]) -> Text {
     stages.filter(it => it.card.held?.holding.artist_id == visitor.id).map(it => it.card.status)
   if theirs.is_empty() { return "No claims yet" }
   (to_draw, at_risk) = (theirs.count(it => it is :claimed), theirs.count(it => it is :at_risk))
-  "{to_draw} on course · {at_risk} at risk · {theirs.count(it => it is :drawn)} drawn"
+  (overbooked, drawn) = (theirs.count(it => it is :overbooked), theirs.count(it => it is :drawn))
+  "{to_draw} on course · {overbooked} overbooked · {at_risk} at risk · {drawn} drawn"
 }

@@ -22,7 +22,9 @@ pub view Matches(me: Me, plants: List<PlantCard>, room: Room) {
   var search = ""
   live unfinished = with_room_first(plants.filter(plant => plant.outlook is not :complete), room)
   live found = @unfinished.filter(plant => text_search.contains(searched_text(plant), @search))
-  live at_risk = cards.my_stages(plants).count(it => it.card.status is :at_risk)
+  live mine = cards.my_stages(plants)
+  live at_risk = @mine.count(it => it.card.status is :at_risk)
+  live overbooked = @mine.count(it => it.card.status is :overbooked)
   live year = cards.scale_for(@unfinished, me)
 
   <title>"Your matches"</title>
@@ -41,6 +43,14 @@ pub view Matches(me: Me, plants: List<PlantCard>, room: Room) {
       <span>
         "You have {@at_risk.with_noun("claim", "claims")} at risk. "
         <a href="/claims">"See what you can do"</a>
+      </span>
+    </p>
+  }
+  if @overbooked > 0 {
+    <p class="alert warning">
+      <span>
+        "You have {@overbooked.with_noun("overbooked claim", "overbooked claims")}. "
+        <a href="/claims">"See your plan"</a>
       </span>
     </p>
   }

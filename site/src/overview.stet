@@ -40,6 +40,7 @@ view Figures(plants: List<PlantCard>) {
   <dl class="stats">
     <div><dt>"Open stages"</dt><dd>{count_stages(plants, :open)}</dd></div>
     <div><dt>"Claims on course"</dt><dd>{count_stages(plants, :claimed)}</dd></div>
+    <div><dt>"Claims overbooked"</dt><dd>{count_stages(plants, :overbooked)}</dd></div>
     <div><dt>"Claims at risk"</dt><dd>{count_stages(plants, :at_risk)}</dd></div>
     <div><dt>"Stages drawn"</dt><dd>{count_stages(plants, :drawn)}</dd></div>
     <div>
@@ -56,6 +57,7 @@ fn count_stages(plants: [PlantCard], status: Status) -> Int {
 view Worries(plants: List<PlantCard>, me: Me) {
   live stages = cards.all_stages(plants)
   live at_risk = @stages.filter(it => it.card.status is :at_risk)
+  live overbooked = @stages.filter(it => it.card.status is :overbooked)
   live passed = @stages.filter(it => it.card.status is :passed)
 
   if not @at_risk.is_empty() {
@@ -64,6 +66,14 @@ view Worries(plants: List<PlantCard>, me: Me) {
         <h2>"Claims at risk"</h2><p>"Each stays its artist's until someone releases it."</p>
       </hgroup>
       <StageList stages={@at_risk} me={me}/>
+    </section>
+  }
+  if not @overbooked.is_empty() {
+    <section class="group-overbooked">
+      <hgroup>
+        <h2>"Claims overbooked"</h2><p>"Their artists have more to draw than their pace allows."</p>
+      </hgroup>
+      <StageList stages={@overbooked} me={me}/>
     </section>
   }
   if not @passed.is_empty() {

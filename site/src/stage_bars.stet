@@ -21,6 +21,7 @@ fn caption(card: StageCard) -> Text {
     :open => card.stage.label
     :passed => "{card.stage.label} · passed"
     :claimed => "{card.stage.label} · {artist}"
+    :overbooked => "{card.stage.label} · {artist}, overbooked"
     :at_risk => "{card.stage.label} · {artist}, at risk"
     :drawn => "{card.stage.label} · drawn"
   }
@@ -29,7 +30,9 @@ fn caption(card: StageCard) -> Text {
 pub view Legend(has_visits: Bool) {
   <ul class="legend">
     <li><span class="swatch is-open"></span>"Open"</li>
-    <li><span class="swatch"></span>"Claimed or drawn"</li>
+    <li><span class="swatch is-claimed"></span>"Claimed"</li>
+    <li><span class="swatch is-drawn"></span>"Drawn"</li>
+    <li><span class="swatch is-overbooked"></span>"Overbooked"</li>
     <li><span class="swatch is-at_risk"></span>"At risk"</li>
     if has_visits {
       <li><span class="swatch visit-band"></span>"Your visits"</li>
@@ -44,6 +47,7 @@ table tone(status: Status) -> Literal {
   :open    => "open"
   :passed  => "warning"
   :claimed => "claimed"
+  :overbooked => "warning"
   :at_risk => "danger"
   :drawn   => "success"
 }

@@ -24,7 +24,7 @@ view StageRow(item: PlantStage, me: Me) {
     <div class="stage-text">
       <div class="row">
         <a class="latin" href="/plants/{item.plant_id}">{item.details.name}</a>
-        if card.status is :at_risk | :passed { <StatusBadge status={card.status}/> }
+        if card.status is :overbooked | :at_risk | :passed { <StatusBadge status={card.status}/> }
       </div>
       <p>
         <strong>{card.stage.label}</strong>

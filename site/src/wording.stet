@@ -75,6 +75,11 @@ fn claim_standing(card: StageCard, held: Held, chances: Str) -> Text {
     return "Drawn by {artist}, {weeks.single(week).dates()}."
   }
 
+  if card.status is :overbooked {
+    if held.is_mine { return "It's yours, but your plan has no week for it." }
+    return "{held.artist}'s plan has no week for it."
+  }
+
   remedy = if chances.is_empty() { stand_ins(card) } else { "You could step in, if it's released." }
   match (card.status is :at_risk, held.is_mine) {
     (false, true) => "Yours to draw, {chances}."
@@ -109,7 +114,7 @@ pub fn risk_of_changing(visit: Span, replacement: Span?, mine: [PlantStage], me:
   var visits = me.visits.filter(other => other != visit)
   if replacement is some(span) { visits.push(span) }
   lost = mine.filter(
-    it => it.card.status is :claimed and not matching.can_see(it.card.weeks, visits, me.this_week)
+    it => it.card.status.is_covered() and not matching.can_see(it.card.weeks, visits, me.this_week)
   )
   if lost.is_empty() { return none }
   names = lost.map(it => "the {it.card.stage.name} of {it.details.name}")

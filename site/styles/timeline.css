@@ -76,6 +76,13 @@
 .stage-flower { --ink: light-dark(#a85a9c, #d995cd) }
 .stage-fruit { --ink: light-dark(#bd8420, #e0ad55) }
 .is-open { --fill: color-mix(in srgb, var(--ink) 12%, var(--background)) }
+.is-claimed { --fill: color-mix(in srgb, var(--ink) 55%, var(--background)) }
+.is-drawn { --fill: color-mix(in srgb, var(--ink) 70%, var(--foreground)) }
+.is-overbooked {
+  --ink: light-dark(#b4530a, #f0a05a);
+  --fill: radial-gradient(var(--ink) 1.3px, var(--background) 1.8px) center / 5px 5px;
+}
+.is-overbooked .caption { color: var(--ink); font-weight: 600 }
 .is-passed { --ink: var(--muted-foreground); --fill: transparent }
 .is-at_risk {
   --ink: var(--destructive);
