@@ -74,12 +74,24 @@ pub fn Status.given_plan(self, is_left_out: Bool) -> Status {
 }
 
 // What a change of dates does to a claim.
-pub type Effect = safe | endangered | still_at_risk | rescued
+pub type Effect =
+  | safe
+  | endangered
+  | still_at_risk
+  | rescued
+  | crowded_out
+  | still_overbooked
+  | rescued_but_overbooked
+  | fitted_in
 
 pub table effect(before: Status, after: Status) -> Effect {
   :at_risk | :at_risk => :still_at_risk
+  :at_risk | :overbooked => :rescued_but_overbooked
   :at_risk | _        => :rescued
   _        | :at_risk => :endangered
+  :overbooked | :overbooked => :still_overbooked
+  :overbooked | _ => :fitted_in
+  _ | :overbooked => :crowded_out
   _        | _        => :safe
 }
 

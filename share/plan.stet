@@ -1,6 +1,6 @@
 // Planning an artist's weeks at their own pace. A plan is never saved. Nothing here reads the store
 // or the clock, so the page works out the same one as the server does.
-import ./season { Stage }
+import ./season { Season, Stage }
 import ./weeks { Span, Week }
 
 // How many stages an artist draws in a week.
@@ -36,6 +36,15 @@ pub fn Plan.dropped_by(self, later: Plan) -> List<Task> {
     it => it.week is not none and not later.has_week_for(it.task.plant_id, it.task.stage)
   )
   dropped.map(slot => slot.task)
+}
+
+// The same work, if one plant had these dates.
+pub fn Workload.revised(self, plant_id: Str, dates: Season) -> Workload {
+  tasks = @tasks.map(task => {
+    if task.plant_id == plant_id { Task { ..task, weeks: dates.weeks(task.stage) } } else { copy task }
+  })
+
+  Workload { ..self, tasks }
 }
 
 // How many stages the artist can still draw in a week, before any are planned for it.

@@ -1,17 +1,34 @@
-// What dates that aren't saved yet would do to a plant's claims. `revisions.holders` claims that
-// this is just what the server would say of them.
+// What dates that aren't saved yet would do to a plant's claims, and to its artists' others.
+// `revisions.holders` claims that `status` is just what the server would say of them.
 import ./matching { Status }
+import ./plan { Task, Workload }
 import ./season { Season, Stage }
-import ./weeks { Span, Week }
+import ./weeks { Week }
 
-pub data Holder { key stage: Stage, artist: Text, is_drawn: Bool, visits: List<Span> }
+pub data Holder { key stage: Stage, artist_id: Text, artist: Text, is_drawn: Bool, workload: Workload }
 
 pub fn holder(holders: [Holder], stage: Stage) -> Holder? {
   holders.first_where(it => it.stage == stage)
 }
 
-pub fn status(holders: [Holder], dates: Season, stage: Stage, this_week: Week) -> Status {
+pub fn status(holders: [Holder], plant_id: Str, dates: Season, stage: Stage, this_week: Week) -> Status {
   span = dates.weeks(stage)
   held = holder(holders, stage) else return matching.unclaimed_status(span, this_week)
-  matching.claimed_status(span, held.is_drawn, held.visits, this_week)
+  has_week = held.workload.revised(plant_id, dates).plan().has_week_for(plant_id, stage)
+  matching.claimed_status(span, held.is_drawn, held.workload.visits, this_week).given_plan(not has_week)
+}
+
+pub data Crowded { artist: Text, task: Task }
+
+// The claims on other plants that have a week, and would be overbooked.
+pub fn crowded_out(holders: [Holder], plant_id: Str, dates: Season) -> List<Crowded> {
+  var found = List<Crowded>()
+  for at, held in holders {
+    if holders[..at].any(other => other.artist_id == held.artist_id) { continue }
+    for task in held.workload.plan().dropped_by(held.workload.revised(plant_id, dates).plan()) {
+      if task.plant_id != plant_id { found.push(Crowded { artist: held.artist, task }) }
+    }
+  }
+
+  found
 }

@@ -206,8 +206,9 @@ pub fn workload_of(db: State, user: User, artist_id: Str, this_week: Week) -> Wo
   saved_workload(db, artist_id, this_week)
 }
 
-pub fn own_workload(db: State, user: User, this_week: Week) -> Workload {
-  workload_of(db, user, user.id, this_week) else panic("everyone may see their own")
+pub fn workload(db: State, user: User, artist_id: Str, this_week: Week) -> Workload {
+  workload_of(db, user, artist_id, this_week)
+    else fail calls.forbidden("Only the garden's staff can see another artist's plan.")
 }
 
 // It's false for anyone who may not see that artist's plan.
@@ -219,8 +220,8 @@ pub fn is_left_out(
   stage: Stage,
   this_week: Week,
 ) -> Bool {
-  workload = workload_of(db, user, artist_id, this_week) else return false
-  not workload.plan().has_week_for(plant_id, stage)
+  theirs = workload_of(db, user, artist_id, this_week) else return false
+  not theirs.plan().has_week_for(plant_id, stage)
 }
 
 // This doesn't ask who is looking. main.stet lets only `workload_of` and State's rules call it.

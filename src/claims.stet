@@ -63,7 +63,7 @@ export mutation make(
     expected,
     "This plant's dates have been revised. Check them, and claim again.",
   )
-  earlier = access.own_workload(db, user, weeks.at(tx.now)).plan()
+  earlier = access.workload(db, user, user.id, weeks.at(tx.now)).plan()
   for stage in Stage.all {
     if not stages.has(stage) { continue }
     span = expected.weeks(stage)
@@ -74,7 +74,7 @@ export mutation make(
 
   claimed = Stage.all.filter(stage => stages.has(stage))
   journal.record(edit db, edit tx, plant_id, :claimed(claimed))
-  check_room(earlier, access.own_workload(db, user, weeks.at(tx.now)).plan(), plant_id, claimed)
+  check_room(earlier, access.workload(db, user, user.id, weeks.at(tx.now)).plan(), plant_id, claimed)
 }
 
 // A refusal here undoes the claims that were just added.

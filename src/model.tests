@@ -86,10 +86,13 @@ fn Model.status(self, stage: ModelStage) -> Status {
   if stage.weeks.any(it => it >= @now) { :open } else { :passed }
 }
 
+fn all_stages() -> List<(Plant, Stage)> {
+  Plant.all.flat_map(plant => Stage.all.map(stage => (plant, stage)))
+}
+
 // The week that each of an artist's claims gets, for those that get one.
 fn Model.plan(self, artist: Artist) -> Map<(Plant, Stage), Int> {
-  places = Plant.all.flat_map(plant => Stage.all.map(stage => (plant, stage)))
-  theirs = places.filter(((plant, stage)) => @stage(plant, stage).artist == artist)
+  theirs = all_stages().filter(((plant, stage)) => @stage(plant, stage).artist == artist)
   var given = Map<(Plant, Stage), Int>()
   for number in @visits[Int(artist)].flat_map(visit => visit).filter(it => it >= @now) {
     drawn = theirs.map(it => @stage(it.0, it.1)).count(it => it.is_drawn and it.drawn_in == number)
@@ -245,33 +248,51 @@ fn Model.shifted(self, plant: Plant, by: Int) -> Model {
 fn Model.revise(edit self, scene: Scene, plant: Plant, take moved: Model) {
   id = scene.id(plant)
   holders = scene.gus.send(Server.revisions.holders(id))
-  previewed = Stage.all.map(stage => preview.status(holders, moved.dates(plant), stage, week(@now)))
+  dates = moved.dates(plant)
+  previewed = Stage.all.map(stage => preview.status(holders, id, dates, stage, week(@now)))
 
   changed = Stage.all.filter(stage => moved.stage(plant, stage) != @stage(plant, stage))
   is_allowed = changed.all(stage => @is_recent(moved.stage(plant, stage).weeks))
-  reply = scene.gus.post_call(revising(id, @dates(plant), moved.dates(plant)))
+  reply = scene.gus.post_call(revising(id, @dates(plant), dates))
   expect reply.status() == status_if(is_allowed)
   if not is_allowed { return }
-  expect statuses(scene.gus, id).map(it => if it is :overbooked { :claimed } else { it })
-    == previewed
+  expect statuses(scene.gus, id) == previewed
 
   for stage in changed {
-    now = copy moved.stage(plant, stage)
-    artist = now.artist else continue
-    if now.is_drawn { continue }
-    (saw, sees) = (@sees(artist, @stage(plant, stage)), @sees(artist, now))
-    text = "gus moved the {stage.name} to {span_of(now.weeks).dates()}. {verdict(saw, sees)}"
-    moved.tell(artist, plant, text, is_urgent: saw and not sees)
+    artist = @stage(plant, stage).artist else continue
+    (was, now) = (@full_status(plant, stage), moved.full_status(plant, stage))
+    if now is :drawn { continue }
+    text = "gus moved the {stage.name} to {dates.weeks(stage).dates()}. {verdict(was, now)}"
+    moved.tell(artist, plant, text, is_urgent: was != now and (was is :claimed or now is :at_risk))
   }
 
+  var elsewhere = List<Text>()
+  for (other, stage) in all_stages().sorted_by(it => @stage(it.0, it.1).weeks.max() else 0) {
+    artist = @stage(other, stage).artist else continue
+    if other == plant and changed.has(stage) { continue }
+    if @full_status(other, stage) is :claimed and moved.full_status(other, stage) is :overbooked {
+      cause = "gus moved the dates of {plant.name}"
+      text = "Your claim on the {stage.name} is now overbooked, because {cause}."
+      moved.tell(artist, other, text)
+      if other != plant { elsewhere.push("{artist.name} {other.name} {stage.name}") }
+    }
+  }
+
+  named = preview.crowded_out(holders, id, dates)
+  expect named.map(it => "{it.artist} {it.task.name} {it.task.stage.name}").sorted()
+    == elsewhere.sorted()
   self = moved
 }
 
-table verdict(saw: Bool, sees: Bool) -> Str {
-  true  | true  => "You can still see it."
-  true  | false => "Your claim is now at risk."
-  false | false => "Your claim is still at risk."
-  false | true  => "Your claim is no longer at risk."
+table verdict(was: Status, now: Status) -> Str {
+  :at_risk    | :at_risk    => "Your claim is still at risk."
+  _           | :at_risk    => "Your claim is now at risk."
+  :claimed    | :overbooked => "Your claim is now overbooked."
+  :overbooked | :overbooked => "Your claim is still overbooked."
+  :at_risk    | :overbooked => "Your claim is no longer at risk, but it's overbooked."
+  :at_risk    | _           => "Your claim is no longer at risk."
+  :overbooked | _           => "Your claim is no longer overbooked."
+  _           | _           => "You can still see it."
 }
 
 fn Model.tell(edit self, artist: Artist, plant: Plant, text: Str, is_urgent: Bool = true) {

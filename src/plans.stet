@@ -18,13 +18,12 @@ export mutation set_pace(user: User, edit db: State, edit tx: Tx, pace: Edit<Pac
 }
 
 export query mine(user: User, now: Now, db: State) -> Workload {
-  access.own_workload(db, user, weeks.at(now))
+  access.workload(db, user, user.id, weeks.at(now))
 }
 
 pub data Artist { name: Text, workload: Workload }
 
 export query of_artist(user: User, now: Now, db: State, id: Text) -> Artist {
-  workload = access.workload_of(db, user, id, weeks.at(now))
-    else fail calls.forbidden("Only the garden's staff can see another artist's plan.")
+  workload = access.workload(db, user, id, weeks.at(now))
   Artist { name: db.names.get(id) else fail calls.not_found(), workload }
 }

@@ -62,7 +62,7 @@ pub fn keeps_secrets(a: State, b: State, user: User, now: Now, asked: Query) -> 
     :journal(id, cursor) => answer_alike(a, b, db => journal.entries(user, db, id, cursor))
     :my_notices => answer_alike(a, b, db => notices.mine(user, db))
     :unread_count => answer_alike(a, b, db => notices.unread_count(user, db))
-    :holders(id) => answer_alike(a, b, db => revisions.holders(user, db, id))
+    :holders(id) => answer_alike(a, b, db => revisions.holders(user, now, db, id))
     :my_visits => answer_alike(a, b, db => visits.mine(user, db))
     :coming_visits => answer_alike(a, b, db => visits.coming(user, now, db))
     :my_pace => answer_alike(a, b, db => plans.my_pace(user, db))

@@ -1,7 +1,8 @@
 import tasks
 import test_tabs { css }
-import server/scenarios { becomes_true, checkpoint, kill, start, wait }
+import server/scenarios { TestClient, becomes_true, checkpoint, kill, start, wait }
 import ../share/matching { Status }
+import ./busy_garden { busy_garden, planned, rose_season }
 import ./drawings
 import ./helpers {
   claiming, gardener, illustrator, news, offer_rose, pick_weeks, revising, span, statuses,
@@ -152,5 +153,136 @@ test "the preview says of each artist's claim what they're told once it's saved"
     tab.click("Save dates")
     expect statuses(gus, rose) == [:open, status, :at_risk]
     expect news(ann)[0].ends_with(told) and news(bo)[0].ends_with("now at risk.")
+  })
+}
+
+// ## Crowding
+
+// Gives the oldest first.
+fn told(artist: TestClient) -> List<Text> {
+  artist.send(Server.notices.mine()).reversed().map(it => {
+    "{if it.is_urgent { "urgent" } else { "routine" }}, {it.plant_name}: {it.text}"
+  })
+}
+
+test "moving one plant can crowd out another, which is previewed and then mailed" with test_tabs {
+  play(() => {
+    busy = busy_garden()
+    busy.ann.send(busy.claiming_iris([:bud]))
+    (tab, since) = (busy.gus.open_tab("/plants/{busy.rose}/dates"), checkpoint())
+    expect tab.count(css(".crowded")) == 0
+    pick_weeks(tab, "Bud", span(0, 0))
+    expect tab.texts(css(".crowded")) == ["ann's claim on the bud of Iris would be overbooked."]
+
+    tab.click("Save dates")
+    expect statuses(busy.ann, busy.rose) == [:claimed, :claimed, :open]
+    expect statuses(busy.ann, busy.iris) == [:overbooked, :open, :open]
+
+    early = Season { ..rose_season(), bud: span(0, 0) }
+    _ = busy.gus.send(revising(busy.rose, early, rose_season()))
+    expect planned(busy.ann).size == 3
+    expect told(busy.ann) == [
+      "routine, Rosa: gus moved the bud to 1–7 Mar 2027. You can still see it.",
+      "urgent, Iris: Your claim on the bud is now overbooked, because gus moved the dates of Rosa.",
+      "routine, Rosa: gus moved the bud to 1–21 Mar 2027. You can still see it.",
+    ]
+
+    wait(1m)
+    letters = since.outgoing_calls("MAIL ann@example.com")
+    expect letters.size == 1 and letters[0].body.contains("/plants/{busy.iris}")
+  })
+}
+
+test "a stage that moves and is overbooked gets one notice, which says so" with test_tabs {
+  play(() => {
+    busy = busy_garden()
+    (tab, since) = (busy.gus.open_tab("/plants/{busy.rose}/dates"), checkpoint())
+    for stage in ["Bud", "Flower"] { pick_weeks(tab, stage, span(1, 1)) }
+    expect tab.texts(css(".outcome, .crowded")) == [
+      "ann can still see the bud.",
+      "ann's claim on the flower would be overbooked.",
+      "Nobody has claimed the fruit.",
+    ]
+
+    tab.click("Save dates")
+    expect planned(busy.ann) == ["1 Rosa bud"]
+    expect told(busy.ann) == [
+      "routine, Rosa: gus moved the bud to 8–14 Mar 2027. You can still see it.",
+      "urgent, Rosa: gus moved the flower to 8–14 Mar 2027. Your claim is now overbooked.",
+    ]
+
+    wait(1m)
+    expect since.outgoing_calls("MAIL ann@example.com").size == 1
+  })
+}
+
+test "the preview and the notice agree about a claim that's overbooked before or after"
+    with test_tabs {
+  // The rose's bud has week 1. Its flower is in week 1 too, or else in week 9, when Ann has left.
+  (was, now, previewed, urgency, ending) = each(
+    (
+      1,
+      span(-1, 0),
+      "ann's plan would have a week for the flower again.",
+      "routine",
+      "no longer overbooked.",
+    ),
+    (1, span(9, 9), "ann's claim on the flower would be at risk.", "urgent", "now at risk."),
+    (
+      9,
+      span(1, 1),
+      "ann could see the flower again, but it would be overbooked.",
+      "routine",
+      "but it's overbooked.",
+    ),
+  )
+
+  play(() => {
+    busy = busy_garden()
+    squeezed = Season { ..rose_season(), bud: span(1, 1), flower: span(was, was) }
+    _ = busy.gus.send(revising(busy.rose, rose_season(), squeezed))
+    tab = busy.gus.open_tab("/plants/{busy.rose}/dates")
+    if was == 1 {
+      expect tab.is_visible("ann's claim on the flower would still be overbooked.")
+    }
+
+    pick_weeks(tab, "Flower", now)
+    expect tab.texts(css(".outcome"))[1] == previewed
+    tab.click("Save dates")
+    [_, _, latest] = told(busy.ann) else panic("each move gives one notice")
+    expect latest.starts_with(urgency) and latest.ends_with(ending)
+  })
+}
+
+test "a stage that stays put can be crowded out by another of its own plant" {
+  play(() => {
+    busy = busy_garden()
+    tight = Season { ..rose_season(), flower: span(1, 1) }
+    _ = busy.gus.send(revising(busy.rose, rose_season(), tight))
+    _ = busy.gus.send(revising(busy.rose, tight, Season { ..tight, bud: span(1, 1) }))
+    expect told(busy.ann)[1..] == [
+      "routine, Rosa: gus moved the bud to 8–14 Mar 2027. You can still see it.",
+      "urgent, Rosa: Your claim on the flower is now overbooked, because gus moved the dates of Rosa.",
+    ]
+  })
+}
+
+test "a claim that races a revision of another plant is either refused, or crowded out and reported" {
+  play(() => {
+    busy = busy_garden()
+    early = Season { ..rose_season(), bud: span(0, 0) }
+    simulate(only: [], () => {
+      replies = tasks.map_index(2, i => match i {
+        0 => busy.ann.post_call(busy.claiming_iris([:bud]))
+        else => busy.gus.post_call(revising(busy.rose, rose_season(), early))
+      })
+
+      if replies[0].status() == 200 {
+        expect statuses(busy.ann, busy.iris)[0] == :overbooked
+          and told(busy.ann)[1].starts_with("urgent, Iris")
+      } else {
+        expect replies[0].contains("no room") and told(busy.ann).size == 1
+      }
+    })
   })
 }

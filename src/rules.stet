@@ -265,6 +265,24 @@ pub fn claims_have_room(before: State, after: State, tx: Tx) -> Bool {
   })
 }
 
+// A plant's dates bear only on the plans of the artists who have one of its stages.
+pub fn lost_weeks_are_announced(before: State, after: State, tx: Tx) -> Bool {
+  after.plants.all_changes(before.plants, (id, old_plant, new_plant) => {
+    was = old_plant?.season else return true
+    now = new_plant?.season else return true
+    was == now or Stage.all.all(stage => {
+      held = before.claims.get(claim_key(id, stage)) else return true
+      later = plan_in(after, held.artist_id, tx)
+      plan_in(before, held.artist_id, tx).slots.all(it => {
+        about = claim_key(it.task.plant_id, it.task.stage)
+        it.week is none
+          or later.has_week_for(it.task.plant_id, it.task.stage)
+          or is_told(before, after, held.artist_id, about, urgently: true)
+      })
+    })
+  })
+}
+
 // ## Notices
 
 // Whether the change gave this artist a new, unread notice about the claim that has this key.

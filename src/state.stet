@@ -299,6 +299,12 @@ pub State is saved_state.Stored {
     )
     proved require kept_revision_news
 
+    kept_plan_news = tx.keeps_rule(
+      "an artist is told when revised dates take away a claim's week",
+      rules.lost_weeks_are_announced(before, after, tx),
+    )
+    proved require kept_plan_news
+
     kept_gardeners_news = tx.keeps_rule(
       "a note or a stage that's given up reaches the gardener, or else the coordinators",
       rules.gardeners_are_told(before, after, tx),

@@ -489,6 +489,22 @@ test "the notice is urgent if the claim is newly at risk" {
   }
 }
 
+test "an artist is told when revised dates take away the week of a claim on another plant" {
+  // The briar's fruit moves from week 5 to week 4, which the rose's flower had.
+  var before = tight_state(span(5, 5))
+  before.plants.put("briar", before.plants.get("rose") else panic("it's there"))
+  claim_in_season(edit before, "briar", :fruit)
+  for notice in useless_news(:flower) + [news_of(:flower, is_urgent: false), news_of(:flower)] {
+    broken = broken_in(before, "gus", db => {
+      _ = db.plants.update("briar", plant => { plant.season.fruit = span(4, 4) })
+      tell(edit db, "ann", Notice { ..news_of(:fruit), plant_id: "briar" }, id: "moved")
+      tell(edit db, "ann", notice)
+    })
+
+    expect if notice == news_of(:flower) { broken == "" } else { broken.contains("a claim's week") }
+  }
+}
+
 test "a note or a stage that's given up reaches the gardener, or else every coordinator" {
   (role, is_disabled) = (each(Role.illustrator, Role.gardener), each(false, true))
   var tx = saved_state.fake_tx("ann", Moment.epoch(), Role.illustrator.rank())

@@ -30,7 +30,7 @@ view RevisionScreen(id: Text) at "/plants/{id}/dates" in Shell {
   <hgroup>
     <h1>"Revise dates for " <span class="latin">{@plant.details.name}</span></h1>
     <p>
-      "Every claim and drawing is kept. An artist gets a notice if a stage they've yet to draw moves."
+      "Every claim and drawing is kept. An artist gets a notice if a stage they've yet to draw moves, or loses its week in their plan."
     </p>
   </hgroup>
   <div class="revision">
@@ -60,11 +60,11 @@ view RevisionScreen(id: Text) at "/plants/{id}/dates" in Shell {
         <button class="primary">"Save dates"</button>
       </footer>
     </form>
-    <Preview saved={@plant.season} revised={@revised} holders={@holders} this_week={@me.this_week}/>
+    <Preview id={id} saved={@plant.season} revised={@revised} holders={@holders} this_week={@me.this_week}/>
   </div>
 }
 
-view Preview(saved: Season, revised: Season, holders: List<Holder>, this_week: Week) {
+view Preview(id: Text, saved: Season, revised: Season, holders: List<Holder>, this_week: Week) {
   live year = scale.fitting(saved.spans() + revised.spans(), this_week)
 
   <div class="stack" aria-live="polite">
@@ -75,13 +75,13 @@ view Preview(saved: Season, revised: Season, holders: List<Holder>, this_week: W
     <Timeline scale={@year}>
       for stage in Stage.all {
         holder = preview.holder(holders, stage)
-        before = preview.status(holders, saved, stage, this_week)
-        after = preview.status(holders, revised, stage, this_week)
+        before = preview.status(holders, id, saved, stage, this_week)
+        after = preview.status(holders, id, revised, stage, this_week)
         <div class="timeline-row">
-          <p class="row-label outcome" class.danger={after is :at_risk}>
+          <p class="row-label outcome" class.danger={after is :at_risk} class.warning={after is :overbooked}>
             {outcome(holder, stage, before, after)}
           </p>
-          <Track scale={@year} visits={holder?.visits else []}>
+          <Track scale={@year} visits={holder?.workload.visits else []}>
             if saved.weeks(stage) != revised.weeks(stage) {
               <Bar class="is-passed" scale={@year} span={saved.weeks(stage)}>"Was"</Bar>
             }
@@ -96,6 +96,11 @@ view Preview(saved: Season, revised: Season, holders: List<Holder>, this_week: W
         </div>
       }
     </Timeline>
+    for it in preview.crowded_out(holders, id, revised) key "{it.task.plant_id} {it.task.stage.name}" {
+      <p class="alert warning crowded">
+        "{it.artist}'s claim on the {it.task.stage.name} of {it.task.name} would be overbooked."
+      </p>
+    }
   </div>
 }
 
@@ -109,6 +114,10 @@ fn outcome(holder: Holder?, stage: Stage, before: Status, after: Status) -> Text
     :endangered => "{held.artist}'s claim on the {stage.name} would be at risk."
     :still_at_risk => "{held.artist}'s claim on the {stage.name} would still be at risk."
     :rescued => "{held.artist} could see the {stage.name} again."
+    :crowded_out => "{held.artist}'s claim on the {stage.name} would be overbooked."
+    :still_overbooked => "{held.artist}'s claim on the {stage.name} would still be overbooked."
+    :rescued_but_overbooked => "{held.artist} could see the {stage.name} again, but it would be overbooked."
+    :fitted_in => "{held.artist}'s plan would have a week for the {stage.name} again."
     :safe => "{held.artist} can still see the {stage.name}."
   }
 }
