@@ -1,6 +1,6 @@
 import test_tabs { css, role }
 import server/scenarios { TestClient, kill, start }
-import ./helpers { gardener, illustrator, pick_weeks, span }
+import ./helpers { gardener, illustrator, pick_weeks, span, week }
 import ./main { play }
 import ./sample_garden { plant_garden }
 
@@ -87,6 +87,27 @@ test "an illustrator adds, changes and removes visits" with test_tabs {
     tab.click("Remove 25 Jan – 28 Feb 2027")
     tab.click("Remove visit")
     expect tab.texts(css(".visits small")) == ["1 week, and you're here now"]
+  })
+}
+
+test "a new visit starts on the first week that's in no other" with test_tabs {
+  play(() => {
+    (ann, bo) = (illustrator("ann", [span(0, 2)]), illustrator("bo", [span(-3, -1), span(1, 2)]))
+    expect bo.open_tab("/visits").value("New visit from") == "{week(0)}"
+    tab = ann.open_tab("/visits")
+    expect tab.value("New visit from") == "{week(3)}"
+      and tab.value("New visit until") == "{week(3)}"
+
+    for (added, next) in [(span(5, 6), 3), (span(3, 4), 7)] {
+      pick_weeks(tab, "New visit", added)
+      tab.click("Add visit")
+      expect tab.value("New visit from") == "{week(next)}"
+    }
+
+    tab.click("Add visit")
+    expect stays(ann) == [span(0, 2), span(3, 4), span(5, 6), span(7, 7)]
+    tab.reload()
+    expect tab.value("New visit from") == "{week(8)}"
   })
 }
 

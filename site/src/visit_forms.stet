@@ -10,8 +10,8 @@ import ./cards { PlantStage }
 import ./week_fields { WeekFields }
 import ./wording
 
-pub view NewVisitForm(this_week: Week) {
-  var draft = Draft<Span>.blank().preset((edit new) => new.set(weeks.single(this_week)))
+pub view NewVisitForm(this_week: Week, start: Week) {
+  var draft = Draft<Span>.blank().preset((edit new) => new.set(weeks.single(start)))
 
   <form
     class="card"

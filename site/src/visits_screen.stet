@@ -17,6 +17,7 @@ view VisitsScreen() at "/visits" in Shell {
   live my_visits = await Server.visits.mine()
   live pace = await Server.plans.my_pace()
   live plants = await Server.garden.plants()
+  live start = first_week_away(@me)
   live mine = cards.my_stages(@plants)
 
   <title>"My visits"</title>
@@ -33,10 +34,17 @@ view VisitsScreen() at "/visits" in Shell {
         for visit in @my_visits { <VisitRow visit={visit} mine={@mine} me={@me}/> }
       </ul>
     </div>
-    <div><NewVisitForm this_week={@me.this_week}/></div>
+    <div><NewVisitForm key={@start} this_week={@me.this_week} start={@start}/></div>
     if @me.role is :illustrator { <div><PaceForm pace={@pace}/></div> }
   </div>
   if not @plants.is_empty() { <Openings plants={@plants} me={@me}/> }
+}
+
+// From this one on.
+fn first_week_away(me: Me) -> Week {
+  var week = me.this_week
+  while me.visits.any(visit => visit.has(week)) { week += 1 }
+  week
 }
 
 view VisitRow(visit: Visit, mine: List<PlantStage>, me: Me) {
