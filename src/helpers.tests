@@ -44,7 +44,7 @@ pub fn illustrator(name: Str, stays: [Span]) -> TestClient {
 }
 
 pub fn set_pace(artist: TestClient, pace: Pace) {
-  _ = artist.send(Server.plans.set_pace(Edit.of(artist.send(Server.plans.my_pace()), pace)))
+  _ = artist.send(Server.plans.set_pace(Edit.of(artist.send(Server.plans.mine()).pace, pace)))
 }
 
 // Offers a plant that has the usual season, and returns its id.

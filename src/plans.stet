@@ -7,8 +7,6 @@ import ../share/weeks
 import ./access
 import ./state { ChosenPace, State }
 
-export query my_pace(user: User, db: State) -> Pace { access.own_pace(db, user) }
-
 // A slower pace is accepted even if it leaves claims overbooked.
 export mutation set_pace(user: User, edit db: State, edit tx: Tx, pace: Edit<Pace>) -> Pace {
   access.check_is_illustrator(tx)

@@ -29,7 +29,7 @@ test "an artist's pace is 3 until they set it on My visits" with test_tabs {
     expect tab.is_visible("Your pace has been saved.")
     kill()
     start([])
-    expect [ann, bo].map(it => it.send(Server.plans.my_pace())) == [7, 3]
+    expect [ann, bo].map(it => it.send(Server.plans.mine()).pace) == [7, 3]
   })
 }
 
@@ -49,7 +49,7 @@ test "the staff have no pace, and can't reset an artist's by disabling them" {
     set_pace(ann, 1)
     expect gus.send(Server.plans.set_pace(Edit.of(3, 5))) fails e and e.kind is :forbidden
     for is_disabled in [true, false] { gus.send(Server.people.set_disabled(ann_id, is_disabled)) }
-    expect signed_in("ann").send(Server.plans.my_pace()) == 1
+    expect signed_in("ann").send(Server.plans.mine()).pace == 1
   })
 }
 

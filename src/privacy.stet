@@ -28,7 +28,6 @@ pub type Query =
   | holders(plant_id: Text)
   | my_visits
   | coming_visits
-  | my_pace
   | my_plan
   | plan_of(artist_id: Text)
 
@@ -65,7 +64,6 @@ pub fn keeps_secrets(a: State, b: State, user: User, now: Now, asked: Query) -> 
     :holders(id) => answer_alike(a, b, db => revisions.holders(user, now, db, id))
     :my_visits => answer_alike(a, b, db => visits.mine(user, db))
     :coming_visits => answer_alike(a, b, db => visits.coming(user, now, db))
-    :my_pace => answer_alike(a, b, db => plans.my_pace(user, db))
     :my_plan => answer_alike(a, b, db => plans.mine(user, now, db))
     :plan_of(id) => answer_alike(a, b, db => plans.of_artist(user, now, db, id))
   }

@@ -1,5 +1,6 @@
 import test_tabs { css, role }
 import server/scenarios { TestClient, kill, start }
+import ./busy_garden { busy_garden }
 import ./helpers { gardener, illustrator, pick_weeks, span, week }
 import ./main { play }
 import ./sample_garden { plant_garden }
@@ -134,6 +135,25 @@ test "an artist is warned before they shorten or remove a visit that a claim nee
 
     tab.click("Remove 1 Mar – 11 Apr 2027")
     expect tab.is_visible("You would miss the flower of Magnolia stellata, which you've claimed.")
+  })
+}
+
+test "an artist is warned of a claim that would be overbooked, and of one that already is"
+    with test_tabs {
+  play(() => {
+    busy = busy_garden()
+    busy.ann.send(busy.claiming_iris([:bud]))
+    tab = busy.ann.open_tab("/visits")
+    tab.click("Change 1–21 Mar 2027")
+    pick_weeks(tab, "Visit", span(0, 1))
+    expect tab.is_visible("That would leave the flower of Rosa overbooked.")
+    tab.click("Save")
+
+    tab.click("Change 1–14 Mar 2027")
+    pick_weeks(tab, "Visit", span(0, 0))
+    expect tab.is_visible(
+      "You would miss the flower of Rosa, which you've claimed. That would leave the bud of Rosa overbooked."
+    )
   })
 }
 

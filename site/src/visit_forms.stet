@@ -1,12 +1,10 @@
 // Adding a visit, changing one, and setting the pace for them all.
 import editing { Draft }
 import widgets/toasts
-import ../../share/plan { Pace }
+import ../../share/plan { Pace, Workload }
 import ../../share/weeks { Span, Week }
-import ../../src/account { Me }
 import ../../src/plans
 import ../../src/visits { Visit }
-import ./cards { PlantStage }
 import ./week_fields { WeekFields }
 import ./wording
 
@@ -28,7 +26,7 @@ pub view NewVisitForm(this_week: Week, start: Week) {
   </form>
 }
 
-pub view VisitEditor(visit: Visit, mine: List<PlantStage>, me: Me, on.close) {
+pub view VisitEditor(visit: Visit, workload: Workload, on.close) {
   var draft = Draft.of(visit.weeks)
 
   <form
@@ -39,8 +37,8 @@ pub view VisitEditor(visit: Visit, mine: List<PlantStage>, me: Me, on.close) {
       on.close()
     }
   >
-    <WeekFields subject="Visit" this_week={me.this_week} span={edit @draft}/>
-    if wording.risk_of_changing(visit.weeks, @draft.value(), mine, me) is some(warning) {
+    <WeekFields subject="Visit" this_week={workload.this_week} span={edit @draft}/>
+    if wording.risk_of_changing(visit.weeks, @draft.value(), workload) is some(warning) {
       <p class="alert warning" role="status">{warning}</p>
     }
     <footer>

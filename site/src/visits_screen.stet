@@ -1,12 +1,12 @@
 // An illustrator's own visits.
 import calls
 import widgets/dialog
+import ../../share/plan { Workload }
 import ../../share/weeks { Span, Week }
 import ../../src/account { Me }
 import ../../src/garden
 import ../../src/plans
 import ../../src/visits { Visit }
-import ./cards { PlantStage }
 import ./openings { Openings }
 import ./shell { Shell }
 import ./visit_forms { NewVisitForm, PaceForm, VisitEditor }
@@ -15,10 +15,9 @@ import ./wording
 view VisitsScreen() at "/visits" in Shell {
   live me = await Server.account.me()
   live my_visits = await Server.visits.mine()
-  live pace = await Server.plans.my_pace()
+  live workload = await Server.plans.mine()
   live plants = await Server.garden.plants()
   live start = first_week_away(@me)
-  live mine = cards.my_stages(@plants)
 
   <title>"My visits"</title>
   <hgroup>
@@ -31,11 +30,11 @@ view VisitsScreen() at "/visits" in Shell {
     <div>
       if @my_visits.is_empty() { <p class="empty">"You haven't entered a visit yet."</p> }
       <ul class="list visits">
-        for visit in @my_visits { <VisitRow visit={visit} mine={@mine} me={@me}/> }
+        for visit in @my_visits { <VisitRow visit={visit} workload={@workload}/> }
       </ul>
     </div>
     <div><NewVisitForm key={@start} this_week={@me.this_week} start={@start}/></div>
-    if @me.role is :illustrator { <div><PaceForm pace={@pace}/></div> }
+    if @me.role is :illustrator { <div><PaceForm pace={@workload.pace}/></div> }
   </div>
   if not @plants.is_empty() { <Openings plants={@plants} me={@me}/> }
 }
@@ -47,7 +46,7 @@ fn first_week_away(me: Me) -> Week {
   week
 }
 
-view VisitRow(visit: Visit, mine: List<PlantStage>, me: Me) {
+view VisitRow(visit: Visit, workload: Workload) {
   live dates = visit.weeks.dates()
   live decision = calls.deciding_on(visit)
   var is_editing = false
@@ -56,7 +55,7 @@ view VisitRow(visit: Visit, mine: List<PlantStage>, me: Me) {
     skip if running
 
     question = "Remove your visit of {@dates}?"
-    warning = wording.risk_of_changing(visit.weeks, none, mine, me) else ""
+    warning = wording.risk_of_changing(visit.weeks, none, workload) else ""
     if await dialog.confirm(question, warning, accept: "Remove visit", is_destructive: true) {
       await Server.visits.remove(@decision.seen)
     }
@@ -64,9 +63,9 @@ view VisitRow(visit: Visit, mine: List<PlantStage>, me: Me) {
 
   <li tabindex="-1">
     if @is_editing {
-      <VisitEditor visit={visit} mine={mine} me={me} on.close={@is_editing = false}/>
+      <VisitEditor visit={visit} workload={workload} on.close={@is_editing = false}/>
     } else {
-      <div><strong>{@dates}</strong><small>{describe(visit.weeks, me.this_week)}</small></div>
+      <div><strong>{@dates}</strong><small>{describe(visit.weeks, workload.this_week)}</small></div>
       <button aria-label="Change {@dates}" on.click={@is_editing = true}>"Change"</button>
       <button class="ghost" aria-label="Remove {@dates}" on.click={remove()}>"Remove"</button>
     }

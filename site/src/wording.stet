@@ -1,10 +1,9 @@
 // Sentences about how a stage or a plant stands, for whoever is looking.
 import ../../share/matching
+import ../../share/plan { Task, Workload }
 import ../../share/season { Stage }
 import ../../share/weeks { Span, Week }
-import ../../src/account { Me }
 import ../../src/garden { Held, PlantCard, StageCard }
-import ./cards { PlantStage }
 
 // Gives "a", "a and b" or "a, b and c".
 pub fn listed(items: [Text], conjunction: Str = "and") -> Text {
@@ -108,15 +107,24 @@ fn stand_ins(card: StageCard) -> Text {
   "{listed(card.could_draw, "or")} could draw it."
 }
 
-// Names the claims that would fall at risk if a visit were replaced, or removed. It's none if there
-// are no such claims.
-pub fn risk_of_changing(visit: Span, replacement: Span?, mine: [PlantStage], me: Me) -> Text? {
-  var visits = me.visits.filter(other => other != visit)
-  if replacement is some(span) { visits.push(span) }
-  lost = mine.filter(
-    it => it.card.status.is_covered() and not matching.can_see(it.card.weeks, visits, me.this_week)
-  )
-  if lost.is_empty() { return none }
-  names = lost.map(it => "the {it.card.stage.name} of {it.details.name}")
-  "You would miss {listed(names)}, which you've claimed."
+// Names the claims that would fall at risk or be overbooked if a visit were replaced, or removed.
+// It's none if there are no such claims.
+pub fn risk_of_changing(visit: Span, replacement: Span?, workload: Workload) -> Text? {
+  var changed = Workload { ..workload, visits: workload.visits.filter(other => other != visit) }
+  if replacement is some(span) { changed.visits.push(span) }
+  missed = workload.tasks.filter(task => is_in_sight(task, workload) and not is_in_sight(task, changed))
+  crowded = workload.plan().dropped_by(changed.plan()).filter(task => is_in_sight(task, changed))
+  var warnings = List<Text>()
+  if not missed.is_empty() { warnings.push("You would miss {task_names(missed)}, which you've claimed.") }
+  if not crowded.is_empty() { warnings.push("That would leave {task_names(crowded)} overbooked.") }
+  if warnings.is_empty() { none } else { warnings.join(" ") }
+}
+
+fn is_in_sight(task: Task, workload: Workload) -> Bool {
+  matching.can_see(task.weeks, workload.visits, workload.this_week)
+}
+
+fn task_names(tasks: [Task]) -> Text {
+  in_order = tasks.sorted_by(task => (task.weeks.first, task.name.lower_ascii(), Int(task.stage)))
+  listed(in_order.map(task => "the {task.stage.name} of {task.name}"))
 }
