@@ -47,6 +47,7 @@ Each says what the app does for now.
 - A claim is refused unless the plan would then have a week for each new stage, and for every claim that has one now, though those may move. The page then shows "No room in your plan" in place of its button. On Matches, whose button claims all that the artist could draw of a plant, such plants come last in their group.
 - A claim is overbooked when it's undrawn and isn't at risk, but has no week in its artist's plan. It stays theirs, and can be drawn or released. To them and the staff it's flagged wherever a claim at risk would be, including the warning before a visit is changed, and it's counted apart from those on course. To other illustrators it's simply claimed. It still counts as covered, and suggests no second artist. Claims from before there were plans all stay, even if they're overbooked.
 - A revision's preview names each claim, on any plant, that has a week and would become overbooked. On saving, its artist gets an urgent notice about it, which says which plant moved. A stage that itself moved gets just one notice, which says so if it ends up overbooked. That one is routine if the claim had no week before either, unless it's newly at risk.
+- Matches has to stay quick with 2,000 plants, for an artist who has 300 claims. So it and Season draw only the rows near those in view, which are all that a screen reader or a phone's Find gets.
 - "Add a visit" starts on the first week, from this one on, that's in none of the artist's visits.
 - A drawing can be recorded for any week from four before the stage's first expected one, however late. That first week is the earlier of the stage's now and the one that it had when it was claimed, even after a take-back. The refusal names the earliest week, and the page offers only weeks that are allowed. A drawing that's already recorded stays, however early it was.
 - A claim that was saved before that rule counts as made on the dates that its stage had when the server first started with the rule.

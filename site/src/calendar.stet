@@ -14,16 +14,18 @@ pub view Calendar(
   extra: view(PlantCard),
 ) {
   <Timeline class="labeled" scale={scale}>
-    for plant in plants {
-      <div class="timeline-row">
-        <div class="row-label">
-          <PlantLink plant={plant}/>
-          <small class="muted">{cards.subtitle(plant)}</small>
-          extra(plant)
+    <div class="long-list">
+      for plant in plants row_height 100 {
+        <div class="timeline-row">
+          <div class="row-label">
+            <PlantLink plant={plant}/>
+            <small class="muted">{cards.subtitle(plant)}</small>
+            extra(plant)
+          </div>
+          <SeasonTrack plant={plant} scale={scale} visits={visits}/>
         </div>
-        <SeasonTrack plant={plant} scale={scale} visits={visits}/>
-      </div>
-    }
+      }
+    </div>
   </Timeline>
 }
 

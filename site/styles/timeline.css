@@ -8,6 +8,10 @@
   row-gap: 0;
   border-top: 1px solid var(--border);
 }
+/* A long list draws only the rows in view, which it can't do as part of a grid. These columns don't
+   depend on what's in them, so each row can have its own. */
+.long-list { grid-column: 1 / -1 }
+.long-list, .long-list > .timeline-row { grid-template-columns: inherit; column-gap: inherit }
 .row-label {
   display: grid;
   gap: 0.15rem;
