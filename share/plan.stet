@@ -1,5 +1,7 @@
 // Planning an artist's weeks at their own pace. A plan is never saved. Nothing here reads the store
 // or the clock, so the page works out the same one as the server does.
+part plan_proofs
+
 import ./season { Season, Stage }
 import ./weeks { Span, Week }
 
@@ -41,7 +43,11 @@ pub fn Plan.dropped_by(self, later: Plan) -> List<Task> {
 // The same work, if one plant had these dates.
 pub fn Workload.revised(self, plant_id: Str, dates: Season) -> Workload {
   tasks = @tasks.map(task => {
-    if task.plant_id == plant_id { Task { ..task, weeks: dates.weeks(task.stage) } } else { copy task }
+    if task.plant_id == plant_id {
+      Task { ..task, weeks: dates.weeks(task.stage) }
+    } else {
+      copy task
+    }
   })
 
   Workload { ..self, tasks }
@@ -55,6 +61,8 @@ pub fn Workload.room_in(self, week: Int) -> Int {
 
 // The room in each week, from this one to the end of the last visit.
 pub fn Workload.rooms(self) -> List<Int> {
+  claim every week: Week { room_left(result, @this_week, week) == @room(week) }
+
   end = @visits.map(visit => visit.last + 1).max() else 0
   List.filled_by(max(0, end - @this_week), ahead => @room_in(@this_week + ahead))
 }
@@ -62,8 +70,22 @@ pub fn Workload.rooms(self) -> List<Int> {
 // Each task in turn takes the first of its weeks that has room. That comes to the same as filling
 // the weeks in order, each with the most pressing tasks that are expected then.
 pub fn Workload.plan(self) -> Plan {
+  claim is_permutation(result.slots.map(slot => slot.task), @tasks)
+  claim is_soonest_first(result.slots)
+  claim @allows(result.slots)
+  claim @wastes_nothing(result.slots)
+
   var left = @rooms(), slots = List<Slot>()
-  for task in @tasks.sorted_by(it => (it.weeks.last, it.plant_id[..], Int(it.stage))) {
+  in_turn = @tasks.sorted_by(it => (it.weeks.last, it.plant_id[..], Int(it.stage)))
+  for at, task in in_turn {
+    invariant slots.size == at and every i in 0..at { identical(slots[i].task, in_turn[i]) }
+    invariant every week: Week {
+      @room(week) - booked(slots, week) == room_left(left, @this_week, week)
+    }
+
+    invariant @allows(slots)
+    invariant @wastes_nothing(slots)
+
     week = first_with_room(left, @this_week, task.weeks)
     if week is some(taken) { left[taken - @this_week] -= 1 }
     slots.push(Slot { task, week })
@@ -73,6 +95,11 @@ pub fn Workload.plan(self) -> Plan {
 }
 
 fn first_with_room(left: [Int], this_week: Week, span: Span) -> Week? {
+  claim if result is some(week) { span.has(week) and room_left(left, this_week, week) > 0 }
+  claim every week: Week {
+    if span.has(week) and is_before(week, result) { room_left(left, this_week, week) <= 0 }
+  }
+
   for week in max(span.first, this_week)..min(span.last + 1, this_week + left.size) {
     if left[week - this_week] > 0 { return Week(week) }
   }
