@@ -106,7 +106,7 @@ test "an artist's picture shows on the plate and in the gallery" with test_tabs 
     sample.ann.send(Server.drawings.record(sample.magnolia, :fruit, week(0)))
     gallery.reload()
     expect gallery.texts(css(".gallery p")) == ["Finished by ann"]
-    expect sample.gus.open_tab("/").texts(css(".stats dd")) == ["14", "1", "0", "3", "1 of 6"]
+    expect sample.gus.open_tab("/").texts(css(".stats dd")) == ["14", "1", "0", "0", "3", "1 of 6"]
   })
 }
 
