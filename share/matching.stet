@@ -85,14 +85,14 @@ pub type Effect =
   | fitted_in
 
 pub table effect(before: Status, after: Status) -> Effect {
-  :at_risk | :at_risk => :still_at_risk
-  :at_risk | :overbooked => :rescued_but_overbooked
-  :at_risk | _        => :rescued
-  _        | :at_risk => :endangered
+  :at_risk    | :at_risk    => :still_at_risk
+  :at_risk    | :overbooked => :rescued_but_overbooked
+  :at_risk    | _           => :rescued
+  _           | :at_risk    => :endangered
   :overbooked | :overbooked => :still_overbooked
-  :overbooked | _ => :fitted_in
-  _ | :overbooked => :crowded_out
-  _        | _        => :safe
+  :overbooked | _           => :fitted_in
+  _           | :overbooked => :crowded_out
+  _           | _           => :safe
 }
 
 // ## What a plant offers one artist

@@ -29,11 +29,22 @@ pub data Slot { task: Task, week: Week? }
 pub data Plan { slots: List<Slot> }
 
 pub fn Plan.has_week_for(self, plant_id: Str, stage: Stage) -> Bool {
+  // The rules and the code both call this, so only this claim would notice a slip in it.
+  claim result == any slot in @slots {
+    (slot.task.plant_id, slot.task.stage) == (plant_id, stage) and slot.week is not none
+  }
+
   @slots.any(it => it.week is not none and it.task.stage == stage and it.task.plant_id == plant_id)
 }
 
 // The tasks that have a week in this plan, and none in a later one.
 pub fn Plan.dropped_by(self, later: Plan) -> List<Task> {
+  claim every slot in @slots {
+    slot.week is none
+      or later.has_week_for(slot.task.plant_id, slot.task.stage)
+      or result.has(slot.task)
+  }
+
   dropped = @slots.filter(
     it => it.week is not none and not later.has_week_for(it.task.plant_id, it.task.stage)
   )
@@ -42,15 +53,11 @@ pub fn Plan.dropped_by(self, later: Plan) -> List<Task> {
 
 // The same work, if one plant had these dates.
 pub fn Workload.revised(self, plant_id: Str, dates: Season) -> Workload {
-  tasks = @tasks.map(task => {
-    if task.plant_id == plant_id {
-      Task { ..task, weeks: dates.weeks(task.stage) }
-    } else {
-      copy task
-    }
-  })
+  Workload { ..self, tasks: @tasks.map(task => task.revised(plant_id, dates)) }
+}
 
-  Workload { ..self, tasks }
+pub fn Task.revised(self, plant_id: Str, dates: Season) -> Task {
+  Task { ..self, weeks: if @plant_id == plant_id { dates.weeks(@stage) } else { @weeks } }
 }
 
 // How many stages the artist can still draw in a week, before any are planned for it.
@@ -70,6 +77,7 @@ pub fn Workload.rooms(self) -> List<Int> {
 // Each task in turn takes the first of its weeks that has room. That comes to the same as filling
 // the weeks in order, each with the most pressing tasks that are expected then.
 pub fn Workload.plan(self) -> Plan {
+  claim never panics
   claim is_permutation(result.slots.map(slot => slot.task), @tasks)
   claim is_soonest_first(result.slots)
   claim @allows(result.slots)

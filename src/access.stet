@@ -104,6 +104,8 @@ pub fn claim_on(db: State, _user: User, plant_id: Str, stage: Stage) -> Claim? {
   db.claims.get(claim_key(plant_id, stage))
 }
 
+pub fn all_claims(db: State, _user: User) -> List<Claim> { db.claims.all().values() }
+
 pub table ClaimAction | refusal: Str {
   release             | "Only its artist, the plant's gardener or a coordinator can release a claim."
   draw                | "Only the artist who claimed a stage can record its drawing."
@@ -220,20 +222,42 @@ pub fn is_left_out(
   stage: Stage,
   this_week: Week,
 ) -> Bool {
+  claim result == brief.is_left_out(db, user, artist_id, plant_id, stage, this_week)
+
   theirs = workload_of(db, user, artist_id, this_week) else return false
   not theirs.plan().has_week_for(plant_id, stage)
 }
 
 // This doesn't ask who is looking. main.stet lets only `workload_of` and State's rules call it.
 pub fn saved_workload(db: State, artist_id: Str, this_week: Week) -> Workload {
-  theirs = db.claims.all_with_key(it => it.artist, artist_id).to_list()
+  claim identical(result, brief.workload(db, artist_id, this_week))
+
+  theirs = saved_claims(db, artist_id)
   Workload {
     this_week,
     pace: saved_pace(db, artist_id),
     visits: saved_visits(db, artist_id).map(visit => visit.weeks),
     drawn_this_week: theirs.count(((_, held)) => held.drawn_in == this_week),
-    tasks: theirs.filter_map(((key, held)) => if held.is_drawn() { none } else { task(db, key) }),
+    tasks: theirs.filter_map(((key, held)) => task(db, key, held)),
   }
+}
+
+fn saved_claims(db: State, artist_id: Str) -> List<((Text, Text), Claim)> {
+  claim identical(result, brief.claims_of(db, artist_id))
+
+  walk = db.claims.all_with_key(it => it.artist, artist_id)
+  spec order = walk.plan
+  found = walk.to_list()
+
+  // Both lists have the same rows, in the order of their keys.
+  spec wanted = brief.claims_of(db, artist_id)
+  prove found.strictly_sorted((a, b) => order.has_before(a.0, b.0))
+  prove db.claims.entries().strictly_sorted((a, b) => order.has_before(a.0, b.0))
+  prove wanted.strictly_sorted((a, b) => order.has_before(a.0, b.0))
+  prove every row in found { wanted.has(row) }
+  prove every row in wanted { found.has(row) }
+  proof same_members_sorted(found, wanted, (a, b) => order.has_before(a.0, b.0))
+  found
 }
 
 fn saved_pace(db: State, artist_id: Str) -> Pace {
@@ -241,7 +265,10 @@ fn saved_pace(db: State, artist_id: Str) -> Pace {
   stored.read(private_rows.read_as(artist_id))?.stages else usual_pace
 }
 
-fn task(db: State, key: (Text, Text)) -> Task? {
+fn task(db: State, key: (Text, Text), held: Claim) -> Task? {
+  claim identical(result, brief.task(db, key, held))
+
+  if held.is_drawn() { return none }
   saved = try db.plants.get(key.0)
   stage = try Stage.all.first_where(it => it.name == key.1)
   Task {

@@ -1,10 +1,13 @@
 // What the brief's words mean, in terms of the saved rows and single weeks. Claims hold the
 // server's answers to these. They share no code with share/matching.stet or access.stet, and have
 // to stay that way.
+import server/backend { User }
 import server/private_rows
 import ../share/matching { Fit, Outlook, Status }
+import ../share/plan { Task, Workload }
 import ../share/season { Season, Stage }
 import ../share/weeks { Span, Week }
+import ./roles { Role }
 import ./state { Claim, State, Visit }
 
 pub spec fn visits(db: State, artist_id: Str) -> [Visit] {
@@ -107,16 +110,87 @@ pub spec fn outlook(db: State, artist_id: Str, id: Str, dates: Season, this_week
   if every it in fits { it != :missed } { :with_others } else { :needs_second }
 }
 
+// An artist's own pace and visits, their drawings of this week, and their undrawn claims.
+pub spec fn workload(db: State, artist_id: Str, this_week: Week) -> Workload {
+  opaque
+
+  listed = claims_of(db, artist_id)
+  theirs = if listed.size <= Size.max_items() { listed } else { [] }  // No server holds that many.
+  Workload {
+    this_week,
+    pace: db.paces.row(artist_id)?.read(private_rows.read_as(artist_id))?.stages else 3,
+    visits: visits(db, artist_id).map(visit => visit.weeks),
+    drawn_this_week: theirs.count(((_, held)) => held.drawn_in == this_week),
+    tasks: theirs.filter_map(((key, held)) => task(db, key, held)),
+  }
+}
+
+pub spec fn claims_of(db: State, artist_id: Str) -> [((Text, Text), Claim)] {
+  db.claims.entries().filter(((_, held)) => held.artist_id == artist_id)
+}
+
+pub spec fn task(db: State, key: (Text, Text), held: Claim) -> Task? {
+  plant = db.plants.row(key.0) else return none
+  stage = Stage.all.first_where(it => it.name == key.1) else return none
+  if held.drawn_in is not none { return none }
+  Task {
+    plant_id: key.0,
+    stage,
+    weeks: plant.season.weeks(stage),
+    name: plant.details.name,
+    location: plant.details.location,
+  }
+}
+
+// Whether the viewer may see an artist's plan, and it has no week for this stage.
+pub spec fn is_left_out(
+  db: State,
+  viewer: User,
+  artist_id: Str,
+  id: Str,
+  stage: Stage,
+  this_week: Week,
+) -> Bool {
+  (artist_id == viewer.id or viewer.role >= Role.gardener.rank())
+    and not workload(db, artist_id, this_week).plan().has_week_for(id, stage)
+}
+
 // Whether two states differ only in notices and in other people's visits and paces, and not in who
-// can see any plant's stage.
-pub spec fn differ_only_in_secret(a: State, b: State, viewer_id: Str, this_week: Week) -> Bool {
+// can see any plant's stage. The staff may see everyone's visits and paces, so for them only the
+// notices can differ.
+pub spec fn differ_only_in_secret(a: State, b: State, viewer: User, this_week: Week) -> Bool {
   identical(State { ..a, itineraries: b.itineraries, paces: b.paces, notices: b.notices }, b)
-    and identical(a.paces.row(viewer_id), b.paces.row(viewer_id))
-    and identical(a.itineraries.row(viewer_id), b.itineraries.row(viewer_id))
+    and (viewer.role == Role.illustrator.rank()
+      or (identical(a.itineraries, b.itineraries) and identical(a.paces, b.paces)))
+    and identical(a.paces.row(viewer.id), b.paces.row(viewer.id))
+    and identical(a.itineraries.row(viewer.id), b.itineraries.row(viewer.id))
     and every id: Text, artist_id: Text, stage: Stage {
       if a.plants.row(id) is some(plant) {
         sees(a, artist_id, plant.season.weeks(stage), this_week)
           == sees(b, artist_id, plant.season.weeks(stage), this_week)
       }
     }
+}
+
+// Nothing that a card says about a stage's artists depends on those secrets.
+pub proof fn views_are_alike(a: State, b: State, viewer: User, id: Str, stage: Stage, week: Week) {
+  require differ_only_in_secret(a, b, viewer, week)
+  claim if a.plants.row(id) is some(plant) {
+    who_sees(a, plant.season.weeks(stage), week) == who_sees(b, plant.season.weeks(stage), week)
+  }
+
+  claim every artist_id: Text {
+    is_left_out(a, viewer, artist_id, id, stage, week)
+      == is_left_out(b, viewer, artist_id, id, stage, week)
+  } by {
+    if artist_id == viewer.id or viewer.role >= Role.gardener.rank() {
+      plans_are_alike(a, b, viewer, artist_id, week)
+    }
+  }
+}
+
+proof fn plans_are_alike(a: State, b: State, viewer: User, artist_id: Str, this_week: Week) {
+  require differ_only_in_secret(a, b, viewer, this_week)
+  require artist_id == viewer.id or viewer.role >= Role.gardener.rank()
+  claim identical(workload(a, artist_id, this_week), workload(b, artist_id, this_week))
 }

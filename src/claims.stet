@@ -74,7 +74,12 @@ export mutation make(
 
   claimed = Stage.all.filter(stage => stages.has(stage))
   journal.record(edit db, edit tx, plant_id, :claimed(claimed))
-  check_room(earlier, access.workload(db, user, user.id, weeks.at(tx.now)).plan(), plant_id, claimed)
+  check_room(
+    earlier,
+    access.workload(db, user, user.id, weeks.at(tx.now)).plan(),
+    plant_id,
+    claimed,
+  )
 }
 
 // A refusal here undoes the claims that were just added.

@@ -12,6 +12,7 @@ import ./access { ClaimAction }
 import ./account
 import ./brief
 import ./claims { Holding }
+import ./roles { Role }
 import ./state { Plant, State, database }
 
 pub data PlantCard {
@@ -42,13 +43,13 @@ pub data Held {
 }
 
 export query plants(user: User, now: Now, db: State) -> List<PlantCard> {
-  claim succeeds and every card in result { card.is_true(db, user.id, weeks.at(now)) }
+  claim succeeds and every card in result { card.is_true(db, user, weeks.at(now)) }
   claim succeeds and result.size == db.plants.size()
   claim succeeds and every (id, _) in db.plants.entries() {
     any card in result { card.id == id }
   }
 
-  by_name(Viewer(db, user, weeks.at(now)).with_plans(db).plant_cards(db))
+  by_name(Viewer.of_all_plants(db, user, weeks.at(now)).plant_cards(db))
 }
 
 fn by_name(cards: [PlantCard]) -> List<PlantCard> {
@@ -57,11 +58,9 @@ fn by_name(cards: [PlantCard]) -> List<PlantCard> {
 
 export query one(user: User, now: Now, db: State, id: Text) -> PlantCard {
   claim succeeds == (db.plants.row(id) is not none)
-  claim if succeeds {
-    result.id == id and result.is_true(db, user.id, weeks.at(now))
-  }
+  claim if succeeds { result.id == id and result.is_true(db, user, weeks.at(now)) }
 
-  Viewer(db, user, weeks.at(now)).plant_card(db, id, access.plant(db, user, id))
+  Viewer.of_plant(db, user, weeks.at(now), id).plant_card(db, id, access.plant(db, user, id))
 }
 
 pub data Care {
@@ -88,23 +87,27 @@ pub fn care_of(db: State, accounts: Members, user: User, id: Str) -> Care {
 }
 
 // Whether a card tells this artist what the brief says that the saved rows mean.
-spec fn PlantCard.is_true(self, db: State, artist_id: Str, this_week: Week) -> Bool {
+spec fn PlantCard.is_true(self, db: State, user: User, this_week: Week) -> Bool {
   db.plants.row(@id)?.season == @season
-    and @outlook == brief.outlook(db, artist_id, @id, @season, this_week)
+    and @outlook == brief.outlook(db, user.id, @id, @season, this_week)
     and @stages.map(card => card.stage) == Stage.all
     and every card in @stages {
-      card.weeks == @season.weeks(card.stage) and card.is_true(db, artist_id, @id, this_week)
+      card.weeks == @season.weeks(card.stage) and card.is_true(db, user, @id, this_week)
     }
 }
 
-spec fn StageCard.is_true(self, db: State, artist_id: Str, id: Str, this_week: Week) -> Bool {
-  claimed = brief.claim_on(db, id, @stage)
+spec fn StageCard.is_true(self, db: State, user: User, id: Str, this_week: Week) -> Bool {
+  (claimed, artist_id) = (brief.claim_on(db, id, @stage), user.id)
+  by_dates = brief.status(db, claimed, @weeks, this_week)
+  is_overbooked = by_dates == :claimed
+    and claimed is some(held)
+    and brief.is_left_out(db, user, held.artist_id, id, @stage, this_week)
   @held?.holding.artist_id == claimed?.artist_id
     and @held?.holding.drawn_in == claimed?.drawn_in
     and @held?.holding.status == claimed.map(_ => @status)
     and @held?.artist == claimed.map(it => db.names.row(it.artist_id) else "")
     and @held?.is_mine == claimed.map(it => it.artist_id == artist_id)
-    and @status == brief.status(db, claimed, @weeks, this_week)
+    and @status == (if is_overbooked { :overbooked } else { by_dates })
     and @fit == brief.fit(db, artist_id, claimed, @weeks, this_week)
     and if @status == :open or @status == :at_risk {
       @could_draw == brief.others_who_see(db, artist_id, @weeks, this_week)
@@ -119,10 +122,10 @@ pub type Viewer {
   this_week: Week,
   visits: List<Span>,
   coming_artists: List<Text>,
-  plans: Map<Text, Plan> = Map(),  // by artist. One that isn't here is worked out when it's needed.
+  plans: Map<Text, Plan> = Map(),  // by artist
 }
 
-pub fn Viewer.new(db: State, user: User, this_week: Week) -> Viewer {
+fn Viewer.new(db: State, user: User, this_week: Week) -> Viewer {
   claim result.is_true(db) and identical(result.user, user) and result.this_week == this_week
 
   Viewer {
@@ -133,32 +136,73 @@ pub fn Viewer.new(db: State, user: User, this_week: Week) -> Viewer {
   }
 }
 
-// For a long list, in which each plan would otherwise be worked out once for each of its claims.
-pub fn Viewer.with_plans(self, db: State) -> Viewer {
+// Works out each of these artists' plans once, if the viewer may see it.
+fn Viewer.with_plans(self, db: State, artist_ids: [Text]) -> Viewer {
+  proved require @is_true(db)
+  claim result.is_true(db) and identical(result.user, @user) and result.this_week == @this_week
+  claim every id in artist_ids { @has_plan(result.plans, id) }
+
   var plans = Map<Text, Plan>()
-  for id in @coming_artists {
-    if access.workload_of(db, @user, id, @this_week) is some(workload) {
-      plans[id] = workload.plan()
-    }
+  for at, id in artist_ids {
+    invariant @has_true_plans(db, plans)
+    invariant every done in artist_ids[..at] { @has_plan(plans, done) }
+
+    if plans.has(id) { continue }
+    workload = access.workload_of(db, @user, id, @this_week) else continue
+    plans[id] = workload.plan()
   }
 
   Viewer { ..self, plans }
 }
 
+spec fn Viewer.has_plan(self, plans: Map<Text, Plan>, artist_id: Text) -> Bool {
+  plans.has(artist_id) or (artist_id != @user.id and @user.role < Role.gardener.rank())
+}
+
+pub spec fn Viewer.has_plans_for(self, db: State, plant_id: Str) -> Bool {
+  every stage: Stage {
+    if brief.claim_on(db, plant_id, stage) is some(held) { @has_plan(@plans, held.artist_id) }
+  }
+}
+
+pub fn Viewer.of_all_plants(db: State, user: User, this_week: Week) -> Viewer {
+  claim result.is_true(db) and identical(result.user, user) and result.this_week == this_week
+  claim every id: Text { result.has_plans_for(db, id) }
+
+  Viewer(db, user, this_week)
+    .with_plans(db, access.all_claims(db, user).map(held => held.artist_id))
+}
+
+pub fn Viewer.of_plant(db: State, user: User, this_week: Week, id: Str) -> Viewer {
+  claim result.is_true(db) and identical(result.user, user) and result.this_week == this_week
+  claim result.has_plans_for(db, id)
+
+  artist_ids = Stage.all.filter_map(stage => access.claim_on(db, user, id, stage)?.artist_id)
+  Viewer(db, user, this_week).with_plans(db, artist_ids)
+}
+
 spec fn Viewer.is_true(self, db: State) -> Bool {
   @visits == brief.visits(db, @user.id).map(visit => visit.weeks)
     and @coming_artists == brief.who_sees(db, weeks.onward(@this_week), @this_week)
+    and @has_true_plans(db, @plans)
+}
+
+spec fn Viewer.has_true_plans(self, db: State, plans: Map<Text, Plan>) -> Bool {
+  every id, known in plans {
+    (id == @user.id or @user.role >= Role.gardener.rank())
+      and identical(known, brief.workload(db, id, @this_week).plan())
+  }
 }
 
 pub fn Viewer.plant_cards(self, db: State) -> List<PlantCard> {
-  proved require @is_true(db)
+  proved require @is_true(db) and every id: Text { @has_plans_for(db, id) }
 
   access.plants(db, @user).map(((id, plant)) => @plant_card(db, id, plant))
 }
 
-fn Viewer.plant_card(self, db: State, id: Str, plant: Plant) -> PlantCard {
-  proved require @is_true(db) and db.plants.row(id) == plant
-  claim result.id == id and result.is_true(db, @user.id, @this_week)
+pub fn Viewer.plant_card(self, db: State, id: Str, plant: Plant) -> PlantCard {
+  proved require @is_true(db) and @has_plans_for(db, id) and db.plants.row(id) == plant
+  claim result.id == id and result.is_true(db, @user, @this_week)
   claim every stage: Stage {
     identical(result.stages[Int(stage)], @stage_card(db, id, plant, stage))
   }
@@ -200,13 +244,13 @@ fn Viewer.stage_facts(self, db: State, id: Str, plant: Plant, stage: Stage) -> S
 }
 
 fn Viewer.stage_card(self, db: State, id: Str, plant: Plant, stage: Stage) -> StageCard {
-  proved require @is_true(db)
-  claim result.is_true(db, @user.id, id, @this_week)
+  proved require @is_true(db) and @has_plans_for(db, id)
+  claim result.is_true(db, @user, id, @this_week)
 
   facts = @stage_facts(db, id, plant, stage)
   claimed = access.claim_on(db, @user, id, stage)
   status =
-    facts.status.given_plan(claimed is some(held) and @is_left_out(db, held.artist_id, id, stage))
+    facts.status.given_plan(claimed is some(held) and @is_left_out(held.artist_id, id, stage))
   StageCard {
     stage,
     weeks: facts.weeks,
@@ -227,9 +271,8 @@ fn Viewer.stage_card(self, db: State, id: Str, plant: Plant, stage: Stage) -> St
   }
 }
 
-fn Viewer.is_left_out(self, db: State, artist_id: Str, id: Str, stage: Stage) -> Bool {
-  if @plans.get(artist_id) is some(known) { return not known.has_week_for(id, stage) }
-  access.is_left_out(db, @user, artist_id, id, stage, @this_week)
+fn Viewer.is_left_out(self, artist_id: Str, id: Str, stage: Stage) -> Bool {
+  @plans.get(artist_id) is some(known) and not known.has_week_for(id, stage)
 }
 
 fn Viewer.others_who_see(self, db: State, span: Span) -> List<Text> {

@@ -15,7 +15,6 @@ import ./drawings
 import ./garden
 import ./helpers { claiming, holding, news, revising, set_pace, span, statuses, week }
 import ./main { play }
-import ./plans
 import ./state { Claim, Itinerary, Plant, State, Visit, claim_key, database }
 import ./visits
 

@@ -12,7 +12,6 @@ import ./journal
 import ./notices
 import ./plans
 import ./revisions
-import ./roles { Role }
 import ./state { State, Tray }
 import ./visits
 
@@ -34,11 +33,7 @@ pub type Query =
 // `fails nothing` makes sure that refusals are caught and compared too.
 pub fn keeps_secrets(a: State, b: State, user: User, now: Now, asked: Query) -> ProofOnly<Bool>
     fails nothing {
-  proved require brief.differ_only_in_secret(a, b, user.id, weeks.at(now))
-
-  // The staff may see everyone's visits and paces, but nobody may see another's notices.
-  proved require user.role == Role.illustrator.rank()
-    or (identical(a.itineraries, b.itineraries) and identical(a.paces, b.paces))
+  proved require brief.differ_only_in_secret(a, b, user, weeks.at(now))
   proved require every tray: Tray {
     identical(
       a.notices.rows_with(it => it.tray, (user.id, tray.name)),
@@ -70,23 +65,34 @@ pub fn keeps_secrets(a: State, b: State, user: User, now: Now, asked: Query) -> 
 }
 
 fn plants_hide_visits(a: State, b: State, user: User, now: Now) -> ProofOnly<Bool> {
-  proved require brief.differ_only_in_secret(a, b, user.id, weeks.at(now))
+  proved require brief.differ_only_in_secret(a, b, user, weeks.at(now))
   claim result
 
-  (in_a, in_b) = (Viewer(a, user, weeks.at(now)), Viewer(b, user, weeks.at(now)))
-  proof garden.cards_hide_visits(a, b, in_a, in_b)
+  in_a = Viewer.of_all_plants(a, user, weeks.at(now))
+  in_b = Viewer.of_all_plants(b, user, weeks.at(now))
   (first, second) = (in_a.plant_cards(a), in_b.plant_cards(b))
-  prove every i in 0..first.size { identical(first[i], second[i]) }
+  spec rows = a.plants.entries()
+  prove every i in 0..first.size { identical(first[i], second[i]) } by {
+    garden.card_hides_visits(a, b, in_a, in_b, rows[i].0, rows[i].1)
+    prove identical(first[i], in_a.plant_card(a, rows[i].0, rows[i].1))
+    prove identical(second[i], in_b.plant_card(b, rows[i].0, rows[i].1))
+  }
+
   prove identical(first, second)
   answer_alike(a, b, db => garden.plants(user, now, db))
 }
 
 fn plant_hides_visits(a: State, b: State, user: User, now: Now, id: Text) -> ProofOnly<Bool> {
-  proved require brief.differ_only_in_secret(a, b, user.id, weeks.at(now))
+  proved require brief.differ_only_in_secret(a, b, user, weeks.at(now))
   claim result
 
-  (in_a, in_b) = (Viewer(a, user, weeks.at(now)), Viewer(b, user, weeks.at(now)))
-  proof garden.cards_hide_visits(a, b, in_a, in_b)
+  in_a = Viewer.of_plant(a, user, weeks.at(now), id)
+  in_b = Viewer.of_plant(b, user, weeks.at(now), id)
+  if a.plants.get(id) is some(plant) {
+    proof garden.card_hides_visits(a, b, in_a, in_b, id, plant)
+    prove identical(in_a.plant_card(a, id, plant), in_b.plant_card(b, id, plant))
+  }
+
   answer_alike(a, b, db => garden.one(user, now, db, id))
 }
 

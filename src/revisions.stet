@@ -1,5 +1,7 @@
 // Revising the weeks in which a plant's stages are expected. This never touches a claim. Whether
 // one is at risk or overbooked is worked out from the dates each time that it's shown.
+part revision_proofs
+
 import calls { Edit }
 import server/backend { Now, Tx, User }
 import ../share/matching { Effect }
@@ -12,19 +14,16 @@ import ./brief
 import ./journal
 import ./notices
 import ./plants
+import ./roles { Role }
 import ./rules
 import ./state { State, claim_key }
 
 // What the page needs to show a gardener whose claims their new dates would put at risk or
 // overbook.
 export query holders(user: User, now: Now, db: State, id: Text) -> List<Holder> {
-  // Whatever dates are typed, the page works out the status that a card would then have.
+  // `status_is_true` goes on from this, to what the page works out for whatever dates are typed.
   claim if succeeds {
-    every dates: Season, stage: Stage, week: Week {
-      plain = brief.status(db, brief.claim_on(db, id, stage), dates.weeks(stage), week)
-      previewed = preview.status(result, id, dates, stage, week)
-      previewed == plain or (previewed == :overbooked and plain == :claimed)
-    }
+    every stage: Stage { has_holder(db, id, stage, weeks.at(now), result) }
   }
 
   _ = access.plant_to_revise(db, user, id)
@@ -51,9 +50,14 @@ export mutation revise(
   claim if succeeds {
     (old db).plants.row(id) is some(was)
       and dates.over(was.season) returns typed
-      and db.plants.row(id)?.season == typed
-      and identical(db.claims, old db.claims)
-      and identical(db.itineraries, old db.itineraries)
+      and db.plants.row(id) == state.Plant { ..was, season: typed }
+      and db.plants.differs_only_at((old db).plants, id)
+      and identical(db, State {
+        ..old db,
+        plants: db.plants,
+        journal: db.journal,
+        notices: db.notices,
+      })
   }
 
   saved = access.plant_to_revise(db, user, id)
@@ -79,7 +83,7 @@ export mutation revise(
     this_week: weeks.at(tx.now),
   }
 
-  tell_artists(edit db, edit tx, revision.news(before, db))
+  revision.announce(before, edit db, edit tx)
   revised
 }
 
@@ -94,19 +98,87 @@ data Revision {
 
 data News { artist_id: Text, plant_id: Text, stage: Stage, text: Text, is_urgent: Bool }
 
+// `db` has the new dates already.
+fn Revision.announce(self, before: State, edit db: State, edit tx: Tx) {
+  proved require @user.role >= Role.gardener.rank() and identical(before.notices, db.notices)
+
+  // State's rules need to know all of this.
+  claim succeeds
+    and identical(db, State { ..old db, notices: db.notices })
+    and tx.now == (old tx).now
+  claim only_adds(before, db)
+  claim @announces_move(before, db, :bud)
+  claim @announces_move(before, db, :flower)
+  claim @announces_move(before, db, :fruit)
+  claim @announces_losses(before, db, :bud)
+  claim @announces_losses(before, db, :flower)
+  claim @announces_losses(before, db, :fruit)
+
+  all_news = @news(before, db)
+  tell_artists(edit db, edit tx, all_news)
+  prove every artist_id: Text {
+    identical(
+      brief.workload(db, artist_id, @this_week),
+      brief.workload(old db, artist_id, @this_week),
+    )
+  }
+
+  prove every stage: Stage { @covers_move(before, db, stage, all_news) }
+  prove every stage: Stage { @covers_crowding(before, db, stage, all_news) }
+}
+
 // One item for each claim that has moved, and then one for each other claim that has lost its week.
 fn Revision.news(self, before: State, after: State) -> List<News> {
+  proved require @user.role >= Role.gardener.rank()
+  claim succeeds and every stage: Stage { @covers_move(before, after, stage, result) }
+  claim succeeds and every stage: Stage { @covers_crowding(before, after, stage, result) }
+
   var found = Stage.all.filter_map(stage => @news_of_move(before, after, stage))
-  for stage in Stage.all {
+  for at, stage in Stage.all {
+    invariant every it: Stage { @covers_move(before, after, it, found) }
+    invariant every i in 0..at { @covers_crowding(before, after, Stage.all[i], found) }
+
     held = access.claim_on(before, @user, @plant_id, stage) else continue
-    for news in @news_of_crowding(before, after, held.artist_id) {
-      if not found.any(other => other.plant_id == news.plant_id and other.stage == news.stage) {
-        found.push(news)
-      }
+    spec earlier = found
+    add_missing(edit found, @news_of_crowding(before, after, held.artist_id))
+    prove @covers_crowding(before, after, stage, found)
+    prove every it: Stage {
+      if @covers_crowding(before, after, it, earlier) { @covers_crowding(before, after, it, found) }
     }
   }
 
   found
+}
+
+// A claim that moved and lost its week has an urgent item already, and one artist can have several
+// of the plant's stages.
+fn add_missing(edit found: List<News>, urgent: [News]) {
+  claim tells_as_much(found, old found)
+  claim every news in urgent {
+    if news.is_urgent {
+      tells(found, news.artist_id, news.plant_id, news.stage, true)
+    }
+  }
+
+  for at, news in urgent {
+    invariant tells_as_much(found, old found)
+    invariant every it in urgent[..at] {
+      if it.is_urgent { tells(found, it.artist_id, it.plant_id, it.stage, true) }
+    }
+
+    if not tells(found, news.artist_id, news.plant_id, news.stage, urgently: true) {
+      found.push(news)
+    }
+  }
+}
+
+fn tells(all_news: [News], artist_id: Str, plant_id: Str, stage: Stage, urgently: Bool) -> Bool {
+  all_news.any(it => {
+    it.artist_id == artist_id
+      and it.plant_id == plant_id
+      and it.stage == stage
+      and (it.is_urgent or not urgently)
+  })
 }
 
 fn Revision.news_of_move(self, before: State, after: State, stage: Stage) -> News? {
@@ -132,6 +204,15 @@ fn Revision.news_of_move(self, before: State, after: State, stage: Stage) -> New
 }
 
 fn Revision.news_of_crowding(self, before: State, after: State, artist_id: Str) -> List<News> {
+  proved require @user.role >= Role.gardener.rank()
+  claim succeeds and every slot in brief.workload(before, artist_id, @this_week).plan().slots {
+    slot.week is none
+      or brief.workload(after, artist_id, @this_week)
+        .plan()
+        .has_week_for(slot.task.plant_id, slot.task.stage)
+      or tells(result, artist_id, slot.task.plant_id, slot.task.stage, true)
+  }
+
   earlier = access.workload(before, @user, artist_id, @this_week).plan()
   later = access.workload(after, @user, artist_id, @this_week).plan()
   cause = "{account.name_of(after, @user.id)} moved the dates of {@plant_name}"
@@ -145,7 +226,21 @@ fn Revision.news_of_crowding(self, before: State, after: State, artist_id: Str) 
 }
 
 fn tell_artists(edit db: State, edit tx: Tx, all_news: [News]) {
-  for news in all_news {
+  // State's rules need to know that this adds every notice, and changes nothing else.
+  claim identical(db, State { ..old db, notices: db.notices })
+  claim only_adds(old db, db) and tx.now == (old tx).now
+  claim every artist_id: Text, plant_id: Text, stage: Stage, urgently: Bool {
+    if tells(all_news, artist_id, plant_id, stage, urgently) {
+      is_sent(old db, db, artist_id, plant_id, stage, urgently)
+    }
+  }
+
+  for at, news in all_news {
+    invariant only_adds(old db, db) and tx.now == (old tx).now
+    invariant every it in all_news[..at] {
+      is_sent(old db, db, it.artist_id, it.plant_id, it.stage, it.is_urgent)
+    }
+
     News { artist_id, plant_id, stage, text, is_urgent } = news
     notices.send(edit db, edit tx, artist_id, plant_id, stage, text, is_urgent: is_urgent)
   }

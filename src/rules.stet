@@ -270,17 +270,24 @@ pub fn lost_weeks_are_announced(before: State, after: State, tx: Tx) -> Bool {
   after.plants.all_changes(before.plants, (id, old_plant, new_plant) => {
     was = old_plant?.season else return true
     now = new_plant?.season else return true
-    was == now or Stage.all.all(stage => {
-      held = before.claims.get(claim_key(id, stage)) else return true
-      later = plan_in(after, held.artist_id, tx)
-      plan_in(before, held.artist_id, tx).slots.all(it => {
-        about = claim_key(it.task.plant_id, it.task.stage)
-        it.week is none
-          or later.has_week_for(it.task.plant_id, it.task.stage)
-          or is_told(before, after, held.artist_id, about, urgently: true)
-      })
-    })
+    was == now
+      or (holder_keeps_weeks(before, after, tx, id, :bud)
+        and holder_keeps_weeks(before, after, tx, id, :flower)
+        and holder_keeps_weeks(before, after, tx, id, :fruit))
   })
+}
+
+// Whether each claim of this stage's artist that had a week still has one, or else they're told.
+fn holder_keeps_weeks(before: State, after: State, tx: Tx, plant_id: Str, stage: Stage) -> Bool {
+  held = before.claims.get(claim_key(plant_id, stage)) else return true
+  later = plan_in(after, held.artist_id, tx)
+  for slot in plan_in(before, held.artist_id, tx).slots {
+    if slot.week is none or later.has_week_for(slot.task.plant_id, slot.task.stage) { continue }
+    about = claim_key(slot.task.plant_id, slot.task.stage)
+    if not is_told(before, after, held.artist_id, about, urgently: true) { return false }
+  }
+
+  true
 }
 
 // ## Notices

@@ -60,7 +60,13 @@ view RevisionScreen(id: Text) at "/plants/{id}/dates" in Shell {
         <button class="primary">"Save dates"</button>
       </footer>
     </form>
-    <Preview id={id} saved={@plant.season} revised={@revised} holders={@holders} this_week={@me.this_week}/>
+    <Preview
+      id={id}
+      saved={@plant.season}
+      revised={@revised}
+      holders={@holders}
+      this_week={@me.this_week}
+    />
   </div>
 }
 
@@ -78,7 +84,11 @@ view Preview(id: Text, saved: Season, revised: Season, holders: List<Holder>, th
         before = preview.status(holders, id, saved, stage, this_week)
         after = preview.status(holders, id, revised, stage, this_week)
         <div class="timeline-row">
-          <p class="row-label outcome" class.danger={after is :at_risk} class.warning={after is :overbooked}>
+          <p
+            class="row-label outcome"
+            class.danger={after is :at_risk}
+            class.warning={after is :overbooked}
+          >
             {outcome(holder, stage, before, after)}
           </p>
           <Track scale={@year} visits={holder?.workload.visits else []}>
@@ -96,7 +106,8 @@ view Preview(id: Text, saved: Season, revised: Season, holders: List<Holder>, th
         </div>
       }
     </Timeline>
-    for it in preview.crowded_out(holders, id, revised) key "{it.task.plant_id} {it.task.stage.name}" {
+    for it in preview.crowded_out(holders, id, revised)
+        key "{it.task.plant_id} {it.task.stage.name}" {
       <p class="alert warning crowded">
         "{it.artist}'s claim on the {it.task.stage.name} of {it.task.name} would be overbooked."
       </p>
@@ -116,7 +127,8 @@ fn outcome(holder: Holder?, stage: Stage, before: Status, after: Status) -> Text
     :rescued => "{held.artist} could see the {stage.name} again."
     :crowded_out => "{held.artist}'s claim on the {stage.name} would be overbooked."
     :still_overbooked => "{held.artist}'s claim on the {stage.name} would still be overbooked."
-    :rescued_but_overbooked => "{held.artist} could see the {stage.name} again, but it would be overbooked."
+    :rescued_but_overbooked =>
+      "{held.artist} could see the {stage.name} again, but it would be overbooked."
     :fitted_in => "{held.artist}'s plan would have a week for the {stage.name} again."
     :safe => "{held.artist} can still see the {stage.name}."
   }

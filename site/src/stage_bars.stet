@@ -44,10 +44,10 @@ pub view Legend(has_visits: Bool) {
 pub view StatusBadge(status: Status) { <span class="badge {tone(status)}">{status.label}</span> }
 
 table tone(status: Status) -> Literal {
-  :open    => "open"
-  :passed  => "warning"
-  :claimed => "claimed"
+  :open       => "open"
+  :passed     => "warning"
+  :claimed    => "claimed"
   :overbooked => "warning"
-  :at_risk => "danger"
-  :drawn   => "success"
+  :at_risk    => "danger"
+  :drawn      => "success"
 }
