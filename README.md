@@ -1,6 +1,6 @@
 # An Artist for Each Plant
 
-A botanical garden's matcher. Gardeners offer plants, with the weeks when each is expected in bud, flower and fruit, and illustrators enter the weeks they'll be visiting. Each illustrator sees which plants they could finish alone, which need a second artist, and who that could be. They claim stages, record their drawings and add pictures to the plate. When a gardener revises the dates, they see whose claims would be at risk before they save, and those artists get a notice and an email.
+A botanical garden's matcher. Gardeners offer plants, with the weeks when each is expected in bud, flower and fruit, and illustrators enter the weeks they'll be visiting. Each illustrator sees which plants they could finish alone, which need a second artist, and who that could be. They claim as many stages as they have room for, get a plan of their weeks at their own pace, record their drawings and add pictures to the plate. When a gardener revises the dates, they see whose claims would be at risk or overbooked before they save, and those artists get a notice and an email.
 
 ## Starting it
     ADMIN_EMAIL=you@example.com ADMIN_PASSWORD=… stet run --watch
@@ -18,7 +18,15 @@ A name that another account has is refused, ignoring the case of A to Z and spac
 - It's finishable alone exactly when it has undrawn stages, and each is within the artist's reach: it's free or their own, and they can see it.
 - It needs a second artist exactly when they've drawn one stage or have one within reach, and an undrawn one is neither within their reach nor held by someone who can see it.
 - A claim is at risk exactly when it's undrawn and its own artist can't see it, and it carries that artist's name.
+- A claim is overbooked exactly when it's undrawn, isn't at risk and has no week in its artist's plan, and it's that artist or the staff who are asking.
 - The artists suggested for a stage that's open or at risk are exactly the others who can see it.
+
+**An artist's plan.** It's made from just their own saved pace, visits, undrawn claims and drawings of this week.
+- It puts a stage only in a week, from this one on, when it's expected and they're here.
+- No week has more than their pace, less this week's drawings.
+- No other plan that keeps to those limits places more of their claims.
+
+Which stage wins a tie is only tested, and so is how the page shows the plan. So is "No room in your plan", which share/room.stet works out by a quicker method than the server's, and that a claim is accepted whenever there's room.
 
 **Recording a drawing.** An artist's own undrawn stage is accepted for a week exactly when that week has begun, they were visiting, and it's at most four weeks before the stage's first, as that is now or as it was when they claimed. The daily limit on journal entries can still refuse it. Which weeks the page offers is only tested, and so is filling in the first week of a claim from an earlier release. No test sees main.stet do that as it starts, since a scene can't save such a claim.
 
@@ -30,6 +38,9 @@ A name that another account has is refused, ignoring the case of A to Z and spac
 - move an artist's undrawn stage, release someone else's claim, take back someone else's drawing or remove their picture, without saving that artist a new, unread notice about that very plant and stage. It has to be urgent, except for a move that doesn't newly put the claim at risk. Its wording is only tested;
 - save a note or give up a stage without an unread notice about that plant for its gardener or, while they're disabled or off the staff, for every enabled coordinator, apart from whoever did it. That nobody else on the staff gets one is only tested;
 - claim a stage for someone else, or one that the artist can't see;
+- save a new claim that has no week in its artist's plan, or that leaves none for a claim of theirs that had one;
+- revise a plant's dates so that one of its artists has a claim, on any plant, that had a week and now has none, without saving them a new, unread, urgent notice about that very plant and stage. That it's their only notice about it, and says which plant moved, is only tested;
+- set or remove someone else's pace;
 - record someone else's drawing, or one for a week that hasn't begun or in which they weren't visiting;
 - record a drawing more than four weeks early, or change the first week that a claim was made with;
 - let anyone but its artist or a coordinator undo a drawing or remove its picture, or anyone but those and the plant's gardener release a claim;
@@ -45,23 +56,23 @@ A name that another account has is refused, ignoring the case of A to Z and spac
 
 **Long lists.** Each read of a journal, or of one kind of someone's notices, returns at most 50 rows. That the rest can be reached, and that they're counted correctly, is only tested.
 
-**A revision's preview.** For any dates, share/preview.stet gives each stage the status that the server would, and a revision that succeeds saves the dates that were sent. That supposes that no claim or visit changes meanwhile, and that the week doesn't turn. How the page calls it, the name that it shows and its wording are only tested.
+**A revision's preview.** For any dates, share/preview.stet gives each of the plant's stages the status that the server would, overbooked included, and a revision that succeeds saves the dates that were sent. That supposes that no claim, visit, pace or other plant changes meanwhile, and that the week doesn't turn. Its list of the claims on other plants that would be overbooked is only tested, as are how the page calls it, the names that it shows and its wording.
 
-**Visits stay private.** Changing other people's visits makes no difference to a reply or a refusal that an illustrator gets, as long as the same artists can see the same stages. Who can see a stage does itself say something as the weeks pass, which NOTES.md allows.
+**Visits, paces and plans stay private.** Changing other people's visits or paces makes no difference to a reply or a refusal that an illustrator gets, as long as the same artists can see the same stages. Who can see a stage does itself say something as the weeks pass, which NOTES.md allows.
 
 **Notices stay private.** Changing other people's notices, or how many they have, makes no difference to a reply or a refusal that anyone gets, staff included. That the list of one's own is fetched without regard to anyone else's is only tested. A journal does show the events that send notices, though not whether those have been read.
 
-Both cover the ten queries in src/privacy.stet, which today are all but the staff's list of people. That list, the line in which `garden.care` fetches the State, mutations, what they save, and the route for pictures are only tested for leaks, and timing isn't checked.
+Both cover the twelve queries in src/privacy.stet, which today are all but the staff's list of people. That list, the line in which `garden.care` fetches the State, mutations, what they save, and the route for pictures are only tested for leaks, and timing isn't checked.
 
-The compiler checks the lists in src/main.stet: which functions can look inside saved visits and notices, which exports can ask whether someone else can see a stage, and which functions can write such a private row.
+The compiler checks the lists in src/main.stet: which functions can look inside saved visits, paces and notices, which exports can ask whether someone else can see a stage, and which functions can write such a private row.
 
 ## What's only tested
-`stet test --thorough --scripts` tests the rest: what the screens show, that fair requests are accepted, that visits are saved as they were entered and cleared when someone leaves, the limits on dates and uploads, other notices, whether a plant is shown as needing a gardener, a plate's credits, and accounts. Three rules are checked at run time: only staff can set someone else's name, an illustrator makes at most 500 journal entries a day, and their visits are cleared only if they've been disabled or have joined the staff.
+`stet test --thorough --scripts` tests the rest: what the screens show, that fair requests are accepted, that visits are saved as they were entered and cleared when someone leaves, that a pace is saved as it was entered, the limits on dates and uploads, other notices, whether a plant is shown as needing a gardener, a plate's credits, and accounts. Three rules are checked at run time: only staff can set someone else's name, an illustrator makes at most 500 journal entries a day, and their visits are cleared only if they've been disabled or have joined the staff.
 
-It also tries races, stale screens, lost replies, crashes, piles of notes and a failing mail relay. It plays random seasons, with two plants and three artists who each have several visits, and compares the outlooks, statuses, suggestions, previews, notices and number of letters with a plain model. For three pairs of different visits, it checks that another illustrator is sent the same replies. It checks the same of an illustrator, a gardener and a coordinator, on every route, when others have read their notices or not, and when they have one more or one fewer. A second model covers which of the staff get a plant's news as they come and go.
+It also tries races, stale screens, lost replies, crashes, piles of notes and a failing mail relay. It plays random seasons, with two plants and three artists who each have several visits, and compares the outlooks, statuses, plans, room, suggestions, previews, notices and number of letters with a plain model. For three pairs of different visits, and one of different paces, it checks that another illustrator is sent the same replies. It checks the same of an illustrator, a gardener and a coordinator, on every route, when others have read their notices or not, and when they have one more or one fewer. A second model covers which of the staff get a plant's news as they come and go. A third fills the weeks in order, as NOTES.md describes, and is compared with the plan and with the room that's left in it. test/large_garden.py times the built server with 2,000 plants and an artist who has 300 claims. No test times the page in a browser.
 
 ## Finding your way
-- share/ has weeks, seasons and the matching, for both the server and the page. Start at share/matching.stet.
+- share/ has weeks, seasons, the matching and the plan, for both the server and the page. Start at share/matching.stet and share/plan.stet.
 - src/ is the server. state.stet has the saved data, rules.stet what every change has to keep, and access.stet who may see and do what. brief.stet says what the brief's words mean, for the proofs.
 - site/ is the page, which starts in site/src/app.stet.
 - After changing a saved type, run `stet accept`. `stet release` writes a release to out/.
@@ -71,6 +82,7 @@ The page uses Stet's look, data tables, dialogs, menus, toasts, tooltips, upload
 - **combobox, for a plant's new gardener.** A garden's staff fit in a plain select.
 - **tabs, for the groups of matches.** Artists compare across the groups, and search them all at once.
 - **data_table, for the timelines.** They're charts whose rows share an axis, with no columns to sort.
+- **data_table, for a plan.** It's a list in the order of its weeks, which sorting or filtering would spoil.
 
 ## Putting it online
 Stet's pages are experimental, and `stet doc KNOWN.pages` lists their known bugs.
