@@ -2,8 +2,7 @@
 
 ## Open questions
 Each says what the app does for now.
-- **Is a release refused if the claim was shown as overbooked, and has since been given a week?** Yes, once, as for one that's been rescued from risk. A claim that has become overbooked since it was shown is released as before.
-- **Can the staff read the pace of an artist who has no visit coming?** Not from Illustrators, which lists only those who are here or on their way. Such an artist's plan has no weeks.
+- **May an illustrator read the weeks that are planned for another artist?** No. The ticket that put planned weeks on a plant's page, on Plants and in the journal didn't say who reads them, and they'd give away that artist's plan and visits, against rules 11 and 20. So only that artist and the staff get them. To another illustrator the stage and the journal's entry read as before, and "Next drawing" goes by their own claims alone.
 
 ## Rules that always hold
 1. A plant counts as one that I can finish alone only if every undrawn stage overlaps one of my visits. An overlap that has passed doesn't count, and nor does a stage that another artist has.
@@ -25,12 +24,14 @@ Each says what the app does for now.
 17. My plan puts a stage only in a week when it's expected and I'm here, never exceeds my pace, and places as many of my claims as any such plan could.
 18. No new claim overbooks me. Nothing but a new claim is ever refused for lack of room.
 19. Revised dates never take away a claim's place in my plan without my being told, by an urgent notice about that plant and stage.
-20. Only I can set my pace. Only I and the staff can see it or my plan. Other illustrators learn nothing of either, beyond the claims that they see.
+20. Only I can set my pace. Only I and the staff can see it or my plan. Other illustrators learn nothing of either, beyond the claims that they see. That includes the weeks that a journal records.
+21. A week that's shown as planned, on a plant's page or on Plants, is the one that the artist's plan now gives that stage.
+22. The weeks in a journal entry are those that the plan gave when the claim was made.
 
 | Who | Sees | Does |
 |-|-|-|
 | Someone who isn't signed in | Nothing | Signs in, or chooses a password by a mailed link |
-| An illustrator | Every plant, plate and journal, and their own visits, pace, plan, matches and notices | Enters visits, sets their pace, claims and releases stages, records drawings, writes in journals |
+| An illustrator | Every plant, plate and journal, without other artists' planned weeks, and their own visits, pace, plan, matches and notices | Enters visits, sets their pace, claims and releases stages, records drawings, writes in journals |
 | A gardener | Every plant, plate, journal, visit, pace and plan, and every account | Offers plants, revises any plant's dates, looks after their own plants, writes in journals, invites and disables illustrators |
 | A coordinator | The same as a gardener | What a gardener does, for every plant, and hands plants on and gives out roles |
 
@@ -46,13 +47,16 @@ Each says what the app does for now.
 - Empty weeks that follow one another are shown as one row of a plan. A gap between visits ends the row.
 - A claim is refused unless the plan would then have a week for each new stage, and for every claim that has one now, though those may move. The page then shows "No room in your plan" in place of its button. On Matches, whose button claims all that the artist could draw of a plant, such plants come last in their group.
 - A claim is overbooked when it's undrawn and isn't at risk, but has no week in its artist's plan. It stays theirs, and can be drawn or released. To them and the staff it's flagged wherever a claim at risk would be, including the warning before a visit is changed, and it's counted apart from those on course. To other illustrators it's simply claimed. It still counts as covered, and suggests no second artist. Claims from before there were plans all stay, even if they're overbooked.
+- On a plant's page, a claimed stage that has a week in its artist's plan says "Planned for 8–14 Mar 2027". On Plants, "Next drawing" is the earliest such week among a plant's stages, or else is blank. It sorts by date, with the blanks last when the earliest are first, and the search ignores it. A plan that shifts sends no notice, unless a revision takes a claim's week away.
+- A new claim's journal entry gives the week that each of its stages got. Those weeks stay when the plan shifts, the claim is released or the artist leaves, and go when the plant is withdrawn. An entry from before they were recorded gives none.
+- Illustrators lists only the artists who have a visit that isn't over, so it doesn't link to the others' paces.
 - A revision's preview names each claim, on any plant, that has a week and would become overbooked. On saving, its artist gets an urgent notice about it, which says which plant moved. A stage that itself moved gets just one notice, which says so if it ends up overbooked. That one is routine if the claim had no week before either, unless it's newly at risk.
-- Matches has to stay quick with 2,000 plants, for an artist who has 300 claims. So it and Season draw only the rows near those in view, which are all that a screen reader or a phone's Find gets.
+- Matches, Season and Plants have to stay quick with 2,000 plants, and an artist who has 300 claims. So the first two draw only the rows near those in view, which are all that a screen reader or a phone's Find gets.
 - "Add a visit" starts on the first week, from this one on, that's in none of the artist's visits.
 - A drawing can be recorded for any week from four before the stage's first expected one, however late. That first week is the earlier of the stage's now and the one that it had when it was claimed, even after a take-back. The refusal names the earliest week, and the page offers only weeks that are allowed. A drawing that's already recorded stays, however early it was.
 - A claim that was saved before that rule counts as made on the dates that its stage had when the server first started with the rule.
 - A claim for several stages gets all of them or none, and is refused if the plant's dates have changed since the artist saw them.
-- A release is refused if the claim has changed hands, fallen at risk or been rescued since it was shown, whether from risk or from being overbooked.
+- A release is refused if the claim has changed hands, fallen at risk or been rescued since it was shown, whether from risk or from being overbooked. It's refused just once, and not for a claim that has become overbooked or been planned for another week.
 - A plant needs a second artist when the illustrator can draw or has drawn some of it, and another stage has no artist who can see it. It's out of their reach if they can draw none of it, and have drawn none.
 - A stage that's open or at risk suggests every other illustrator who can see it, in order of name.
 - Other illustrators may infer roughly when someone is here. If an artist leaves while a stage is still on, the week in which they stop being suggested for it, or their claim falls at risk, shows when they left.
