@@ -37,6 +37,22 @@ pub fn Plan.has_week_for(self, plant_id: Str, stage: Stage) -> Bool {
   @slots.any(it => it.week is not none and it.task.stage == stage and it.task.plant_id == plant_id)
 }
 
+pub fn Plan.week_for(self, plant_id: Str, stage: Stage) -> Week? {
+  // As above, only these claims would notice a slip in it.
+  claim (result is not none) == @has_week_for(plant_id, stage)
+  claim result is none or any slot in @slots {
+    (slot.task.plant_id, slot.task.stage) == (plant_id, stage) and slot.week == result
+  }
+
+  for slot in @slots {
+    if slot.week is not none and slot.task.stage == stage and slot.task.plant_id == plant_id {
+      return slot.week
+    }
+  }
+
+  none
+}
+
 // The tasks that have a week in this plan, and none in a later one.
 pub fn Plan.dropped_by(self, later: Plan) -> List<Task> {
   claim every slot in @slots {

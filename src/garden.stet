@@ -40,6 +40,7 @@ pub data Held {
   is_mine: Bool,
   allowed: List<ClaimAction>,
   earliest_drawing: Week,
+  planned_in: Week?,  // It's none for anyone who may not see the artist's plan.
 }
 
 export query plants(user: User, now: Now, db: State) -> List<PlantCard> {
@@ -249,8 +250,9 @@ fn Viewer.stage_card(self, db: State, id: Str, plant: Plant, stage: Stage) -> St
 
   facts = @stage_facts(db, id, plant, stage)
   claimed = access.claim_on(db, @user, id, stage)
-  status =
-    facts.status.given_plan(claimed is some(held) and @is_left_out(held.artist_id, id, stage))
+  known_plan = if claimed is some(held) { @plans.get(held.artist_id) } else { none }
+  planned_in = known_plan?.week_for(id, stage)
+  status = facts.status.given_plan(known_plan is not none and planned_in is none)
   StageCard {
     stage,
     weeks: facts.weeks,
@@ -262,6 +264,7 @@ fn Viewer.stage_card(self, db: State, id: Str, plant: Plant, stage: Stage) -> St
       is_mine: facts.is_mine,
       allowed: ClaimAction.all.filter(action => access.may(action, @user, plant, held)),
       earliest_drawing: season.earliest_drawing(facts.weeks, held.first_when_claimed),
+      planned_in,
     }),
     could_draw: if facts.status is :open | :at_risk {
       @others_who_see(db, facts.weeks)
@@ -269,10 +272,6 @@ fn Viewer.stage_card(self, db: State, id: Str, plant: Plant, stage: Stage) -> St
       []
     },
   }
-}
-
-fn Viewer.is_left_out(self, artist_id: Str, id: Str, stage: Stage) -> Bool {
-  @plans.get(artist_id) is some(known) and not known.has_week_for(id, stage)
 }
 
 fn Viewer.others_who_see(self, db: State, span: Span) -> List<Text> {

@@ -7,7 +7,7 @@ import ../share/matching { Outlook, Status }
 import ../share/preview
 import ../share/room { Room }
 import ../share/season { Season, Stage }
-import ../share/weeks { Span }
+import ../share/weeks { Span, Week }
 import ./account { signed_in }
 import ./claims
 import ./drawings
@@ -122,6 +122,12 @@ fn Model.full_status(self, plant: Plant, stage: Stage) -> Status {
 fn Model.shown_to(self, artist: Artist, plant: Plant, stage: Stage) -> Status {
   held = @stage(plant, stage)
   if held.artist == artist { @full_status(plant, stage) } else { @status(held) }
+}
+
+// The week that a stage has in its artist's plan.
+fn Model.planned_in(self, plant: Plant, stage: Stage) -> Week? {
+  artist = try @stage(plant, stage).artist
+  week(try @plan(artist).get((plant, stage)))
 }
 
 fn Model.has_room(self, artist: Artist, plant: Plant, stages: [Stage]) -> Bool {
@@ -380,6 +386,8 @@ fn start_season() -> (Model, Scene) {
 fn Model.compare_cards(self, scene: Scene) {
   for i, card in scene.gus.send(Server.garden.plants()) {
     expect card.stages.map(it => it.status) == Stage.all.map(it => @full_status(Plant.all[i], it))
+    expect card.stages.map(it => it.held?.planned_in)
+      == Stage.all.map(it => @planned_in(Plant.all[i], it))
   }
 
   for artist in Artist.all {
@@ -390,6 +398,8 @@ fn Model.compare_cards(self, scene: Scene) {
       expect cards[i].stages.map(it => it.status)
         == Stage.all.map(it => @shown_to(artist, Plant.all[i], it))
       expect cards[i].stages.map(it => it.could_draw) == stages.map(it => @suggested_to(artist, it))
+      expect cards[i].stages.map(it => it.held?.planned_in)
+        == Stage.all.map(it => @plan(artist).get((Plant.all[i], it)).map(number => week(number)))
     }
   }
 }

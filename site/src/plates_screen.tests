@@ -35,7 +35,14 @@ fn drawn_by_ann(stage: Stage, artist_id: Str) -> Held {
     picture_id: none,
   }
 
-  Held { holding, artist: "Ann", is_mine: false, allowed: [], earliest_drawing: 5 }
+  Held {
+    holding,
+    artist: "Ann",
+    is_mine: false,
+    allowed: [],
+    earliest_drawing: 5,
+    planned_in: none,
+  }
 }
 
 test "a plate credits two artists who have the same name" {

@@ -1,5 +1,6 @@
 // One third of a plant's plate: a stage, who has it, and what can be done about it.
 import ../../share/room { Room }
+import ../../share/weeks
 import ../../src/account { Me }
 import ../../src/garden { PlantCard, StageCard }
 import ./artwork { EnlargeableArtwork, PictureButtons }
@@ -13,6 +14,9 @@ pub view StagePanel(plant: PlantCard, card: StageCard, me: Me, room: Room) {
     <div class="panel-text">
       <div class="row"><h2>{card.stage.label}</h2><StatusBadge status={card.status}/></div>
       <p class="muted">"Expected {card.weeks.dates()}"</p>
+      if card.held?.planned_in is some(week) {
+        <p class="planned">"Planned for {weeks.single(week).dates()}"</p>
+      }
       <p class="standing">{wording.standing(card, me.visits, me.this_week)}</p>
       <div class="row buttons">
         if card.held is some(held) {

@@ -33,6 +33,7 @@
   padding: 1rem 1.25rem;
   overflow-wrap: anywhere;
 }
+.panel-text .planned { font-weight: 600 }
 .panel-text .buttons { margin-top: auto; padding-top: 0.5rem }
 .upload-note { order: 1; width: 100% }
 

@@ -1,0 +1,96 @@
+// The weeks that are shown with a plant. The tests begin with the ticket's cases, in order.
+import calls { Edit }
+import test_tabs { BrowserTab, becomes_true, css }
+import server/scenarios { TestClient, wait }
+import ../share/season { Season, Stage }
+import ./account { signed_in }
+import ./busy_garden { Busy, busy_garden, rose_season }
+import ./claims
+import ./helpers { gardener, holding, illustrator, news, revising, set_pace, span, statuses, week }
+import ./main { play }
+import ./visits
+
+with scenarios, test_tabs
+
+// The busy garden, with Bo here only in weeks 2 and 3.
+fn ticket_garden() -> Busy {
+  busy = busy_garden()
+  visit = copy busy.bo.send(Server.visits.mine())[0]
+  _ = busy.bo.send(Server.visits.change(visit.id, Edit.of(visit.weeks, span(2, 3))))
+  busy
+}
+
+// What each stage's panel says of its planned week.
+fn weeks_shown(tab: BrowserTab) -> List<Text> {
+  Stage.all.map(it => tab.texts(css(".panel[aria-label={it.label}] .planned")).join(""))
+}
+
+fn weeks_read(reader: TestClient, plant_id: Str) -> List<Text> {
+  weeks_shown(reader.open_tab("/plants/{plant_id}"))
+}
+
+const first_week = "Planned for 1–7 Mar 2027"
+const second_week = "Planned for 8–14 Mar 2027"
+const third_week = "Planned for 15–21 Mar 2027"
+
+test "the staff and the artist read each stage's week with the plant" {
+  play(() => {
+    busy = ticket_garden()
+    reader = each(busy.gus, busy.ann, signed_in("admin"))
+    expect weeks_read(reader, busy.rose) == [first_week, second_week, ""]
+  })
+}
+
+test "the weeks follow the plan when a new claim shifts it, with no notice" {
+  play(() => {
+    busy = ticket_garden()
+    left_open = busy.gus.open_tab("/plants/{busy.rose}")
+    busy.ann.send(busy.claiming_iris([:bud]))
+    expect weeks_read(busy.gus, busy.iris) == [first_week, "", ""]
+    expect becomes_true(5s, () => weeks_shown(left_open) == [second_week, third_week, ""])
+    expect [busy.gus, busy.ann, busy.bo, signed_in("admin")].all(it => news(it).is_empty())
+  })
+}
+
+test "a stage that's overbooked or at risk has no planned week" {
+  play(() => {
+    busy = ticket_garden()
+    squeezed = Season { ..rose_season(), bud: span(1, 1), flower: span(1, 1) }
+    _ = busy.gus.send(revising(busy.rose, rose_season(), squeezed))
+    expect statuses(busy.gus, busy.rose) == [:claimed, :overbooked, :open]
+    expect weeks_read(busy.gus, busy.rose) == [second_week, "", ""]
+
+    _ = busy.gus.send(revising(busy.rose, squeezed, Season { ..squeezed, bud: span(5, 5) }))
+    expect statuses(busy.gus, busy.rose) == [:at_risk, :claimed, :open]
+    expect weeks_read(busy.gus, busy.rose) == ["", second_week, ""]
+  })
+}
+
+test "any gardener reads the weeks of a plant that has two artists, who each read only their own" {
+  play(() => {
+    busy = ticket_garden()
+    busy.bo.send(busy.claiming_iris([:flower]))
+    busy.ann.send(busy.claiming_iris([:bud]))
+    expect weeks_read(gardener("gil"), busy.iris) == [first_week, third_week, ""]
+    expect weeks_read(busy.ann, busy.iris) == [first_week, "", ""]
+    expect weeks_read(busy.bo, busy.iris) == ["", third_week, ""]
+    expect weeks_read(illustrator("cy", [span(0, 3)]), busy.iris) == ["", "", ""]
+  })
+}
+
+test "the weeks move on when one passes with nothing drawn" {
+  play(() => {
+    busy = ticket_garden()
+    wait(24h * 7)
+    expect weeks_read(signed_in("gus"), busy.rose) == [second_week, third_week, ""]
+  })
+}
+
+test "a release isn't stopped because the claim's week has shifted" {
+  play(() => {
+    busy = ticket_garden()
+    seen = holding(busy.gus, busy.rose, :flower)
+    busy.ann.send(busy.claiming_iris([:bud]))
+    busy.gus.send(Server.claims.release(seen))
+  })
+}
