@@ -6,8 +6,10 @@ import ../share/season { Season, Stage }
 import ./account { signed_in }
 import ./busy_garden { Busy, busy_garden, rose_season }
 import ./claims
-import ./helpers { gardener, holding, illustrator, news, revising, set_pace, span, statuses, week }
+import ./drawings
+import ./helpers { gardener, holding, illustrator, news, offer_of, revising, span, statuses, week }
 import ./main { play }
+import ./plants
 import ./visits
 
 with scenarios, test_tabs
@@ -29,6 +31,14 @@ fn weeks_read(reader: TestClient, plant_id: Str) -> List<Text> {
   weeks_shown(reader.open_tab("/plants/{plant_id}"))
 }
 
+// Each row of Plants, as in "Rosa: 1–7 Mar 2027".
+fn rows_shown(tab: BrowserTab) -> List<Text> {
+  cells = tab.texts(css("tbody td:is(:first-child, :last-child)"))
+  cells.chunks(2).map(row => "{row[0]}: {row[1]}")
+}
+
+fn next_drawings(reader: TestClient) -> List<Text> { rows_shown(reader.open_tab("/plants")) }
+
 const first_week = "Planned for 1–7 Mar 2027"
 const second_week = "Planned for 8–14 Mar 2027"
 const third_week = "Planned for 15–21 Mar 2027"
@@ -38,6 +48,7 @@ test "the staff and the artist read each stage's week with the plant" {
     busy = ticket_garden()
     reader = each(busy.gus, busy.ann, signed_in("admin"))
     expect weeks_read(reader, busy.rose) == [first_week, second_week, ""]
+    expect next_drawings(reader) == ["Iris: ", "Rosa: 1–7 Mar 2027"]
   })
 }
 
@@ -59,10 +70,27 @@ test "a stage that's overbooked or at risk has no planned week" {
     _ = busy.gus.send(revising(busy.rose, rose_season(), squeezed))
     expect statuses(busy.gus, busy.rose) == [:claimed, :overbooked, :open]
     expect weeks_read(busy.gus, busy.rose) == [second_week, "", ""]
+    expect next_drawings(busy.gus) == ["Iris: ", "Rosa: 8–14 Mar 2027"]
 
     _ = busy.gus.send(revising(busy.rose, squeezed, Season { ..squeezed, bud: span(5, 5) }))
     expect statuses(busy.gus, busy.rose) == [:at_risk, :claimed, :open]
     expect weeks_read(busy.gus, busy.rose) == ["", second_week, ""]
+  })
+}
+
+test "Plants sorts by next drawing, with the blanks last" {
+  play(() => {
+    busy = ticket_garden()
+    busy.ann.send(Server.drawings.record(busy.rose, :bud, week(0)))
+    busy.bo.send(busy.claiming_iris([:flower]))
+    _ = busy.gus.send(Server.plants.offer(offer_of("Aster")))
+    expect weeks_read(busy.gus, busy.rose) == ["", second_week, ""]
+    tab = busy.gus.open_tab("/plants")
+    tab.click("Next drawing")
+    expect rows_shown(tab) == ["Rosa: 8–14 Mar 2027", "Iris: 15–21 Mar 2027", "Aster: "]
+
+    busy.ann.send(Server.claims.release(holding(busy.ann, busy.rose, :flower)))
+    expect next_drawings(busy.gus) == ["Aster: ", "Iris: 15–21 Mar 2027", "Rosa: "]
   })
 }
 
@@ -71,10 +99,15 @@ test "any gardener reads the weeks of a plant that has two artists, who each rea
     busy = ticket_garden()
     busy.bo.send(busy.claiming_iris([:flower]))
     busy.ann.send(busy.claiming_iris([:bud]))
-    expect weeks_read(gardener("gil"), busy.iris) == [first_week, third_week, ""]
+    (gil, cy) = (gardener("gil"), illustrator("cy", [span(0, 3)]))
+    expect weeks_read(gil, busy.iris) == [first_week, third_week, ""]
     expect weeks_read(busy.ann, busy.iris) == [first_week, "", ""]
     expect weeks_read(busy.bo, busy.iris) == ["", third_week, ""]
-    expect weeks_read(illustrator("cy", [span(0, 3)]), busy.iris) == ["", "", ""]
+    expect weeks_read(cy, busy.iris) == ["", "", ""]
+
+    expect next_drawings(each(gil, busy.ann)) == ["Iris: 1–7 Mar 2027", "Rosa: 8–14 Mar 2027"]
+    expect next_drawings(busy.bo) == ["Iris: 15–21 Mar 2027", "Rosa: "]
+    expect next_drawings(cy) == ["Iris: ", "Rosa: "]
   })
 }
 
@@ -92,5 +125,27 @@ test "a release isn't stopped because the claim's week has shifted" {
     seen = holding(busy.gus, busy.rose, :flower)
     busy.ann.send(busy.claiming_iris([:bud]))
     busy.gus.send(Server.claims.release(seen))
+  })
+}
+
+test "the next drawing is the earliest week, even if that's a later stage's" {
+  play(() => {
+    busy = ticket_garden()
+    _ = busy.gus.send(revising(busy.rose, rose_season(), Season {
+      ..rose_season(),
+      bud: span(2, 2),
+    }))
+
+    expect weeks_read(busy.gus, busy.rose) == [third_week, second_week, ""]
+    expect next_drawings(busy.gus) == ["Iris: ", "Rosa: 8–14 Mar 2027"]
+  })
+}
+
+test "a search of Plants doesn't find a week by the number that it's sorted by" {
+  play(() => {
+    tab = ticket_garden().gus.open_tab("/plants")
+    tab.type(css("input[type=search]"), "{week(0)}")
+    wait(1s)
+    expect tab.count(css("tbody a")) == 0
   })
 }

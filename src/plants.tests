@@ -62,7 +62,7 @@ test "a gardener offers a plant, after correcting its weeks, and everyone sees i
     ann = joined("ann")
     expect ann.send(Server.garden.plants())[0].season == usual_season()
     expect ann.open_tab("/plants").texts(css("tbody td"))
-      == ["Rosa canina", "", "Hedge", "gus", "Open", "Open", "Open"]
+      == ["Rosa canina", "", "Hedge", "gus", "Open", "Open", "Open", ""]
   })
 }
 

@@ -2,6 +2,7 @@
 import fields
 import extra/data_table { DataTable }
 import ../../share/matching { Status }
+import ../../share/weeks { Week }
 import ../../src/account
 import ../../src/garden { PlantCard }
 import ./shell { Shell }
@@ -16,6 +17,7 @@ data PlantRow {
   bud: Status,
   flower: Status,
   fruit: Status,
+  next_drawing: Week?,
 }
 
 PlantRow is fields.Fields
@@ -30,6 +32,7 @@ fn PlantRow.new(plant: PlantCard) -> PlantRow {
     bud: plant.stages[0].status,
     flower: plant.stages[1].status,
     fruit: plant.stages[2].status,
+    next_drawing: plant.stages.filter_map(card => card.held?.planned_in).min(),
   }
 }
 
@@ -45,6 +48,8 @@ view PlantsScreen() at "/plants" in Shell {
     data_table.column("bud", "Bud"),
     data_table.column("flower", "Flower"),
     data_table.column("fruit", "Fruit"),
+    // The search would find a week's number, and not its dates.
+    data_table.column("next_drawing", "Next drawing", searchable: false),
   ]
   live table = data_table.table(@rows, row => row.id, @columns)
 
@@ -60,6 +65,7 @@ view PlantsScreen() at "/plants" in Shell {
         "bud" => <StatusBadge status={row.bud}/>
         "flower" => <StatusBadge status={row.flower}/>
         "fruit" => <StatusBadge status={row.fruit}/>
+        "next_drawing" => if row.next_drawing is some(week) { {weeks.single(week).dates()} }
         else => "{@table.cell_text(row, field)}"
       }
     }
