@@ -1,5 +1,6 @@
 // What a plant's journal records.
 import ./season { Season, Stage }
+import ./weeks { Week }
 
 pub type Note = Text
   where not it.is_blank() and it.char_count() <= 1_000, "Write a note of up to 1,000 characters."
@@ -16,3 +17,6 @@ pub type Event =
   | wrote(note: Note)
   | handed_over(gardener: Text?)
   | removed_picture(stage: Stage, artist: Text)
+
+// The week that a stage got in its artist's plan, when they claimed it.
+pub data Planned { stage: Stage, week: Week }

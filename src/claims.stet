@@ -1,8 +1,8 @@
 // Claiming a plant's stages, and releasing them.
 import calls { Seen }
 import server/backend { Tx, User }
+import ../share/events { Planned }
 import ../share/matching { Status }
-import ../share/plan { Plan }
 import ../share/season { Season, Stage }
 import ../share/weeks { Span, Week }
 import ./access { ClaimAction }
@@ -73,24 +73,19 @@ export mutation make(
   }
 
   claimed = Stage.all.filter(stage => stages.has(stage))
-  journal.record(edit db, edit tx, plant_id, :claimed(claimed))
-  check_room(
-    earlier,
-    access.workload(db, user, user.id, weeks.at(tx.now)).plan(),
-    plant_id,
-    claimed,
-  )
+  later = access.workload(db, user, user.id, weeks.at(tx.now)).plan()
+
+  // A refusal here undoes the claims that were just added.
+  if not earlier.dropped_by(later).is_empty() { fail calls.invalid(no_room) }
+  planned = claimed.map(stage => Planned {
+    stage,
+    week: later.week_for(plant_id, stage) else fail calls.invalid(no_room),
+  })
+
+  journal.record_claim(edit db, edit tx, plant_id, planned)
 }
 
-// A refusal here undoes the claims that were just added.
-fn check_room(earlier: Plan, later: Plan, plant_id: Str, stages: [Stage]) {
-  all_have_weeks = stages.all(stage => later.has_week_for(plant_id, stage))
-  if not all_have_weeks or not earlier.dropped_by(later).is_empty() {
-    fail calls.invalid(
-      "There's no room in your plan for that. Try releasing a claim, staying longer or changing your pace."
-    )
-  }
-}
+const no_room = "There's no room in your plan for that. Try releasing a claim, staying longer or changing your pace."
 
 fn check_may_claim(
   db: State,

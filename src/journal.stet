@@ -1,17 +1,29 @@
 // Each plant's record of who did what, where its artists and its gardener also leave notes.
 import server/backend { Tx, User }
-import ../share/events { Event, Note }
+import server/private_rows { Private }
+import ../share/events { Event, Note, Planned }
 import ../share/season { Stage }
 import ./access
 import ./account
 import ./notices
-import ./state { State }
+import ./state { FirstPlan, State }
 
 pub data Entry { at: Moment, author: Text, event: Event }
 
 pub fn record(edit db: State, edit tx: Tx, plant_id: Str, event: Event) {
-  entry = state.Entry { at: tx.now, author_id: tx.user_id, event }
-  db.journal.insert((plant_id, tx.new_id()), entry)
+  _ = add(edit db, edit tx, plant_id, event)
+}
+
+pub fn record_claim(edit db: State, edit tx: Tx, plant_id: Str, planned: [Planned]) {
+  key = add(edit db, edit tx, plant_id, :claimed(planned.map(it => it.stage)))
+  db.first_plans.insert(key, Private(tx.user_id, FirstPlan { stages: planned }))
+}
+
+// Returns the new entry's key.
+fn add(edit db: State, edit tx: Tx, plant_id: Str, event: Event) -> (Text, Text) {
+  key: (Text, Text) = (plant_id, tx.new_id())
+  db.journal.insert(key, state.Entry { at: tx.now, author_id: tx.user_id, event })
+  key
 }
 
 // `earlier` is the cursor for the page of entries before these, if there are any.

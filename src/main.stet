@@ -16,6 +16,7 @@ import server/saved_state
 import ./access
 import ./claims
 import ./garden
+import ./journal
 import ./notices
 import ./people
 import ./plans
@@ -46,6 +47,7 @@ claim never uses private_rows.Private.new except [
   notices.mark_read,
   visits.save,
   plans.set_pace,
+  journal.record_claim,
 ]
 
 fn main() {

@@ -114,7 +114,11 @@ test "any gardener reads the weeks of a plant that has two artists, who each rea
 test "the weeks move on when one passes with nothing drawn" {
   play(() => {
     busy = ticket_garden()
-    wait(24h * 7)
+    wait(24h * 6 + 14h)  // It's now just after 23:00 on Sunday.
+    left_open = signed_in("gus").open_tab("/plants/{busy.rose}")
+    expect weeks_shown(left_open) == [first_week, second_week, ""]
+    wait(61m)
+    expect weeks_shown(left_open) == [second_week, third_week, ""]
     expect weeks_read(signed_in("gus"), busy.rose) == [second_week, third_week, ""]
   })
 }

@@ -76,4 +76,5 @@ export mutation withdraw(user: User, edit db: State, id: Text, seen: Seen<Detail
 
   db.plants.remove(id)
   _ = db.journal.remove_range(:under(id))
+  _ = db.first_plans.remove_range(:under(id))
 }

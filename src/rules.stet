@@ -265,6 +265,29 @@ pub fn claims_have_room(before: State, after: State, tx: Tx) -> Bool {
   })
 }
 
+// `journals_only_grow` says that an entry which has changed is new, and is the caller's own.
+pub fn entries_have_planned_weeks(before: State, after: State, tx: Tx) -> Bool {
+  after.journal.all_changes(before.journal, (key, _, now) => {
+    some(:claimed(stages)) = now?.event else return true
+    stored = after.first_plans.get(key) else return false
+    saved = stored.read(private_rows.read_as(tx.user_id)) else return false
+    later = plan_in(after, tx.user_id, tx)
+    saved.stages.map(it => it.stage) == stages
+      and saved.stages.all(it => later.week_for(key.0, it.stage) == it.week)
+  })
+}
+
+pub fn entries_keep_weeks(before: State, after: State) -> Bool {
+  are_fixed = after.first_plans.all_changes(before.first_plans, (key, _, now) => {
+    if now is none { return not after.plants.has(key.0) }
+    not before.journal.has(key) and after.journal.get(key)?.event is some(:claimed(_))
+  })
+
+  are_fixed and after.journal.all_changes(before.journal, (key, _, now) => {
+    now is not none or not after.first_plans.has(key)
+  })
+}
+
 // A plant's dates bear only on the plans of the artists who have one of its stages.
 pub fn lost_weeks_are_announced(before: State, after: State, tx: Tx) -> Bool {
   after.plants.all_changes(before.plants, (id, old_plant, new_plant) => {

@@ -8,7 +8,7 @@ import server/private_rows { Private }
 import server/saved_state
 import server/store
 import ../share/description { Details }
-import ../share/events { Event }
+import ../share/events { Event, Planned }
 import ../share/plan { Pace }
 import ../share/season { Season, Stage }
 import ../share/weeks { Span, Week }
@@ -54,6 +54,10 @@ pub EntryIndexes is store.Indexes<(Text, Text), Entry> {
     @author_and_day.add((entry.author_id, time.date(entry.at)))
   }
 }
+
+// The weeks of a claim's entry. They're apart from it, since anyone may read a journal, but only
+// the artist and the staff may see a plan.
+pub data FirstPlan { stages: List<Planned> }
 
 pub data Visit { id: Text, weeks: Span }
 
@@ -104,6 +108,9 @@ pub type State {
 
   // By plant, and then by id.
   pub journal: store.Table<(Text, Text), Entry, store.InMemory, EntryIndexes> = store.Table(),
+
+  // By their entry's key. The entry for an older claim has none.
+  pub first_plans: store.Table<(Text, Text), Private<FirstPlan>> = store.Table(),
   pub itineraries: store.Table<Text, Private<Itinerary>> = store.Table(),  // by user id
   pub paces: store.Table<Text, Private<ChosenPace>> = store.Table(),       // by user id
 
@@ -144,8 +151,16 @@ pub State is saved_state.Stored {
   // nothing is saved. `stet prove` shows that no mutation can break one that's `proved`.
   fn rules(before: State, after: State, edit tx: saved_state.Tx) {
     // A new table won't compile until it's listed here, as a reminder to give it a rule.
-    State { names: _, plants: _, claims: _, journal: _, itineraries: _, paces: _, notices: _ } =
-      after
+    State {
+      names: _,
+      plants: _,
+      claims: _,
+      journal: _,
+      first_plans: _,
+      itineraries: _,
+      paces: _,
+      notices: _,
+    } = after
 
     tx.guard_rule("only staff can set someone else's name", rules.names_are_own(before, after, tx))
 
@@ -274,6 +289,18 @@ pub State is saved_state.Stored {
     kept_room =
       tx.keeps_rule("no new claim overbooks its artist", rules.claims_have_room(before, after, tx))
     proved require kept_room
+
+    kept_first_plans = tx.keeps_rule(
+      "a claim's entry has the weeks that its artist's plan gave",
+      rules.entries_have_planned_weeks(before, after, tx),
+    )
+    proved require kept_first_plans
+
+    kept_entry_weeks = tx.keeps_rule(
+      "an entry's weeks come and go with it, and never change",
+      rules.entries_keep_weeks(before, after),
+    )
+    proved require kept_entry_weeks
 
     kept_release_news = tx.keeps_rule(
       "an artist is told when someone else releases their claim",

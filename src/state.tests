@@ -1,5 +1,6 @@
 // These tests break each rule in `State.rules` on purpose. The mutations never do, so nothing else
 // would notice if a rule were weakened or removed.
+import ./access
 import ./claims
 import ./helpers { span, usual_season, week }
 
@@ -363,6 +364,70 @@ fn claim_in_season(edit db: State, plant_id: Str, stage: Stage) {
     author_id: "ann",
     event: :claimed([stage]),
   })
+
+  given = access.saved_workload(db, "ann", week(0)).plan().week_for(plant_id, stage)
+  put_weeks(edit db, (plant_id, "claimed"), [Planned { stage, week: given else week(0) }])
+}
+
+fn put_weeks(edit db: State, key: (Text, Text), stages: [Planned], owner: Str = "ann") {
+  db.first_plans.put(key, Private(owner, FirstPlan { stages }))
+}
+
+test "a claim's entry has the weeks that its artist's plan gave" {
+  // The flower has week 4, so the fruit gets week 5.
+  before = tight_state(span(4, 6))
+  key: (Text, Text) = ("rose", "claimed")
+  (right, other) =
+    (Planned { stage: :fruit, week: week(5) }, Planned { stage: :flower, week: week(4) })
+  (stages, owner) = each<(List<Planned>?, Text)>(
+    (some([right]), "ann"),
+    (some([right]), "bo"),
+    (some([Planned { ..right, week: week(4) }]), "ann"),
+    (some([Planned { ..right, week: week(6) }]), "ann"),
+    (some([other]), "ann"),
+    (some([other, right]), "ann"),
+    (some([]), "ann"),
+    (none, "ann"),
+  )
+
+  broken = broken_in(before, "ann", db => {
+    claim_in_season(edit db, "rose", :fruit)
+    db.first_plans.remove(key)
+    if stages is some(saved) { put_weeks(edit db, key, saved, owner: owner) }
+  })
+
+  is_right = stages == some([right]) and owner == "ann"
+  expect if is_right { broken == "" } else { broken.contains("plan gave") }
+}
+
+test "an entry's weeks come and go with it, and never change" {
+  var before = tight_state(span(4, 6))
+  claim_in_season(edit before, "rose", :fruit)
+  key: (Text, Text) = ("rose", "claimed")
+  (user_id, later) = (each("ann", "cora"), [Planned { stage: :fruit, week: week(6) }])
+  expect broken_in(before, user_id, db => put_weeks(edit db, key, later)).contains("never change")
+  expect broken_in(before, user_id, db => db.first_plans.remove(key)).contains("never change")
+  expect broken_in(before, user_id, db => put_weeks(edit db, ("rose", "this change"), later))
+    .contains("come and go")
+
+  // Nor can an older claim's entry be given any.
+  before.first_plans.remove(key)
+  expect broken_in(before, user_id, db => put_weeks(edit db, key, later)).contains("come and go")
+}
+
+test "a plant that's withdrawn leaves none of its journal's weeks behind" {
+  var before = sample_state()
+  before.plants.put("briar", rose())
+  claim_in_season(edit before, "briar", :fruit)
+  before.claims.remove(claim_key("briar", :fruit))
+  is_tidy = each(true, false)
+  broken = broken_in(before, "gus", db => {
+    db.plants.remove("briar")
+    db.journal.remove(("briar", "claimed"))
+    if is_tidy { db.first_plans.remove(("briar", "claimed")) }
+  })
+
+  expect if is_tidy { broken == "" } else { broken.contains("come and go") }
 }
 
 test "no new claim overbooks its artist" {
