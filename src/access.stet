@@ -5,6 +5,7 @@ import server/backend { Tx, User }
 import server/members { Members }
 import server/private_rows { Private }
 import server/store
+import ../share/events { Planned }
 import ../share/matching { Status }
 import ../share/plan { Pace, Task, Workload, usual_pace }
 import ../share/season { Stage }
@@ -82,13 +83,13 @@ pub fn check_may_offer(user: User) {
   if not is_staff(user) { fail calls.forbidden("Only a gardener can offer a plant.") }
 }
 
-// Gives the newest first. The first cursor is "", and each page's `next` is the one after it.
-pub fn journal_of(db: State, user: User, plant_id: Str, cursor: Str) -> store.Page<Entry> {
+// Gives the newest first, each with its id. The first cursor is "", and each page's `next` is the one after it.
+pub fn journal_of(db: State, user: User, plant_id: Str, cursor: Str) -> store.Page<(Text, Entry)> {
   claim if succeeds { result.items.size <= most_rows_read }
 
   _ = plant(db, user, plant_id)
   newest_first = db.journal.all().under(plant_id).reversed()
-  newest_first.page(cursor, most_rows_read, (_, entry) => some(copy entry))
+  newest_first.page(cursor, most_rows_read, (key, entry) => some((copy key.1, copy entry)))
 }
 
 // The id of whoever offered a plant.
@@ -211,6 +212,13 @@ pub fn workload_of(db: State, user: User, artist_id: Str, this_week: Week) -> Wo
 pub fn workload(db: State, user: User, artist_id: Str, this_week: Week) -> Workload {
   workload_of(db, user, artist_id, this_week)
     else fail calls.forbidden("Only the garden's staff can see another artist's plan.")
+}
+
+// The weeks that go with a journal's entry. There are none for anyone who may not see that plan.
+pub fn first_plan(db: State, user: User, plant_id: Str, entry_id: Str) -> List<Planned> {
+  stored = db.first_plans.get((plant_id, entry_id)) else return []
+  if stored.owner != user.id and not is_staff(user) { return [] }
+  stored.read(private_rows.read_as(stored.owner))?.stages else []
 }
 
 // It's false for anyone who may not see that artist's plan.

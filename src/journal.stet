@@ -8,7 +8,8 @@ import ./account
 import ./notices
 import ./state { FirstPlan, State }
 
-pub data Entry { at: Moment, author: Text, event: Event }
+// `planned` has a claim's weeks, if they were recorded and the reader may see its artist's plan.
+pub data Entry { at: Moment, author: Text, event: Event, planned: List<Planned> }
 
 pub fn record(edit db: State, edit tx: Tx, plant_id: Str, event: Event) {
   _ = add(edit db, edit tx, plant_id, event)
@@ -32,11 +33,19 @@ pub data JournalPage { entries: List<Entry>, earlier: Text? }
 // Gives the newest first.
 export query entries(user: User, db: State, plant_id: Text, cursor: Text = "") -> JournalPage {
   page = access.journal_of(db, user, plant_id, cursor)
-  JournalPage { entries: page.items.map(saved => shown(db, saved)), earlier: page.next }
+  JournalPage {
+    entries: page.items.map(((id, saved)) => shown(db, user, plant_id, id, saved)),
+    earlier: page.next,
+  }
 }
 
-fn shown(db: State, saved: state.Entry) -> Entry {
-  Entry { at: saved.at, author: account.name_of(db, saved.author_id), event: saved.event }
+fn shown(db: State, user: User, plant_id: Str, id: Str, saved: state.Entry) -> Entry {
+  Entry {
+    at: saved.at,
+    author: account.name_of(db, saved.author_id),
+    event: saved.event,
+    planned: access.first_plan(db, user, plant_id, id),
+  }
 }
 
 // Whoever looks after the plant and its artists each get the note as a notice.

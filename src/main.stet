@@ -32,6 +32,7 @@ claim never uses private_rows.read_as except [
   access.own,
   access.visits_of,
   access.workload_of,
+  access.first_plan,
   access.can_see,
   access.status,
 ]

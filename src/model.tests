@@ -15,6 +15,7 @@ import ./garden { PlantCard }
 import ./helpers {
   claiming, gardener, holding, illustrator, offer_of, revising, set_pace, span, statuses, week,
 }
+import ./journal
 import ./main { play }
 import ./notices
 import ./plans
@@ -57,12 +58,15 @@ data ModelStage {
 
 data News { plant: Text, text: Text, is_urgent: Bool }
 
+data ClaimMade { artist: Artist, plant: Plant, stage: Stage, planned_in: Week? }
+
 data Model {
   now: Int = 0,
   plants: List<List<ModelStage>>,
   visits: List<List<List<Int>>>,  // For each artist, the weeks of each visit, earliest first.
   paces: List<Int> = [3, 3, 3],
   news: List<List<News>> = [[], [], []],  // For each artist, oldest first.
+  claims_made: List<ClaimMade> = [],      // Oldest first.
 }
 
 fn Model.stage(self, plant: Plant, stage: Stage) -> edit ModelStage {
@@ -315,6 +319,7 @@ fn Model.ask_for(edit self, scene: Scene, artist: Artist, plant: Plant, stage: S
   edit claimed = @stage(plant, stage)
   claimed.artist = artist
   claimed.weeks_when_claimed = claimed.weeks
+  @claims_made.push(ClaimMade { artist, plant, stage, planned_in: @planned_in(plant, stage) })
 }
 
 fn Model.release(edit self, scene: Scene, plant: Plant, stage: Stage, by_gardener: Bool) {
@@ -425,6 +430,20 @@ fn Model.compare_plans(self, scene: Scene) {
   }
 }
 
+// The reader is Gus if it's none.
+fn Model.compare_journal(self, scene: Scene, plant: Plant, reader: Artist?) {
+  client = if reader is some(artist) { scene.artists[Int(artist)] } else { scene.gus }
+  entries = client.send(Server.journal.entries(scene.id(plant))).entries
+  shown = entries.filter(it => it.event is :claimed(_))
+  made = @claims_made.filter(it => it.plant == plant).reversed()
+  expect shown.size == made.size or entries.size == 50
+  for i, entry in shown {
+    may_read = reader is none or reader == made[i].artist
+    expect entry.planned.map(it => (it.stage, some(it.week)))
+      == if may_read { [(made[i].stage, made[i].planned_in)] } else { [] }
+  }
+}
+
 // Gus saw these cards before the last step. He can't release a claim that now stands differently.
 fn Model.try_stale_releases(self, scene: Scene, earlier: Model, seen: [PlantCard]) {
   for plant in Plant.all {
@@ -475,6 +494,11 @@ test "the server agrees with the model after every step" (steps: List<Step>) wit
       model.compare_cards(scene)
       model.compare_plans(scene)
       model.compare_notices(scene)
+    }
+
+    for plant in Plant.all {
+      model.compare_journal(scene, plant, none)
+      for artist in Artist.all { model.compare_journal(scene, plant, artist) }
     }
 
     wait(1m)

@@ -1,15 +1,26 @@
 // The weeks that are shown with a plant. The tests begin with the ticket's cases, in order.
-import calls { Edit }
+import calls { Edit, Seen }
+import tasks
 import test_tabs { BrowserTab, becomes_true, css }
+import server/backend
+import server/private_rows { Private }
 import server/scenarios { TestClient, wait }
 import ../share/season { Season, Stage }
+import ../share/weeks
 import ./account { signed_in }
 import ./busy_garden { Busy, busy_garden, rose_season }
 import ./claims
 import ./drawings
-import ./helpers { gardener, holding, illustrator, news, offer_of, revising, span, statuses, week }
+import ./garden
+import ./helpers {
+  claiming, gardener, holding, illustrator, news, offer_of, offer_rose, revising, span, statuses,
+  week,
+}
+import ./journal
 import ./main { play }
+import ./people
 import ./plants
+import ./state { Claim, Entry, Itinerary, Plant, State, Visit, claim_key }
 import ./visits
 
 with scenarios, test_tabs
@@ -39,6 +50,15 @@ fn rows_shown(tab: BrowserTab) -> List<Text> {
 
 fn next_drawings(reader: TestClient) -> List<Text> { rows_shown(reader.open_tab("/plants")) }
 
+fn journal_read(reader: TestClient, plant_id: Str) -> List<Text> {
+  reader.open_tab("/plants/{plant_id}").texts(css(".journal p"))
+}
+
+const rose_journal: List<Text> = [
+  "ann claimed the bud (planned for 1–7 Mar 2027) and the flower (planned for 8–14 Mar 2027).",
+  "gus offered this plant.",
+]
+
 const first_week = "Planned for 1–7 Mar 2027"
 const second_week = "Planned for 8–14 Mar 2027"
 const third_week = "Planned for 15–21 Mar 2027"
@@ -48,6 +68,7 @@ test "the staff and the artist read each stage's week with the plant" {
     busy = ticket_garden()
     reader = each(busy.gus, busy.ann, signed_in("admin"))
     expect weeks_read(reader, busy.rose) == [first_week, second_week, ""]
+    expect journal_read(reader, busy.rose) == rose_journal
     expect next_drawings(reader) == ["Iris: ", "Rosa: 1–7 Mar 2027"]
   })
 }
@@ -59,6 +80,8 @@ test "the weeks follow the plan when a new claim shifts it, with no notice" {
     busy.ann.send(busy.claiming_iris([:bud]))
     expect weeks_read(busy.gus, busy.iris) == [first_week, "", ""]
     expect becomes_true(5s, () => weeks_shown(left_open) == [second_week, third_week, ""])
+    expect journal_read(busy.gus, busy.iris)[0] == "ann claimed the bud (planned for 1–7 Mar 2027)."
+    expect journal_read(busy.gus, busy.rose) == rose_journal
     expect [busy.gus, busy.ann, busy.bo, signed_in("admin")].all(it => news(it).is_empty())
   })
 }
@@ -120,6 +143,82 @@ test "the weeks move on when one passes with nothing drawn" {
     wait(61m)
     expect weeks_shown(left_open) == [second_week, third_week, ""]
     expect weeks_read(signed_in("gus"), busy.rose) == [second_week, third_week, ""]
+    expect journal_read(signed_in("gus"), busy.rose) == rose_journal
+  })
+}
+
+// No call can save such a claim now, so this builds the rows and calls the exports itself.
+test "an older claim has a planned week, though its entry gives none" {
+  (now, cy) = (weeks.monday(week(0)).start_of_day(), backend.fake_user("cy"))
+  var db = State {}
+  visit = Visit { id: "1", weeks: span(21, 21) }
+  db.itineraries.put("cy", Private("cy", Itinerary { visits: [visit] }))
+  details = offer_of("Rosa").details
+  db.plants.put("rose", Plant { gardener_id: "gus", details, season: rose_season() })
+  db.claims.put(claim_key("rose", :fruit), Claim { artist_id: "cy" })
+  db.journal.put(("rose", "1"), Entry { at: now, author_id: "cy", event: :claimed([:fruit]) })
+
+  planned_in = garden.one(cy, now, db, "rose").stages[2].held?.planned_in
+  expect planned_in.map(it => weeks.single(it).dates()) == "26 Jul – 1 Aug 2027"
+  expect journal.entries(cy, db, "rose").entries.map(it => (it.event, it.planned.size))
+    == [(:claimed([:fruit]), 0)]
+}
+
+test "each entry's weeks are read by its own artist and the staff, whoever has the stage now" {
+  play(() => {
+    busy = ticket_garden()
+    busy.ann.send(Server.claims.release(holding(busy.ann, busy.rose, :flower)))
+    busy.bo.send(claiming(busy.rose, [:flower], rose_season()))
+    (bos, anns) = ("bo claimed the flower (planned for 15–21 Mar 2027).", rose_journal[0])
+    (gave_up, offered) = ("ann gave up the flower.", rose_journal[1])
+    expect journal_read(busy.bo, busy.rose)
+      == [bos, gave_up, "ann claimed the bud and flower.", offered]
+    expect journal_read(busy.ann, busy.rose) == ["bo claimed the flower.", gave_up, anns, offered]
+
+    busy.gus.send(Server.people.set_disabled(busy.ann_id, true))
+    expect journal_read(gardener("gil"), busy.rose) == [bos, gave_up, anns, offered]
+  })
+}
+
+test "an entry gives three stages in their usual order, however they were sent" {
+  play(() => {
+    (gus, ann) = (gardener("gus"), illustrator("ann", [span(0, 20)]))
+    rose = offer_rose(gus)
+    ann.send(claiming(rose, [:fruit, :bud, :flower, :bud]))
+    expect journal_read(gus, rose)[0]
+      == "ann claimed the bud (planned for 1–7 Mar 2027), "
+        + "the flower (planned for 29 Mar – 4 Apr 2027) and the fruit (planned for 19–25 Jul 2027)."
+  })
+}
+
+test "of two claims at the same moment, each entry has the week that it got in its turn" {
+  play(() => {
+    busy = ticket_garden()
+    for stage in [Stage.bud, Stage.flower] {
+      busy.ann.send(Server.claims.release(holding(busy.ann, busy.rose, stage)))
+    }
+
+    // Both end in week 2, so the bud goes first, and takes week 1 even if the flower had it.
+    together = Season { ..rose_season(), bud: span(1, 2) }
+    _ = busy.gus.send(revising(busy.rose, rose_season(), together))
+    simulate(only: [], () => {
+      _ = tasks.map_index(2, i => busy.ann.send(claiming(busy.rose, [Stage.all[i]], together)))
+      newest = busy.gus.send(Server.journal.entries(busy.rose)).entries[..2]
+      given = newest.flat_map(entry => entry.planned.map(it => (it.stage, it.week - week(0))))
+      expect given == [(:flower, 2), (:bud, 1)] or given == [(:bud, 1), (:flower, 1)]
+    })
+  })
+}
+
+test "a plant whose claims were released can be withdrawn" {
+  play(() => {
+    busy = ticket_garden()
+    for stage in [Stage.bud, Stage.flower] {
+      busy.gus.send(Server.claims.release(holding(busy.gus, busy.rose, stage)))
+    }
+
+    busy.gus.send(Server.plants.withdraw(busy.rose, Seen.of(offer_of("Rosa").details)))
+    expect next_drawings(busy.gus) == ["Iris: "]
   })
 }
 

@@ -1,8 +1,9 @@
 // A plant's journal, and the form that adds a note to it.
 import avatar { Avatar }
 import widgets/relative_time { RelativeTime }
-import ../../share/events { Event }
+import ../../share/events { Planned }
 import ../../share/season { Stage }
+import ../../share/weeks
 import ../../src/journal { Entry, JournalPage }
 import ./wording
 
@@ -53,14 +54,14 @@ view EntryRow(entry: Entry) {
   <li>
     <Avatar name={entry.author}/>
     <div>
-      <p class="prose"><strong>{entry.author}</strong> " {describe(entry.event)}"</p>
+      <p class="prose"><strong>{entry.author}</strong> " {describe(entry)}"</p>
       <small><RelativeTime at={entry.at} is_past={true}/></small>
     </div>
   </li>
 }
 
-fn describe(happened: Event) -> Text {
-  match happened {
+fn describe(entry: Entry) -> Text {
+  match entry.event {
     :offered => "offered this plant."
     :revised(was, now) => {
       moved = Stage.all.filter(stage => was.weeks(stage) != now.weeks(stage))
@@ -69,7 +70,8 @@ fn describe(happened: Event) -> Text {
       )
       "revised the dates.{lines.join("")}"
     }
-    :claimed(stages) => "claimed the {wording.stage_names(stages)}."
+    :claimed(stages) if entry.planned.is_empty() => "claimed the {wording.stage_names(stages)}."
+    :claimed(_) => "claimed {wording.listed(entry.planned.map(with_week))}."
     :released(stage, none) => "gave up the {stage.name}."
     :released(stage, some(artist)) => "released {artist}'s claim on the {stage.name}."
     :drew(stage) => "drew the {stage.name}."
@@ -80,4 +82,8 @@ fn describe(happened: Event) -> Text {
     :handed_over(some(gardener)) => "handed this plant to {gardener}."
     :removed_picture(stage, artist) => "removed {artist}'s picture of the {stage.name}."
   }
+}
+
+fn with_week(planned: Planned) -> Text {
+  "the {planned.stage.name} (planned for {weeks.single(planned.week).dates()})"
 }
