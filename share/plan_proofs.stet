@@ -42,6 +42,17 @@ spec fn room_left(left: [Int], this_week: Week, week: Week) -> Int {
   if this_week <= week < this_week + left.size { left[week - this_week] } else { 0 }
 }
 
+pub proof fn week_is_possible(workload: Workload, plant_id: Str, stage: Stage, week: Week) {
+  require workload.plan().week_for(plant_id, stage) == week
+  claim week >= workload.this_week and any visit in workload.visits { visit.has(week) }
+  claim any task in workload.tasks {
+    (task.plant_id, task.stage) == (plant_id, stage) and task.weeks.has(week)
+  }
+
+  prove booked(workload.plan().slots, week) > 0
+  prove workload.room(week) > 0
+}
+
 // ## No plan places more
 // Any other plan can be turned into ours a slot at a time, and never has fewer stages on the way.
 // Nothing calls this code.

@@ -83,13 +83,19 @@ pub fn check_may_offer(user: User) {
   if not is_staff(user) { fail calls.forbidden("Only a gardener can offer a plant.") }
 }
 
-// Gives the newest first, each with its id. The first cursor is "", and each page's `next` is the one after it.
-pub fn journal_of(db: State, user: User, plant_id: Str, cursor: Str) -> store.Page<(Text, Entry)> {
+// Gives the newest first, each with its key. The first cursor is "", and each page's `next` is the
+// one after it.
+pub fn journal_of(
+  db: State,
+  user: User,
+  plant_id: Str,
+  cursor: Str,
+) -> store.Page<((Text, Text), Entry)> {
   claim if succeeds { result.items.size <= most_rows_read }
 
   _ = plant(db, user, plant_id)
   newest_first = db.journal.all().under(plant_id).reversed()
-  newest_first.page(cursor, most_rows_read, (key, entry) => some((copy key.1, copy entry)))
+  newest_first.page(cursor, most_rows_read, (key, entry) => some((copy key, copy entry)))
 }
 
 // The id of whoever offered a plant.
@@ -215,8 +221,14 @@ pub fn workload(db: State, user: User, artist_id: Str, this_week: Week) -> Workl
 }
 
 // The weeks that go with a journal's entry. There are none for anyone who may not see that plan.
-pub fn first_plan(db: State, user: User, plant_id: Str, entry_id: Str) -> List<Planned> {
-  stored = db.first_plans.get((plant_id, entry_id)) else return []
+pub fn first_plan(db: State, user: User, key: (Text, Text)) -> List<Planned> {
+  claim if user.role >= Role.gardener.rank() and db.first_plans.row(key) is some(saved) {
+    identical(result, brief.first_plan(db, saved.owner, key))
+  } else {
+    identical(result, brief.first_plan(db, user.id, key))
+  }
+
+  stored = db.first_plans.get(key) else return []
   if stored.owner != user.id and not is_staff(user) { return [] }
   stored.read(private_rows.read_as(stored.owner))?.stages else []
 }

@@ -3,6 +3,7 @@
 // to stay that way.
 import server/backend { User }
 import server/private_rows
+import ../share/events { Planned }
 import ../share/matching { Fit, Outlook, Status }
 import ../share/plan { Task, Workload }
 import ../share/season { Season, Stage }
@@ -155,13 +156,44 @@ pub spec fn is_left_out(
     and not workload(db, artist_id, this_week).plan().has_week_for(id, stage)
 }
 
-// Whether two states differ only in notices and in other people's visits and paces, and not in who
-// can see any plant's stage. The staff may see everyone's visits and paces, so for them only the
-// notices can differ.
+// The week that an artist's plan has for this stage, if the viewer may see that plan.
+pub spec fn planned_week(
+  db: State,
+  viewer: User,
+  artist_id: Str,
+  id: Str,
+  stage: Stage,
+  this_week: Week,
+) -> Week? {
+  if artist_id != viewer.id and viewer.role < Role.gardener.rank() { return none }
+  workload(db, artist_id, this_week).plan().week_for(id, stage)
+}
+
+// The weeks that were saved with a journal's entry, if they're from this artist's plan.
+pub spec fn first_plan(db: State, artist_id: Str, key: (Text, Text)) -> [Planned] {
+  stored = db.first_plans.row(key) else return []
+  saved = stored.read(private_rows.read_as(artist_id)) else return []
+  saved.stages
+}
+
+// Whether two states differ only in notices and in other people's visits, paces and first plans,
+// and not in who can see any plant's stage. The staff may see all of those but the notices, so for
+// them only the notices can differ.
 pub spec fn differ_only_in_secret(a: State, b: State, viewer: User, this_week: Week) -> Bool {
-  identical(State { ..a, itineraries: b.itineraries, paces: b.paces, notices: b.notices }, b)
-    and (viewer.role == Role.illustrator.rank()
-      or (identical(a.itineraries, b.itineraries) and identical(a.paces, b.paces)))
+  identical(
+    State {
+      ..a,
+      first_plans: b.first_plans,
+      itineraries: b.itineraries,
+      paces: b.paces,
+      notices: b.notices,
+    },
+    b,
+  )
+    and (viewer.role == Role.illustrator.rank() or identical(State { ..a, notices: b.notices }, b))
+    and (every key: (Text, Text) {
+      identical(first_plan(a, viewer.id, key), first_plan(b, viewer.id, key))
+    })
     and identical(a.paces.row(viewer.id), b.paces.row(viewer.id))
     and identical(a.itineraries.row(viewer.id), b.itineraries.row(viewer.id))
     and every id: Text, artist_id: Text, stage: Stage {
@@ -181,7 +213,9 @@ pub proof fn views_are_alike(a: State, b: State, viewer: User, id: Str, stage: S
 
   claim every artist_id: Text {
     is_left_out(a, viewer, artist_id, id, stage, week)
-      == is_left_out(b, viewer, artist_id, id, stage, week)
+        == is_left_out(b, viewer, artist_id, id, stage, week)
+      and planned_week(a, viewer, artist_id, id, stage, week)
+        == planned_week(b, viewer, artist_id, id, stage, week)
   } by {
     if artist_id == viewer.id or viewer.role >= Role.gardener.rank() {
       plans_are_alike(a, b, viewer, artist_id, week)

@@ -3,6 +3,7 @@ import calls { Seen }
 import server/backend { Tx, User }
 import ../share/events { Planned }
 import ../share/matching { Status }
+import ../share/plan { Plan }
 import ../share/season { Season, Stage }
 import ../share/weeks { Span, Week }
 import ./access { ClaimAction }
@@ -73,19 +74,38 @@ export mutation make(
   }
 
   claimed = Stage.all.filter(stage => stages.has(stage))
-  later = access.workload(db, user, user.id, weeks.at(tx.now)).plan()
+  workload = access.workload(db, user, user.id, weeks.at(tx.now))
+  later = workload.plan()
+  check_room(earlier, later, plant_id, claimed)
+  journal.record_claim(edit db, edit tx, plant_id, weeks_given(later, plant_id, claimed))
 
-  // A refusal here undoes the claims that were just added.
-  if not earlier.dropped_by(later).is_empty() { fail calls.invalid(no_room) }
-  planned = claimed.map(stage => Planned {
-    stage,
-    week: later.week_for(plant_id, stage) else fail calls.invalid(no_room),
-  })
-
-  journal.record_claim(edit db, edit tx, plant_id, planned)
+  // State's rules need to know that the plan which was checked is still the artist's.
+  prove identical(workload, brief.workload(db, user.id, weeks.at(tx.now)))
+  prove every stage in stages { later.has_week_for(plant_id, stage) }
+  prove every slot in earlier.slots {
+    slot.week is none or later.has_week_for(slot.task.plant_id, slot.task.stage)
+  }
 }
 
-const no_room = "There's no room in your plan for that. Try releasing a claim, staying longer or changing your pace."
+// A refusal here undoes the claims that were just added.
+fn check_room(earlier: Plan, later: Plan, plant_id: Str, stages: [Stage]) {
+  all_have_weeks = stages.all(stage => later.has_week_for(plant_id, stage))
+  if not all_have_weeks or not earlier.dropped_by(later).is_empty() {
+    fail calls.invalid(
+      "There's no room in your plan for that. Try releasing a claim, staying longer or changing your pace."
+    )
+  }
+}
+
+fn weeks_given(later: Plan, plant_id: Str, stages: [Stage]) -> List<Planned> {
+  claim result.map(it => it.stage) == stages
+  claim every it in result { later.week_for(plant_id, it.stage) == it.week }
+
+  stages.map(stage => Planned {
+    stage,
+    week: later.week_for(plant_id, stage) else panic("check_room found it a week"),
+  })
+}
 
 fn check_may_claim(
   db: State,

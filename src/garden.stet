@@ -108,6 +108,12 @@ spec fn StageCard.is_true(self, db: State, user: User, id: Str, this_week: Week)
     and @held?.holding.status == claimed.map(_ => @status)
     and @held?.artist == claimed.map(it => db.names.row(it.artist_id) else "")
     and @held?.is_mine == claimed.map(it => it.artist_id == artist_id)
+    and @held?.planned_in
+      == (if claimed is some(held) {
+        brief.planned_week(db, user, held.artist_id, id, @stage, this_week)
+      } else {
+        none
+      })
     and @status == (if is_overbooked { :overbooked } else { by_dates })
     and @fit == brief.fit(db, artist_id, claimed, @weeks, this_week)
     and if @status == :open or @status == :at_risk {

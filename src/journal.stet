@@ -34,17 +34,17 @@ pub data JournalPage { entries: List<Entry>, earlier: Text? }
 export query entries(user: User, db: State, plant_id: Text, cursor: Text = "") -> JournalPage {
   page = access.journal_of(db, user, plant_id, cursor)
   JournalPage {
-    entries: page.items.map(((id, saved)) => shown(db, user, plant_id, id, saved)),
+    entries: page.items.map(((key, saved)) => shown(db, user, key, saved)),
     earlier: page.next,
   }
 }
 
-fn shown(db: State, user: User, plant_id: Str, id: Str, saved: state.Entry) -> Entry {
+fn shown(db: State, user: User, key: (Text, Text), saved: state.Entry) -> Entry {
   Entry {
     at: saved.at,
     author: account.name_of(db, saved.author_id),
     event: saved.event,
-    planned: access.first_plan(db, user, plant_id, id),
+    planned: access.first_plan(db, user, key),
   }
 }
 

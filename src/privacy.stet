@@ -1,6 +1,6 @@
-// Proves that an illustrator learns nothing of anyone else's pace or visits, beyond which stages
-// they could see, and that nobody learns anything of anyone else's notices. Nothing calls this
-// code.
+// Proves that an illustrator learns nothing of anyone else's pace, visits or planned weeks, beyond
+// which stages they could see, and that nobody learns anything of anyone else's notices. Nothing
+// calls this code.
 import server/backend { Now, User }
 import server/members { Members }
 import ../share/weeks
