@@ -97,6 +97,20 @@ def count(cards, status):
     return sum(stage["status"] == status for card in cards for stage in card["stages"])
 
 
+def planned_weeks(cards):
+    """Gives each planned stage's plant and week, which is counted from this one."""
+    held = [(card["id"], stage.get("held") or {}) for card in cards for stage in card["stages"]]
+    return sorted((id, it["planned_in"] - THIS_WEEK) for id, it in held if it.get("planned_in"))
+
+
+def check_weeks(ids):
+    wanted = [(ids[number], number + 1) for number in range(100) for _ in STAGES]
+    for reader in Client("admin"), Client("ann"):
+        assert planned_weeks(reader.timed("garden/plants")) == wanted
+        newest = reader.timed("journal/entries", plant_id=ids[99])["entries"][0]
+        assert newest["planned"] == [{"stage": stage, "week": THIS_WEEK + 100} for stage in STAGES]
+
+
 def check_plan(ids):
     admin, ann = Client("admin"), Client("ann")
     assert count(ann.timed("garden/plants"), "claimed") == 300
@@ -119,4 +133,6 @@ def check_plan(ids):
 
 if __name__ == "__main__":
     with server(os.environ["PROGRAM"]):
-        check_plan(plant_garden())
+        plant_ids = plant_garden()
+        check_weeks(plant_ids)
+        check_plan(plant_ids)
