@@ -1,6 +1,6 @@
 # An Artist for Each Plant
 
-A botanical garden's matcher. Gardeners offer plants, with the weeks when each is expected in bud, flower and fruit, and illustrators enter the weeks they'll be visiting. Each illustrator sees which plants they could finish alone, which need a second artist, and who that could be. They claim as many stages as they have room for, get a plan of their weeks at their own pace, record their drawings and add pictures to the plate. When a gardener revises the dates, they see whose claims would be at risk or overbooked before they save, and those artists get a notice and an email.
+A botanical garden's matcher. Gardeners offer plants, with the weeks when each is expected in bud, flower and fruit, and illustrators enter the weeks they'll be visiting. Each illustrator sees which plants they could finish alone, which need a second artist, and who that could be. They claim as many stages as they have room for, get a plan of their weeks at their own pace, record their drawings and add pictures to the plate. The staff and a stage's own artist read its planned week on the plant's page and on Plants, and the journal keeps the week that it first had. When a gardener revises the dates, they see whose claims would be at risk or overbooked before they save, and those artists get a notice and an email.
 
 ## Starting it
     ADMIN_EMAIL=you@example.com ADMIN_PASSWORD=… stet run --watch
@@ -19,6 +19,7 @@ A name that another account has is refused, ignoring the case of A to Z and spac
 - It needs a second artist exactly when they've drawn one stage or have one within reach, and an undrawn one is neither within their reach nor held by someone who can see it.
 - A claim is at risk exactly when it's undrawn and its own artist can't see it, and it carries that artist's name.
 - A claim is overbooked exactly when it's undrawn, isn't at risk and has no week in its artist's plan, and it's that artist or the staff who are asking.
+- A stage has a planned week exactly when its artist's plan now gives it one, and it's that artist or the staff who are asking. It's that very week. So it hasn't passed, the stage is undrawn and expected then, and the artist is here. How the page shows it, and picks and sorts by the earliest for "Next drawing", is only tested.
 - The artists suggested for a stage that's open or at risk are exactly the others who can see it.
 
 **An artist's plan.** It's made from just their own saved pace, visits, undrawn claims and drawings of this week.
@@ -49,6 +50,8 @@ Which stage wins a tie is only tested, and so is how the page shows the plan. So
 - let anyone but a coordinator hand a plant on, or hand it to anyone but enabled staff, or without a journal entry and a notice for its new gardener, unless that's who did it;
 - withdraw a plant that has a claim, rewrite a journal, enter someone else's visits or change their notices;
 - make or release a claim, or record or take back a drawing, without adding to that plant's journal. What the entry says is only tested;
+- add a journal entry for a claim without saving, for each stage that it names, the week that the artist's plan then gives it;
+- change an entry's weeks, give any to an older entry, remove them while the plant stays, or remove the entry and leave them. That the journal shows each entry with its own weeks is only tested;
 - remove someone else's picture without a journal entry which says that they removed that stage's;
 - save a visit for someone who is on the staff by then.
 
@@ -58,18 +61,18 @@ Which stage wins a tie is only tested, and so is how the page shows the plan. So
 
 **A revision's preview.** For any dates, share/preview.stet gives each of the plant's stages the status that the server would, overbooked included, and a revision that succeeds saves the dates that were sent. That supposes that no claim, visit, pace or other plant changes meanwhile, and that the week doesn't turn. Its list of the claims on other plants that would be overbooked is only tested, as are how the page calls it, the names that it shows and its wording.
 
-**Visits, paces and plans stay private.** Changing other people's visits or paces makes no difference to a reply or a refusal that an illustrator gets, as long as the same artists can see the same stages. Who can see a stage does itself say something as the weeks pass, which NOTES.md allows.
+**Visits, paces and plans stay private.** Changing other people's visits or paces, or the weeks that were saved with their journal entries, makes no difference to a reply or a refusal that an illustrator gets, as long as the same artists can see the same stages. Who can see a stage does itself say something as the weeks pass, which NOTES.md allows.
 
 **Notices stay private.** Changing other people's notices, or how many they have, makes no difference to a reply or a refusal that anyone gets, staff included. That the list of one's own is fetched without regard to anyone else's is only tested. A journal does show the events that send notices, though not whether those have been read.
 
 Both cover the twelve queries in src/privacy.stet, which today are all but the staff's list of people. That list, the line in which `garden.care` fetches the State, mutations, what they save, and the route for pictures are only tested for leaks, and timing isn't checked.
 
-The compiler checks the lists in src/main.stet: which functions can look inside saved visits, paces and notices, which exports can ask whether someone else can see a stage, and which functions can write such a private row.
+The compiler checks the lists in src/main.stet: which functions can look inside saved visits, paces, journal entries' weeks and notices, which exports can ask whether someone else can see a stage, and which functions can write such a private row.
 
 ## What's only tested
 `stet test --thorough --scripts` tests the rest: what the screens show, that fair requests are accepted, that visits are saved as they were entered and cleared when someone leaves, that a pace is saved as it was entered, the limits on dates and uploads, other notices, whether a plant is shown as needing a gardener, a plate's credits, and accounts. Three rules are checked at run time: only staff can set someone else's name, an illustrator makes at most 500 journal entries a day, and their visits are cleared only if they've been disabled or have joined the staff.
 
-It also tries races, stale screens, lost replies, crashes, piles of notes and a failing mail relay. It plays random seasons, with two plants and three artists who each have several visits, and compares the outlooks, statuses, plans, room, suggestions, previews, notices and number of letters with a plain model. For three pairs of different visits, and one of different paces, it checks that another illustrator is sent the same replies. It checks the same of an illustrator, a gardener and a coordinator, on every route, when others have read their notices or not, and when they have one more or one fewer. A second model covers which of the staff get a plant's news as they come and go. A third fills the weeks in order, as NOTES.md describes, and is compared with the plan and with the room that's left in it. test/large_garden.py times the built server with 2,000 plants and an artist who has 300 claims. No test times the page in a browser.
+It also tries races, stale screens, lost replies, crashes, piles of notes and a failing mail relay. It plays random seasons, with two plants and three artists who each have several visits, and compares the outlooks, statuses, plans, planned weeks, journals' weeks, room, suggestions, previews, notices and number of letters with a plain model. For three pairs of different visits, and one of different paces, it checks that another illustrator is sent the same replies. It checks the same of an illustrator, a gardener and a coordinator, on every route, when others have read their notices or not, and when they have one more or one fewer. A second model covers which of the staff get a plant's news as they come and go. A third fills the weeks in order, as NOTES.md describes, and is compared with the plan and with the room that's left in it. test/large_garden.py times the built server with 2,000 plants and an artist who has 300 claims. No test times the page in a browser. An older claim, whose entry has no weeks, is tested only by calling the queries as its artist, since a scene can't save one.
 
 ## Finding your way
 - share/ has weeks, seasons, the matching and the plan, for both the server and the page. Start at share/matching.stet and share/plan.stet.
