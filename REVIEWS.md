@@ -1,0 +1,33 @@
+# Reviews
+
+## 8 January 2027, of commit 52361ec
+Two bugs, both in the page. I found no lost data, no panic, and no wrong match, status or plan. Week 0 is this week.
+
+### Bugs, worst first
+**1. Season is slow in a large garden, once stages have passed.**
+- **Input.** Offer 2,000 plants, each with its bud in weeks *n* to *n*+2, its flower in *n*+3 to *n*+6 and its fruit in *n*+14 to *n*+20, for a random *n* from 1 to 39. One artist claims 300 stages. Move the other plants' dates 30 weeks earlier, as if that time had gone by, so that 2,838 stages have passed with no artist. Open Season as a gardener, in Chromium.
+- **Right answer.** NOTES.md says that Season has to stay quick with 2,000 plants and an artist who has 300 claims, and that it draws only the rows near those in view. With 6,000 stages and 300 claims, most stages will pass undrawn.
+- **What it did.** It drew all 2,838 rows of "Waiting for new dates", which made 100,000 elements, and took 4 to 6 s on each opening. With the processor slowed four times, as for a phone, it took 20 to 23 s, while Plants took 1.9 s. Season took 0.3 to 0.5 s before any stage had passed, and 1.9 s after 15 weeks. It's the staff's first screen.
+
+**2. The page refuses to release a claim because it has become overbooked.**
+- **Input.** Gus offers a rose whose bud and flower are both in week 0 alone. Ann visits in week 0, and claims both. Gus opens the rose's page. Ann sets her pace to 1, and his page soon shows the flower as "Overbooked". He presses its Release button, and confirms.
+- **Right answer.** The claim is released. NOTES.md says that a release isn't refused "for a claim that has become overbooked".
+- **What it did.** It said "That wasn't saved, because this has changed since you opened it", and the claim stayed. A second try worked. The same happens if the question is already open, and if a revision overbooks the claim.
+
+### For the owner to decide
+README.md or NOTES.md allows each of these, or leaves it open. I tried them all.
+- **One illustrator can pass for another.** Beside "Ann Lee", Bo could take the name "Ann Lee" with two spaces in the middle, and the journal then showed their notes under the very same name. That takes no special keyboard. "Ann" with a no-break or zero-width space after it is accepted beside "Ann" too.
+- **Another illustrator can tell when an artist has left.** Ann visits in week 0 alone, and claims a bud of weeks 0–1. Bo sees it turn "At risk" as week 1 begins.
+- **A picture gives away its file's name, as well as what's inside it.** Another illustrator was sent the exact bytes, and the name "Ann at 12 Home St.png". The upload button warns of a saved location, but doesn't mention the name.
+- **Disabling an artist by mistake can't be undone.** After being enabled again they have no visits, and must enter them all anew.
+- **A drawing that's over a year old can't be recorded from the page.** After 53 weeks the artist's only button is Release, though the server still accepts that week.
+
+### What I tried, and found sound
+- 1,300 random steps on the built server, against a model written from NOTES.md: statuses, planned weeks for each kind of reader, journals' weeks, room and urgent notices.
+- Strangers and illustrators on the staff's calls, invitations over other people's accounts, and weeks at and past each limit.
+- Eight claims at once for one plant, two gardeners revising one plant, and a restart after `kill -9`.
+- A relay that refuses one artist's 24 letters, which didn't hold up another's, and plant names with line breaks, a NUL and emoji.
+- Pictures that were empty, not images, just under 8 MB and just over.
+- In Chromium: double clicks, a release of a claim that had just been rescued, the preview, the search on Plants, and a tablet's width. With 2,000 plants, the other screens that I timed opened within a second, as did Matches and Plants with 60 more artists.
+
+I didn't try upgrading older data, a damaged data folder, or the limit of 1,000 pictures.
