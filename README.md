@@ -12,62 +12,78 @@ NOTES.md has the rules, the open questions, and who may see and do what. Any coo
 A name that another account has is refused, ignoring the case of A to Z and spaces at either end. Names that only look alike aren't caught, such as "Ann" with a Cyrillic A, or "Émile" and "émile".
 
 ## What's proved
-`stet prove --thorough` proves these, for calls that don't panic. It takes the word of Stet's libraries that they store rows, and say who is calling, as they should. Here an artist *can see* a stage if it shares a week, from the clock's current one on, with one of their own saved visits.
+`stet prove --thorough` proves these, for calls that don't panic. It trusts Stet's libraries to store rows and to say who is calling. The proofs are about what the server sends and saves. How the page shows that, what its buttons do and the wording of notices and journal entries are only tested.
 
-**What the server says of each plant.** The list has every plant, and both there and for a single plant:
-- It's finishable alone exactly when it has undrawn stages, and each is within the artist's reach: it's free or their own, and they can see it.
-- It needs a second artist exactly when they've drawn one stage or have one within reach, and an undrawn one is neither within their reach nor held by someone who can see it.
-- A claim is at risk exactly when it's undrawn and its own artist can't see it, and it carries that artist's name.
-- A claim is overbooked exactly when it's undrawn, isn't at risk and has no week in its artist's plan, and it's that artist or the staff who are asking.
-- A stage has a planned week exactly when its artist's plan now gives it one, and it's that artist or the staff who are asking. It's that very week. So it hasn't passed, the stage is undrawn and expected then, and the artist is here. How the page shows it, and picks and sorts by the earliest for "Next drawing", is only tested.
-- The artists suggested for a stage that's open or at risk are exactly the others who can see it.
+An artist *can see* a stage if it's expected during one of their visits, this week or later. A stage is *within their reach* if it's undrawn, it's free or their own, and they can see it. Visits are whatever the artist has entered, and they can enter past ones.
 
-**An artist's plan.** It's made from just their own saved pace, visits, undrawn claims and drawings of this week.
-- It puts a stage only in a week, from this one on, when it's expected and they're here.
-- No week has more than their pace, less this week's drawings.
+**What the server says of each plant.** The list has every plant. Both there and for a single plant:
+- An artist can finish it alone exactly when it has undrawn stages, and all of those are within their reach.
+- It needs a second artist exactly when two things hold. The artist has drawn a stage or has one within reach, and some other undrawn stage is neither within their reach nor held by someone who can see it.
+- A claim carries its artist's name. It's at risk exactly when it's undrawn and that artist can't see it.
+- To its artist and the staff, a claim is overbooked exactly when it's undrawn, isn't at risk and has no week in that artist's plan. To anyone else it's simply claimed.
+- To its artist and the staff, a stage's planned week is exactly the one that the plan now gives it, if any. Nobody else is sent it. Picking the earliest for "Next drawing", and sorting by it, are only tested.
+- A stage that's open or at risk suggests exactly the artists who can see it, apart from whoever is asking.
+
+**An artist's plan.** It's made from just their own pace, visits, undrawn claims and drawings of this week.
+- It puts a stage only in a week when it's expected and they're here, and never in one that has passed.
+- No week has more stages than their pace, and this week's drawings use up this week's room.
 - No other plan that keeps to those limits places more of their claims.
 
-Which stage wins a tie is only tested, and so is how the page shows the plan. So is "No room in your plan", which share/room.stet works out by a quicker method than the server's, and that a claim is accepted whenever there's room.
+Three things are only tested: which stage wins a tie, that a claim is accepted whenever there's room, and the page's "No room in your plan".
 
-**Recording a drawing.** An artist's own undrawn stage is accepted for a week exactly when that week has begun, they were visiting, and it's at most four weeks before the stage's first, as that is now or as it was when they claimed. The daily limit on journal entries can still refuse it. Which weeks the page offers is only tested, and so is filling in the first week of a claim from an earlier release. No test sees main.stet do that as it starts, since a scene can't save such a claim.
+**Recording a drawing.** An artist can record their own undrawn stage for a week exactly when that week has begun, they were visiting, and it's no more than four weeks early. Early is measured from the stage's first expected week, now or when they claimed it, whichever is sooner. The daily limit on journal entries can still refuse it.
 
-**What no call to the server can do.** These are also checked at run time, on every change.
-- add anyone to the list of people's names, as each new account is, unless staff do it;
-- give someone a name that another account has, apart from the coordinator that ADMIN_EMAIL adds;
-- give a stage that has an artist to another one;
-- revise dates and also remove or alter a claim, a drawing or a picture;
-- move an artist's undrawn stage, release someone else's claim, take back someone else's drawing or remove their picture, without saving that artist a new, unread notice about that very plant and stage. It has to be urgent, except for a move that doesn't newly put the claim at risk. Its wording is only tested;
-- save a note or give up a stage without an unread notice about that plant for its gardener or, while they're disabled or off the staff, for every enabled coordinator, apart from whoever did it. That nobody else on the staff gets one is only tested;
+That the drawing is then saved with the chosen week is only tested. So is giving a first week to a claim from an earlier release, and no test sees the server do that as it starts.
+
+**What no call to the server can do.** These are also checked at run time, on every change. They don't say that a fair request succeeds, which is only tested.
+
+With claims and drawings, no call can:
 - claim a stage for someone else, or one that the artist can't see;
-- save a new claim that has no week in its artist's plan, or that leaves none for a claim of theirs that had one;
-- revise a plant's dates so that one of its artists has a claim, on any plant, that had a week and now has none, without saving them a new, unread, urgent notice about that very plant and stage. That it's their only notice about it, and says which plant moved, is only tested;
-- set or remove someone else's pace;
-- record someone else's drawing, or one for a week that hasn't begun or in which they weren't visiting;
-- record a drawing more than four weeks early, or change the first week that a claim was made with;
+- give a stage that has an artist to another one;
+- save a new claim that has no week in its artist's plan, or that leaves another of their claims with no week when it had one;
+- revise dates and also remove or alter a claim, a drawing or a picture;
+- record someone else's drawing, or one for a week that the rule above forbids;
+- change the first week that a claim was made with;
 - let anyone but its artist or a coordinator undo a drawing or remove its picture, or anyone but those and the plant's gardener release a claim;
-- leave a picture on an undrawn stage, put one on someone else's drawing, or save one whose type isn't an image's;
+- leave a picture on an undrawn stage, put one on someone else's drawing, or save one whose type isn't an image's.
+
+With notices, no call can do any of these without saving the artist a new, unread notice about that very plant and stage:
+- move their undrawn stage. The notice is urgent if that newly puts the claim at risk;
+- revise a plant's dates so that a claim of theirs, on any plant, is left with no week when it had one. The notice is urgent. That it's their only one about that claim is only tested;
+- let someone else release their claim, take back their drawing or remove their picture. The notice is urgent.
+
+Nor can a call save a note, or give up a stage, without an unread notice for the plant's gardener. While the gardener is disabled or off the staff, every enabled coordinator gets it instead. Whoever made the change needn't be told. That nobody else on the staff is told is only tested.
+
+With plants and journals, no call can:
 - let an illustrator change a plant, or anyone but its gardener or a coordinator edit its details or withdraw it;
-- let anyone but a coordinator hand a plant on, or hand it to anyone but enabled staff, or without a journal entry and a notice for its new gardener, unless that's who did it;
-- withdraw a plant that has a claim, rewrite a journal, enter someone else's visits or change their notices;
-- make or release a claim, or record or take back a drawing, without adding to that plant's journal. What the entry says is only tested;
-- add a journal entry for a claim without saving, for each stage that it names, the week that the artist's plan then gives it;
-- change an entry's weeks, give any to an older entry, remove them while the plant stays, or remove the entry and leave them. That the journal shows each entry with its own weeks is only tested;
-- remove someone else's picture without a journal entry which says that they removed that stage's;
+- withdraw a plant that has a claim;
+- let anyone but a coordinator hand a plant on, or hand it to anyone but enabled staff;
+- hand a plant on without a journal entry, or without a notice for its new gardener if someone else did it;
+- make or release a claim, or record or take back a drawing, without adding to that plant's journal. Which stages the entry names is only tested;
+- remove someone else's picture without a journal entry that says so;
+- change a journal entry, or remove one while its plant stays. An entry does show its author's current name;
+- add a claim's entry without saving the week that the artist's plan then gives each stage in it;
+- change an entry's weeks, give any to an older entry, remove them while the plant stays, or remove the entry and leave them. That each entry is shown with its own weeks is only tested.
+
+With people, no call can:
+- add a person to the list of names, unless staff do it. That there's no other way to get an account is only tested;
+- give someone a name that another account has, apart from the coordinator that ADMIN_EMAIL adds. Names that only look alike aren't caught, even "Ann Lee" with a second space in the middle;
+- enter someone else's visits, set or remove their pace, or change their notices;
 - save a visit for someone who is on the staff by then.
 
 **Mail.** Sending an urgent notice queues one letter, with its words, to its reader's address, unless their account is disabled. Delivering it is only tested.
 
-**Long lists.** Each read of a journal, or of one kind of someone's notices, returns at most 50 rows. That the rest can be reached, and that they're counted correctly, is only tested.
+**Long lists.** Each read of a journal, or of one kind of someone's notices, returns no more than a fixed number of rows. That the number is 50, that the rest can be reached and that they're counted correctly are only tested.
 
-**A revision's preview.** For any dates, share/preview.stet gives each of the plant's stages the status that the server would, overbooked included, and a revision that succeeds saves the dates that were sent. That supposes that no claim, visit, pace or other plant changes meanwhile, and that the week doesn't turn. Its list of the claims on other plants that would be overbooked is only tested, as are how the page calls it, the names that it shows and its wording.
+**A revision's preview.** For any dates, the preview works out the status that the server would give each of the plant's stages, overbooked included. A revision that succeeds saves the dates that were sent. The preview holds only until the week turns, or a claim, visit, pace or other plant changes. Its artists' names, and its list of the claims on other plants that would be overbooked, are only tested.
 
-**Visits, paces and plans stay private.** Changing other people's visits or paces, or the weeks that were saved with their journal entries, makes no difference to a reply or a refusal that an illustrator gets, as long as the same artists can see the same stages. Who can see a stage does itself say something as the weeks pass, which NOTES.md allows.
+**Visits, paces and plans stay private.** An illustrator can learn which stages another artist can see. Beyond that, no query's answer to them depends on other people's visits or paces, or on the weeks saved with their journal entries. Watching who can see a stage as the weeks pass can still show when someone left, which NOTES.md allows.
 
-**Notices stay private.** Changing other people's notices, or how many they have, makes no difference to a reply or a refusal that anyone gets, staff included. That the list of one's own is fetched without regard to anyone else's is only tested. A journal does show the events that send notices, though not whether those have been read.
+**Notices stay private.** No query's answer to anyone, staff included, depends on other people's notices or on how many they have. The step that fetches one's own notices is only tested for this. A journal does show the events that send notices, though not whether those have been read.
 
-Both cover the twelve queries in src/privacy.stet, which today are all but the staff's list of people. That list, the line in which `garden.care` fetches the State, mutations, what they save, and the route for pictures are only tested for leaks, and timing isn't checked.
+Both privacy proofs cover the twelve queries in src/privacy.stet, refusals included. These are only tested for leaks: the staff's list of people, the line in which `garden.care` fetches the saved data, the route for pictures, and every call that changes something, with what it saves. Timing isn't checked.
 
-The compiler checks the lists in src/main.stet: which functions can look inside saved visits, paces, journal entries' weeks and notices, which exports can ask whether someone else can see a stage, and which functions can write such a private row.
+The compiler also checks the lists in src/main.stet. They say which functions can look inside or save visits, paces, journal entries' weeks and notices, and which exports can ask whether someone else can see a stage.
 
 ## What's only tested
 `stet test --thorough --scripts` tests the rest: what the screens show, that fair requests are accepted, that visits are saved as they were entered and cleared when someone leaves, that a pace is saved as it was entered, the limits on dates and uploads, other notices, whether a plant is shown as needing a gardener, a plate's credits, and accounts. Three rules are checked at run time: only staff can set someone else's name, an illustrator makes at most 500 journal entries a day, and their visits are cleared only if they've been disabled or have joined the staff.
