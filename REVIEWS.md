@@ -31,3 +31,38 @@ README.md or NOTES.md allows each of these, or leaves it open. I tried them all.
 - In Chromium: double clicks, a release of a claim that had just been rescued, the preview, the search on Plants, and a tablet's width. With 2,000 plants, the other screens that I timed opened within a second, as did Matches and Plants with 60 more artists.
 
 I didn't try upgrading older data, a damaged data folder, or the limit of 1,000 pictures.
+
+## 8 January 2027, of commit 9fa81fc
+A second look at the same code, where the first didn't go. Two small bugs, both about pictures. I found no lost data and no panic. The two bugs above haven't been mended.
+
+### Bugs, worst first
+**1. An artist's own upload is taken for someone else's change, and her next action is refused.**
+- **Input.** In Chromium, Ann opens a plant whose bud she has claimed. She records the drawing, adds a picture, and sees it appear. She realizes that it's the wrong stage, presses "Take back", and confirms. Nobody else is using the app.
+- **Right answer.** The drawing is taken back. Rule 7 of NOTES.md lets her do that, her screen is up to date, and the only change was her own.
+- **What it did.** It said "That wasn't saved, because this has changed since you opened it", and the bud stayed drawn. A second try worked, and so does the first if she has added no picture. "Remove picture" is refused in the same way, if she opens a page that has a picture, removes it, adds another and removes that.
+
+**2. An artist who reaches her 1,000 pictures is told that the site is full, and to wait.**
+- **Input.** Ann has 1,000 pictures, of under 100 bytes each. She adds one to another of her drawings, from the plant's page.
+- **Right answer.** A refusal which says that she has reached her own limit, the one in NOTES.md. At her other limit, of 1 GB, the server answers "You don't have enough storage left for that."
+- **What it did.** It showed the file as being sent, and then said "This site has no room to save that. Please try again later.", with a "Try again" button. The site had room, and waiting can't help. It was accepted once one of her pictures had gone.
+
+### For the owner to decide
+README.md or NOTES.md allows each of these, or leaves it open. I tried them all.
+- **In a large garden, another illustrator can work out someone's coming visit to the week.** NOTES.md says "roughly". With 2,000 plants, Ann crossed off the weeks of every open stage that didn't suggest Bo. That left weeks 3 to 12, which was exactly his visit.
+- **Plates downloads whole scans for its thumbnails.** With 30 plates whose pictures were 4 MB each, opening it fetched 119 MB, or 71 MB at a phone's width, where each is 93 pixels wide.
+- **Plates is slow when it's long.** With 2,000 finished plates and no pictures, it drew 158,000 elements and took 3 to 4.5 s, or 15 s with the processor slowed four times. It isn't among the screens that NOTES.md says have to stay quick.
+- **A gardener can enable an illustrator whom a coordinator has disabled,** and they can then sign in. NOTES.md says only that a gardener invites and disables them.
+- **Nobody on the staff is told that an invitation couldn't be mailed.** Inviting é@example.com succeeded, but the relay couldn't take that address. The mail was given up after one try, and only the server's log said so.
+- **Reloading "Offer a plant" empties the form.** The page quotes the text that was typed, but the six chosen weeks are gone.
+
+### What I tried, and found sound
+- Upgrading data that was saved by builds of 639506d, bc0cdaa and a426601. Plants, claims, drawings, journals, notices, visits, accounts, sessions and an open invitation all survived, as did a picture from the oldest. An older claim kept its earliest week through a revision.
+- A data folder whose log was cut short, altered or missing, where the server refused to start and said why. A picture that was missing or cut short got an error, and the rest were served.
+- Both limits on pictures, replacing one at the limit, and 1,100 replacements and 1,100 refused files, which used up no allowance.
+- In Chromium, an upload that fails or goes offline after the artist has moved to another screen.
+- Two coordinators demoting each other at once, 30 times, and ADMIN_EMAIL naming an illustrator, a gardener, an invited account or a disabled one.
+- Invitations while the relay was down or deferring, and an urgent letter queued while SITE_URL was missing. All arrived after restarts.
+- Two gardeners on one revision form, Cancel and Back in forms, a note written from a journal's earlier page, and double clicks on Matches and Notices as their rows move.
+- Scrolling to all 2,000 rows of Matches and Season at a phone's width, and keeping one's place on Matches through a colleague's save and Back. At that width the other screens fit, apart from a plant's page whose text had words of 80 letters or more.
+
+I couldn't try out/backup, since `stet deploy docker` doesn't run on this machine.
