@@ -3,8 +3,11 @@
 import calls { Seen }
 import test_tabs { BrowserTab, css, in_row, role }
 import server/scenarios { TestClient }
+import ../share/matching { Status }
 import ../share/season { Season, Stage }
-import ./helpers { claiming, gardener, illustrator, offer_of, revising, set_pace, span }
+import ./drawings
+import ./garden
+import ./helpers { claiming, gardener, illustrator, offer_of, revising, set_pace, span, week }
 import ./main { play }
 import ./plants
 import ./visits
@@ -73,5 +76,37 @@ test "with 2,000 plants, Season is small and reaches the last stage that's passe
     tab.click(in_row("Plant 0073", "Release fruit"))
     tab.click("Release claim")
     expect tab.texts(css(".stats dd")) == ["2832", "0", "0", "299", "0", "0 of 2000"]
+  })
+}
+
+// Offers 120 plants, and brings at least 300 of their stages to this status.
+fn fill_garden(gus: TestClient, status: Status) {
+  ann = illustrator("ann", [span(0, 51)])
+  set_pace(ann, 7)
+  expected = if status is :passed { span(-2, -1) } else { span(0, 51) }
+  dates = Season { bud: expected, flower: expected, fruit: expected }
+  ids = List.filled_by(120, i => gus.send(Server.plants.offer(offer_of(name_of(i), dates))))
+  if status is not :open | :passed {
+    for id in ids { ann.send(claiming(id, Stage.all, dates)) }
+  }
+
+  match status {
+    :open | :passed | :claimed => {}
+    :overbooked => set_pace(ann, 1)
+    :at_risk => remove_visits(ann)
+    :drawn => for id in ids {
+      for stage in Stage.all { ann.send(Server.drawings.record(id, stage, week(0))) }
+    }
+  }
+}
+
+test "Season is small whichever status its stages have" with test_tabs {
+  set_time_limit(5m)
+  play(() => {
+    (gus, status) = (gardener("gus"), each(Status.all))
+    fill_garden(gus, status)
+    cards = gus.send(Server.garden.plants()).flat_map(plant => plant.stages)
+    expect cards.count(card => card.status == status) >= 300
+    check_is_small(gus.open_tab("/"))
   })
 }
