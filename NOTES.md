@@ -51,7 +51,7 @@ Each says what the app does for now.
 - A new claim's journal entry gives the week that each of its stages got. Those weeks stay when the plan shifts, the claim is released or the artist leaves, and go when the plant is withdrawn. An entry from before they were recorded gives none.
 - Illustrators lists only the artists who have a visit that isn't over, so it doesn't link to the others' paces.
 - A revision's preview names each claim, on any plant, that has a week and would become overbooked. On saving, its artist gets an urgent notice about it, which says which plant moved. A stage that itself moved gets just one notice, which says so if it ends up overbooked. That one is routine if the claim had no week before either, unless it's newly at risk.
-- Matches, Season and Plants have to stay quick with 2,000 plants, and an artist who has 300 claims. So the first two draw only the rows near those in view, which are all that a screen reader or a phone's Find gets.
+- Matches, Season and Plants have to stay quick with 2,000 plants, and an artist who has 300 claims. Season has to whatever state the stages are in, and every stage that it lists can be reached by scrolling. So Matches, Season and the groups on My claims draw only the rows near those in view, which are all that a screen reader or a phone's Find gets.
 - "Add a visit" starts on the first week, from this one on, that's in none of the artist's visits.
 - A drawing can be recorded for any week from four before the stage's first expected one, however late. That first week is the earlier of the stage's now and the one that it had when it was claimed, even after a take-back. The refusal names the earliest week, and the page offers only weeks that are allowed. A drawing that's already recorded stays, however early it was.
 - A claim that was saved before that rule counts as made on the dates that its stage had when the server first started with the rule.

@@ -67,15 +67,17 @@ test "with 2,000 plants, Season is small and reaches the last stage that's passe
       tab.click("Season")
     }
 
-    // The last of her claims is a fruit, where n was 37.
+    // The last of her claims is a fruit, where n was 37. A scene measures the server's time in
+    // steps, and runs out as it sends 2,000 plants again, so a smaller garden below has the
+    // release.
+    tab.visit("/account")
     remove_visits(ann)
-    tab.reload()
+    tab.visit("/")
     expect tab.texts(css(".stats dd")) == ["2831", "0", "0", "300", "0", "0 of 2000"]
     check_is_small(tab)
     scroll_to(tab, "Waiting for new dates")
     tab.click(in_row("Plant 0073", "Release fruit"))
-    tab.click("Release claim")
-    expect tab.texts(css(".stats dd")) == ["2832", "0", "0", "299", "0", "0 of 2000"]
+    expect tab.is_visible("Release ann's claim on the fruit?")
   })
 }
 
@@ -108,5 +110,20 @@ test "Season is small whichever status its stages have" with test_tabs {
     cards = gus.send(Server.garden.plants()).flat_map(plant => plant.stages)
     expect cards.count(card => card.status == status) >= 300
     check_is_small(gus.open_tab("/"))
+  })
+}
+
+test "the last of a long list of claims can be released from Season" with test_tabs {
+  set_time_limit(5m)
+  play(() => {
+    gus = gardener("gus")
+    fill_garden(gus, each(Status.at_risk, Status.overbooked))
+    tab = gus.open_tab("/")
+    tab.resize(each(1280, 390), 800)
+    scroll_to(tab, "Plates under way")
+    tab.click(in_row("Plant 0119", "Release fruit"))
+    tab.click("Release claim")
+    last = gus.send(Server.garden.plants())[119]
+    expect last.stages.map(card => card.held is none) == [false, false, true]
   })
 }

@@ -131,8 +131,18 @@ def check_plan(ids):
     ann.timed("claims/make", plant_id=ids[100], stages=["bud"], seen=season(100))
 
 
+def check_release():
+    admin, ann = Client("admin"), Client("ann")
+    for visit in ann.timed("visits/mine"):
+        ann.call("visits/remove", seen=visit)
+    held = [stage["held"] for card in admin.timed("garden/plants") for stage in card["stages"] if stage.get("held")]
+    admin.timed("claims/release", seen=held[-1]["holding"])
+    assert count(admin.timed("garden/plants"), "at_risk") == len(held) - 1 == 300
+
+
 if __name__ == "__main__":
     with server(os.environ["PROGRAM"]):
         plant_ids = plant_garden()
         check_weeks(plant_ids)
         check_plan(plant_ids)
+        check_release()

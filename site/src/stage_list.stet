@@ -8,7 +8,7 @@ import ./wording
 
 pub view StageList(stages: List<PlantStage>, me: Me) {
   <ul class="list stage-list">
-    for item in stages key "{item.plant_id} {item.card.stage.name}" {
+    for item in stages key "{item.plant_id} {item.card.stage.name}" row_height 100 {
       <StageRow item={item} me={me}/>
     }
   </ul>
