@@ -30,6 +30,31 @@ test "nobody can take another's name, whatever its case and the spaces around it
   })
 }
 
+const disguises: [Str] = [
+  "Ann  Lee",
+  "Ann\tLee",
+  "Ann\u{a0}Lee",
+  "Ann\u{200b} \u{200b}Lee",
+  "Ann Lee\u{a0}",
+  "Ann Lee\u{200b}",
+]
+
+test "nobody can pass for Ann Lee by other spaces or invisible characters" {
+  play(() => {
+    (gus, ann, bo) = (gardener("Gus"), joined("Ann"), joined("Bo"))
+    expect rename(ann, "Ann Lee").status() == 200
+    everyone = gus.send(Server.people.list())
+    for name in disguises {
+      expect rename(bo, name).contains(refusal) and invite(gus, name, "new").contains(refusal)
+    }
+
+    expect gus.send(Server.people.list()) == everyone
+    for name in ["AnnLee", "Ann B Lee"] { expect rename(bo, name).status() == 200 }
+    expect rename(ann, "Ann  Lee").status() == 200 and rename(bo, "ann lee").contains(refusal)
+    expect ann.send(Server.account.me()).name == "Ann  Lee"
+  })
+}
+
 test "an invitation can't have the name of any account, even a disabled or invited one" {
   play(() => {
     (gus, _) = (gardener("Gus"), gardener("Gil"))
