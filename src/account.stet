@@ -3,6 +3,7 @@ import calls { Edit }
 import server/backend { Now, Password, Session, User }
 import ../share/weeks { Span, Week }
 import ./access
+import ./names
 import ./roles { Role }
 import ./state { database, State }
 
@@ -30,14 +31,14 @@ export mutation rename(user: User, edit db: State, name: Edit<UserName>) -> User
 // A name that's already this account's isn't refused, since older data can have namesakes.
 pub fn set_name(edit db: State, id: Str, name: UserName) {
   spec is_taken = any (other_id, other) in (old db).names.entries() {
-    other_id != id and other.trim().lower_ascii() == name.trim().lower_ascii()
+    other_id != id and names.are_same(other, name)
   }
 
   claim fails == (is_taken and (old db).names.row(id) != name)
   claim if succeeds { db.names.row(id) == name }
   claim db.names.differs_only_at((old db).names, id)
   claim identical(db.names, old db.names) or every (other_id, other) in db.names.entries() {
-    other_id == id or other.trim().lower_ascii() != name.trim().lower_ascii()
+    other_id == id or not names.are_same(other, name)
   }
 
   if db.names.get(id) == name { return }

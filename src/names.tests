@@ -2,12 +2,15 @@
 import calls { Edit }
 import tasks
 import test_tabs
+import server/backend
+import server/saved_state
 import server/scenarios { Reply, TestClient, anonymous, checkpoint, start, wait }
 import ./account { joined, mailed_code, signed_in }
 import ./helpers { gardener }
 import ./main { play }
 import ./people { invited }
 import ./reset
+import ./state { State }
 
 with scenarios
 
@@ -19,6 +22,50 @@ fn rename(who: TestClient, name: Str) -> Reply {
 
 fn invite(staff: TestClient, name: Str, address: Str) -> Reply {
   staff.post_call(Server.people.invite(name, "{address}@example.com", :illustrator))
+}
+
+const zero_width: [Char] = ['\u{200b}', '\u{200c}', '\u{200d}', '\u{2060}', '\u{feff}']
+
+// Unicode's White_Space.
+fn is_white(code: Int) -> Bool {
+  code is 0x9..=0xd | 0x20 | 0x85 | 0xa0 | 0x1680 | 0x2000..=0x200a
+    or code is 0x2028 | 0x2029 | 0x202f | 0x205f | 0x3000
+}
+
+test "of all characters, only white space is a space, and only five others are left out" {
+  set_time_limit(2m)
+  for code in 0..=0x10ffff {
+    c = Char.of(code) else continue
+    expect are_same("a{c}b", "a b") == is_white(code)
+    expect are_same("a{c}b", "ab") == zero_width.has(c)
+  }
+}
+
+type Piece = letter | capital | other_letter | space | tab | no_break_space | zero_width_space
+
+table spelled(piece: Piece) -> Str {
+  :letter           => "a"
+  :capital          => "A"
+  :other_letter     => "É"
+  :space            => " "
+  :tab              => "\t"
+  :no_break_space   => "\u{a0}"
+  :zero_width_space => "\u{200b}"
+}
+
+test "a name is the same as its words with one space between them" (pieces: List<Piece>) {
+  var words: List<Text> = [""]
+  for piece in pieces {
+    match piece {
+      :letter | :capital => words[words.size - 1].add("a")
+      :other_letter => words[words.size - 1].add("É")
+      :space | :tab | :no_break_space => words.push("")
+      :zero_width_space => {}
+    }
+  }
+
+  typed = pieces.map(piece => Text(spelled(piece))).join("")
+  expect as_read(typed) == words.filter(word => not word.is_empty()).join(" ")
 }
 
 test "nobody can take another's name, whatever its case and the spaces around it" {
@@ -94,6 +141,19 @@ test "ADMIN_EMAIL adds its coordinator though the name is taken, and namesakes k
     expect rename(second, "Coordinator").status() == 200
     expect rename(second, "coordinator").contains(refusal)
   })
+}
+
+// No call can save such names now, so this builds the rows and calls the export itself.
+test "people whose names clash in older data can each save their own unchanged" {
+  var before = State {}
+  before.names.insert("ann", "Ann Lee")
+  before.names.insert("bo", "Ann  Lee")
+  for (id, name) in before.names.all().to_list() {
+    var db = copy before, tx = saved_state.fake_tx(id, Moment.epoch())
+    expect account.rename(backend.fake_user(id), edit db, Edit.of(name, name)) == name
+    saved_state.run_rules(before, db, edit tx)
+    expect tx.broken_rule is none and db.names.all().values() == ["Ann Lee", "Ann  Lee"]
+  }
 }
 
 test "of three people who ask for one name at once, only one gets it" {

@@ -7,6 +7,7 @@ import ../share/plan { Plan }
 import ../share/season { Stage }
 import ../share/weeks
 import ./access
+import ./names
 import ./roles { Role }
 import ./state { Notice, State, claim_key }
 
@@ -33,7 +34,7 @@ pub fn new_names_are_free(before: State, after: State, tx: Tx) -> Bool {
     name = now else return true
     if was is none and id == tx.user_id { return true }
     after.names.all().to_list().all(((other_id, other)) => {
-      other_id == id or other.trim().lower_ascii() != name.trim().lower_ascii()
+      other_id == id or not names.are_same(other, name)
     })
   })
 }

@@ -107,7 +107,9 @@ test "nobody is given another's name, though namesakes can keep theirs" {
   before.names.insert("namesake", "ann")
   before.names.insert("bo", "Bo")
   for id in ["bo", "namesake", "new"] {
-    expect broken_in(before, "gus", db => db.names.put(id, " ANN ")).contains("another's name")
+    for name in [" ANN ", "a\u{2060}nn\u{a0}"] {
+      expect broken_in(before, "gus", db => db.names.put(id, name)).contains("another's name")
+    }
   }
 
   expect broken_in(before, "bo", db => db.names.put("bo", "BO")) == ""
