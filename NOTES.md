@@ -20,7 +20,7 @@ Each says what the app does for now.
 13. Only a drawn stage has a picture. Only I can add one to my drawing, and only I or a coordinator can remove it. Nobody else removes my picture without my being told, by an urgent notice about that plant and stage, and the journal records who did.
 14. Nobody gets an account unless staff invite them, or ADMIN_EMAIL names them.
 15. While a plant's gardener is disabled or off the staff, their new notices about it go to every enabled coordinator instead, and its page says that it needs a gardener.
-16. No rename or invitation gives someone a name that another account has, even a disabled or invited one. The case of A to Z, and spaces at either end, are ignored.
+16. No rename or invitation gives someone a name that another account has, even a disabled or invited one. Names are compared without U+200B to U+200D, U+2060 and U+FEFF. Each run of Unicode white space then counts as one space, or as none at either end, and the case of A to Z is ignored.
 17. My plan puts a stage only in a week when it's expected and I'm here, never exceeds my pace, and places as many of my claims as any such plan could.
 18. No new claim overbooks me. Nothing but a new claim is ever refused for lack of room.
 19. Revised dates never take away a claim's place in my plan without my being told, by an urgent notice about that plant and stage.
@@ -70,4 +70,4 @@ Each says what the app does for now.
 - A picture is kept and shown exactly as it was sent, with any location that a camera saved in it, and the upload button warns of that.
 - A picture can be up to 8 MB. Each artist can keep 1,000 pictures, and 1 GB in all. Taking back a drawing deletes its picture. If someone else took it back, the journal records both, and one notice tells the artist of both. Removing or replacing one's own picture makes no notice or entry.
 - When an illustrator is disabled or joins the staff, their claims and drawings stay. Their visits don't come back if they're enabled again.
-- Namesakes from older data keep their names, and can be invited again by them. A plate credits each of them. ADMIN_EMAIL always adds its coordinator as "Coordinator", even if that name is taken.
+- A name is saved as it was typed. Namesakes from older data keep their names, and can save them unchanged or be invited again by them. A plate credits each of them. ADMIN_EMAIL always adds its coordinator as "Coordinator", even if that name is taken.

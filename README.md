@@ -9,7 +9,7 @@ Open http://127.0.0.1:8081 and sign in with those, as the coordinator. Offer a p
 
 NOTES.md has the rules, the open questions, and who may see and do what. Any coordinator can demote or disable another.
 
-A name that another account has is refused, ignoring the case of A to Z and spaces at either end. Names that only look alike aren't caught, such as "Ann" with a Cyrillic A, or "Émile" and "émile".
+A name that another account has is refused. That ignores the case of A to Z, the zero-width characters U+200B to U+200D, U+2060 and U+FEFF, white space at either end, and the kind and amount of it between words. Other look-alikes aren't caught, such as "Ann" with a Cyrillic A or a soft hyphen, or "Émile" and "émile".
 
 ## What's proved
 `stet prove --thorough` proves these, for calls that don't panic. It trusts Stet's libraries to store rows and to say who is calling. The proofs are about what the server sends and saves. How the page shows that, what its buttons do and the wording of notices and journal entries are only tested.
@@ -67,7 +67,7 @@ With plants and journals, no call can:
 
 With people, no call can:
 - add a person to the list of names, unless staff do it. That there's no other way to get an account is only tested;
-- give someone a name that another account has, apart from the coordinator that ADMIN_EMAIL adds. Names that only look alike aren't caught, even "Ann Lee" with a second space in the middle;
+- give someone a name that another account has, apart from the coordinator that ADMIN_EMAIL adds. Which names count as the same is only tested, on every character and on generated names;
 - enter someone else's visits, set or remove their pace, or change their notices;
 - save a visit for someone who is on the staff by then.
 

@@ -42,17 +42,14 @@ pub fn set_name(edit db: State, id: Str, name: UserName) {
   }
 
   if db.names.get(id) == name { return }
-  key = name_key(name)
   if db.names.all()
       .to_list()
-      .any(((other_id, other)) => other_id != id and name_key(other) == key) {
+      .any(((other_id, other)) => other_id != id and names.are_same(other, name)) {
     fail calls.invalid("Someone else has that name. Try adding an initial.")
   }
 
   db.names.put(id, name)
 }
-
-fn name_key(name: Str) -> Text { name.trim().lower_ascii() }
 
 // Staff invite everyone, in people.stet. This answers a page that still has the form for joining.
 export mutation join(name: Text, email: Text, password: Password, code: Text?) by anyone {
