@@ -1,7 +1,7 @@
 // What the scenes share. A scene starts on Monday, March 1, 2027, which is week 0 here.
 import calls { Edit, ExportCall, Seen }
 import codec
-import test_tabs { BrowserTab }
+import test_tabs { BrowserTab, css }
 import server/scenarios { TestClient }
 import ../share/description { Details }
 import ../share/matching { Status }
@@ -79,6 +79,11 @@ const one_pixel =
 pub fn png() -> calls.Upload<8_000_000> {
   bytes = codec.from_base64(one_pixel) else panic("it's base64")
   calls.Upload { client_file_name: "bud.png", client_content_type: "image/png", bytes }
+}
+
+pub fn add_picture(tab: BrowserTab, stage: Stage) {
+  tab.add_file("bud.png", "image/png", png().bytes)
+  tab.type(css(".panel[aria-label={stage.label}] input[type=file]"), "bud.png")
 }
 
 pub fn pick_weeks(tab: BrowserTab, subject: Str, picked: Span) {

@@ -1,0 +1,141 @@
+// Which changes stop a release, a take-back or the removal of a picture, on the page.
+import test_tabs { BrowserTab, css, in_row }
+import server/scenarios { wait }
+import ../share/season { Season, Stage }
+import ./account { signed_in }
+import ./drawings
+import ./helpers {
+  Rose, add_picture, claimed_rose, claiming, gardener, holding, illustrator, offer_of, png,
+  set_pace, span, statuses, week,
+}
+import ./main { play }
+import ./pictures
+import ./plants
+
+with scenarios, test_tabs
+
+// The page and the server each have their own words for it.
+fn was_stopped(tab: BrowserTab) -> Bool { tab.screen().contains("this has changed since you") }
+
+fn release(tab: BrowserTab, stage: Stage) {
+  tab.click("Release {stage.name}")
+  tab.click("Release claim")
+}
+
+fn record(tab: BrowserTab, stage: Stage) {
+  tab.click("Mark {stage.name} as drawn")
+  tab.click("Record drawing")
+}
+
+fn take_back(tab: BrowserTab, stage: Stage) {
+  tab.click("Take back {stage.name}")
+  tab.click("Mark as not drawn")
+}
+
+// If the upload's reply is late, following changes brings the picture first, as it usually does on
+// a real server.
+fn upload(tab: BrowserTab, stage: Stage, is_reply_late: Bool) {
+  if is_reply_late { tab.set_network(:late_reply(1s)) }
+  add_picture(tab, stage)
+  wait(2s)
+}
+
+fn remove_picture(tab: BrowserTab, stage: Stage) {
+  tab.click(in_row(stage.label, "Remove picture"))
+  tab.click("Remove")
+}
+
+fn Rose.address(self) -> Text { "/plants/{@id}" }
+
+fn Rose.has_picture(self) -> Bool { holding(@ann, @id, :bud).value.picture_id is not none }
+
+fn drawn_rose() -> Rose {
+  rose = claimed_rose()
+  rose.ann.send(Server.drawings.record(rose.id, :bud, week(0)))
+  rose
+}
+
+fn tight_season() -> Season {
+  Season { bud: span(0, 0), flower: span(0, 0), fruit: span(0, 0) }
+}
+
+// Ann is here in week 0 alone, and has the bud and the flower. A pace of 1 overbooks the flower.
+fn tight_rose() -> Rose {
+  (gus, ann) = (gardener("gus"), illustrator("ann", [span(0, 0)]))
+  id = gus.send(Server.plants.offer(offer_of("Rosa", tight_season())))
+  ann.send(claiming(id, [:bud, :flower], tight_season()))
+  Rose { id, gus, ann }
+}
+
+// ## One's own changes
+
+test "an artist can take back a drawing to which she has just added a picture" {
+  play(() => {
+    rose = claimed_rose()
+    tab = rose.ann.open_tab(rose.address())
+    record(tab, :bud)
+    upload(tab, :bud, is_reply_late: each(false, true))
+    expect tab.is_visible("Enlarge bud")
+    take_back(tab, :bud)
+    expect not was_stopped(tab)
+    expect statuses(rose.ann, rose.id)[0] == :claimed and not rose.has_picture()
+  })
+}
+
+test "an artist can remove a picture, add another and remove that" {
+  play(() => {
+    rose = drawn_rose()
+    rose.ann.send(Server.pictures.add(rose.id, :bud, png()))
+    tab = rose.ann.open_tab(rose.address())
+    remove_picture(tab, :bud)
+    upload(tab, :bud, is_reply_late: each(false, true))
+    remove_picture(tab, :bud)
+    expect not was_stopped(tab) and not rose.has_picture()
+  })
+}
+
+test "a release isn't stopped by the release that has just made room for its claim" {
+  play(() => {
+    rose = tight_rose()
+    set_pace(rose.ann, 1)
+    tab = signed_in(each("gus", "ann")).open_tab(rose.address())
+    release(tab, :bud)
+    release(tab, :flower)
+    expect not was_stopped(tab) and statuses(rose.gus, rose.id) == [:open, :open, :open]
+  })
+}
+
+test "a picture that's added from elsewhere stops a take-back, once" {
+  play(() => {
+    rose = drawn_rose()
+    tab = signed_in(each("admin", "ann")).open_tab(rose.address())
+    is_asked_first = each(true, false)
+    if is_asked_first { tab.click("Take back bud") }
+    rose.ann.send(Server.pictures.add(rose.id, :bud, png()))
+    wait(each(0s, 5s))
+    if not is_asked_first { tab.click("Take back bud") }
+    tab.click("Mark as not drawn")
+    expect was_stopped(tab) and rose.has_picture()
+
+    take_back(tab, :bud)
+    expect statuses(rose.ann, rose.id)[0] == :claimed
+  })
+}
+
+test "the picture that brings a button doesn't stop it, but one that takes its place does" {
+  play(() => {
+    rose = drawn_rose()
+    tab = signed_in("admin").open_tab(rose.address())
+    rose.ann.send(Server.pictures.add(rose.id, :bud, png()))
+    wait(5s)
+    remove_picture(tab, :bud)
+    expect not rose.has_picture()
+
+    rose.ann.send(Server.pictures.add(rose.id, :bud, png()))
+    wait(5s)
+    remove_picture(tab, :bud)
+    expect was_stopped(tab) and rose.has_picture()
+    remove_picture(tab, :bud)
+    expect not rose.has_picture()
+  })
+}
