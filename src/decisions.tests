@@ -1,9 +1,12 @@
 // Which changes stop a release, a take-back or the removal of a picture, on the page.
+import random
+import test_server { NetworkMode }
 import test_tabs { BrowserTab, css, in_row }
 import server/scenarios { wait }
 import ../share/season { Season, Stage }
 import ./account { signed_in }
 import ./drawings
+import ./garden
 import ./helpers {
   Rose, add_picture, claimed_rose, claiming, gardener, holding, illustrator, offer_of, png,
   set_pace, span, statuses, week,
@@ -102,6 +105,62 @@ test "a release isn't stopped by the release that has just made room for its cla
     release(tab, :bud)
     release(tab, :flower)
     expect not was_stopped(tab) and statuses(rose.gus, rose.id) == [:open, :open, :open]
+  })
+}
+
+test "an artist can take back a drawing while its picture is on its way" {
+  play(() => {
+    rose = drawn_rose()
+    tab = rose.ann.open_tab(rose.address())
+    tab.set_network(each(NetworkMode.late_request(10s), :late_reply(10s), :lost_reply(1)))
+    add_picture(tab, :bud)
+    tab.click("Take back bud")
+    wait(each(0s, 5s, 20s))
+    tab.click("Mark as not drawn")
+    wait(1m)
+    expect not was_stopped(tab) and tab.browser_messages().is_empty()
+    expect statuses(rose.ann, rose.id)[0] == :claimed and not rose.has_picture()
+  })
+}
+
+// Each is a button on one of the plate's stages, with all that it takes to go through with it.
+type Press = claim_it | release | record | take_back | upload | slow_upload | remove_picture
+
+fn button_for(press: Press, stage: Stage) -> Text {
+  match press {
+    :claim_it => "Claim {stage.name} of Rosa"
+    :release => "Release {stage.name}"
+    :record => "Mark {stage.name} as drawn"
+    :take_back => "Take back {stage.name}"
+    :upload | :slow_upload => in_row(stage.label, "Add a picture")
+    :remove_picture => in_row(stage.label, "Remove picture")
+  }
+}
+
+test "whatever someone who is alone on a plant's page presses, it works the first time" {
+  set_time_limit(5m)
+  play(() => {
+    rose = tight_rose()
+    rose.ann.send(claiming(rose.id, [:fruit], tight_season()))
+    set_pace(rose.ann, each(1, 2))
+    tab = rose.ann.open_tab(rose.address())
+    var rng = random.new(each(0..6))
+    for _ in 0..30 {
+      all = Stage.all.flat_map(stage => Press.all.map(press => (press, stage)))
+      offered = all.filter(((press, stage)) => tab.is_visible(button_for(press, stage)))
+      (press, stage) = rng.choice(offered) else panic("an empty plan has room for a claim")
+      earlier = rose.ann.send(Server.garden.one(rose.id))
+      match press {
+        :claim_it => tab.click(button_for(press, stage))
+        :release => release(tab, stage)
+        :record => record(tab, stage)
+        :take_back => take_back(tab, stage)
+        :upload | :slow_upload => upload(tab, stage, is_reply_late: press is :slow_upload)
+        :remove_picture => remove_picture(tab, stage)
+      }
+
+      expect not was_stopped(tab) and rose.ann.send(Server.garden.one(rose.id)) != earlier
+    }
   })
 }
 
