@@ -27,6 +27,7 @@ Each says what the app does for now.
 20. Only I can set my pace. Only I and the staff can see it or my plan. Other illustrators learn nothing of either, beyond the claims that they see. That includes the weeks that a journal records.
 21. A week that's shown as planned, on a plant's page or on Plants, is the one that the artist's plan now gives that stage.
 22. The weeks in a journal entry are those that the plan gave when the claim was made.
+23. I'm never told that something has changed because of what I did on that page, even if that was an upload, or gave another claim a week.
 
 | Who | Sees | Does |
 |-|-|-|
@@ -57,6 +58,7 @@ Each says what the app does for now.
 - A claim that was saved before that rule counts as made on the dates that its stage had when the server first started with the rule.
 - A claim for several stages gets all of them or none, and is refused if the plant's dates have changed since the artist saw them.
 - A release is refused if the claim has changed hands, fallen at risk or been rescued since it was shown, whether from risk or from being overbooked. It's refused just once, and not for a claim that has become overbooked or been planned for another week.
+- A take-back or a picture's removal is refused, just once, if the drawing or its picture has changed since it was shown. What was done in another tab counts as such a change. A take-back cancels any upload for that stage from its own page.
 - A plant needs a second artist when the illustrator can draw or has drawn some of it, and another stage has no artist who can see it. It's out of their reach if they can draw none of it, and have drawn none.
 - A stage that's open or at risk suggests every other illustrator who can see it, in order of name.
 - Other illustrators may infer roughly when someone is here. If an artist leaves while a stage is still on, the week in which they stop being suggested for it, or their claim falls at risk, shows when they left.

@@ -145,10 +145,11 @@ test "whatever someone who is alone on a plant's page presses, it works the firs
     set_pace(rose.ann, each(1, 2))
     tab = rose.ann.open_tab(rose.address())
     var rng = random.new(each(0..6))
+    var all = Stage.all.flat_map(stage => Press.all.map(press => (press, stage)))
     for _ in 0..30 {
-      all = Stage.all.flat_map(stage => Press.all.map(press => (press, stage)))
-      offered = all.filter(((press, stage)) => tab.is_visible(button_for(press, stage)))
-      (press, stage) = rng.choice(offered) else panic("an empty plan has room for a claim")
+      rng.shuffle(edit all)
+      (press, stage) = all.first_where(it => tab.is_visible(button_for(it.0, it.1)))
+        else panic("an empty plan has room for a claim")
       earlier = rose.ann.send(Server.garden.one(rose.id))
       match press {
         :claim_it => tab.click(button_for(press, stage))

@@ -1,11 +1,11 @@
 // Showing and uploading the picture of a drawing.
-import calls
 import uploads
 import extra/zoomable { Zoomable }
 import widgets/dialog
 import ../../src/claims { Holding }
 import ../../src/garden { Held, PlantCard, StageCard }
 import ../../src/pictures
+import ./claim_decision { deciding_on_claim, upload_group }
 import ./sketch { Sketch }
 
 // The artist's picture if there is one, and otherwise a sketch.
@@ -49,7 +49,7 @@ pub view EnlargeableArtwork(plant: PlantCard, card: StageCard) {
 }
 
 pub view PictureButtons(held: Held) {
-  live decision = calls.deciding_on(held.holding)
+  live decision = deciding_on_claim(held.holding, has_button: held.holding.picture_id is not none)
 
   action remove() {
     skip if running
@@ -60,7 +60,7 @@ pub view PictureButtons(held: Held) {
       accept: "Remove",
       is_destructive: true,
     ) {
-      await Server.pictures.remove(@decision.seen)
+      await Server.pictures.remove(await @decision.seen())
     }
   }
 
@@ -82,8 +82,6 @@ pub view PictureButtons(held: Held) {
     </div>
   }
 }
-
-fn upload_group(holding: Holding) -> Text { "{holding.plant_id} {holding.stage.name}" }
 
 action upload(file: File, holding: Holding) {
   overlap if running

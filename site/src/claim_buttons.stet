@@ -9,6 +9,7 @@ import ../../src/account { Me }
 import ../../src/claims
 import ../../src/garden { Held, PlantCard }
 import ./cards
+import ./claim_decision { deciding_on_claim }
 import ./drawing_buttons { RecordButton, TakeBackButton }
 import ./wording
 
@@ -46,7 +47,7 @@ pub view HolderButtons(held: Held, expected: Span, me: Me) {
 }
 
 view ReleaseButton(held: Held) {
-  live decision = calls.deciding_on(held.holding)
+  live decision = deciding_on_claim(held.holding)
   live stage = held.holding.stage.name
 
   action release() {
@@ -55,7 +56,7 @@ view ReleaseButton(held: Held) {
     question = "Release {wording.whose(held)} claim on the {@stage}?"
     detail = "Any artist who can see it will then be free to claim it."
     if await dialog.confirm(question, detail, accept: "Release claim", is_destructive: true) {
-      await Server.claims.release(@decision.seen)
+      await Server.claims.release(await @decision.seen())
     }
   }
 

@@ -1,11 +1,12 @@
 // Recording a drawing, and taking back one that was recorded by mistake.
-import calls
+import uploads
 import widgets/dialog
 import ../../share/weeks { Span, Week, most_weeks_back }
 import ../../src/account { Me }
 import ../../src/claims { Holding }
 import ../../src/drawings
 import ../../src/garden { Held }
+import ./claim_decision { deciding_on_claim, upload_group }
 import ./wording
 
 // There's no button until there's a week that can be recorded.
@@ -62,7 +63,7 @@ view RecordForm(holding: Holding, expected: Span, choices: List<Week>, on.close)
 }
 
 pub view TakeBackButton(held: Held) {
-  live decision = calls.deciding_on(held.holding)
+  live decision = deciding_on_claim(held.holding)
   live stage = held.holding.stage.name
 
   action take_back() {
@@ -71,7 +72,9 @@ pub view TakeBackButton(held: Held) {
     question = "Mark {wording.whose(held)} {@stage} as not drawn?"
     detail = "This is for a drawing that was recorded by mistake. The claim stays, and any picture is deleted."
     if await dialog.confirm(question, detail, accept: "Mark as not drawn", is_destructive: true) {
-      await Server.drawings.take_back(@decision.seen)
+      on_their_way = uploads.queue.filter(it => it.group == upload_group(held.holding))
+      for entry in on_their_way { uploads.cancel(entry.id) }
+      await Server.drawings.take_back(await @decision.seen())
     }
   }
 

@@ -1,0 +1,50 @@
+// What someone saw of a claim, when they release it, take back its drawing or remove its picture.
+import calls { Seen }
+import uploads
+import ../../src/claims { Holding }
+import ../../src/drawings
+import ../../src/pictures
+
+pub fn upload_group(holding: Holding) -> Text { "{holding.plant_id} {holding.stage.name}" }
+
+// If someone else changes the claim while it's shown, that may have gone unnoticed, so it stops the
+// next press. `calls.deciding_on` does the same, but takes this page's own upload for such a
+// change, and also what a release or a take-back does to the plan's other claims.
+//
+// Changes count from when there's first a button, so the one that brings it doesn't stop it.
+pub helper deciding_on_claim(shown: Holding, has_button: Bool = true) {
+  var last_shown = shown
+  var has_had_button = has_button
+  var is_overtaken = false
+  var was_saving = false
+  live is_saving = uploads.is_sending(upload_group(shown))
+    or not Server.claims.release.pending.is_empty()
+    or not Server.drawings.record.pending.is_empty()
+    or not Server.drawings.take_back.pending.is_empty()
+    or not Server.pictures.remove.pending.is_empty()
+
+  task watch {
+    restart on shown, @is_saving
+
+    // A save's change comes while it's under way, or just as it ends.
+    is_own = @is_saving or @was_saving
+    if @has_had_button and not is_own and shown != @last_shown { @is_overtaken = true }
+    @has_had_button = @has_had_button or has_button
+    @was_saving = @is_saving
+    @last_shown = shown
+  }
+
+  pub fn seen() -> Seen<Holding> {
+    // The server may have a picture that this page has sent, and doesn't show yet. `await until`
+    // could go on before `watch` has seen it.
+    while uploads.is_sending(upload_group(shown)) { await sleep(50ms) }
+    if @is_overtaken {
+      @is_overtaken = false
+      fail calls.invalid(
+        "That wasn't saved, because this has changed since you opened it. Please check it and try again."
+      )
+    }
+
+    Seen.of(@last_shown)
+  }
+}
