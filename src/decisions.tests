@@ -9,11 +9,13 @@ import ./drawings
 import ./garden
 import ./helpers {
   Rose, add_picture, claimed_rose, claiming, gardener, holding, illustrator, offer_of, png,
-  set_pace, span, statuses, week,
+  revising, set_pace, span, statuses, week,
 }
 import ./main { play }
+import ./notices
 import ./pictures
 import ./plants
+import ./visits
 
 with scenarios, test_tabs
 
@@ -197,5 +199,42 @@ test "the picture that brings a button doesn't stop it, but one that takes its p
     expect was_stopped(tab) and rose.has_picture()
     remove_picture(tab, :bud)
     expect not rose.has_picture()
+  })
+}
+
+// ## A claim that comes to stand differently
+
+test "a claim that has become overbooked is released the first time" {
+  play(() => {
+    rose = tight_rose()
+    tab = rose.gus.open_tab(rose.address())
+    is_asked_first = each(false, true)
+    if is_asked_first { tab.click("Release flower") }
+    set_pace(rose.ann, 1)
+    wait(5s)
+    expect tab.texts(css(".panel .badge")) == ["Claimed", "Overbooked", "Open"]
+    if not is_asked_first { tab.click("Release flower") }
+    tab.click("Release claim")
+    expect not was_stopped(tab) and statuses(rose.gus, rose.id) == [:claimed, :open, :open]
+    expect rose.ann.send(Server.notices.mine()).map(it => (it.text, it.is_urgent))
+      == [("gus released your claim on the flower.", true)]
+  })
+}
+
+test "a claim that a revision overbooks is released the first time, on My claims too" {
+  play(() => {
+    rose = tight_rose()
+    rose.ann.send(Server.visits.add(span(1, 1)))
+    later_flower = tight_season().shifted([:flower], 1)
+    _ = rose.gus.send(revising(rose.id, tight_season(), later_flower))
+    set_pace(rose.ann, 1)
+
+    tab = rose.ann.open_tab(each(rose.address(), "/claims"))
+    tab.click("Release flower")
+    _ = rose.gus.send(revising(rose.id, later_flower, tight_season()))
+    wait(5s)
+    expect statuses(rose.gus, rose.id)[1] == :overbooked
+    tab.click("Release claim")
+    expect not was_stopped(tab) and statuses(rose.gus, rose.id) == [:claimed, :open, :open]
   })
 }
