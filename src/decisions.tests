@@ -1,8 +1,10 @@
 // Which changes stop a release, a take-back or the removal of a picture, on the page.
+import calls { Seen }
 import random
 import test_server { NetworkMode }
 import test_tabs { BrowserTab, css, in_row }
 import server/scenarios { wait }
+import ../share/matching { Status }
 import ../share/season { Season, Stage }
 import ./account { signed_in }
 import ./drawings
@@ -236,5 +238,93 @@ test "a claim that a revision overbooks is released the first time, on My claims
     expect statuses(rose.gus, rose.id)[1] == :overbooked
     tab.click("Release claim")
     expect not was_stopped(tab) and statuses(rose.gus, rose.id) == [:claimed, :open, :open]
+  })
+}
+
+test "a release is stopped once by a faster pace that rescues it, or a visit that's removed" {
+  play(() => {
+    (rose, is_rescue) = (tight_rose(), each(true, false))
+    if is_rescue { set_pace(rose.ann, 1) }
+    tab = rose.gus.open_tab(rose.address())
+    tab.click("Release flower")
+    if is_rescue {
+      set_pace(rose.ann, 2)
+    } else {
+      rose.ann.send(Server.visits.remove(Seen.of(rose.ann.send(Server.visits.mine())[0])))
+    }
+
+    wait(each(0s, 5s))
+    tab.click("Release claim")
+    expect was_stopped(tab) and statuses(rose.gus, rose.id)[1] != :open
+    release(tab, :flower)
+    expect statuses(rose.gus, rose.id)[1] == :open
+  })
+}
+
+// The week of the flower that makes it stand that way, if Ann draws one stage in each of weeks 0
+// and 1, and has the bud in week 0.
+table Standing | status: Status | flower_week: Int {
+  on_course    | :claimed       | 1
+  overbooked   | :overbooked    | 0
+  at_risk      | :at_risk       | 5
+}
+
+fn rose_that_is(standing: Standing) -> Rose {
+  rose = tight_rose()
+  rose.ann.send(Server.visits.add(span(1, 1)))
+  set_pace(rose.ann, 1)
+  rose.make(standing)
+  rose
+}
+
+fn Rose.make(self, standing: Standing) {
+  dates = @gus.send(Server.garden.one(@id)).season
+  _ = @gus.send(revising(@id, dates, tight_season().shifted([:flower], standing.flower_week)))
+  expect statuses(@gus, @id)[1] == standing.status
+}
+
+fn stops_release(was: Standing, now: Standing) -> Bool {
+  has_fallen_at_risk = was is not :at_risk and now is :at_risk
+  is_rescued = (was is :at_risk and now is not :at_risk) or (was, now) == (:overbooked, :on_course)
+  has_fallen_at_risk or is_rescued
+}
+
+fn Rose.check_release(self, tab: BrowserTab, is_stopped: Bool) {
+  tab.click("Release claim")
+  expect was_stopped(tab) == is_stopped and (statuses(@gus, @id)[1] != :open) == is_stopped
+}
+
+test "of any two changes on a plant's page, only a risk or a rescue stops a release, and once" {
+  set_time_limit(5m)
+  play(() => {
+    (first, second, third) = (each(Standing.all), each(Standing.all), each(Standing.all))
+    rose = rose_that_is(first)
+    tab = rose.gus.open_tab(rose.address())
+    is_asked_first = each(false, true)
+    if is_asked_first { tab.click("Release flower") }
+    for standing in [second, third] {
+      rose.make(standing)
+      wait(5s)
+    }
+
+    if not is_asked_first { tab.click("Release flower") }
+    is_stopped = stops_release(first, second) or stops_release(second, third)
+    rose.check_release(tab, is_stopped)
+    if is_stopped { release(tab, :flower) }
+    expect statuses(rose.gus, rose.id)[1] == :open
+  })
+}
+
+test "the same goes for a question on My claims or Season, though its row moves or goes" {
+  set_time_limit(5m)
+  play(() => {
+    (was, now) = (each(Standing.all), each(Standing.all))
+    rose = rose_that_is(was)
+    is_on_season = was is not :on_course and each(false, true)
+    tab = if is_on_season { rose.gus.open_tab("/") } else { rose.ann.open_tab("/claims") }
+    tab.click("Release flower")
+    rose.make(now)
+    wait(5s)
+    rose.check_release(tab, stops_release(was, now))
   })
 }
