@@ -28,6 +28,7 @@ Each says what the app does for now.
 21. A week that's shown as planned, on a plant's page or on Plants, is the one that the artist's plan now gives that stage.
 22. The weeks in a journal entry are those that the plan gave when the claim was made.
 23. I'm never told that something has changed because of what I did on that page, even if that was an upload, or gave another claim a week.
+24. A claim's becoming overbooked never stops its release, even if the question is already open. Going from at risk to overbooked is a rescue, and does.
 
 | Who | Sees | Does |
 |-|-|-|
@@ -57,7 +58,7 @@ Each says what the app does for now.
 - A drawing can be recorded for any week from four before the stage's first expected one, however late. That first week is the earlier of the stage's now and the one that it had when it was claimed, even after a take-back. The refusal names the earliest week, and the page offers only weeks that are allowed. A drawing that's already recorded stays, however early it was.
 - A claim that was saved before that rule counts as made on the dates that its stage had when the server first started with the rule.
 - A claim for several stages gets all of them or none, and is refused if the plant's dates have changed since the artist saw them.
-- A release is refused if the claim has changed hands, fallen at risk or been rescued since it was shown, whether from risk or from being overbooked. It's refused just once, and not for a claim that has become overbooked or been planned for another week.
+- A release is refused if the claim has changed hands, fallen at risk or been rescued since it was shown, whether from risk or from being overbooked. It's refused just once, and not for a claim that has been planned for another week. Its question stays open if the claim's row moves or goes.
 - A take-back or a picture's removal is refused, just once, if the drawing or its picture has changed since it was shown. What was done in another tab counts as such a change. A take-back cancels any upload for that stage from its own page.
 - A plant needs a second artist when the illustrator can draw or has drawn some of it, and another stage has no artist who can see it. It's out of their reach if they can draw none of it, and have drawn none.
 - A stage that's open or at risk suggests every other illustrator who can see it, in order of name.

@@ -261,6 +261,20 @@ test "a release is stopped once by a faster pace that rescues it, or a visit tha
   })
 }
 
+test "a release that's canceled, or left by Back, releases nothing" {
+  play(() => {
+    rose = tight_rose()
+    tab = rose.ann.open_tab("/claims")
+    tab.click(css(".stage-list li:has([aria-label='Release bud']) a"))
+    release(tab, :bud)
+    tab.click("Release flower")
+    if each(true, false) { tab.click("Cancel") } else { tab.back() }
+    expect not tab.is_visible("Release claim") and statuses(rose.gus, rose.id)[1] == :claimed
+    release(tab, :flower)
+    expect statuses(rose.gus, rose.id)[1] == :open
+  })
+}
+
 // The week of the flower that makes it stand that way, if Ann draws one stage in each of weeks 0
 // and 1, and has the bud in week 0.
 table Standing | status: Status | flower_week: Int {

@@ -46,6 +46,20 @@ pub view HolderButtons(held: Held, expected: Span, me: Me) {
   }
 }
 
+var question: Text? = none
+var is_confirmed = false
+
+// A question that a row asks is closed if the row goes, as it does on My claims when its claim
+// becomes overbooked. So this asks for it.
+task ask_about_release {
+  restart on @question
+
+  asked = @question else return
+  detail = "Any artist who can see it will then be free to claim it."
+  @is_confirmed = await dialog.confirm(asked, detail, accept: "Release claim", is_destructive: true)
+  @question = none
+}
+
 view ReleaseButton(held: Held) {
   live decision = deciding_on_claim(held.holding)
   live stage = held.holding.stage.name
@@ -53,11 +67,9 @@ view ReleaseButton(held: Held) {
   action release() {
     skip if running
 
-    question = "Release {wording.whose(held)} claim on the {@stage}?"
-    detail = "Any artist who can see it will then be free to claim it."
-    if await dialog.confirm(question, detail, accept: "Release claim", is_destructive: true) {
-      await Server.claims.release(await @decision.seen())
-    }
+    @question = "Release {wording.whose(held)} claim on the {@stage}?"
+    await until @question is none
+    if @is_confirmed { await Server.claims.release(await @decision.seen()) }
   }
 
   <button aria-label="Release {@stage}" on.click={release()}>"Release"</button>

@@ -7,6 +7,12 @@ import ../../src/pictures
 
 pub fn upload_group(holding: Holding) -> Text { "{holding.plant_id} {holding.stage.name}" }
 
+// Any change does, apart from becoming overbooked. `claims.as_seen` says the same of a change that
+// the page hasn't had yet.
+fn matters(was: Holding, now: Holding) -> Bool {
+  now != was and now != Holding { ..was, status: was.status.given_plan(is_left_out: true) }
+}
+
 // If someone else changes the claim while it's shown, that may have gone unnoticed, so it stops the
 // next press. `calls.deciding_on` does the same, but takes this page's own upload for such a
 // change, and also what a release or a take-back does to the plan's other claims.
@@ -28,7 +34,7 @@ pub helper deciding_on_claim(shown: Holding, has_button: Bool = true) {
 
     // A save's change comes while it's under way, or just as it ends.
     is_own = @is_saving or @was_saving
-    if @has_had_button and not is_own and shown != @last_shown { @is_overtaken = true }
+    if @has_had_button and not is_own and matters(@last_shown, shown) { @is_overtaken = true }
     @has_had_button = @has_had_button or has_button
     @was_saving = @is_saving
     @last_shown = shown
