@@ -127,6 +127,40 @@ test "an artist can take back a drawing while its picture is on its way" {
   })
 }
 
+test "a release isn't stopped by one that's still on its way, and will make room for its claim" {
+  play(() => {
+    rose = tight_rose()
+    set_pace(rose.ann, 1)
+    tab = rose.ann.open_tab(each(rose.address(), "/claims"))
+    tab.set_network(each(NetworkMode.late_request(1s), :late_reply(1s)))
+    release(tab, :bud)
+    tab.click("Release flower")
+    wait(each(0s, 5s))
+    tab.click("Release claim")
+    wait(5s)
+    expect not was_stopped(tab) and statuses(rose.gus, rose.id) == [:open, :open, :open]
+  })
+}
+
+test "a take-back and a picture's removal don't stop each other while one is on its way" {
+  play(() => {
+    rose = drawn_rose()
+    rose.ann.send(Server.pictures.add(rose.id, :bud, png()))
+    tab = rose.ann.open_tab(rose.address())
+    tab.set_network(:late_request(1s))
+    if each(true, false) {
+      remove_picture(tab, :bud)
+      take_back(tab, :bud)
+    } else {
+      take_back(tab, :bud)
+      expect tab.is_disabled("Remove picture")
+    }
+
+    wait(5s)
+    expect not was_stopped(tab) and statuses(rose.ann, rose.id)[0] == :claimed
+  })
+}
+
 // Each is a button on one of the plate's stages, with all that it takes to go through with it.
 type Press = claim_it | release | record | take_back | upload | slow_upload | remove_picture
 
