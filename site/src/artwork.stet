@@ -3,6 +3,7 @@ import uploads
 import extra/zoomable { Zoomable }
 import widgets/dialog
 import ../../src/claims { Holding }
+import ../../src/drawings
 import ../../src/garden { Held, PlantCard, StageCard }
 import ../../src/pictures
 import ./claim_decision { deciding_on_claim, upload_group }
@@ -50,6 +51,7 @@ pub view EnlargeableArtwork(plant: PlantCard, card: StageCard) {
 
 pub view PictureButtons(held: Held) {
   live decision = deciding_on_claim(held.holding, has_button: held.holding.picture_id is not none)
+  live is_taking_back = not Server.drawings.take_back.pending.is_empty()
 
   action remove() {
     skip if running
@@ -65,7 +67,9 @@ pub view PictureButtons(held: Held) {
   }
 
   if held.holding.picture_id is not none {
-    if held.allowed.has(:remove_picture) { <button on.click={remove()}>"Remove picture"</button> }
+    if held.allowed.has(:remove_picture) {
+      <button disabled={@is_taking_back} on.click={remove()}>"Remove picture"</button>
+    }
   } else if held.allowed.has(:draw) {
     <uploads.FileButton
       accept="image/jpeg,image/png,image/webp,image/gif"

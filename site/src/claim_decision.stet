@@ -7,7 +7,7 @@ import ../../src/pictures
 
 pub fn upload_group(holding: Holding) -> Text { "{holding.plant_id} {holding.stage.name}" }
 
-// Any change does, apart from becoming overbooked. `claims.as_seen` says the same of a change that
+// Every change matters, apart from becoming overbooked. `claims.as_seen` says the same of one that
 // the page hasn't had yet.
 fn matters(was: Holding, now: Holding) -> Bool {
   now != was and now != Holding { ..was, status: was.status.given_plan(is_left_out: true) }
@@ -41,9 +41,9 @@ pub helper deciding_on_claim(shown: Holding, has_button: Bool = true) {
   }
 
   pub fn seen() -> Seen<Holding> {
-    // The server may have a picture that this page has sent, and doesn't show yet. `await until`
+    // The server may have a change that this page has sent, and doesn't show yet. `await until`
     // could go on before `watch` has seen it.
-    while uploads.is_sending(upload_group(shown)) { await sleep(50ms) }
+    while @is_saving { await sleep(50ms) }
     if @is_overtaken {
       @is_overtaken = false
       fail calls.invalid(
@@ -51,6 +51,8 @@ pub helper deciding_on_claim(shown: Holding, has_button: Bool = true) {
       )
     }
 
+    // If the row went during a save, that gave its claim a week and moved it to another list.
+    if @was_saving and @last_shown.status is :overbooked { @last_shown.status = :claimed }
     Seen.of(@last_shown)
   }
 }
