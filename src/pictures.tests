@@ -1,11 +1,16 @@
 import test_tabs { css }
 import server/scenarios { anonymous, checkpoint, kill, start, wait }
+import ../share/season { Season, Stage }
 import ./account { signed_in }
 import ./drawings
-import ./helpers { Rose, claimed_rose, holding, news, png, revising, statuses, week }
+import ./helpers {
+  Rose, add_picture, claimed_rose, claiming, gardener, holding, illustrator, news, offer_of, png,
+  revising, span, statuses, week,
+}
 import ./journal
 import ./main { play }
 import ./notices
+import ./plants
 import ./sample_garden { magnolia_season, plant_garden }
 
 with scenarios
@@ -123,5 +128,39 @@ test "a picture's artist and a coordinator can remove it from the page" with tes
     tab.click("Remove picture")
     tab.click("Remove")
     expect tab.count(css(".plate img")) == 0 and statuses(sample.bo, sample.magnolia)[0] == :drawn
+  })
+}
+
+test "at her 1,000 pictures an artist is told of her own limit, and can make room" with test_tabs {
+  set_time_limit(5m)
+  play(() => {
+    (gus, ann) = (gardener("gus"), illustrator("ann", [span(-1, 0)]))
+    dates = Season { bud: span(0, 0), flower: span(0, 0), fruit: span(0, 0) }
+    ids = List.filled_by(335, _ => gus.send(Server.plants.offer(offer_of("Rosa", dates))))
+    for number, id in ids[..334] {
+      if number % 125 == 124 { wait(24h) }  // for the limit on a day's journal entries
+      ann.send(claiming(id, Stage.all, dates))
+      for stage in Stage.all {
+        ann.send(Server.drawings.record(id, stage, week(-1)))
+        if number < 333 or stage is :bud { ann.send(Server.pictures.add(id, stage, png())) }
+      }
+    }
+
+    tab = ann.open_tab("/plants/{ids[333]}")
+    add_picture(tab, :flower)
+    expect tab.is_visible("You've reached your limit of 1,000 pictures. Remove one to add another.")
+    expect not tab.screen().contains("site") and not tab.screen().contains("again")
+
+    // The limit is hers alone, and doesn't keep her from replacing a picture.
+    bo = illustrator("bo", [span(0, 0)])
+    bo.send(claiming(ids[334], [:bud], dates))
+    bo.send(Server.drawings.record(ids[334], :bud, week(0)))
+    bo.send(Server.pictures.add(ids[334], :bud, png()))
+    ann.send(Server.pictures.add(ids[0], :bud, png()))
+
+    tab.click("Remove picture")
+    tab.click(css("dialog button", text: "Remove"))
+    add_picture(tab, :flower)
+    expect tab.is_visible("Enlarge flower")
   })
 }
