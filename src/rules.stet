@@ -9,7 +9,7 @@ import ../share/weeks
 import ./access
 import ./names
 import ./roles { Role }
-import ./state { Notice, State, claim_key }
+import ./state { Notice, State, claim_key, most_pictures }
 
 fn is_staff(tx: Tx) -> Bool { tx.role >= Role.gardener.rank() }
 fn is_coordinator(tx: Tx) -> Bool { tx.role >= Role.coordinator.rank() }
@@ -165,6 +165,15 @@ pub fn pictures_are_own(before: State, after: State, tx: Tx) -> Bool {
     held.picture == was?.picture
       or held.artist_id == tx.user_id
       or (held.picture is none and is_coordinator(tx))
+  })
+}
+
+pub fn pictures_are_rationed(before: State, after: State) -> Bool {
+  after.claims.all_changes(before.claims, (_, was, now) => {
+    held = now else return true
+    held.picture is none
+      or was?.picture is not none
+      or after.count_pictures(held.artist_id) <= most_pictures
   })
 }
 

@@ -128,6 +128,13 @@ pub fn State.first_week(self, key: (Text, Text)) -> Week? {
   plant.season.weeks(stage).first
 }
 
+// For each artist.
+pub const most_pictures = 1_000
+
+pub fn State.count_pictures(self, artist_id: Str) -> Int {
+  @claims.all_with_key(it => it.artist, artist_id).values().count(held => held.picture is not none)
+}
+
 pub const database = saved_state.Database<State>.new()
 
 // Users sign in with an email address that they've shown is theirs. Their session is in a cookie.
@@ -138,7 +145,10 @@ pub const store_options: saved_state.Options = saved_state.Options {
     // This lets one coordinator remove another who has left.
     top_role: Role.coordinator.rank(),
   },
-  files: attachments.Options { max_bytes_per_owner: 1_000_000_000, max_files_per_owner: 1_000 },
+  files: attachments.Options {
+    max_bytes_per_owner: 1_000_000_000,
+    max_files_per_owner: most_pictures,
+  },
 }
 
 pub State is saved_state.Stored {
@@ -231,6 +241,13 @@ pub State is saved_state.Stored {
       rules.pictures_are_own(before, after, tx),
     )
     proved require kept_pictures
+
+    // The store would refuse one more by itself, but in words that blame the site.
+    kept_picture_limit = tx.keeps_rule(
+      "no picture is added past its artist's limit",
+      rules.pictures_are_rationed(before, after),
+    )
+    proved require kept_picture_limit
 
     kept_drawings = tx.keeps_rule(
       "only its artist or a coordinator takes back a drawing",

@@ -267,6 +267,23 @@ test "only its artist or a coordinator removes a picture" {
     .contains("adds a picture")
 }
 
+test "an artist can add a thousandth picture but no more, whatever others have" {
+  var before = sample_state()
+  (owner, count) = (each("ann", "bo"), each(999, 1_000))
+  for i in 0..count {
+    before.plants.put("{i}", rose())
+    held = Claim { artist_id: owner, drawn_in: week(0), picture: picture("{i}") }
+    before.claims.put(claim_key("{i}", :bud), held)
+  }
+
+  broken = broken_in(before, "ann", db => put_picture(edit db, :bud, picture("new")))
+  expect if (owner, count) == ("ann", 1_000) {
+    broken.contains("artist's limit")
+  } else {
+    broken == ""
+  }
+}
+
 test "a picture is an image file, on a stage that has been drawn" {
   expect broken_by("ann", db => put_picture(edit db, :flower, picture("new")))
     .contains("been drawn")
