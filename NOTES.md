@@ -71,6 +71,6 @@ Each says what the app does for now.
 - An illustrator can make 500 journal entries in a day, by UTC. Each claim, release, drawing, take-back and note is one. The staff have no limit.
 - A journal is shown 50 entries at a time. Notices shows the latest 50 urgent ones that are unread, the latest 50 other unread ones, and the latest 50 that have been read. Older unread ones appear as those are marked as read.
 - A picture is kept and shown exactly as it was sent, with any location that a camera saved in it, and the upload button warns of that.
-- A picture can be up to 8 MB. Each artist can keep 1,000 pictures, and 1 GB in all. Taking back a drawing deletes its picture. If someone else took it back, the journal records both, and one notice tells the artist of both. Removing or replacing one's own picture makes no notice or entry.
+- A picture can be up to 8 MB. Each artist can keep 1,000 pictures, and 1 GB in all. One more is refused with "You've reached your limit of 1,000 pictures. Remove one to add another." Taking back a drawing deletes its picture. If someone else took it back, the journal records both, and one notice tells the artist of both. Removing or replacing one's own picture makes no notice or entry.
 - When an illustrator is disabled or joins the staff, their claims and drawings stay. Their visits don't come back if they're enabled again.
 - A name is saved as it was typed. Namesakes from older data keep their names, and can save them unchanged or be invited again by them. A plate credits each of them. ADMIN_EMAIL always adds its coordinator as "Coordinator", even if that name is taken.

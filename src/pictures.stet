@@ -9,7 +9,7 @@ import ./account
 import ./claims { Holding }
 import ./journal
 import ./notices
-import ./state { Claim, Picture, State, claim_key, database }
+import ./state { Claim, Picture, State, claim_key, database, most_pictures }
 
 // This replaces any picture that the drawing had.
 export mutation add(
@@ -35,6 +35,11 @@ NewPicture is backend_uploads.Change {
 
     held.picture = Picture { id: tx.new_id(), file }
     db.claims.put(claim_key(@plant_id, @stage), held)
+    if db.count_pictures(user.id) > most_pictures {
+      fail calls.invalid(
+        "You've reached your limit of {most_pictures.with_commas()} pictures. Remove one to add another."
+      )
+    }
   }
 }
 
