@@ -33,9 +33,9 @@ pub fn new_names_are_free(before: State, after: State, tx: Tx) -> Bool {
   after.names.all_changes(before.names, (id, was, now) => {
     name = now else return true
     if was is none and id == tx.user_id { return true }
-    after.names.all().to_list().all(((other_id, other)) => {
-      other_id == id or not names.are_same(other, name)
-    })
+    after.names.all()
+      .to_list()
+      .all(((other_id, other)) => { other_id == id or not names.are_same(other, name) })
   })
 }
 

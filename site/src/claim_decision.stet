@@ -23,6 +23,7 @@ pub helper deciding_on_claim(shown: Holding, has_button: Bool = true) {
   var has_had_button = has_button
   var is_overtaken = false
   var was_saving = false
+
   live is_saving = uploads.is_sending(upload_group(shown))
     or not Server.claims.release.pending.is_empty()
     or not Server.drawings.record.pending.is_empty()
@@ -53,6 +54,8 @@ pub helper deciding_on_claim(shown: Holding, has_button: Bool = true) {
 
     // If the row went during a save, that gave its claim a week and moved it to another list.
     if @was_saving and @last_shown.status is :overbooked { @last_shown.status = :claimed }
+
+    // allow(unchecked-edit): `watch` has checked each change that a refresh brought.
     Seen.of(@last_shown)
   }
 }
