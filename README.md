@@ -7,7 +7,7 @@ A botanical garden's matcher. Gardeners offer plants, with the weeks when each i
 
 Open http://127.0.0.1:8081 and sign in with those, as the coordinator. Offer a plant, and invite gardeners and illustrators from People, in the account menu. Nobody can join without an invitation. `stet run` prints the mail that it would send, including an invitation's link. It needs Node 22.15 or later, and so do the tests.
 
-NOTES.md has the rules, the open questions, and who may see and do what. Any coordinator can demote or disable another.
+NOTES.md has the rules, and who may see and do what. Any coordinator can demote or disable another.
 
 A name that another account has is refused. That ignores the case of A to Z, the zero-width characters U+200B to U+200D, U+2060 and U+FEFF, white space at either end, and the kind and amount of it between words. Other look-alikes aren't caught, such as "Ann" with a Cyrillic A or a soft hyphen, or "Émile" and "émile".
 
@@ -45,7 +45,8 @@ With claims and drawings, no call can:
 - record someone else's drawing, or one for a week that the rule above forbids;
 - change the first week that a claim was made with;
 - let anyone but its artist or a coordinator undo a drawing or remove its picture, or anyone but those and the plant's gardener release a claim;
-- leave a picture on an undrawn stage, put one on someone else's drawing, or save one whose type isn't an image's.
+- leave a picture on an undrawn stage, put one on someone else's drawing, or save one whose type isn't an image's;
+- add a picture that takes its artist past 1,000. Counting her pictures, and the words of the refusal, are only tested.
 
 With notices, no call can do any of these without saving the artist a new, unread notice about that very plant and stage:
 - move their undrawn stage. The notice is urgent if that newly puts the claim at risk;
@@ -77,7 +78,7 @@ With people, no call can:
 
 **A revision's preview.** For any dates, the preview works out the status that the server would give each of the plant's stages, overbooked included. A revision that succeeds saves the dates that were sent. The preview holds only until the week turns, or a claim, visit, pace or other plant changes. Its artists' names, and its list of the claims on other plants that would be overbooked, are only tested.
 
-**Visits, paces and plans stay private.** An illustrator can learn which stages another artist can see. Beyond that, no query's answer to them depends on other people's visits or paces, or on the weeks saved with their journal entries. Watching who can see a stage as the weeks pass can still show when someone left, which NOTES.md allows.
+**Visits, paces and plans stay private.** An illustrator can learn which stages another artist can see. Beyond that, no query's answer to them depends on other people's visits or paces, or on the weeks saved with their journal entries. In a large garden, the stages that someone can see are enough to give away their visit's exact weeks, and watching them as the weeks pass can show when someone left. NOTES.md allows both.
 
 **Notices stay private.** No query's answer to anyone, staff included, depends on other people's notices or on how many they have. The step that fetches one's own notices is only tested for this. A journal does show the events that send notices, though not whether those have been read.
 
@@ -88,7 +89,7 @@ The compiler also checks the lists in src/main.stet. They say which functions ca
 ## What's only tested
 `stet test --thorough --scripts` tests the rest: what the screens show, that fair requests are accepted, that visits are saved as they were entered and cleared when someone leaves, that a pace is saved as it was entered, the limits on dates and uploads, other notices, whether a plant is shown as needing a gardener, a plate's credits, and accounts. Three rules are checked at run time: only staff can set someone else's name, an illustrator makes at most 500 journal entries a day, and their visits are cleared only if they've been disabled or have joined the staff.
 
-It also tries races, stale screens, lost replies, crashes, piles of notes and a failing mail relay. It plays random seasons, with two plants and three artists who each have several visits, and compares the outlooks, statuses, plans, planned weeks, journals' weeks, room, suggestions, previews, notices and number of letters with a plain model. For three pairs of different visits, and one of different paces, it checks that another illustrator is sent the same replies. It checks the same of an illustrator, a gardener and a coordinator, on every route, when others have read their notices or not, and when they have one more or one fewer. A second model covers which of the staff get a plant's news as they come and go. A third fills the weeks in order, as NOTES.md describes, and is compared with the plan and with the room that's left in it. test/large_garden.py times the built server with 2,000 plants and an artist who has 300 claims. No test times the page in a browser. An older claim, whose entry has no weeks, is tested only by calling the queries as its artist, since a scene can't save one.
+It also tries races, stale screens, lost replies, crashes, piles of notes and a failing mail relay. It plays random seasons, with two plants and three artists who each have several visits, and compares the outlooks, statuses, plans, planned weeks, journals' weeks, room, suggestions, previews, notices and number of letters with a plain model. For three pairs of different visits, and one of different paces, it checks that another illustrator is sent the same replies. It checks the same of an illustrator, a gardener and a coordinator, on every route, when others have read their notices or not, and when they have one more or one fewer. A second model covers which of the staff get a plant's news as they come and go. A third fills the weeks in order, as NOTES.md describes, and is compared with the plan and with the room that's left in it. test/large_garden.py times the built server with 2,000 plants and an artist who has 300 claims. No test times the page in a browser, but scenes in Chromium check that Season has few elements and that its last rows can be reached, with 2,000 plants and with a smaller garden full of each status. Which changes stop a release, a take-back or a picture's removal on the page is tested by random presses from one artist, and by each run of three statuses that a claim can go through. An older claim, whose entry has no weeks, is tested only by calling the queries as its artist, since a scene can't save one.
 
 ## Finding your way
 - share/ has weeks, seasons, the matching and the plan, for both the server and the page. Start at share/matching.stet and share/plan.stet.
@@ -102,6 +103,7 @@ The page uses Stet's look, data tables, dialogs, menus, toasts, tooltips, upload
 - **tabs, for the groups of matches.** Artists compare across the groups, and search them all at once.
 - **data_table, for the timelines.** They're charts whose rows share an axis, with no columns to sort.
 - **data_table, for a plan.** It's a list in the order of its weeks, which sorting or filtering would spoil.
+- **calls.deciding_on, for a claim's buttons.** It stops a decision for any change, including a claim's becoming overbooked, the page's own upload and what releasing one stage does to another. site/src/claim_decision.stet takes its place.
 
 ## Putting it online
 Stet's pages are experimental, and `stet doc KNOWN.pages` lists their known bugs.
