@@ -58,7 +58,7 @@ There are none.
 - A drawing can be recorded for any week from four before the stage's first expected one, however late. That first week is the earlier of the stage's now and the one that it had when it was claimed, even after a take-back. The refusal names the earliest week, and the page offers only weeks that are allowed. A drawing that's already recorded stays, however early it was.
 - A claim that was saved before that rule counts as made on the dates that its stage had when the server first started with the rule.
 - A claim for several stages gets all of them or none, and is refused if the plant's dates have changed since the artist saw them.
-- A release is refused if the claim has changed hands, fallen at risk or been rescued since it was shown, whether from risk or from being overbooked. It's refused just once, and not for a claim that has been planned for another week. Its question stays open if the claim's row moves or goes.
+- A release is refused if the claim has changed hands, fallen at risk or been rescued since it was shown, whether from risk or from being overbooked. It's refused just once, and not for a claim that has been planned for another week. Its question stays open if the claim's row moves or goes, and from then on only how the claim stands at the answer counts.
 - A take-back or a picture's removal is refused, just once, if the drawing or its picture has changed since it was shown. What was done in another tab counts as such a change. A take-back cancels any upload for that stage from its own page, and "Remove picture" is disabled while one is being saved.
 - A plant needs a second artist when the illustrator can draw or has drawn some of it, and another stage has no artist who can see it. It's out of their reach if they can draw none of it, and have drawn none.
 - A stage that's open or at risk suggests every other illustrator who can see it, in order of name.
@@ -72,6 +72,6 @@ There are none.
 - A journal is shown 50 entries at a time. Notices shows the latest 50 urgent ones that are unread, the latest 50 other unread ones, and the latest 50 that have been read. Older unread ones appear as those are marked as read.
 - A picture is kept and shown exactly as it was sent, with any location that a camera saved in it, and the upload button warns of that. Its file name goes with it, to everyone who can see it, and the button doesn't warn of that.
 - Plates fetches pictures at full size, however small it shows them, so opening it can download many megabytes.
-- A picture can be up to 8 MB. Each artist can keep 1,000 pictures, and 1 GB in all. One more is refused with "You've reached your limit of 1,000 pictures. Remove one to add another." Taking back a drawing deletes its picture. If someone else took it back, the journal records both, and one notice tells the artist of both. Removing or replacing one's own picture makes no notice or entry.
+- A picture can be up to 8 MB. Each artist can keep 1,000 pictures, and 1 GB in all. A 1,001st is refused with "You've reached your limit of 1,000 pictures. Remove one to add another." Taking back a drawing deletes its picture. If someone else took it back, the journal records both, and one notice tells the artist of both. Removing or replacing one's own picture makes no notice or entry.
 - When an illustrator is disabled or joins the staff, their claims and drawings stay. Their visits don't come back if they're enabled again.
 - A name is saved as it was typed. Namesakes from older data keep their names, and can save them unchanged or be invited again by them. A plate credits each of them. ADMIN_EMAIL always adds its coordinator as "Coordinator", even if that name is taken.

@@ -46,7 +46,7 @@ With claims and drawings, no call can:
 - change the first week that a claim was made with;
 - let anyone but its artist or a coordinator undo a drawing or remove its picture, or anyone but those and the plant's gardener release a claim;
 - leave a picture on an undrawn stage, put one on someone else's drawing, or save one whose type isn't an image's;
-- add a picture that takes its artist past 1,000. Counting her pictures, and the words of the refusal, are only tested.
+- add a picture that takes its artist past 1,000. Counting their pictures, and the words of the refusal, are only tested.
 
 With notices, no call can do any of these without saving the artist a new, unread notice about that very plant and stage:
 - move their undrawn stage. The notice is urgent if that newly puts the claim at risk;

@@ -1,8 +1,8 @@
 // When two people's names count as the same.
 import unicode
 
-// This ignores what a page doesn't show, and the case of A to Z. It doesn't catch letters that only
-// look alike.
+// This ignores five zero-width characters, how words are spaced, and the case of A to Z. It doesn't
+// catch other look-alikes.
 pub fn are_same(name: Str, other: Str) -> Bool { as_read(name) == as_read(other) }
 
 fn as_read(name: Str) -> Text {
