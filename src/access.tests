@@ -3,13 +3,13 @@ import server/access_test { Customer }
 import server/scenarios { TestClient, anonymous }
 import server/two_worlds
 import ../share/season { Stage }
-import ./account { joined, signed_in }
+import ./cast { illustrator, invited, signed_in }
 import ./helpers {
-  claiming, holding, illustrator, offer_of, offer_rose, png, quick_season, revising, set_pace, span,
+  claiming, holding, offer_of, offer_rose, png, quick_season, revising, set_pace, span,
   usual_season, week,
 }
 import ./main { play }
-import ./people { invited }
+import ./people
 import ./visits
 import ./drawings
 import ./plants
@@ -51,11 +51,11 @@ test "only staff can tell what a member's email address is" with scenarios {
 }
 
 // Either visit overlaps each flower and no other stage, which is all that Bo may learn. Here and
-// below he's invited, so that the test has a call of reset.set_password to repeat.
+// below, his invitation gives the test a call of reset.set_password to repeat.
 test "another illustrator can't tell exactly when someone is visiting" with scenarios {
   set_time_limit(5m)
   two_worlds.run(play, worlds => {
-    (coordinator, ann, bo) = (signed_in("admin"), joined("ann"), invited("bo").0)
+    (coordinator, ann, bo) = (signed_in("admin"), illustrator("ann"), illustrator("bo"))
     rose = offer_rose(coordinator)
     _ = worlds.secretly_either(
       owner: ann,
@@ -72,7 +72,7 @@ test "another illustrator can't tell exactly when someone is visiting" with scen
 test "another illustrator can't tell that someone has a visit, past or future" with scenarios {
   set_time_limit(5m)
   two_worlds.run(play, worlds => {
-    (coordinator, ann, bo) = (signed_in("admin"), joined("ann"), invited("bo").0)
+    (coordinator, ann, bo) = (signed_in("admin"), illustrator("ann"), illustrator("bo"))
     _ = offer_rose(coordinator)
     _ = worlds.secretly(owner: ann, outsiders: [bo, anonymous()], () => {
       ann.send(Server.visits.add(span(-9, -1)))
@@ -88,7 +88,8 @@ test "another illustrator can't tell that someone has a visit, past or future" w
 test "another illustrator can't tell someone's pace, or that they're overbooked" with scenarios {
   set_time_limit(5m)
   two_worlds.run(play, worlds => {
-    (coordinator, ann, bo) = (signed_in("admin"), illustrator("ann", [span(4, 4)]), invited("bo").0)
+    (coordinator, ann, bo) =
+      (signed_in("admin"), illustrator("ann", [span(4, 4)]), illustrator("bo"))
     rose = coordinator.send(Server.plants.offer(offer_of("Rosa canina", quick_season())))
     ann.send(claiming(rose, [:flower, :fruit], quick_season()))
     _ = worlds.secretly_either(
@@ -106,7 +107,7 @@ test "a revision doesn't tell other illustrators by how much someone misses a st
     with scenarios {
   set_time_limit(5m)
   two_worlds.run(play, worlds => {
-    (coordinator, ann, bo) = (signed_in("admin"), joined("ann"), invited("bo").0)
+    (coordinator, ann, bo) = (signed_in("admin"), illustrator("ann"), illustrator("bo"))
     rose = offer_rose(coordinator)
     _ = worlds.secretly_either(
       owner: ann,
@@ -195,7 +196,7 @@ const only_for_coordinators = """
 // This is called for each of two users, on one server. If the test can't make an export work, it
 // prints a line to add here, and a release waits for that.
 fn set_up_users(name: Str) -> Customer {
-  (user, signed_out, admin) = (joined(name), joined("old-{name}"), signed_in("admin"))
+  (user, signed_out, admin) = (illustrator(name), illustrator("old-{name}"), signed_in("admin"))
   expect signed_out.post("/_calls/sign_out", "").status() == 204
   ((gardener, gardener_id), (leaver, leaver_id)) =
     (invited("gardener-{name}", :gardener), invited("left-{name}", :gardener))

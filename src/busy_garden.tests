@@ -3,8 +3,8 @@ import calls { ExportCall }
 import server/scenarios { TestClient }
 import ../share/description { Details }
 import ../share/season { Season, Stage }
-import ./helpers { claiming, gardener, illustrator, offer_of, set_pace, span, week }
-import ./people { invited }
+import ./cast { gardener, illustrator, invited }
+import ./helpers { claiming, offer_of, set_pace, span, week }
 import ./plans
 import ./plants { Offer }
 import ./visits

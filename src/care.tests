@@ -4,18 +4,17 @@ import tasks
 import test_tabs { css }
 import server/scenarios { TestClient, becomes_true, checkpoint, wait }
 import ../share/description { Details }
-import ./account { signed_in }
+import ./cast { gardener, id_of, invited, signed_in }
 import ./claims
 import ./drawings
 import ./garden
 import ./helpers {
-  Rose, claimed_rose, claiming, gardener, holding, news, offer_of, png, revising, usual_season,
-  week,
+  Rose, claimed_rose, claiming, holding, news, offer_of, png, revising, usual_season, week,
 }
 import ./journal
 import ./main { play }
 import ./notices
-import ./people { id_of, invited }
+import ./people
 import ./pictures
 import ./plants
 import ./roles { Role }

@@ -1,12 +1,9 @@
 import tasks
 import test_tabs { css }
 import server/scenarios { becomes_true, wait }
-import ./account { signed_in }
+import ./cast { gardener, illustrator, signed_in }
 import ./garden
-import ./helpers {
-  claiming, gardener, holding, illustrator, offer_of, offer_rose, revising, span, statuses,
-  usual_season,
-}
+import ./helpers { claiming, holding, offer_of, offer_rose, revising, span, statuses, usual_season }
 import ./main { play }
 import ./plants
 import ./visits

@@ -6,12 +6,12 @@ import test_tabs { BrowserTab, css, in_row }
 import server/scenarios { wait }
 import ../share/matching { Status }
 import ../share/season { Season, Stage }
-import ./account { signed_in }
+import ./cast { gardener, illustrator, signed_in }
 import ./drawings
 import ./garden
 import ./helpers {
-  Rose, add_picture, claimed_rose, claiming, gardener, holding, illustrator, offer_of, png,
-  revising, set_pace, span, statuses, week,
+  Rose, add_picture, claimed_rose, claiming, holding, offer_of, png, revising, set_pace, span,
+  statuses, week,
 }
 import ./main { play }
 import ./notices

@@ -1,10 +1,10 @@
 import test_tabs { css }
 import server/scenarios
 import ../share/season { Season }
-import ./account { signed_in }
+import ./cast { gardener, illustrator, signed_in }
 import ./helpers {
-  Rose, claimed_rose, claiming, gardener, holding, illustrator, news, offer_rose, revising, span,
-  statuses, usual_season, week,
+  Rose, claimed_rose, claiming, holding, news, offer_rose, revising, span, statuses, usual_season,
+  week,
 }
 import ./main { play }
 import ./sample_garden { plant_garden }

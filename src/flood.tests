@@ -3,10 +3,10 @@
 import test_tabs { css }
 import server/scenarios { TestClient, kill, start, wait }
 import ../share/season { Stage }
-import ./account { signed_in }
+import ./cast { illustrator, signed_in }
 import ./claims
 import ./drawings
-import ./helpers { claiming, holding, illustrator, offer_of, offer_rose, quick_season, span, week }
+import ./helpers { claiming, holding, offer_of, offer_rose, quick_season, span, week }
 import ./journal
 import ./main { play }
 import ./notices

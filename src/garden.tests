@@ -1,9 +1,9 @@
 // These read back what the screens show, and compare it with answers that were worked out by hand.
 import test_tabs { BrowserTab, css }
 import server/scenarios { wait }
-import ./account { joined, signed_in }
+import ./cast { gardener, illustrator, signed_in }
 import ./drawings
-import ./helpers { claiming, gardener, illustrator, offer_rose, revising, span, week }
+import ./helpers { claiming, offer_rose, revising, span, week }
 import ./main { play }
 import ./sample_garden { Garden, magnolia_season, plant_garden }
 
@@ -90,7 +90,7 @@ test "a plant still needs a second artist once the first has drawn all that they
 
 test "a newcomer to an empty garden is told what to do" {
   play(() => {
-    tab = joined("ann").open_tab("/")
+    tab = illustrator("ann").open_tab("/")
     expect tab.is_visible("No plants are waiting for an artist just now.")
     tab.click("Add a visit")
     expect tab.is_visible("You haven't entered a visit yet.")

@@ -1,4 +1,8 @@
-// What the scenes share. A scene starts on Monday, March 1, 2027, which is week 0 here.
+// The weeks, plants and calls that the scenes share. A scene starts on Monday, March 1, 2027, which
+// is week 0 here.
+//
+// `Server.FILE.NAME(…)` makes the call that the page would. A client's `send` sends it and returns
+// the result, or fails as it would on the page. `post_call` returns the whole reply.
 import calls { Edit, ExportCall, Seen }
 import codec
 import test_tabs { BrowserTab, css }
@@ -8,15 +12,13 @@ import ../share/matching { Status }
 import ../share/plan { Pace }
 import ../share/season { Season, Stage }
 import ../share/weeks { Span, Week }
-import ./account { joined }
+import ./cast { gardener, illustrator }
 import ./claims { Holding }
 import ./garden
 import ./notices
-import ./people { invited }
 import ./plans
 import ./plants { Offer }
 import ./revisions
-import ./visits
 
 pub fn week(number: Int) -> Week { Week(2_982 + number) }
 
@@ -33,14 +35,6 @@ pub fn quick_season() -> Season { Season { ..usual_season(), fruit: span(4, 7) }
 
 pub fn offer_of(name: Str, expected: Season? = none) -> Offer {
   Offer { details: Details { name, location: "Hedge" }, season: expected else usual_season() }
-}
-
-pub fn gardener(name: Str) -> TestClient { invited(name, :gardener).0 }
-
-pub fn illustrator(name: Str, stays: [Span]) -> TestClient {
-  artist = joined(name)
-  for stay in stays { artist.send(Server.visits.add(stay)) }
-  artist
 }
 
 pub fn set_pace(artist: TestClient, pace: Pace) {

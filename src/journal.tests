@@ -1,6 +1,6 @@
 import test_tabs { css }
 import server/scenarios
-import ./account { signed_in }
+import ./cast { signed_in }
 import ./claims
 import ./drawings
 import ./helpers { holding, news, revising, week }

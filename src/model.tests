@@ -8,13 +8,11 @@ import ../share/preview
 import ../share/room { Room }
 import ../share/season { Season, Stage }
 import ../share/weeks { Span, Week }
-import ./account { signed_in }
+import ./cast { gardener, illustrator, signed_in }
 import ./claims
 import ./drawings
 import ./garden { PlantCard }
-import ./helpers {
-  claiming, gardener, holding, illustrator, offer_of, revising, set_pace, span, statuses, week,
-}
+import ./helpers { claiming, holding, offer_of, revising, set_pace, span, statuses, week }
 import ./journal
 import ./main { play }
 import ./notices

@@ -5,10 +5,10 @@ import test_tabs
 import server/backend
 import server/saved_state
 import server/scenarios { Reply, TestClient, anonymous, checkpoint, start, wait }
-import ./account { joined, mailed_code, signed_in }
-import ./helpers { gardener }
+import ./account
+import ./cast { gardener, illustrator, invited, mailed_code, signed_in }
 import ./main { play }
-import ./people { invited }
+import ./people
 import ./reset
 import ./state { State }
 
@@ -70,7 +70,7 @@ test "a name is the same as its words with one space between them" (pieces: List
 
 test "nobody can take another's name, whatever its case and the spaces around it" {
   play(() => {
-    (ann, bo) = (joined("Ann"), joined("Bo"))
+    (ann, bo) = (illustrator("Ann"), illustrator("Bo"))
     for name in ["ann", " Ann ", "COORDINATOR"] { expect rename(bo, name).contains(refusal) }
     expect bo.send(Server.account.me()).name == "Bo"
     expect rename(bo, "Ann B.").status() == 200 and rename(ann, "ANN").status() == 200
@@ -88,7 +88,7 @@ const disguises: [Str] = [
 
 test "nobody can pass for Ann Lee by other spaces or invisible characters" {
   play(() => {
-    (gus, ann, bo) = (gardener("Gus"), joined("Ann"), joined("Bo"))
+    (gus, ann, bo) = (gardener("Gus"), illustrator("Ann"), illustrator("Bo"))
     expect rename(ann, "Ann Lee").status() == 200
     everyone = gus.send(Server.people.list())
     for name in disguises {
@@ -158,7 +158,7 @@ test "people whose names clash in older data can each save their own unchanged" 
 
 test "of three people who ask for one name at once, only one gets it" {
   play(() => {
-    people = [gardener("Gus"), joined("Ann"), joined("Bo")]
+    people = [gardener("Gus"), illustrator("Ann"), illustrator("Bo")]
     simulate(only: [], () => {
       replies = tasks.map_index(3, i => {
         if i == 0 { invite(people[i], "Sam", "sam") } else { rename(people[i], "sam") }

@@ -1,7 +1,8 @@
 import test_tabs { css }
 import server/scenarios { becomes_true, checkpoint, last_as_reply, set_peer, wait }
+import ./cast { gardener, illustrator }
 import ./claims
-import ./helpers { claimed_rose, claiming, gardener, holding, illustrator, news, offer_rose, span }
+import ./helpers { claimed_rose, claiming, holding, news, offer_rose, span }
 import ./journal
 import ./main { play }
 

@@ -8,8 +8,8 @@ import server/scenarios
 import ../share/description { Details }
 import ../share/season { Season, Stage }
 import ../share/weeks
-import ./account { signed_in }
 import ./busy_garden { Busy, busy_garden, planned, rose_season }
+import ./cast { signed_in }
 import ./claims
 import ./drawings
 import ./garden

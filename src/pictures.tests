@@ -1,11 +1,11 @@
 import test_tabs { css }
 import server/scenarios { anonymous, checkpoint, kill, start, wait }
 import ../share/season { Season, Stage }
-import ./account { signed_in }
+import ./cast { gardener, illustrator, signed_in }
 import ./drawings
 import ./helpers {
-  Rose, add_picture, claimed_rose, claiming, gardener, holding, illustrator, news, offer_of, png,
-  revising, span, statuses, week,
+  Rose, add_picture, claimed_rose, claiming, holding, news, offer_of, png, revising, span, statuses,
+  week,
 }
 import ./journal
 import ./main { play }

@@ -7,15 +7,12 @@ import server/private_rows { Private }
 import server/scenarios { TestClient, wait }
 import ../share/season { Season, Stage }
 import ../share/weeks
-import ./account { signed_in }
 import ./busy_garden { Busy, busy_garden, rose_season }
+import ./cast { gardener, illustrator, signed_in }
 import ./claims
 import ./drawings
 import ./garden
-import ./helpers {
-  claiming, gardener, holding, illustrator, news, offer_of, offer_rose, revising, span, statuses,
-  week,
-}
+import ./helpers { claiming, holding, news, offer_of, offer_rose, revising, span, statuses, week }
 import ./journal
 import ./main { play }
 import ./people

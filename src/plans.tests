@@ -2,16 +2,14 @@ import tasks
 import test_tabs { BrowserTab, css }
 import server/scenarios { kill, start }
 import ../share/season { Season, Stage }
-import ./account { signed_in }
 import ./busy_garden { busy_garden, iris_season, planned, rose_season }
+import ./cast { gardener, illustrator, invited, signed_in }
 import ./claims
 import ./drawings
-import ./helpers {
-  claiming, gardener, holding, illustrator, offer_of, revising, statuses, set_pace, span, week,
-}
+import ./helpers { claiming, holding, offer_of, revising, set_pace, span, statuses, week }
 import ./main { play }
 import ./plants
-import ./people { invited }
+import ./people
 import ./visits
 import ./journal
 

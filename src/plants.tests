@@ -1,8 +1,8 @@
 import test_tabs { css }
 import server/scenarios { anonymous }
-import ./account { joined, signed_in }
+import ./cast { gardener, illustrator, signed_in }
 import ./garden
-import ./helpers { gardener, offer_of, offer_rose, pick_weeks, span, usual_season }
+import ./helpers { offer_of, offer_rose, pick_weeks, span, usual_season }
 import ./main { play }
 
 with scenarios
@@ -10,7 +10,7 @@ with scenarios
 test "an illustrator can't offer a plant, and a stranger can't see one" {
   play(() => {
     offering = Server.plants.offer(offer_of("Rosa canina"))
-    expect joined("ann").send(offering) fails e
+    expect illustrator("ann").send(offering) fails e
       and e.message == "Only a gardener can offer a plant."
 
     id = gardener("gus").send(offering)
@@ -29,7 +29,7 @@ test "only its gardener or a coordinator can describe or withdraw a plant" {
     }))
 
     withdrawing = Server.plants.withdraw(id, Seen.of(rose.details))
-    for other in [joined("ann"), gardener("hal")] {
+    for other in [illustrator("ann"), gardener("hal")] {
       expect not other.send(Server.garden.one(id)).may_look_after
       expect other.send(moving) fails e and e.kind is :forbidden
       expect other.send(withdrawing) fails e and e.kind is :forbidden
@@ -59,7 +59,7 @@ test "a gardener offers a plant, after correcting its weeks, and everyone sees i
     tab.click("Offer this plant")
     expect tab.is_visible("Hedge · Offered by gus")
 
-    ann = joined("ann")
+    ann = illustrator("ann")
     expect ann.send(Server.garden.plants())[0].season == usual_season()
     expect ann.open_tab("/plants").texts(css("tbody td"))
       == ["Rosa canina", "", "Hedge", "gus", "Open", "Open", "Open", ""]

@@ -3,10 +3,10 @@ import test_tabs { css }
 import server/scenarios { TestClient, becomes_true, checkpoint, kill, start, wait }
 import ../share/matching { Status }
 import ./busy_garden { busy_garden, planned, rose_season }
+import ./cast { gardener, illustrator }
 import ./drawings
 import ./helpers {
-  claiming, gardener, illustrator, news, offer_rose, pick_weeks, revising, span, statuses,
-  usual_season, week,
+  claiming, news, offer_rose, pick_weeks, revising, span, statuses, usual_season, week,
 }
 import ./main { play }
 import ./sample_garden { plant_garden }

@@ -3,8 +3,9 @@ import server/scenarios { TestClient }
 import ../share/description { Details }
 import ../share/season { Season }
 import ../share/weeks { Span }
+import ./cast { gardener, illustrator }
 import ./drawings
-import ./helpers { claiming, gardener, illustrator, span, week }
+import ./helpers { claiming, span, week }
 import ./plants { Offer }
 
 pub data Garden { gus: TestClient, ann: TestClient, bo: TestClient, magnolia: Text }

@@ -5,9 +5,10 @@ import test_tabs { BrowserTab, css, in_row, role }
 import server/scenarios { TestClient }
 import ../share/matching { Status }
 import ../share/season { Season, Stage }
+import ./cast { gardener, illustrator }
 import ./drawings
 import ./garden
-import ./helpers { claiming, gardener, illustrator, offer_of, revising, set_pace, span, week }
+import ./helpers { claiming, offer_of, revising, set_pace, span, week }
 import ./main { play }
 import ./plants
 import ./visits

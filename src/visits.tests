@@ -1,7 +1,8 @@
 import test_tabs { css, role }
 import server/scenarios { TestClient, kill, start }
 import ./busy_garden { busy_garden }
-import ./helpers { gardener, illustrator, pick_weeks, span, week }
+import ./cast { gardener, illustrator }
+import ./helpers { pick_weeks, span, week }
 import ./main { play }
 import ./sample_garden { plant_garden }
 
