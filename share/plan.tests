@@ -1,4 +1,4 @@
-// The model here follows the ticket's words, and shares no code with plan.stet.
+// The model here fills the weeks in order, as NOTES.md says, and shares no code with plan.stet.
 
 type SmallWeek = Int where 0 <= it <= 7
 type Extra = Int where 0 <= it <= 3

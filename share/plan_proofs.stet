@@ -1,4 +1,4 @@
-// What the ticket asks of a plan, and the proof that no other would place more claims.
+// What NOTES.md asks of a plan, and the proof that no other would place more claims.
 part of plan
 
 // The stages that the artist can still draw in a week.

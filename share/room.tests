@@ -1,7 +1,7 @@
 import ./plan { Run, Sample, short_runs }
 
-// The ticket's rule, asked of the model. The new stages are put among the others at `at`, since
-// their plant may have been offered at any time.
+// Whether the model gives each new stage a week, and takes none from a stage that had one. The new
+// ones are put among the others at `at`, since their plant may have been offered at any time.
 fn would_be_accepted(sample: Sample, added: [Run], at: Int) -> Bool {
   before = sample.week_by_week()
   grown = Sample { ..sample, stages: sample.stages[..at] + added + sample.stages[at..] }

@@ -1,17 +1,12 @@
-import test_tabs { BrowserTab, open_tab }
+import test_tabs { open_tab }
 import server/scenarios { anonymous, checkpoint, wait }
 import ./cast { illustrator, invited, mailed_code, signed_in }
 import ./helpers { span }
 import ./main { play }
+import ./page_steps { sign_in_by_form }
 import ./people
 import ./reset
 import ./visits
-
-pub fn sign_in_by_form(tab: BrowserTab, name: Str, password: Str) {
-  tab.type("Email", "{name}@example.com")
-  tab.type("Password", password)
-  tab.click("Sign in")
-}
 
 test "signing in takes the right password, which its owner can change" with scenarios, test_tabs {
   play(() => {

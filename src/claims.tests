@@ -5,6 +5,7 @@ import ./cast { gardener, illustrator, signed_in }
 import ./garden
 import ./helpers { claiming, holding, offer_of, offer_rose, revising, span, statuses, usual_season }
 import ./main { play }
+import ./page_steps { ask_to_release, confirm_release, release }
 import ./plants
 import ./visits
 
@@ -117,8 +118,7 @@ test "a plate says what an artist could draw, and lets them claim and release it
     expect tab.is_visible("Yours to draw, 8–14 Mar 2027.")
     expect tab.texts(css(".caption")) == ["Bud · you", "Flower", "Fruit"]
 
-    tab.click("Release bud")
-    tab.click("Release claim")
+    release(tab, :bud)
     expect tab.texts(css(".panel .badge")) == ["Open", "Open", "Open"]
   })
 }
@@ -144,10 +144,10 @@ test "a claim isn't released for being at risk if its artist has just rescued it
     _ = gus.send(revising(rose, usual_season(), usual_season().shifted([:flower], 5)))
 
     tab = gus.open_tab(each("/plants/{rose}", "/"))
-    tab.click("Release flower")
+    ask_to_release(tab, :flower)
     ann.send(Server.visits.add(span(9, 9)))
     wait(5s)
-    if tab.is_visible("Release claim") { tab.click("Release claim") }
+    if tab.is_visible("Release claim") { confirm_release(tab) }
     expect statuses(gus, rose) == [:open, :claimed, :open]
   })
 }

@@ -7,37 +7,22 @@ import server/scenarios { wait }
 import ../share/matching { Status }
 import ../share/season { Season, Stage }
 import ./cast { gardener, illustrator, signed_in }
-import ./drawings
 import ./garden
 import ./helpers {
-  Rose, add_picture, claimed_rose, claiming, holding, offer_of, png, revising, set_pace, span,
-  statuses, week,
+  Rose, claimed_rose, claiming, drawn_rose, holding, offer_of, png, revising, rose_with_picture,
+  set_pace, span, statuses, week,
 }
 import ./main { play }
 import ./notices
+import ./page_steps {
+  add_picture, ask_to_release, confirm_release, record, release, remove_picture, take_back,
+  was_stopped,
+}
 import ./pictures
 import ./plants
 import ./visits
 
 with scenarios, test_tabs
-
-// The page and the server each have their own words for it.
-fn was_stopped(tab: BrowserTab) -> Bool { tab.screen().contains("this has changed since you") }
-
-fn release(tab: BrowserTab, stage: Stage) {
-  tab.click("Release {stage.name}")
-  tab.click("Release claim")
-}
-
-fn record(tab: BrowserTab, stage: Stage) {
-  tab.click("Mark {stage.name} as drawn")
-  tab.click("Record drawing")
-}
-
-fn take_back(tab: BrowserTab, stage: Stage) {
-  tab.click("Take back {stage.name}")
-  tab.click("Mark as not drawn")
-}
 
 // If the upload's reply is late, following changes brings the picture first, as it usually does on
 // a real server.
@@ -47,20 +32,9 @@ fn upload(tab: BrowserTab, stage: Stage, is_reply_late: Bool) {
   wait(2s)
 }
 
-fn remove_picture(tab: BrowserTab, stage: Stage) {
-  tab.click(in_row(stage.label, "Remove picture"))
-  tab.click("Remove")
-}
-
 fn Rose.address(self) -> Text { "/plants/{@id}" }
 
 fn Rose.has_picture(self) -> Bool { holding(@ann, @id, :bud).value.picture_id is not none }
-
-fn drawn_rose() -> Rose {
-  rose = claimed_rose()
-  rose.ann.send(Server.drawings.record(rose.id, :bud, week(0)))
-  rose
-}
 
 fn tight_season() -> Season {
   Season { bud: span(0, 0), flower: span(0, 0), fruit: span(0, 0) }
@@ -91,8 +65,7 @@ test "an artist can take back a drawing to which she has just added a picture" {
 
 test "an artist can remove a picture, add another and remove that" {
   play(() => {
-    rose = drawn_rose()
-    rose.ann.send(Server.pictures.add(rose.id, :bud, png()))
+    rose = rose_with_picture()
     tab = rose.ann.open_tab(rose.address())
     remove_picture(tab, :bud)
     upload(tab, :bud, is_reply_late: each(false, true))
@@ -134,9 +107,9 @@ test "a release isn't stopped by one that's still on its way, and will make room
     tab = rose.ann.open_tab(each(rose.address(), "/claims"))
     tab.set_network(each(NetworkMode.late_request(1s), :late_reply(1s)))
     release(tab, :bud)
-    tab.click("Release flower")
+    ask_to_release(tab, :flower)
     wait(each(0s, 5s))
-    tab.click("Release claim")
+    confirm_release(tab)
     wait(5s)
     expect not was_stopped(tab) and statuses(rose.gus, rose.id) == [:open, :open, :open]
   })
@@ -144,8 +117,7 @@ test "a release isn't stopped by one that's still on its way, and will make room
 
 test "a take-back and a picture's removal don't stop each other while one is on its way" {
   play(() => {
-    rose = drawn_rose()
-    rose.ann.send(Server.pictures.add(rose.id, :bud, png()))
+    rose = rose_with_picture()
     tab = rose.ann.open_tab(rose.address())
     tab.set_network(:late_request(1s))
     if each(true, false) {
@@ -245,12 +217,12 @@ test "a claim that has become overbooked is released the first time" {
     rose = tight_rose()
     tab = rose.gus.open_tab(rose.address())
     is_asked_first = each(false, true)
-    if is_asked_first { tab.click("Release flower") }
+    if is_asked_first { ask_to_release(tab, :flower) }
     set_pace(rose.ann, 1)
     wait(5s)
     expect tab.texts(css(".panel .badge")) == ["Claimed", "Overbooked", "Open"]
-    if not is_asked_first { tab.click("Release flower") }
-    tab.click("Release claim")
+    if not is_asked_first { ask_to_release(tab, :flower) }
+    confirm_release(tab)
     expect not was_stopped(tab) and statuses(rose.gus, rose.id) == [:claimed, :open, :open]
     expect rose.ann.send(Server.notices.mine()).map(it => (it.text, it.is_urgent))
       == [("gus released your claim on the flower.", true)]
@@ -266,11 +238,11 @@ test "a claim that a revision overbooks is released the first time, on My claims
     set_pace(rose.ann, 1)
 
     tab = rose.ann.open_tab(each(rose.address(), "/claims"))
-    tab.click("Release flower")
+    ask_to_release(tab, :flower)
     _ = rose.gus.send(revising(rose.id, later_flower, tight_season()))
     wait(5s)
     expect statuses(rose.gus, rose.id)[1] == :overbooked
-    tab.click("Release claim")
+    confirm_release(tab)
     expect not was_stopped(tab) and statuses(rose.gus, rose.id) == [:claimed, :open, :open]
   })
 }
@@ -280,7 +252,7 @@ test "a release is stopped once by a faster pace that rescues it, or a visit tha
     (rose, is_rescue) = (tight_rose(), each(true, false))
     if is_rescue { set_pace(rose.ann, 1) }
     tab = rose.gus.open_tab(rose.address())
-    tab.click("Release flower")
+    ask_to_release(tab, :flower)
     if is_rescue {
       set_pace(rose.ann, 2)
     } else {
@@ -288,7 +260,7 @@ test "a release is stopped once by a faster pace that rescues it, or a visit tha
     }
 
     wait(each(0s, 5s))
-    tab.click("Release claim")
+    confirm_release(tab)
     expect was_stopped(tab) and statuses(rose.gus, rose.id)[1] != :open
     release(tab, :flower)
     expect statuses(rose.gus, rose.id)[1] == :open
@@ -301,7 +273,7 @@ test "a release that's canceled, or left by Back, releases nothing" {
     tab = rose.ann.open_tab("/claims")
     tab.click(css(".stage-list li:has([aria-label='Release bud']) a"))
     release(tab, :bud)
-    tab.click("Release flower")
+    ask_to_release(tab, :flower)
     if each(true, false) { tab.click("Cancel") } else { tab.back() }
     expect not tab.is_visible("Release claim") and statuses(rose.gus, rose.id)[1] == :claimed
     release(tab, :flower)
@@ -338,7 +310,7 @@ fn stops_release(was: Standing, now: Standing) -> Bool {
 }
 
 fn Rose.check_release(self, tab: BrowserTab, is_stopped: Bool) {
-  tab.click("Release claim")
+  confirm_release(tab)
   expect was_stopped(tab) == is_stopped and (statuses(@gus, @id)[1] != :open) == is_stopped
 }
 
@@ -349,13 +321,13 @@ test "of any two changes on a plant's page, only a risk or a rescue stops a rele
     rose = rose_that_is(first)
     tab = rose.gus.open_tab(rose.address())
     is_asked_first = each(false, true)
-    if is_asked_first { tab.click("Release flower") }
+    if is_asked_first { ask_to_release(tab, :flower) }
     for standing in [second, third] {
       rose.make(standing)
       wait(5s)
     }
 
-    if not is_asked_first { tab.click("Release flower") }
+    if not is_asked_first { ask_to_release(tab, :flower) }
     is_stopped = stops_release(first, second) or stops_release(second, third)
     rose.check_release(tab, is_stopped)
     if is_stopped { release(tab, :flower) }
@@ -370,7 +342,7 @@ test "the same goes for a question on My claims or Season, though its row moves 
     rose = rose_that_is(was)
     is_on_season = was is not :on_course and each(false, true)
     tab = if is_on_season { rose.gus.open_tab("/") } else { rose.ann.open_tab("/claims") }
-    tab.click("Release flower")
+    ask_to_release(tab, :flower)
     rose.make(now)
     wait(5s)
     rose.check_release(tab, stops_release(was, now))

@@ -7,6 +7,7 @@ import ./helpers {
   week,
 }
 import ./main { play }
+import ./page_steps { take_back }
 import ./sample_garden { plant_garden }
 import ./visits
 
@@ -150,8 +151,7 @@ test "a claim falls at risk as its weeks pass, until its artist records the draw
     expect tab.texts(css(".group-drawn .standing"))
       == ["Drawn by you, 1–7 Mar 2027.", "Drawn by you, 22–28 Mar 2027."]
 
-    tab.click("Take back bud")
-    tab.click("Mark as not drawn")
+    take_back(tab, :bud)
     expect tab.texts(css(".group-at_risk strong")) == ["Bud"]
   })
 }

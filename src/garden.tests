@@ -5,6 +5,7 @@ import ./cast { gardener, illustrator, signed_in }
 import ./drawings
 import ./helpers { claiming, offer_rose, revising, span, week }
 import ./main { play }
+import ./page_steps { release }
 import ./sample_garden { Garden, magnolia_season, plant_garden }
 
 with scenarios, test_tabs
@@ -125,8 +126,7 @@ test "a gardener sees whose claims are at risk and who could step in, and releas
       == ["Fruit · ann has no week left to see it. cy could draw it."]
     expect tab.texts(css(".row-label:has(.gap) a")) == ["Paeonia mascula", "Rosa canina"]
 
-    tab.click("Release fruit")
-    tab.click("Release claim")
+    release(tab, :fruit)
     expect tab.texts(css(".stats dd")) == ["15", "2", "0", "0", "1", "0 of 6"]
   })
 }

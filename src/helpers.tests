@@ -5,7 +5,6 @@
 // the result, or fails as it would on the page. `post_call` returns the whole reply.
 import calls { Edit, ExportCall, Seen }
 import codec
-import test_tabs { BrowserTab, css }
 import server/scenarios { TestClient }
 import ../share/description { Details }
 import ../share/matching { Status }
@@ -14,8 +13,10 @@ import ../share/season { Season, Stage }
 import ../share/weeks { Span, Week }
 import ./cast { gardener, illustrator }
 import ./claims { Holding }
+import ./drawings
 import ./garden
 import ./notices
+import ./pictures
 import ./plans
 import ./plants { Offer }
 import ./revisions
@@ -75,16 +76,6 @@ pub fn png() -> calls.Upload<8_000_000> {
   calls.Upload { client_file_name: "bud.png", client_content_type: "image/png", bytes }
 }
 
-pub fn add_picture(tab: BrowserTab, stage: Stage) {
-  tab.add_file("bud.png", "image/png", png().bytes)
-  tab.type(css(".panel[aria-label={stage.label}] input[type=file]"), "bud.png")
-}
-
-pub fn pick_weeks(tab: BrowserTab, subject: Str, picked: Span) {
-  tab.type("{subject} from", "{picked.first}")
-  tab.type("{subject} until", "{picked.last}")
-}
-
 pub data Rose { id: Text, gus: TestClient, ann: TestClient }
 
 // Gus's rose has the usual season. Ann is here from week -6 to week 20, and has all of its stages.
@@ -93,4 +84,17 @@ pub fn claimed_rose() -> Rose {
   id = offer_rose(gus)
   ann.send(claiming(id, Stage.all))
   Rose { id, gus, ann }
+}
+
+// The claimed rose, whose bud Ann has drawn in week 0.
+pub fn drawn_rose() -> Rose {
+  rose = claimed_rose()
+  rose.ann.send(Server.drawings.record(rose.id, :bud, week(0)))
+  rose
+}
+
+pub fn rose_with_picture() -> Rose {
+  rose = drawn_rose()
+  rose.ann.send(Server.pictures.add(rose.id, :bud, png()))
+  rose
 }

@@ -15,6 +15,7 @@ import ./drawings
 import ./garden
 import ./helpers { claiming, holding, news, revising, set_pace, span, statuses, week }
 import ./main { play }
+import ./page_steps { release }
 import ./state { Claim, Itinerary, Plant, State, Visit, claim_key, database }
 import ./visits
 
@@ -65,8 +66,7 @@ test "the staff count an overbooked claim apart, and can release it" with test_t
       == ["Claims on course", "1", "Claims overbooked", "1", "Claims at risk", "0"]
     expect tab.texts(css(".group-overbooked li p")) == ["Flower · ann's plan has no week for it."]
 
-    tab.click("Release flower")
-    tab.click("Release claim")
+    release(tab, :flower)
     busy.bo.send(claiming(busy.rose, [:flower], squeezed_season()))
   })
 }

@@ -4,12 +4,12 @@ import ../share/season { Season, Stage }
 import ./cast { gardener, illustrator, signed_in }
 import ./drawings
 import ./helpers {
-  Rose, add_picture, claimed_rose, claiming, holding, news, offer_of, png, revising, span, statuses,
-  week,
+  claiming, holding, news, offer_of, png, revising, rose_with_picture, span, statuses, week,
 }
 import ./journal
 import ./main { play }
 import ./notices
+import ./page_steps { add_picture, remove_picture }
 import ./plants
 import ./sample_garden { magnolia_season, plant_garden }
 
@@ -39,13 +39,6 @@ test "only its artist adds a drawing's picture, which outlasts a revision and a 
     expect sample.bo.get("/pictures/{id}/bud").status() == 404
       and statuses(sample.bo, id)[0] == :drawn
   })
-}
-
-fn rose_with_picture() -> Rose {
-  rose = claimed_rose()
-  rose.ann.send(Server.drawings.record(rose.id, :bud, week(0)))
-  rose.ann.send(Server.pictures.add(rose.id, :bud, png()))
-  rose
 }
 
 test "an artist is told when a coordinator removes their picture, and the journal says who did"
@@ -96,8 +89,7 @@ test "an artist's picture shows on the plate and in the gallery" with test_tabs 
   play(() => {
     sample = plant_garden()
     tab = sample.ann.open_tab("/plants/{sample.magnolia}")
-    tab.add_file("bud.png", "image/png", png().bytes)
-    tab.type(css("input[type=file]"), "bud.png")
+    add_picture(tab, :bud)
     tab.click("Enlarge bud")
     expect tab.is_visible("Magnolia stellata in bud, by ann")
 
@@ -125,8 +117,7 @@ test "a picture's artist and a coordinator can remove it from the page" with tes
     }
 
     tab = signed_in(each("ann", "admin")).open_tab(address)
-    tab.click("Remove picture")
-    tab.click("Remove")
+    remove_picture(tab, :bud)
     expect tab.count(css(".plate img")) == 0 and statuses(sample.bo, sample.magnolia)[0] == :drawn
   })
 }

@@ -1,4 +1,4 @@
-// The weeks that are shown with a plant. The tests begin with the ticket's cases, in order.
+// The weeks that are shown with a plant.
 import calls { Edit, Seen }
 import tasks
 import test_tabs { BrowserTab, becomes_true, css }
@@ -23,7 +23,7 @@ import ./visits
 with scenarios, test_tabs
 
 // The busy garden, with Bo here only in weeks 2 and 3.
-fn ticket_garden() -> Busy {
+fn garden_with_late_bo() -> Busy {
   busy = busy_garden()
   visit = copy busy.bo.send(Server.visits.mine())[0]
   _ = busy.bo.send(Server.visits.change(visit.id, Edit.of(visit.weeks, span(2, 3))))
@@ -62,7 +62,7 @@ const third_week = "Planned for 15–21 Mar 2027"
 
 test "the staff and the artist read each stage's week with the plant" {
   play(() => {
-    busy = ticket_garden()
+    busy = garden_with_late_bo()
     reader = each(busy.gus, busy.ann, signed_in("admin"))
     expect weeks_read(reader, busy.rose) == [first_week, second_week, ""]
     expect journal_read(reader, busy.rose) == rose_journal
@@ -72,7 +72,7 @@ test "the staff and the artist read each stage's week with the plant" {
 
 test "the weeks follow the plan when a new claim shifts it, with no notice" {
   play(() => {
-    busy = ticket_garden()
+    busy = garden_with_late_bo()
     left_open = busy.gus.open_tab("/plants/{busy.rose}")
     busy.ann.send(busy.claiming_iris([:bud]))
     expect weeks_read(busy.gus, busy.iris) == [first_week, "", ""]
@@ -85,7 +85,7 @@ test "the weeks follow the plan when a new claim shifts it, with no notice" {
 
 test "a stage that's overbooked or at risk has no planned week" {
   play(() => {
-    busy = ticket_garden()
+    busy = garden_with_late_bo()
     squeezed = Season { ..rose_season(), bud: span(1, 1), flower: span(1, 1) }
     _ = busy.gus.send(revising(busy.rose, rose_season(), squeezed))
     expect statuses(busy.gus, busy.rose) == [:claimed, :overbooked, :open]
@@ -100,7 +100,7 @@ test "a stage that's overbooked or at risk has no planned week" {
 
 test "Plants sorts by next drawing, with the blanks last" {
   play(() => {
-    busy = ticket_garden()
+    busy = garden_with_late_bo()
     busy.ann.send(Server.drawings.record(busy.rose, :bud, week(0)))
     busy.bo.send(busy.claiming_iris([:flower]))
     _ = busy.gus.send(Server.plants.offer(offer_of("Aster")))
@@ -116,7 +116,7 @@ test "Plants sorts by next drawing, with the blanks last" {
 
 test "any gardener reads the weeks of a plant that has two artists, who each read only their own" {
   play(() => {
-    busy = ticket_garden()
+    busy = garden_with_late_bo()
     busy.bo.send(busy.claiming_iris([:flower]))
     busy.ann.send(busy.claiming_iris([:bud]))
     (gil, cy) = (gardener("gil"), illustrator("cy", [span(0, 3)]))
@@ -133,7 +133,7 @@ test "any gardener reads the weeks of a plant that has two artists, who each rea
 
 test "the weeks move on when one passes with nothing drawn" {
   play(() => {
-    busy = ticket_garden()
+    busy = garden_with_late_bo()
     wait(24h * 6 + 14h)  // It's now just after 23:00 on Sunday.
     left_open = signed_in("gus").open_tab("/plants/{busy.rose}")
     expect weeks_shown(left_open) == [first_week, second_week, ""]
@@ -163,7 +163,7 @@ test "an older claim has a planned week, though its entry gives none" {
 
 test "each entry's weeks are read by its own artist and the staff, whoever has the stage now" {
   play(() => {
-    busy = ticket_garden()
+    busy = garden_with_late_bo()
     busy.ann.send(Server.claims.release(holding(busy.ann, busy.rose, :flower)))
     busy.bo.send(claiming(busy.rose, [:flower], rose_season()))
     (bos, anns) = ("bo claimed the flower (planned for 15–21 Mar 2027).", rose_journal[0])
@@ -190,7 +190,7 @@ test "an entry gives three stages in their usual order, however they were sent" 
 
 test "of two claims at the same moment, each entry has the week that it got in its turn" {
   play(() => {
-    busy = ticket_garden()
+    busy = garden_with_late_bo()
     for stage in [Stage.bud, Stage.flower] {
       busy.ann.send(Server.claims.release(holding(busy.ann, busy.rose, stage)))
     }
@@ -209,7 +209,7 @@ test "of two claims at the same moment, each entry has the week that it got in i
 
 test "a plant whose claims were released can be withdrawn" {
   play(() => {
-    busy = ticket_garden()
+    busy = garden_with_late_bo()
     for stage in [Stage.bud, Stage.flower] {
       busy.gus.send(Server.claims.release(holding(busy.gus, busy.rose, stage)))
     }
@@ -221,7 +221,7 @@ test "a plant whose claims were released can be withdrawn" {
 
 test "a release isn't stopped because the claim's week has shifted" {
   play(() => {
-    busy = ticket_garden()
+    busy = garden_with_late_bo()
     seen = holding(busy.gus, busy.rose, :flower)
     busy.ann.send(busy.claiming_iris([:bud]))
     busy.gus.send(Server.claims.release(seen))
@@ -230,7 +230,7 @@ test "a release isn't stopped because the claim's week has shifted" {
 
 test "the next drawing is the earliest week, even if that's a later stage's" {
   play(() => {
-    busy = ticket_garden()
+    busy = garden_with_late_bo()
     _ = busy.gus.send(revising(busy.rose, rose_season(), Season {
       ..rose_season(),
       bud: span(2, 2),
@@ -243,7 +243,7 @@ test "the next drawing is the earliest week, even if that's a later stage's" {
 
 test "a search of Plants doesn't find a week by the number that it's sorted by" {
   play(() => {
-    tab = ticket_garden().gus.open_tab("/plants")
+    tab = garden_with_late_bo().gus.open_tab("/plants")
     tab.type(css("input[type=search]"), "{week(0)}")
     wait(1s)
     expect tab.count(css("tbody a")) == 0

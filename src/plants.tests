@@ -2,8 +2,9 @@ import test_tabs { css }
 import server/scenarios { anonymous }
 import ./cast { gardener, illustrator, signed_in }
 import ./garden
-import ./helpers { offer_of, offer_rose, pick_weeks, span, usual_season }
+import ./helpers { offer_of, offer_rose, span, usual_season }
 import ./main { play }
+import ./page_steps { pick_weeks }
 
 with scenarios
 

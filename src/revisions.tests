@@ -5,10 +5,9 @@ import ../share/matching { Status }
 import ./busy_garden { busy_garden, planned, rose_season }
 import ./cast { gardener, illustrator }
 import ./drawings
-import ./helpers {
-  claiming, news, offer_rose, pick_weeks, revising, span, statuses, usual_season, week,
-}
+import ./helpers { claiming, news, offer_rose, revising, span, statuses, usual_season, week }
 import ./main { play }
+import ./page_steps { pick_weeks }
 import ./sample_garden { plant_garden }
 
 with scenarios

@@ -10,6 +10,7 @@ import ./drawings
 import ./garden
 import ./helpers { claiming, offer_of, revising, set_pace, span, week }
 import ./main { play }
+import ./page_steps { confirm_release }
 import ./plants
 import ./visits
 
@@ -123,7 +124,7 @@ test "the last of a long list of claims can be released from Season" with test_t
     tab.resize(each(1280, 390), 800)
     scroll_to(tab, "Plates under way")
     tab.click(in_row("Plant 0119", "Release fruit"))
-    tab.click("Release claim")
+    confirm_release(tab)
     last = gus.send(Server.garden.plants())[119]
     expect last.stages.map(card => card.held is none) == [false, false, true]
   })

@@ -2,8 +2,9 @@ import test_tabs { css, role }
 import server/scenarios { TestClient, kill, start }
 import ./busy_garden { busy_garden }
 import ./cast { gardener, illustrator }
-import ./helpers { pick_weeks, span, week }
+import ./helpers { span, week }
 import ./main { play }
+import ./page_steps { pick_weeks }
 import ./sample_garden { plant_garden }
 
 with scenarios
