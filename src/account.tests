@@ -1,7 +1,7 @@
-import test_tabs { open_tab }
+import test_tabs { becomes_true, css, open_tab }
 import server/scenarios { anonymous, checkpoint, wait }
-import ./cast { illustrator, invited, mailed_code, signed_in }
-import ./helpers { span }
+import ./cast { gardener, illustrator, invited, mailed_code, signed_in }
+import ./helpers { offer_rose, span }
 import ./main { play }
 import ./page_steps { sign_in_by_form }
 import ./people
@@ -56,5 +56,26 @@ test "anyone can change the name that they go by" with scenarios, test_tabs {
     tab.type("Name, as others see it", "Cora Lindley")
     tab.click("Save name")
     expect coordinator.send(Server.account.me()).name == "Cora Lindley"
+  })
+}
+
+test "a session that ends hides the screen, and signing in there keeps what was typed"
+    with scenarios, test_tabs {
+  play(() => {
+    (rose, (ann, ann_id)) = (offer_rose(gardener("Gus")), invited("Ann"))
+    tab = ann.open_tab("/plants/{rose}")
+    tab.type("Note", "Back on Friday.")
+    expect tab.screen().contains("Rosa canina")
+    for is_disabled in [true, false] {
+      signed_in("admin").send(Server.people.set_disabled(ann_id, is_disabled))
+    }
+
+    expect becomes_true(1m, () => tab.is_visible("Your session has ended."))
+    expect not tab.screen().contains("Rosa") and not tab.title().contains("Rosa")
+
+    sign_in_by_form(tab, "ann", "a-password")
+    expect tab.value("Note") == "Back on Friday."
+    tab.click("Add note")
+    expect tab.texts(css(".journal p"))[0] == "Ann wrote: Back on Friday."
   })
 }

@@ -7,16 +7,17 @@ import server/scenarios { wait }
 import ../share/matching { Status }
 import ../share/season { Season, Stage }
 import ./cast { gardener, illustrator, signed_in }
+import ./claims
 import ./garden
 import ./helpers {
-  Rose, claimed_rose, claiming, drawn_rose, holding, offer_of, png, revising, rose_with_picture,
-  set_pace, span, statuses, week,
+  Rose, claimed_rose, claiming, drawn_rose, holding, offer_of, offer_rose, png, revising,
+  rose_with_picture, set_pace, span, statuses, usual_season, week,
 }
 import ./main { play }
 import ./notices
 import ./page_steps {
-  add_picture, ask_to_release, confirm_release, record, release, remove_picture, take_back,
-  was_stopped,
+  add_picture, ask_to_release, confirm_release, pick_weeks, record, release, remove_picture,
+  take_back, was_stopped,
 }
 import ./pictures
 import ./plants
@@ -346,5 +347,51 @@ test "the same goes for a question on My claims or Season, though its row moves 
     rose.make(now)
     wait(5s)
     rose.check_release(tab, stops_release(was, now))
+  })
+}
+
+// ## A question whose row has gone
+
+fn late_season() -> Season { Season { ..usual_season(), flower: span(8, 9) } }
+
+// Ann is here in weeks 0 to 5, and has the flower, which Gus has moved out of her reach.
+fn rose_at_risk() -> Rose {
+  (gus, ann) = (gardener("Gus"), illustrator("Ann", [span(0, 5)]))
+  id = offer_rose(gus)
+  ann.send(claiming(id, [:flower]))
+  _ = gus.send(revising(id, usual_season(), late_season()))
+  Rose { id, gus, ann }
+}
+
+test "a release on Season isn't stopped if its claim is rescued and then falls at risk again" {
+  play(() => {
+    rose = rose_at_risk()
+    tab = rose.gus.open_tab("/")
+    ask_to_release(tab, :flower)
+    other_tab = rose.gus.open_tab("/")
+    for (flower, rows_at_risk) in [(span(4, 5), 0), (span(8, 9), 1)] {
+      other_tab.visit("{rose.address()}/dates")
+      pick_weeks(other_tab, "Flower", flower)
+      other_tab.click("Save dates")
+      wait(5s)
+      expect tab.count(css(".group-at_risk li")) == rows_at_risk
+    }
+
+    confirm_release(tab)
+    expect not was_stopped(tab) and statuses(rose.gus, rose.id)[1] == :open
+  })
+}
+
+test "a release on Season is stopped if its claim has changed hands, and the new artist keeps it" {
+  play(() => {
+    (rose, bo) = (rose_at_risk(), illustrator("Bo", [span(8, 9)]))
+    tab = rose.gus.open_tab("/")
+    ask_to_release(tab, :flower)
+    rose.ann.send(Server.claims.release(holding(rose.ann, rose.id, :flower)))
+    bo.send(claiming(rose.id, [:flower], late_season()))
+    wait(each(0s, 5s))
+    confirm_release(tab)
+    expect was_stopped(tab)
+    expect rose.gus.send(Server.garden.one(rose.id)).stages[1].held?.artist == "Bo"
   })
 }

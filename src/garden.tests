@@ -181,6 +181,34 @@ test "an artist who could step in is told so, and isn't named to themselves" {
   })
 }
 
+test "up to five artists who could draw a stage are named, and more are counted" {
+  play(() => {
+    gus = gardener("Gus")
+    rose = offer_rose(gus)
+    _ = illustrator("Flo", [span(0, 1)])
+    for name in ["Eve", "Di", "Cy", "Bo", "Ann"] { _ = illustrator(name, [span(0, 4)]) }
+    tab = gus.open_tab("/plants/{rose}")
+    expect tab.texts(css(".standing")) == [
+      "Any of 6 artists could draw it.",
+      "Ann, Bo, Cy, Di or Eve could draw it.",
+      "Nobody is visiting then.",
+    ]
+
+    tab.click("Season")
+    expect tab.texts(css(".gap")) == ["Nobody is visiting for the fruit."]
+  })
+}
+
+test "Matches says when no plant's names or place match the search" {
+  play(() => {
+    _ = offer_rose(gardener("Gus"))
+    tab = illustrator("Ann", [span(0, 5)]).open_tab("/")
+    expect tab.is_visible("Rosa canina") and not tab.is_visible("No plant matches that search.")
+    tab.type("Search", "oak")
+    expect tab.is_visible("No plant matches that search.") and not tab.is_visible("Rosa canina")
+  })
+}
+
 // A bar's tip has only its dates, which a plant's screen or the bar's caption also gives.
 test "every tooltip but a bar's is on something that the keyboard can reach" {
   play(() => {

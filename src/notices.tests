@@ -1,10 +1,12 @@
+import calls { Seen }
 import test_tabs { css }
 import server/scenarios { becomes_true, checkpoint, last_as_reply, set_peer, wait }
 import ./cast { gardener, illustrator }
 import ./claims
-import ./helpers { claimed_rose, claiming, holding, news, offer_rose, span }
+import ./helpers { claimed_rose, claiming, holding, news, offer_of, offer_rose, span }
 import ./journal
 import ./main { play }
+import ./plants
 
 with scenarios
 
@@ -73,5 +75,21 @@ test "an urgent letter is sent once the mail relay is back, even after ten days"
     since = checkpoint()
     wait(1h)
     expect since.outgoing_calls("MAIL ann@example.com").size == 1
+  })
+}
+
+test "a notice outlasts its plant, and its link says that the plant is withdrawn" with test_tabs {
+  play(() => {
+    gus = gardener("Gus")
+    rose = offer_rose(gus)
+    illustrator("Ann").send(Server.journal.write(rose, "It has died."))
+    gus.send(Server.plants.withdraw(rose, Seen.of(offer_of("Rosa canina").details)))
+
+    tab = gus.open_tab("/notices")
+    expect tab.texts(css(".notices :is(a, p)")) == ["Rosa canina", "Ann wrote: It has died."]
+    tab.click("Rosa canina")
+    expect tab.is_visible("That plant has been withdrawn.")
+    tab.click("Back to the garden")
+    expect tab.address() == "/" and tab.texts(css("h1")) == ["The season"]
   })
 }

@@ -1,8 +1,11 @@
+import calls { Edit }
 import tasks
-import test_tabs { open_tab }
+import test_tabs { BrowserTab, css, open_tab }
 import server/scenarios { anonymous, checkpoint, wait }
-import ./cast { id_of, invited, mailed_code, signed_in }
-import ./helpers { span, statuses }
+import ./account
+import ./cast { gardener, id_of, illustrator, invited, mailed_code, signed_in }
+import ./garden
+import ./helpers { claiming, offer_rose, span, statuses }
 import ./main { play }
 import ./people
 import ./reset
@@ -30,6 +33,55 @@ test "a coordinator invites someone as a gardener, demotes them, and disables th
     office.click("Disable")
     office.click("Go ahead")
     expect ann.send(Server.people.list()) fails e and e.kind is :signed_out
+  })
+}
+
+// Each account on People, as in "Ann: Active".
+fn accounts_shown(tab: BrowserTab) -> List<Text> {
+  cells = tab.texts(css("tbody td:is(:nth-child(1), :nth-child(4))"))
+  cells.chunks(2).map(row => "{row[0]}: {row[1]}").sorted()
+}
+
+test "withdrawing an invitation removes its row, ends its link and frees its name"
+    with scenarios, test_tabs {
+  play(() => {
+    (gus, bo) = (gardener("Gus"), illustrator("Bo"))
+    since = checkpoint()
+    gus.send(Server.people.invite("Cy", "cy@example.com", :illustrator))
+    code = mailed_code("Cy", since)
+    tab = gus.open_tab("/people")
+    expect accounts_shown(tab).has("Cy: Invited")
+    tab.click("Manage cy@example.com")
+    tab.click("Withdraw invitation")
+    expect accounts_shown(tab) == ["Bo: Active", "Coordinator: Active", "Gus: Active"]
+
+    cy = open_tab("/reset#{code}", browser: "phone")
+    cy.type("Password", "a-password")
+    cy.click("Set password")
+    expect cy.is_visible("This link has been used or has expired.")
+    expect bo.send(Server.account.rename(Edit.of("Bo", "Cy"))) == "Cy"
+  })
+}
+
+test "an illustrator who is enabled again can sign in, and has her claims but no visits"
+    with scenarios, test_tabs {
+  play(() => {
+    gus = gardener("Gus")
+    rose = offer_rose(gus)
+    illustrator("Ann", [span(0, 5)]).send(claiming(rose, [:bud]))
+    tab = gus.open_tab("/people")
+    tab.click("Manage ann@example.com")
+    tab.click("Disable")
+    tab.click("Go ahead")
+    expect accounts_shown(tab)[0] == "Ann: Disabled"
+    tab.click("Manage ann@example.com")
+    tab.click("Enable")
+    expect accounts_shown(tab)[0] == "Ann: Active"
+
+    ann = signed_in("Ann")
+    expect ann.send(Server.visits.mine()).is_empty()
+    bud = ann.send(Server.garden.one(rose)).stages[0]
+    expect bud.held?.is_mine == true and bud.status == :at_risk
   })
 }
 

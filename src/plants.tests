@@ -67,6 +67,28 @@ test "a gardener offers a plant, after correcting its weeks, and everyone sees i
   })
 }
 
+test "a name can have 80 characters and advice 1,000, however many bytes they take" with test_tabs {
+  play(() => {
+    tab = gardener("Gus").open_tab("/offer")
+    (name, advice) = ("é".repeat(80), "é".repeat(1_000))
+    tab.type("Where it grows", "Hedge")
+    tab.type("Botanical name", "{name}é")
+    tab.type("Advice for the artist", advice)
+    tab.click("Offer this plant")
+    expect tab.is_visible("Enter a botanical name of up to 80 characters.")
+
+    tab.type("Botanical name", name)
+    tab.type("Advice for the artist", "{advice}é")
+    tab.click("Offer this plant")
+    expect tab.is_visible("Keep this to 1,000 characters.") and tab.address() == "/offer"
+
+    tab.type("Advice for the artist", advice)
+    tab.click("Offer this plant")
+    expect tab.texts(css("h1")) == [name]
+    expect tab.texts(css("section:has(> .prose) > *")) == ["From the gardener", advice]
+  })
+}
+
 test "a gardener edits a plant's details, and then withdraws it" with test_tabs {
   play(() => {
     gus = gardener("gus")
