@@ -93,7 +93,7 @@ It also tries races, stale screens, lost replies, crashes, piles of notes and a 
 
 ## Finding your way
 - share/ has weeks, seasons, the matching and the plan, for both the server and the page. Start at share/matching.stet and share/plan.stet.
-- src/ is the server. state.stet has the saved data, rules.stet what every change has to keep, and access.stet who may see and do what. brief.stet says what the brief's words mean, for the proofs.
+- src/ is the server. state.stet has the saved data, rules/ what every change has to keep, and access.stet who may see and do what. brief.stet says what the brief's words mean, for the proofs.
 - site/ is the page, which starts in site/src/app.stet.
 - After changing a saved type, run `stet accept`. `stet release` writes a release to out/.
 
