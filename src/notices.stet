@@ -77,7 +77,7 @@ pub spec fn only_adds_news(before: State, after: State, plant_id: Str) -> Bool {
   every key: (Text, Text) {
     identical(after.notices.row(key), before.notices.row(key))
       or (before.notices.row(key) is none
-        and rules.is_about(after.notices.row(key), key.0, plant_id))
+        and rules.is_unread_about_plant(after.notices.row(key), key.0, plant_id))
   }
 }
 

@@ -151,7 +151,7 @@ spec fn is_sent(
 ) -> Bool {
   any id: Text {
     before.notices.row((artist_id, id)) is none
-      and rules.is_news(
+      and rules.is_unread_about_claim(
         after.notices.row((artist_id, id)),
         artist_id,
         claim_key(plant_id, stage),

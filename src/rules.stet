@@ -8,6 +8,7 @@ part rules/plans, rules/notices, rules/invariants
 import time
 import server/private_rows { Private }
 import server/saved_state { Checks, Tx }
+import server/store
 import ../share/plan { Plan }
 import ../share/season { Stage }
 import ../share/weeks
@@ -16,10 +17,11 @@ import ./names
 import ./roles { Role }
 import ./state { Notice, State, claim_key, most_pictures }
 
-fn is_staff(tx: Tx) -> Bool { tx.role >= Role.gardener.rank() }
-fn is_coordinator(tx: Tx) -> Bool { tx.role >= Role.coordinator.rank() }
+fn caller_is_staff(tx: Tx) -> Bool { tx.role >= Role.gardener.rank() }
+fn caller_is_coordinator(tx: Tx) -> Bool { tx.role >= Role.coordinator.rank() }
 
-fn is_on_staff(tx: Tx, id: Str) -> Bool {
+// This goes by the saved account, which may be anyone's.
+fn is_enabled_staff(tx: Tx, id: Str) -> Bool {
   tx.members.get(id) is some(member) and not member.disabled and member.role >= Role.gardener.rank()
 }
 
@@ -27,35 +29,35 @@ fn plan_in(db: State, artist_id: Str, tx: Tx) -> Plan {
   access.saved_workload(db, artist_id, weeks.at(tx.now)).plan()
 }
 
-fn has_new_entry(before: State, after: State, plant_id: Str) -> Bool {
-  not after.journal.all_changes(before.journal, (key, was, _) => {
-    not (key.0 == plant_id and was is none)
-  })
+// Whether some row that was added, edited or removed passes a test. A table has only `all_changes`.
+fn any_change<K: store.SavedKey, V: Copy + Owned + Equal, By: store.Indexes<K, V>>(
+  before: store.Table<K, V, store.InMemory, By>,
+  after: store.Table<K, V, store.InMemory, By>,
+  passes: fn(K, V?, V?) -> Bool,
+) -> Bool {
+  not after.all_changes(before, (key, was, now) => not passes(key, was, now))
 }
 
+fn has_new_entry(before: State, after: State, plant_id: Str) -> Bool {
+  any_change(before.journal, after.journal, (key, was, _) => key.0 == plant_id and was is none)
+}
+
+// ## Notices
+
 // Whether the change gave this artist a new, unread notice about the claim that has this key.
-fn is_told(
+fn gets_notice_of_claim(
   before: State,
   after: State,
   artist_id: Str,
   about: (Text, Text),
   urgently: Bool,
 ) -> Bool {
-  not after.notices.all_changes(before.notices, (key, was, now) => {
-    not (key.0 == artist_id and was is none and is_news(now, artist_id, about, urgently))
+  any_change(before.notices, after.notices, (key, was, now) => {
+    key.0 == artist_id and was is none and is_unread_about_claim(now, artist_id, about, urgently)
   })
 }
 
-// Whether this person made the change, or it gave them a notice.
-fn knows(before: State, after: State, tx: Tx, reader: Str) -> Bool {
-  reader == tx.user_id or after.notices.count_under(reader) > before.notices.count_under(reader)
-}
-
-fn all_news_is_about(before: State, after: State, plant_id: Str) -> Bool {
-  after.notices.all_changes(before.notices, (key, _, now) => is_about(now, key.0, plant_id))
-}
-
-pub fn is_news(
+pub fn is_unread_about_claim(
   stored: Private<Notice>?,
   artist_id: Str,
   about: (Text, Text),
@@ -68,7 +70,16 @@ pub fn is_news(
     and (notice.is_urgent or not urgently)
 }
 
-pub fn is_about(stored: Private<Notice>?, reader: Str, plant_id: Str) -> Bool {
+// This doesn't say what the notice is about, so it goes with `all_notices_are_about`.
+fn is_caller_or_gets_notice(before: State, after: State, tx: Tx, reader: Str) -> Bool {
+  reader == tx.user_id or after.notices.count_under(reader) > before.notices.count_under(reader)
+}
+
+fn all_notices_are_about(before: State, after: State, plant_id: Str) -> Bool {
+  after.notices.all_changes(before.notices, (key, _, now) => is_unread_about_plant(now, key.0, plant_id))
+}
+
+pub fn is_unread_about_plant(stored: Private<Notice>?, reader: Str, plant_id: Str) -> Bool {
   notice = stored?.read(private_rows.read_as(reader)) else return false
   notice.plant_id == plant_id and not notice.is_read
 }

@@ -113,7 +113,7 @@ pub fn drawings_last(before: State, after: State, tx: Tx) -> Bool {
   after.claims.all_changes(before.claims, (_, was, now) => {
     held = was else return true
     if not held.is_drawn() or now?.drawn_in == held.drawn_in { return true }
-    now is not none and (held.artist_id == tx.user_id or is_coordinator(tx))
+    now is not none and (held.artist_id == tx.user_id or caller_is_coordinator(tx))
   })
 }
 
@@ -121,8 +121,8 @@ pub fn releases_are_allowed(before: State, after: State, tx: Tx) -> Bool {
   after.claims.all_changes(before.claims, (key, was, now) => {
     now is not none
       or was?.artist_id == tx.user_id
-      or (is_staff(tx) and before.plants.get(key.0)?.gardener_id == tx.user_id)
-      or is_coordinator(tx)
+      or (caller_is_staff(tx) and before.plants.get(key.0)?.gardener_id == tx.user_id)
+      or caller_is_coordinator(tx)
   })
 }
 

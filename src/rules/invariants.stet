@@ -20,11 +20,13 @@ pub fn claims_have_plants(before: State, after: State) -> Bool {
     )
 }
 
+// `all_new_values` skips a claim whose picture and drawing are as they were. So a proof about a change
+// that leaves those alone, such as `date_old_claims`, needn't know that the saved row was right.
 pub fn pictures_are_of_drawings(before: State, after: State) -> Bool {
   are_drawn = after.claims.all_new_values(
     before.claims,
-    held => held.picture is none or held.is_drawn(),
-    is_sound => is_sound,
+    held => (held.picture is not none, held.is_drawn()),
+    ((has_picture, is_drawn)) => is_drawn or not has_picture,
   )
 
   are_images = after.claims.all_new_values(

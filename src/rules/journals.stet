@@ -39,7 +39,7 @@ const most_entries_a_day = 500
 // Entries stay in memory. Whatever an illustrator does that sends a notice also makes an entry, so
 // this limits those too.
 pub fn entries_are_rationed(before: State, after: State, tx: Tx) -> Bool {
-  is_staff(tx) or after.journal.all_changes(before.journal, (_, _, _) => {
+  caller_is_staff(tx) or after.journal.all_changes(before.journal, (_, _, _) => {
     made_today = after.journal.count_by(it => it.author_and_day, (tx.user_id, time.date(tx.now)))
     made_today <= most_entries_a_day
   })

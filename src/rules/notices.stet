@@ -48,7 +48,7 @@ pub fn releases_are_announced(before: State, after: State, tx: Tx) -> Bool {
     held = was else return true
     now is not none
       or held.artist_id == tx.user_id
-      or is_told(before, after, held.artist_id, key, urgently: true)
+      or gets_notice_of_claim(before, after, held.artist_id, key, urgently: true)
   })
 }
 
@@ -58,7 +58,7 @@ pub fn take_backs_are_announced(before: State, after: State, tx: Tx) -> Bool {
     is_taken_back = held.is_drawn() and now?.drawn_in is none
     not is_taken_back
       or held.artist_id == tx.user_id
-      or is_told(before, after, held.artist_id, key, urgently: true)
+      or gets_notice_of_claim(before, after, held.artist_id, key, urgently: true)
   })
 }
 
@@ -69,17 +69,15 @@ pub fn removals_are_announced(before: State, after: State, tx: Tx) -> Bool {
     was?.picture is none
       or held.picture is not none
       or held.artist_id == tx.user_id
-      or (is_told(before, after, held.artist_id, key, urgently: true)
+      or (gets_notice_of_claim(before, after, held.artist_id, key, urgently: true)
         and records_removal(before, after, key))
   })
 }
 
 // Whether the change added an entry which says that this claim's picture was removed.
 fn records_removal(before: State, after: State, about: (Text, Text)) -> Bool {
-  not after.journal.all_changes(before.journal, (key, _, now) => {
-    not (key.0 == about.0
-      and now?.event is some(:removed_picture(stage, _))
-      and stage.name == about.1)
+  any_change(before.journal, after.journal, (key, _, now) => {
+    key.0 == about.0 and now?.event is some(:removed_picture(stage, _)) and stage.name == about.1
   })
 }
 
@@ -97,7 +95,7 @@ fn moves_are_announced(before: State, after: State, tx: Tx, stage: Stage) -> Boo
     if was == now or held.is_drawn() { return true }
     is_newly_at_risk = access.can_see(before, held.artist_id, was, weeks.at(tx.now))
       and not access.can_see(after, held.artist_id, now, weeks.at(tx.now))
-    is_told(before, after, held.artist_id, claim_key(id, stage), urgently: is_newly_at_risk)
+    gets_notice_of_claim(before, after, held.artist_id, claim_key(id, stage), urgently: is_newly_at_risk)
   })
 }
 
@@ -120,7 +118,7 @@ fn holder_keeps_weeks(before: State, after: State, tx: Tx, plant_id: Str, stage:
   for slot in plan_in(before, held.artist_id, tx).slots {
     if slot.week is none or later.has_week_for(slot.task.plant_id, slot.task.stage) { continue }
     about = claim_key(slot.task.plant_id, slot.task.stage)
-    if not is_told(before, after, held.artist_id, about, urgently: true) { return false }
+    if not gets_notice_of_claim(before, after, held.artist_id, about, urgently: true) { return false }
   }
 
   true
@@ -140,17 +138,17 @@ pub fn gardeners_are_told(before: State, after: State, tx: Tx) -> Bool {
 
 fn reaches_staff(before: State, after: State, tx: Tx, plant_id: Str) -> Bool {
   plant = before.plants.get(plant_id) else return false
-  are_told = if is_on_staff(tx, plant.gardener_id) {
-    knows(before, after, tx, plant.gardener_id)
+  are_told = if is_enabled_staff(tx, plant.gardener_id) {
+    is_caller_or_gets_notice(before, after, tx, plant.gardener_id)
   } else {
     tx.members.list().items.all(member => {
       member.disabled
         or member.role < Role.coordinator.rank()
-        or knows(before, after, tx, member.id)
+        or is_caller_or_gets_notice(before, after, tx, member.id)
     })
   }
 
-  are_told and all_news_is_about(before, after, plant_id)
+  are_told and all_notices_are_about(before, after, plant_id)
 }
 
 pub fn notices_are_own(before: State, after: State, tx: Tx) -> Bool {

@@ -14,12 +14,12 @@ pub fn check_people(before: State, after: State, edit tx: Tx) {
 }
 
 pub fn names_are_own(before: State, after: State, tx: Tx) -> Bool {
-  is_staff(tx) or after.names.all_changes(before.names, (id, _, _) => id == tx.user_id)
+  caller_is_staff(tx) or after.names.all_changes(before.names, (id, _, _) => id == tx.user_id)
 }
 
 // Each account gets its name as it's made. The one from ADMIN_EMAIL is made as a coordinator.
 pub fn accounts_are_invited(before: State, after: State, tx: Tx) -> Bool {
-  is_staff(tx) or after.names.all_changes(before.names, (_, was, _) => was is not none)
+  caller_is_staff(tx) or after.names.all_changes(before.names, (_, was, _) => was is not none)
 }
 
 // Older data can have namesakes. So can the coordinator from ADMIN_EMAIL, which is the only account

@@ -22,7 +22,7 @@ pub fn pictures_are_own(before: State, after: State, tx: Tx) -> Bool {
     held = now else return true
     held.picture == was?.picture
       or held.artist_id == tx.user_id
-      or (held.picture is none and is_coordinator(tx))
+      or (held.picture is none and caller_is_coordinator(tx))
   })
 }
 

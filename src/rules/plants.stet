@@ -20,16 +20,16 @@ pub fn check_plants(before: State, after: State, edit tx: Tx) {
 }
 
 pub fn plants_are_staffs(before: State, after: State, tx: Tx) -> Bool {
-  after.plants.all_changes(before.plants, (_, _, _) => is_staff(tx))
+  after.plants.all_changes(before.plants, (_, _, _) => caller_is_staff(tx))
 }
 
 // Any gardener may revise a plant's dates, so this leaves out its season.
 pub fn plants_keep_gardeners(before: State, after: State, tx: Tx) -> Bool {
   after.plants.all_changes(before.plants, (_, old_plant, new_plant) => {
     was = old_plant else return new_plant?.gardener_id == tx.user_id
-    is_in_charge = was.gardener_id == tx.user_id or is_coordinator(tx)
+    is_in_charge = was.gardener_id == tx.user_id or caller_is_coordinator(tx)
     now = new_plant else return is_in_charge
-    (now.gardener_id == was.gardener_id or is_coordinator(tx))
+    (now.gardener_id == was.gardener_id or caller_is_coordinator(tx))
       and (now.details == was.details or is_in_charge)
   })
 }
@@ -39,9 +39,9 @@ pub fn handovers_are_announced(before: State, after: State, tx: Tx) -> Bool {
     was = old_plant else return true
     now = new_plant else return true
     now.gardener_id == was.gardener_id
-      or (is_on_staff(tx, now.gardener_id)
+      or (is_enabled_staff(tx, now.gardener_id)
         and has_new_entry(before, after, id)
-        and knows(before, after, tx, now.gardener_id)
-        and all_news_is_about(before, after, id))
+        and is_caller_or_gets_notice(before, after, tx, now.gardener_id)
+        and all_notices_are_about(before, after, id))
   })
 }

@@ -21,7 +21,7 @@ pub fn check_visits(before: State, after: State, edit tx: Tx) {
 pub fn visits_are_own(before: State, after: State, tx: Tx) -> Bool {
   after.itineraries.all_changes(before.itineraries, (artist_id, _, itinerary) => match itinerary {
     some(saved) => artist_id == tx.user_id and saved.owner == artist_id
-    none => is_staff(tx)
+    none => caller_is_staff(tx)
   })
 }
 
