@@ -69,8 +69,8 @@ pub fn claimed_status(stage: Span, is_drawn: Bool, visits: [Span], this_week: We
 pub fn Status.is_covered(self) -> Bool { self is :claimed | :overbooked }
 
 // How a stage stands to someone who may see its artist's plan.
-pub fn Status.given_plan(self, is_left_out: Bool) -> Status {
-  if self is :claimed and is_left_out { :overbooked } else { self }
+pub fn Status.given_plan(self, has_no_week: Bool) -> Status {
+  if self is :claimed and has_no_week { :overbooked } else { self }
 }
 
 // What a change of dates does to a claim.
@@ -79,7 +79,7 @@ pub type Effect =
   | endangered
   | still_at_risk
   | rescued
-  | crowded_out
+  | lost_week
   | still_overbooked
   | rescued_but_overbooked
   | fitted_in
@@ -91,7 +91,7 @@ pub table effect(before: Status, after: Status) -> Effect {
   _           | :at_risk    => :endangered
   :overbooked | :overbooked => :still_overbooked
   :overbooked | _           => :fitted_in
-  _           | :overbooked => :crowded_out
+  _           | :overbooked => :lost_week
   _           | _           => :safe
 }
 

@@ -54,17 +54,17 @@ pub fn Plan.week_for(self, plant_id: Str, stage: Stage) -> Week? {
 }
 
 // The tasks that have a week in this plan, and none in a later one.
-pub fn Plan.dropped_by(self, later: Plan) -> List<Task> {
+pub fn Plan.lost_weeks(self, later: Plan) -> List<Task> {
   claim every slot in @slots {
     slot.week is none
       or later.has_week_for(slot.task.plant_id, slot.task.stage)
       or result.has(slot.task)
   }
 
-  dropped = @slots.filter(
+  lost = @slots.filter(
     it => it.week is not none and not later.has_week_for(it.task.plant_id, it.task.stage)
   )
-  dropped.map(slot => slot.task)
+  lost.map(slot => slot.task)
 }
 
 // The same work, if one plant had these dates.

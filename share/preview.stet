@@ -31,15 +31,15 @@ pub fn status(
     .given_plan(not has_week)
 }
 
-pub data Crowded { artist: Text, task: Task }
+pub data LostWeek { artist: Text, task: Task }
 
 // The claims on other plants that have a week, and would be overbooked.
-pub fn crowded_out(holders: [Holder], plant_id: Str, dates: Season) -> List<Crowded> {
-  var found = List<Crowded>()
+pub fn lost_weeks(holders: [Holder], plant_id: Str, dates: Season) -> List<LostWeek> {
+  var found = List<LostWeek>()
   for at, held in holders {
     if holders[..at].any(other => other.artist_id == held.artist_id) { continue }
-    for task in held.workload.plan().dropped_by(held.workload.revised(plant_id, dates).plan()) {
-      if task.plant_id != plant_id { found.push(Crowded { artist: held.artist, task }) }
+    for task in held.workload.plan().lost_weeks(held.workload.revised(plant_id, dates).plan()) {
+      if task.plant_id != plant_id { found.push(LostWeek { artist: held.artist, task }) }
     }
   }
 

@@ -234,7 +234,7 @@ pub fn first_plan(db: State, user: User, key: (Text, Text)) -> List<Planned> {
 }
 
 // It's false for anyone who may not see that artist's plan.
-pub fn is_left_out(
+pub fn has_no_week(
   db: State,
   user: User,
   artist_id: Str,
@@ -242,7 +242,7 @@ pub fn is_left_out(
   stage: Stage,
   this_week: Week,
 ) -> Bool {
-  claim result == brief.is_left_out(db, user, artist_id, plant_id, stage, this_week)
+  claim result == brief.has_no_week(db, user, artist_id, plant_id, stage, this_week)
 
   theirs = workload_of(db, user, artist_id, this_week) else return false
   not theirs.plan().has_week_for(plant_id, stage)

@@ -144,7 +144,7 @@ pub spec fn task(db: State, key: (Text, Text), held: Claim) -> Task? {
 }
 
 // Whether the viewer may see an artist's plan, and it has no week for this stage.
-pub spec fn is_left_out(
+pub spec fn has_no_week(
   db: State,
   viewer: User,
   artist_id: Str,
@@ -212,8 +212,8 @@ pub proof fn views_are_alike(a: State, b: State, viewer: User, id: Str, stage: S
   }
 
   claim every artist_id: Text {
-    is_left_out(a, viewer, artist_id, id, stage, week)
-        == is_left_out(b, viewer, artist_id, id, stage, week)
+    has_no_week(a, viewer, artist_id, id, stage, week)
+        == has_no_week(b, viewer, artist_id, id, stage, week)
       and planned_week(a, viewer, artist_id, id, stage, week)
         == planned_week(b, viewer, artist_id, id, stage, week)
   } by {

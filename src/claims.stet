@@ -41,9 +41,9 @@ pub fn as_seen(action: ClaimAction, db: State, tx: Tx, user: User, seen: Seen<Ho
   span = access.plant(db, user, plant_id).season.weeks(stage)
 
   // It matters that an overbooked claim has been given a week, but not that a claim has lost one.
-  is_still_left_out = seen.value.status is :overbooked
-    and access.is_left_out(db, user, held.artist_id, plant_id, stage, weeks.at(tx.now))
-  status = access.status(db, held, span, weeks.at(tx.now)).given_plan(is_still_left_out)
+  still_has_no_week = seen.value.status is :overbooked
+    and access.has_no_week(db, user, held.artist_id, plant_id, stage, weeks.at(tx.now))
+  status = access.status(db, held, span, weeks.at(tx.now)).given_plan(still_has_no_week)
   seen.check_unchanged(Holding(plant_id, stage, held, status))
   held
 }
@@ -90,7 +90,7 @@ export mutation make(
 // A refusal here undoes the claims that were just added.
 fn check_room(earlier: Plan, later: Plan, plant_id: Str, stages: [Stage]) {
   all_have_weeks = stages.all(stage => later.has_week_for(plant_id, stage))
-  if not all_have_weeks or not earlier.dropped_by(later).is_empty() {
+  if not all_have_weeks or not earlier.lost_weeks(later).is_empty() {
     fail calls.invalid(
       "There's no room in your plan for that. Try releasing a claim, staying longer or changing your pace."
     )

@@ -102,7 +102,7 @@ spec fn StageCard.is_true(self, db: State, user: User, id: Str, this_week: Week)
   by_dates = brief.status(db, claimed, @weeks, this_week)
   is_overbooked = by_dates == :claimed
     and claimed is some(held)
-    and brief.is_left_out(db, user, held.artist_id, id, @stage, this_week)
+    and brief.has_no_week(db, user, held.artist_id, id, @stage, this_week)
   @held?.holding.artist_id == claimed?.artist_id
     and @held?.holding.drawn_in == claimed?.drawn_in
     and @held?.holding.status == claimed.map(_ => @status)

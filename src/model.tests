@@ -286,7 +286,7 @@ fn Model.revise(edit self, scene: Scene, plant: Plant, take moved: Model) {
     }
   }
 
-  named = preview.crowded_out(holders, id, dates)
+  named = preview.lost_weeks(holders, id, dates)
   expect named.map(it => "{it.artist} {it.task.name} {it.task.stage.name}").sorted()
     == elsewhere.sorted()
   self = moved
@@ -361,7 +361,7 @@ fn status_if(is_allowed: Bool) -> Int {
 
 // ## Playing a season
 
-// These come first, so that even a short season has claims to put at risk, and to crowd out.
+// These come first, so that even a short season has claims to put at risk, and weeks to lose.
 const opening: List<Step> = [
   :ask_for(:ann, :rose, :bud),
   :ask_for(:bo, :rose, :flower),

@@ -94,7 +94,7 @@ spec fn Revision.announces_move(self, before: State, after: State, stage: Stage)
     or is_sent(before, after, held.artist_id, @plant_id, stage, is_endangered)
 }
 
-spec fn Revision.announces_losses(self, before: State, after: State, stage: Stage) -> Bool {
+spec fn Revision.announces_lost_weeks(self, before: State, after: State, stage: Stage) -> Bool {
   held = brief.claim_on(before, @plant_id, stage) else return true
   later = brief.workload(after, held.artist_id, @this_week).plan()
   every slot in brief.workload(before, held.artist_id, @this_week).plan().slots {
@@ -118,7 +118,7 @@ spec fn Revision.covers_move(
   held.is_drawn() or was == now or tells(all_news, held.artist_id, @plant_id, stage, is_endangered)
 }
 
-spec fn Revision.covers_crowding(
+spec fn Revision.covers_lost_weeks(
   self,
   before: State,
   after: State,

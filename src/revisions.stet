@@ -110,9 +110,9 @@ fn Revision.announce(self, before: State, edit db: State, edit tx: Tx) {
   claim @announces_move(before, db, :bud)
   claim @announces_move(before, db, :flower)
   claim @announces_move(before, db, :fruit)
-  claim @announces_losses(before, db, :bud)
-  claim @announces_losses(before, db, :flower)
-  claim @announces_losses(before, db, :fruit)
+  claim @announces_lost_weeks(before, db, :bud)
+  claim @announces_lost_weeks(before, db, :flower)
+  claim @announces_lost_weeks(before, db, :fruit)
 
   all_news = @news(before, db)
   tell_artists(edit db, edit tx, all_news)
@@ -124,26 +124,28 @@ fn Revision.announce(self, before: State, edit db: State, edit tx: Tx) {
   }
 
   prove every stage: Stage { @covers_move(before, db, stage, all_news) }
-  prove every stage: Stage { @covers_crowding(before, db, stage, all_news) }
+  prove every stage: Stage { @covers_lost_weeks(before, db, stage, all_news) }
 }
 
 // One item for each claim that has moved, and then one for each other claim that has lost its week.
 fn Revision.news(self, before: State, after: State) -> List<News> {
   proved require @user.role >= Role.gardener.rank()
   claim succeeds and every stage: Stage { @covers_move(before, after, stage, result) }
-  claim succeeds and every stage: Stage { @covers_crowding(before, after, stage, result) }
+  claim succeeds and every stage: Stage { @covers_lost_weeks(before, after, stage, result) }
 
   var found = Stage.all.filter_map(stage => @news_of_move(before, after, stage))
   for at, stage in Stage.all {
     invariant every it: Stage { @covers_move(before, after, it, found) }
-    invariant every i in 0..at { @covers_crowding(before, after, Stage.all[i], found) }
+    invariant every i in 0..at { @covers_lost_weeks(before, after, Stage.all[i], found) }
 
     held = access.claim_on(before, @user, @plant_id, stage) else continue
     spec earlier = found
-    add_missing(edit found, @news_of_crowding(before, after, held.artist_id))
-    prove @covers_crowding(before, after, stage, found)
+    add_missing(edit found, @news_of_lost_weeks(before, after, held.artist_id))
+    prove @covers_lost_weeks(before, after, stage, found)
     prove every it: Stage {
-      if @covers_crowding(before, after, it, earlier) { @covers_crowding(before, after, it, found) }
+      if @covers_lost_weeks(before, after, it, earlier) {
+        @covers_lost_weeks(before, after, it, found)
+      }
     }
   }
 
@@ -186,11 +188,11 @@ fn Revision.news_of_move(self, before: State, after: State, stage: Stage) -> New
   (was, now) = (@was.weeks(stage), @now.weeks(stage))
   if held.is_drawn() or now == was { return none }
 
-  was_left_out = access.is_left_out(before, @user, held.artist_id, @plant_id, stage, @this_week)
-  is_left_out = access.is_left_out(after, @user, held.artist_id, @plant_id, stage, @this_week)
+  had_no_week = access.has_no_week(before, @user, held.artist_id, @plant_id, stage, @this_week)
+  has_no_week = access.has_no_week(after, @user, held.artist_id, @plant_id, stage, @this_week)
   effect = matching.effect(
-    access.status(before, held, was, @this_week).given_plan(was_left_out),
-    access.status(after, held, now, @this_week).given_plan(is_left_out),
+    access.status(before, held, was, @this_week).given_plan(had_no_week),
+    access.status(after, held, now, @this_week).given_plan(has_no_week),
   )
 
   gardener = account.name_of(after, @user.id)
@@ -199,11 +201,11 @@ fn Revision.news_of_move(self, before: State, after: State, stage: Stage) -> New
     plant_id: @plant_id,
     stage,
     text: "{gardener} moved the {stage.name} to {now.dates()}. {meaning(effect)}",
-    is_urgent: effect is :endangered or (is_left_out and not was_left_out),
+    is_urgent: effect is :endangered or (has_no_week and not had_no_week),
   }
 }
 
-fn Revision.news_of_crowding(self, before: State, after: State, artist_id: Str) -> List<News> {
+fn Revision.news_of_lost_weeks(self, before: State, after: State, artist_id: Str) -> List<News> {
   proved require @user.role >= Role.gardener.rank()
   claim succeeds and every slot in brief.workload(before, artist_id, @this_week).plan().slots {
     slot.week is none
@@ -216,7 +218,7 @@ fn Revision.news_of_crowding(self, before: State, after: State, artist_id: Str) 
   earlier = access.workload(before, @user, artist_id, @this_week).plan()
   later = access.workload(after, @user, artist_id, @this_week).plan()
   cause = "{account.name_of(after, @user.id)} moved the dates of {@plant_name}"
-  earlier.dropped_by(later).map(task => News {
+  earlier.lost_weeks(later).map(task => News {
     artist_id,
     plant_id: task.plant_id,
     stage: task.stage,
@@ -250,7 +252,7 @@ table meaning(effect: Effect) -> Str {
   :endangered             => "Your claim is now at risk."
   :still_at_risk          => "Your claim is still at risk."
   :rescued                => "Your claim is no longer at risk."
-  :crowded_out            => "Your claim is now overbooked."
+  :lost_week              => "Your claim is now overbooked."
   :still_overbooked       => "Your claim is still overbooked."
   :rescued_but_overbooked => "Your claim is no longer at risk, but it's overbooked."
   :fitted_in              => "Your claim is no longer overbooked."

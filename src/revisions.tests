@@ -155,7 +155,7 @@ test "the preview says of each artist's claim what they're told once it's saved"
   })
 }
 
-// ## Crowding
+// ## Lost weeks
 
 // Gives the oldest first.
 fn told(artist: TestClient) -> List<Text> {
@@ -164,7 +164,7 @@ fn told(artist: TestClient) -> List<Text> {
   })
 }
 
-test "moving one plant can crowd out another, which is previewed and then mailed" with test_tabs {
+test "moving one plant can cost another its week, which is previewed and mailed" with test_tabs {
   play(() => {
     busy = busy_garden()
     busy.ann.send(busy.claiming_iris([:bud]))
@@ -253,7 +253,7 @@ test "the preview and the notice agree about a claim that's overbooked before or
   })
 }
 
-test "a stage that stays put can be crowded out by another of its own plant" {
+test "a stage that stays put can lose its week to another of its own plant" {
   play(() => {
     busy = busy_garden()
     tight = Season { ..rose_season(), flower: span(1, 1) }
@@ -266,7 +266,7 @@ test "a stage that stays put can be crowded out by another of its own plant" {
   })
 }
 
-test "a claim that races a revision of another plant is either refused, or crowded out and reported" {
+test "a claim that races a revision of another plant is refused, or told that it lost its week" {
   play(() => {
     busy = busy_garden()
     early = Season { ..rose_season(), bud: span(0, 0) }

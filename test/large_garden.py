@@ -119,7 +119,7 @@ def check_plan(ids):
     ann.timed("claims/make", 400, plant_id=ids[100], stages=["bud"], seen=season(100))
     assert b"no room" in ann.body
 
-    # The first plant moves onto the last one's week, and crowds out all of its stages.
+    # The first plant moves onto the last one's week, whose stages all lose it.
     admin.timed("revisions/holders", id=ids[0])
     admin.timed("revisions/revise", id=ids[0], dates={"was": season(0), "now": season(99)})
     assert count(admin.timed("garden/plants"), "overbooked") == 3

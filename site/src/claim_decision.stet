@@ -10,7 +10,7 @@ pub fn upload_group(holding: Holding) -> Text { "{holding.plant_id} {holding.sta
 // Every change matters, apart from becoming overbooked. `claims.as_seen` says the same of one that
 // the page hasn't had yet.
 fn matters(was: Holding, now: Holding) -> Bool {
-  now != was and now != Holding { ..was, status: was.status.given_plan(is_left_out: true) }
+  now != was and now != Holding { ..was, status: was.status.given_plan(has_no_week: true) }
 }
 
 // If someone else changes the claim while it's shown, that may have gone unnoticed, so it stops the

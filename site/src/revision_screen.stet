@@ -106,7 +106,7 @@ view Preview(id: Text, saved: Season, revised: Season, holders: List<Holder>, th
         </div>
       }
     </Timeline>
-    for it in preview.crowded_out(holders, id, revised)
+    for it in preview.lost_weeks(holders, id, revised)
         key "{it.task.plant_id} {it.task.stage.name}" {
       <p class="alert warning crowded">
         "{it.artist}'s claim on the {it.task.stage.name} of {it.task.name} would be overbooked."
@@ -125,7 +125,7 @@ fn outcome(holder: Holder?, stage: Stage, before: Status, after: Status) -> Text
     :endangered => "{held.artist}'s claim on the {stage.name} would be at risk."
     :still_at_risk => "{held.artist}'s claim on the {stage.name} would still be at risk."
     :rescued => "{held.artist} could see the {stage.name} again."
-    :crowded_out => "{held.artist}'s claim on the {stage.name} would be overbooked."
+    :lost_week => "{held.artist}'s claim on the {stage.name} would be overbooked."
     :still_overbooked => "{held.artist}'s claim on the {stage.name} would still be overbooked."
     :rescued_but_overbooked =>
       "{held.artist} could see the {stage.name} again, but it would be overbooked."

@@ -114,14 +114,14 @@ pub fn risk_of_changing(visit: Span, replacement: Span?, workload: Workload) -> 
   if replacement is some(span) { changed.visits.push(span) }
   missed =
     workload.tasks.filter(task => is_in_sight(task, workload) and not is_in_sight(task, changed))
-  crowded = workload.plan().dropped_by(changed.plan()).filter(task => is_in_sight(task, changed))
+  overbooked = workload.plan().lost_weeks(changed.plan()).filter(task => is_in_sight(task, changed))
   var warnings = List<Text>()
   if not missed.is_empty() {
     warnings.push("You would miss {task_names(missed)}, which you've claimed.")
   }
 
-  if not crowded.is_empty() {
-    warnings.push("That would leave {task_names(crowded)} overbooked.")
+  if not overbooked.is_empty() {
+    warnings.push("That would leave {task_names(overbooked)} overbooked.")
   }
 
   if warnings.is_empty() { none } else { warnings.join(" ") }
