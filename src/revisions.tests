@@ -9,6 +9,7 @@ import ./helpers { claiming, news, offer_rose, revising, span, statuses, usual_s
 import ./main { play }
 import ./page_steps { pick_weeks }
 import ./sample_garden { plant_garden }
+import ./notices
 
 with scenarios
 
