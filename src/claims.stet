@@ -138,7 +138,7 @@ fn check_may_claim(
 
 export mutation release(user: User, edit db: State, edit tx: Tx, seen: Seen<Holding>) {
   // State's rules need to know this of both the ways in which it sends notices.
-  claim notices.only_adds_news(old db, db, seen.value.plant_id)
+  claim notices.only_adds_about(old db, db, seen.value.plant_id)
 
   Holding { plant_id, stage, .. } = seen.value
   held = as_seen(:release, db, tx, user, seen)

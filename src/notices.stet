@@ -56,14 +56,14 @@ pub fn spread(
 ) {
   // State's rules need to know that this only adds notices about that plant.
   claim identical(db, State { ..old db, notices: db.notices })
-  claim only_adds_news(old db, db, plant_id)
+  claim only_adds_about(old db, db, plant_id)
 
   claim every id: Text {
     gained(old db, db, id) == if readers.has(id) and id != (old tx).user_id { 1 } else { 0 }
   }
 
   for at, reader in readers {
-    invariant only_adds_news(old db, db, plant_id)
+    invariant only_adds_about(old db, db, plant_id)
     invariant every id: Text {
       gained(old db, db, id) == if readers[..at].has(id) and id != (old tx).user_id { 1 } else { 0 }
     }
@@ -73,11 +73,19 @@ pub fn spread(
   }
 }
 
-pub spec fn only_adds_news(before: State, after: State, plant_id: Str) -> Bool {
-  every key: (Text, Text) {
+// Whether the notices that there were are unchanged, and each new one is its reader's own.
+pub spec fn only_adds(before: State, after: State) -> Bool {
+  after.notices.has_same_origin(before.notices) and every key: (Text, Text) {
     identical(after.notices.row(key), before.notices.row(key))
-      or (before.notices.row(key) is none
-        and rules.is_unread_about_plant(after.notices.row(key), key.0, plant_id))
+      or (before.notices.row(key) is none and after.notices.row(key)?.owner == key.0)
+  }
+}
+
+// The same, where each new one is also unread and about this plant.
+pub spec fn only_adds_about(before: State, after: State, plant_id: Str) -> Bool {
+  only_adds(before, after) and every key: (Text, Text) {
+    identical(after.notices.row(key), before.notices.row(key))
+      or rules.is_unread_about_plant(after.notices.row(key), key.0, plant_id)
   }
 }
 

@@ -76,7 +76,10 @@ fn is_caller_or_gets_notice(before: State, after: State, tx: Tx, reader: Str) ->
 }
 
 fn all_notices_are_about(before: State, after: State, plant_id: Str) -> Bool {
-  after.notices.all_changes(before.notices, (key, _, now) => is_unread_about_plant(now, key.0, plant_id))
+  after.notices.all_changes(
+    before.notices,
+    (key, _, now) => is_unread_about_plant(now, key.0, plant_id),
+  )
 }
 
 pub fn is_unread_about_plant(stored: Private<Notice>?, reader: Str, plant_id: Str) -> Bool {

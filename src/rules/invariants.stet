@@ -20,8 +20,9 @@ pub fn claims_have_plants(before: State, after: State) -> Bool {
     )
 }
 
-// `all_new_values` skips a claim whose picture and drawing are as they were. So a proof about a change
-// that leaves those alone, such as `date_old_claims`, needn't know that the saved row was right.
+// `all_new_values` skips a claim whose picture and drawing are as they were. So a proof about a
+// change that leaves those alone, such as `date_old_claims`, needn't know that the saved row was
+// right.
 pub fn pictures_are_of_drawings(before: State, after: State) -> Bool {
   are_drawn = after.claims.all_new_values(
     before.claims,

@@ -82,9 +82,7 @@ fn records_removal(before: State, after: State, about: (Text, Text)) -> Bool {
 }
 
 pub fn revisions_are_announced(before: State, after: State, tx: Tx) -> Bool {
-  moves_are_announced(before, after, tx, :bud)
-    and moves_are_announced(before, after, tx, :flower)
-    and moves_are_announced(before, after, tx, :fruit)
+  Stage.all.all(stage => moves_are_announced(before, after, tx, stage))
 }
 
 fn moves_are_announced(before: State, after: State, tx: Tx, stage: Stage) -> Bool {
@@ -95,11 +93,18 @@ fn moves_are_announced(before: State, after: State, tx: Tx, stage: Stage) -> Boo
     if was == now or held.is_drawn() { return true }
     is_newly_at_risk = access.can_see(before, held.artist_id, was, weeks.at(tx.now))
       and not access.can_see(after, held.artist_id, now, weeks.at(tx.now))
-    gets_notice_of_claim(before, after, held.artist_id, claim_key(id, stage), urgently: is_newly_at_risk)
+    gets_notice_of_claim(
+      before,
+      after,
+      held.artist_id,
+      claim_key(id, stage),
+      urgently: is_newly_at_risk,
+    )
   })
 }
 
-// A plant's dates bear only on the plans of the artists who have one of its stages.
+// A plant's dates bear only on the plans of the artists who have one of its stages. The stages
+// are spelled out because the prover finds no proof for `revise` if this uses `Stage.all.all`.
 pub fn lost_weeks_are_announced(before: State, after: State, tx: Tx) -> Bool {
   after.plants.all_changes(before.plants, (id, old_plant, new_plant) => {
     was = old_plant?.season else return true
@@ -118,7 +123,9 @@ fn holder_keeps_weeks(before: State, after: State, tx: Tx, plant_id: Str, stage:
   for slot in plan_in(before, held.artist_id, tx).slots {
     if slot.week is none or later.has_week_for(slot.task.plant_id, slot.task.stage) { continue }
     about = claim_key(slot.task.plant_id, slot.task.stage)
-    if not gets_notice_of_claim(before, after, held.artist_id, about, urgently: true) { return false }
+    if not gets_notice_of_claim(before, after, held.artist_id, about, urgently: true) {
+      return false
+    }
   }
 
   true
