@@ -7,18 +7,23 @@ import server/private_rows { Private }
 import server/store
 import ../share/events { Planned }
 import ../share/matching { Status }
-import ../share/plan { Pace, Task, Workload, usual_pace }
+import ../share/plan { Pace, Workload, usual_pace }
 import ../share/season { Stage }
 import ../share/weeks { Span, Week }
 import ./brief
 import ./roles { Role }
-import ./state { Claim, Entry, Notice, Plant, State, Tray, Visit, claim_key }
+import ./state { ChosenPace, Claim, Entry, Notice, Plant, State, Tray, Visit, claim_key }
+import ./workloads
 
 // Other people can make a journal or someone's notices grow without end, so no call reads them all.
 const most_rows_read = 50
 
 fn is_staff(user: User) -> Bool { user.role >= Role.gardener.rank() }
 fn is_coordinator(user: User) -> Bool { user.role >= Role.coordinator.rank() }
+
+// Who may see an artist's visits, pace and plan. The claims below each say it for themselves, so
+// that they'd notice a slip here.
+fn is_artist_or_staff(user: User, artist_id: Str) -> Bool { artist_id == user.id or is_staff(user) }
 
 // This reads the saved role, since a `User` keeps the one that they had when their request began.
 // The library stops a change whose caller has been demoted since, but not one who's been promoted.
@@ -152,7 +157,7 @@ pub fn visits_of(db: State, user: User, artist_id: Str) -> List<Visit> {
     result == brief.visits(db, artist_id)
   }
 
-  if artist_id != user.id and not is_staff(user) { return [] }
+  if not is_artist_or_staff(user, artist_id) { return [] }
   saved_visits(db, artist_id)
 }
 
@@ -203,15 +208,18 @@ pub fn coming_artists(db: State, this_week: Week) -> List<Text> {
 // ## Paces and plans
 // Only the artist and the staff may see these.
 
-pub fn own_pace(db: State, user: User) -> Pace {
-  stored = db.paces.get(user.id) else return usual_pace
-  own(user, stored)?.stages else usual_pace
+pub fn own_pace(db: State, user: User) -> Pace { pace_of(db, user.id, stored => own(user, stored)) }
+
+// The caller looks inside the row, so that `own_pace` needs no right to read anyone else's.
+fn pace_of(db: State, artist_id: Str, open: fn(Private<ChosenPace>) -> ChosenPace?) -> Pace {
+  stored = db.paces.get(artist_id) else return usual_pace
+  open(stored)?.stages else usual_pace
 }
 
 pub fn workload_of(db: State, user: User, artist_id: Str, this_week: Week) -> Workload? {
   claim (result is not none) == (artist_id == user.id or user.role >= Role.gardener.rank())
 
-  if artist_id != user.id and not is_staff(user) { return none }
+  if not is_artist_or_staff(user, artist_id) { return none }
   saved_workload(db, artist_id, this_week)
 }
 
@@ -229,7 +237,7 @@ pub fn first_plan(db: State, user: User, key: (Text, Text)) -> List<Planned> {
   }
 
   stored = db.first_plans.get(key) else return []
-  if stored.owner != user.id and not is_staff(user) { return [] }
+  if not is_artist_or_staff(user, stored.owner) { return [] }
   stored.read(private_rows.read_as(stored.owner))?.stages else []
 }
 
@@ -252,52 +260,9 @@ pub fn has_no_week(
 pub fn saved_workload(db: State, artist_id: Str, this_week: Week) -> Workload {
   claim identical(result, brief.workload(db, artist_id, this_week))
 
-  theirs = saved_claims(db, artist_id)
-  Workload {
-    this_week,
-    pace: saved_pace(db, artist_id),
-    visits: saved_visits(db, artist_id).map(visit => visit.weeks),
-    drawn_this_week: theirs.count(((_, held)) => held.drawn_in == this_week),
-    tasks: theirs.filter_map(((key, held)) => task(db, key, held)),
-  }
-}
-
-fn saved_claims(db: State, artist_id: Str) -> List<((Text, Text), Claim)> {
-  claim identical(result, brief.claims_of(db, artist_id))
-
-  walk = db.claims.all_with_key(it => it.artist, artist_id)
-  spec order = walk.plan
-  found = walk.to_list()
-
-  // Both lists have the same rows, in the order of their keys.
-  spec wanted = brief.claims_of(db, artist_id)
-  prove found.strictly_sorted((a, b) => order.has_before(a.0, b.0))
-  prove db.claims.entries().strictly_sorted((a, b) => order.has_before(a.0, b.0))
-  prove wanted.strictly_sorted((a, b) => order.has_before(a.0, b.0))
-  prove every row in found { wanted.has(row) }
-  prove every row in wanted { found.has(row) }
-  proof same_members_sorted(found, wanted, (a, b) => order.has_before(a.0, b.0))
-  found
-}
-
-fn saved_pace(db: State, artist_id: Str) -> Pace {
-  stored = db.paces.get(artist_id) else return usual_pace
-  stored.read(private_rows.read_as(artist_id))?.stages else usual_pace
-}
-
-fn task(db: State, key: (Text, Text), held: Claim) -> Task? {
-  claim identical(result, brief.task(db, key, held))
-
-  if held.is_drawn() { return none }
-  saved = try db.plants.get(key.0)
-  stage = try Stage.all.first_where(it => it.name == key.1)
-  Task {
-    plant_id: key.0,
-    stage,
-    weeks: saved.season.weeks(stage),
-    name: saved.details.name,
-    location: saved.details.location,
-  }
+  pace = pace_of(db, artist_id, stored => stored.read(private_rows.read_as(artist_id)))
+  visits = saved_visits(db, artist_id).map(visit => visit.weeks)
+  workloads.assemble(db, artist_id, pace, visits, this_week)
 }
 
 // ## Notices

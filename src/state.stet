@@ -45,6 +45,13 @@ pub fn Claim.is_drawn(self) -> Bool { @drawn_in is not none }
 // A stage has only one key, so there's nowhere to put a second artist.
 pub fn claim_key(plant_id: Str, stage: Stage) -> (Text, Text) { (plant_id, stage.name) }
 
+pub fn stage_of(key: (Text, Text)) -> Stage? {
+  // The rules and the code both call this, so only this claim would notice a slip in it.
+  claim every stage: Stage { (result == stage) == (claim_key(key.0, stage) == key) }
+
+  Stage.all.first_where(it => it.name == key.1)
+}
+
 pub data Entry { at: Moment, author_id: Text, event: Event }
 
 pub data EntryIndexes { author_and_day: store.Index<(Text, time.Date)> }
@@ -124,8 +131,7 @@ pub State is store.Tables
 // The first week in which the stage that has this claim_key is expected.
 pub fn State.first_week(self, key: (Text, Text)) -> Week? {
   plant = try @plants.get(key.0)
-  stage = try Stage.all.first_where(it => it.name == key.1)
-  plant.season.weeks(stage).first
+  plant.season.weeks(try stage_of(key)).first
 }
 
 // For each artist.
