@@ -1,12 +1,11 @@
 // Showing and uploading the picture of a drawing.
-import uploads
 import extra/zoomable { Zoomable }
 import widgets/dialog
-import ../../src/claims { Holding }
 import ../../src/drawings
 import ../../src/garden { Held, PlantCard, StageCard }
 import ../../src/pictures
-import ./claim_decision { deciding_on_claim, upload_group }
+import ./claim_decision { deciding_on_claim }
+import ./picture_upload { AddPictureButton }
 import ./sketch { Sketch }
 
 // The artist's picture if there is one, and otherwise a sketch.
@@ -71,28 +70,6 @@ pub view PictureButtons(held: Held) {
       <button disabled={@is_taking_back} on.click={remove()}>"Remove picture"</button>
     }
   } else if held.allowed.has(:draw) {
-    <uploads.FileButton
-      accept="image/jpeg,image/png,image/webp,image/gif"
-      multiple={false}
-      on.files={for file in value { upload(file, held.holding) }}
-    >
-      "Add a picture"
-    </uploads.FileButton>
-    <div class="upload-note">
-      <small class="muted">
-        "Up to 8 MB. Everyone here gets the file as it is, with any location saved in it."
-      </small>
-      <uploads.UploadList group={upload_group(held.holding)}/>
-    </div>
+    <AddPictureButton holding={held.holding}/>
   }
-}
-
-action upload(file: File, holding: Holding) {
-  overlap if running
-
-  _ = await uploads.send(
-    file,
-    () => await Server.pictures.add(holding.plant_id, holding.stage, file),
-    upload_group(holding),
-  )
 }

@@ -1,11 +1,9 @@
 // What someone saw of a claim, when they release it, take back its drawing or remove its picture.
 import calls { Seen }
-import uploads
 import ../../src/claims { Holding }
 import ../../src/drawings
 import ../../src/pictures
-
-pub fn upload_group(holding: Holding) -> Text { "{holding.plant_id} {holding.stage.name}" }
+import ./picture_upload
 
 // Every change matters, apart from becoming overbooked. `claims.as_seen` says the same of one that
 // the page hasn't had yet.
@@ -24,7 +22,7 @@ pub helper deciding_on_claim(shown: Holding, has_button: Bool = true) {
   var is_overtaken = false
   var was_saving = false
 
-  live is_saving = uploads.is_sending(upload_group(shown))
+  live is_saving = picture_upload.is_sending(shown)
     or not Server.claims.release.pending.is_empty()
     or not Server.drawings.record.pending.is_empty()
     or not Server.drawings.take_back.pending.is_empty()

@@ -1,12 +1,12 @@
 // Recording a drawing, and taking back one that was recorded by mistake.
-import uploads
 import widgets/dialog
 import ../../share/weeks { Span, Week, most_weeks_back }
 import ../../src/account { Me }
 import ../../src/claims { Holding }
 import ../../src/drawings
 import ../../src/garden { Held }
-import ./claim_decision { deciding_on_claim, upload_group }
+import ./claim_decision { deciding_on_claim }
+import ./picture_upload
 import ./wording
 
 // There's no button until there's a week that can be recorded.
@@ -72,8 +72,7 @@ pub view TakeBackButton(held: Held) {
     question = "Mark {wording.whose(held)} {@stage} as not drawn?"
     detail = "This is for a drawing that was recorded by mistake. The claim stays, and any picture is deleted."
     if await dialog.confirm(question, detail, accept: "Mark as not drawn", is_destructive: true) {
-      on_their_way = uploads.queue.filter(it => it.group == upload_group(held.holding))
-      for entry in on_their_way { uploads.cancel(entry.id) }
+      picture_upload.cancel(held.holding)
       await Server.drawings.take_back(await @decision.seen())
     }
   }
