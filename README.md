@@ -103,7 +103,7 @@ The page uses Stet's look, data tables, dialogs, menus, toasts, tooltips, upload
 - **tabs, for the groups of matches.** Artists compare across the groups, and search them all at once.
 - **data_table, for the timelines.** They're charts whose rows share an axis, with no columns to sort.
 - **data_table, for a plan.** It's a list in the order of its weeks, which sorting or filtering would spoil.
-- **calls.deciding_on, for a claim's buttons.** It stops a decision for any change, including a claim's becoming overbooked, the page's own upload and what releasing one stage does to another. site/src/claim_decision.stet takes its place.
+- **calls.deciding_on, for a claim's buttons.** It stops a decision for any change, including a claim's becoming overbooked, the page's own upload and what releasing one stage does to another. site/src/claim_decisions.stet takes its place.
 
 ## Putting it online
 Stet's pages are experimental, and `stet doc KNOWN.pages` lists their known bugs.

@@ -1,11 +1,7 @@
-// Showing and uploading the picture of a drawing.
+// Showing the picture of a drawing.
 import extra/zoomable { Zoomable }
 import widgets/dialog
-import ../../src/drawings
-import ../../src/garden { Held, PlantCard, StageCard }
-import ../../src/pictures
-import ./claim_decision { deciding_on_claim }
-import ./picture_upload { AddPictureButton }
+import ../../src/garden { PlantCard, StageCard }
 import ./sketch { Sketch }
 
 // The artist's picture if there is one, and otherwise a sketch.
@@ -45,31 +41,5 @@ pub view EnlargeableArtwork(plant: PlantCard, card: StageCard) {
         <Zoomable label="The drawing" fills={true}><Artwork plant={plant} card={card}/></Zoomable>
       </div>
     </dialog.Dialog>
-  }
-}
-
-pub view PictureButtons(held: Held) {
-  live decision = deciding_on_claim(held.holding, has_button: held.holding.picture_id is not none)
-  live is_taking_back = not Server.drawings.take_back.pending.is_empty()
-
-  action remove() {
-    skip if running
-
-    if await dialog.confirm(
-      "Remove this picture?",
-      "The stage stays drawn.",
-      accept: "Remove",
-      is_destructive: true,
-    ) {
-      await Server.pictures.remove(await @decision.seen())
-    }
-  }
-
-  if held.holding.picture_id is not none {
-    if held.allowed.has(:remove_picture) {
-      <button disabled={@is_taking_back} on.click={remove()}>"Remove picture"</button>
-    }
-  } else if held.allowed.has(:draw) {
-    <AddPictureButton holding={held.holding}/>
   }
 }

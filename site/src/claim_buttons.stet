@@ -1,6 +1,5 @@
 // The buttons that claim stages, and those for a stage that has been claimed.
 import calls
-import widgets/dialog
 import widgets/toasts
 import ../../share/room { Room }
 import ../../share/season { Stage }
@@ -9,8 +8,9 @@ import ../../src/account { Me }
 import ../../src/claims
 import ../../src/garden { Held, PlantCard }
 import ./cards
-import ./claim_decision { deciding_on_claim }
-import ./drawing_buttons { RecordButton, TakeBackButton }
+import ./claim_decisions { ReleaseButton, RemovePictureButton, TakeBackButton }
+import ./picture_upload { AddPictureButton }
+import ./record_button { RecordButton }
 import ./wording
 
 pub view ClaimButton(plant: PlantCard, stages: List<Stage>, room: Room, ...button) {
@@ -46,31 +46,9 @@ pub view HolderButtons(held: Held, expected: Span, me: Me) {
   }
 }
 
-var question: Text? = none
-var is_confirmed = false
-
-// A question that a row asks is closed if the row goes, as it does on My claims when its claim
-// becomes overbooked. So this asks for it.
-task ask_about_release {
-  restart on @question
-
-  asked = @question else return
-  detail = "Any artist who can see it will then be free to claim it."
-  @is_confirmed = await dialog.confirm(asked, detail, accept: "Release claim", is_destructive: true)
-  @question = none
-}
-
-view ReleaseButton(held: Held) {
-  live decision = deciding_on_claim(held.holding)
-  live stage = held.holding.stage.name
-
-  action release() {
-    skip if running
-
-    @question = "Release {wording.whose(held)} claim on the {@stage}?"
-    await until @question is none
-    if @is_confirmed { await Server.claims.release(await @decision.seen()) }
+pub view PictureButtons(held: Held) {
+  <RemovePictureButton held={held}/>
+  if held.holding.picture_id is none and held.allowed.has(:draw) {
+    <AddPictureButton holding={held.holding}/>
   }
-
-  <button aria-label="Release {@stage}" on.click={release()}>"Release"</button>
 }

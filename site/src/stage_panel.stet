@@ -3,8 +3,8 @@ import ../../share/room { Room }
 import ../../share/weeks
 import ../../src/account { Me }
 import ../../src/garden { PlantCard, StageCard }
-import ./artwork { EnlargeableArtwork, PictureButtons }
-import ./claim_buttons { ClaimButton, HolderButtons }
+import ./artwork { EnlargeableArtwork }
+import ./claim_buttons { ClaimButton, HolderButtons, PictureButtons }
 import ./stage_bars { StatusBadge }
 import ./wording
 

@@ -1,13 +1,10 @@
-// Recording a drawing, and taking back one that was recorded by mistake.
+// Recording a drawing.
 import widgets/dialog
 import ../../share/weeks { Span, Week, most_weeks_back }
 import ../../src/account { Me }
 import ../../src/claims { Holding }
 import ../../src/drawings
 import ../../src/garden { Held }
-import ./claim_decision { deciding_on_claim }
-import ./picture_upload
-import ./wording
 
 // There's no button until there's a week that can be recorded.
 pub view RecordButton(held: Held, expected: Span, me: Me) {
@@ -60,22 +57,4 @@ view RecordForm(holding: Holding, expected: Span, choices: List<Week>, on.close)
       <button class="primary">"Record drawing"</button>
     </footer>
   </form>
-}
-
-pub view TakeBackButton(held: Held) {
-  live decision = deciding_on_claim(held.holding)
-  live stage = held.holding.stage.name
-
-  action take_back() {
-    skip if running
-
-    question = "Mark {wording.whose(held)} {@stage} as not drawn?"
-    detail = "This is for a drawing that was recorded by mistake. The claim stays, and any picture is deleted."
-    if await dialog.confirm(question, detail, accept: "Mark as not drawn", is_destructive: true) {
-      picture_upload.cancel(held.holding)
-      await Server.drawings.take_back(await @decision.seen())
-    }
-  }
-
-  <button class="ghost" aria-label="Take back {@stage}" on.click={take_back()}>"Take back"</button>
 }
