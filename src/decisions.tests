@@ -116,6 +116,19 @@ test "a release isn't stopped by one that's still on its way, and will make room
   })
 }
 
+test "two releases that wait for the same save don't stop each other" {
+  play(() => {
+    rose = tight_rose()
+    rose.ann.send(claiming(rose.id, [:fruit], tight_season()))
+    set_pace(rose.ann, 1)
+    tab = rose.ann.open_tab(each(rose.address(), "/claims"))
+    tab.set_network(:late_request(1s))
+    for stage in each(Stage.all, [:bud, :fruit, :flower]) { release(tab, stage) }
+    wait(10s)
+    expect not was_stopped(tab) and statuses(rose.gus, rose.id) == [:open, :open, :open]
+  })
+}
+
 test "a take-back and a picture's removal don't stop each other while one is on its way" {
   play(() => {
     rose = rose_with_picture()

@@ -66,55 +66,77 @@ pub view RemovePictureButton(held: Held) {
   }
 }
 
-// Every change matters, apart from becoming overbooked. `claims.as_seen` says the same of one that
-// the page hasn't had yet.
-fn matters(was: Holding, now: Holding) -> Bool {
-  now != was and now != Holding { ..was, status: was.status.given_plan(has_no_week: true) }
+// ## Which changes stop a decision
+
+// A claim as its button was drawn with it, and whether one of this page's saves was under way.
+data Shown { holding: Holding, has_had_button: Bool, is_saving: Bool }
+
+// Whether this change may have gone unnoticed, and matters.
+fn stops_next_press(was: Shown, now: Shown) -> Bool {
+  // The change that first brings a button doesn't stop it.
+  if not was.has_had_button { return false }
+
+  // Nobody is stopped by what they did on this page. A save's change comes while it's under way, or
+  // just as it ends.
+  if was.is_saving or now.is_saving { return false }
+
+  // Becoming overbooked never stops a release, as in `claims.as_seen`. Every other change does.
+  now.holding != was.holding and apart_from_plan(now.holding) != was.holding
 }
 
-// If someone else changes the claim while it's shown, that may have gone unnoticed, so it stops the
-// next press. `calls.deciding_on` does the same, but takes this page's own upload for such a
-// change, and also what a release or a take-back does to the plan's other claims.
-//
-// Changes count from when there's first a button, so the one that brings it doesn't stop it.
-helper deciding_on_claim(shown: Holding, has_button: Bool = true) {
-  var last_shown = shown
-  var has_had_button = has_button
-  var is_overtaken = false
-  var was_saving = false
-
-  live is_saving = picture_upload.is_sending(shown)
+// Whether this page is sending anything that could change how the claim stands. A save about
+// another claim counts too, since it can take or free a week in the same plan.
+fn is_saving(holding: Holding) -> Bool {
+  picture_upload.is_sending(holding)
     or not Server.claims.release.pending.is_empty()
     or not Server.drawings.record.pending.is_empty()
     or not Server.drawings.take_back.pending.is_empty()
     or not Server.pictures.remove.pending.is_empty()
+}
+
+// A decision mustn't overtake this page's earlier saves, or be sent without their changes. It looks
+// again after waiting, since another decision that was waiting may have gone first.
+fn earlier_saves(holding: Holding) {
+  while is_saving(holding) {
+    await until not is_saving(holding)
+    await sleep(1ms)  // so that the page has first drawn what the save changed
+  }
+}
+
+// The server takes this for the same claim, whether or not the plan has a week for it.
+fn apart_from_plan(holding: Holding) -> Holding {
+  if holding.status is :overbooked { Holding { ..holding, status: :claimed } } else { holding }
+}
+
+// This takes the place of `calls.deciding_on`, which is stopped by any change at all.
+helper deciding_on_claim(holding: Holding, has_button: Bool = true) {
+  var last = Shown { holding, has_had_button: has_button, is_saving: false }
+  var is_stopped = false
 
   task watch {
-    restart on shown, @is_saving
+    restart on holding, is_saving(holding)
 
-    // A save's change comes while it's under way, or just as it ends.
-    is_own = @is_saving or @was_saving
-    if @has_had_button and not is_own and matters(@last_shown, shown) { @is_overtaken = true }
-    @has_had_button = @has_had_button or has_button
-    @was_saving = @is_saving
-    @last_shown = shown
+    has_had_button = @last.has_had_button or has_button
+    now = Shown { holding, has_had_button, is_saving: is_saving(holding) }
+    if stops_next_press(@last, now) { @is_stopped = true }
+    @last = now
   }
 
+  // What to send the server, which checks it against any change that the page hasn't had yet.
   pub fn seen() -> Seen<Holding> {
-    // The server may have a change that this page has sent, and doesn't show yet. `await until`
-    // could go on before `watch` has seen it.
-    while @is_saving { await sleep(50ms) }
-    if @is_overtaken {
-      @is_overtaken = false
+    await earlier_saves(holding)
+    if @is_stopped {
+      @is_stopped = false
       fail calls.invalid(
         "That wasn't saved, because this has changed since you opened it. Please check it and try again."
       )
     }
 
-    // If the row went during a save, that gave its claim a week and moved it to another list.
-    if @was_saving and @last_shown.status is :overbooked { @last_shown.status = :claimed }
+    // `watch` stops with its row. If that went during a save, the save may have given the claim a
+    // week, and so moved it to another list.
+    went_while_saving = @last.is_saving
 
     // allow(unchecked-edit): `watch` has checked each change that a refresh brought.
-    Seen.of(@last_shown)
+    Seen.of(if went_while_saving { apart_from_plan(@last.holding) } else { @last.holding })
   }
 }
