@@ -1,12 +1,11 @@
 // An illustrator's plan, and then their claims in the order that they come due.
-import ../../share/matching { Status }
 import ../../src/account { Me }
 import ../../src/garden
 import ../../src/plans
 import ./cards { PlantStage }
 import ./plan_weeks { PlanWeeks }
 import ./shell { Shell }
-import ./stage_list { StageList }
+import ./stage_group { StageGroup }
 
 view ClaimsScreen() at "/claims" in Shell {
   live me = await Server.account.me()
@@ -32,33 +31,28 @@ view ClaimsScreen() at "/claims" in Shell {
       <a class="button" href="/">"See your matches"</a>
     </div>
   }
-  <ClaimGroup status={:at_risk} mine={@mine} me={@me}>
-    <h2>"At risk"</h2>
-    <p>
-      "These are still yours. "
-      <a href="/visits">"Change a visit"</a>
-      " to catch one, or release it to another artist."
-    </p>
-  </ClaimGroup>
-  <ClaimGroup status={:overbooked} mine={@mine} me={@me}>
-    <h2>"Overbooked"</h2>
-    <p>
-      "These are still yours. "
-      <a href="/visits">"Stay longer or change your pace"</a>
-      " to make room, or release a claim."
-    </p>
-  </ClaimGroup>
-  <ClaimGroup status={:claimed} mine={@mine} me={@me}><h2>"To draw"</h2></ClaimGroup>
-  <ClaimGroup status={:drawn} mine={@mine} me={@me}><h2>"Drawn"</h2></ClaimGroup>
-}
-
-view ClaimGroup(status: Status, mine: List<PlantStage>, me: Me, children: view()) {
-  live members = mine.filter(it => it.card.status == status)
-
-  if not @members.is_empty() {
-    <section class="group-{status.name}">
-      <hgroup>children()</hgroup>
-      <StageList stages={@members} me={me}/>
-    </section>
-  }
+  <StageGroup status={:at_risk} stages={@mine} me={@me}>
+    <hgroup>
+      <h2>"At risk"</h2>
+      <p>
+        "These are still yours. "
+        <a href="/visits">"Change a visit"</a>
+        " to catch one, or release it to another artist."
+      </p>
+    </hgroup>
+  </StageGroup>
+  <StageGroup status={:overbooked} stages={@mine} me={@me}>
+    <hgroup>
+      <h2>"Overbooked"</h2>
+      <p>
+        "These are still yours. "
+        <a href="/visits">"Stay longer or change your pace"</a>
+        " to make room, or release a claim."
+      </p>
+    </hgroup>
+  </StageGroup>
+  <StageGroup status={:claimed} stages={@mine} me={@me}>
+    <hgroup><h2>"To draw"</h2></hgroup>
+  </StageGroup>
+  <StageGroup status={:drawn} stages={@mine} me={@me}><hgroup><h2>"Drawn"</h2></hgroup></StageGroup>
 }

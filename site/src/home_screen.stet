@@ -4,7 +4,7 @@ import ../../src/account
 import ../../src/garden
 import ../../src/plans
 import ./matches { Matches }
-import ./overview { Overview }
+import ./season_screen { SeasonScreen }
 import ./shell { Shell }
 
 view HomeScreen() at "/" in Shell {
@@ -16,6 +16,6 @@ view HomeScreen() at "/" in Shell {
   if @me.role is :illustrator {
     <Matches me={@me} plants={@plants} room={@room}/>
   } else {
-    <Overview me={@me} plants={@plants}/>
+    <SeasonScreen me={@me} plants={@plants}/>
   }
 }

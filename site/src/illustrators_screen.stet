@@ -26,7 +26,7 @@ view IllustratorsScreen() at "/illustrators" in Shell {
         <div class="timeline-row">
           <div class="row-label">
             <strong>{visitor.name}</strong>
-            <small class="muted">{workload(visitor, @stages)}</small>
+            <small class="muted">{claim_counts(visitor, @stages)}</small>
             <a href="/illustrators/{visitor.id}" aria-label="Pace and plan of {visitor.name}">
               "Pace and plan"
             </a>
@@ -42,7 +42,7 @@ view IllustratorsScreen() at "/illustrators" in Shell {
   }
 }
 
-fn workload(visitor: Visitor, stages: [PlantStage]) -> Text {
+fn claim_counts(visitor: Visitor, stages: [PlantStage]) -> Text {
   theirs =
     stages.filter(it => it.card.held?.holding.artist_id == visitor.id).map(it => it.card.status)
   if theirs.is_empty() { return "No claims yet" }

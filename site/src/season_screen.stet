@@ -1,4 +1,4 @@
-// The staff's first screen: what needs attention, and then the whole season.
+// Season, the staff's first screen: what needs attention, and then the whole season.
 import ../../share/matching { Status }
 import ../../share/weeks
 import ../../src/account { Me }
@@ -6,10 +6,10 @@ import ../../src/garden { PlantCard, StageCard }
 import ./calendar { Calendar }
 import ./cards
 import ./stage_bars { Legend }
-import ./stage_list { StageList }
+import ./stage_group { StageGroup }
 import ./wording
 
-pub view Overview(me: Me, plants: List<PlantCard>) {
+pub view SeasonScreen(me: Me, plants: List<PlantCard>) {
   var is_only_mine = false
   live shown = plants.filter(plant => plant.may_look_after or not @is_only_mine)
 
@@ -31,7 +31,7 @@ pub view Overview(me: Me, plants: List<PlantCard>) {
     </p>
   } else {
     <Figures plants={@shown}/>
-    <Worries plants={@shown} me={me}/>
+    <NeedsAttention plants={@shown} me={me}/>
     <SeasonCalendar plants={@shown.filter(plant => plant.outlook is not :complete)} me={me}/>
   }
 }
@@ -54,33 +54,22 @@ fn count_stages(plants: [PlantCard], status: Status) -> Int {
   plants.sum(plant => plant.stages.count(card => card.status == status))
 }
 
-view Worries(plants: List<PlantCard>, me: Me) {
+view NeedsAttention(plants: List<PlantCard>, me: Me) {
   live stages = cards.all_stages(plants)
-  live at_risk = @stages.filter(it => it.card.status is :at_risk)
-  live overbooked = @stages.filter(it => it.card.status is :overbooked)
-  live passed = @stages.filter(it => it.card.status is :passed)
 
-  if not @at_risk.is_empty() {
-    <section class="group-at_risk">
-      <hgroup>
-        <h2>"Claims at risk"</h2><p>"Each stays its artist's until someone releases it."</p>
-      </hgroup>
-      <StageList stages={@at_risk} me={me}/>
-    </section>
-  }
-  if not @overbooked.is_empty() {
-    <section class="group-overbooked">
-      <hgroup>
-        <h2>"Claims overbooked"</h2><p>"Their artists have more to draw than their pace allows."</p>
-      </hgroup>
-      <StageList stages={@overbooked} me={me}/>
-    </section>
-  }
-  if not @passed.is_empty() {
-    <section class="group-passed">
-      <h2>"Waiting for new dates"</h2><StageList stages={@passed} me={me}/>
-    </section>
-  }
+  <StageGroup status={:at_risk} stages={@stages} me={me}>
+    <hgroup>
+      <h2>"Claims at risk"</h2><p>"Each stays its artist's until someone releases it."</p>
+    </hgroup>
+  </StageGroup>
+  <StageGroup status={:overbooked} stages={@stages} me={me}>
+    <hgroup>
+      <h2>"Claims overbooked"</h2><p>"Their artists have more to draw than their pace allows."</p>
+    </hgroup>
+  </StageGroup>
+  <StageGroup status={:passed} stages={@stages} me={me}>
+    <h2>"Waiting for new dates"</h2>
+  </StageGroup>
 }
 
 view SeasonCalendar(plants: List<PlantCard>, me: Me) {

@@ -1,4 +1,5 @@
 // Stages of various plants, each with how it stands and its buttons.
+import ../../share/matching { Status }
 import ../../src/account { Me }
 import ./cards { PlantStage }
 import ./claim_buttons { HolderButtons }
@@ -6,12 +7,20 @@ import ./sketch { Sketch }
 import ./stage_bars { StatusBadge }
 import ./wording
 
-pub view StageList(stages: List<PlantStage>, me: Me) {
-  <ul class="list stage-list">
-    for item in stages key "{item.plant_id} {item.card.stage.name}" row_height 100 {
-      <StageRow item={item} me={me}/>
-    }
-  </ul>
+// Lists those of `stages` that have this status, if there are any. `children` is their heading.
+pub view StageGroup(status: Status, stages: List<PlantStage>, me: Me, children: view()) {
+  live members = stages.filter(it => it.card.status == status)
+
+  if not @members.is_empty() {
+    <section class="group-{status.name}">
+      children()
+      <ul class="list stage-list">
+        for item in @members key "{item.plant_id} {item.card.stage.name}" row_height 100 {
+          <StageRow item={item} me={me}/>
+        }
+      </ul>
+    </section>
+  }
 }
 
 view StageRow(item: PlantStage, me: Me) {
