@@ -5,6 +5,7 @@ import ../../share/plan { Pace, Workload }
 import ../../share/weeks { Span, Week }
 import ../../src/plans
 import ../../src/visits { Visit }
+import ./visit_change
 import ./week_fields { WeekFields }
 import ./wording
 
@@ -38,7 +39,8 @@ pub view VisitEditor(visit: Visit, workload: Workload, on.close) {
     }
   >
     <WeekFields subject="Visit" this_week={workload.this_week} span={edit @draft}/>
-    if wording.risk_of_changing(visit.weeks, @draft.value(), workload) is some(warning) {
+    harm = visit_change.harm(visit.weeks, @draft.value(), workload)
+    if wording.visit_warning(harm) is some(warning) {
       <p class="alert warning" role="status">{warning}</p>
     }
     <footer>

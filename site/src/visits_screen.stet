@@ -9,6 +9,7 @@ import ../../src/plans
 import ../../src/visits { Visit }
 import ./openings { Openings }
 import ./shell { Shell }
+import ./visit_change
 import ./visit_forms { NewVisitForm, PaceForm, VisitEditor }
 import ./wording
 
@@ -55,7 +56,7 @@ view VisitRow(visit: Visit, workload: Workload) {
     skip if running
 
     question = "Remove your visit of {@dates}?"
-    warning = wording.risk_of_changing(visit.weeks, none, workload) else ""
+    warning = wording.visit_warning(visit_change.harm(visit.weeks, none, workload)) else ""
     if await dialog.confirm(question, warning, accept: "Remove visit", is_destructive: true) {
       await Server.visits.remove(@decision.seen)
     }

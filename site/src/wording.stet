@@ -1,9 +1,10 @@
 // Sentences about how a stage or a plant stands, for whoever is looking.
 import ../../share/matching
-import ../../share/plan { Task, Workload }
+import ../../share/plan { Task }
 import ../../share/season { Stage }
 import ../../share/weeks { Span, Week }
 import ../../src/garden { Held, PlantCard, StageCard }
+import ./visit_change { Harm }
 
 // Gives "a", "a and b" or "a, b and c".
 pub fn listed(items: [Text], conjunction: Str = "and") -> Text {
@@ -107,28 +108,18 @@ fn stand_ins(card: StageCard) -> Text {
   "{listed(card.could_draw, "or")} could draw it."
 }
 
-// Names the claims that would fall at risk or be overbooked if a visit were replaced, or removed.
-// It's none if there are no such claims.
-pub fn risk_of_changing(visit: Span, replacement: Span?, workload: Workload) -> Text? {
-  var changed = Workload { ..workload, visits: workload.visits.filter(other => other != visit) }
-  if replacement is some(span) { changed.visits.push(span) }
-  missed =
-    workload.tasks.filter(task => is_in_sight(task, workload) and not is_in_sight(task, changed))
-  overbooked = workload.plan().lost_weeks(changed.plan()).filter(task => is_in_sight(task, changed))
+// It's none if changing the visit would harm no claim.
+pub fn visit_warning(harm: Harm) -> Text? {
   var warnings = List<Text>()
-  if not missed.is_empty() {
-    warnings.push("You would miss {task_names(missed)}, which you've claimed.")
+  if not harm.at_risk.is_empty() {
+    warnings.push("You would miss {task_names(harm.at_risk)}, which you've claimed.")
   }
 
-  if not overbooked.is_empty() {
-    warnings.push("That would leave {task_names(overbooked)} overbooked.")
+  if not harm.overbooked.is_empty() {
+    warnings.push("That would leave {task_names(harm.overbooked)} overbooked.")
   }
 
   if warnings.is_empty() { none } else { warnings.join(" ") }
-}
-
-fn is_in_sight(task: Task, workload: Workload) -> Bool {
-  matching.can_see(task.weeks, workload.visits, workload.this_week)
 }
 
 fn task_names(tasks: [Task]) -> Text {
