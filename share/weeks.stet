@@ -60,6 +60,9 @@ pub fn Span.dates(self) -> Text {
   "{start.day}–{full_date(end)}"
 }
 
+// Gives "1–7 Mar 2027".
+pub fn dates_of(week: Week) -> Text { single(week).dates() }
+
 pub fn short_month(date: time.Date) -> Text { time.month_names[date.month - 1].first_bytes(3) }
 
 pub fn full_date(date: time.Date) -> Text { "{date.day} {short_month(date)} {date.year}" }

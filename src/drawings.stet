@@ -41,7 +41,7 @@ export mutation record(
   earliest = season.earliest_drawing(expected, held.first_when_claimed)
   if week < earliest {
     fail calls.invalid(
-      "That's too early for the {stage.name}. The earliest week is {weeks.single(earliest).dates()}. If it has come sooner, a gardener can revise the dates."
+      "That's too early for the {stage.name}. The earliest week is {weeks.dates_of(earliest)}. If it has come sooner, a gardener can revise the dates."
     )
   }
 

@@ -23,7 +23,7 @@ import ./revisions
 
 pub fn week(number: Int) -> Week { Week(2_982 + number) }
 
-expect weeks.single(week(0)).dates() == "1–7 Mar 2027"
+expect weeks.dates_of(week(0)) == "1–7 Mar 2027"
 
 pub fn span(first: Int, last: Int) -> Span { Span { first: week(first), last: week(last) } }
 

@@ -156,7 +156,7 @@ test "an older claim has a planned week, though its entry gives none" {
   db.journal.put(("rose", "1"), Entry { at: now, author_id: "cy", event: :claimed([:fruit]) })
 
   planned_in = garden.one(cy, now, db, "rose").stages[2].held?.planned_in
-  expect planned_in.map(it => weeks.single(it).dates()) == "26 Jul – 1 Aug 2027"
+  expect planned_in.map(it => weeks.dates_of(it)) == "26 Jul – 1 Aug 2027"
   expect journal.entries(cy, db, "rose").entries.map(it => (it.event, it.planned.size))
     == [(:claimed([:fruit]), 0)]
 }

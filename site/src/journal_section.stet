@@ -85,5 +85,5 @@ fn describe(entry: Entry) -> Text {
 }
 
 fn with_week(planned: Planned) -> Text {
-  "the {planned.stage.name} (planned for {weeks.single(planned.week).dates()})"
+  "the {planned.stage.name} (planned for {weeks.dates_of(planned.week)})"
 }

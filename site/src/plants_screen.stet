@@ -65,7 +65,7 @@ view PlantsScreen() at "/plants" in Shell {
         "bud" => <StatusBadge status={row.bud}/>
         "flower" => <StatusBadge status={row.flower}/>
         "fruit" => <StatusBadge status={row.fruit}/>
-        "next_drawing" => if row.next_drawing is some(week) { {weeks.single(week).dates()} }
+        "next_drawing" => if row.next_drawing is some(week) { {weeks.dates_of(week)} }
         else => "{@table.cell_text(row, field)}"
       }
     }

@@ -43,7 +43,7 @@ view RecordForm(holding: Holding, expected: Span, choices: List<Week>, on.close)
       "In the week of"
       <select value={edit @week}>
         for choice in choices {
-          <option value={choice}>{weeks.single(choice).dates()}</option>
+          <option value={choice}>{weeks.dates_of(choice)}</option>
         }
       </select>
     </label>

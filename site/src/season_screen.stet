@@ -16,7 +16,7 @@ pub view SeasonScreen(me: Me, plants: List<PlantCard>) {
   <title>"The season"</title>
   <header>
     <hgroup>
-      <h1>"The season"</h1><p>"It's the week of {weeks.single(me.this_week).dates()}."</p>
+      <h1>"The season"</h1><p>"It's the week of {weeks.dates_of(me.this_week)}."</p>
     </hgroup>
     if me.role is :gardener {
       <label>

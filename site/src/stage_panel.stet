@@ -15,7 +15,7 @@ pub view StagePanel(plant: PlantCard, card: StageCard, me: Me, room: Room) {
       <div class="row"><h2>{card.stage.label}</h2><StatusBadge status={card.status}/></div>
       <p class="muted">"Expected {card.weeks.dates()}"</p>
       if card.held?.planned_in is some(week) {
-        <p class="planned">"Planned for {weeks.single(week).dates()}"</p>
+        <p class="planned">"Planned for {weeks.dates_of(week)}"</p>
       }
       <p class="standing">{wording.standing(card, me.visits, me.this_week)}</p>
       <div class="row buttons">

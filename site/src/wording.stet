@@ -72,7 +72,7 @@ pub fn gap(card: StageCard, visits: [Span], this_week: Week) -> Text {
 fn claim_standing(card: StageCard, held: Held, chances: Str) -> Text {
   if held.holding.drawn_in is some(week) {
     artist = if held.is_mine { "you" } else { held.artist[..] }
-    return "Drawn by {artist}, {weeks.single(week).dates()}."
+    return "Drawn by {artist}, {weeks.dates_of(week)}."
   }
 
   if card.status is :overbooked {
