@@ -1,101 +1,62 @@
 # An Artist for Each Plant
 
-A botanical garden's matcher. Gardeners offer plants, with the weeks when each is expected in bud, flower and fruit, and illustrators enter the weeks they'll be visiting. Each illustrator sees which plants they could finish alone, which need a second artist, and who that could be. They claim as many stages as they have room for, get a plan of their weeks at their own pace, record their drawings and add pictures to the plate. The staff and a stage's own artist read its planned week on the plant's page and on Plants, and the journal keeps the week that it first had. When a gardener revises the dates, they see whose claims would be at risk or overbooked before they save, and those artists get a notice and an email.
+This web app helps a botanical garden get its plants drawn. A botanical plate shows one plant in bud, in flower and in fruit, each drawn from life, and a visiting illustrator is seldom there for all three.
 
-## Starting it
-    ADMIN_EMAIL=you@example.com ADMIN_PASSWORD=… stet run --watch
+Gardeners offer plants, with the weeks when each stage is expected, and illustrators enter the weeks of their visits. Each illustrator then sees which plants they could finish alone, and which need a second artist. They claim stages, get a week-by-week plan at their own pace, and record their drawings. When a plant runs early or late, a gardener revises its dates, and the app shows whose claims that would harm and tells those artists.
 
-Open http://127.0.0.1:8081 and sign in with those, as the coordinator. Offer a plant, and invite gardeners and illustrators from People, in the account menu. Nobody can join without an invitation. `stet run` prints the mail that it would send, including an invitation's link. It needs Node 22.15 or later, and so do the tests.
+An artist *can see* a stage if it's expected during one of their visits, this week or later. An undrawn claim is *at risk* if its artist can't see it. It's *overbooked* if they can, but their plan has no week for it.
 
-NOTES.md has the rules, and who may see and do what. Any coordinator can demote or disable another.
+## Try it
+You need Stet, and Node 22.15 or later. Start the server from this folder. It saves its data in data/, and prints its mail instead of sending it.
 
-A name that another account has is refused. That ignores the case of A to Z, the zero-width characters U+200B to U+200D, U+2060 and U+FEFF, white space at either end, and the kind and amount of it between words. Other look-alikes aren't caught, such as "Ann" with a Cyrillic A or a soft hyphen, or "Émile" and "émile".
+    ADMIN_EMAIL=you@example.com ADMIN_PASSWORD=grow-and-draw stet run
+
+1. Once it prints `ready 8080`, open http://127.0.0.1:8080 and sign in as `you@example.com`, with the password `grow-and-draw`. You're the coordinator, who can do all that a gardener can.
+2. Press **Offer a plant**. Enter `Rosa canina` as its botanical name and `Hedge` as where it grows, leave all three stages in this week, and press **Offer this plant**.
+3. Choose **People** from the account menu, at the top right. Enter `Ann` and `ann@example.com`, and press **Invite**. The server prints her invitation, with a link.
+4. Open that link in a private window, to be Ann. Set the password `pencil-and-ink`, press **Sign in with it**, and sign in as `ann@example.com`.
+5. As Ann, open **My visits** and press **Add visit**, which enters this week. **Matches** now lists the rose under "You could finish alone". Press **Claim all three**.
+6. As the coordinator, open the rose from **Season**, and press **Revise dates** and then **A week later**. The preview says "Ann's claim on the bud would be at risk.", and the same of the flower and the fruit. Press **Save dates**.
+
+Season now lists three claims at risk. They're still Ann's. She has a notice about each, under the bell, and the server has printed her three emails.
+
+NOTES.md has the app's rules, and says who may see and do what.
 
 ## What's proved
-`stet prove --thorough` proves these, for calls that don't panic. It trusts Stet's libraries to store rows and to say who is calling. The proofs are about what the server sends and saves. How the page shows that, what its buttons do and the wording of notices and journal entries are only tested.
+`stet prove --thorough` proves the following about what the server sends and saves, for calls that don't panic. It trusts Stet's libraries to store rows and to say who is calling.
 
-An artist *can see* a stage if it's expected during one of their visits, this week or later. A stage is *within their reach* if it's undrawn, it's free or their own, and they can see it. Visits are whatever the artist has entered, and they can enter past ones.
+- **Matches are right.** An artist is told that they could finish a plant alone exactly when it has undrawn stages, and they can see each of those, and nobody else has claimed any. Which plants need a second artist, who is suggested, which claims are at risk or overbooked, and each stage's planned week are exact too.
+- **Plans are as full as they can be.** A plan puts a stage only in a coming or current week when it's expected and the artist is here, and never exceeds their pace. No other such plan places more of their claims.
+- **Claims are safe.** Artists claim only for themselves, only what they can see, and never so as to overbook themselves. No call gives a claimed stage to another artist, or withdraws its plant. A revision never removes or alters a claim, a drawing or a picture.
+- **Drawings are from life.** Only its artist records a drawing, for a week that has begun, in which they were visiting, and which is at most four weeks early.
+- **Only the right people change things.** Only its artist, the plant's gardener or a coordinator releases a claim, and only its artist or a coordinator undoes a drawing or removes its picture. Only staff change plants, and nobody enters another's visits or pace.
+- **Artists are told.** An artist gets a notice about that very plant and stage if a revision moves their undrawn stage or takes away a claim's week, or if someone else releases their claim, takes back their drawing or removes their picture. Each urgent notice queues an email, unless their account is disabled.
+- **The preview is true.** For any dates, it works out the status that the server would give each of that plant's stages, so long as nothing else changes first.
+- **Journals last.** Each claim, release, drawing and take-back adds an entry. None is changed, or removed while its plant stays.
+- **Visits, plans and notices are private.** In the twelve queries in src/privacy.stet, an illustrator learns nothing of another's visits, pace or planned weeks beyond which stages they can see, though in a large garden that can give away a visit's exact weeks. Nobody learns of another's notices, beyond the events that a journal shows. Timing isn't checked.
 
-**What the server says of each plant.** The list has every plant. Both there and for a single plant:
-- An artist can finish it alone exactly when it has undrawn stages, and all of those are within their reach.
-- It needs a second artist exactly when two things hold. The artist has drawn a stage or has one within reach, and some other undrawn stage is neither within their reach nor held by someone who can see it.
-- A claim carries its artist's name. It's at risk exactly when it's undrawn and that artist can't see it.
-- To its artist and the staff, a claim is overbooked exactly when it's undrawn, isn't at risk and has no week in that artist's plan. To anyone else it's simply claimed.
-- To its artist and the staff, a stage's planned week is exactly the one that the plan now gives it, if any. Nobody else is sent it. Picking the earliest for "Next drawing", and sorting by it, are only tested.
-- A stage that's open or at risk suggests exactly the artists who can see it, apart from whoever is asking.
-
-**An artist's plan.** It's made from just their own pace, visits, undrawn claims and drawings of this week.
-- It puts a stage only in a week when it's expected and they're here, and never in one that has passed.
-- No week has more stages than their pace, and this week's drawings use up this week's room.
-- No other plan that keeps to those limits places more of their claims.
-
-Three things are only tested: which stage wins a tie, that a claim is accepted whenever there's room, and the page's "No room in your plan".
-
-**Recording a drawing.** An artist can record their own undrawn stage for a week exactly when that week has begun, they were visiting, and it's no more than four weeks early. Early is measured from the stage's first expected week, now or when they claimed it, whichever is sooner. The daily limit on journal entries can still refuse it.
-
-That the drawing is then saved with the chosen week is only tested. So is giving a first week to a claim from an earlier release, and no test sees the server do that as it starts.
-
-**What no call to the server can do.** These are also checked at run time, on every change. They don't say that a fair request succeeds, which is only tested.
-
-With claims and drawings, no call can:
-- claim a stage for someone else, or one that the artist can't see;
-- give a stage that has an artist to another one;
-- save a new claim that has no week in its artist's plan, or that leaves another of their claims with no week when it had one;
-- revise dates and also remove or alter a claim, a drawing or a picture;
-- record someone else's drawing, or one for a week that the rule above forbids;
-- change the first week that a claim was made with;
-- let anyone but its artist or a coordinator undo a drawing or remove its picture, or anyone but those and the plant's gardener release a claim;
-- leave a picture on an undrawn stage, put one on someone else's drawing, or save one whose type isn't an image's;
-- add a picture that takes its artist past 1,000. Counting their pictures, and the words of the refusal, are only tested.
-
-With notices, no call can do any of these without saving the artist a new, unread notice about that very plant and stage:
-- move their undrawn stage. The notice is urgent if that newly puts the claim at risk;
-- revise a plant's dates so that a claim of theirs, on any plant, is left with no week when it had one. The notice is urgent. That it's their only one about that claim is only tested;
-- let someone else release their claim, take back their drawing or remove their picture. The notice is urgent.
-
-Nor can a call save a note, or give up a stage, without an unread notice for the plant's gardener. While the gardener is disabled or off the staff, every enabled coordinator gets it instead. Whoever made the change needn't be told. That nobody else on the staff is told is only tested.
-
-With plants and journals, no call can:
-- let an illustrator change a plant, or anyone but its gardener or a coordinator edit its details or withdraw it;
-- withdraw a plant that has a claim;
-- let anyone but a coordinator hand a plant on, or hand it to anyone but enabled staff;
-- hand a plant on without a journal entry, or without a notice for its new gardener if someone else did it;
-- make or release a claim, or record or take back a drawing, without adding to that plant's journal. Which stages the entry names is only tested;
-- remove someone else's picture without a journal entry that says so;
-- change a journal entry, or remove one while its plant stays. An entry does show its author's current name;
-- add a claim's entry without saving the week that the artist's plan then gives each stage in it;
-- change an entry's weeks, give any to an older entry, remove them while the plant stays, or remove the entry and leave them. That each entry is shown with its own weeks is only tested.
-
-With people, no call can:
-- add a person to the list of names, unless staff do it. That there's no other way to get an account is only tested;
-- give someone a name that another account has, apart from the coordinator that ADMIN_EMAIL adds. Which names count as the same is only tested, on every character and on generated names;
-- enter someone else's visits, set or remove their pace, or change their notices;
-- save a visit for someone who is on the staff by then.
-
-**Mail.** Sending an urgent notice queues one letter, with its words, to its reader's address, unless their account is disabled. Delivering it is only tested.
-
-**Long lists.** Each read of a journal, or of one kind of someone's notices, returns no more than a fixed number of rows. That the number is 50, that the rest can be reached and that they're counted correctly are only tested.
-
-**A revision's preview.** For any dates, the preview works out the status that the server would give each of the plant's stages, overbooked included. A revision that succeeds saves the dates that were sent. The preview holds only until the week turns, or a claim, visit, pace or other plant changes. Its artists' names, and its list of the claims on other plants that would be overbooked, are only tested.
-
-**Visits, paces and plans stay private.** An illustrator can learn which stages another artist can see. Beyond that, no query's answer to them depends on other people's visits or paces, or on the weeks saved with their journal entries. In a large garden, the stages that someone can see are enough to give away their visit's exact weeks, and watching them as the weeks pass can show when someone left. NOTES.md allows both.
-
-**Notices stay private.** No query's answer to anyone, staff included, depends on other people's notices or on how many they have. The step that fetches one's own notices is only tested for this. A journal does show the events that send notices, though not whether those have been read.
-
-Both privacy proofs cover the twelve queries in src/privacy.stet, refusals included. These are only tested for leaks: the staff's list of people, the line in which `garden.care` fetches the saved data, the route for pictures, and every call that changes something, with what it saves. Timing isn't checked.
-
-The compiler also checks the lists in src/main.stet. They say which functions can look inside or save visits, paces, journal entries' weeks and notices, and which exports can ask whether someone else can see a stage.
+src/rules/ has every rule about what may be saved, including smaller ones on pictures, names and handing a plant on. Each is checked on every change, and each that's followed by `proved require` is proved as well.
 
 ## What's only tested
-`stet test --thorough --scripts` tests the rest: what the screens show, that fair requests are accepted, that visits are saved as they were entered and cleared when someone leaves, that a pace is saved as it was entered, the limits on dates and uploads, other notices, whether a plant is shown as needing a gardener, a plate's credits, and accounts. Three rules are checked at run time: only staff can set someone else's name, an illustrator makes at most 500 journal entries a day, and their visits are cleared only if they've been disabled or have joined the staff.
+`stet test --thorough --scripts` runs the real page against the real server, and tests the rest:
 
-It also tries races, stale screens, lost replies, crashes, piles of notes and a failing mail relay. It plays random seasons, with two plants and three artists who each have several visits, and compares the outlooks, statuses, plans, planned weeks, journals' weeks, room, suggestions, previews, notices and number of letters with a plain model. For three pairs of different visits, and one of different paces, it checks that another illustrator is sent the same replies. It checks the same of an illustrator, a gardener and a coordinator, on every route, when others have read their notices or not, and when they have one more or one fewer. A second model covers which of the staff get a plant's news as they come and go. A third fills the weeks in order, as NOTES.md describes, and is compared with the plan and with the room that's left in it. test/large_garden.py times the built server with 2,000 plants and an artist who has 300 claims. No test times the page in a browser, but scenes in Chromium check that Season has few elements and that its last rows can be reached, with 2,000 plants and with a smaller garden full of each status. Which changes stop a release, a take-back or a picture's removal on the page is tested by random presses from one artist, and by each run of three statuses that a claim can go through. An older claim, whose entry has no weeks, is tested only by calling the queries as its artist, since a scene can't save one.
+- It tests all that the page shows and does, including which changes stop a release, a take-back or a picture's removal.
+- It tests that fair requests are accepted and saved as they were entered, which stage wins a tie in a plan, and the preview's list of claims on other plants.
+- It tests the words of notices and journal entries, the delivery of mail, accounts, and the limits on dates and uploads.
+- It looks for leaks in the staff's list of people, the route for pictures, the calls that change something, and the steps that fetch one's own notices and a plant's gardener.
+- It tries races, stale screens, lost replies and crashes, and compares random seasons with a plain model.
+- It times the server with 2,000 plants and an artist who has 300 claims.
+
+No test times the page in a browser, or starts the server on data from an earlier release.
+
+## Look-alike names
+A name that another account has is refused. The comparison, which is only tested, ignores the case of A to Z, the zero-width characters U+200B to U+200D, U+2060 and U+FEFF, Unicode white space at either end, and the kind and amount of it between words. Other look-alikes aren't caught, such as "Ann" with a Cyrillic A or a soft hyphen, or "Émile" and "émile".
 
 ## Finding your way
 - share/ has weeks, seasons, the matching and the plan, for both the server and the page. Start at share/matching.stet and share/plan.stet.
-- src/ is the server. state.stet has the saved data, rules/ what every change has to keep, and access.stet who may see and do what. brief.stet says what the brief's words mean, for the proofs.
-- site/ is the page, which starts in site/src/app.stet.
-- After changing a saved type, run `stet accept`. `stet release` writes a release to out/.
+- src/ is the server. state.stet has the saved data, rules/ has what every change has to keep, and access.stet says who may see and do what. brief.stet says what SPEC.md's words mean, for the proofs.
+- site/ is the page, which starts in site/src/app.stet. `stet run --watch` serves it on port 8081, and shows each edit as you make it.
+- After changing a saved type, run `stet accept`. AGENTS.md has more advice on changing the code.
 
 The page uses Stet's look, data tables, dialogs, menus, toasts, tooltips, uploads and zoomable pictures. It leaves out these:
 - **range_slider and combobox, for weeks.** A slider with 157 steps is too fine to set, and a plain select shows the neighboring weeks and is better on a phone.
